@@ -1,0 +1,140 @@
+// What a condition gives on each day, and which of its changes happen only once.
+import ./horizon { Day, Horizon, margin_days }
+
+// All that a condition gives in the course of one day.
+pub data Outcome {
+  is_true: Bool = false,
+  is_false: Bool = false,
+  is_unknown: Bool = false,
+  raises: Bool = false,
+}
+
+pub const always_true = Outcome { is_true: true }
+pub const always_false = Outcome { is_false: true }
+
+pub data Timeline { horizon: Horizon, outcomes: List<Outcome> } where outcomes.size == horizon.size
+
+// Only this module can make one, so whatever the calendar lists has come from `change_on`.
+pub type Change {
+  pub readonly day: Day,
+  pub readonly before: Outcome,
+  pub readonly after: Outcome,
+  pub readonly until: Day?,  // The day of the next change, or none if this one is for good.
+}
+  claim @before != @after
+
+pub fn Timeline.changes_on(self, day: Day) -> Bool {
+  1 <= day < @outcomes.size and @outcomes[day] != @outcomes[day - 1]
+}
+
+// Returns the first day after `day` with another outcome, or the timeline's size if there's none.
+fn Timeline.stretch_end(self, day: Day) -> Day {
+  require day < @outcomes.size
+  claim day < result <= @outcomes.size
+  claim every later in day..result { @outcomes[later] == @outcomes[day] }
+  claim result == @outcomes.size or @outcomes[result] != @outcomes[day]
+
+  var end = day + 1
+  while end < @outcomes.size and @outcomes[end] == @outcomes[day] { end += 1 }
+  end
+}
+
+// Returns the first of the unbroken run of days, up to `day`, that have its outcome.
+fn Timeline.stretch_start(self, day: Day) -> Day {
+  require day < @outcomes.size
+  claim result <= day
+  claim every earlier in result..day { @outcomes[earlier] == @outcomes[day] }
+  claim result == 0 or @outcomes[result - 1] != @outcomes[day]
+
+  var start = day
+  while start > 0 and @outcomes[start - 1] == @outcomes[day] { start -= 1 }
+  start
+}
+
+pub fn Timeline.change_on(self, day: Day) -> Change? {
+  // A change is a day that differs from the day before.
+  claim (result is not none) == (1 <= day < @outcomes.size and @outcomes[day] != @outcomes[day - 1])
+  claim if result is some(change) {
+    change.day == day and change.before == @outcomes[day - 1] and change.after == @outcomes[day]
+  }
+
+  // It's for good just if no later day differs. Otherwise it lasts until the first that does.
+  claim if result is some(change) and change.until is none {
+    every later in day..@outcomes.size { @outcomes[later] == @outcomes[day] }
+  }
+
+  claim if result is some(change) and change.until is some(until) {
+    day < until < @outcomes.size
+      and @outcomes[until] != @outcomes[day]
+      and every later in day..until { @outcomes[later] == @outcomes[day] }
+  }
+
+  if not @changes_on(day) { return none }
+  end = @stretch_end(day)
+  Change {
+    day,
+    before: @outcomes[day - 1],
+    after: @outcomes[day],
+    until: if end < @outcomes.size { end } else { none },
+  }
+}
+
+// Lists the days with a change, in order.
+pub fn Timeline.change_days(self) -> List<Day> {
+  var days = List<Day>()
+  for day in 1..@outcomes.size {
+    if @changes_on(day) { days.push(day) }
+  }
+
+  days
+}
+
+// Whether the condition still comes and goes after the calendar's last day.
+pub fn Timeline.keeps_changing(self) -> Bool {
+  next = @stretch_end(@horizon.end())
+  next < @outcomes.size and @stretch_end(next) < @outcomes.size
+}
+
+// Whether the condition had been the same for longer than any rhythm pauses.
+pub fn Timeline.is_quiet_before(self, day: Day) -> Bool {
+  require 1 <= day < @outcomes.size
+
+  day - @stretch_start(day - 1) >= margin_days
+}
+
+// Whether the days from `start` up to `end` include a whole year from 1 January to 31 December.
+// Their number alone won't do, since more than a year can pass from one Easter to the next.
+fn Timeline.spans_a_year(self, start: Day, end: Day) -> Bool {
+  require 1 <= start < end <= @outcomes.size
+
+  end - start >= 365
+    and (end == @outcomes.size or @horizon.date(end).year > @horizon.date(start - 1).year + 1)
+}
+
+// A change happens once if a long quiet follows it or comes before it. So does one that lasts a
+// whole year, as where a table skips one, unless the condition keeps on changing.
+pub fn Timeline.is_one_time(self, day: Day) -> Bool {
+  claim if result {
+    1 <= day < @outcomes.size and @outcomes[day] != @outcomes[day - 1]
+  }
+
+  // No switch for good is missed in the years that the calendar covers.
+  claim if @horizon.covers(day)
+      and @outcomes[day] != @outcomes[day - 1]
+      and (every later in day..day + margin_days { @outcomes[later] == @outcomes[day] }) {
+    result
+  }
+
+  // A rule that's the same every week is never taken for a one-time change.
+  claim if repeats_weekly(@outcomes) { not result }
+
+  if not @changes_on(day) { return false }
+  end = @stretch_end(day)
+  end - day >= margin_days
+    or @is_quiet_before(day)
+    or (@spans_a_year(day, end) and not @keeps_changing())
+}
+
+pub spec fn repeats_weekly(outcomes: [Outcome]) -> Bool {
+  every day in 7..outcomes.size { outcomes[day] == outcomes[day - 7] }
+}
