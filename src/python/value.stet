@@ -1,0 +1,187 @@
+// The Python values that date conditions are made of, and how Python compares them.
+import time { Date }
+
+pub const micros_per_second = 1_000_000
+pub const micros_per_day = 86_400 * micros_per_second
+
+pub table Exception | words: Str {
+  key_error         | "KeyError"
+  index_error       | "IndexError"
+  value_error       | "ValueError"
+  overflow_error    | "OverflowError"
+  stop_iteration    | "StopIteration"
+}
+
+// Whatever can't be worked out is `unknown`, whether it's outside data or Python that isn't
+// modeled.
+pub type Value =
+  | unknown
+  | either(Frozen<List<Value>>)  // One of these, as unknown data decides.
+  | raised(Exception)
+  | null
+  | bool(Bool)
+  | int(Int)
+  | float(F64)
+  | text(Text)
+  | date(Date)
+  | datetime(Int)  // Microseconds since 1970.
+  | time(Int)      // Microseconds since midnight.
+  | delta(Int)     // Microseconds.
+  | collection(Frozen<Collection>)
+  | object(Int)  // A function, a class, an instance or a module, by the tracer's number for it.
+
+pub type Kind = tuple | list | set | dict | struct_time | iso_date
+
+// A dict has its keys in `items`. No other kind has `values`.
+pub type Collection {
+  pub readonly kind: Kind,
+  pub readonly items: List<Value> = [],
+  pub readonly values: List<Value> = [],
+}
+
+pub type Search = found(Size) | missing | unsure
+
+pub fn Collection.new(kind: Kind) -> Collection { Collection { kind } }
+
+pub fn Collection.add(edit self, take item: Value) {
+  require @kind != :dict
+
+  if @kind != :set or @find(item) is not :found(_) { @items.push(item) }
+}
+
+pub fn Collection.put(edit self, take key: Value, take value: Value) {
+  require @kind == :dict
+
+  if @find(key) is :found(at) {
+    @values[at] = value
+  } else {
+    @items.push(key)
+    @values.push(value)
+  }
+}
+
+pub fn Collection.find(self, wanted: Value) -> Search {
+  var search = Search.missing
+  for at, item in @items {
+    match equals(item, wanted) {
+      some(true) => return :found(at)
+      some(false) => {}
+      none => search = :unsure
+    }
+  }
+
+  search
+}
+
+pub fn Collection.is_ordered(self) -> Bool { @kind is not (:set | :dict) }
+
+pub fn Collection.into_value(take self) -> Value { :collection(Frozen.of(self)) }
+
+pub fn collect(kind: Kind, items: [Value]) -> Value {
+  var collection = Collection.new(kind)
+  for item in items { collection.add(item) }
+  collection.into_value()
+}
+
+pub fn bool_or_unknown(truth: Bool?) -> Value {
+  if truth is some(known) { :bool(known) } else { :unknown }
+}
+
+// Returns none if it can't be told.
+pub fn Value.truth(self) -> Bool? {
+  match self {
+    :unknown | :raised(_) => none
+    :either(values) => {
+      first = try values[0].truth()
+      if values.all(value => value.truth() == first) { first } else { none }
+    }
+    :null => false
+    :bool(truth) => truth
+    :int(number) | :delta(number) => number != 0
+    :float(number) => number != 0.0
+    :text(text) => not text.is_empty()
+    :collection(collection) => not collection.items.is_empty()
+    :date(_) | :datetime(_) | :time(_) | :object(_) => true
+  }
+}
+
+pub fn Value.integer(self) -> Int? {
+  match self {
+    :int(number) => number
+    :bool(truth) => if truth { 1 } else { 0 }
+    else => none
+  }
+}
+
+pub fn Value.number(self) -> F64? {
+  if self is :float(number) { number } else { F64(try @integer()) }
+}
+
+pub fn Value.is_unsure(self) -> Bool { self is :unknown | :either(_) }
+
+// Python's `==`. Returns none if it can't be told.
+pub fn equals(left: Value, right: Value) -> Bool? {
+  if left.is_unsure() or right.is_unsure() { return none }
+  if left is :collection(first) and right is :collection(second) {
+    return collections_equal(first, second)
+  }
+
+  if left is :null or right is :null { return left == right }
+
+  // A class may have an `__eq__` of its own.
+  if left is :object(_) or right is :object(_) {
+    return if left == right { true } else { none }
+  }
+
+  order(left, right) == 0
+}
+
+fn collections_equal(left: Collection, right: Collection) -> Bool? {
+  if not left.is_ordered() or not right.is_ordered() { return none }
+  if (left.kind == :list) != (right.kind == :list) or left.items.size != right.items.size {
+    return false
+  }
+
+  var is_sure = true
+  for at, item in left.items {
+    match equals(item, right.items[at]) {
+      some(true) => {}
+      some(false) => return false
+      none => is_sure = false
+    }
+  }
+
+  if is_sure { true } else { none }
+}
+
+// Returns -1, 0 or 1, or none if the order can't be told or Python has none for these two.
+pub fn order(left: Value, right: Value) -> Int? {
+  match left {
+    :int(a) if right is :int(b) => sign_of(a < b, a == b)
+    :date(a) if right is :date(b) => a.compare(b)
+    :datetime(a) if right is :datetime(b) => sign_of(a < b, a == b)
+    :time(a) if right is :time(b) => sign_of(a < b, a == b)
+    :delta(a) if right is :delta(b) => sign_of(a < b, a == b)
+    :text(a) if right is :text(b) => sign_of(a < b, a == b)
+    :collection(a) if right is :collection(b) => order_collections(a, b)
+    else => {
+      (a, b) = (try left.number(), try right.number())
+      if a.is_nan() or b.is_nan() { none } else { sign_of(a < b, a == b) }
+    }
+  }
+}
+
+fn sign_of(is_less: Bool, is_equal: Bool) -> Int {
+  if is_less { -1 } else if is_equal { 0 } else { 1 }
+}
+
+fn order_collections(left: Collection, right: Collection) -> Int? {
+  if not left.is_ordered() or not right.is_ordered() { return none }
+  if (left.kind == :list) != (right.kind == :list) { return none }
+  for at, item in left.items {
+    other = right.items.get(at) else break
+    if not try equals(item, other) { return order(item, other) }
+  }
+
+  (left.items.size - right.items.size).sign()
+}
