@@ -1,0 +1,104 @@
+// The steps that a Python expression is made of. An exception is a value like any other, so both
+// sides of an `and` or a choice can be worked out before one is picked.
+import ./dates { DateFunction }
+import ./operators { Comparator, Operator }
+import ./value { Collection, Kind, Value, bool_or_unknown }
+
+pub type Operation =
+  | identity
+  | calculate(Operator)
+  | compare(Comparator)
+  | date_function(DateFunction)
+  | build(Kind)  // A dict's operands are keys and values in turn.
+  | negation
+  | conjunction
+  | disjunction
+  | choice  // Its operands are a test, the value if that's true, and the value if it's false.
+
+// Keeping more alternatives than this would be slow, so they become unknown.
+const max_alternatives = 64
+
+// Whether an unknown operand always makes the result unknown.
+pub fn Operation.is_strict(self) -> Bool {
+  self is not (:build(_) | :conjunction | :disjunction | :choice)
+}
+
+pub fn Operation.apply(self, operands: [Value]) -> Value {
+  match self {
+    :conjunction => return short_circuit(operands[0], operands[1], stops_at: false)
+    :disjunction => return short_circuit(operands[0], operands[1], stops_at: true)
+    :choice => return choose(operands[0], operands[1], operands[2])
+    else => {}
+  }
+
+  if operands.first_where(operand => operand is :raised(_)) is some(raised) { return raised }
+  if @is_strict() {
+    if operands.any(operand => operand is :unknown) { return :unknown }
+    if operands.any(operand => operand is :either(_)) { return @apply_to_alternatives(operands) }
+  }
+
+  match self {
+    :identity => operands[0]
+    :calculate(operator) => operators.calculate(operator, operands[0], operands[1])
+    :compare(comparator) => operators.compare(comparator, operands[0], operands[1])
+    :date_function(function) => dates.call(function, operands) else :unknown
+    :build(kind) => build(kind, operands)
+    :negation => bool_or_unknown(operands[0].truth().map(truth => not truth))
+    :conjunction | :disjunction | :choice => panic("these were handled above")
+  }
+}
+
+fn Operation.apply_to_alternatives(self, operands: [Value]) -> Value {
+  var combinations: List<List<Value>> = [[]]
+  for operand in operands {
+    combinations = combinations.flat_map(start => alternatives(operand).map(next => start + [next]))
+    if combinations.size > max_alternatives { return :unknown }
+  }
+
+  one_of(combinations.map(combination => @apply(combination)))
+}
+
+fn alternatives(value: Value) -> List<Value> {
+  if value is :either(values) { values.value } else { [value] }
+}
+
+// Returns a value that's any of these. An exception gives way to the others, since the script only
+// goes on with those.
+pub fn one_of(candidates: [Value]) -> Value {
+  var distinct = List<Value>()
+  for candidate in candidates.flat_map(alternatives) {
+    if candidate is :unknown or distinct.size > max_alternatives { return :unknown }
+    if candidate is not :raised(_) { distinct.push_unique(candidate) }
+  }
+
+  match distinct {
+    [] => candidates.first() else :unknown
+    [only] => only
+    [:bool(_), :bool(_)] => :unknown
+    else => :either(Frozen.of(distinct))
+  }
+}
+
+fn short_circuit(left: Value, right: Value, stops_at: Bool) -> Value {
+  if left is :raised(_) { return left }
+  match left.truth() {
+    some(truth) => if truth == stops_at { left } else { right }
+    none => if right == :bool(stops_at) or right is :raised(_) { right } else { :unknown }
+  }
+}
+
+fn choose(test: Value, if_true: Value, if_false: Value) -> Value {
+  if test is :raised(_) { return test }
+  match test.truth() {
+    some(true) => if_true
+    some(false) => if_false
+    none => one_of([if_true, if_false])
+  }
+}
+
+fn build(kind: Kind, operands: [Value]) -> Value {
+  if kind != :dict { return value.collect(kind, operands) }
+  var dict = Collection.new(kind)
+  for entry in operands.chunks(2) { dict.put(entry[0], entry[1]) }
+  dict.into_value()
+}

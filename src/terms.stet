@@ -1,0 +1,152 @@
+// Terms are a script's values, written as expressions over the clock. What doesn't depend on the
+// clock is worked out as the term is made.
+import ./python/dates
+import ./python/operation { Operation }
+import ./python/value { Value }
+
+// A term's operands have lower ids than it has.
+pub type TermId = distinct Int
+
+pub type Form =
+  | constant(Value)
+  | today
+  | now
+  | applied(Operation, List<TermId>)
+  | opaque(List<TermId>)  // It's always unknown, but was made from these values of the clock.
+
+pub data Term {
+  form: Form,
+
+  // Whether unknown data has a part in it. A constant with this mark but a known value is
+  // a *guess*, such as a setting's default.
+  is_uncertain: Bool = false,
+
+  // The call of `now` that it came from, if it can change in the course of a day.
+  reading: TermId? = none,
+}
+
+pub type Terms { all: List<Term> }
+
+pub const unknown = TermId(0)
+pub const null = TermId(1)
+pub const yes = TermId(2)
+pub const no = TermId(3)
+pub const today = TermId(4)
+
+pub fn Terms.new() -> Terms {
+  Terms {
+    all: [
+      Term { form: :constant(:unknown), is_uncertain: true },
+      Term { form: :constant(:null) },
+      Term { form: :constant(:bool(true)) },
+      Term { form: :constant(:bool(false)) },
+      Term { form: :today },
+    ],
+  }
+}
+
+pub fn Terms.get(self, id: TermId) -> read Term { @all[Int(id)] }
+
+fn Terms.add(edit self, take term: Term) -> TermId {
+  @all.push(term)
+  TermId(@all.size - 1)
+}
+
+pub fn Terms.constant(edit self, take value: Value) -> TermId {
+  match value {
+    :unknown => unknown
+    :null => null
+    :bool(truth) => if truth { yes } else { no }
+    else => @add(Term { is_uncertain: value.is_unsure(), form: :constant(value) })
+  }
+}
+
+pub fn Terms.now(edit self) -> TermId { @add(Term { form: :now, reading: TermId(@all.size) }) }
+
+// The value of a term that doesn't depend on the clock.
+pub fn Terms.value(self, id: TermId) -> Value? {
+  if @get(id).form is :constant(value) { value } else { none }
+}
+
+pub fn Terms.is_on_clock(self, id: TermId) -> Bool { @get(id).form is not :constant(_) }
+
+pub fn Terms.is_unknown(self, id: TermId) -> Bool { id == unknown or @get(id).form is :opaque(_) }
+
+// Whether a test is true or false on every day, or none if that isn't sure.
+pub fn Terms.truth(self, id: TermId) -> Bool? {
+  term = @get(id)
+  if term.form is :constant(value) and not term.is_uncertain { value.truth() } else { none }
+}
+
+// Returns a term for a value that's probably this one, though unknown data may have replaced it.
+pub fn Terms.guess(edit self, id: TermId) -> TermId {
+  term = @get(id)
+  if term.is_uncertain { return id }
+  match term.form {
+    // Flags and placeholders are there to be changed, so they say nothing.
+    :constant(:null | :bool(_)) => unknown
+    :constant(_) => @add(Term { ..term, is_uncertain: true })
+    else => @add(Term { ..term, form: :applied(:identity, [id]), is_uncertain: true })
+  }
+}
+
+// Returns an unknown that remembers which of these values came from the clock.
+pub fn Terms.opaque(edit self, sources: [TermId]) -> TermId {
+  from_clock = sources.filter(id => @is_on_clock(id))
+  if from_clock.is_empty() { return unknown }
+  @add(Term { form: :opaque(from_clock), is_uncertain: true })
+}
+
+pub fn Terms.apply(edit self, operation: Operation, given: [TermId]) -> TermId {
+  if operation.is_strict() and given.any(id => @is_unknown(id)) { return @opaque(given) }
+  if given.all(id => not @is_on_clock(id)) { return @fold(operation, given) }
+  if @measures_elapsed_time(operation, given) { return unknown }
+
+  var operands = copy given
+  if @get(operands[0]).form is :now and @reads_only_the_date(operation, given) {
+    operands[0] = today
+  }
+
+  @add(Term {
+    is_uncertain: operands.any(id => @get(id).is_uncertain),
+    reading: operands.filter_map(id => @get(id).reading).first(),
+    form: :applied(operation, operands),
+  })
+}
+
+fn Terms.fold(edit self, operation: Operation, operands: [TermId]) -> TermId {
+  values = operands.filter_map(id => @value(id))
+  has_guess = operands.any(id => @get(id).is_uncertain and @value(id)?.is_unsure() == false)
+  result = @constant(operation.apply(values))
+  if has_guess { @guess(result) } else { result }
+}
+
+// The time between two readings of the clock depends on how the script runs, and not on the date.
+fn Terms.measures_elapsed_time(self, operation: Operation, operands: [TermId]) -> Bool {
+  operation is :compare(_) | :calculate(:subtract)
+    and @get(operands[0]).reading is some(first)
+    and @get(operands[1]).reading is some(second)
+    and first != second
+}
+
+// Such a term needs only one evaluation for each day.
+fn Terms.reads_only_the_date(self, operation: Operation, operands: [TermId]) -> Bool {
+  :date_function(function) = operation else return false
+  match function {
+    :year | :month | :day | :weekday | :iso_weekday | :iso_date | :ordinal | :date => true
+    :format => @value(operands[1]) is some(:text(pattern)) and dates.shows_only_the_date(pattern)
+    else => false
+  }
+}
+
+// Lists, in rising order, these terms and all that's needed to evaluate them.
+pub fn Terms.needed_for(self, roots: [TermId]) -> List<TermId> {
+  var needed = Set<TermId>(), waiting = copy roots
+  while waiting.pop() is some(id) {
+    if needed.has(id) { continue }
+    needed.add(id)
+    if @get(id).form is :applied(_, operands) { waiting.extend(operands) }
+  }
+
+  needed.keys().sorted()
+}
