@@ -12,6 +12,15 @@ pub data Outcome {
 pub const always_true = Outcome { is_true: true }
 pub const always_false = Outcome { is_false: true }
 
+pub fn Outcome.union(self, other: Outcome) -> Outcome {
+  Outcome {
+    is_true: @is_true or other.is_true,
+    is_false: @is_false or other.is_false,
+    is_unknown: @is_unknown or other.is_unknown,
+    raises: @raises or other.raises,
+  }
+}
+
 pub data Timeline { horizon: Horizon, outcomes: List<Outcome> } where outcomes.size == horizon.size
 
 // Only this module can make one, so whatever the calendar lists has come from `change_on`.

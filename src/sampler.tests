@@ -1,0 +1,41 @@
+import ./python/operators { Comparator }
+import ./timeline { date, test_horizon }
+
+fn Terms.compare_with(edit self, left: TermId, comparator: Comparator, right: Value) -> TermId {
+  limit = @constant(right)
+  @apply(:compare(comparator), [left, limit])
+}
+
+fn instant(day: Str, second: Int) -> Value {
+  :datetime(dates.midnight(date(day)) + second * micros_per_second)
+}
+
+fn change_dates(terms: Terms, term: TermId) -> List<Text> {
+  timeline = timelines(terms, [term], test_horizon())[0]
+  timeline.change_days().map(day => timeline.horizon.date(day).text())
+}
+
+test "a switch in the course of a day is one change, on that day" {
+  var all = Terms.new()
+  now = all.now()
+  after_noon = all.compare_with(now, :greater, instant("2028-02-29", 12 * 3600))
+  expect change_dates(all, after_noon) == ["2028-02-29"]
+}
+
+test "a limit at the day's last second lasts the whole day" {
+  var all = Terms.new()
+  now = all.now()
+  in_time = all.compare_with(now, :at_most, instant("2028-12-31", last_second))
+  expect change_dates(all, in_time) == ["2029-01-01"]
+}
+
+test "a condition that holds for one minute of each day is seen" {
+  var all = Terms.new()
+  now = all.now()
+  time = all.apply(:date_function(:time), [now])
+  is_due = all.compare_with(time, :equal, :time((3 * 60 + 15) * 60 * micros_per_second))
+  is_early = all.compare_with(terms.today, :less, :date(date("2030-01-01")))
+  both = all.apply(:conjunction, [is_due, is_early])
+  expect change_dates(all, both) == ["2030-01-01"]
+  expect timelines(all, [both], test_horizon())[0].outcomes[0] == always_true.union(always_false)
+}
