@@ -1,0 +1,241 @@
+"""Parses a script with Python's ast, and rewrites it in the forms of syntax.stet. Nothing is run."""
+import ast
+import importlib.util
+import sys
+import warnings
+
+from stet import (
+    Binding, Call, Class, Comparator, Comparison, Exit, Expression, Form, Function, Handler, Kind,
+    NotPython, Operator, Parameter, Span, Statement, Syntax,
+)
+
+warnings.simplefilter("ignore")  # A script's odd escapes aren't this program's business.
+sys.setrecursionlimit(10_000)  # Each `elif` of a chain is one level deeper.
+
+OPERATORS = {
+    ast.Add: Operator.add, ast.Sub: Operator.subtract, ast.Mult: Operator.multiply,
+    ast.Div: Operator.divide, ast.FloorDiv: Operator.floor_divide, ast.Mod: Operator.modulo,
+    ast.Pow: Operator.power, ast.BitOr: Operator.union,
+}
+COMPARATORS = {
+    ast.Eq: (Comparator.equal, False), ast.NotEq: (Comparator.equal, True),
+    ast.Lt: (Comparator.less, False), ast.LtE: (Comparator.at_most, False),
+    ast.Gt: (Comparator.greater, False), ast.GtE: (Comparator.at_least, False),
+    ast.Is: (Comparator.same, False), ast.IsNot: (Comparator.same, True),
+    ast.In: (Comparator.within, False), ast.NotIn: (Comparator.within, True),
+}
+KINDS = {ast.Tuple: Kind.tuple, ast.List: Kind.list, ast.Set: Kind.set}
+BINDINGS = {
+    "staticmethod": Binding.static_method, "classmethod": Binding.class_method,
+    "property": Binding.property, "cached_property": Binding.property,
+}
+SCOPES = (ast.FunctionDef, ast.AsyncFunctionDef, ast.Lambda, ast.ClassDef)
+
+
+def parse(source):
+    try:
+        text = importlib.util.decode_source(source)
+        tree = ast.parse(text)
+        writer = Writer()
+        body = writer.block(tree.body)
+    except SyntaxError as error:
+        raise NotPython(error.lineno, printable(error.msg))
+    except (ValueError, LookupError) as error:
+        raise NotPython(None, printable(str(error)))
+    except (RecursionError, MemoryError):
+        raise NotPython(None, "it's nested too deeply")
+    return Syntax(printable(text).split("\n"), writer.expressions, writer.statements, body)
+
+
+def printable(text):
+    """Python's text can hold half of a surrogate pair, and Stet's can't."""
+    return text.encode("utf-8", "backslashreplace").decode()
+
+
+def last_name(node):
+    """Returns "b" for `a.b` or `b`."""
+    return getattr(node, "attr", None) or getattr(node, "id", "")
+
+
+def own_nodes(body):
+    """Yields the nodes of a function's body, apart from those of the functions inside it."""
+    waiting = list(body)
+    while waiting:
+        node = waiting.pop()
+        yield node
+        if not isinstance(node, SCOPES):
+            waiting.extend(ast.iter_child_nodes(node))
+
+
+def literal(value):
+    match value:
+        case None: return Form.null
+        case bool(): return Form.truth(value)
+        case int() if abs(value) < 2**63: return Form.integer(value)
+        case float(): return Form.real(value)
+        case str(): return Form.string(printable(value))
+    return Form.other([])
+
+
+class Writer:
+    """Adds expressions and statements to the flat lists. Its methods return their positions."""
+
+    def __init__(self):
+        self.expressions = []
+        self.statements = []
+
+    def add(self, node, form):
+        span = Span(node.lineno, node.col_offset, node.end_lineno, node.end_col_offset)
+        self.expressions.append(Expression(span, form))
+        return len(self.expressions) - 1
+
+    def add_statements(self, statements):
+        start = len(self.statements)
+        self.statements.extend(statements)
+        return list(range(start, len(self.statements)))
+
+    def expression(self, node):
+        return self.add(node, self.form(node))
+
+    def each(self, nodes):
+        return [self.expression(node) for node in nodes]
+
+    def or_null(self, node, parent):
+        return self.expression(node) if node else self.add(parent, Form.null)
+
+    def form(self, node):
+        one = self.expression
+        match node:
+            case ast.Constant(value): return literal(value)
+            case ast.Name(name): return Form.variable(name)
+            case ast.NamedExpr(target, value): return Form.named(target.id, one(value))
+            case ast.Attribute(value, name): return Form.attribute(one(value), name)
+            case ast.Subscript(value, ast.Slice(lower, upper, None)):
+                return Form.slice(one(value), self.or_null(lower, node), self.or_null(upper, node))
+            case ast.Subscript(value, key): return Form.subscript(one(value), one(key))
+            case ast.Call(): return Form.call(self.call(node))
+            case ast.BinOp(left, op, right) if type(op) in OPERATORS:
+                return Form.calculate(OPERATORS[type(op)], one(left), one(right))
+            case ast.UnaryOp(ast.Not(), operand): return Form.negation(one(operand))
+            case ast.UnaryOp(ast.USub(), operand):
+                return Form.calculate(Operator.multiply, one(operand), self.add(node, Form.integer(-1)))
+            case ast.UnaryOp(ast.UAdd(), value) | ast.Await(value): return self.form(value)
+            case ast.Compare(left, ops, rights):
+                links = [Comparison(*COMPARATORS[type(op)], one(right)) for op, right in zip(ops, rights)]
+                return Form.compare(one(left), links)
+            case ast.BoolOp(ast.And(), values): return Form.conjunction(self.each(values))
+            case ast.BoolOp(ast.Or(), values): return Form.disjunction(self.each(values))
+            case ast.IfExp(test, body, orelse): return Form.choice(one(test), one(body), one(orelse))
+            case ast.Tuple(items) | ast.List(items) | ast.Set(items):
+                entries = [item.value if isinstance(item, ast.Starred) else [item] for item in items]
+                return self.display(node, KINDS[type(node)], entries)
+            case ast.Dict(keys, values):
+                entries = [[key, value] if key else value for key, value in zip(keys, values)]
+                return self.display(node, Kind.dict, entries)
+            case ast.Lambda(_, body):
+                return self.function(node, "<lambda>", [ast.copy_location(ast.Return(body), body)])
+        return Form.other(self.each(child for child in ast.iter_child_nodes(node) if isinstance(child, ast.expr)))
+
+    def display(self, node, kind, entries):
+        """An entry is a list of the nodes that it adds, or one node that's spread with * or **."""
+        operator = Operator.add if kind in (Kind.tuple, Kind.list) else Operator.union
+        pieces = [[]]
+        for entry in entries:
+            if isinstance(entry, list):
+                pieces[-1].extend(self.each(entry))
+            else:
+                pieces += [Form.convert(kind, self.expression(entry)), []]
+        joined, *rest = [Form.display(kind, piece) if isinstance(piece, list) else piece for piece in pieces]
+        for piece in rest:
+            joined = Form.calculate(operator, self.add(node, joined), self.add(node, piece))
+        return joined
+
+    def call(self, node):
+        positional = [argument for argument in node.args if not isinstance(argument, ast.Starred)]
+        keywords = [(keyword.arg, self.expression(keyword.value)) for keyword in node.keywords if keyword.arg]
+        is_spread = len(positional) + len(keywords) < len(node.args) + len(node.keywords)
+        return Call(self.expression(node.func), self.each(positional), keywords, is_spread)
+
+    def function(self, node, name, body):
+        arguments = node.args
+        positional = arguments.posonlyargs + arguments.args
+        defaults = [None] * (len(positional) - len(arguments.defaults)) + arguments.defaults
+        parameters = [
+            Parameter(argument.arg, self.expression(default) if default else None, argument in positional)
+            for argument, default in zip(positional + arguments.kwonlyargs, defaults + arguments.kw_defaults)
+        ]
+        parameters += [Parameter(rest.arg, None, False) for rest in (arguments.vararg, arguments.kwarg) if rest]
+        decorators = [last_name(decorator) for decorator in getattr(node, "decorator_list", [])]
+        inner = list(own_nodes(body))
+        return Form.function(Function(
+            name,
+            next((BINDINGS[word] for word in decorators if word in BINDINGS), Binding.plain),
+            parameters,
+            [word for each in inner if isinstance(each, ast.Global) for word in each.names],
+            [word for each in inner if isinstance(each, ast.Nonlocal) for word in each.names],
+            any(isinstance(each, (ast.Yield, ast.YieldFrom)) for each in inner),
+            self.block(body),
+        ))
+
+    def block(self, nodes):
+        return self.add_statements([statement for node in nodes for statement in self.rewrite(node)])
+
+    def define(self, node, name, form):
+        return Statement.assign([self.add(node, Form.variable(name))], self.add(node, form))
+
+    def rewrite(self, node):
+        """Returns the statements that stand for one of Python's."""
+        one, block = self.expression, self.block
+        match node:
+            case ast.Expr(ast.Call(callee) as value) if self.is_exit(callee):
+                return [Statement.leave(Exit.raises, one(value))]
+            case ast.Expr(value): return [Statement.evaluate(one(value))]
+            case ast.Assign(targets, value): return [Statement.assign(self.each(targets), one(value))]
+            case ast.AnnAssign(target, _, value) if value: return [Statement.assign([one(target)], one(value))]
+            case ast.AugAssign(target, op, value):
+                return [Statement.assign([one(target)], one(ast.copy_location(ast.BinOp(target, op, value), node)))]
+            case ast.If(test, body, orelse): return [Statement.branch(one(test), block(body), block(orelse))]
+            case ast.Assert(test):
+                failure = self.add_statements([Statement.leave(Exit.raises, self.add(node, Form.null))])
+                return [Statement.branch(one(test), [], failure)]
+            case ast.While(test, body, orelse): return [Statement.while_loop(one(test), block(body), block(orelse))]
+            case ast.For(target, items, body, orelse) | ast.AsyncFor(target, items, body, orelse):
+                return [Statement.for_loop(one(target), one(items), block(body), block(orelse))]
+            case ast.Try(body, handlers, orelse, final) | ast.TryStar(body, handlers, orelse, final):
+                return [Statement.attempt(block(body), [self.handler(each) for each in handlers], block(orelse), block(final))]
+            case ast.With(items, body) | ast.AsyncWith(items, body):
+                return [self.enter(item) for item in items] + [each for inner in body for each in self.rewrite(inner)]
+            case ast.Return(value): return [Statement.leave(Exit.returns, self.or_null(value, node))]
+            case ast.Raise(value): return [Statement.leave(Exit.raises, self.or_null(value, node))]
+            case ast.Break(): return [Statement.leave(Exit.breaks, self.add(node, Form.null))]
+            case ast.Continue(): return [Statement.leave(Exit.continues, self.add(node, Form.null))]
+            case ast.FunctionDef(name) | ast.AsyncFunctionDef(name):
+                return [self.define(node, name, self.function(node, name, node.body))]
+            case ast.ClassDef(name, bases, _, body):
+                fields = [last_name(each.target) for each in body if isinstance(each, ast.AnnAssign)]
+                return [self.define(node, name, Form.new_class(Class(self.each(bases), fields, block(body))))]
+            case ast.Import(aliases): return [self.import_module(node, alias) for alias in aliases]
+            case ast.ImportFrom(_, aliases): return [self.import_name(node, alias) for alias in aliases]
+        return []
+
+    def is_exit(self, callee):
+        return last_name(callee) in ("exit", "_exit", "quit") and (
+            isinstance(callee, ast.Name) or last_name(callee.value) in ("sys", "os"))
+
+    def handler(self, node):
+        types = node.type.elts if isinstance(node.type, ast.Tuple) else [node.type] if node.type else []
+        return Handler([last_name(each) for each in types], self.block(node.body))
+
+    def enter(self, item):
+        value = self.add(item.context_expr, Form.other([self.expression(item.context_expr)]))
+        return Statement.assign(self.each([item.optional_vars] if item.optional_vars else []), value)
+
+    def import_module(self, node, alias):
+        module = alias.name if alias.asname else alias.name.partition(".")[0]
+        return self.define(node, alias.asname or module, Form.module(module, 0))
+
+    def import_name(self, node, alias):
+        module = self.add(node, Form.module(node.module or "", node.level))
+        if alias.name == "*":
+            return Statement.import_all(module)
+        return self.define(node, alias.asname or alias.name, Form.attribute(module, alias.name))

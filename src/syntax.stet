@@ -1,0 +1,114 @@
+// A script's syntax tree, which syntax.py makes with Python's `ast`. It rewrites Python's many
+// forms into these few: `def f` becomes an assignment, `match` a chain of branches, and so on.
+//
+// The tree is kept in flat lists, because a deeply nested value can't cross from Python.
+import ./python/operators { Comparator, Operator }
+import ./python/value { Kind }
+
+pub port Parser {
+  parse(source: [u8]) readonly -> Syntax fails NotPython
+}
+
+pub data NotPython { line: Int?, message: Text }
+
+pub type ExpressionId = distinct Int
+pub type StatementId = distinct Int
+pub type Block = List<StatementId>
+
+pub data Syntax {
+  lines: List<Text>,
+  expressions: List<Expression>,
+  statements: List<Statement>,
+  body: Block,
+}
+
+// Lines count from 1, and columns are bytes from 0.
+pub data Span { line: Int, column: Int, end_line: Int, end_column: Int }
+
+pub data Expression { span: Span, form: Form }
+
+pub type Form =
+  | null
+  | truth(Bool)
+  | integer(Int)
+  | real(F64)
+  | string(Text)
+  | variable(Text)
+  | named(Text, ExpressionId)  // `name := value`
+  | attribute(ExpressionId, Text)
+  | subscript(ExpressionId, ExpressionId)
+  | slice(ExpressionId, ExpressionId, ExpressionId)
+  | call(Call)
+  | calculate(Operator, ExpressionId, ExpressionId)
+  | compare(ExpressionId, List<Comparison>)
+  | negation(ExpressionId)
+  | conjunction(List<ExpressionId>)
+  | disjunction(List<ExpressionId>)
+  | choice(ExpressionId, ExpressionId, ExpressionId)  // The test comes first.
+  | display(Kind, List<ExpressionId>)                 // A dict has keys and values in turn.
+  | convert(Kind, ExpressionId)
+  | formatted(ExpressionId, Text)  // One field of an f-string.
+  | emit(ExpressionId)             // `yield`. A comprehension is a call of a generator.
+  | function(Function)
+  | new_class(Class)
+  | module(Text, Int)          // A dotted name, and the number of dots before it.
+  | other(List<ExpressionId>)  // Anything else, with the expressions inside it.
+
+pub data Comparison { comparator: Comparator, is_negated: Bool, right: ExpressionId }
+
+pub data Call {
+  callee: ExpressionId,
+  positional: List<ExpressionId>,
+  keywords: List<(Text, ExpressionId)>,
+  is_spread: Bool,  // Whether it has `*` or `**` arguments, which are left out here.
+}
+
+pub type Binding = plain | static_method | class_method | property
+
+pub data Parameter { name: Text, fallback: ExpressionId?, is_positional: Bool }
+
+pub data Function {
+  name: Text,
+  binding: Binding,
+  parameters: List<Parameter>,
+  globals: List<Text>,
+  nonlocals: List<Text>,
+  is_generator: Bool,
+  body: Block,
+}
+
+// `fields` are the annotated names, which a dataclass or a NamedTuple takes as arguments.
+pub data Class { bases: List<ExpressionId>, fields: List<Text>, body: Block }
+
+pub type Exit = returns | raises | breaks | continues
+
+// A handler that names no exception catches them all.
+pub data Handler { exceptions: List<Text>, body: Block }
+
+pub type Statement =
+  | evaluate(ExpressionId)
+  | assign(List<ExpressionId>, ExpressionId)
+  | branch(ExpressionId, Block, Block)
+  | while_loop(ExpressionId, Block, Block)
+  | for_loop(ExpressionId, ExpressionId, Block, Block)
+  | attempt(Block, List<Handler>, Block, Block)  // The last blocks are its `else` and `finally`.
+  | leave(Exit, ExpressionId)
+  | import_all(ExpressionId)
+
+pub fn Syntax.expression(self, id: ExpressionId) -> read Expression { @expressions[Int(id)] }
+
+pub fn Syntax.statement(self, id: StatementId) -> read Statement { @statements[Int(id)] }
+
+// Returns the source that a span covers, as one line. Python 3.11 can give wrong columns inside an
+// f-string, and there this returns the whole line.
+pub fn Syntax.quote(self, span: Span) -> Text {
+  var pieces = List<Str>()
+  for number in span.line..=span.end_line {
+    line = @lines.get(number - 1) else break
+    start = if number == span.line { span.column } else { 0 }
+    end = if number == span.end_line { span.end_column } else { line.size }
+    pieces.push((line.slice(start, end) else line).trim())
+  }
+
+  pieces.join(" ")
+}
