@@ -272,3 +272,15 @@ pub fn iso_text(value: Value, separator: Str) -> Text? {
     else => none
   }
 }
+
+pub fn constant(name: Str) -> Value? {
+  match name {
+    "datetime.date.min" => date_value(:datetime(earliest_datetime))
+    "datetime.date.max" => date_value(:datetime(latest_datetime))
+    "datetime.datetime.min" => :datetime(earliest_datetime)
+    "datetime.datetime.max" => :datetime(latest_datetime)
+    "datetime.time.min" => :time(0)
+    "datetime.time.max" => :time(micros_per_day - 1)
+    else => none
+  }
+}

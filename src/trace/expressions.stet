@@ -1,0 +1,111 @@
+// Turns expressions into terms.
+part of tracer
+
+fn Tracer.follow(edit self, id: ExpressionId) -> TermId {
+  syntax = @syntax()
+  expression = syntax.expression(id)
+  span = expression.span
+  match expression.form {
+    :null => null
+    :truth(truth) => @terms.constant(:bool(truth))
+    :integer(number) => @terms.constant(:int(number))
+    :real(number) => @terms.constant(:float(number))
+    :string(text) => @terms.constant(:text(text))
+    :variable(name) => @variable(name)
+    :named(name, source) => {
+      value = @follow(source)
+      @assign_variable(name, value)
+      value
+    }
+    :attribute(owner, name) => @attribute(@follow(owner), name)
+    :call(call) => @follow_call(call)
+    :calculate(operator, left, right) => @apply(:calculate(operator), [left, right])
+    :compare(left, links) => @follow_comparison(span, left, links)
+    :display(kind, items) => @apply(:build(kind), items)
+    :module(name, _) => @library(name)
+    :other(inner) => @terms.opaque(@follow_each(inner))
+    else => unknown
+  }
+}
+
+fn Tracer.follow_each(edit self, ids: [ExpressionId]) -> List<TermId> { ids.map(id => @follow(id)) }
+
+fn Tracer.apply(edit self, operation: Operation, operands: [ExpressionId]) -> TermId {
+  values = @follow_each(operands)
+  @terms.apply(operation, values)
+}
+
+// A chain such as `first <= today <= last` is one condition.
+fn Tracer.follow_comparison(
+  edit self,
+  span: Span,
+  first: ExpressionId,
+  links: [Comparison],
+) -> TermId {
+  var left = @follow(first), whole: TermId? = none
+  for link in links {
+    right = @follow(link.right)
+    var holds = @terms.apply(:compare(link.comparator), [left, right])
+    if link.is_negated { holds = @terms.apply(:negation, [holds]) }
+    whole = if whole is some(earlier) {
+      @terms.apply(:conjunction, [earlier, holds])
+    } else {
+      holds
+    }
+
+    left = right
+  }
+
+  result = whole else panic("a comparison has an operator")
+  @add_site(span, :condition([]), result)
+  result
+}
+
+fn Tracer.attribute(edit self, owner: TermId, name: Str) -> TermId {
+  match @object(owner) {
+    some(:library(prefix)) => @library("{prefix}.{name}")
+    none => @call_library(".{name}", Arguments { positional: [owner] }) else unknown
+  }
+}
+
+type Arguments {
+  positional: List<TermId> = [],
+  keywords: List<(Text, TermId)> = [],
+  is_spread: Bool = false,  // Whether there may be others, whose values aren't known.
+}
+
+fn Arguments.all(self) -> List<TermId> { @positional + @keywords.map(((_, value)) => value) }
+
+fn Arguments.after(self, receiver: TermId) -> Arguments {
+  Arguments { ..self, positional: [receiver] + @positional }
+}
+
+fn Tracer.follow_arguments(edit self, call: Call) -> Arguments {
+  Arguments {
+    positional: @follow_each(call.positional),
+    keywords: call.keywords.map(((name, value)) => (copy name, @follow(value))),
+    is_spread: call.is_spread,
+  }
+}
+
+fn Tracer.follow_call(edit self, call: Call) -> TermId {
+  syntax = @syntax()
+  :attribute(owner, name) = syntax.expression(call.callee).form else {
+    callee = @follow(call.callee)
+    return @call(callee, @follow_arguments(call))
+  }
+
+  receiver = @follow(owner)
+  arguments = @follow_arguments(call)
+  if @object(receiver) is not none { return @call(@attribute(receiver, name), arguments) }
+  @call_library(".{name}()", arguments.after(receiver)) else @terms.opaque(arguments.all())
+}
+
+fn Tracer.call(edit self, callee: TermId, arguments: Arguments) -> TermId {
+  result = match @object(callee) {
+    some(:library(name)) => @call_library(name, arguments)
+    none => none
+  }
+
+  result else @terms.opaque(arguments.all())
+}

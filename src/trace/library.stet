@@ -1,0 +1,63 @@
+// Calls of Python's library, among them those that read the clock. A method's name is written as
+// ".weekday()" and an attribute's as ".year", and both take their owner as the first argument.
+part of tracer
+
+const date_functions: Map<Text, DateFunction> = Map.of_pairs(
+  DateFunction.all.flat_map(function => function.python.words().map(name => (Text(name), function)))
+)
+
+const clock_functions: List<Text> = [
+  "datetime.date.today",
+  "datetime.datetime.now",
+  "datetime.datetime.today",
+  "datetime.datetime.utcnow",
+  "time.time",
+]
+
+const weekday_names = ["MONDAY", "TUESDAY", "WEDNESDAY", "THURSDAY", "FRIDAY", "SATURDAY", "SUNDAY"]
+
+// Returns the module, class, function or constant that has this dotted name.
+fn Tracer.library(edit self, name: Str) -> TermId {
+  if weekday_names.find(name.trim_prefix("calendar.")) is some(weekday) {
+    return @terms.constant(:int(weekday))
+  }
+
+  if dates.constant(name) is some(value) { return @terms.constant(value) }
+  is_modeled = name is "datetime" | "time" | "calendar"
+    or date_functions.has(name)
+    or clock_functions.has(name)
+  if is_modeled { @add_object(:library(name)) } else { unknown }
+}
+
+// Returns none if the function isn't modeled, or isn't with these arguments.
+fn Tracer.call_library(edit self, name: Str, arguments: Arguments) -> TermId? {
+  if @read_clock(name, arguments) is some(reading) { return reading }
+  function = try date_functions.get(name)
+  @terms.apply(:date_function(function), try bind(function.parameters, arguments))
+}
+
+fn Tracer.read_clock(edit self, name: Str, arguments: Arguments) -> TermId? {
+  match (name, arguments.positional) {
+    ("datetime.date.today", _) => terms.today
+    ("time.time", _) => @apply_to_now(:timestamp, [])
+    ("time.localtime" | "time.gmtime", []) => @apply_to_now(:struct_time, [])
+    ("time.strftime", [pattern]) => @apply_to_now(:format, [pattern])
+    else => if clock_functions.has(name) { @terms.now() } else { none }
+  }
+}
+
+fn Tracer.apply_to_now(edit self, function: DateFunction, others: [TermId]) -> TermId {
+  now = @terms.now()
+  @terms.apply(:date_function(function), [now] + others)
+}
+
+// Returns an operand for each parameter. One that's left out is null, and so is a time zone.
+fn bind(parameters: Str, arguments: Arguments) -> List<TermId>? {
+  names = parameters.words().list()
+  if arguments.is_spread or arguments.positional.size > names.size { return none }
+  var operands = copy arguments.positional
+  operands.grow_to(names.size, null)
+  for (name, value) in arguments.keywords { operands[try names.find(name)] = value }
+  if names.find_where(name => name is "tz" | "tzinfo") is some(zone) { operands[zone] = null }
+  operands
+}

@@ -1,0 +1,57 @@
+// The values of the scripts' variables. Writes can be taken back, so that both sides of a branch
+// can start from the same state.
+import ../terms { TermId }
+
+// A position in the tracer's list of scopes.
+pub type ScopeId = Size
+
+pub type Slot = | variable(ScopeId, Text)
+
+pub type Writes = Map<Slot, TermId>
+
+pub type Store {
+  values: Map<Slot, TermId> = Map(),
+  journal: List<(Slot, TermId?)> = [],  // Each write's slot, and what it held before.
+}
+
+pub data Mark { writes: Size, scopes: Size }
+
+pub fn Store.new() -> Store { Store {} }
+
+pub fn Store.get(self, slot: Slot) -> TermId? { try @values.get(slot) }
+
+pub fn Store.set(edit self, take slot: Slot, value: TermId) {
+  @journal.push((slot, @get(slot)))
+  @values[slot] = value
+}
+
+pub fn Store.mark(self, scopes: Size) -> Mark { Mark { writes: @journal.size, scopes } }
+
+// Takes back the writes since the mark, and returns them. Those to newer scopes stay, since nothing
+// on the branch's other side can refer to these.
+pub fn Store.rewind(edit self, mark: Mark) -> Writes {
+  var writes = Writes()
+  for (slot, before) in reverse @journal.split_off(mark.writes) {
+    if slot is :variable(scope, _) and scope >= mark.scopes { continue }
+    _ = writes.get_or_insert(slot, @values[slot])
+    if before is some(value) { @values[slot] = value } else { _ = @values.swap_remove(slot) }
+  }
+
+  writes
+}
+
+test "a rewind restores the older scopes, and returns their last writes" {
+  var store = Store.new()
+  store.set(:variable(0, "a"), TermId(1))
+  mark = store.mark(scopes: 1)
+  for value in [2, 3] {
+    for slot in [Slot.variable(0, "a"), :variable(0, "b"), :variable(1, "c")] {
+      store.set(slot, TermId(value))
+    }
+  }
+
+  expect store.rewind(mark)
+    == Map.of_pairs([(Slot.variable(0, "a"), TermId(3)), (:variable(0, "b"), TermId(3))])
+  expect store.get(:variable(0, "a")) == TermId(1) and store.get(:variable(0, "b")) is none
+  expect store.get(:variable(1, "c")) == TermId(3)
+}

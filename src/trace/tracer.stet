@@ -1,0 +1,83 @@
+// Walks through the scripts as Python would run them, with terms in place of values, and notes each
+// site that depends on the clock. Where a test isn't the same on every day, it takes both sides.
+part expressions, library, statements
+
+import ../python/dates { DateFunction }
+import ../python/operation { Operation }
+import ../sites { Place, Role, Script, Site, SiteId, Trace }
+import ../syntax { Block, Call, Comparison, ExpressionId, Span, StatementId, Syntax }
+import ../terms { TermId, Terms, no, null, unknown, yes }
+import ./store { Mark, ScopeId, Slot, Store, Writes }
+
+// What a `Value.object` stands for.
+type Object =
+  | library(Text)  // A part of Python's library that's modeled, by its dotted name.
+
+// A script's own scope has the script's position as its id.
+type Scope { script: Size }
+
+// Where the tracer is, and what's known there.
+type Context { scope: ScopeId, guard: TermId = yes, is_uncertain: Bool = false }
+
+type Tracer {
+  scripts: List<Script>,
+  scopes: List<Scope>,
+  terms: Terms = Terms.new(),
+  store: Store = Store.new(),
+  objects: List<Object> = [],
+  context: Context = Context { scope: 0 },
+  sites: List<Site> = [],
+  site_of: Map<TermId, SiteId> = Map(),
+}
+
+pub fn trace(scripts: [Script]) -> Trace {
+  var tracer = Tracer {
+    scripts: copy scripts,
+    scopes: List.filled_by(scripts.size, script => Scope { script }),
+  }
+
+  for script in 0..scripts.size { tracer.load(script) }
+  Trace { terms: tracer.terms, sites: tracer.sites }
+}
+
+fn Tracer.load(edit self, script: Size) {
+  @context = Context { scope: script }
+  main_name = @terms.constant(:text("__main__"))
+  @assign_variable("__name__", main_name)
+  syntax = @syntax()
+  @run_block(syntax.body)
+}
+
+fn Tracer.script(self) -> Size { @scopes[@context.scope].script }
+
+fn Tracer.syntax(self) -> Frozen<Syntax> { @scripts[@script()].syntax }
+
+fn Tracer.add_object(edit self, take object: Object) -> TermId {
+  @objects.push(object)
+  @terms.constant(:object(@objects.size - 1))
+}
+
+fn Tracer.object(self, term: TermId) -> Object? {
+  if @terms.value(term) is some(:object(number)) { @objects[number] } else { none }
+}
+
+fn Tracer.variable(edit self, name: Str) -> TermId {
+  @store.get(:variable(@context.scope, name)) else unknown
+}
+
+fn Tracer.assign_variable(edit self, name: Str, value: TermId) {
+  @store.set(:variable(@context.scope, name), value)
+}
+
+// Notes a site, if the clock has a part in it.
+fn Tracer.add_site(edit self, span: Span, take role: Role, term: TermId) {
+  if not @terms.is_on_clock(term) { return }
+  @site_of[term] = @sites.size
+  @sites.push(Site {
+    place: Place { script: @script(), span },
+    role,
+    term,
+    guard: @context.guard,
+    is_uncertain: @context.is_uncertain,
+  })
+}
