@@ -1,5 +1,6 @@
 // Evaluates terms on each day.
-import ./horizon { Day, Horizon }
+import time { Date }
+import ./horizon { Horizon }
 import ./python/dates
 import ./python/operation { Operation }
 import ./python/value { Value, micros_per_second, order }
@@ -16,20 +17,18 @@ type Step { operation: Operation, operands: List<Size>, result: Size, reads_time
 type Standing = List<Int>
 
 type Sampler {
-  horizon: Horizon,
   values: List<Value> = [],
   is_stale: List<Bool> = [],  // Whether a value has changed, so that its users have to be redone.
   todays: List<Size> = [],
   nows: List<Size> = [],
   steps: List<Step> = [],
-  outputs: List<Size> = [],
 
   // The seconds at which to evaluate a day, by how its comparisons stand at its two ends.
   telling_seconds: Map<Standing, List<Int>> = Map(),
 }
 
-fn Sampler.new(terms: Terms, roots: [TermId], horizon: Horizon) -> Sampler {
-  var sampler = Sampler { horizon }, positions = Map<TermId, Size>()
+fn Sampler.new(terms: Terms, roots: [TermId]) -> Sampler {
+  var sampler = Sampler {}, positions = Map<TermId, Size>()
   for at, id in terms.needed_for(roots) {
     positions[id] = at
     sampler.values.push(terms.value(id) else :unknown)
@@ -47,7 +46,6 @@ fn Sampler.new(terms: Terms, roots: [TermId], horizon: Horizon) -> Sampler {
     }
   }
 
-  sampler.outputs = roots.map(root => positions[root])
   sampler
 }
 
@@ -59,8 +57,7 @@ fn Sampler.set(edit self, at: Size, take value: Value) {
   }
 }
 
-fn Sampler.move_to(edit self, day: Day, second: Int) {
-  date = @horizon.date(day)
+fn Sampler.move_to(edit self, date: Date, second: Int) {
   for index in 0..@todays.size { @set(@todays[index], :date(date)) }
   for index in 0..@nows.size {
     @set(@nows[index], :datetime(dates.midnight(date) + second * micros_per_second))
@@ -79,9 +76,9 @@ fn Sampler.move_to(edit self, day: Day, second: Int) {
   @is_stale.fill(false)
 }
 
-fn Sampler.standing_at(edit self, day: Day, second: Int) -> Standing {
-  @move_to(day, second)
-  var standing = @outputs.map(at => truth_code(@values[at]))
+fn Sampler.standing_at(edit self, date: Date, second: Int) -> Standing {
+  @move_to(date, second)
+  var standing: Standing = [truth_code(@values[@values.size - 1])]
   for step in @steps {
     if step.reads_time_of_day and step.operation is :compare(_) {
       sign = order(@values[step.operands[0]], @values[step.operands[1]])
@@ -102,14 +99,13 @@ fn truth_code(value: Value) -> Int {
 
 // Trying every minute of every day would be slow. So that's done for the first day of each sort,
 // which finds one time for each way that the comparisons can stand.
-fn Sampler.seconds_to_try(edit self, day: Day) -> List<Int> {
-  if @nows.is_empty() { return [0] }
-  sort = @standing_at(day, 0) + @standing_at(day, last_second)
+fn Sampler.seconds_to_try(edit self, date: Date) -> List<Int> {
+  sort = @standing_at(date, 0) + @standing_at(date, last_second)
   if @telling_seconds.get(sort) is some(known) { return known }
 
   var seen = Map<Standing, Int>()
   for second in List.filled_by(24 * 60, minute => minute * 60) + [last_second] {
-    standing = @standing_at(day, second)
+    standing = @standing_at(date, second)
     _ = seen.get_or_insert(standing, second)
   }
 
@@ -117,39 +113,33 @@ fn Sampler.seconds_to_try(edit self, day: Day) -> List<Int> {
   seen.values()
 }
 
-// Returns an outcome for each root.
-fn Sampler.outcomes_on(edit self, day: Day) -> List<Outcome> {
-  var outcomes = List.filled(@outputs.size, Outcome {})
-  for second in @seconds_to_try(day) {
-    @move_to(day, second)
-    for index, at in @outputs {
-      edit outcome = outcomes[index]
-      match @values[at].truth() {
-        some(true) => outcome.is_true = true
-        some(false) => outcome.is_false = true
-        none => if @values[at] is :raised(_) {
-          outcome.raises = true
-        } else {
-          outcome.is_unknown = true
-        }
-      }
-    }
-  }
-
-  outcomes
+fn Sampler.outcome_on(edit self, date: Date) -> Outcome {
+  if @nows.is_empty() { return @outcome_at(date, 0) }
+  var outcome = Outcome {}
+  for second in @seconds_to_try(date) { outcome = outcome.union(@outcome_at(date, second)) }
+  outcome
 }
 
-pub fn timelines(terms: Terms, roots: [TermId], horizon: Horizon) -> List<Timeline> {
-  var sampler = Sampler.new(terms, roots, horizon)
-  var columns = List.filled(roots.size, List<Outcome>())
-  for day in 0..horizon.size {
-    for index, outcome in sampler.outcomes_on(day) { columns[index].push(outcome) }
+// The term that's sampled is the last, since it comes after all that it needs.
+fn Sampler.outcome_at(edit self, date: Date, second: Int) -> Outcome {
+  @move_to(date, second)
+  result = @values[@values.size - 1]
+  match result.truth() {
+    some(true) => always_true
+    some(false) => always_false
+    none => if result is :raised(_) {
+      Outcome { raises: true }
+    } else {
+      Outcome { is_unknown: true }
+    }
   }
+}
 
-  var results = List<Timeline>()
-  for edit outcomes in columns { count_switches_from_their_day(edit outcomes) }
-  for outcomes in take columns { results.push(Timeline { horizon, outcomes }) }
-  results
+pub fn timeline(terms: Terms, term: TermId, horizon: Horizon) -> Timeline {
+  var sampler = Sampler.new(terms, [term])
+  var outcomes = List.filled_by(horizon.size, day => sampler.outcome_on(horizon.date(day)))
+  count_switches_from_their_day(edit outcomes)
+  Timeline { horizon, outcomes }
 }
 
 // A switch at noon is one change, on that day, and not a change then and another the day after.
@@ -160,28 +150,4 @@ fn count_switches_from_their_day(edit outcomes: [Outcome]) {
       outcomes[day] = after
     }
   }
-}
-
-// Returns the first day from `start` up to `end` on which a term can be true.
-pub fn first_possible_day(
-  terms: Terms,
-  term: TermId,
-  horizon: Horizon,
-  start: Day,
-  end: Day,
-) -> Day? {
-  var sampler = Sampler.new(terms, [term], horizon)
-  for day in start..end {
-    outcome = sampler.outcomes_on(day)[0]
-    if outcome.is_true or outcome.is_unknown { return day }
-  }
-
-  none
-}
-
-// Returns a term's value as a day begins.
-pub fn value_on(terms: Terms, term: TermId, horizon: Horizon, day: Day) -> Value {
-  var sampler = Sampler.new(terms, [term], horizon)
-  sampler.move_to(day, 0)
-  sampler.values[sampler.outputs[0]]
 }

@@ -11,8 +11,8 @@ fn instant(day: Str, second: Int) -> Value {
 }
 
 fn change_dates(terms: Terms, term: TermId) -> List<Text> {
-  timeline = timelines(terms, [term], test_horizon())[0]
-  timeline.change_days().map(day => timeline.horizon.date(day).text())
+  sampled = timeline(terms, term, test_horizon())
+  sampled.change_days().map(day => sampled.horizon.date(day).text())
 }
 
 test "a switch in the course of a day is one change, on that day" {
@@ -37,5 +37,5 @@ test "a condition that holds for one minute of each day is seen" {
   is_early = all.compare_with(terms.today, :less, :date(date("2030-01-01")))
   both = all.apply(:conjunction, [is_due, is_early])
   expect change_dates(all, both) == ["2030-01-01"]
-  expect timelines(all, [both], test_horizon())[0].outcomes[0] == always_true.union(always_false)
+  expect timeline(all, both, test_horizon()).outcomes[0] == always_true.union(always_false)
 }
