@@ -1,0 +1,88 @@
+// Writes a calendar as text, with a line for each finding.
+import printf
+import ./calendar { Calendar, Entry }
+import ./horizon { Horizon }
+import ./sites { Place, Script, Site }
+import ./timeline { Change, always_false, always_true }
+
+const max_quote_chars = 100
+
+// `when` is a date or a rhythm.
+type Line { when: Text, place: Place, is_possible: Bool, what: Text = "" }
+
+pub fn text(calendar: Calendar, sites: [Site], scripts: [Script]) -> Text {
+  horizon = calendar.horizon
+  period = "from {horizon.date(horizon.start())} to {horizon.date(horizon.end() - 1)}"
+  changes = calendar.entries.map(entry => entry_line(entry, sites[entry.site], horizon))
+  rhythms = calendar.rhythms.map(recurring => Line {
+    when: recurring.rhythm.words(),
+    place: sites[recurring.site].place,
+    is_possible: recurring.is_possible,
+  })
+
+  var sections = [
+    section("Changes {period}", in_order_of_date(changes), scripts) else "No changes {period}\n",
+    section("Rhythms, which don't expire", in_order_of_place(rhythms), scripts),
+  ]
+  sections.filter_map(each_section => each_section).join("\n")
+}
+
+fn in_order_of_place(lines: [Line]) -> List<Line> {
+  lines.sorted_by(line => (line.place.script, line.place.span.line, line.place.span.column))
+}
+
+fn in_order_of_date(lines: [Line]) -> List<Line> {
+  in_order_of_place(lines).sorted_by(line => line.when[..])
+}
+
+fn entry_line(entry: Entry, site: Site, horizon: Horizon) -> Line {
+  Line {
+    when: horizon.date(entry.change.day).text(),
+    place: site.place,
+    is_possible: entry.is_possible,
+    what: "{switch_words(entry.change)} {duration_words(entry, horizon)}",
+  }
+}
+
+fn switch_words(change: Change) -> Str {
+  if change.after == always_true { return "becomes true" }
+  if change.after == always_false { return "becomes false" }
+  if not change.after.is_unknown { return "becomes true for part of the day" }
+  is_less_true = change.before.is_true or (change.after.is_false and not change.before.is_false)
+  if is_less_true { "may become false" } else { "may become true" }
+}
+
+fn duration_words(entry: Entry, horizon: Horizon) -> Text {
+  until = entry.change.until else return "for good"
+  "through {horizon.date(until - 1)}{if entry.comes_back { ", and again later" } else { "" }}"
+}
+
+// A function that's called from several places can give the same line for each. It's printed once,
+// and as certain if any of them is.
+fn section(title: Str, lines: [Line], scripts: [Script]) -> Text? {
+  if lines.is_empty() { return none }
+  var distinct = Map<(Text, Place, Text), Line>()
+  for line in lines {
+    edit first = distinct.get_or_insert((line.when, line.place, line.what), line)
+    first.is_possible = first.is_possible and line.is_possible
+  }
+
+  width = lines.map(line => line.when.size).max() else 0
+  "{title}\n" + distinct.map((_, line) => line.text(width, scripts[line.place.script])).join("")
+}
+
+fn Line.text(self, width: Int, script: Script) -> Text {
+  source = script.syntax.quote(@place.span)
+  start = source.first_chars(max_quote_chars)
+  notes = [if @is_possible { "possible" } else { "" }, @what].filter(note => not note.is_empty())
+  columns = [
+    @when.pad_end(width),
+    "{script.path}:{@place.span.line}",
+    (
+      notes.map(note => "{note}: ").join("")
+        + start
+        + if start.size < source.size { "…" } else { "" }
+    ),
+  ]
+  "  {printf.replace_control_chars(columns.filter(column => not column.is_empty()).join("  "))}\n"
+}
