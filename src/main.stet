@@ -1,1 +1,50 @@
-fn main() {}
+// expiry-calendar [--from DATE] [--years N] PATH...
+import cli
+import io
+import system
+import time { Date }
+import zone
+import ./calendar
+import ./horizon { Horizon }
+import ./report
+import ./sources
+import ./trace/tracer
+
+type Paths = List<cli.File> where it.size > 0
+type Years = Int where it >= 1, "must be at least 1"
+
+// Lists the future days on which Python scripts will start behaving differently.
+data Options {
+  paths: Paths,       // scripts, or folders to search for them
+  from: Date?,        // the calendar's first day, as YYYY-MM-DD (default: today)
+  years: Years = 20,  // how many years it covers
+}
+
+Options is cli.Cli { paths as "PATH", from as "--from DATE", years as "--years N" }
+
+fn local_today() -> Date { zone.local(system.time_zone()).to_local(Clock.now()).date }
+
+fn complain(exit_code: u8, message: Str) -> u8 {
+  io.report(exit_code, "expiry-calendar: {system.unquoted_line(message)}")
+}
+
+fn main() -> u8 {
+  options = cli.read<Options>("expiry-calendar") catch e { return cli.report(e) }
+  start = (options.from else local_today()) catch e { return complain(2, "{e}, so give --from") }
+  horizon = Horizon.of(start, options.years)
+    else return complain(2, "the calendar has to lie between the years 43 and 9957")
+
+  found = sources.read(options.paths)
+  for problem in found.problems { _ = complain(1, problem) }
+  if found.scripts.is_empty() { return 1 }
+
+  trace = tracer.trace(found.scripts)
+  var text = report.text(calendar.of(trace, horizon), trace.sites, found.scripts)
+  is_complete = found.problems.is_empty()
+  if not is_complete {
+    text.add("\nThis calendar is incomplete, as not everything could be read.\n")
+  }
+
+  io.write_stdout(text) catch e { return complain(3, "the output is incomplete: {e}") }
+  if is_complete { 0 } else { 1 }
+}

@@ -32,7 +32,8 @@ pub fn Store.mark(self, scopes: Size) -> Mark { Mark { writes: @journal.size, sc
 pub fn Store.rewind(edit self, mark: Mark) -> Writes {
   var writes = Writes()
   for (slot, before) in reverse @journal.split_off(mark.writes) {
-    if slot is :variable(scope, _) and scope >= mark.scopes { continue }
+    :variable(scope, _) = slot
+    if scope >= mark.scopes { continue }
     _ = writes.get_or_insert(slot, @values[slot])
     if before is some(value) { @values[slot] = value } else { _ = @values.swap_remove(slot) }
   }
