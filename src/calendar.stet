@@ -1,9 +1,9 @@
 // Decides what goes on the calendar.
-import ./horizon { Day, Horizon }
+import ./horizon { Day, Horizon, margin_days }
 import ./rhythm { Rhythm }
 import ./sampler
 import ./sites { Site, SiteId, Trace }
-import ./timeline { Change, Timeline }
+import ./timeline { Change, Timeline, repeats_weekly }
 
 pub type Entry {
   pub readonly site: SiteId,
@@ -38,7 +38,39 @@ fn entry_on(day: Day, timeline: Timeline, site: SiteId, is_uncertain: Bool) -> E
   }
 }
 
-type Judge { trace: read Trace, calendar: Calendar }
+// The days on which the calendar lists a condition as a whole.
+fn days_to_list(timeline: Timeline) -> List<Day> {
+  // A regular weekend rule is never called an expiry.
+  claim if repeats_weekly(timeline.outcomes) { result.is_empty() }
+
+  // Each day is one that the calendar covers, and differs from the day before.
+  claim every day in result {
+    timeline.horizon.covers(day) and timeline.outcomes[day] != timeline.outcomes[day - 1]
+  }
+
+  // Every switch for good in those years is there.
+  claim every day in timeline.horizon.start()..timeline.horizon.end() {
+    if timeline.outcomes[day] != timeline.outcomes[day - 1]
+        and (every later in day..day + margin_days {
+          timeline.outcomes[later] == timeline.outcomes[day]
+        }) {
+      result.has(day)
+    }
+  }
+
+  var days = List<Day>()
+  for day in timeline.horizon.start()..timeline.horizon.end() {
+    if timeline.is_one_time(day) { days.push(day) }
+  }
+
+  days
+}
+
+type Judge {
+  trace: read Trace,
+  calendar: Calendar,
+  found: Map<SiteId, List<Entry>> = Map(),  // What each condition would list, if it stood alone.
+}
 
 pub fn of(trace: Trace, horizon: Horizon) -> Calendar {
   var judge = Judge { trace, calendar: Calendar { horizon } }
@@ -56,13 +88,43 @@ fn Judge.is_uncertain(self, id: SiteId) -> Bool {
   @site(id).is_uncertain or @trace.terms.get(@site(id).term).is_uncertain
 }
 
+// A condition's parts come before it among the sites, so they've been judged already.
 fn Judge.judge_condition(edit self, id: SiteId) {
+  site = @site(id)
+  :condition(parts) = site.role
   timeline = @timeline(id)
-  days =
-    timeline.change_days().filter(day => timeline.horizon.covers(day) and timeline.is_one_time(day))
-  entries = days.filter_map(day => entry_on(day, timeline, id, @is_uncertain(id)))
-  if entries.is_empty() { @note_rhythm(id, timeline) }
-  @calendar.entries.append(entries)
+  is_uncertain = @is_uncertain(id)
+  var entries = days_to_list(timeline).filter_map(day => entry_on(day, timeline, id, is_uncertain))
+
+  from_parts = parts.flat_map(part_id => @found.get(part_id) else [])
+  for entry in shown_through(timeline, from_parts) {
+    entries.push_unique(Entry { ..entry, is_possible: entry.is_possible or is_uncertain })
+  }
+
+  if not site.is_part or site.is_tested {
+    if entries.is_empty() { @note_rhythm(id, timeline) }
+    @calendar.entries.extend(entries)
+  }
+
+  @found[id] = entries
+}
+
+// Returns those changes of a condition's parts that matter to it, but that its own one-time changes
+// don't show. So in `year == 2028 and month >= 6`, the start of 2028 isn't listed.
+fn shown_through(whole: Timeline, from_parts: [Entry]) -> List<Entry> {
+  if from_parts.is_empty() { return [] }
+  part_days = Set.of(from_parts.map(entry => entry.change.day))
+  rhythmic_days =
+    whole.change_days().filter(day => not part_days.has(day) and not whole.is_one_time(day))
+  is_weekly = rhythm.repeats_after(whole.outcomes, 7)
+  from_parts.filter(entry => {
+    day = entry.change.day
+    is_hidden = whole.outcomes[day - 1].is_unknown and whole.outcomes[day].is_unknown
+    is_amid_rhythm =
+      rhythmic_days.any(other => other < day) and rhythmic_days.any(other => other > day)
+    not whole.is_one_time(day)
+      and (is_hidden or (not is_weekly and (whole.changes_on(day) or is_amid_rhythm)))
+  })
 }
 
 fn Judge.note_rhythm(edit self, id: SiteId, timeline: Timeline) {

@@ -43,7 +43,7 @@ fn varies_within_the_day(outcome: Outcome) -> Bool {
   [outcome.is_true, outcome.is_false, outcome.is_unknown].count(is_seen => is_seen) > 1
 }
 
-fn repeats_after(outcomes: [Outcome], days: Int) -> Bool {
+pub fn repeats_after(outcomes: [Outcome], days: Int) -> Bool {
   outcomes[days..] == outcomes[..outcomes.size - days]
 }
 

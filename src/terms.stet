@@ -114,6 +114,24 @@ pub fn Terms.apply(edit self, operation: Operation, given: [TermId]) -> TermId {
   })
 }
 
+// A guess may date a change, but it never decides which way the script goes.
+pub fn Terms.as_test(self, id: TermId) -> TermId {
+  if @is_on_clock(id) { return id }
+  match @truth(id) {
+    some(true) => yes
+    some(false) => no
+    none => unknown
+  }
+}
+
+pub fn Terms.negate(edit self, id: TermId) -> TermId { @apply(:negation, [@as_test(id)]) }
+
+pub fn Terms.both(edit self, first: TermId, second: TermId) -> TermId {
+  if first == yes or second == no { return second }
+  if second == yes or first == no { return first }
+  @apply(:conjunction, [first, second])
+}
+
 fn Terms.fold(edit self, operation: Operation, operands: [TermId]) -> TermId {
   values = operands.filter_map(id => @value(id))
   has_guess = operands.any(id => @get(id).is_uncertain and @value(id)?.is_unsure() == false)

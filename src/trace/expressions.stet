@@ -21,6 +21,9 @@ fn Tracer.follow(edit self, id: ExpressionId) -> TermId {
     :call(call) => @follow_call(call)
     :calculate(operator, left, right) => @apply(:calculate(operator), [left, right])
     :compare(left, links) => @follow_comparison(span, left, links)
+    :negation(operand) => @follow_negation(span, operand)
+    :conjunction(operands) => @follow_junction(span, :conjunction, operands)
+    :disjunction(operands) => @follow_junction(span, :disjunction, operands)
     :display(kind, items) => @apply(:build(kind), items)
     :module(name, _) => @library(name)
     :other(inner) => @terms.opaque(@follow_each(inner))

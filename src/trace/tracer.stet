@@ -1,6 +1,6 @@
 // Walks through the scripts as Python would run them, with terms in place of values, and notes each
 // site that depends on the clock. Where a test isn't the same on every day, it takes both sides.
-part expressions, library, statements
+part conditions, expressions, library, statements
 
 import ../python/dates { DateFunction }
 import ../python/operation { Operation }
@@ -51,6 +51,8 @@ fn Tracer.load(edit self, script: Size) {
 fn Tracer.script(self) -> Size { @scopes[@context.scope].script }
 
 fn Tracer.syntax(self) -> Frozen<Syntax> { @scripts[@script()].syntax }
+
+fn Tracer.span(self, id: ExpressionId) -> Span { @scripts[@script()].syntax.expression(id).span }
 
 fn Tracer.add_object(edit self, take object: Object) -> TermId {
   @objects.push(object)

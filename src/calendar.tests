@@ -1,0 +1,61 @@
+import ./report { findings }
+
+test "a joined condition is dated as a whole" {
+  expect findings("a = today.year > 2028 or (today.year == 2028 and today.month >= 6)") == [
+    "2028-06-01 becomes true for good: today.year > 2028 or (today.year == 2028 and today.month >= 6)",
+  ]
+  expect findings("late = today.year > 2035; a = not (today.year > 2028 or late)")
+    == ["2029-01-01 becomes false for good: not (today.year > 2028 or late)"]
+}
+
+test "a weekend rule is a rhythm, however it's written" {
+  rule = each(
+    "today.weekday() >= 5",
+    "today.isoweekday() == 6 or today.isoweekday() == 7",
+    "(today - date(2020, 1, 4)).days % 7 < 2",
+    "today.toordinal() % 7 == 0",
+    "today.strftime('%a') == 'Sun'",
+    "today.weekday() >= 5 or (today.weekday() == 5 and today.year < 2030)",
+  )
+  expect findings("closed = {rule}") == ["weekly {rule}"]
+}
+
+test "a rhythm that ends or starts is a change" {
+  expect findings("a = today.weekday() >= 5 and today.year < 2030")
+    == ["2029-12-31 becomes false for good: today.weekday() >= 5 and today.year < 2030"]
+  expect findings("a = today.weekday() >= 5 and today.year >= 2030") == [
+    "2030-01-05 becomes true through 2030-01-06, and again later: today.weekday() >= 5 and today.year >= 2030",
+  ]
+}
+
+test "a change from one rhythm to another is listed by the part that causes it" {
+  expect findings("a = today.weekday() == 6 or (today.weekday() == 5 and today.year < 2030)")
+    == ["2029-12-30 becomes false for good: today.weekday() == 5 and today.year < 2030"]
+}
+
+test "each of two periods has a start and an end" {
+  source = "a = date(2028, 1, 1) <= today < date(2028, 2, 1) or date(2028, 5, 1) <= today < date(2028, 6, 1)"
+  expect findings(source).map(line => line.first_bytes(10))
+    == ["2028-01-01", "2028-02-01", "2028-05-01", "2028-06-01"]
+}
+
+test "a condition that also depends on unknown data is possible" {
+  expect findings("a = today.year > 2029 and card.ok")
+    == ["2030-01-01 possible: may become true for good: today.year > 2029 and card.ok"]
+  expect findings("a = forced() or today.year < 2030")
+    == ["2030-01-01 possible: may become false for good: forced() or today.year < 2030"]
+  expect findings("a = today.weekday() >= 5 and card.ok")
+    == ["weekly possible: today.weekday() >= 5 and card.ok"]
+}
+
+test "a change isn't lost among unknown data" {
+  expect findings("a = (b and today.year > 2029) or c")
+    == ["2030-01-01 possible: may become true for good: b and today.year > 2029"]
+  expect findings("day = chosen or today; a = day.year > 2029")
+    == ["2030-01-01 possible: becomes true for good: day.year > 2029"]
+}
+
+test "a condition that a constant settles has no changes" {
+  expect findings("TRIAL = False; a = TRIAL and today.year > 2029; b = today.year > 2029 and TRIAL")
+    .is_empty()
+}
