@@ -88,6 +88,18 @@ fn Judge.is_uncertain(self, id: SiteId) -> Bool {
   @site(id).is_uncertain or @trace.terms.get(@site(id).term).is_uncertain
 }
 
+// Whether the script can get to a site on some day from `start` up to `end`.
+fn Judge.is_reached(self, id: SiteId, start: Day, end: Day) -> Bool {
+  sampler.first_possible_day(@trace.terms, @site(id).guard, @calendar.horizon, start, end)
+    is not none
+}
+
+// Nobody notices a change unless the script gets there both before it and after it.
+fn Judge.is_noticed(self, id: SiteId, day: Day) -> Bool {
+  @is_reached(id, day, @calendar.horizon.size)
+    and (@is_reached(id, day - 1, day) or @is_reached(id, 0, day))
+}
+
 // A condition's parts come before it among the sites, so they've been judged already.
 fn Judge.judge_condition(edit self, id: SiteId) {
   site = @site(id)
@@ -101,6 +113,7 @@ fn Judge.judge_condition(edit self, id: SiteId) {
     entries.push_unique(Entry { ..entry, is_possible: entry.is_possible or is_uncertain })
   }
 
+  entries.retain(entry => @is_noticed(id, entry.change.day))
   if not site.is_part or site.is_tested {
     if entries.is_empty() { @note_rhythm(id, timeline) }
     @calendar.entries.extend(entries)
@@ -133,6 +146,7 @@ fn Judge.note_rhythm(edit self, id: SiteId, timeline: Timeline) {
     return
   }
 
+  if not @is_reached(id, timeline.horizon.start(), timeline.horizon.end()) { return }
   is_possible = @is_uncertain(id) or timeline.outcomes.any(outcome => outcome.is_unknown)
   @calendar.rhythms.push(Recurring { site: id, rhythm: pattern, is_possible })
 }

@@ -1,6 +1,6 @@
 // Evaluates terms on each day.
 import time { Date }
-import ./horizon { Horizon }
+import ./horizon { Day, Horizon }
 import ./python/dates
 import ./python/operation { Operation }
 import ./python/value { Value, micros_per_second, order }
@@ -150,4 +150,21 @@ fn count_switches_from_their_day(edit outcomes: [Outcome]) {
       outcomes[day] = after
     }
   }
+}
+
+// Returns the first day from `start` up to `end` on which a term can be true.
+pub fn first_possible_day(
+  terms: Terms,
+  term: TermId,
+  horizon: Horizon,
+  start: Day,
+  end: Day,
+) -> Day? {
+  var sampler = Sampler.new(terms, [term])
+  for day in start..end {
+    outcome = sampler.outcome_on(horizon.date(day))
+    if outcome.is_true or outcome.is_unknown { return day }
+  }
+
+  none
 }

@@ -132,6 +132,22 @@ pub fn Terms.both(edit self, first: TermId, second: TermId) -> TermId {
   @apply(:conjunction, [first, second])
 }
 
+pub fn Terms.choose(edit self, test: TermId, if_true: TermId, if_false: TermId) -> TermId {
+  if if_true == if_false { return if_true }
+  if @truth(test) is some(truth) {
+    return if truth { if_true } else { if_false }
+  }
+
+  if @is_on_clock(test) and not @is_unknown(test) {
+    return @apply(:choice, [test, if_true, if_false])
+  }
+
+  // This keeps the clock in `if day is None: day = date.today()`.
+  if if_true == null or @is_unknown(if_true) { return @guess(if_false) }
+  if if_false == null or @is_unknown(if_false) { return @guess(if_true) }
+  @apply(:choice, [unknown, if_true, if_false])
+}
+
 fn Terms.fold(edit self, operation: Operation, operands: [TermId]) -> TermId {
   values = operands.filter_map(id => @value(id))
   has_guess = operands.any(id => @get(id).is_uncertain and @value(id)?.is_unsure() == false)

@@ -24,6 +24,7 @@ fn Tracer.follow(edit self, id: ExpressionId) -> TermId {
     :negation(operand) => @follow_negation(span, operand)
     :conjunction(operands) => @follow_junction(span, :conjunction, operands)
     :disjunction(operands) => @follow_junction(span, :disjunction, operands)
+    :choice(test, if_true, if_false) => @follow_choice(test, if_true, if_false)
     :display(kind, items) => @apply(:build(kind), items)
     :module(name, _) => @library(name)
     :other(inner) => @terms.opaque(@follow_each(inner))

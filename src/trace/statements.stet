@@ -13,6 +13,9 @@ fn Tracer.run(edit self, id: StatementId) {
       value = @follow(source)
       for target in targets { @assign(target, value) }
     }
+    :branch(test, if_true, if_false) => @branch(@follow_test(test), (edit tracer, is_true) => {
+      tracer.run_block(if is_true { if_true } else { if_false })
+    })
     else => {}
   }
 }

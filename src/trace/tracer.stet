@@ -1,6 +1,6 @@
 // Walks through the scripts as Python would run them, with terms in place of values, and notes each
 // site that depends on the clock. Where a test isn't the same on every day, it takes both sides.
-part conditions, expressions, library, statements
+part branches, conditions, expressions, library, statements
 
 import ../python/dates { DateFunction }
 import ../python/operation { Operation }

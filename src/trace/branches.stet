@@ -1,0 +1,65 @@
+// Takes both sides of a branch, and then merges what they've written.
+part of tracer
+
+// One side of a branch, while it's being followed.
+type Fork { test: TermId, mark: Mark, outer: Context }
+
+fn Tracer.follow_test(edit self, id: ExpressionId) -> TermId {
+  value = @follow(id)
+  if @condition_site(id, value) is some(site) { @sites[site].is_tested = true }
+  @terms.as_test(value)
+}
+
+fn Tracer.fork(edit self, test: TermId) -> Fork {
+  fork = Fork { test, mark: @store.mark(@scopes.size), outer: @context }
+  @assume(test)
+  fork
+}
+
+fn Tracer.rewind(edit self, fork: Fork) -> Writes {
+  @context = fork.outer
+  @store.rewind(fork.mark)
+}
+
+// Calls `side` with true, with false or with both, as the test allows.
+fn Tracer.branch(edit self, test: TermId, side: fn(edit Tracer, Bool)) {
+  if @terms.truth(test) is some(truth) { return side(edit self, truth) }
+  first = @fork(test)
+  side(edit self, true)
+  if_true = @rewind(first)
+
+  second = @fork(@terms.negate(test))
+  side(edit self, false)
+  if_false = @rewind(second)
+  @merge(test, if_true, if_false)
+}
+
+fn Tracer.merge(edit self, test: TermId, if_true: Writes, if_false: Writes) {
+  for slot in Set.of(if_true.keys() + if_false.keys()) {
+    before = @store.get(slot)
+    merged = match (if_true.get(slot) else before, if_false.get(slot) else before) {
+      (some(first), some(second)) => @terms.choose(test, first, second)
+
+      // A script that works only reads a variable where it has been set.
+      (some(only), none) | (none, some(only)) => only
+      (none, none) => panic("one side wrote this slot")
+    }
+
+    @store.set(slot, merged)
+  }
+}
+
+fn Tracer.follow_choice(
+  edit self,
+  test_id: ExpressionId,
+  if_true: ExpressionId,
+  if_false: ExpressionId,
+) -> TermId {
+  test = @follow_test(test_id)
+  var first = unknown, second = unknown
+  @branch(test, (edit tracer, is_true) => {
+    if is_true { first = tracer.follow(if_true) } else { second = tracer.follow(if_false) }
+  })
+
+  @terms.choose(test, first, second)
+}
