@@ -1,8 +1,10 @@
 // Decides what goes on the calendar.
 import ./horizon { Day, Horizon, margin_days }
+import ./python/value { Exception }
 import ./rhythm { Rhythm }
 import ./sampler
-import ./sites { Site, SiteId, Trace }
+import ./sites { Lookup, Site, SiteId, Trace }
+import ./terms { TermId }
 import ./timeline { Change, Timeline, repeats_weekly }
 
 pub type Entry {
@@ -10,13 +12,25 @@ pub type Entry {
   pub readonly change: Change,
   pub readonly comes_back: Bool,  // Whether the next change is undone in its turn.
   pub readonly is_possible: Bool,
+  pub readonly exception: Exception? = none,  // What the site raises from this day on.
 }
   // Nothing that rests on an unknown outcome is given as certain.
   claim if @change.before.is_unknown or @change.after.is_unknown { @is_possible }
 
-pub data Recurring { site: SiteId, rhythm: Rhythm, is_possible: Bool }
+pub data Recurring {
+  site: SiteId,
+  rhythm: Rhythm,
+  is_possible: Bool,
+  next_failure: (Day, Exception?)?,  // For a site that raises in this rhythm.
+}
 
-pub data Calendar { horizon: Horizon, entries: List<Entry> = [], rhythms: List<Recurring> = [] }
+// The tables that have run out before the first day.
+pub data Calendar {
+  horizon: Horizon,
+  entries: List<Entry> = [],
+  overdue: List<Entry> = [],
+  rhythms: List<Recurring> = [],
+}
 
 fn entry_on(day: Day, timeline: Timeline, site: SiteId, is_uncertain: Bool) -> Entry? {
   claim (result is not none) == timeline.changes_on(day)
@@ -70,11 +84,22 @@ type Judge {
   trace: read Trace,
   calendar: Calendar,
   found: Map<SiteId, List<Entry>> = Map(),  // What each condition would list, if it stood alone.
+
+  // The days that a table accounts for, by the value that the script gets from it. A condition that
+  // uses the value isn't listed again on those.
+  table_days: Map<TermId, List<Day>> = Map(),
 }
 
 pub fn of(trace: Trace, horizon: Horizon) -> Calendar {
   var judge = Judge { trace, calendar: Calendar { horizon } }
-  for id in 0..trace.sites.size { judge.judge_condition(id) }
+  for id, site in trace.sites {
+    match site.role {
+      :condition(parts) => judge.judge_condition(id, parts)
+      :lookup(Lookup { value, .. }) | :calculation(value) =>
+        judge.judge_table(id, judge.timeline(id), [value])
+    }
+  }
+
   judge.calendar
 }
 
@@ -101,12 +126,14 @@ fn Judge.is_noticed(self, id: SiteId, day: Day) -> Bool {
 }
 
 // A condition's parts come before it among the sites, so they've been judged already.
-fn Judge.judge_condition(edit self, id: SiteId) {
+fn Judge.judge_condition(edit self, id: SiteId, parts: [SiteId]) {
   site = @site(id)
-  :condition(parts) = site.role
   timeline = @timeline(id)
   is_uncertain = @is_uncertain(id)
-  var entries = days_to_list(timeline).filter_map(day => entry_on(day, timeline, id, is_uncertain))
+  table_days = @trace.terms.needed_for([site.term]).flat_map(term => @table_days.get(term) else [])
+  var entries = days_to_list(timeline)
+    .filter(day => not table_days.has(day) and not involves_exception(timeline, day))
+    .filter_map(day => entry_on(day, timeline, id, is_uncertain))
 
   from_parts = parts.flat_map(part_id => @found.get(part_id) else [])
   for entry in shown_through(timeline, from_parts) {
@@ -114,10 +141,8 @@ fn Judge.judge_condition(edit self, id: SiteId) {
   }
 
   entries.retain(entry => @is_noticed(id, entry.change.day))
-  if not site.is_part or site.is_tested {
-    if entries.is_empty() { @note_rhythm(id, timeline) }
-    @calendar.entries.extend(entries)
-  }
+  if site.stands_alone() { @calendar.entries.extend(entries) }
+  if entries.is_empty() { @note_rhythm(id, timeline) }
 
   @found[id] = entries
 }
@@ -140,13 +165,70 @@ fn shown_through(whole: Timeline, from_parts: [Entry]) -> List<Entry> {
   })
 }
 
-fn Judge.note_rhythm(edit self, id: SiteId, timeline: Timeline) {
-  pattern = rhythm.of(timeline) else return
-  if pattern != :daily and not timeline.change_days().any(day => timeline.horizon.covers(day)) {
-    return
+// An exception is listed at the site that raises it.
+fn involves_exception(timeline: Timeline, day: Day) -> Bool {
+  timeline.outcomes[day - 1].raises or timeline.outcomes[day].raises
+}
+
+// A table's entries come and go, so what's listed is where it begins, skips a year or runs out. If
+// a missing entry raises, every gap is.
+fn Judge.judge_table(edit self, id: SiteId, timeline: Timeline, values: [TermId]) {
+  horizon = timeline.horizon
+  can_raise = @site(id).role.raising_value() is not none
+  has_gaps = can_raise and not timeline.keeps_changing()
+  change_days = timeline.change_days()
+  var accounted = copy change_days.first_items(1), is_listed = false
+  for day in change_days {
+    if day >= horizon.end() or involves_exception(timeline, day) { continue }
+    entry = entry_on(day, timeline, id, @is_uncertain(id)) else panic("it's a day with a change")
+    until = entry.change.until else horizon.size
+    is_noticed = if entry.change.is_loss() {
+      (has_gaps or timeline.is_lasting(day)) and @is_reached(id, max(day, horizon.start()), until)
+    } else {
+      horizon.covers(day)
+        and timeline.is_quiet_before(day)
+        and timeline.is_lasting(day)
+        and @is_reached(id, horizon.start(), horizon.size)
+    }
+
+    if not is_noticed { continue }
+    accounted.push(day)
+    is_listed = true
+    listed = Entry { ..entry, exception: @exception_on(id, day) }
+    if horizon.covers(day) {
+      @calendar.entries.push(listed)
+    } else {
+      @calendar.overdue.push(listed)
+    }
   }
 
-  if not @is_reached(id, timeline.horizon.start(), timeline.horizon.end()) { return }
-  is_possible = @is_uncertain(id) or timeline.outcomes.any(outcome => outcome.is_unknown)
-  @calendar.rhythms.push(Recurring { site: id, rhythm: pattern, is_possible })
+  for value in values { @table_days[value] = accounted }
+  if not is_listed { @note_rhythm(id, timeline) }
+}
+
+fn Judge.exception_on(self, id: SiteId, day: Day) -> Exception? {
+  value = try @site(id).role.raising_value()
+  values = sampler.values_on(@trace.terms, [value], @calendar.horizon.date(day))
+  if values[value] is :raised(exception) { exception } else { none }
+}
+
+fn Judge.note_rhythm(edit self, id: SiteId, timeline: Timeline) {
+  site = @site(id)
+  if not site.stands_alone() { return }
+  horizon = timeline.horizon
+  pattern = rhythm.of(timeline) else return
+  if pattern != :daily and not timeline.change_days().any(day => horizon.covers(day)) { return }
+  next = sampler.first_possible_day(
+    @trace.terms,
+    site.guard,
+    horizon,
+    horizon.start(),
+    horizon.end(),
+  ) else return
+  @calendar.rhythms.push(Recurring {
+    site: id,
+    rhythm: pattern,
+    is_possible: @is_uncertain(id) or timeline.outcomes.any(outcome => outcome.is_unknown),
+    next_failure: site.role.raising_value().map(_ => (next, @exception_on(id, next))),
+  })
 }

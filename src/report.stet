@@ -2,6 +2,7 @@
 import printf
 import ./calendar { Calendar, Entry }
 import ./horizon { Horizon }
+import ./python/value { Exception }
 import ./sites { Place, Script, Site }
 import ./timeline { Change, always_false, always_true }
 
@@ -14,14 +15,21 @@ pub fn text(calendar: Calendar, sites: [Site], scripts: [Script]) -> Text {
   horizon = calendar.horizon
   period = "from {horizon.date(horizon.start())} to {horizon.date(horizon.end() - 1)}"
   changes = calendar.entries.map(entry => entry_line(entry, sites[entry.site], horizon))
+  overdue = calendar.overdue.map(entry => entry_line(entry, sites[entry.site], horizon))
   rhythms = calendar.rhythms.map(recurring => Line {
     when: recurring.rhythm.words(),
     place: sites[recurring.site].place,
     is_possible: recurring.is_possible,
+    what: if recurring.next_failure is some((day, exception)) {
+      "{raise_words(exception)}, next on {horizon.date(day)}"
+    } else {
+      ""
+    },
   })
 
   var sections = [
     section("Changes {period}", in_order_of_date(changes), scripts) else "No changes {period}\n",
+    section("Already run out", in_order_of_date(overdue), scripts),
     section("Rhythms, which don't expire", in_order_of_place(rhythms), scripts),
   ]
   sections.filter_map(each_section => each_section).join("\n")
@@ -40,16 +48,36 @@ fn entry_line(entry: Entry, site: Site, horizon: Horizon) -> Line {
     when: horizon.date(entry.change.day).text(),
     place: site.place,
     is_possible: entry.is_possible,
-    what: "{switch_words(entry.change)} {duration_words(entry, horizon)}",
+    what: match site.role {
+      :condition(_) => "{switch_words(entry.change)} {duration_words(entry, horizon)}"
+      :lookup(lookup) => table_words(entry, lookup.raises, horizon)
+      :calculation(_) => if entry.change.is_loss() {
+        "{raise_words(entry.exception)} {duration_words(entry, horizon)}"
+      } else {
+        "stops raising an exception"
+      }
+    },
   }
 }
+
+fn table_words(entry: Entry, raises: Bool, horizon: Horizon) -> Text {
+  if not entry.change.is_loss() { return "table begins" }
+  loss = if entry.change.until is some(until) {
+    "table has no entry through {horizon.date(until - 1)}"
+  } else {
+    "table runs out"
+  }
+
+  if raises { "{loss}, and {raise_words(entry.exception)}" } else { loss }
+}
+
+fn raise_words(exception: Exception?) -> Text { "raises {exception?.words else "an exception"}" }
 
 fn switch_words(change: Change) -> Str {
   if change.after == always_true { return "becomes true" }
   if change.after == always_false { return "becomes false" }
   if not change.after.is_unknown { return "becomes true for part of the day" }
-  is_less_true = change.before.is_true or (change.after.is_false and not change.before.is_false)
-  if is_less_true { "may become false" } else { "may become true" }
+  if change.is_loss() { "may become false" } else { "may become true" }
 }
 
 fn duration_words(entry: Entry, horizon: Horizon) -> Text {

@@ -168,3 +168,12 @@ pub fn first_possible_day(
 
   none
 }
+
+// Returns the values of these terms as a day begins, and of all that they need.
+pub fn values_on(terms: Terms, roots: [TermId], date: Date) -> Map<TermId, Value> {
+  var sampler = Sampler.new(terms, roots)
+  sampler.move_to(date, 0)
+  var values = Map<TermId, Value>()
+  for at, id in terms.needed_for(roots) { values[id] = sampler.values[at] }
+  values
+}

@@ -10,15 +10,30 @@ pub data Place { script: Size, span: Span }
 // A position in a Trace's sites.
 pub type SiteId = Size
 
+// `value` is what the script gets from it.
+pub data Lookup { table: TermId, value: TermId, raises: Bool = false }
+
 pub type Role =
   | condition(List<SiteId>)  // It holds the conditions that it joins by `and`, `or` or `not`.
+  | lookup(Lookup)           // The site's term is true while the table has an entry.
+  | calculation(TermId)      // The site's term is true while this value isn't an exception.
+
+// The value that's an exception on the days when the site's term is false, if there is one.
+pub fn Role.raising_value(self) -> TermId? {
+  match self {
+    :condition(_) => none
+    :lookup(lookup) => if lookup.raises { lookup.value } else { none }
+    :calculation(value) => value
+  }
+}
 
 pub data Site {
   place: Place,
   role: Role,
   term: TermId,
 
-  // This is false on the days when the script can't get here.
+  // This is false on the days when the script can't get here. For a site that can raise, it's
+  // also false on those when it doesn't.
   guard: TermId,
 
   // Whether unknown data has a say in the same expression, or in an `if` around it.
@@ -28,5 +43,7 @@ pub data Site {
   is_part: Bool = false,
   is_tested: Bool = false,
 }
+
+pub fn Site.stands_alone(self) -> Bool { not @is_part or @is_tested }
 
 pub data Trace { terms: Terms, sites: List<Site> }

@@ -126,6 +126,8 @@ pub fn Terms.as_test(self, id: TermId) -> TermId {
 
 pub fn Terms.negate(edit self, id: TermId) -> TermId { @apply(:negation, [@as_test(id)]) }
 
+pub fn Terms.succeeds(edit self, id: TermId) -> TermId { @apply(:succeeds, [id]) }
+
 pub fn Terms.both(edit self, first: TermId, second: TermId) -> TermId {
   if first == yes or second == no { return second }
   if second == yes or first == no { return first }

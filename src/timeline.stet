@@ -32,6 +32,15 @@ pub type Change {
 }
   claim @before != @after
 
+// Whether the condition is less often true after this change.
+pub fn Change.is_loss(self) -> Bool {
+  if @before.is_true != @after.is_true {
+    @before.is_true
+  } else {
+    @after.is_false and (not @before.is_false or not @after.is_unknown)
+  }
+}
+
 pub fn Timeline.changes_on(self, day: Day) -> Bool {
   1 <= day < @outcomes.size and @outcomes[day] != @outcomes[day - 1]
 }
@@ -120,8 +129,15 @@ fn Timeline.spans_a_year(self, start: Day, end: Day) -> Bool {
     and (end == @outcomes.size or @horizon.date(end).year > @horizon.date(start - 1).year + 1)
 }
 
-// A change happens once if a long quiet follows it or comes before it. So does one that lasts a
-// whole year, as where a table skips one, unless the condition keeps on changing.
+// A change is lasting if a long quiet follows it. So is one that holds for a whole year, as where a
+// table skips one, unless the condition keeps on changing.
+pub fn Timeline.is_lasting(self, day: Day) -> Bool {
+  require 1 <= day < @outcomes.size
+
+  end = @stretch_end(day)
+  end - day >= margin_days or (@spans_a_year(day, end) and not @keeps_changing())
+}
+
 pub fn Timeline.is_one_time(self, day: Day) -> Bool {
   claim if result {
     1 <= day < @outcomes.size and @outcomes[day] != @outcomes[day - 1]
@@ -138,10 +154,7 @@ pub fn Timeline.is_one_time(self, day: Day) -> Bool {
   claim if repeats_weekly(@outcomes) { not result }
 
   if not @changes_on(day) { return false }
-  end = @stretch_end(day)
-  end - day >= margin_days
-    or @is_quiet_before(day)
-    or (@spans_a_year(day, end) and not @keeps_changing())
+  @is_lasting(day) or @is_quiet_before(day)
 }
 
 pub spec fn repeats_weekly(outcomes: [Outcome]) -> Bool {

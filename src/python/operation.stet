@@ -1,6 +1,7 @@
 // The steps that a Python expression is made of. An exception is a value like any other, so both
 // sides of an `and` or a choice can be worked out before one is picked.
 import ./dates { DateFunction }
+import ./lookups
 import ./operators { Comparator, Operator }
 import ./value { Collection, Kind, Value, bool_or_unknown }
 
@@ -10,6 +11,10 @@ pub type Operation =
   | compare(Comparator)
   | date_function(DateFunction)
   | build(Kind)  // A dict's operands are keys and values in turn.
+  | subscript
+  | has_key
+  | slice
+  | succeeds  // Whether its operand isn't an exception.
   | negation
   | conjunction
   | disjunction
@@ -20,7 +25,11 @@ const max_alternatives = 64
 
 // Whether an unknown operand always makes the result unknown.
 pub fn Operation.is_strict(self) -> Bool {
-  self is not (:build(_) | :conjunction | :disjunction | :choice)
+  self is not (:build(_) | :conjunction | :disjunction | :choice | :succeeds)
+}
+
+pub fn Operation.can_raise(self) -> Bool {
+  self is :date_function(:new_date | :new_datetime | :replace)
 }
 
 pub fn Operation.apply(self, operands: [Value]) -> Value {
@@ -28,6 +37,7 @@ pub fn Operation.apply(self, operands: [Value]) -> Value {
     :conjunction => return short_circuit(operands[0], operands[1], stops_at: false)
     :disjunction => return short_circuit(operands[0], operands[1], stops_at: true)
     :choice => return choose(operands[0], operands[1], operands[2])
+    :succeeds => return :bool(operands[0] is not :raised(_))
     else => {}
   }
 
@@ -43,8 +53,11 @@ pub fn Operation.apply(self, operands: [Value]) -> Value {
     :compare(comparator) => operators.compare(comparator, operands[0], operands[1])
     :date_function(function) => dates.call(function, operands) else :unknown
     :build(kind) => build(kind, operands)
+    :subscript => lookups.subscript(operands[0], operands[1])
+    :has_key => lookups.has_key(operands[0], operands[1])
+    :slice => lookups.slice(operands[0], operands[1], operands[2]) else :unknown
     :negation => bool_or_unknown(operands[0].truth().map(truth => not truth))
-    :conjunction | :disjunction | :choice => panic("these were handled above")
+    :conjunction | :disjunction | :choice | :succeeds => panic("these were handled above")
   }
 }
 

@@ -33,6 +33,7 @@ fn Tracer.follow_junction(
   ids: [ExpressionId],
 ) -> TermId {
   outer = @context
+  first_site = @sites.size
   var whole = @follow(ids[0])
   var operands: List<(ExpressionId, TermId)> = [(ids[0], whole)]
   for id in ids[1..] {
@@ -47,6 +48,14 @@ fn Tracer.follow_junction(
 
   @context = outer
   @join_conditions(span, whole, operands)
+
+  // A lookup is listed by itself, so it has to learn of unknown data further along.
+  if @terms.get(whole).is_uncertain {
+    for edit site in @sites[first_site..] {
+      if site.role is :lookup(lookup) and not lookup.raises { site.is_uncertain = true }
+    }
+  }
+
   whole
 }
 

@@ -18,7 +18,9 @@ fn Tracer.follow(edit self, id: ExpressionId) -> TermId {
       value
     }
     :attribute(owner, name) => @attribute(@follow(owner), name)
-    :call(call) => @follow_call(call)
+    :subscript(container, key) => @follow_subscript(span, @follow(container), @follow(key))
+    :slice(container, start, stop) => @apply(:slice, [container, start, stop])
+    :call(call) => @follow_call(span, call)
     :calculate(operator, left, right) => @apply(:calculate(operator), [left, right])
     :compare(left, links) => @follow_comparison(span, left, links)
     :negation(operand) => @follow_negation(span, operand)
@@ -49,6 +51,10 @@ fn Tracer.follow_comparison(
   var left = @follow(first), whole: TermId? = none
   for link in links {
     right = @follow(link.right)
+    if links.size == 1 and link.comparator == :within and @terms.is_on_clock(left) {
+      return @follow_membership(span, left, right, link.is_negated)
+    }
+
     var holds = @terms.apply(:compare(link.comparator), [left, right])
     if link.is_negated { holds = @terms.apply(:negation, [holds]) }
     whole = if whole is some(earlier) {
@@ -92,22 +98,43 @@ fn Tracer.follow_arguments(edit self, call: Call) -> Arguments {
   }
 }
 
-fn Tracer.follow_call(edit self, call: Call) -> TermId {
+fn Tracer.follow_call(edit self, span: Span, call: Call) -> TermId {
   syntax = @syntax()
   :attribute(owner, name) = syntax.expression(call.callee).form else {
     callee = @follow(call.callee)
-    return @call(callee, @follow_arguments(call))
+    return @call(span, callee, @follow_arguments(call))
   }
 
   receiver = @follow(owner)
   arguments = @follow_arguments(call)
-  if @object(receiver) is not none { return @call(@attribute(receiver, name), arguments) }
-  @call_library(".{name}()", arguments.after(receiver)) else @terms.opaque(arguments.all())
+  if @object(receiver) is not none { return @call(span, @attribute(receiver, name), arguments) }
+  @call_method(span, receiver, name, arguments)
 }
 
-fn Tracer.call(edit self, callee: TermId, arguments: Arguments) -> TermId {
+// Calls a method of something that isn't one of the scripts' own objects.
+fn Tracer.call_method(
+  edit self,
+  span: Span,
+  receiver: TermId,
+  name: Str,
+  arguments: Arguments,
+) -> TermId {
+  if name == "get" and bind("key default", arguments) is some([key, fallback]) {
+    return @follow_get(span, receiver, key, fallback)
+  }
+
+  @call_watched(span, ".{name}()", arguments.after(receiver)) else @terms.opaque(arguments.all())
+}
+
+fn Tracer.call_watched(edit self, span: Span, name: Str, arguments: Arguments) -> TermId? {
+  result = try @call_library(name, arguments)
+  @watch_calculation(span, result)
+  result
+}
+
+fn Tracer.call(edit self, span: Span, callee: TermId, arguments: Arguments) -> TermId {
   result = match @object(callee) {
-    some(:library(name)) => @call_library(name, arguments)
+    some(:library(name)) => @call_watched(span, name, arguments)
     none => none
   }
 

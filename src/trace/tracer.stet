@@ -1,10 +1,10 @@
 // Walks through the scripts as Python would run them, with terms in place of values, and notes each
 // site that depends on the clock. Where a test isn't the same on every day, it takes both sides.
-part branches, conditions, expressions, library, statements
+part branches, conditions, expressions, library, statements, tables
 
 import ../python/dates { DateFunction }
 import ../python/operation { Operation }
-import ../sites { Place, Role, Script, Site, SiteId, Trace }
+import ../sites { Lookup, Place, Role, Script, Site, SiteId, Trace }
 import ../syntax { Block, Call, Comparison, ExpressionId, Span, StatementId, Syntax }
 import ../terms { TermId, Terms, no, null, unknown, yes }
 import ./store { Mark, ScopeId, Slot, Store, Writes }

@@ -1,0 +1,64 @@
+// Looks things up in dicts, sequences and texts.
+import ./value { Search, Value, collect }
+
+fn search(container: Value, key: Value) -> Search {
+  :collection(collection) = container else return :unsure
+  if collection.kind == :dict { return collection.find(key) }
+  index = key.integer() else return :unsure
+  size = collection.items.size
+  if collection.kind == :set { return :unsure }
+  if not -size <= index < size { return :missing }
+  :found(if index < 0 { index + size } else { index })
+}
+
+pub fn has_key(container: Value, key: Value) -> Value {
+  match search(container, key) {
+    :found(_) => :bool(true)
+    :missing => :bool(false)
+    :unsure => :unknown
+  }
+}
+
+pub fn subscript(container: Value, key: Value) -> Value {
+  :collection(collection) = container else return :unknown
+  is_dict = collection.kind == :dict
+  match search(container, key) {
+    :found(at) => if is_dict { collection.values[at] } else { collection.items[at] }
+    :missing => :raised(if is_dict { :key_error } else { :index_error })
+    :unsure => :unknown
+  }
+}
+
+// `container[start:stop]`, where a bound that's left out is null.
+pub fn slice(container: Value, start: Value, stop: Value) -> Value? {
+  match container {
+    :text(text) if text.is_ascii() => {
+      (from, to) = try bounds(text.size, start, stop)
+      :text(text[from..to])
+    }
+    :collection(collection) if collection.is_ordered() => {
+      (from, to) = try bounds(collection.items.size, start, stop)
+      collect(if collection.kind == :list { :list } else { :tuple }, collection.items[from..to])
+    }
+    else => none
+  }
+}
+
+fn bounds(size: Size, start: Value, stop: Value) -> (Int, Int)? {
+  from = if start == :null { 0 } else { position(size, try start.integer()) }
+  to = if stop == :null { Int(size) } else { position(size, try stop.integer()) }
+  (from, max(from, to))
+}
+
+// Python counts a negative bound from the end, and moves one that's outside to the nearest end.
+fn position(size: Size, bound: Int) -> Int {
+  (if bound < 0 { bound + size } else { bound }).clamp(0, size)
+}
+
+test "negative positions count from the end" {
+  years = collect(:list, [:int(2027), :int(2028)])
+  expect subscript(years, :int(-2)) == :int(2027)
+  expect subscript(years, :int(each(2, -3))) == :raised(:index_error)
+  expect slice(:text("2028-03-01"), :int(-5), :int(99)) == :text("03-01")
+  expect slice(years, :int(2), :int(1)) == collect(:list, [])
+}

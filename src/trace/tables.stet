@@ -1,0 +1,70 @@
+// Notes the lookups that a table can run out for, and the calculations that can raise.
+part of tracer
+
+fn Tracer.follow_subscript(edit self, span: Span, container: TermId, key: TermId) -> TermId {
+  value = @terms.apply(:subscript, [container, key])
+  if @terms.is_on_clock(value) {
+    has_key = @terms.apply(:has_key, [container, key])
+    @add_raising_site(span, :lookup(Lookup { table: container, value, raises: true }), has_key)
+  }
+
+  value
+}
+
+// `dict.get(key, fallback)`
+fn Tracer.follow_get(
+  edit self,
+  span: Span,
+  container: TermId,
+  key: TermId,
+  fallback: TermId,
+) -> TermId {
+  has_key = @terms.apply(:has_key, [container, key])
+  entry = @terms.apply(:subscript, [container, key])
+  value = @terms.choose(has_key, entry, fallback)
+  if @terms.is_on_clock(key) {
+    @add_site(span, :lookup(Lookup { table: container, value }), has_key)
+  }
+
+  value
+}
+
+// `item in container`, or with `is_negated`, `item not in container`.
+fn Tracer.follow_membership(
+  edit self,
+  span: Span,
+  item: TermId,
+  container: TermId,
+  is_negated: Bool,
+) -> TermId {
+  value = @terms.apply(:compare(:within), [item, container])
+  @add_site(span, :lookup(Lookup { table: container, value }), value)
+  if not is_negated { return value }
+  negated = @terms.negate(value)
+  if @site_of.get(value) is some(site) { @site_of[negated] = site }
+  negated
+}
+
+// Notes a call such as `today.replace(year=2029)`, which has no answer on some days.
+fn Tracer.watch_calculation(edit self, span: Span, value: TermId) {
+  :applied(operation, operands) = @terms.get(value).form else return
+  if not operation.can_raise() { return }
+
+  // An exception that only passes through has a site of its own.
+  outer = @context
+  for operand in copy operands {
+    if @terms.is_on_clock(operand) {
+      @context.guard = @terms.both(@context.guard, @terms.succeeds(operand))
+    }
+  }
+
+  @add_raising_site(span, :calculation(value), @terms.succeeds(value))
+  @context = outer
+}
+
+fn Tracer.add_raising_site(edit self, span: Span, take role: Role, succeeds_term: TermId) {
+  outer = @context
+  @context.guard = @terms.both(@context.guard, @terms.negate(succeeds_term))
+  @add_site(span, role, succeeds_term)
+  @context = outer
+}
