@@ -174,7 +174,7 @@ class Writer:
             [word for each in inner if isinstance(each, ast.Global) for word in each.names],
             [word for each in inner if isinstance(each, ast.Nonlocal) for word in each.names],
             any(isinstance(each, (ast.Yield, ast.YieldFrom)) for each in inner),
-            self.block(body),
+            self.block([*body, ast.copy_location(ast.Return(None), node)]),
         ))
 
     def block(self, nodes):

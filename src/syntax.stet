@@ -112,3 +112,14 @@ pub fn Syntax.quote(self, span: Span) -> Text {
 
   pieces.join(" ")
 }
+
+// The last part of the name in each call, such as "open" for `door.open()`.
+pub fn Syntax.called_names(self) -> List<Text> {
+  @expressions.filter_map(expression => {
+    :call(call) = expression.form else return none
+    match @expression(call.callee).form {
+      :variable(name) | :attribute(_, name) => copy name
+      else => none
+    }
+  })
+}

@@ -17,8 +17,17 @@ fn Tracer.fork(edit self, test: TermId) -> Fork {
 }
 
 fn Tracer.rewind(edit self, fork: Fork) -> Writes {
+  scope = @context.scope
+  has_ended = @exit(:returns) == yes or @exit(:raises) == yes
   @context = fork.outer
-  @store.rewind(fork.mark)
+  var writes = @store.rewind(fork.mark)
+
+  // The code that follows doesn't see the locals of a side that has returned.
+  if has_ended and @scopes[scope].parent is not none {
+    writes.retain((slot, _) => slot is not :variable(_, _) or slot.scope() != scope)
+  }
+
+  writes
 }
 
 // Calls `side` with true, with false or with both, as the test allows.
@@ -34,9 +43,13 @@ fn Tracer.branch(edit self, test: TermId, side: fn(edit Tracer, Bool)) {
   @merge(test, if_true, if_false)
 }
 
+fn unwritten_value(slot: Slot) -> TermId? {
+  if slot is :exit(_, _) { no } else { none }
+}
+
 fn Tracer.merge(edit self, test: TermId, if_true: Writes, if_false: Writes) {
   for slot in Set.of(if_true.keys() + if_false.keys()) {
-    before = @store.get(slot)
+    before = @store.get(slot) else unwritten_value(slot)
     merged = match (if_true.get(slot) else before, if_false.get(slot) else before) {
       (some(first), some(second)) => @terms.choose(test, first, second)
 

@@ -28,6 +28,7 @@ fn Tracer.follow(edit self, id: ExpressionId) -> TermId {
     :disjunction(operands) => @follow_junction(span, :disjunction, operands)
     :choice(test, if_true, if_false) => @follow_choice(test, if_true, if_false)
     :display(kind, items) => @apply(:build(kind), items)
+    :function(function) => @define_function(id, function)
     :module(name, _) => @library(name)
     :other(inner) => @terms.opaque(@follow_each(inner))
     else => unknown
@@ -73,6 +74,7 @@ fn Tracer.follow_comparison(
 
 fn Tracer.attribute(edit self, owner: TermId, name: Str) -> TermId {
   match @object(owner) {
+    some(:function(_)) => unknown
     some(:library(prefix)) => @library("{prefix}.{name}")
     none => @call_library(".{name}", Arguments { positional: [owner] }) else unknown
   }
@@ -134,6 +136,7 @@ fn Tracer.call_watched(edit self, span: Span, name: Str, arguments: Arguments) -
 
 fn Tracer.call(edit self, span: Span, callee: TermId, arguments: Arguments) -> TermId {
   result = match @object(callee) {
+    some(:function(closure)) => @call_function(closure, arguments)
     some(:library(name)) => @call_watched(span, name, arguments)
     none => none
   }

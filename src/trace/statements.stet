@@ -2,7 +2,38 @@
 part of tracer
 
 fn Tracer.run_block(edit self, block: [StatementId]) {
-  for statement in block { @run(statement) }
+  var forks = List<Fork>()
+  for statement in block {
+    if not @go_on(edit forks) { break }
+    @run(statement)
+  }
+
+  @close(forks)
+}
+
+fn Tracer.exit(self, exit: Exit) -> TermId { @store.get(:exit(@context.scope, exit)) else no }
+
+fn Tracer.set_exit(edit self, exit: Exit, value: TermId) {
+  if @exit(exit) != value { @store.set(:exit(@context.scope, exit), value) }
+}
+
+// Returns false if a `return` or the like has surely run. If one may have, all that follows becomes
+// one side of a branch, which stays open until `close`.
+fn Tracer.go_on(edit self, edit forks: List<Fork>) -> Bool {
+  var test = yes
+  for exit in Exit.all { test = @terms.both(test, @terms.negate(@exit(exit))) }
+  if @terms.truth(test) is some(truth) { return truth }
+
+  // An earlier exit is no part of the conditions that follow it.
+  is_uncertain = @context.is_uncertain
+  forks.push(@fork(test))
+  @context.is_uncertain = is_uncertain
+  for exit in Exit.all { @set_exit(exit, no) }
+  true
+}
+
+fn Tracer.close(edit self, forks: [Fork]) {
+  for fork in reverse forks { @merge(fork.test, @rewind(fork), Writes()) }
 }
 
 fn Tracer.run(edit self, id: StatementId) {
@@ -16,6 +47,11 @@ fn Tracer.run(edit self, id: StatementId) {
     :branch(test, if_true, if_false) => @branch(@follow_test(test), (edit tracer, is_true) => {
       tracer.run_block(if is_true { if_true } else { if_false })
     })
+    :leave(exit, source) => {
+      value = @follow(source)
+      if exit == :returns { @store.set(:result(@context.scope), value) }
+      @set_exit(exit, yes)
+    }
     else => {}
   }
 }

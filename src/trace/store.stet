@@ -1,11 +1,21 @@
 // The values of the scripts' variables. Writes can be taken back, so that both sides of a branch
 // can start from the same state.
+import ../syntax { Exit }
 import ../terms { TermId }
 
 // A position in the tracer's list of scopes.
 pub type ScopeId = Size
 
-pub type Slot = | variable(ScopeId, Text)
+pub type Slot =
+  | variable(ScopeId, Text)
+  | result(ScopeId)      // What a call returns.
+  | exit(ScopeId, Exit)  // Whether such a statement has run, and is skipping what follows it.
+
+pub fn Slot.scope(self) -> ScopeId? {
+  match self {
+    :variable(scope, _) | :result(scope) | :exit(scope, _) => scope
+  }
+}
 
 pub type Writes = Map<Slot, TermId>
 
@@ -32,8 +42,7 @@ pub fn Store.mark(self, scopes: Size) -> Mark { Mark { writes: @journal.size, sc
 pub fn Store.rewind(edit self, mark: Mark) -> Writes {
   var writes = Writes()
   for (slot, before) in reverse @journal.split_off(mark.writes) {
-    :variable(scope, _) = slot
-    if scope >= mark.scopes { continue }
+    if slot.scope() is some(scope) and scope >= mark.scopes { continue }
     _ = writes.get_or_insert(slot, @values[slot])
     if before is some(value) { @values[slot] = value } else { _ = @values.swap_remove(slot) }
   }

@@ -22,8 +22,13 @@ test "a yearly table runs out on a new year's day" {
   ) == ["2029-01-01 table runs out, and raises KeyError: T[today.year]"]
   expect findings("rate = [5, 6, 7][today.year - 2026]")
     == ["2029-01-01 table runs out, and raises IndexError: [5, 6, 7][today.year - 2026]"]
-  expect findings("T = \{2027: 5, 2028: load()}\nif T.get(today.year, 0): pass")[1..]
+  expect findings("T = \{2027: 5, 2028: 6}\nif T.get(today.year, 0): pass")
     == ["2029-01-01 table runs out: T.get(today.year, 0)"]
+}
+
+test "a table's end is certain even if its values are unknown" {
+  expect findings("T = \{2027: load(), 2028: load()}; a = T[today.year]")
+    == ["2029-01-01 table runs out, and raises KeyError: T[today.year]"]
 }
 
 test "a gap in a table is listed, and so is a late beginning" {

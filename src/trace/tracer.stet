@@ -1,20 +1,28 @@
 // Walks through the scripts as Python would run them, with terms in place of values, and notes each
 // site that depends on the clock. Where a test isn't the same on every day, it takes both sides.
-part branches, conditions, expressions, library, statements, tables
+part branches, conditions, expressions, functions, library, statements, tables
 
 import ../python/dates { DateFunction }
 import ../python/operation { Operation }
 import ../sites { Lookup, Place, Role, Script, Site, SiteId, Trace }
-import ../syntax { Block, Call, Comparison, ExpressionId, Span, StatementId, Syntax }
+import ../syntax {
+  Block, Call, Comparison, Exit, ExpressionId, Function, Span, StatementId, Syntax,
+}
 import ../terms { TermId, Terms, no, null, unknown, yes }
 import ./store { Mark, ScopeId, Slot, Store, Writes }
 
 // What a `Value.object` stands for.
 type Object =
   | library(Text)  // A part of Python's library that's modeled, by its dotted name.
+  | function(Closure)
 
 // A script's own scope has the script's position as its id.
-type Scope { script: Size }
+type Scope {
+  script: Size,
+  parent: ScopeId? = none,
+  globals: List<Text> = [],
+  nonlocals: List<Text> = [],
+}
 
 // Where the tracer is, and what's known there.
 type Context { scope: ScopeId, guard: TermId = yes, is_uncertain: Bool = false }
@@ -28,6 +36,9 @@ type Tracer {
   context: Context = Context { scope: 0 },
   sites: List<Site> = [],
   site_of: Map<TermId, SiteId> = Map(),
+  defined: List<Closure> = [],
+  entered: Set<Definition> = Set(),
+  calls: List<Definition> = [],  // The calls in progress.
 }
 
 pub fn trace(scripts: [Script]) -> Trace {
@@ -37,6 +48,7 @@ pub fn trace(scripts: [Script]) -> Trace {
   }
 
   for script in 0..scripts.size { tracer.load(script) }
+  tracer.enter_uncalled()
   Trace { terms: tracer.terms, sites: tracer.sites }
 }
 
@@ -63,12 +75,34 @@ fn Tracer.object(self, term: TermId) -> Object? {
   if @terms.value(term) is some(:object(number)) { @objects[number] } else { none }
 }
 
+// Finds the variable that a name refers to, from this scope outward.
+fn Tracer.find_slot(self, name: Str, innermost: ScopeId) -> Slot? {
+  var scope = innermost
+  loop {
+    slot = Slot.variable(scope, name)
+    if @store.get(slot) is not none { return slot }
+    scope = if @scopes[scope].globals.has(name) { @script() } else { try @scopes[scope].parent }
+  }
+}
+
 fn Tracer.variable(edit self, name: Str) -> TermId {
-  @store.get(:variable(@context.scope, name)) else unknown
+  if @find_slot(name, @context.scope) is some(slot) and @store.get(slot) is some(value) {
+    return value
+  }
+
+  unknown
 }
 
 fn Tracer.assign_variable(edit self, name: Str, value: TermId) {
-  @store.set(:variable(@context.scope, name), value)
+  scope = @scopes[@context.scope]
+  own = Slot.variable(if scope.globals.has(name) { @script() } else { @context.scope }, name)
+  outer = if scope.nonlocals.has(name) and scope.parent is some(parent) {
+    @find_slot(name, parent)
+  } else {
+    none
+  }
+
+  @store.set(outer else own, value)
 }
 
 // Notes a site, if the clock has a part in it.

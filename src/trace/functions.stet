@@ -1,0 +1,88 @@
+// Follows calls into the scripts' own functions.
+part of tracer
+
+type Closure {
+  definition: Definition,
+  scope: ScopeId,            // Where it was defined.
+  fallbacks: List<TermId?>,  // Each parameter's default.
+}
+
+// A script, and a function's expression in it.
+type Definition = (Size, ExpressionId)
+
+fn Tracer.function(self, definition: Definition) -> Function {
+  :function(function) = @scripts[definition.0].syntax.expression(definition.1).form
+    else panic("a definition is a function's")
+  function
+}
+
+fn Tracer.define_function(edit self, id: ExpressionId, function: Function) -> TermId {
+  fallbacks =
+    function.parameters.map(parameter => parameter.fallback.map(fallback => @follow(fallback)))
+  closure = Closure { definition: (@script(), id), scope: @context.scope, fallbacks }
+  @defined.push(closure)
+  @add_object(:function(closure))
+}
+
+fn Tracer.add_scope(edit self, take scope: Scope) -> ScopeId {
+  @scopes.push(scope)
+  @scopes.size - 1
+}
+
+// Returns none for a recursive call, which isn't followed.
+fn Tracer.call_function(edit self, closure: Closure, arguments: Arguments) -> TermId? {
+  if @calls.has(closure.definition) { return none }
+  function = @function(closure.definition)
+  @entered.add(closure.definition)
+  @calls.push(closure.definition)
+  outer = @context
+  scope = @add_scope(Scope {
+    script: closure.definition.0,
+    parent: closure.scope,
+    globals: function.globals,
+    nonlocals: function.nonlocals,
+  })
+
+  // What led to the call is no part of the function's own conditions.
+  @context = Context { ..outer, scope, is_uncertain: false }
+  @bind_parameters(function, closure, arguments)
+  @run_block(function.body)
+  @context = outer
+  _ = @calls.pop()
+  @store.get(:result(scope)) else unknown
+}
+
+fn Tracer.bind_parameters(edit self, function: Function, closure: Closure, arguments: Arguments) {
+  for at, parameter in function.parameters {
+    by_position = if parameter.is_positional { arguments.positional.get(at) } else { none }
+    given =
+      by_position else arguments.keywords.first_where(((name, _)) => name == parameter.name)?.1
+    fallback = closure.fallbacks[at] else unknown
+    value = given else if arguments.is_spread { @terms.guess(fallback) } else { fallback }
+    @assign_variable(parameter.name, value)
+  }
+}
+
+// Follows the functions that nothing was seen to call, such as callbacks, with unknown arguments.
+// Those that the scripts do call by name wait till last, in the hope of a call with real arguments.
+fn Tracer.enter_uncalled(edit self) {
+  called_names = Set.of(@scripts.flat_map(script => script.syntax.called_names()))
+  for is_last_round in [false, true] {
+    var next = 0
+    while next < @defined.size {
+      closure = @defined[next]
+      next += 1
+      if @entered.has(closure.definition) { continue }
+      if is_last_round or not called_names.has(@function(closure.definition).name) {
+        @enter_alone(closure)
+      }
+    }
+  }
+}
+
+fn Tracer.enter_alone(edit self, closure: Closure) {
+  @context = Context { scope: closure.scope }
+  fork = @fork(unknown)
+  _ = @call_function(closure, Arguments { is_spread: true })
+  @merge(unknown, @rewind(fork), Writes())
+}
