@@ -3,15 +3,16 @@ import ./horizon { Day, Horizon, margin_days }
 import ./python/value { Exception }
 import ./rhythm { Rhythm }
 import ./sampler
-import ./sites { Lookup, Site, SiteId, Trace }
+import ./sites { Lookup, Place, Site, SiteId, Trace }
 import ./terms { TermId }
-import ./timeline { Change, Timeline, repeats_weekly }
+import ./timeline { Change, Timeline, always_false, always_true, repeats_weekly }
 
 pub type Entry {
   pub readonly site: SiteId,
   pub readonly change: Change,
   pub readonly comes_back: Bool,  // Whether the next change is undone in its turn.
   pub readonly is_possible: Bool,
+  pub readonly is_table: Bool = false,
   pub readonly exception: Exception? = none,  // What the site raises from this day on.
 }
   // Nothing that rests on an unknown outcome is given as certain.
@@ -88,15 +89,29 @@ type Judge {
   // The days that a table accounts for, by the value that the script gets from it. A condition that
   // uses the value isn't listed again on those.
   table_days: Map<TermId, List<Day>> = Map(),
+
+  table_rows: Set<SiteId> = Set(),  // The conditions that were judged together, as a table.
 }
 
 pub fn of(trace: Trace, horizon: Horizon) -> Calendar {
   var judge = Judge { trace, calendar: Calendar { horizon } }
+
+  // Tables come first, because the conditions that use them leave out what they list.
+  var loop_tests = Map<(Size, Place), List<SiteId>>()
   for id, site in trace.sites {
     match site.role {
-      :condition(parts) => judge.judge_condition(id, parts)
+      :condition(_) => if site.unrolled_loop is some(number) and site.stands_alone() {
+        loop_tests.get_or_insert((number, site.place), []).push(id)
+      }
       :lookup(Lookup { value, .. }) | :calculation(value) =>
         judge.judge_table(id, judge.timeline(id), [value])
+    }
+  }
+
+  for _, rows in loop_tests { judge.judge_rows(rows) }
+  for id, site in trace.sites {
+    if site.role is :condition(parts) and not judge.table_rows.has(id) {
+      judge.judge_condition(id, parts)
     }
   }
 
@@ -194,7 +209,7 @@ fn Judge.judge_table(edit self, id: SiteId, timeline: Timeline, values: [TermId]
     if not is_noticed { continue }
     accounted.push(day)
     is_listed = true
-    listed = Entry { ..entry, exception: @exception_on(id, day) }
+    listed = Entry { ..entry, is_table: true, exception: @exception_on(id, day) }
     if horizon.covers(day) {
       @calendar.entries.push(listed)
     } else {
@@ -204,6 +219,27 @@ fn Judge.judge_table(edit self, id: SiteId, timeline: Timeline, values: [TermId]
 
   for value in values { @table_days[value] = accounted }
   if not is_listed { @note_rhythm(id, timeline) }
+}
+
+// A loop that compares each row with today, as in `if day == today`, is a lookup written out. So
+// rows that each match for less than a year are judged as one table, and not one by one.
+fn Judge.judge_rows(edit self, rows: [SiteId]) {
+  var outcomes = List.filled(@calendar.horizon.size, always_false), brief = List<SiteId>()
+  for id in rows {
+    timeline = @timeline(id)
+    if timeline.changes_briefly() { brief.push(id) }
+    for day, outcome in timeline.outcomes {
+      if outcome != timeline.outcomes[0] { outcomes[day] = always_true }
+    }
+  }
+
+  first = brief.first() else return
+  @table_rows.extend(brief)
+  @judge_table(
+    first,
+    Timeline { horizon: @calendar.horizon, outcomes },
+    brief.map(id => @site(id).term),
+  )
 }
 
 fn Judge.exception_on(self, id: SiteId, day: Day) -> Exception? {

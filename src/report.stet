@@ -49,6 +49,7 @@ fn entry_line(entry: Entry, site: Site, horizon: Horizon) -> Line {
     place: site.place,
     is_possible: entry.is_possible,
     what: match site.role {
+      :condition(_) if entry.is_table => table_words(entry, false, horizon)
       :condition(_) => "{switch_words(entry.change)} {duration_words(entry, horizon)}"
       :lookup(lookup) => table_words(entry, lookup.raises, horizon)
       :calculation(_) => if entry.change.is_loss() {

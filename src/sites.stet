@@ -39,6 +39,10 @@ pub data Site {
   // Whether unknown data has a say in the same expression, or in an `if` around it.
   is_uncertain: Bool,
 
+  // The number of the innermost loop over a table that it's in, which has a site like it for each
+  // row.
+  unrolled_loop: Size?,
+
   // A condition that's only a part of larger ones is judged by what it does to those.
   is_part: Bool = false,
   is_tested: Bool = false,

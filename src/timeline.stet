@@ -113,6 +113,13 @@ pub fn Timeline.keeps_changing(self) -> Bool {
   next < @outcomes.size and @stretch_end(next) < @outcomes.size
 }
 
+// Whether the condition changes, and is back to what it was for good within a year.
+pub fn Timeline.changes_briefly(self) -> Bool {
+  last = @outcomes.size - 1
+  (start, end) = (@stretch_end(0), @stretch_start(last))
+  start < end < start + 365 and @outcomes[last] == @outcomes[0]
+}
+
 // Whether the condition had been the same for longer than any rhythm pauses.
 pub fn Timeline.is_quiet_before(self, day: Day) -> Bool {
   require 1 <= day < @outcomes.size

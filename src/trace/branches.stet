@@ -22,9 +22,12 @@ fn Tracer.rewind(edit self, fork: Fork) -> Writes {
   @context = fork.outer
   var writes = @store.rewind(fork.mark)
 
-  // The code that follows doesn't see the locals of a side that has returned.
+  // The code that follows doesn't see the locals of a side that has returned. The new ones are
+  // kept, since a closure may use them.
   if has_ended and @scopes[scope].parent is not none {
-    writes.retain((slot, _) => slot is not :variable(_, _) or slot.scope() != scope)
+    writes.retain(
+      (slot, _) => slot is not :variable(_, _) or slot.scope() != scope or @store.get(slot) is none
+    )
   }
 
   writes

@@ -47,6 +47,14 @@ fn Tracer.run(edit self, id: StatementId) {
     :branch(test, if_true, if_false) => @branch(@follow_test(test), (edit tracer, is_true) => {
       tracer.run_block(if is_true { if_true } else { if_false })
     })
+    :for_loop(target, source, body, otherwise) => {
+      @run_for(target, source, body)
+      @end_loop(otherwise)
+    }
+    :while_loop(test, body, otherwise) => {
+      @run_while(test, body)
+      @end_loop(otherwise)
+    }
     :leave(exit, source) => {
       value = @follow(source)
       if exit == :returns { @store.set(:result(@context.scope), value) }
@@ -58,5 +66,13 @@ fn Tracer.run(edit self, id: StatementId) {
 
 fn Tracer.assign(edit self, target: ExpressionId, value: TermId) {
   syntax = @syntax()
-  if syntax.expression(target).form is :variable(name) { @assign_variable(name, value) }
+  match syntax.expression(target).form {
+    :variable(name) => @assign_variable(name, value)
+    :display(_, targets) => @unpack(targets, value)
+
+    // These are the pieces of `first, *rest = value`.
+    :calculate(_, left, right) => for piece in [left, right] { @assign(piece, unknown) }
+    :convert(_, rest) => @assign(rest, unknown)
+    else => {}
+  }
 }

@@ -1,6 +1,6 @@
 // Walks through the scripts as Python would run them, with terms in place of values, and notes each
 // site that depends on the clock. Where a test isn't the same on every day, it takes both sides.
-part branches, conditions, expressions, functions, library, statements, tables
+part branches, conditions, expressions, functions, library, loops, statements, tables
 
 import ../python/dates { DateFunction }
 import ../python/operation { Operation }
@@ -25,7 +25,12 @@ type Scope {
 }
 
 // Where the tracer is, and what's known there.
-type Context { scope: ScopeId, guard: TermId = yes, is_uncertain: Bool = false }
+type Context {
+  scope: ScopeId,
+  guard: TermId = yes,
+  is_uncertain: Bool = false,
+  unrolled_loop: Size? = none,
+}
 
 type Tracer {
   scripts: List<Script>,
@@ -37,6 +42,7 @@ type Tracer {
   sites: List<Site> = [],
   site_of: Map<TermId, SiteId> = Map(),
   defined: List<Closure> = [],
+  unrolled_loops: Size = 0,
   entered: Set<Definition> = Set(),
   calls: List<Definition> = [],  // The calls in progress.
 }
@@ -115,5 +121,6 @@ fn Tracer.add_site(edit self, span: Span, take role: Role, term: TermId) {
     term,
     guard: @context.guard,
     is_uncertain: @context.is_uncertain,
+    unrolled_loop: @context.unrolled_loop,
   })
 }

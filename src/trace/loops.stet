@@ -1,0 +1,113 @@
+// Follows loops. One over a known table is unrolled, and any other is taken once or twice.
+part of tracer
+
+// An item of a table, and whether the table has it.
+type Row { is_present: TermId, item: TermId }
+
+// Returns what a loop over this term would get, if that's known.
+fn Tracer.rows(edit self, table: TermId) -> List<Row>? {
+  term = copy @terms.get(table)
+  match term.form {
+    :constant(:collection(collection)) => {
+      is_guess = term.is_uncertain
+      collection.items.map(value => {
+        item = @terms.constant(value)
+        Row { is_present: yes, item: if is_guess { @terms.guess(item) } else { item } }
+      })
+    }
+    :applied(:build(kind), items) if kind != :dict =>
+      items.map(item => Row { is_present: yes, item })
+    else => none
+  }
+}
+
+fn Tracer.run_for(edit self, target: ExpressionId, source: ExpressionId, body: Block) {
+  table = @follow(source)
+  rows = @rows(table) else return @run_repeatedly(tracer => {
+    tracer.assign(target, tracer.terms.opaque([table]))
+    tracer.run_block(body)
+  })
+
+  outer_loop = @context.unrolled_loop
+  if rows.size > 1 {
+    @context.unrolled_loop = @unrolled_loops
+    @unrolled_loops += 1
+  }
+
+  var forks = List<Fork>()
+  for row in rows {
+    if not @go_on(edit forks) { break }
+    @branch(row.is_present, (edit tracer, is_present) => {
+      if not is_present { return }
+      tracer.assign(target, row.item)
+      tracer.run_block(body)
+      tracer.set_exit(:continues, no)
+    })
+  }
+
+  @close(forks)
+  @context.unrolled_loop = outer_loop
+}
+
+fn Tracer.run_while(edit self, test_id: ExpressionId, body: Block) {
+  @run_repeatedly(tracer => {
+    test = tracer.follow_test(test_id)
+    if tracer.terms.truth(test) == false { return }
+
+    // A main loop's test, such as `while running`, is no part of the conditions inside it.
+    if tracer.terms.is_on_clock(test) {
+      tracer.context.guard = tracer.terms.both(tracer.context.guard, test)
+    }
+
+    tracer.run_block(body)
+  })
+}
+
+// Follows a loop's first turn. If that changes a variable that's older than the loop, it follows a
+// second, in which the variable isn't sure any more, and which stands for all the later turns.
+fn Tracer.run_repeatedly(edit self, turn: fn(edit Tracer)) {
+  for _ in 0..2 {
+    outer = @context
+    mark = @store.mark(@scopes.size)
+    turn(edit self)
+    @context = outer
+
+    var has_changed = false
+    for slot, written in @store.rewind(mark) {
+      before = @store.get(slot) else unwritten_value(slot)
+      if before == written { continue }
+      if before is not none and slot is not (:exit(_, _) | :result(_)) { has_changed = true }
+      @store.set(
+        slot,
+        if before is some(earlier) { @after_some_turns(earlier, written) } else { written },
+      )
+    }
+
+    @set_exit(:continues, no)
+    if not has_changed { return }
+  }
+}
+
+fn Tracer.after_some_turns(edit self, before: TermId, written: TermId) -> TermId {
+  if @terms.is_on_clock(before) or @terms.is_on_clock(written) { return unknown }
+  @terms.guess(if written == unknown { before } else { written })
+}
+
+// A loop's `else` is skipped after a `break`, like whatever else follows one.
+fn Tracer.end_loop(edit self, otherwise: Block) {
+  @run_block(otherwise)
+  @set_exit(:breaks, no)
+}
+
+// `first, second = value`
+fn Tracer.unpack(edit self, targets: [ExpressionId], value: TermId) {
+  rows = @rows(value)
+  for at, target in targets {
+    item = match rows {
+      some(known) if known.size == targets.size => known[at].item
+      else => @terms.apply(:subscript, [value, @terms.constant(:int(at))])
+    }
+
+    @assign(target, item)
+  }
+}

@@ -1,0 +1,82 @@
+import ../report { findings }
+
+const holidays = "HOLIDAYS = [date(2027, 5, 1), date(2028, 2, 28), date(2027, 12, 25)]\n"
+
+test "a loop that looks for today is a table" {
+  source = """
+    def is_holiday():
+      for day in HOLIDAYS:
+        if day == today: return True
+      return False
+    if is_holiday(): pass
+    closed = False
+    for day in HOLIDAYS:
+      if day != today: continue
+      closed = True
+      break
+    if closed: pass
+    """
+  expect findings(holidays + source)
+    == ["2028-02-29 table runs out: day == today", "2028-02-29 table runs out: day != today"]
+}
+
+test "a table of periods runs out after the last" {
+  source = """
+    for first, last in [(date(2027, 8, 1), date(2027, 8, 14)), (date(2028, 8, 1), date(2028, 8, 14))]:
+      if first <= today and today <= last: pass
+    """
+  expect findings(source) == ["2028-08-15 table runs out: first <= today and today <= last"]
+}
+
+test "a table whose last period has no end doesn't run out" {
+  source = """
+    for first, last in [(date(2027, 8, 1), date(2027, 8, 14)), (date(2027, 8, 15), date.max)]:
+      if first <= today <= last: pass
+    """
+  expect findings(source) == [
+    "2027-08-01 table begins: first <= today <= last",
+    "2027-08-15 becomes true for good: first <= today <= last",
+  ]
+}
+
+test "each row that switches for good is listed" {
+  source = """
+    for name, last in [("fridge", date(2028, 5, 31)), ("scales", date(2030, 1, 31))]:
+      if today > last: print(name)
+    """
+  expect findings(source) == [
+    "2028-06-01 becomes true for good: today > last",
+    "2030-02-01 becomes true for good: today > last",
+  ]
+}
+
+test "a main loop doesn't make its conditions possible" {
+  source = """
+    while running():
+      for card in swipes():
+        now = datetime.now()
+        if now.year > 2029: pass
+    """
+  expect findings(source) == ["2030-01-01 becomes true for good: now.year > 2029"]
+}
+
+test "what a loop changes isn't taken for its first value" {
+  source = """
+    tries = 0
+    while True:
+      if tries > 3 and today.year > 2029: pass
+      tries += 1
+    """
+  expect findings(source)
+    == ["2030-01-01 possible: may become true for good: tries > 3 and today.year > 2029"]
+}
+
+test "a search for the next working day meets the table's end" {
+  expect findings(holidays + "day = today\nwhile day in HOLIDAYS: day += timedelta(days=1)")
+    == ["2028-02-29 table runs out: day in HOLIDAYS"]
+}
+
+test "a tuple from the clock is unpacked" {
+  expect findings("year, week, _ = today.isocalendar()\nif year > 2027: pass")
+    == ["2028-01-03 becomes true for good: year > 2027"]
+}
