@@ -132,6 +132,14 @@ class Writer:
             case ast.Dict(keys, values):
                 entries = [[key, value] if key else value for key, value in zip(keys, values)]
                 return self.display(node, Kind.dict, entries)
+            case ast.JoinedStr(pieces):
+                joined = Form.string("")
+                for piece in pieces:
+                    joined = Form.calculate(Operator.add, self.add(node, joined), one(piece))
+                return joined
+            case ast.FormattedValue(value, -1, None): return Form.formatted(one(value), "")
+            case ast.FormattedValue(value, -1, ast.JoinedStr([ast.Constant(spec)])):
+                return Form.formatted(one(value), printable(spec))
             case ast.Lambda(_, body):
                 return self.function(node, "<lambda>", [ast.copy_location(ast.Return(body), body)])
         return Form.other(self.each(child for child in ast.iter_child_nodes(node) if isinstance(child, ast.expr)))

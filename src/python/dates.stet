@@ -59,10 +59,10 @@ pub fn call(function: DateFunction, arguments: [Value]) -> Value? {
     :new_datetime => try new_datetime(arguments)
     :new_time => try new_time(arguments)
     :new_delta => try new_delta(arguments)
-    :date_from_iso => date_value(try from_iso(try text_of(first)))
-    :datetime_from_iso => try from_iso(try text_of(first))
+    :date_from_iso => date_value(try from_iso(try first.as_text()))
+    :datetime_from_iso => try from_iso(try first.as_text())
     :time_from_iso =>
-      :time((try time.TimeOfDay.parse(try text_of(first))).ms_since_midnight() * 1000)
+      :time((try time.TimeOfDay.parse(try first.as_text())).ms_since_midnight() * 1000)
     :date_from_ordinal => date_value(
       try from_micros(
         try (try (try first.integer()).checked_sub(epoch_ordinal)).checked_mul(micros_per_day)
@@ -74,7 +74,7 @@ pub fn call(function: DateFunction, arguments: [Value]) -> Value? {
     :parse => try parse(first, arguments[1])
     :parse_struct => try struct_time(try parse(first, arguments[1]))
     :struct_from_stamp => try struct_time(try from_timestamp(first))
-    :format_struct => :text(try strftime(arguments[1], try text_of(first)))
+    :format_struct => :text(try strftime(arguments[1], try first.as_text()))
     :timestamp => :float(F64(try micros_of(first)) / F64(micros_per_second))
     :is_leap => :bool(time.days_in_month(try first.integer(), 2) == 29)
     :month_range => {
@@ -104,7 +104,7 @@ pub fn call(function: DateFunction, arguments: [Value]) -> Value? {
     :time => :time(try time_of(first))
     :struct_time => try struct_time(first)
     :iso_format => :text(try iso_text(first, "T"))
-    :format => :text(try strftime(first, try text_of(arguments[1])))
+    :format => :text(try strftime(first, try arguments[1].as_text()))
     :replace => try replace_fields(first, arguments[1..])
     :in_zone => :datetime(try micros_of(first))
     :days => :int((try length_of(first)).floor_div(micros_per_day))
@@ -114,10 +114,6 @@ pub fn call(function: DateFunction, arguments: [Value]) -> Value? {
 }
 
 pub fn midnight(date: Date) -> Int { date.day_number() * micros_per_day }
-
-fn text_of(value: Value) -> Str? {
-  if value is :text(text) { text } else { none }
-}
 
 fn length_of(value: Value) -> Int? {
   if value is :delta(micros) { micros } else { none }
@@ -224,7 +220,7 @@ fn from_parsed(parsed: zone.ParsedTime) -> Value? {
 fn from_iso(text: Str) -> Value? { from_parsed(try zone.parse_iso8601(text.replace(" ", "T"))) }
 
 fn parse(text: Value, pattern: Value) -> Value? {
-  (written, format) = (try text_of(text), try text_of(pattern))
+  (written, format) = (try text.as_text(), try pattern.as_text())
 
   // Without a year, Python takes 1900 where Stet's parser takes 1970.
   if format.contains("%Y") or format.contains("%y") {

@@ -1,5 +1,6 @@
 // The steps that a Python expression is made of. An exception is a value like any other, so both
 // sides of an `and` or a choice can be worked out before one is picked.
+import ./builtins { Builtin }
 import ./dates { DateFunction }
 import ./lookups
 import ./operators { Comparator, Operator }
@@ -10,6 +11,7 @@ pub type Operation =
   | calculate(Operator)
   | compare(Comparator)
   | date_function(DateFunction)
+  | builtin(Builtin)
   | build(Kind)  // A dict's operands are keys and values in turn.
   | subscript
   | has_key
@@ -30,6 +32,7 @@ pub fn Operation.is_strict(self) -> Bool {
 
 pub fn Operation.can_raise(self) -> Bool {
   self is :date_function(:new_date | :new_datetime | :replace)
+    | :builtin(:next | :least | :greatest)
 }
 
 pub fn Operation.apply(self, operands: [Value]) -> Value {
@@ -52,6 +55,7 @@ pub fn Operation.apply(self, operands: [Value]) -> Value {
     :calculate(operator) => operators.calculate(operator, operands[0], operands[1])
     :compare(comparator) => operators.compare(comparator, operands[0], operands[1])
     :date_function(function) => dates.call(function, operands) else :unknown
+    :builtin(builtin) => builtins.call(builtin, operands) else :unknown
     :build(kind) => build(kind, operands)
     :subscript => lookups.subscript(operands[0], operands[1])
     :has_key => lookups.has_key(operands[0], operands[1])

@@ -1,4 +1,5 @@
 // Python's arithmetic and comparisons. What Python would refuse with a TypeError is unknown here.
+import ./texts
 import ./value { Collection, Value, bool_or_unknown, equals, micros_per_day, order }
 
 pub type Operator = add | subtract | multiply | divide | floor_divide | modulo | power | union
@@ -42,6 +43,8 @@ pub fn calculate(operator: Operator, left: Value, right: Value) -> Value {
     (:delta(length), _) => scale_delta(operator, length, right)
     (_, :delta(length)) if operator == :multiply => scale_delta(operator, length, left)
     (:text(first), :text(second)) if operator == :add => Value.text(first + second)
+    (:text(pattern), _) if operator == :modulo =>
+      texts.percent_format(pattern, right).map(text => Value.text(text))
     (:collection(first), :collection(second)) => combine(operator, first, second)
     else => if left.integer() is some(a) and right.integer() is some(b) {
       calculate_integers(operator, a, b)

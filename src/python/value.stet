@@ -117,6 +117,10 @@ pub fn Value.number(self) -> F64? {
   if self is :float(number) { number } else { F64(try @integer()) }
 }
 
+pub fn Value.as_text(self) -> Str? {
+  if self is :text(text) { text } else { none }
+}
+
 pub fn Value.is_unsure(self) -> Bool { self is :unknown | :either(_) }
 
 // Python's `==`. Returns none if it can't be told.

@@ -27,6 +27,9 @@ fn Tracer.follow(edit self, id: ExpressionId) -> TermId {
     :conjunction(operands) => @follow_junction(span, :conjunction, operands)
     :disjunction(operands) => @follow_junction(span, :disjunction, operands)
     :choice(test, if_true, if_false) => @follow_choice(test, if_true, if_false)
+    :convert(kind, source) => @apply(:builtin(builtins.conversion_to(kind)), [source])
+    :formatted(source, spec) =>
+      @terms.apply(:builtin(:format), [@follow(source), @terms.constant(:text(spec))])
     :display(kind, items) => @apply(:build(kind), items)
     :function(function) => @define_function(id, function)
     :module(name, _) => @library(name)
@@ -123,6 +126,10 @@ fn Tracer.call_method(
 ) -> TermId {
   if name == "get" and bind("key default", arguments) is some([key, fallback]) {
     return @follow_get(span, receiver, key, fallback)
+  }
+
+  if name == "getenv" and bind("key default", arguments) is some([_, fallback]) {
+    return @terms.guess(fallback)
   }
 
   @call_watched(span, ".{name}()", arguments.after(receiver)) else @terms.opaque(arguments.all())

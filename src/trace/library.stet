@@ -2,9 +2,29 @@
 // ".weekday()" and an attribute's as ".year", and both take their owner as the first argument.
 part of tracer
 
-const date_functions: Map<Text, DateFunction> = Map.of_pairs(
-  DateFunction.all.flat_map(function => function.python.words().map(name => (Text(name), function)))
-)
+type LibraryFunction { operation: Operation, parameters: Text }
+
+const library_functions: Map<Text, LibraryFunction> = index_library()
+
+fn index_library() -> Map<Text, LibraryFunction> {
+  var index = Map<Text, LibraryFunction>()
+  for function in DateFunction.all {
+    for name in function.python.words() {
+      index[name] = LibraryFunction {
+        operation: :date_function(function),
+        parameters: function.parameters,
+      }
+    }
+  }
+
+  for builtin in Builtin.all {
+    for name in builtin.python.words() {
+      index[name] = LibraryFunction { operation: :builtin(builtin), parameters: builtin.parameters }
+    }
+  }
+
+  index
+}
 
 const clock_functions: List<Text> = [
   "datetime.date.today",
@@ -24,7 +44,7 @@ fn Tracer.library(edit self, name: Str) -> TermId {
 
   if dates.constant(name) is some(value) { return @terms.constant(value) }
   is_modeled = name is "datetime" | "time" | "calendar"
-    or date_functions.has(name)
+    or library_functions.has(name)
     or clock_functions.has(name)
   if is_modeled { @add_object(:library(name)) } else { unknown }
 }
@@ -32,8 +52,8 @@ fn Tracer.library(edit self, name: Str) -> TermId {
 // Returns none if the function isn't modeled, or isn't with these arguments.
 fn Tracer.call_library(edit self, name: Str, arguments: Arguments) -> TermId? {
   if @read_clock(name, arguments) is some(reading) { return reading }
-  function = try date_functions.get(name)
-  @terms.apply(:date_function(function), try bind(function.parameters, arguments))
+  function = try library_functions.get(name)
+  @terms.apply(function.operation, try bind(function.parameters, arguments))
 }
 
 fn Tracer.read_clock(edit self, name: Str, arguments: Arguments) -> TermId? {
@@ -53,6 +73,10 @@ fn Tracer.apply_to_now(edit self, function: DateFunction, others: [TermId]) -> T
 
 // Returns an operand for each parameter. One that's left out is null, and so is a time zone.
 fn bind(parameters: Str, arguments: Arguments) -> List<TermId>? {
+  if parameters == "*" and not arguments.is_spread and arguments.keywords.is_empty() {
+    return arguments.positional
+  }
+
   names = parameters.words().list()
   if arguments.is_spread or arguments.positional.size > names.size { return none }
   var operands = copy arguments.positional

@@ -2,6 +2,7 @@
 // site that depends on the clock. Where a test isn't the same on every day, it takes both sides.
 part branches, conditions, expressions, functions, library, loops, statements, tables
 
+import ../python/builtins { Builtin }
 import ../python/dates { DateFunction }
 import ../python/operation { Operation }
 import ../sites { Lookup, Place, Role, Script, Site, SiteId, Trace }
@@ -96,7 +97,7 @@ fn Tracer.variable(edit self, name: Str) -> TermId {
     return value
   }
 
-  unknown
+  if library_functions.has(name) { @add_object(:library(name)) } else { unknown }
 }
 
 fn Tracer.assign_variable(edit self, name: Str, value: TermId) {

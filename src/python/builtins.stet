@@ -1,0 +1,194 @@
+// Python's built-in functions, and the methods of its texts and tables. Each returns none for
+// arguments that it doesn't model.
+import unicode
+import ./operators { calculate, rounded }
+import ./texts
+import ./value { Collection, Kind, Value, bool_or_unknown, collect, order }
+
+// Parameters of "*" stand for any number of arguments, given by position.
+pub table Builtin | python: Str     | parameters: Str {
+  to_int          | "int"           | "x"
+  to_float        | "float"         | "x"
+  to_text         | "str"           | "x"
+  to_bool         | "bool"          | "x"
+  to_list         | "list iter"     | "*"
+  to_tuple        | "tuple"         | "*"
+  to_set          | "set frozenset" | "*"
+  to_dict         | "dict"          | "*"
+  length          | "len"           | "x"
+  absolute        | "abs"           | "x"
+  round           | "round"         | "x"
+  least           | "min"           | "*"
+  greatest        | "max"           | "*"
+  any_true        | "any"           | "items"
+  all_true        | "all"           | "items"
+  next            | "next"          | "*"
+  sorted          | "sorted"        | "items reverse"
+  reversed        | "reversed"      | "items"
+  range           | "range"         | "start stop step"
+  enumerate       | "enumerate"     | "items start"
+  zip             | "zip"           | "*"
+  keys            | ".keys()"       | "self"
+  values          | ".values()"     | "self"
+  items           | ".items()"      | "self"
+  duplicate       | ".copy()"       | "self"
+  starts_with     | ".startswith()" | "self prefix"
+  split           | ".split()"      | "self sep"
+  strip           | ".strip()"      | "self"
+  lower           | ".lower()"      | "self"
+  fill_fields     | ".format()"     | "*"
+  format          | "format"        | "x spec"
+}
+
+// A longer range is a counter and not a table, so it's left unknown.
+const max_range_size = 10_000
+
+pub fn call(builtin: Builtin, arguments: [Value]) -> Value? {
+  first = arguments.first() else collect(:list, [])
+  match builtin {
+    :to_int => :int(
+      if first is :text(text) {
+        try text.trim().to_int()
+      } else {
+        try (first.integer() else (try first.number()).to_int())
+      }
+    )
+    :to_float =>
+      :float(if first is :text(text) { try text.trim().to_float() } else { try first.number() })
+    :to_text => :text(try texts.to_text(first))
+    :to_bool => bool_or_unknown(first.truth())
+    :to_list => collect(:list, try items_of(first))
+    :to_tuple => collect(:tuple, try items_of(first))
+    :to_set => collect(:set, try items_of(first))
+    :to_dict => try to_dict(first)
+    :length => :int((try known_items(first)).size)
+    :absolute => {
+      zero = if first is :delta(_) { Value.delta(0) } else { Value.int(0) }
+      if try order(first, zero) < 0 { calculate(:subtract, zero, first) } else { first }
+    }
+    :round => :int(try rounded(first))
+    :least | :greatest => {
+      candidates = try in_order(if arguments.size > 1 { arguments } else { try items_of(first) })
+      (if builtin == :least { candidates.first() } else { candidates.last() })
+        else :raised(:value_error)
+    }
+    :any_true => try find_truth(try items_of(first), true)
+    :all_true => try find_truth(try items_of(first), false)
+    :next => (try items_of(first)).first() else arguments.get(1) else :raised(:stop_iteration)
+    :sorted => {
+      items = try in_order(try items_of(first))
+      collect(:list, if try arguments[1].truth() { items.reversed() } else { items })
+    }
+    :reversed => collect(:list, (try items_of(first)).reversed())
+    :range => try range(arguments)
+    :enumerate => {
+      start = if arguments[1] == :null { Value.int(0) } else { arguments[1] }
+      items = try items_of(first)
+      try zip([List.filled_by(items.size, at => calculate(:add, start, :int(at))), items])
+    }
+    :zip => {
+      columns = arguments.filter_map(column => items_of(column).map(items => copy items))
+      if columns.size == arguments.size { try zip(columns) } else { return none }
+    }
+    :keys => collect(:list, (try dict_of(first)).items)
+    :values => collect(:list, (try dict_of(first)).values)
+    :items => try zip([(try dict_of(first)).items, (try dict_of(first)).values])
+    :duplicate => if first is :collection(_) { first } else { return none }
+    :starts_with => :bool((try first.as_text()).starts_with(try arguments[1].as_text()))
+    :split => try split(try first.as_text(), arguments[1])
+    :strip => :text((try first.as_text()).trim())
+    :lower => :text(unicode.lower(try first.as_text()))
+    :fill_fields => :text(try texts.fill_fields(try first.as_text(), arguments[1..]))
+    :format => :text(
+      try texts.format(first, if arguments[1] == :null { "" } else { try arguments[1].as_text() })
+    )
+  }
+}
+
+fn items_of(value: Value) -> [Value]? {
+  if value is :collection(collection) { collection.items } else { none }
+}
+
+// An unknown item may stand for several that were added to a table, or be the same as another.
+fn known_items(value: Value) -> [Value]? {
+  items = try items_of(value)
+  if items.any(item => item.is_unsure()) { none } else { items }
+}
+
+fn dict_of(value: Value) -> read Collection? {
+  if value is :collection(collection) and collection.kind == :dict {
+    collection.value
+  } else {
+    none
+  }
+}
+
+fn to_dict(source: Value) -> Value? {
+  if dict_of(source) is not none { return source }
+  var dict = Collection.new(:dict)
+  for pair in try items_of(source) {
+    [key, entry] = try items_of(pair) else return none
+    dict.put(key, entry)
+  }
+
+  dict.into_value()
+}
+
+// `any` looks for a true item, and `all` for a false one.
+fn find_truth(items: [Value], wanted: Bool) -> Value? {
+  if items.any(item => item.truth() == wanted) { return :bool(wanted) }
+  if items.any(item => item.truth() is none) { none } else { :bool(not wanted) }
+}
+
+fn in_order(items: [Value]) -> List<Value>? {
+  var is_known = true, sorted = copy items
+  sorted.sort_with((a, b) => {
+    sign = order(a, b)
+    if sign is none { is_known = false }
+    sign == -1
+  })
+
+  if is_known { sorted } else { none }
+}
+
+fn range(arguments: [Value]) -> Value? {
+  (start, stop) = if arguments[1] == :null {
+    (0, try arguments[0].integer())
+  } else {
+    (try arguments[0].integer(), try arguments[1].integer())
+  }
+
+  step = if arguments[2] == :null { 1 } else { try arguments[2].integer() }
+  if step == 0 { return none }
+  var numbers = List<Value>(), number = start
+  while if step > 0 { number < stop } else { number > stop } {
+    if numbers.size == max_range_size { return none }
+    numbers.push(:int(number))
+    number = try number.checked_add(step)
+  }
+
+  collect(:list, numbers)
+}
+
+fn zip(columns: [List<Value>]) -> Value? {
+  size = try columns.map(column => column.size).min()
+  collect(:list, List.filled_by(size, row => collect(:tuple, columns.map(column => column[row]))))
+}
+
+fn split(text: Str, separator: Value) -> Value? {
+  if separator.as_text() == "" { return none }
+  pieces = if separator == :null {
+    text.words().list()
+  } else {
+    text.split_text(try separator.as_text())
+  }
+
+  collect(:list, pieces.map(piece => Value.text(piece)))
+}
+
+pub table conversion_to(kind: Kind) -> Builtin {
+  :list                               => :to_list
+  :set                                => :to_set
+  :dict                               => :to_dict
+  :tuple or :struct_time or :iso_date => :to_tuple
+}
