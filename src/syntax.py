@@ -57,6 +57,44 @@ def last_name(node):
     return getattr(node, "attr", None) or getattr(node, "id", "")
 
 
+def made(node, like):
+    """Gives a node that isn't in the source the position of one that is."""
+    return ast.copy_location(node, like)
+
+
+def case_test(subject, pattern):
+    """Returns a test that stands for a pattern of `match`. It's unknown for the rarer patterns."""
+    match pattern:
+        case ast.MatchValue(value): test = ast.Compare(subject, [ast.Eq()], [value])
+        case ast.MatchSingleton(value): test = ast.Compare(subject, [ast.Is()], [made(ast.Constant(value), pattern)])
+        case ast.MatchOr(options): test = ast.BoolOp(ast.Or(), [case_test(subject, each) for each in options])
+        case ast.MatchAs(None): test = ast.Constant(True)
+        case ast.MatchAs(inner): test = case_test(subject, inner)
+        case ast.MatchSequence([_, *_] as items) if not any(isinstance(each, ast.MatchStar) for each in items):
+            fields = [made(ast.Subscript(subject, made(ast.Constant(at), pattern)), pattern) for at in range(len(items))]
+            test = ast.BoolOp(ast.And(), [case_test(field, each) for field, each in zip(fields, items)])
+        case _: test = ast.Constant(...)
+    if isinstance(pattern, ast.MatchAs) and pattern.name:
+        capture = made(ast.NamedExpr(ast.Name(pattern.name), subject), pattern)
+        is_bound = made(ast.Tuple([capture]), pattern)  # This is true, whatever was captured.
+        test = ast.BoolOp(ast.And(), [is_bound, made(test, pattern)])
+    return made(test, pattern)
+
+
+def as_branches(node):
+    """Rewrites a `match` statement as an assignment and a chain of `if`s."""
+    subject = made(ast.Name("<subject>"), node.subject)
+    rest = []
+    for each in reversed(node.cases):
+        test = case_test(subject, each.pattern)
+        if each.guard:
+            test = made(ast.BoolOp(ast.And(), [test, each.guard]), each.pattern)
+            test.end_lineno, test.end_col_offset = each.guard.end_lineno, each.guard.end_col_offset
+        test.col_offset = 0  # The quote then begins with "case".
+        rest = [ast.If(test, each.body, rest)]
+    return [ast.Assign([subject], node.subject), *rest]
+
+
 def own_nodes(body):
     """Yields the nodes of a function's body, apart from those of the functions inside it."""
     waiting = list(body)
@@ -140,8 +178,15 @@ class Writer:
             case ast.FormattedValue(value, -1, None): return Form.formatted(one(value), "")
             case ast.FormattedValue(value, -1, ast.JoinedStr([ast.Constant(spec)])):
                 return Form.formatted(one(value), printable(spec))
+            case ast.Yield(value): return Form.emit(self.or_null(value, node))
+            case ast.YieldFrom(value): return Form.emit(self.add(node, Form.other([one(value)])))
+            case ast.ListComp(item) | ast.GeneratorExp(item): return self.comprehension(node, item)
+            case ast.SetComp(item): return Form.convert(Kind.set, self.add(node, self.comprehension(node, item)))
+            case ast.DictComp(key, value):
+                pair = made(ast.Tuple([key, value]), node)
+                return Form.convert(Kind.dict, self.add(node, self.comprehension(node, pair)))
             case ast.Lambda(_, body):
-                return self.function(node, "<lambda>", [ast.copy_location(ast.Return(body), body)])
+                return self.function(node, "<lambda>", [made(ast.Return(body), body)])
         return Form.other(self.each(child for child in ast.iter_child_nodes(node) if isinstance(child, ast.expr)))
 
     def display(self, node, kind, entries):
@@ -157,6 +202,19 @@ class Writer:
         for piece in rest:
             joined = Form.calculate(operator, self.add(node, joined), self.add(node, piece))
         return joined
+
+    def comprehension(self, node, item):
+        """Its first table is an argument, as in Python, so that in a class it can be a class variable."""
+        first = node.generators[0]
+        statement = ast.Expr(made(ast.Yield(item), item))
+        for clause in reversed(node.generators):
+            for test in reversed(clause.ifs):
+                statement = ast.If(test, [statement], [])
+            items = made(ast.Name("<items>"), node) if clause is first else clause.iter
+            statement = ast.For(clause.target, items, [statement], [])
+        parameters = [Parameter("<items>", None, True)]
+        generator = Function("<comprehension>", Binding.plain, parameters, [], [], True, self.block([statement]))
+        return Form.call(Call(self.add(node, Form.function(generator)), [self.expression(first.iter)], [], False))
 
     def call(self, node):
         positional = [argument for argument in node.args if not isinstance(argument, ast.Starred)]
@@ -182,7 +240,7 @@ class Writer:
             [word for each in inner if isinstance(each, ast.Global) for word in each.names],
             [word for each in inner if isinstance(each, ast.Nonlocal) for word in each.names],
             any(isinstance(each, (ast.Yield, ast.YieldFrom)) for each in inner),
-            self.block([*body, ast.copy_location(ast.Return(None), node)]),
+            self.block([*body, made(ast.Return(None), node)]),
         ))
 
     def block(self, nodes):
@@ -201,7 +259,7 @@ class Writer:
             case ast.Assign(targets, value): return [Statement.assign(self.each(targets), one(value))]
             case ast.AnnAssign(target, _, value) if value: return [Statement.assign([one(target)], one(value))]
             case ast.AugAssign(target, op, value):
-                return [Statement.assign([one(target)], one(ast.copy_location(ast.BinOp(target, op, value), node)))]
+                return [Statement.assign([one(target)], one(made(ast.BinOp(target, op, value), node)))]
             case ast.If(test, body, orelse): return [Statement.branch(one(test), block(body), block(orelse))]
             case ast.Assert(test):
                 failure = self.add_statements([Statement.leave(Exit.raises, self.add(node, Form.null))])
@@ -213,6 +271,7 @@ class Writer:
                 return [Statement.attempt(block(body), [self.handler(each) for each in handlers], block(orelse), block(final))]
             case ast.With(items, body) | ast.AsyncWith(items, body):
                 return [self.enter(item) for item in items] + [each for inner in body for each in self.rewrite(inner)]
+            case ast.Match(): return [each for inner in as_branches(node) for each in self.rewrite(inner)]
             case ast.Return(value): return [Statement.leave(Exit.returns, self.or_null(value, node))]
             case ast.Raise(value): return [Statement.leave(Exit.raises, self.or_null(value, node))]
             case ast.Break(): return [Statement.leave(Exit.breaks, self.add(node, Form.null))]

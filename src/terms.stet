@@ -75,7 +75,11 @@ pub fn Terms.is_unknown(self, id: TermId) -> Bool { id == unknown or @get(id).fo
 // Whether a test is true or false on every day, or none if that isn't sure.
 pub fn Terms.truth(self, id: TermId) -> Bool? {
   term = @get(id)
-  if term.form is :constant(value) and not term.is_uncertain { value.truth() } else { none }
+  match term.form {
+    :constant(value) if not term.is_uncertain => value.truth()
+    :applied(:build(_), _) => true  // It isn't empty, or it would be a constant.
+    else => none
+  }
 }
 
 // Returns a term for a value that's probably this one, though unknown data may have replaced it.

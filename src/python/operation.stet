@@ -13,6 +13,7 @@ pub type Operation =
   | date_function(DateFunction)
   | builtin(Builtin)
   | build(Kind)  // A dict's operands are keys and values in turn.
+  | select  // Its operands are tests and items in turn. It lists the items whose tests are true.
   | subscript
   | has_key
   | slice
@@ -27,7 +28,7 @@ const max_alternatives = 64
 
 // Whether an unknown operand always makes the result unknown.
 pub fn Operation.is_strict(self) -> Bool {
-  self is not (:build(_) | :conjunction | :disjunction | :choice | :succeeds)
+  self is not (:build(_) | :select | :conjunction | :disjunction | :choice | :succeeds)
 }
 
 pub fn Operation.can_raise(self) -> Bool {
@@ -40,6 +41,7 @@ pub fn Operation.apply(self, operands: [Value]) -> Value {
     :conjunction => return short_circuit(operands[0], operands[1], stops_at: false)
     :disjunction => return short_circuit(operands[0], operands[1], stops_at: true)
     :choice => return choose(operands[0], operands[1], operands[2])
+    :select => return select(operands)
     :succeeds => return :bool(operands[0] is not :raised(_))
     else => {}
   }
@@ -61,7 +63,7 @@ pub fn Operation.apply(self, operands: [Value]) -> Value {
     :has_key => lookups.has_key(operands[0], operands[1])
     :slice => lookups.slice(operands[0], operands[1], operands[2]) else :unknown
     :negation => bool_or_unknown(operands[0].truth().map(truth => not truth))
-    :conjunction | :disjunction | :choice | :succeeds => panic("these were handled above")
+    :conjunction | :disjunction | :choice | :select | :succeeds => panic("these were handled above")
   }
 }
 
@@ -111,6 +113,21 @@ fn choose(test: Value, if_true: Value, if_false: Value) -> Value {
     some(false) => if_false
     none => one_of([if_true, if_false])
   }
+}
+
+fn select(operands: [Value]) -> Value {
+  var selected = Collection.new(:list)
+  for entry in operands.chunks(2) {
+    item = choose(entry[0], entry[1], :null)
+    if item is :raised(_) { return item }
+    match entry[0].truth() {
+      some(true) => selected.add(item)
+      some(false) => {}
+      none => return :unknown
+    }
+  }
+
+  selected.into_value()
 }
 
 fn build(kind: Kind, operands: [Value]) -> Value {

@@ -13,6 +13,7 @@ fn Tracer.follow_test(edit self, id: ExpressionId) -> TermId {
 fn Tracer.fork(edit self, test: TermId) -> Fork {
   fork = Fork { test, mark: @store.mark(@scopes.size), outer: @context }
   @assume(test)
+  if @context.path is some(path) { @context.path = @terms.both(path, test) }
   fork
 }
 

@@ -55,3 +55,17 @@ test "a limit that unknown data picks is possible on each of its dates" {
     "2031-07-01 possible: becomes true for good: today > last",
   ]
 }
+
+test "the cases of a match are branches" {
+  source = """
+    match today.year, today.month:
+      case 2028, 2 | 3: pass
+      case year, _ if year > 2030: pass
+      case Other(): pass
+    """
+  expect findings(source) == [
+    "2028-02-01 becomes true through 2028-03-31: case 2028, 2 | 3",
+    "2028-04-01 becomes false for good: case 2028, 2 | 3",
+    "2031-01-01 becomes true for good: year > 2030",
+  ]
+}

@@ -33,8 +33,9 @@ fn Tracer.follow(edit self, id: ExpressionId) -> TermId {
     :display(kind, items) => @apply(:build(kind), items)
     :function(function) => @define_function(id, function)
     :module(name, _) => @library(name)
+    :emit(item) => @emit(@follow(item))
     :other(inner) => @terms.opaque(@follow_each(inner))
-    else => unknown
+    :new_class(_) => unknown
   }
 }
 

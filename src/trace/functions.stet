@@ -44,12 +44,25 @@ fn Tracer.call_function(edit self, closure: Closure, arguments: Arguments) -> Te
   })
 
   // What led to the call is no part of the function's own conditions.
-  @context = Context { ..outer, scope, is_uncertain: false }
+  @context = Context {
+    ..outer,
+    scope,
+    is_uncertain: outer.is_uncertain and function.name == "<comprehension>",
+    path: if function.is_generator { yes } else { none },
+  }
+
   @bind_parameters(function, closure, arguments)
   @run_block(function.body)
   @context = outer
   _ = @calls.pop()
+  if function.is_generator { return @terms.apply(:select, @scopes[scope].emitted) }
   @store.get(:result(scope)) else unknown
+}
+
+// A generator is run to its end at once, and gives a list.
+fn Tracer.emit(edit self, item: TermId) -> TermId {
+  if @context.path is some(path) { @scopes[@context.scope].emitted.extend([path, item]) }
+  unknown
 }
 
 fn Tracer.bind_parameters(edit self, function: Function, closure: Closure, arguments: Arguments) {

@@ -15,6 +15,9 @@ fn Tracer.rows(edit self, table: TermId) -> List<Row>? {
         Row { is_present: yes, item: if is_guess { @terms.guess(item) } else { item } }
       })
     }
+    :applied(:select, operands) =>
+      operands.chunks(2).map(entry => Row { is_present: entry[0], item: entry[1] })
+    :applied(:builtin(:to_list | :to_tuple), [source]) => @rows(source)
     :applied(:build(kind), items) if kind != :dict =>
       items.map(item => Row { is_present: yes, item })
     else => none
@@ -69,6 +72,7 @@ fn Tracer.run_repeatedly(edit self, turn: fn(edit Tracer)) {
   for _ in 0..2 {
     outer = @context
     mark = @store.mark(@scopes.size)
+    if @context.path is not none { @context.path = unknown }
     turn(edit self)
     @context = outer
 

@@ -80,3 +80,21 @@ test "a tuple from the clock is unpacked" {
   expect findings("year, week, _ = today.isocalendar()\nif year > 2027: pass")
     == ["2028-01-03 becomes true for good: year > 2027"]
 }
+
+test "a table that a comprehension builds is followed" {
+  table = each(
+    "\{date.fromisoformat(text) for text in ['2027-05-01', '2028-02-28']}",
+    "[date(year, 2, 28) for year in range(2020, 2040) if year < 2029]",
+    "\{day: 1 for days in [HOLIDAYS] for day in days}",
+  )
+  expect findings(holidays + "T = {table}\nif today in T: pass")
+    == ["2028-02-29 table runs out: today in T"]
+}
+
+test "a search by a generator is a table" {
+  expect findings(holidays + "if any(day == today for day in HOLIDAYS): pass")
+    == ["2028-02-29 table runs out: day == today"]
+  expect findings(holidays + "coming = next(day for day in sorted(HOLIDAYS) if day > today)").has(
+    "2028-02-28 raises StopIteration for good: next(day for day in sorted(HOLIDAYS) if day > today)"
+  )
+}

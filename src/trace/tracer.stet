@@ -23,6 +23,8 @@ type Scope {
   parent: ScopeId? = none,
   globals: List<Text> = [],
   nonlocals: List<Text> = [],
+  // In a generator, each item that it yields, after the test for whether it does.
+  emitted: List<TermId> = [],
 }
 
 // Where the tracer is, and what's known there.
@@ -31,6 +33,9 @@ type Context {
   guard: TermId = yes,
   is_uncertain: Bool = false,
   unrolled_loop: Size? = none,
+
+  // In a generator, all the tests that lead here from its start.
+  path: TermId? = none,
 }
 
 type Tracer {
