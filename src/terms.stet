@@ -47,6 +47,8 @@ pub fn Terms.new() -> Terms {
 
 pub fn Terms.get(self, id: TermId) -> read Term { @all[Int(id)] }
 
+pub fn Terms.next_id(self) -> TermId { TermId(@all.size) }
+
 fn Terms.add(edit self, take term: Term) -> TermId {
   @all.push(term)
   TermId(@all.size - 1)
@@ -61,7 +63,7 @@ pub fn Terms.constant(edit self, take value: Value) -> TermId {
   }
 }
 
-pub fn Terms.now(edit self) -> TermId { @add(Term { form: :now, reading: TermId(@all.size) }) }
+pub fn Terms.now(edit self) -> TermId { @add(Term { form: :now, reading: @next_id() }) }
 
 // The value of a term that doesn't depend on the clock.
 pub fn Terms.value(self, id: TermId) -> Value? {
@@ -87,6 +89,12 @@ pub fn Terms.guess(edit self, id: TermId) -> TermId {
   term = @get(id)
   if term.is_uncertain { return id }
   match term.form {
+    // An empty table is waiting to be filled.
+    :constant(:collection(table)) if table.items.is_empty() => @add(Term {
+      form: :constant(Operation.build(table.kind).apply([:unknown, :unknown])),
+      is_uncertain: true,
+    })
+
     // Flags and placeholders are there to be changed, so they say nothing.
     :constant(:null | :bool(_)) => unknown
     :constant(_) => @add(Term { ..term, is_uncertain: true })

@@ -38,6 +38,8 @@ pub table Builtin | python: Str     | parameters: Str {
   lower           | ".lower()"      | "self"
   fill_fields     | ".format()"     | "*"
   format          | "format"        | "x spec"
+  extended        | ""              | "table items"
+  with_entry      | ""              | "table entry"
 }
 
 // A longer range is a counter and not a table, so it's left unknown.
@@ -93,6 +95,11 @@ pub fn call(builtin: Builtin, arguments: [Value]) -> Value? {
     :keys => collect(:list, (try dict_of(first)).items)
     :values => collect(:list, (try dict_of(first)).values)
     :items => try zip([(try dict_of(first)).items, (try dict_of(first)).values])
+    :extended => try extended(first, arguments[1])
+    :with_entry => {
+      _ = try dict_of(first)
+      try extended(first, collect(:list, [arguments[1]]))
+    }
     :duplicate => if first is :collection(_) { first } else { return none }
     :starts_with => :bool((try first.as_text()).starts_with(try arguments[1].as_text()))
     :split => try split(try first.as_text(), arguments[1])
@@ -121,6 +128,15 @@ fn dict_of(value: Value) -> read Collection? {
   } else {
     none
   }
+}
+
+// `list.extend`, `set.update` or `dict.update`, on a copy.
+fn extended(table: Value, more: Value) -> Value? {
+  :collection(collection) = table else return none
+  if collection.kind == :dict { return calculate(:union, table, try to_dict(more)) }
+  var longer = copy collection.value
+  for item in try items_of(more) { longer.add(item) }
+  longer.into_value()
 }
 
 fn to_dict(source: Value) -> Value? {

@@ -11,7 +11,7 @@ fn Tracer.follow_test(edit self, id: ExpressionId) -> TermId {
 }
 
 fn Tracer.fork(edit self, test: TermId) -> Fork {
-  fork = Fork { test, mark: @store.mark(@scopes.size), outer: @context }
+  fork = Fork { test, mark: @mark(), outer: @context }
   @assume(test)
   if @context.path is some(path) { @context.path = @terms.both(path, test) }
   fork
@@ -25,7 +25,7 @@ fn Tracer.rewind(edit self, fork: Fork) -> Writes {
 
   // The code that follows doesn't see the locals of a side that has returned. The new ones are
   // kept, since a closure may use them.
-  if has_ended and @scopes[scope].parent is not none {
+  if has_ended and @scopes[scope].is_call {
     writes.retain(
       (slot, _) => slot is not :variable(_, _) or slot.scope() != scope or @store.get(slot) is none
     )
@@ -48,7 +48,11 @@ fn Tracer.branch(edit self, test: TermId, side: fn(edit Tracer, Bool)) {
 }
 
 fn unwritten_value(slot: Slot) -> TermId? {
-  if slot is :exit(_, _) { no } else { none }
+  match slot {
+    :exit(_, _) => no
+    :contents(original) => original
+    :variable(_, _) | :result(_) => none
+  }
 }
 
 fn Tracer.merge(edit self, test: TermId, if_true: Writes, if_false: Writes) {
@@ -62,7 +66,7 @@ fn Tracer.merge(edit self, test: TermId, if_true: Writes, if_false: Writes) {
       (none, none) => panic("one side wrote this slot")
     }
 
-    @store.set(slot, merged)
+    @write(slot, merged)
   }
 }
 

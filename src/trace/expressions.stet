@@ -21,7 +21,8 @@ fn Tracer.follow(edit self, id: ExpressionId) -> TermId {
     :subscript(container, key) => @follow_subscript(span, @follow(container), @follow(key))
     :slice(container, start, stop) => @apply(:slice, [container, start, stop])
     :call(call) => @follow_call(span, call)
-    :calculate(operator, left, right) => @apply(:calculate(operator), [left, right])
+    :calculate(operator, left, right) =>
+      @follow_calculation(operator, @follow(left), @follow(right))
     :compare(left, links) => @follow_comparison(span, left, links)
     :negation(operand) => @follow_negation(span, operand)
     :conjunction(operands) => @follow_junction(span, :conjunction, operands)
@@ -114,6 +115,11 @@ fn Tracer.follow_call(edit self, span: Span, call: Call) -> TermId {
   receiver = @follow(owner)
   arguments = @follow_arguments(call)
   if @object(receiver) is not none { return @call(span, @attribute(receiver, name), arguments) }
+  if @after_method(receiver, name, arguments) is some(changed) {
+    @change_table(owner, receiver, changed)
+    return unknown
+  }
+
   @call_method(span, receiver, name, arguments)
 }
 

@@ -39,6 +39,7 @@ fn Tracer.call_function(edit self, closure: Closure, arguments: Arguments) -> Te
   scope = @add_scope(Scope {
     script: closure.definition.0,
     parent: closure.scope,
+    is_call: true,
     globals: function.globals,
     nonlocals: function.nonlocals,
   })
@@ -96,6 +97,13 @@ fn Tracer.enter_uncalled(edit self) {
 fn Tracer.enter_alone(edit self, closure: Closure) {
   @context = Context { scope: closure.scope }
   fork = @fork(unknown)
+  @callback_start = @terms.next_id()
   _ = @call_function(closure, Arguments { is_spread: true })
-  @merge(unknown, @rewind(fork), Writes())
+  @callback_start = none
+  writes = @rewind(fork)
+  for slot, _ in writes {
+    if slot is :variable(_, name) { @changed_by_callbacks.add(name) }
+  }
+
+  @merge(unknown, writes, Writes())
 }

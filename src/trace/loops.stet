@@ -71,7 +71,7 @@ fn Tracer.run_while(edit self, test_id: ExpressionId, body: Block) {
 fn Tracer.run_repeatedly(edit self, turn: fn(edit Tracer)) {
   for _ in 0..2 {
     outer = @context
-    mark = @store.mark(@scopes.size)
+    mark = @mark()
     if @context.path is not none { @context.path = unknown }
     turn(edit self)
     @context = outer
@@ -81,7 +81,7 @@ fn Tracer.run_repeatedly(edit self, turn: fn(edit Tracer)) {
       before = @store.get(slot) else unwritten_value(slot)
       if before == written { continue }
       if before is not none and slot is not (:exit(_, _) | :result(_)) { has_changed = true }
-      @store.set(
+      @write(
         slot,
         if before is some(earlier) { @after_some_turns(earlier, written) } else { written },
       )

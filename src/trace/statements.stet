@@ -68,6 +68,7 @@ fn Tracer.assign(edit self, target: ExpressionId, value: TermId) {
   syntax = @syntax()
   match syntax.expression(target).form {
     :variable(name) => @assign_variable(name, value)
+    :subscript(owner, key) => @assign_entry(owner, key, value)
     :display(_, targets) => @unpack(targets, value)
 
     // These are the pieces of `first, *rest = value`.

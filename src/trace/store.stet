@@ -8,12 +8,14 @@ pub type ScopeId = Size
 
 pub type Slot =
   | variable(ScopeId, Text)
+  | contents(TermId)     // What a table holds now, by the term that first made it.
   | result(ScopeId)      // What a call returns.
   | exit(ScopeId, Exit)  // Whether such a statement has run, and is skipping what follows it.
 
 pub fn Slot.scope(self) -> ScopeId? {
   match self {
     :variable(scope, _) | :result(scope) | :exit(scope, _) => scope
+    :contents(_) => none
   }
 }
 
@@ -24,7 +26,7 @@ pub type Store {
   journal: List<(Slot, TermId?)> = [],  // Each write's slot, and what it held before.
 }
 
-pub data Mark { writes: Size, scopes: Size }
+pub data Mark { writes: Size, scopes: Size, next_term: TermId }
 
 pub fn Store.new() -> Store { Store {} }
 
@@ -35,14 +37,17 @@ pub fn Store.set(edit self, take slot: Slot, value: TermId) {
   @values[slot] = value
 }
 
-pub fn Store.mark(self, scopes: Size) -> Mark { Mark { writes: @journal.size, scopes } }
+pub fn Store.mark(self, scopes: Size, next_term: TermId) -> Mark {
+  Mark { writes: @journal.size, scopes, next_term }
+}
 
-// Takes back the writes since the mark, and returns them. Those to newer scopes stay, since nothing
-// on the branch's other side can refer to these.
+// Takes back the writes since the mark, and returns them. Those to newer scopes and tables stay,
+// since nothing on the branch's other side can refer to these.
 pub fn Store.rewind(edit self, mark: Mark) -> Writes {
   var writes = Writes()
   for (slot, before) in reverse @journal.split_off(mark.writes) {
     if slot.scope() is some(scope) and scope >= mark.scopes { continue }
+    if slot is :contents(table) and table >= mark.next_term { continue }
     _ = writes.get_or_insert(slot, @values[slot])
     if before is some(value) { @values[slot] = value } else { _ = @values.swap_remove(slot) }
   }
@@ -53,7 +58,7 @@ pub fn Store.rewind(edit self, mark: Mark) -> Writes {
 test "a rewind restores the older scopes, and returns their last writes" {
   var store = Store.new()
   store.set(:variable(0, "a"), TermId(1))
-  mark = store.mark(scopes: 1)
+  mark = store.mark(scopes: 1, next_term: TermId(4))
   for value in [2, 3] {
     for slot in [Slot.variable(0, "a"), :variable(0, "b"), :variable(1, "c")] {
       store.set(slot, TermId(value))

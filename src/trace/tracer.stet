@@ -1,10 +1,11 @@
 // Walks through the scripts as Python would run them, with terms in place of values, and notes each
 // site that depends on the clock. Where a test isn't the same on every day, it takes both sides.
-part branches, conditions, expressions, functions, library, loops, statements, tables
+part branches, changes, conditions, expressions, functions, library, loops, statements, tables
 
 import ../python/builtins { Builtin }
 import ../python/dates { DateFunction }
 import ../python/operation { Operation }
+import ../python/operators { Operator }
 import ../sites { Lookup, Place, Role, Script, Site, SiteId, Trace }
 import ../syntax {
   Block, Call, Comparison, Exit, ExpressionId, Function, Span, StatementId, Syntax,
@@ -21,6 +22,7 @@ type Object =
 type Scope {
   script: Size,
   parent: ScopeId? = none,
+  is_call: Bool = false,
   globals: List<Text> = [],
   nonlocals: List<Text> = [],
   // In a generator, each item that it yields, after the test for whether it does.
@@ -49,19 +51,34 @@ type Tracer {
   site_of: Map<TermId, SiteId> = Map(),
   defined: List<Closure> = [],
   unrolled_loops: Size = 0,
+  originals: Map<TermId, TermId> = Map(),  // The table that each changed one began as.
+  unsettled: Set<Text>,                    // The names that an earlier tracer saw callbacks change.
+  changed_by_callbacks: Set<Text> = Set(),
+  callback_start: TermId? = none,  // The first term that the running callback made.
   entered: Set<Definition> = Set(),
   calls: List<Definition> = [],  // The calls in progress.
 }
 
 pub fn trace(scripts: [Script]) -> Trace {
+  // Callbacks are followed last, so what they change is only known in time for a second run.
+  var tracer = run_all(scripts, Set())
+  if not tracer.changed_by_callbacks.is_empty() {
+    tracer = run_all(scripts, tracer.changed_by_callbacks)
+  }
+
+  Trace { terms: tracer.terms, sites: tracer.sites }
+}
+
+fn run_all(scripts: [Script], take unsettled: Set<Text>) -> Tracer {
   var tracer = Tracer {
     scripts: copy scripts,
     scopes: List.filled_by(scripts.size, script => Scope { script }),
+    unsettled,
   }
 
   for script in 0..scripts.size { tracer.load(script) }
   tracer.enter_uncalled()
-  Trace { terms: tracer.terms, sites: tracer.sites }
+  tracer
 }
 
 fn Tracer.load(edit self, script: Size) {
@@ -71,6 +88,8 @@ fn Tracer.load(edit self, script: Size) {
   syntax = @syntax()
   @run_block(syntax.body)
 }
+
+fn Tracer.mark(self) -> Mark { @store.mark(@scopes.size, @terms.next_id()) }
 
 fn Tracer.script(self) -> Size { @scopes[@context.scope].script }
 
@@ -99,7 +118,7 @@ fn Tracer.find_slot(self, name: Str, innermost: ScopeId) -> Slot? {
 
 fn Tracer.variable(edit self, name: Str) -> TermId {
   if @find_slot(name, @context.scope) is some(slot) and @store.get(slot) is some(value) {
-    return value
+    return @latest(value)
   }
 
   if library_functions.has(name) { @add_object(:library(name)) } else { unknown }
@@ -114,7 +133,7 @@ fn Tracer.assign_variable(edit self, name: Str, value: TermId) {
     none
   }
 
-  @store.set(outer else own, value)
+  @write(outer else own, value)
 }
 
 // Notes a site, if the clock has a part in it.

@@ -1,0 +1,92 @@
+// Follows changes to tables. A table is known by the term that first made it, and the store holds
+// its latest contents, so every name for it sees a change.
+part of tracer
+
+fn Tracer.original(self, table: TermId) -> TermId { @originals.get(table) else table }
+
+fn Tracer.latest(self, table: TermId) -> TermId {
+  @store.get(:contents(@original(table))) else table
+}
+
+fn Tracer.write(edit self, take slot: Slot, value: TermId) {
+  if slot is :contents(original) and value != unknown { @originals[value] = original }
+  if slot is :variable(scope, name) and @is_unsettled(scope, name, value) {
+    return @store.set(slot, @terms.guess(value))
+  }
+
+  @store.set(slot, value)
+}
+
+// A callback can run at any time, so what it changes may have changed wherever it's read.
+fn Tracer.is_unsettled(self, scope: ScopeId, name: Str, value: TermId) -> Bool {
+  @unsettled.has(name) and not @scopes[scope].is_call and not @terms.is_on_clock(value)
+}
+
+// `owner` is the expression that gave the table.
+fn Tracer.change_table(edit self, owner: ExpressionId, table: TermId, changed: TermId) {
+  if @terms.is_unknown(table) or @object(table) is not none { return }
+  original = @original(table)
+  @write(:contents(original), changed)
+
+  syntax = @syntax()
+  match syntax.expression(owner).form {
+    // A table inside another is a copy, which has to be put back.
+    :subscript(_, _) => @assign(owner, changed)
+    :variable(name) | :attribute(_, name) => if @callback_start is some(start)
+        and original < start {
+      @changed_by_callbacks.add(name)
+    }
+    else => {}
+  }
+}
+
+// `owner[key] = value`
+fn Tracer.assign_entry(edit self, owner: ExpressionId, key: ExpressionId, value: TermId) {
+  table = @follow(owner)
+  @change_table(owner, table, @with_entry(table, @follow(key), value))
+}
+
+fn Tracer.with_entry(edit self, table: TermId, key: TermId, value: TermId) -> TermId {
+  @terms.apply(:builtin(:with_entry), [table, @terms.apply(:build(:tuple), [key, value])])
+}
+
+fn Tracer.extended(edit self, table: TermId, more: TermId) -> TermId {
+  // An unknown item stands for whatever was added.
+  items = if @terms.is_unknown(more) {
+    @terms.apply(:build(:dict), [unknown, unknown])
+  } else {
+    more
+  }
+
+  @terms.apply(:builtin(:extended), [table, items])
+}
+
+// Returns a table as one of its methods leaves it, or none if the method changes nothing.
+fn Tracer.after_method(edit self, table: TermId, name: Str, arguments: Arguments) -> TermId? {
+  match (name, arguments.positional) {
+    ("append" | "add", [item]) => @extended(table, @terms.apply(:build(:list), [item]))
+    ("extend" | "update", [more]) => @extended(table, more)
+    ("sort", []) if arguments.keywords.is_empty() => @terms.apply(:builtin(:sorted), [table, null])
+
+    // What it returns is usually added to, and that isn't followed.
+    ("setdefault", [key, ..]) => @with_entry(table, key, unknown)
+    (
+      "append" | "extend" | "update" | "insert" | "sort" | "reverse" | "remove" | "discard" | "pop"
+        | "clear",
+      _,
+    ) => @terms.guess(table)
+    else => none
+  }
+}
+
+fn Tracer.follow_calculation(edit self, operator: Operator, left: TermId, right: TermId) -> TermId {
+  if operator is :add | :union {
+    for (table, more) in [(left, right), (right, left)] {
+      if more == unknown and @terms.value(table) is some(:collection(_)) {
+        return @extended(table, more)
+      }
+    }
+  }
+
+  @terms.apply(:calculate(operator), [left, right])
+}

@@ -1,0 +1,49 @@
+import ../report { findings }
+
+test "a table runs out after what's added to it" {
+  addition = each(
+    "T[2028] = 6",
+    "T.update(\{2028: 6})",
+    "T |= \{2028: 6}",
+    "T.setdefault(2028, []).append(1)",
+    "for year in [2026, 2028]: T[year] = 6",
+    "def extend(table): table[2028] = 6\nextend(T)",
+  )
+  expect findings("T = \{2027: 5}\n{addition}\nrate = T[today.year]")
+    == ["2029-01-01 table runs out, and raises KeyError: T[today.year]"]
+}
+
+test "a table inside a table is added to" {
+  source = """
+    T = \{"door": [date(2027, 5, 1)]}
+    T["door"].append(date(2028, 2, 28))
+    if today in T["door"]: pass
+    """
+  expect findings(source) == [`2028-02-29 table runs out: today in T["door"]`]
+}
+
+test "a table that unknown data may add to possibly runs out" {
+  addition = each(
+    "T.extend(load())",
+    "T = load() + T",
+    "for line in open('more'): T.append(parse(line))",
+    "def on_message(day): T.append(day)",
+  )
+  expect findings("T = [date(2028, 2, 28)]\n{addition}\nif today in T: pass")
+    == ["2028-02-29 possible: table runs out: today in T"]
+}
+
+test "what a callback changes is uncertain, even above it" {
+  source = """
+    LAST, ARMED = 2029, False
+    if today.year > LAST: pass
+    if ARMED and today.year > 2030: pass
+    def on_renew(year):
+      global LAST, ARMED
+      LAST, ARMED = year, True
+    """
+  expect findings(source) == [
+    "2030-01-01 possible: becomes true for good: today.year > LAST",
+    "2031-01-01 possible: may become true for good: ARMED and today.year > 2030",
+  ]
+}
