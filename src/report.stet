@@ -21,7 +21,7 @@ pub fn text(calendar: Calendar, sites: [Site], scripts: [Script]) -> Text {
     place: sites[recurring.site].place,
     is_possible: recurring.is_possible,
     what: if recurring.next_failure is some((day, exception)) {
-      "{raise_words(exception)}, next on {horizon.date(day)}"
+      "{raise_words(exception, sites[recurring.site])}, next on {horizon.date(day)}"
     } else {
       ""
     },
@@ -49,11 +49,11 @@ fn entry_line(entry: Entry, site: Site, horizon: Horizon) -> Line {
     place: site.place,
     is_possible: entry.is_possible,
     what: match site.role {
-      :condition(_) if entry.is_table => table_words(entry, false, horizon)
+      :condition(_) if entry.is_table => table_words(entry, site, horizon)
       :condition(_) => "{switch_words(entry.change)} {duration_words(entry, horizon)}"
-      :lookup(lookup) => table_words(entry, lookup.raises, horizon)
+      :lookup(_) => table_words(entry, site, horizon)
       :calculation(_) => if entry.change.is_loss() {
-        "{raise_words(entry.exception)} {duration_words(entry, horizon)}"
+        "{raise_words(entry.exception, site)} {duration_words(entry, horizon)}"
       } else {
         "stops raising an exception"
       }
@@ -61,7 +61,7 @@ fn entry_line(entry: Entry, site: Site, horizon: Horizon) -> Line {
   }
 }
 
-fn table_words(entry: Entry, raises: Bool, horizon: Horizon) -> Text {
+fn table_words(entry: Entry, site: Site, horizon: Horizon) -> Text {
   if not entry.change.is_loss() { return "table begins" }
   loss = if entry.change.until is some(until) {
     "table has no entry through {horizon.date(until - 1)}"
@@ -69,10 +69,18 @@ fn table_words(entry: Entry, raises: Bool, horizon: Horizon) -> Text {
     "table runs out"
   }
 
-  if raises { "{loss}, and {raise_words(entry.exception)}" } else { loss }
+  if site.role.raising_value() is not none {
+    "{loss}, and {raise_words(entry.exception, site)}"
+  } else {
+    loss
+  }
 }
 
-fn raise_words(exception: Exception?) -> Text { "raises {exception?.words else "an exception"}" }
+fn raise_words(raised: Exception?, site: Site) -> Text {
+  exception = raised else return "raises an exception"
+  is_caught = site.handlers.any(handler => handler.catches(exception))
+  "raises {exception.words}{if is_caught { " (caught)" } else { "" }}"
+}
 
 fn switch_words(change: Change) -> Str {
   if change.after == always_true { return "becomes true" }

@@ -1,4 +1,5 @@
 // What the tracer finds: the places in the scripts whose outcome depends on the clock.
+import ./python/value { Exception }
 import ./syntax { Span, Syntax }
 import ./terms { TermId, Terms }
 
@@ -27,6 +28,21 @@ pub fn Role.raising_value(self) -> TermId? {
   }
 }
 
+// The exceptions that an `except` names. One that names none catches them all.
+pub data Catch { exceptions: List<Text> }
+
+pub fn Catch.catches(self, exception: Exception) -> Bool {
+  @exceptions.is_empty() or @exceptions.any(name => {
+    name is "Exception" | "BaseException" or name == exception.words or name == exception.family
+  })
+}
+
+pub fn Catch.may_catch(self, role: Role) -> Bool {
+  Exception.all.any(
+    exception => @catches(exception) and (exception.family == "LookupError") == (role is :lookup(_))
+  )
+}
+
 pub data Site {
   place: Place,
   role: Role,
@@ -42,6 +58,8 @@ pub data Site {
   // The number of the innermost loop over a table that it's in, which has a site like it for each
   // row.
   unrolled_loop: Size?,
+
+  handlers: List<Catch> = [],  // Those of the `try` statements around it.
 
   // A condition that's only a part of larger ones is judged by what it does to those.
   is_part: Bool = false,

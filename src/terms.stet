@@ -146,6 +146,12 @@ pub fn Terms.both(edit self, first: TermId, second: TermId) -> TermId {
   @apply(:conjunction, [first, second])
 }
 
+pub fn Terms.either(edit self, first: TermId, second: TermId) -> TermId {
+  if first == no or second == yes { return second }
+  if second == no or first == yes { return first }
+  @apply(:disjunction, [first, second])
+}
+
 pub fn Terms.choose(edit self, test: TermId, if_true: TermId, if_false: TermId) -> TermId {
   if if_true == if_false { return if_true }
   if @truth(test) is some(truth) {

@@ -4,12 +4,12 @@ import time { Date }
 pub const micros_per_second = 1_000_000
 pub const micros_per_day = 86_400 * micros_per_second
 
-pub table Exception | words: Str {
-  key_error         | "KeyError"
-  index_error       | "IndexError"
-  value_error       | "ValueError"
-  overflow_error    | "OverflowError"
-  stop_iteration    | "StopIteration"
+pub table Exception | words: Str      | family: Str {
+  key_error         | "KeyError"      | "LookupError"
+  index_error       | "IndexError"    | "LookupError"
+  value_error       | "ValueError"    | "Exception"
+  overflow_error    | "OverflowError" | "ArithmeticError"
+  stop_iteration    | "StopIteration" | "Exception"
 }
 
 // Whatever can't be worked out is `unknown`, whether it's outside data or Python that isn't

@@ -139,7 +139,7 @@ fn Tracer.call_method(
     return @terms.guess(fallback)
   }
 
-  @call_watched(span, ".{name}()", arguments.after(receiver)) else @terms.opaque(arguments.all())
+  @call_watched(span, ".{name}()", arguments.after(receiver)) else @call_unknown(arguments)
 }
 
 fn Tracer.call_watched(edit self, span: Span, name: Str, arguments: Arguments) -> TermId? {
@@ -155,5 +155,10 @@ fn Tracer.call(edit self, span: Span, callee: TermId, arguments: Arguments) -> T
     none => none
   }
 
-  result else @terms.opaque(arguments.all())
+  result else @call_unknown(arguments)
+}
+
+fn Tracer.call_unknown(edit self, arguments: Arguments) -> TermId {
+  @unknown_calls += 1
+  @terms.opaque(arguments.all())
 }

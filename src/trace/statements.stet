@@ -55,6 +55,7 @@ fn Tracer.run(edit self, id: StatementId) {
       @run_while(test, body)
       @end_loop(otherwise)
     }
+    :attempt(body, handlers, otherwise, last) => @run_attempt(body, handlers, otherwise, last)
     :leave(exit, source) => {
       value = @follow(source)
       if exit == :returns { @store.set(:result(@context.scope), value) }

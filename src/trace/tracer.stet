@@ -1,14 +1,23 @@
 // Walks through the scripts as Python would run them, with terms in place of values, and notes each
 // site that depends on the clock. Where a test isn't the same on every day, it takes both sides.
-part branches, changes, conditions, expressions, functions, library, loops, statements, tables
+part attempts
+part branches
+part changes
+part conditions
+part expressions
+part functions
+part library
+part loops
+part statements
+part tables
 
 import ../python/builtins { Builtin }
 import ../python/dates { DateFunction }
 import ../python/operation { Operation }
 import ../python/operators { Operator }
-import ../sites { Lookup, Place, Role, Script, Site, SiteId, Trace }
+import ../sites { Catch, Lookup, Place, Role, Script, Site, SiteId, Trace }
 import ../syntax {
-  Block, Call, Comparison, Exit, ExpressionId, Function, Span, StatementId, Syntax,
+  Block, Call, Comparison, Exit, ExpressionId, Function, Handler, Span, StatementId, Syntax,
 }
 import ../terms { TermId, Terms, no, null, unknown, yes }
 import ./store { Mark, ScopeId, Slot, Store, Writes }
@@ -51,6 +60,7 @@ type Tracer {
   site_of: Map<TermId, SiteId> = Map(),
   defined: List<Closure> = [],
   unrolled_loops: Size = 0,
+  unknown_calls: Size = 0,
   originals: Map<TermId, TermId> = Map(),  // The table that each changed one began as.
   unsettled: Set<Text>,                    // The names that an earlier tracer saw callbacks change.
   changed_by_callbacks: Set<Text> = Set(),

@@ -1,0 +1,50 @@
+import ../report { findings }
+
+test "a lookup that's caught still runs out, and its fallback is followed" {
+  source = """
+    T = \{2027: 2027}
+    def last_year():
+      try:
+        return T[today.year]
+      except KeyError:
+        return 2030
+    if today.year > last_year(): pass
+    """
+  expect findings(source) == [
+    "2028-01-01 table runs out, and raises KeyError (caught): T[today.year]",
+    "2031-01-01 becomes true for good: today.year > last_year()",
+  ]
+}
+
+test "a handler for another exception doesn't catch it" {
+  expect findings("try: rate = [5][today.year - 2027]\nexcept KeyError: pass")
+    == ["2028-01-01 table runs out, and raises IndexError: [5][today.year - 2027]"]
+}
+
+test "every block of a try statement is read" {
+  source = """
+    def run():
+      try:
+        connect()
+      except OSError:
+        if today.year > 2029: pass
+      else:
+        return today.year > 2030
+      finally:
+        if today.year > 2031: pass
+    """
+  expect findings(source) == [
+    "2030-01-01 possible: becomes true for good: today.year > 2029",
+    "2031-01-01 possible: becomes true for good: today.year > 2030",
+    "2032-01-01 becomes true for good: today.year > 2031",
+  ]
+}
+
+test "the usual care for 29 February leaves a change certain" {
+  source = """
+    try: next_year = today.replace(year=today.year + 1)
+    except ValueError: next_year = date(today.year + 1, 3, 1)
+    if next_year >= date(2029, 3, 1): pass
+    """
+  expect findings(source)[0] == "2028-02-29 becomes true for good: next_year >= date(2029, 3, 1)"
+}
