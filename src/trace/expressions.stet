@@ -36,7 +36,7 @@ fn Tracer.follow(edit self, id: ExpressionId) -> TermId {
     :module(name, _) => @library(name)
     :emit(item) => @emit(@follow(item))
     :other(inner) => @terms.opaque(@follow_each(inner))
-    :new_class(_) => unknown
+    :new_class(class) => @define_class(class)
   }
 }
 
@@ -79,7 +79,9 @@ fn Tracer.follow_comparison(
 
 fn Tracer.attribute(edit self, owner: TermId, name: Str) -> TermId {
   match @object(owner) {
-    some(:function(_)) => unknown
+    some(:function(_) | :method(_, _)) => unknown
+    some(:class(scope) | :instance(scope)) => @member(owner, [scope], name) else unknown
+    some(:super(class, receiver)) => @member(receiver, @scopes[class].bases, name) else unknown
     some(:library(prefix)) => @library("{prefix}.{name}")
     none => @call_library(".{name}", Arguments { positional: [owner] }) else unknown
   }
@@ -92,6 +94,10 @@ type Arguments {
 }
 
 fn Arguments.all(self) -> List<TermId> { @positional + @keywords.map(((_, value)) => value) }
+
+fn Arguments.keyword(self, wanted: Str) -> TermId? {
+  @keywords.first_where(((name, _)) => name == wanted)?.1
+}
 
 fn Arguments.after(self, receiver: TermId) -> Arguments {
   Arguments { ..self, positional: [receiver] + @positional }
@@ -151,8 +157,11 @@ fn Tracer.call_watched(edit self, span: Span, name: Str, arguments: Arguments) -
 fn Tracer.call(edit self, span: Span, callee: TermId, arguments: Arguments) -> TermId {
   result = match @object(callee) {
     some(:function(closure)) => @call_function(closure, arguments)
+    some(:method(closure, receiver)) => @call_function(closure, arguments.after(receiver))
+    some(:class(scope)) => @instantiate(scope, arguments)
+    some(:super(_, _)) => callee
     some(:library(name)) => @call_watched(span, name, arguments)
-    none => none
+    some(:instance(_)) | none => none
   }
 
   result else @call_unknown(arguments)

@@ -4,6 +4,7 @@ part of tracer
 type Closure {
   definition: Definition,
   scope: ScopeId,            // Where it was defined.
+  class: ScopeId?,           // The class that it's a method of.
   fallbacks: List<TermId?>,  // Each parameter's default.
 }
 
@@ -19,7 +20,16 @@ fn Tracer.function(self, definition: Definition) -> Function {
 fn Tracer.define_function(edit self, id: ExpressionId, function: Function) -> TermId {
   fallbacks =
     function.parameters.map(parameter => parameter.fallback.map(fallback => @follow(fallback)))
-  closure = Closure { definition: (@script(), id), scope: @context.scope, fallbacks }
+  here = @scopes[@context.scope]
+  closure = Closure {
+    definition: (@script(), id),
+
+    // A method doesn't see its class's variables.
+    scope: if here.is_class and here.parent is some(parent) { parent } else { @context.scope },
+    class: if here.is_class { @context.scope } else { none },
+    fallbacks,
+  }
+
   @defined.push(closure)
   @add_object(:function(closure))
 }
@@ -53,6 +63,10 @@ fn Tracer.call_function(edit self, closure: Closure, arguments: Arguments) -> Te
   }
 
   @bind_parameters(function, closure, arguments)
+  if closure.class is some(class) and arguments.positional.first() is some(receiver) {
+    @assign_variable("super", @add_object(:super(class, receiver)))
+  }
+
   @run_block(function.body)
   @context = outer
   _ = @calls.pop()
@@ -69,8 +83,7 @@ fn Tracer.emit(edit self, item: TermId) -> TermId {
 fn Tracer.bind_parameters(edit self, function: Function, closure: Closure, arguments: Arguments) {
   for at, parameter in function.parameters {
     by_position = if parameter.is_positional { arguments.positional.get(at) } else { none }
-    given =
-      by_position else arguments.keywords.first_where(((name, _)) => name == parameter.name)?.1
+    given = by_position else arguments.keyword(parameter.name)
     fallback = closure.fallbacks[at] else unknown
     value = given else if arguments.is_spread { @terms.guess(fallback) } else { fallback }
     @assign_variable(parameter.name, value)
@@ -96,9 +109,12 @@ fn Tracer.enter_uncalled(edit self) {
 
 fn Tracer.enter_alone(edit self, closure: Closure) {
   @context = Context { scope: closure.scope }
+  receiver = @stand_in_receiver(closure)
+  if @entered.has(closure.definition) { return }  // It's the constructor, or that has called it.
+
   fork = @fork(unknown)
   @callback_start = @terms.next_id()
-  _ = @call_function(closure, Arguments { is_spread: true })
+  _ = @call_function(closure, Arguments { positional: receiver, is_spread: true })
   @callback_start = none
   writes = @rewind(fork)
   for slot, _ in writes {

@@ -70,6 +70,10 @@ fn Tracer.assign(edit self, target: ExpressionId, value: TermId) {
   match syntax.expression(target).form {
     :variable(name) => @assign_variable(name, value)
     :subscript(owner, key) => @assign_entry(owner, key, value)
+    :attribute(owner, name) => if @object(@follow(owner))
+        is some(:class(scope) | :instance(scope)) {
+      @write(:variable(scope, name), value)
+    }
     :display(_, targets) => @unpack(targets, value)
 
     // These are the pieces of `first, *rest = value`.

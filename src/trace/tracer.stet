@@ -3,6 +3,7 @@
 part attempts
 part branches
 part changes
+part classes
 part conditions
 part expressions
 part functions
@@ -17,7 +18,7 @@ import ../python/operation { Operation }
 import ../python/operators { Operator }
 import ../sites { Catch, Lookup, Place, Role, Script, Site, SiteId, Trace }
 import ../syntax {
-  Block, Call, Comparison, Exit, ExpressionId, Function, Handler, Span, StatementId, Syntax,
+  Block, Call, Class, Comparison, Exit, ExpressionId, Function, Handler, Span, StatementId, Syntax,
 }
 import ../terms { TermId, Terms, no, null, unknown, yes }
 import ./store { Mark, ScopeId, Slot, Store, Writes }
@@ -26,12 +27,19 @@ import ./store { Mark, ScopeId, Slot, Store, Writes }
 type Object =
   | library(Text)  // A part of Python's library that's modeled, by its dotted name.
   | function(Closure)
+  | method(Closure, TermId)  // It's bound to its first argument.
+  | class(ScopeId)
+  | instance(ScopeId)
+  | super(ScopeId, TermId)  // `super` in a method of this class, with this `self`.
 
 // A script's own scope has the script's position as its id.
 type Scope {
   script: Size,
   parent: ScopeId? = none,
   is_call: Bool = false,
+  is_class: Bool = false,
+  bases: List<ScopeId> = [],  // A class's base classes, or an instance's class.
+  fields: List<Text> = [],
   globals: List<Text> = [],
   nonlocals: List<Text> = [],
   // In a generator, each item that it yields, after the test for whether it does.
@@ -59,6 +67,7 @@ type Tracer {
   sites: List<Site> = [],
   site_of: Map<TermId, SiteId> = Map(),
   defined: List<Closure> = [],
+  instances: Map<ScopeId, TermId> = Map(),  // The latest of each class.
   unrolled_loops: Size = 0,
   unknown_calls: Size = 0,
   originals: Map<TermId, TermId> = Map(),  // The table that each changed one began as.

@@ -1,0 +1,84 @@
+// Follows classes and their instances. Each keeps its attributes in a scope of its own.
+part of tracer
+
+fn Tracer.define_class(edit self, class: Class) -> TermId {
+  bases = @follow_each(class.bases)
+    .filter_map(base => if @object(base) is some(:class(scope)) { scope } else { none })
+  fields = bases.flat_map(base => @scopes[base].fields) + class.fields
+  outer = @context
+  scope =
+    @add_scope(Scope { script: @script(), parent: outer.scope, is_class: true, bases, fields })
+  @context.scope = scope
+  @run_block(class.body)
+  @context = outer
+  @add_object(:class(scope))
+}
+
+// Returns the scope that has an attribute: the first of these or of their base classes.
+fn Tracer.find_owner(self, scopes: [ScopeId], name: Str) -> ScopeId? {
+  for scope in scopes {
+    if @store.get(:variable(scope, name)) is not none { return scope }
+    if @find_owner(@scopes[scope].bases, name) is some(base) { return base }
+  }
+
+  none
+}
+
+// Reads an attribute of a class or an instance, and binds a method to it.
+fn Tracer.member(edit self, receiver: TermId, scopes: [ScopeId], name: Str) -> TermId? {
+  owner = try @find_owner(scopes, name)
+  value = @latest(try @store.get(:variable(owner, name)))
+  some(:function(closure)) = @object(value) else return value
+  if not @scopes[owner].is_class { return value }
+  match (@function(closure.definition).binding, @object(receiver)) {
+    (:plain, some(:instance(_))) | (:class_method, some(:class(_))) =>
+      @add_object(:method(closure, receiver))
+    (:class_method, some(:instance(scope))) =>
+      @add_object(:method(closure, @add_object(:class(@scopes[scope].bases[0]))))
+    (:property, some(:instance(_))) => @call_function(closure, Arguments { positional: [receiver] })
+    else => value
+  }
+}
+
+fn Tracer.instantiate(edit self, class: ScopeId, arguments: Arguments) -> TermId {
+  scope = @add_scope(Scope { script: @scopes[class].script, bases: [class] })
+  instance = @add_object(:instance(scope))
+  @instances[class] = instance
+  if @find_owner([class], "__init__") is none { @assign_fields(instance, scope, arguments) }
+  for name in ["__init__", "__post_init__"] {
+    if @member(instance, [class], name) is some(found)
+        and @object(found) is some(:method(closure, _)) {
+      _ = @call_function(
+        closure,
+        (if name == "__init__" { arguments } else { Arguments {} }).after(instance),
+      )
+    }
+  }
+
+  instance
+}
+
+// Does what the constructor of a dataclass or a NamedTuple does.
+fn Tracer.assign_fields(edit self, instance: TermId, scope: ScopeId, arguments: Arguments) {
+  for at, name in copy @scopes[@scopes[scope].bases[0]].fields {
+    given = arguments.positional.get(at) else arguments.keyword(name)
+    if given is some(value) {
+      @write(:variable(scope, name), value)
+    } else if arguments.is_spread and @member(instance, [scope], name) is some(fallback) {
+      @write(:variable(scope, name), @terms.guess(fallback))
+    }
+  }
+}
+
+// Returns the first argument for a method that nothing calls. It's an instance that the scripts
+// made, if they made any.
+fn Tracer.stand_in_receiver(edit self, closure: Closure) -> List<TermId> {
+  class = closure.class else return []
+  match @function(closure.definition).binding {
+    :static_method => []
+    :class_method => [@add_object(:class(class))]
+    :plain | :property => [
+      @instances.get(class) else @instantiate(class, Arguments { is_spread: true }),
+    ]
+  }
+}

@@ -1,0 +1,57 @@
+import ../report { findings }
+
+test "the clock and a table are followed through an instance" {
+  source = """
+    class Base:
+      RATES = \{2027: 5}
+      def __init__(self, last): self.last = last
+      @property
+      def today(self): return today
+    class Till(Base):
+      def __init__(self): super().__init__(2029)
+      @classmethod
+      def rate(cls, year): return cls.RATES[year]
+      @staticmethod
+      def is_after(year, last): return year > last
+      def sell(self):
+        if self.is_after(self.today.year, self.last): return
+        return self.rate(self.today.year)
+    Till().sell()
+    """
+  expect findings(source) == [
+    "2028-01-01 table runs out, and raises KeyError: cls.RATES[year]",
+    "2030-01-01 becomes true for good: year > last",
+  ]
+}
+
+test "the methods of a class that nothing uses are read" {
+  source = """
+    class Door:
+      def __init__(self):
+        self.holidays = [date(2028, 2, 28)]
+        self.is_armed = False
+      def on_swipe(self, card):
+        if today in self.holidays: pass
+        if self.is_armed and today.year > 2029: pass
+      def on_key(self): self.is_armed = True
+    """
+  expect findings(source) == [
+    "2028-02-29 table runs out: today in self.holidays",
+    "2030-01-01 possible: may become true for good: self.is_armed and today.year > 2029",
+  ]
+}
+
+test "a dataclass's fields are followed" {
+  source = """
+    @dataclass
+    class Permit:
+      name: str
+      last: date = date(2030, 1, 31)
+    for permit in [Permit("beer", date(2028, 5, 31)), Permit(name="gas")]:
+      if today > permit.last: pass
+    """
+  expect findings(source) == [
+    "2028-06-01 becomes true for good: today > permit.last",
+    "2030-02-01 becomes true for good: today > permit.last",
+  ]
+}
