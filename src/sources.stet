@@ -20,7 +20,9 @@ pub fn read(files: [cli.File]) -> Sources {
 }
 
 fn Sources.add_named(edit self, file: cli.File) {
-  if io.stat(file.path())?.kind != :folder { return @add_script(file.text(), file.path()) }
+  if io.stat(file.path())?.kind != :folder {
+    return @add_script(file.text().trim_prefix("./"), file.path())
+  }
 
   prefix = "{file.text().trim_end_chars("/")}/".trim_prefix("./")
   entries = io.walk(

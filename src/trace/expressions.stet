@@ -33,7 +33,7 @@ fn Tracer.follow(edit self, id: ExpressionId) -> TermId {
       @terms.apply(:builtin(:format), [@follow(source), @terms.constant(:text(spec))])
     :display(kind, items) => @apply(:build(kind), items)
     :function(function) => @define_function(id, function)
-    :module(name, _) => @library(name)
+    :module(name, dots) => @import_module(name, dots)
     :emit(item) => @emit(@follow(item))
     :other(inner) => @terms.opaque(@follow_each(inner))
     :new_class(class) => @define_class(class)
@@ -82,6 +82,7 @@ fn Tracer.attribute(edit self, owner: TermId, name: Str) -> TermId {
     some(:function(_) | :method(_, _)) => unknown
     some(:class(scope) | :instance(scope)) => @member(owner, [scope], name) else unknown
     some(:super(class, receiver)) => @member(receiver, @scopes[class].bases, name) else unknown
+    some(:module(module)) => @module_member(module, name)
     some(:library(prefix)) => @library("{prefix}.{name}")
     none => @call_library(".{name}", Arguments { positional: [owner] }) else unknown
   }
@@ -161,7 +162,7 @@ fn Tracer.call(edit self, span: Span, callee: TermId, arguments: Arguments) -> T
     some(:class(scope)) => @instantiate(scope, arguments)
     some(:super(_, _)) => callee
     some(:library(name)) => @call_watched(span, name, arguments)
-    some(:instance(_)) | none => none
+    some(:instance(_) | :module(_)) | none => none
   }
 
   result else @call_unknown(arguments)

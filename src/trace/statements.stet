@@ -61,7 +61,7 @@ fn Tracer.run(edit self, id: StatementId) {
       if exit == :returns { @store.set(:result(@context.scope), value) }
       @set_exit(exit, yes)
     }
-    else => {}
+    :import_all(module) => @import_all(@follow(module))
   }
 }
 
@@ -70,9 +70,11 @@ fn Tracer.assign(edit self, target: ExpressionId, value: TermId) {
   match syntax.expression(target).form {
     :variable(name) => @assign_variable(name, value)
     :subscript(owner, key) => @assign_entry(owner, key, value)
-    :attribute(owner, name) => if @object(@follow(owner))
-        is some(:class(scope) | :instance(scope)) {
-      @write(:variable(scope, name), value)
+    :attribute(owner, name) => match @object(@follow(owner)) {
+      some(:class(scope) | :instance(scope)) => @write(:variable(scope, name), value)
+      some(:module(module)) if @modules.script(module) is some(script) =>
+        @write(:variable(script, name), value)
+      else => {}
     }
     :display(_, targets) => @unpack(targets, value)
 

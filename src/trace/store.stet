@@ -41,6 +41,17 @@ pub fn Store.mark(self, scopes: Size, next_term: TermId) -> Mark {
   Mark { writes: @journal.size, scopes, next_term }
 }
 
+pub fn Store.names_in(self, scope: ScopeId) -> List<Text> {
+  @values.filter_map((slot, _) => if slot is :variable(owner, name) and owner == scope {
+    copy name
+  } else {
+    none
+  })
+}
+
+// Makes the writes since the mark permanent.
+pub fn Store.keep(edit self, mark: Mark) { @journal.truncate(mark.writes) }
+
 // Takes back the writes since the mark, and returns them. Those to newer scopes and tables stay,
 // since nothing on the branch's other side can refer to these.
 pub fn Store.rewind(edit self, mark: Mark) -> Writes {

@@ -7,6 +7,7 @@ part classes
 part conditions
 part expressions
 part functions
+part imports
 part library
 part loops
 part statements
@@ -21,11 +22,13 @@ import ../syntax {
   Block, Call, Class, Comparison, Exit, ExpressionId, Function, Handler, Span, StatementId, Syntax,
 }
 import ../terms { TermId, Terms, no, null, unknown, yes }
+import ./modules { Modules }
 import ./store { Mark, ScopeId, Slot, Store, Writes }
 
 // What a `Value.object` stands for.
 type Object =
   | library(Text)  // A part of Python's library that's modeled, by its dotted name.
+  | module(Text)   // One of the scripts, or a folder of them.
   | function(Closure)
   | method(Closure, TermId)  // It's bound to its first argument.
   | class(ScopeId)
@@ -59,6 +62,8 @@ type Context {
 
 type Tracer {
   scripts: List<Script>,
+  modules: Modules,
+  loaded: Set<Size> = Set(),
   scopes: List<Scope>,
   terms: Terms = Terms.new(),
   store: Store = Store.new(),
@@ -91,6 +96,7 @@ pub fn trace(scripts: [Script]) -> Trace {
 fn run_all(scripts: [Script], take unsettled: Set<Text>) -> Tracer {
   var tracer = Tracer {
     scripts: copy scripts,
+    modules: Modules.new(scripts.map(script => script.path[..])),
     scopes: List.filled_by(scripts.size, script => Scope { script }),
     unsettled,
   }
@@ -98,14 +104,6 @@ fn run_all(scripts: [Script], take unsettled: Set<Text>) -> Tracer {
   for script in 0..scripts.size { tracer.load(script) }
   tracer.enter_uncalled()
   tracer
-}
-
-fn Tracer.load(edit self, script: Size) {
-  @context = Context { scope: script }
-  main_name = @terms.constant(:text("__main__"))
-  @assign_variable("__name__", main_name)
-  syntax = @syntax()
-  @run_block(syntax.body)
 }
 
 fn Tracer.mark(self) -> Mark { @store.mark(@scopes.size, @terms.next_id()) }

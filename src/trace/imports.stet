@@ -1,0 +1,56 @@
+// Follows imports, of other scripts and of Python's library.
+part of tracer
+
+// Runs a script's top level, if that hasn't begun yet. Each is run as the main program, since any
+// of them may be started by itself.
+fn Tracer.load(edit self, script: Size) {
+  if @loaded.has(script) { return }
+  @loaded.add(script)
+  (outer, mark) = (@context, @mark())
+  @context = Context { scope: script }
+  @assign_variable("__name__", @terms.constant(:text("__main__")))
+  syntax = @syntax()
+  @run_block(syntax.body)
+  @context = outer
+
+  // It isn't loaded again, so it has to outlast a branch that imported it.
+  @store.keep(mark)
+}
+
+fn Tracer.import_module(edit self, dotted_name: Str, dots: Int) -> TermId {
+  if dots == 0 and dotted_name is "datetime" | "time" { return @library(dotted_name) }
+  if @modules.resolve(@scripts[@script()].path, dotted_name, dots) is some(module) {
+    return @add_module(module)
+  }
+
+  if dots == 0 { @library(dotted_name) } else { unknown }
+}
+
+fn Tracer.add_module(edit self, module: Str) -> TermId {
+  if @modules.script(module) is some(script) { @load(script) }
+  @add_object(:module(module))
+}
+
+fn Tracer.module_member(edit self, module: Str, name: Str) -> TermId {
+  if @modules.script(module) is some(script)
+      and @store.get(:variable(script, name)) is some(value) {
+    return @latest(value)
+  }
+
+  if @modules.submodule(module, name) is some(inner) { @add_module(inner) } else { unknown }
+}
+
+// `from module import *`
+fn Tracer.import_all(edit self, module: TermId) {
+  names = match @object(module) {
+    some(:module(path)) if @modules.script(path) is some(script) => @store.names_in(script)
+    some(:library(prefix)) => (library_functions.keys() + clock_functions).filter_map(name => {
+      name.strip_prefix("{prefix}.").map(rest => Text(rest.cut('.').0))
+    })
+    else => List<Text>()
+  }
+
+  for name in names {
+    if not name.starts_with("_") { @assign_variable(name, @attribute(module, name)) }
+  }
+}
