@@ -5,6 +5,7 @@ import ./rhythm { Rhythm }
 import ./sampler
 import ./sites { Lookup, Place, Site, SiteId, Trace }
 import ./terms { TermId }
+import ./undated
 import ./timeline { Change, Timeline, always_false, always_true, repeats_weekly }
 
 pub type Entry {
@@ -31,6 +32,7 @@ pub data Calendar {
   entries: List<Entry> = [],
   overdue: List<Entry> = [],
   rhythms: List<Recurring> = [],
+  undated: List<SiteId> = [],  // These may expire, on a day that unknown data decides.
 }
 
 fn entry_on(day: Day, timeline: Timeline, site: SiteId, is_uncertain: Bool) -> Entry? {
@@ -158,6 +160,7 @@ fn Judge.judge_condition(edit self, id: SiteId, parts: [SiteId]) {
   entries.retain(entry => @is_noticed(id, entry.change.day))
   if site.stands_alone() { @calendar.entries.extend(entries) }
   if entries.is_empty() { @note_rhythm(id, timeline) }
+  if parts.is_empty() { @note_if_undated(id, timeline) }
 
   @found[id] = entries
 }
@@ -219,6 +222,7 @@ fn Judge.judge_table(edit self, id: SiteId, timeline: Timeline, values: [TermId]
 
   for value in values { @table_days[value] = accounted }
   if not is_listed { @note_rhythm(id, timeline) }
+  @note_if_undated(id, timeline)
 }
 
 // A loop that compares each row with today, as in `if day == today`, is a lookup written out. So
@@ -267,4 +271,12 @@ fn Judge.note_rhythm(edit self, id: SiteId, timeline: Timeline) {
     is_possible: @is_uncertain(id) or timeline.outcomes.any(outcome => outcome.is_unknown),
     next_failure: site.role.raising_value().map(_ => (next, @exception_on(id, next))),
   })
+}
+
+fn Judge.note_if_undated(edit self, id: SiteId, timeline: Timeline) {
+  if timeline.outcomes.all(outcome => outcome.is_unknown)
+      and undated.may_expire(@trace.terms, @site(id).term)
+      and @is_reached(id, timeline.horizon.start(), timeline.horizon.end()) {
+    @calendar.undated.push(id)
+  }
 }

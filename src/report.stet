@@ -8,7 +8,7 @@ import ./timeline { Change, always_false, always_true }
 
 const max_quote_chars = 100
 
-// `when` is a date or a rhythm.
+// `when` is a date, a rhythm or empty.
 type Line { when: Text, place: Place, is_possible: Bool, what: Text = "" }
 
 pub fn text(calendar: Calendar, sites: [Site], scripts: [Script]) -> Text {
@@ -16,6 +16,7 @@ pub fn text(calendar: Calendar, sites: [Site], scripts: [Script]) -> Text {
   period = "from {horizon.date(horizon.start())} to {horizon.date(horizon.end() - 1)}"
   changes = calendar.entries.map(entry => entry_line(entry, sites[entry.site], horizon))
   overdue = calendar.overdue.map(entry => entry_line(entry, sites[entry.site], horizon))
+  undated = calendar.undated.map(id => Line { when: "", place: sites[id].place, is_possible: true })
   rhythms = calendar.rhythms.map(recurring => Line {
     when: recurring.rhythm.words(),
     place: sites[recurring.site].place,
@@ -30,6 +31,11 @@ pub fn text(calendar: Calendar, sites: [Site], scripts: [Script]) -> Text {
   var sections = [
     section("Changes {period}", in_order_of_date(changes), scripts) else "No changes {period}\n",
     section("Already run out", in_order_of_date(overdue), scripts),
+    section(
+      "No date, as the clock is compared with unknown data",
+      in_order_of_place(undated),
+      scripts,
+    ),
     section("Rhythms, which don't expire", in_order_of_place(rhythms), scripts),
   ]
   sections.filter_map(each_section => each_section).join("\n")

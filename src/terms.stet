@@ -193,14 +193,26 @@ fn Terms.reads_only_the_date(self, operation: Operation, operands: [TermId]) -> 
   }
 }
 
-// Lists, in rising order, these terms and all that's needed to evaluate them.
-pub fn Terms.needed_for(self, roots: [TermId]) -> List<TermId> {
-  var needed = Set<TermId>(), waiting = copy roots
+pub fn Terms.operands(self, id: TermId) -> [TermId] {
+  match @get(id).form {
+    :applied(_, operands) | :opaque(operands) => operands
+    :constant(_) | :today | :now => []
+  }
+}
+
+// Lists, in rising order, these terms and all that they're made from.
+pub fn Terms.reachable(self, roots: [TermId], through_opaque: Bool) -> List<TermId> {
+  var reached = Set<TermId>(), waiting = copy roots
   while waiting.pop() is some(id) {
-    if needed.has(id) { continue }
-    needed.add(id)
-    if @get(id).form is :applied(_, operands) { waiting.extend(operands) }
+    if reached.has(id) { continue }
+    reached.add(id)
+    if through_opaque or not @is_unknown(id) { waiting.extend(@operands(id)) }
   }
 
-  needed.keys().sorted()
+  reached.keys().sorted()
+}
+
+// Lists, in rising order, these terms and all that's needed to evaluate them.
+pub fn Terms.needed_for(self, roots: [TermId]) -> List<TermId> {
+  @reachable(roots, through_opaque: false)
 }
