@@ -39,8 +39,15 @@ fn main() -> u8 {
   if found.scripts.is_empty() { return 1 }
 
   trace = tracer.trace(found.scripts)
+  for script in trace.cut_short {
+    _ = complain(
+      1,
+      "{found.scripts[script].path}: it has too many calls or rows to follow them all",
+    )
+  }
+
   var text = report.text(calendar.of(trace, horizon), trace.sites, found.scripts)
-  is_complete = found.problems.is_empty()
+  is_complete = found.problems.is_empty() and trace.cut_short.is_empty()
   if not is_complete {
     text.add("\nThis calendar is incomplete, as not everything could be read.\n")
   }

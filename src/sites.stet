@@ -68,4 +68,8 @@ pub data Site {
 
 pub fn Site.stands_alone(self) -> Bool { not @is_part or @is_tested }
 
-pub data Trace { terms: Terms, sites: List<Site> }
+pub data Trace {
+  terms: Terms,
+  sites: List<Site>,
+  cut_short: List<Size>,  // The scripts that were too much work to follow in full.
+}

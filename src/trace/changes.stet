@@ -28,6 +28,12 @@ fn Tracer.change_table(edit self, owner: ExpressionId, table: TermId, changed: T
   original = @original(table)
   @write(:contents(original), changed)
 
+  if @terms.value(changed) is some(:collection(collection)) {
+    @steps += collection.items.size / 8  // Each change keeps a copy of the table.
+  }
+
+  if @is_data(changed) { @useful_steps += 1 }
+
   syntax = @syntax()
   match syntax.expression(owner).form {
     // A table inside another is a copy, which has to be put back.

@@ -5,6 +5,7 @@ fn Tracer.follow(edit self, id: ExpressionId) -> TermId {
   syntax = @syntax()
   expression = syntax.expression(id)
   span = expression.span
+  @steps += 1
   match expression.form {
     :null => null
     :truth(truth) => @terms.constant(:bool(truth))

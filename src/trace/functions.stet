@@ -39,9 +39,42 @@ fn Tracer.add_scope(edit self, take scope: Scope) -> ScopeId {
   @scopes.size - 1
 }
 
-// Returns none for a recursive call, which isn't followed.
+// Returns none if the call isn't followed, as a recursive one never is.
 fn Tracer.call_function(edit self, closure: Closure, arguments: Arguments) -> TermId? {
-  if @calls.has(closure.definition) { return none }
+  definition = closure.definition
+  if @calls.has(definition) { return none }
+  is_idle = (@idle_steps.get(definition) else 0) > max_idle_steps
+    and not arguments.all().any(argument => @terms.is_on_clock(argument))
+  if is_idle or not @has_steps_left() {
+    @skipped.add(definition)
+    return none
+  }
+
+  (steps, useful_steps) = (@steps, @useful_steps)
+  result = @run_function(closure, arguments)
+  gives_data = @terms.is_on_clock(result) or @is_data(result)
+  if @useful_steps == useful_steps and not gives_data {
+    @idle_steps.get_or_insert(definition, 0) += @steps - steps
+  }
+
+  result
+}
+
+// Whether a term is known, and could be a date, a part of one or a table of them.
+fn Tracer.is_data(self, term: TermId) -> Bool {
+  not @terms.get(term).is_uncertain and @terms.value(term) is some(value) and could_be_dated(value)
+}
+
+fn could_be_dated(value: Value) -> Bool {
+  match value {
+    :int(_) | :date(_) | :datetime(_) => true
+    :text(text) => text.bytes.any(byte => byte.is_digit())
+    :collection(table) => table.items.last() is some(item) and could_be_dated(item)
+    else => false
+  }
+}
+
+fn Tracer.run_function(edit self, closure: Closure, arguments: Arguments) -> TermId {
   function = @function(closure.definition)
   @entered.add(closure.definition)
   @calls.push(closure.definition)
@@ -94,27 +127,39 @@ fn Tracer.bind_parameters(edit self, function: Function, closure: Closure, argum
 // Those that the scripts do call by name wait till last, in the hope of a call with real arguments.
 fn Tracer.enter_uncalled(edit self) {
   called_names = Set.of(@scripts.flat_map(script => script.syntax.called_names()))
-  for is_last_round in [false, true] {
-    var next = 0
-    while next < @defined.size {
-      closure = @defined[next]
-      next += 1
-      if @entered.has(closure.definition) { continue }
-      if is_last_round or not called_names.has(@function(closure.definition).name) {
-        @enter_alone(closure)
-      }
-    }
+  @enter_each(name => not called_names.has(name))
+  loop {
+    before = @entered_alone.size
+    @enter_each(_ => true)
+    if @entered_alone.size == before { return }
+  }
+}
+
+// A call that was skipped may have led somewhere new, so its function counts as uncalled too.
+fn Tracer.enter_each(edit self, is_wanted: fn(Str) -> Bool) {
+  var next = 0
+  while next < @defined.size {
+    closure = @defined[next]
+    next += 1
+    definition = closure.definition
+    is_due = (not @entered.has(definition) or @skipped.has(definition))
+      and not @entered_alone.has(definition)
+    if is_due and is_wanted(@function(definition).name) { @enter_alone(closure) }
   }
 }
 
 fn Tracer.enter_alone(edit self, closure: Closure) {
   @context = Context { scope: closure.scope }
+  @steps = 0
+  @entered_alone.add(closure.definition)
   receiver = @stand_in_receiver(closure)
-  if @entered.has(closure.definition) { return }  // It's the constructor, or that has called it.
+
+  // It may be the constructor, or one that the constructor has just called.
+  if @entered.has(closure.definition) and not @skipped.has(closure.definition) { return }
 
   fork = @fork(unknown)
   @callback_start = @terms.next_id()
-  _ = @call_function(closure, Arguments { positional: receiver, is_spread: true })
+  _ = @run_function(closure, Arguments { positional: receiver, is_spread: true })
   @callback_start = none
   writes = @rewind(fork)
   for slot, _ in writes {

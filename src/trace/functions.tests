@@ -86,3 +86,25 @@ test "nothing after an exit is reached" {
     """
   expect findings(source) == ["2030-01-01 becomes true for good: today.year > 2029"]
 }
+
+// Each function calls the one before twice, so following every call would take 2^40 steps.
+fn doubling_calls(innermost: Str) -> Text {
+  levels = List.filled_by(40, level => "def f{level + 1}(x):\n  f{level}(x); f{level}(x)\n")
+  "def f0(x): {innermost}\n" + levels.join("")
+}
+
+test "calls that have nothing to do with dates aren't followed for ever" {
+  expect findings(doubling_calls("print(x)") + "f40(1)\nif today.year > 2029: pass")
+    == ["2030-01-01 becomes true for good: today.year > 2029"]
+}
+
+test "a function whose call was skipped is still read" {
+  source = """
+    def handle(command):
+      for _ in range(3000): print(command)
+      if command == "open": return today.year > 2029
+    handle("status")
+    handle("open")
+    """
+  expect findings(source) == ["2030-01-01 possible: becomes true for good: today.year > 2029"]
+}

@@ -6,12 +6,14 @@ part of tracer
 fn Tracer.load(edit self, script: Size) {
   if @loaded.has(script) { return }
   @loaded.add(script)
-  (outer, mark) = (@context, @mark())
+  (outer, mark, steps) = (@context, @mark(), @steps)
+  @steps = 0
   @context = Context { scope: script }
   @assign_variable("__name__", @terms.constant(:text("__main__")))
   syntax = @syntax()
   @run_block(syntax.body)
   @context = outer
+  @steps = steps
 
   // It isn't loaded again, so it has to outlast a branch that imported it.
   @store.keep(mark)

@@ -51,6 +51,7 @@ fn Tracer.library(edit self, name: Str) -> TermId {
 
 // Returns none if the function isn't modeled, or isn't with these arguments.
 fn Tracer.call_library(edit self, name: Str, arguments: Arguments) -> TermId? {
+  if name.starts_with("datetime.") or name.starts_with("time.") { @useful_steps += 1 }
   if @read_clock(name, arguments) is some(reading) { return reading }
   function = try library_functions.get(name)
   @terms.apply(function.operation, try bind(function.parameters, arguments))

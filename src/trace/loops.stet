@@ -26,11 +26,7 @@ fn Tracer.rows(edit self, table: TermId) -> List<Row>? {
 
 fn Tracer.run_for(edit self, target: ExpressionId, source: ExpressionId, body: Block) {
   table = @follow(source)
-  rows = @rows(table) else return @run_repeatedly(tracer => {
-    tracer.assign(target, tracer.terms.opaque([table]))
-    tracer.run_block(body)
-  })
-
+  rows = @rows(table) else return @run_for_unknown(target, table, body)
   outer_loop = @context.unrolled_loop
   if rows.size > 1 {
     @context.unrolled_loop = @unrolled_loops
@@ -40,6 +36,11 @@ fn Tracer.run_for(edit self, target: ExpressionId, source: ExpressionId, body: B
   var forks = List<Fork>()
   for row in rows {
     if not @go_on(edit forks) { break }
+    if not @has_steps_left() {
+      @run_for_unknown(target, table, body)
+      break
+    }
+
     @branch(row.is_present, (edit tracer, is_present) => {
       if not is_present { return }
       tracer.assign(target, row.item)
@@ -50,6 +51,13 @@ fn Tracer.run_for(edit self, target: ExpressionId, source: ExpressionId, body: B
 
   @close(forks)
   @context.unrolled_loop = outer_loop
+}
+
+fn Tracer.run_for_unknown(edit self, target: ExpressionId, table: TermId, body: Block) {
+  @run_repeatedly(tracer => {
+    tracer.assign(target, tracer.terms.opaque([table]))
+    tracer.run_block(body)
+  })
 }
 
 fn Tracer.run_while(edit self, test_id: ExpressionId, body: Block) {
@@ -88,7 +96,7 @@ fn Tracer.run_repeatedly(edit self, turn: fn(edit Tracer)) {
     }
 
     @set_exit(:continues, no)
-    if not has_changed { return }
+    if not has_changed or not @has_steps_left() { return }
   }
 }
 

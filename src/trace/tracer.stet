@@ -17,6 +17,7 @@ import ../python/builtins { Builtin }
 import ../python/dates { DateFunction }
 import ../python/operation { Operation }
 import ../python/operators { Operator }
+import ../python/value { Value }
 import ../sites { Catch, Lookup, Place, Role, Script, Site, SiteId, Trace }
 import ../syntax {
   Block, Call, Class, Comparison, Exit, ExpressionId, Function, Handler, Span, StatementId, Syntax,
@@ -24,6 +25,14 @@ import ../syntax {
 import ../terms { TermId, Terms, no, null, unknown, yes }
 import ./modules { Modules }
 import ./store { Mark, ScopeId, Slot, Store, Writes }
+
+// Following each call and each row can take exponential time. So a script's top level, and each
+// callback, gets this many steps, after which calls and tables' rows are treated as unknown.
+const max_steps = 1_000_000
+
+// Most code has nothing to do with dates. Once the calls of a function have taken this many steps
+// and shown nothing of use, it's only followed again if it's given the clock.
+const max_idle_steps = 2000
 
 // What a `Value.object` stands for.
 type Object =
@@ -73,6 +82,8 @@ type Tracer {
   site_of: Map<TermId, SiteId> = Map(),
   defined: List<Closure> = [],
   instances: Map<ScopeId, TermId> = Map(),  // The latest of each class.
+  steps: Int = 0,
+  cut_short: Set<Size> = Set(),  // The scripts in which the steps ran out.
   unrolled_loops: Size = 0,
   unknown_calls: Size = 0,
   originals: Map<TermId, TermId> = Map(),  // The table that each changed one began as.
@@ -80,6 +91,10 @@ type Tracer {
   changed_by_callbacks: Set<Text> = Set(),
   callback_start: TermId? = none,  // The first term that the running callback made.
   entered: Set<Definition> = Set(),
+  skipped: Set<Definition> = Set(),  // The functions with a call that wasn't followed.
+  entered_alone: Set<Definition> = Set(),
+  idle_steps: Map<Definition, Int> = Map(),
+  useful_steps: Int = 0,  // How often the tracer has met a date or the clock, or added to a table.
   calls: List<Definition> = [],  // The calls in progress.
 }
 
@@ -90,7 +105,7 @@ pub fn trace(scripts: [Script]) -> Trace {
     tracer = run_all(scripts, tracer.changed_by_callbacks)
   }
 
-  Trace { terms: tracer.terms, sites: tracer.sites }
+  Trace { terms: tracer.terms, sites: tracer.sites, cut_short: tracer.cut_short.keys().sorted() }
 }
 
 fn run_all(scripts: [Script], take unsettled: Set<Text>) -> Tracer {
@@ -107,6 +122,11 @@ fn run_all(scripts: [Script], take unsettled: Set<Text>) -> Tracer {
 }
 
 fn Tracer.mark(self) -> Mark { @store.mark(@scopes.size, @terms.next_id()) }
+
+fn Tracer.has_steps_left(edit self) -> Bool {
+  if @steps >= max_steps { @cut_short.add(@script()) }
+  @steps < max_steps
+}
 
 fn Tracer.script(self) -> Size { @scopes[@context.scope].script }
 
@@ -156,6 +176,7 @@ fn Tracer.assign_variable(edit self, name: Str, value: TermId) {
 // Notes a site, if the clock has a part in it.
 fn Tracer.add_site(edit self, span: Span, take role: Role, term: TermId) {
   if not @terms.is_on_clock(term) { return }
+  @useful_steps += 1
   @site_of[term] = @sites.size
   @sites.push(Site {
     place: Place { script: @script(), span },
