@@ -86,6 +86,7 @@ fn days_to_list(timeline: Timeline) -> List<Day> {
 type Judge {
   trace: read Trace,
   calendar: Calendar,
+  recent: sampler.Recent,
   found: Map<SiteId, List<Entry>> = Map(),  // What each condition would list, if it stood alone.
 
   // The days that a table accounts for, by the value that the script gets from it. A condition that
@@ -96,7 +97,7 @@ type Judge {
 }
 
 pub fn of(trace: Trace, horizon: Horizon) -> Calendar {
-  var judge = Judge { trace, calendar: Calendar { horizon } }
+  var judge = Judge { trace, calendar: Calendar { horizon }, recent: sampler.Recent.new(horizon) }
 
   // Tables come first, because the conditions that use them leave out what they list.
   var loop_tests = Map<(Size, Place), List<SiteId>>()
@@ -122,8 +123,8 @@ pub fn of(trace: Trace, horizon: Horizon) -> Calendar {
 
 fn Judge.site(self, id: SiteId) -> read Site { @trace.sites[id] }
 
-fn Judge.timeline(self, id: SiteId) -> Timeline {
-  sampler.timeline(@trace.terms, @site(id).term, @calendar.horizon)
+fn Judge.timeline(edit self, id: SiteId) -> Timeline {
+  @recent.timeline(@trace.terms, @site(id).term)
 }
 
 fn Judge.is_uncertain(self, id: SiteId) -> Bool {
@@ -144,8 +145,8 @@ fn Judge.is_noticed(self, id: SiteId, day: Day) -> Bool {
 
 // A condition's parts come before it among the sites, so they've been judged already.
 fn Judge.judge_condition(edit self, id: SiteId, parts: [SiteId]) {
-  site = @site(id)
   timeline = @timeline(id)
+  site = @site(id)
   is_uncertain = @is_uncertain(id)
   table_days = @trace.terms.needed_for([site.term]).flat_map(term => @table_days.get(term) else [])
   var entries = days_to_list(timeline)

@@ -135,11 +135,34 @@ fn Sampler.outcome_at(edit self, date: Date, second: Int) -> Outcome {
   }
 }
 
-pub fn timeline(terms: Terms, term: TermId, horizon: Horizon) -> Timeline {
-  var sampler = Sampler.new(terms, [term])
+fn Sampler.into_timeline(take self, horizon: Horizon) -> Timeline {
+  var sampler = self
+  if sampler.todays.is_empty() and sampler.nows.is_empty() {
+    return Timeline {
+      horizon,
+      outcomes: List.filled(horizon.size, sampler.outcome_on(horizon.date(0))),
+    }
+  }
+
   var outcomes = List.filled_by(horizon.size, day => sampler.outcome_on(horizon.date(day)))
   count_switches_from_their_day(edit outcomes)
   Timeline { horizon, outcomes }
+}
+
+const max_recent = 32
+
+// The latest timelines. Each turn of a loop and each call makes new terms, which often repeat.
+pub type Recent { horizon: Horizon, timelines: List<(Sampler, Timeline)> = [] }
+
+pub fn Recent.new(horizon: Horizon) -> Recent { Recent { horizon } }
+
+pub fn Recent.timeline(edit self, terms: Terms, term: TermId) -> Timeline {
+  sampler = Sampler.new(terms, [term])
+  if @timelines.first_where(((known, _)) => known == sampler) is some((_, found)) { return found }
+  if @timelines.size == max_recent { _ = @timelines.remove(0) }
+  sampled = sampler.into_timeline(@horizon)
+  @timelines.push((sampler, sampled))
+  sampled
 }
 
 // A switch at noon is one change, on that day, and not a change then and another the day after.

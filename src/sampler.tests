@@ -11,7 +11,8 @@ fn instant(day: Str, second: Int) -> Value {
 }
 
 fn change_dates(terms: Terms, term: TermId) -> List<Text> {
-  sampled = timeline(terms, term, test_horizon())
+  var recent = Recent.new(test_horizon())
+  sampled = recent.timeline(terms, term)
   sampled.change_days().map(day => sampled.horizon.date(day).text())
 }
 
@@ -37,5 +38,15 @@ test "a condition that holds for one minute of each day is seen" {
   is_early = all.compare_with(terms.today, :less, :date(date("2030-01-01")))
   both = all.apply(:conjunction, [is_due, is_early])
   expect change_dates(all, both) == ["2030-01-01"]
-  expect timeline(all, both, test_horizon()).outcomes[0] == always_true.union(always_false)
+  expect Sampler.new(all, [both]).into_timeline(test_horizon()).outcomes[0]
+    == always_true.union(always_false)
+}
+
+test "a timeline is only reused for a term that's the same" {
+  var all = Terms.new(), recent = Recent.new(test_horizon())
+  for year in List.filled_by(40, at => 2028 + at) + [2067, 2028] {
+    term = all.compare_with(terms.today, :less, :date(date("{year}-01-01")))
+    expect recent.timeline(all, term).change_days().map(day => test_horizon().date(day).year)
+      == [year]
+  }
 }

@@ -29,6 +29,7 @@ import ./store { Mark, ScopeId, Slot, Store, Writes }
 // Following each call and each row can take exponential time. So a script's top level, and each
 // callback, gets this many steps, after which calls and tables' rows are treated as unknown.
 const max_steps = 1_000_000
+const steps_per_site = 50  // Each site has to be evaluated on every day.
 
 // Most code has nothing to do with dates. Once the calls of a function have taken this many steps
 // and shown nothing of use, it's only followed again if it's given the clock.
@@ -176,6 +177,7 @@ fn Tracer.assign_variable(edit self, name: Str, value: TermId) {
 // Notes a site, if the clock has a part in it.
 fn Tracer.add_site(edit self, span: Span, take role: Role, term: TermId) {
   if not @terms.is_on_clock(term) { return }
+  @steps += steps_per_site
   @useful_steps += 1
   @site_of[term] = @sites.size
   @sites.push(Site {
