@@ -160,7 +160,7 @@ pub fn Recent.timeline(edit self, terms: Terms, term: TermId) -> Timeline {
   sampler = Sampler.new(terms, [term])
   if @timelines.first_where(((known, _)) => known == sampler) is some((_, found)) { return found }
   if @timelines.size == max_recent { _ = @timelines.remove(0) }
-  sampled = sampler.into_timeline(@horizon)
+  sampled = (copy sampler).into_timeline(@horizon)
   @timelines.push((sampler, sampled))
   sampled
 }
