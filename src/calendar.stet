@@ -118,7 +118,22 @@ pub fn of(trace: Trace, horizon: Horizon) -> Calendar {
     }
   }
 
+  judge.calendar.entries = first_ends_only(judge.calendar.entries, trace.sites)
   judge.calendar
+}
+
+// One lookup may be asked about several days, as in a search for the next open one. Its table then
+// runs out for each in turn, and the first of those is when the trouble starts.
+fn first_ends_only(entries: [Entry], sites: [Site]) -> List<Entry> {
+  var ended = Set<(Place, TermId)>()
+  entries.sorted_by(entry => (entry.change.day, entry.is_possible)).filter(entry => {
+    site = sites[entry.site]
+    :lookup(lookup) = site.role else return true
+    if not entry.change.is_loss() or entry.change.until is not none { return true }
+    is_first = not ended.has((site.place, lookup.table))
+    ended.add((site.place, lookup.table))
+    is_first
+  })
 }
 
 fn Judge.site(self, id: SiteId) -> read Site { @trace.sites[id] }
@@ -257,6 +272,7 @@ fn Judge.note_rhythm(edit self, id: SiteId, timeline: Timeline) {
   site = @site(id)
   if not site.stands_alone() { return }
   horizon = timeline.horizon
+  if timeline.outcomes[horizon.start()..].any(outcome => outcome.raises) { return }
   pattern = rhythm.of(timeline) else return
   if pattern != :daily and not timeline.change_days().any(day => horizon.covers(day)) { return }
   next = sampler.first_possible_day(

@@ -20,6 +20,35 @@ fn Tracer.rows(edit self, table: TermId) -> List<Row>? {
     :applied(:builtin(:to_list | :to_tuple), [source]) => @rows(source)
     :applied(:build(kind), items) if kind != :dict =>
       items.map(item => Row { is_present: yes, item })
+    else => {
+      // The clock picks the table, as in `HOLIDAYS[today.year]`, so each position is a row.
+      most = try @most_rows(table)
+      items = @terms.apply(:builtin(:to_list), [table])
+      List.filled_by(most, at => {
+        position = @terms.constant(:int(at))
+        Row {
+          is_present: @terms.apply(:has_key, [items, position]),
+          item: @terms.apply(:subscript, [items, position]),
+        }
+      })
+    }
+  }
+}
+
+fn Tracer.most_rows(self, table: TermId) -> Size? {
+  match @terms.get(table).form {
+    :constant(:collection(collection)) => collection.items.size
+    :applied(:subscript, [outer, _]) if @terms.value(outer) is some(:collection(tables)) => {
+      sizes = (tables.values + tables.items).filter_map(inner => if inner is :collection(rows) {
+        rows.items.size
+      } else {
+        none
+      })
+
+      sizes.max()
+    }
+    :applied(:choice, [_, first, second]) => max(try @most_rows(first), try @most_rows(second))
+    :applied(:builtin(:keys | :values | :items | :sorted), [source, ..]) => @most_rows(source)
     else => none
   }
 }
@@ -116,7 +145,7 @@ fn Tracer.unpack(edit self, targets: [ExpressionId], value: TermId) {
   rows = @rows(value)
   for at, target in targets {
     item = match rows {
-      some(known) if known.size == targets.size => known[at].item
+      some(known) if known.size == targets.size and known[at].is_present == yes => known[at].item
       else => @terms.apply(:subscript, [value, @terms.constant(:int(at))])
     }
 

@@ -98,3 +98,18 @@ test "a search by a generator is a table" {
     "2028-02-28 raises StopIteration for good: next(day for day in sorted(HOLIDAYS) if day > today)"
   )
 }
+
+test "a table that's asked about several days runs out once" {
+  expect findings(
+    holidays + "for ahead in range(3):\n if today + timedelta(days=ahead) in HOLIDAYS: pass"
+  ) == ["2028-02-27 table runs out: today + timedelta(days=ahead) in HOLIDAYS"]
+}
+
+test "a loop over this year's rows meets no unknown data" {
+  source = """
+    T = \{2027: [(12, 25)], 2028: [(5, 1), (12, 25)]}
+    for month, day in T[today.year]:
+      if today == date(today.year, month, day): pass
+    """
+  expect findings(source) == ["2029-01-01 table runs out, and raises KeyError: T[today.year]"]
+}

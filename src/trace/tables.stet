@@ -2,13 +2,24 @@
 part of tracer
 
 fn Tracer.follow_subscript(edit self, span: Span, container: TermId, key: TermId) -> TermId {
-  value = @terms.apply(:subscript, [container, key])
+  value = @entry(container, key)
   if @terms.is_on_clock(value) {
     has_key = @terms.apply(:has_key, [container, key])
     @add_raising_site(span, :lookup(Lookup { table: container, value, raises: true }), has_key)
   }
 
   value
+}
+
+// An unknown key, such as a shop's name, may pick any of a dict's entries.
+fn Tracer.entry(edit self, container: TermId, key: TermId) -> TermId {
+  if key == unknown
+      and @terms.value(container) is some(:collection(table))
+      and table.kind == :dict {
+    return @terms.guess(@terms.constant(operation.one_of(table.values)))
+  }
+
+  @terms.apply(:subscript, [container, key])
 }
 
 // `dict.get(key, fallback)`
@@ -20,7 +31,7 @@ fn Tracer.follow_get(
   fallback: TermId,
 ) -> TermId {
   has_key = @terms.apply(:has_key, [container, key])
-  entry = @terms.apply(:subscript, [container, key])
+  entry = @entry(container, key)
   value = @terms.choose(has_key, entry, fallback)
   if @terms.is_on_clock(key) {
     @add_site(span, :lookup(Lookup { table: container, value }), has_key)

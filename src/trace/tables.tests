@@ -75,3 +75,13 @@ test "what raises again and again is a rhythm" {
   expect findings("hours = [8, 8, 8, 8, 8, 9][today.weekday()]")
     == ["weekly raises IndexError, next on 2027-01-10: [8, 8, 8, 8, 8, 9][today.weekday()]"]
 }
+
+test "a table that unknown data picks possibly runs out" {
+  expect findings("T = \{'north': \{2027: 1}, 'south': \{2027: 2}}; rate = T[shop][today.year]")
+    == ["2028-01-01 possible: table runs out, and raises KeyError: T[shop][today.year]"]
+}
+
+test "a condition that comes to raise isn't called a rhythm" {
+  expect findings("T = \{2027: [1]}; closed = today.weekday() == 6 or today.day in T[today.year]")
+    == ["2028-01-01 table runs out, and raises KeyError: T[today.year]"]
+}
