@@ -18,6 +18,7 @@ pub table Builtin | python: Str     | parameters: Str {
   length          | "len"           | "x"
   absolute        | "abs"           | "x"
   round           | "round"         | "x"
+  divmod          | "divmod"        | "x y"
   least           | "min"           | "*"
   greatest        | "max"           | "*"
   any_true        | "any"           | "items"
@@ -34,12 +35,14 @@ pub table Builtin | python: Str     | parameters: Str {
   duplicate       | ".copy()"       | "self"
   starts_with     | ".startswith()" | "self prefix"
   split           | ".split()"      | "self sep"
+  upper           | ".upper()"      | "self"
   strip           | ".strip()"      | "self"
   lower           | ".lower()"      | "self"
   fill_fields     | ".format()"     | "*"
   format          | "format"        | "x spec"
   extended        | ""              | "table items"
   with_entry      | ""              | "table entry"
+  is_a            | ""              | "x type"
 }
 
 // A longer range is a counter and not a table, so it's left unknown.
@@ -68,6 +71,11 @@ pub fn call(builtin: Builtin, arguments: [Value]) -> Value? {
       zero = if first is :delta(_) { Value.delta(0) } else { Value.int(0) }
       if try order(first, zero) < 0 { calculate(:subtract, zero, first) } else { first }
     }
+    :divmod => collect(:tuple, [
+      calculate(:floor_divide, first, arguments[1]),
+      calculate(:modulo, first, arguments[1]),
+    ])
+    :is_a => :bool(try is_a(first, try arguments[1].as_text()))
     :round => :int(try rounded(first))
     :least | :greatest => {
       candidates = try in_order(if arguments.size > 1 { arguments } else { try items_of(first) })
@@ -103,12 +111,24 @@ pub fn call(builtin: Builtin, arguments: [Value]) -> Value? {
     :duplicate => if first is :collection(_) { first } else { return none }
     :starts_with => :bool((try first.as_text()).starts_with(try arguments[1].as_text()))
     :split => try split(try first.as_text(), arguments[1])
+    :upper => :text(unicode.upper(try first.as_text()))
     :strip => :text((try first.as_text()).trim())
     :lower => :text(unicode.lower(try first.as_text()))
     :fill_fields => :text(try texts.fill_fields(try first.as_text(), arguments[1..]))
     :format => :text(
       try texts.format(first, if arguments[1] == :null { "" } else { try arguments[1].as_text() })
     )
+  }
+}
+
+// `isinstance`, for the types that a day may be given as.
+fn is_a(value: Value, type_name: Str) -> Bool? {
+  if value is :object(_) { return none }
+  match type_name {
+    "datetime.date" => value is :date(_) | :datetime(_)
+    "datetime.datetime" => value is :datetime(_)
+    "str" => value is :text(_)
+    else => none
   }
 }
 

@@ -162,7 +162,8 @@ fn Tracer.call(edit self, span: Span, callee: TermId, arguments: Arguments) -> T
     some(:method(closure, receiver)) => @call_function(closure, arguments.after(receiver))
     some(:class(scope)) => @instantiate(scope, arguments)
     some(:super(_, _)) => callee
-    some(:library(name)) => @call_watched(span, name, arguments)
+    some(:library(name)) =>
+      @call_object_function(span, name, arguments) else @call_watched(span, name, arguments)
     some(:instance(_) | :module(_)) | none => none
   }
 

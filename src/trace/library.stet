@@ -34,6 +34,9 @@ const clock_functions: List<Text> = [
   "time.time",
 ]
 
+// These take or make functions and classes, which only the tracer knows about.
+const object_functions: List<Text> = ["isinstance", "map", "collections.namedtuple"]
+
 const weekday_names = ["MONDAY", "TUESDAY", "WEDNESDAY", "THURSDAY", "FRIDAY", "SATURDAY", "SUNDAY"]
 
 // Returns the module, class, function or constant that has this dotted name.
@@ -43,7 +46,8 @@ fn Tracer.library(edit self, name: Str) -> TermId {
   }
 
   if dates.constant(name) is some(value) { return @terms.constant(value) }
-  is_modeled = name is "datetime" | "time" | "calendar"
+  is_modeled = name is "datetime" | "time" | "calendar" | "collections"
+    or object_functions.has(name)
     or library_functions.has(name)
     or clock_functions.has(name)
   if is_modeled { @add_object(:library(name)) } else { unknown }
@@ -55,6 +59,34 @@ fn Tracer.call_library(edit self, name: Str, arguments: Arguments) -> TermId? {
   if @read_clock(name, arguments) is some(reading) { return reading }
   function = try library_functions.get(name)
   @terms.apply(function.operation, try bind(function.parameters, arguments))
+}
+
+fn Tracer.call_object_function(edit self, span: Span, name: Str, arguments: Arguments) -> TermId? {
+  [first, second] = arguments.positional else return none
+  match name {
+    "isinstance" => {
+      :library(type_name) = try @object(second) else return none
+      @terms.apply(:builtin(:is_a), [first, @terms.constant(:text(type_name))])
+    }
+    "map" => {
+      rows = try @rows(second)
+      operands = rows.flat_map(row => [
+        row.is_present,
+        @call(span, first, Arguments { positional: [row.item] }),
+      ])
+      @terms.apply(:select, operands)
+    }
+    "collections.namedtuple" => {
+      fields = match try @terms.value(second) {
+        :text(names) => names.replace(",", " ").words().map(word => Text(word))
+        :collection(names) => names.items.filter_map(item => item.as_text().map(word => Text(word)))
+        else => return none
+      }
+
+      @add_object(:class(@add_scope(Scope { script: @script(), is_class: true, fields })))
+    }
+    else => none
+  }
 }
 
 fn Tracer.read_clock(edit self, name: Str, arguments: Arguments) -> TermId? {

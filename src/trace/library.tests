@@ -47,3 +47,29 @@ test "a setting's default gives a possible date" {
 test "a two-digit year switches for good" {
   expect first_date("if int(today.strftime('%y')) < 30: pass") == "2030-01-01"
 }
+
+test "Easter is a yearly rhythm" {
+  source = """
+    def easter(year):
+      a, (b, c) = year % 19, divmod(year, 100)
+      (d, e), (i, k) = divmod(b, 4), divmod(c, 4)
+      h = (19 * a + b - d - (b - (b + 8) // 25 + 1) // 3 + 15) % 30
+      l = (32 + 2 * e + 2 * i - h - k) % 7
+      month, day = divmod(h + l - 7 * ((a + 11 * h + 22 * l) // 451) + 114, 31)
+      return date(year, month, day + 1)
+    if today == easter(today.year): pass
+    """
+  expect findings(source) == ["yearly today == easter(today.year)"]
+}
+
+test "named tuples, map and isinstance are followed" {
+  source = """
+    from collections import namedtuple
+    Row = namedtuple("Row", "day, name")
+    now = datetime.now()
+    if isinstance(now, datetime): now = now.date()
+    for day, name in [Row(day, "x") for day in map(date.fromisoformat, ["2027-05-01", "2028-02-28"])]:
+      if day == now: pass
+    """
+  expect findings(source) == ["2028-02-29 table runs out: day == now"]
+}

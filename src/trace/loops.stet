@@ -15,6 +15,13 @@ fn Tracer.rows(edit self, table: TermId) -> List<Row>? {
         Row { is_present: yes, item: if is_guess { @terms.guess(item) } else { item } }
       })
     }
+    :constant(:object(_)) => {
+      // An instance that a script takes apart is a named tuple.
+      :instance(scope) = try @object(table) else return none
+      fields = copy @scopes[@scopes[scope].bases[0]].fields
+      if fields.is_empty() or @find_owner([scope], "__iter__") is not none { return none }
+      fields.map(name => Row { is_present: yes, item: @attribute(table, name) })
+    }
     :applied(:select, operands) =>
       operands.chunks(2).map(entry => Row { is_present: entry[0], item: entry[1] })
     :applied(:builtin(:to_list | :to_tuple), [source]) => @rows(source)

@@ -159,7 +159,11 @@ fn Tracer.variable(edit self, name: Str) -> TermId {
     return @latest(value)
   }
 
-  if library_functions.has(name) { @add_object(:library(name)) } else { unknown }
+  if library_functions.has(name) or object_functions.has(name) {
+    @add_object(:library(name))
+  } else {
+    unknown
+  }
 }
 
 fn Tracer.assign_variable(edit self, name: Str, value: TermId) {
