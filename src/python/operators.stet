@@ -9,6 +9,10 @@ pub type Comparator = equal | less | at_most | greater | at_least | same | withi
 pub const earliest_datetime = -62_135_596_800_000_000
 pub const latest_datetime = 253_402_300_799_999_999
 
+// A loop can double a text or a list far more often here than it would in a real run. So one that
+// would be longer than this is unknown.
+const max_joined_size = 1_000_000
+
 pub fn compare(comparator: Comparator, left: Value, right: Value) -> Value {
   bool_or_unknown(match comparator {
     :equal => equals(left, right)
@@ -42,7 +46,9 @@ pub fn calculate(operator: Operator, left: Value, right: Value) -> Value {
     (_, :date(_) | :datetime(_)) if operator == :add => move_date(operator, right, left)
     (:delta(length), _) => scale_delta(operator, length, right)
     (_, :delta(length)) if operator == :multiply => scale_delta(operator, length, left)
-    (:text(first), :text(second)) if operator == :add => Value.text(first + second)
+    (:text(first), :text(second))
+      if operator == :add and first.size + second.size <= max_joined_size =>
+        Value.text(first + second)
     (:text(pattern), _) if operator == :modulo =>
       texts.percent_format(pattern, right).map(text => Value.text(text))
     (:collection(first), :collection(second)) => combine(operator, first, second)
@@ -147,7 +153,10 @@ pub fn rounded(number: Value) -> Int? {
 }
 
 fn combine(operator: Operator, first: Collection, second: Collection) -> Value? {
-  if first.kind != second.kind { return none }
+  if first.kind != second.kind or first.items.size + second.items.size > max_joined_size {
+    return none
+  }
+
   if operator != (if first.is_ordered() { Operator.add } else { Operator.union }) { return none }
   var combined = copy first
   for at, item in second.items {

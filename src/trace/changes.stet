@@ -52,13 +52,22 @@ fn Tracer.assign_entry(edit self, owner: ExpressionId, key: ExpressionId, value:
   @change_table(owner, table, @with_entry(table, @follow(key), value))
 }
 
+// A time that's put into a table, such as a log, is a record of the past and not the clock any
+// more.
+fn Tracer.as_stored(self, value: TermId) -> TermId {
+  if @terms.get(value).reading is none { value } else { unknown }
+}
+
 fn Tracer.with_entry(edit self, table: TermId, key: TermId, value: TermId) -> TermId {
-  @terms.apply(:builtin(:with_entry), [table, @terms.apply(:build(:tuple), [key, value])])
+  @terms.apply(:builtin(:with_entry), [
+    table,
+    @terms.apply(:build(:tuple), [@as_stored(key), @as_stored(value)]),
+  ])
 }
 
 fn Tracer.extended(edit self, table: TermId, more: TermId) -> TermId {
   // An unknown item stands for whatever was added.
-  items = if @terms.is_unknown(more) {
+  items = if @terms.is_unknown(@as_stored(more)) {
     @terms.apply(:build(:dict), [unknown, unknown])
   } else {
     more
@@ -70,7 +79,7 @@ fn Tracer.extended(edit self, table: TermId, more: TermId) -> TermId {
 // Returns a table as one of its methods leaves it, or none if the method changes nothing.
 fn Tracer.after_method(edit self, table: TermId, name: Str, arguments: Arguments) -> TermId? {
   match (name, arguments.positional) {
-    ("append" | "add", [item]) => @extended(table, @terms.apply(:build(:list), [item]))
+    ("append" | "add", [item]) => @extended(table, @terms.apply(:build(:list), [@as_stored(item)]))
     ("extend" | "update", [more]) => @extended(table, more)
     ("sort", []) if arguments.keywords.is_empty() => @terms.apply(:builtin(:sorted), [table, null])
 

@@ -47,3 +47,20 @@ test "what a callback changes is uncertain, even above it" {
     "2031-01-01 possible: may become true for good: ARMED and today.year > 2030",
   ]
 }
+
+test "a log with the time in it doesn't slow the search" {
+  entries =
+    List.filled_by(100, at => "if '{at}' not in log and busy(): log['{at}'] = datetime.now()\n")
+  expect findings("log = \{}\n{entries.join("")}if today.year > 2029: pass")
+    == ["2030-01-01 becomes true for good: today.year > 2029"]
+}
+
+test "what a loop keeps doubling doesn't fill the memory" {
+  source = """
+    text, items = "ab", [1]
+    for _ in range(100):
+      text, items = text + text, items + items
+      if is_enough(): break
+    """
+  expect findings(source).is_empty()
+}
