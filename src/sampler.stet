@@ -57,6 +57,12 @@ fn Sampler.set(edit self, at: Size, take value: Value) {
   }
 }
 
+// Each change that unknown data may make to a table doubles its alternatives, and it would take
+// minutes to rebuild them all on every day.
+fn has_many_tables(value: Value) -> Bool {
+  value is :either(alternatives) and alternatives.count(each_one => each_one is :collection(_)) > 4
+}
+
 fn Sampler.move_to(edit self, date: Date, second: Int) {
   for index in 0..@todays.size { @set(@todays[index], :date(date)) }
   for index in 0..@nows.size {
@@ -70,7 +76,7 @@ fn Sampler.move_to(edit self, date: Date, second: Int) {
     operands.clear()
     for at in step.operands { operands.push(@values[at]) }
     (at, result) = (step.result, step.operation.apply(operands))
-    @set(at, result)
+    @set(at, if has_many_tables(result) { :unknown } else { result })
   }
 
   @is_stale.fill(false)

@@ -64,3 +64,13 @@ test "what a loop keeps doubling doesn't fill the memory" {
     """
   expect findings(source).is_empty()
 }
+
+test "nor does a table that may have the date added to it many times" {
+  source = """
+    seen = \{}
+    for name in ["a", "b", "c", "d", "e", "f", "g", "h"]:
+      if name not in seen and came(name): seen[name] = today
+    if today.year > 2029: pass
+    """
+  expect findings(source)[0] == "2030-01-01 becomes true for good: today.year > 2029"
+}
