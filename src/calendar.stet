@@ -5,8 +5,8 @@ import ./rhythm { Rhythm }
 import ./sampler
 import ./sites { Lookup, Place, Site, SiteId, Trace }
 import ./terms { TermId }
-import ./undated
 import ./timeline { Change, Timeline, always_false, always_true, repeats_weekly }
+import ./undated
 
 pub type Entry {
   pub readonly site: SiteId,
@@ -26,11 +26,10 @@ pub data Recurring {
   next_failure: (Day, Exception?)?,  // For a site that raises in this rhythm.
 }
 
-// The tables that have run out before the first day.
 pub data Calendar {
   horizon: Horizon,
   entries: List<Entry> = [],
-  overdue: List<Entry> = [],
+  overdue: List<Entry> = [],  // The tables that have run out before the first day.
   rhythms: List<Recurring> = [],
   undated: List<SiteId> = [],  // These may expire, on a day that unknown data decides.
 }

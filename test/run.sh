@@ -24,3 +24,17 @@ code=0
 test "$code" = 1
 grep -qF door.py err
 grep -qF 'This calendar is incomplete' out
+
+# A script with more calls than can be followed is named too, and what was found is still listed.
+{
+  echo 'import time'
+  echo 'def f0(year): return year > 2029'
+  for level in $(seq 40); do echo "def f$level(year): f$((level - 1))(year); f$((level - 1))(year)"; done
+  echo 'f40(time.gmtime().tm_year)'
+} > tangle.py
+code=0
+"$PROGRAM" --from 2027-01-08 tangle.py > out 2> err || code=$?
+test "$code" = 1
+grep -qF 'tangle.py: it has too many calls' err
+grep -qF '2030-01-01  tangle.py:2' out
+grep -qF 'This calendar is incomplete' out

@@ -65,7 +65,8 @@ test "what a loop keeps doubling doesn't fill the memory" {
   expect findings(source).is_empty()
 }
 
-test "nor does a table that may have the date added to it many times" {
+test "a table that may have the date added to it many times doesn't slow the search" {
+  set_time_limit(120s)
   source = """
     seen = \{}
     for name in ["a", "b", "c", "d", "e", "f", "g", "h"]:
