@@ -2,8 +2,9 @@
 
 ## Open questions
 - **How long is "for good"?** The spec doesn't say. Here it means that the condition stays as it is for at least 15,000 days (41 years), which is longer than any wait for a given date to fall on a given weekday.
-- **Which day is listed for a rhythm that ends,** such as `weekend and year < 2030`? Here it's the day after the last weekend that counts, since that's when the condition last differs from the day before. The first weekend that's treated differently comes later. A holiday table likewise runs out on the day after its last entry.
+- **Which day is listed for a rhythm that ends,** such as `weekend and year < 2030`? Here it's the day after the last weekend that counts, since that's when the condition last differs from the day before. The first weekend that's treated differently comes later. A holiday table likewise runs out on the day after its last entry, and `weekend or today > LAST` may turn true for good on the Saturday before LAST.
 - **Which time zone do the scripts run in?** Here there's just one. Zones in a script are ignored, and a Unix timestamp is read as UTC, so a change near midnight can be listed a day off.
+- **How far does "also depends on unknown data" reach?** Here it covers the same expression, and the `if`s around it in the same function. A main loop, an earlier `return` or a caller's test doesn't count, or nearly everything would be possible.
 
 ## Rules that must always hold
 1. The day that's listed is a day on which the condition really differs from the day before, leap years included.
@@ -12,3 +13,21 @@
 4. A change that also depends on data that the scripts don't hold is marked as possible.
 5. My scripts are only read. They're never run or changed.
 6. If a script couldn't be read, I'm told, and the calendar doesn't pass as complete.
+
+## Other rules
+- A change on the calendar's first day is listed.
+- A period that happens once is listed at its start and its end. So is a rhythm that starts or ends.
+- A joined condition is dated as a whole. If one rhythm gives way to another, the part that causes it is listed.
+- A table is listed where it runs out, where it skips a whole calendar year, and where it begins if it then holds for such a year. If a missing entry raises, every gap is listed.
+- A loop's rows that each match for less than a year count as one table. Rows that switch for good, such as permits with end dates, are each listed.
+- A branch isn't listed on a day when a table that it uses is. A lookup that's asked about several days is listed for the first on which it runs out.
+- A change that the script can't reach, as another test of the clock or a constant prevents it, isn't listed.
+- What raises again and again, such as `today.replace(year=today.year + 1)` on 29 February, is a rhythm, and is listed with its next day.
+- A setting's default, or a table that unknown data may add to, gives a date that's marked as possible.
+- A weekday or an hour that's compared with unknown data isn't listed, and nor is the time between two readings of the clock.
+- Times of day are tried to the minute, and at 23:59:59. A switch in the course of a day is listed on that day.
+- Each script is read as the main program, and a function that nothing calls is read with unknown arguments.
+- In a folder, a script is a .py or .pyw file, or one with no extension whose `#!` line names Python. Hidden names, site-packages, dist-packages, node_modules and links to folders are passed over. A folder with no script is an error.
+- A script has to parse in the Python that the command was built with.
+- A script's top level, and each function that nothing calls, is followed for a million steps. One that needs more is named, and the calendar is incomplete.
+- The calendar has to lie between the years 43 and 9957, since 41 years on each side of it are evaluated too.
