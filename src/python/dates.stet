@@ -193,6 +193,12 @@ fn new_delta(amounts: [Value]) -> Value? {
 }
 
 fn replace_fields(original: Value, changes: [Value]) -> Value? {
+  // A text has a method of the same name.
+  if original is :text(text) {
+    [:text(part), :text(by), :null, ..] = changes else return none
+    return if part.is_empty() { none } else { :text(text.replace(part, by)) }
+  }
+
   if original is not (:date(_) | :datetime(_)) { return none }
   date = try date_of(original)
   current: List<Int> = [Int(date.year), date.month, date.day] + time_fields(try time_of(original))

@@ -17,6 +17,7 @@ test "a key that's built as text is followed" {
 test "a date that's built from text is followed" {
   limit = each(
     "date.fromisoformat(' 2028-02-28'.strip())",
+    "datetime.fromisoformat('2028-02-28T12:00Z'.replace('Z', '+00:00')).date()",
     "datetime.strptime('28.2.2028', '%d.%m.%Y').date()",
     "date(int('2028-02-28'.split('-')[0]), 2, 28)",
     "max([date(2028, 2, 28), date(2027, 1, 1)])",
