@@ -1,4 +1,4 @@
-import ../report { findings }
+import ../report { findings, report_on }
 
 test "a table runs out after what's added to it" {
   addition = each(
@@ -74,4 +74,46 @@ test "a table that may have the date added to it many times doesn't slow the sea
     if today.year > 2029: pass
     """
   expect findings(source)[0] == "2030-01-01 becomes true for good: today.year > 2029"
+}
+
+test "the time is followed into a table and out again" {
+  source = """
+    from datetime import datetime
+    HOLIDAYS = \{2027: ["12-25"], 2028: ["12-25"]}
+    state = \{}
+    state["now"] = datetime.now()
+    print(HOLIDAYS[state["now"].year])
+    if state["now"].weekday() == 6:
+        print("closed")
+    """
+  expect report_on([("door.py", source)]) == """
+    Changes from 2027-01-08 to 2047-01-07
+      2029-01-01  door.py:5  table runs out, and raises KeyError: HOLIDAYS[state["now"].year]
+
+    Rhythms, which don't expire
+      weekly  door.py:6  state["now"].weekday() == 6
+
+    """
+}
+
+test "a main loop that keeps the time in a table has its expiry listed, and not its timeout" {
+  source = """
+    import time
+    state = \{}
+    def tick():
+        state["now"] = time.time()
+    def check():
+        if state["now"] >= 1893456000:
+            print("certificate ended")
+        if time.time() - state["now"] > 60:
+            print("stale")
+    while True:
+        tick()
+        check()
+    """
+  expect report_on([("door.py", source)]) == """
+    Changes from 2027-01-08 to 2047-01-07
+      2030-01-01  door.py:6  becomes true for good: state["now"] >= 1893456000
+
+    """
 }
