@@ -1,8 +1,10 @@
 // Terms are a script's values, written as expressions over the clock. What doesn't depend on the
 // clock is worked out as the term is made.
+part kept
+
 import ./python/dates
 import ./python/operation { Operation }
-import ./python/value { Value }
+import ./python/value { Collection, Value, collect }
 
 // A term's operands have lower ids than it has.
 pub type TermId = distinct Int
@@ -21,11 +23,14 @@ pub data Term {
   // a *guess*, such as a setting's default.
   is_uncertain: Bool = false,
 
-  // The call of `now` that it came from, if it can change in the course of a day.
+  // The reading of the time of day that it came from. Two terms with different ones were read at
+  // different instants.
   reading: TermId? = none,
+
+  has_kept: Bool = false,  // Whether its value may be a table that keeps other terms.
 }
 
-pub type Terms { all: List<Term> }
+pub type Terms { all: List<Term>, outlines: Map<TermId, Value> = Map() }
 
 pub const unknown = TermId(0)
 pub const null = TermId(1)
@@ -59,7 +64,17 @@ pub fn Terms.constant(edit self, take value: Value) -> TermId {
     :unknown => unknown
     :null => null
     :bool(truth) => if truth { yes } else { no }
-    else => @add(Term { is_uncertain: value.is_unsure(), form: :constant(value) })
+    :kept(id) => TermId(id)
+    :either(values) if values.any(one => one is :kept(_)) => {
+      var merged = @constant(values[0])
+      for other in values[1..] { merged = @choose(unknown, merged, @constant(other)) }
+      merged
+    }
+    else => @add(Term {
+      is_uncertain: value.is_unsure(),
+      has_kept: value.has_kept(),
+      form: :constant(value),
+    })
   }
 }
 
@@ -111,6 +126,14 @@ pub fn Terms.opaque(edit self, sources: [TermId]) -> TermId {
 
 pub fn Terms.apply(edit self, operation: Operation, given: [TermId]) -> TermId {
   if operation.is_strict() and given.any(id => @is_unknown(id)) { return @opaque(given) }
+  if operation is :subscript | :has_key and @look_up(operation, given[0], given[1]) is some(found) {
+    return found
+  }
+
+  @apply_as_given(operation, @with_items_for(operation, given))
+}
+
+fn Terms.apply_as_given(edit self, operation: Operation, given: [TermId]) -> TermId {
   if given.all(id => not @is_on_clock(id)) { return @fold(operation, given) }
   if @measures_elapsed_time(operation, given) { return unknown }
 
@@ -122,6 +145,8 @@ pub fn Terms.apply(edit self, operation: Operation, given: [TermId]) -> TermId {
   @add(Term {
     is_uncertain: operands.any(id => @get(id).is_uncertain),
     reading: operands.filter_map(id => @get(id).reading).first(),
+    has_kept: operation.item_use() == :passes_on
+      and operands[if operation == :choice { 1 } else { 0 }..].any(id => @get(id).has_kept),
     form: :applied(operation, operands),
   })
 }
@@ -172,7 +197,10 @@ fn Terms.fold(edit self, operation: Operation, operands: [TermId]) -> TermId {
   values = operands.filter_map(id => @value(id))
   has_guess = operands.any(id => @get(id).is_uncertain and @value(id)?.is_unsure() == false)
   result = @constant(operation.apply(values))
-  if has_guess { @guess(result) } else { result }
+
+  // What comes out of one of several tables rests on the unknown data that picks the table.
+  is_picked = @is_on_clock(result) and operands.any(id => @get(id).is_uncertain)
+  if has_guess or is_picked { @guess(result) } else { result }
 }
 
 // The time between two readings of the clock depends on how the script runs, and not on the date.

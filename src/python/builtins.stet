@@ -139,7 +139,7 @@ fn items_of(value: Value) -> [Value]? {
 // An unknown item may stand for several that were added to a table, or be the same as another.
 fn known_items(value: Value) -> [Value]? {
   items = try items_of(value)
-  if items.any(item => item.is_unsure()) { none } else { items }
+  if items.any(item => item.is_unsure() and item is not :kept(_)) { none } else { items }
 }
 
 fn dict_of(value: Value) -> read Collection? {

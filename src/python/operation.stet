@@ -21,14 +21,31 @@ pub type Operation =
   | negation
   | conjunction
   | disjunction
-  | choice  // Its operands are a test, the value if that's true, and the value if it's false.
+  | choice   // Its operands are a test, the value if that's true, and the value if it's false.
+  | restore  // Its operands are a value, a tuple of the ids that it keeps, and a value for each id.
+
+// What an operation does with the items of the tables that it's given.
+pub type ItemUse = passes_on | ignores | searches | reads
 
 // Keeping more alternatives than this would be slow, so they become unknown.
 const max_alternatives = 64
 
 // Whether an unknown operand always makes the result unknown.
 pub fn Operation.is_strict(self) -> Bool {
-  self is not (:build(_) | :select | :conjunction | :disjunction | :choice | :succeeds)
+  self is not (:build(_) | :select | :conjunction | :disjunction | :choice | :succeeds | :restore)
+}
+
+pub fn Operation.item_use(self) -> ItemUse {
+  match self {
+    :identity | :build(_) | :select | :slice | :conjunction | :disjunction | :choice => :passes_on
+    :calculate(:add | :union) => :passes_on
+    :builtin(:to_list | :to_tuple | :to_set | :duplicate | :reversed | :enumerate | :zip) =>
+      :passes_on
+    :builtin(:keys | :values | :items | :extended | :with_entry) => :passes_on
+    :succeeds | :negation | :compare(:same) | :builtin(:length | :to_bool | :is_a) => :ignores
+    :subscript | :has_key | :compare(:within) => :searches
+    :calculate(_) | :compare(_) | :date_function(_) | :builtin(_) | :restore => :reads
+  }
 }
 
 pub fn Operation.can_raise(self) -> Bool {
@@ -43,12 +60,13 @@ pub fn Operation.apply(self, operands: [Value]) -> Value {
     :choice => return choose(operands[0], operands[1], operands[2])
     :select => return select(operands)
     :succeeds => return :bool(operands[0] is not :raised(_))
+    :restore => return restore(operands)
     else => {}
   }
 
   if operands.first_where(operand => operand is :raised(_)) is some(raised) { return raised }
   if @is_strict() {
-    if operands.any(operand => operand is :unknown) { return :unknown }
+    if operands.any(operand => operand.is_unknown()) { return :unknown }
     if operands.any(operand => operand is :either(_)) { return @apply_to_alternatives(operands) }
   }
 
@@ -63,29 +81,27 @@ pub fn Operation.apply(self, operands: [Value]) -> Value {
     :has_key => lookups.has_key(operands[0], operands[1])
     :slice => lookups.slice(operands[0], operands[1], operands[2]) else :unknown
     :negation => bool_or_unknown(operands[0].truth().map(truth => not truth))
-    :conjunction | :disjunction | :choice | :select | :succeeds => panic("these were handled above")
+    :conjunction | :disjunction | :choice | :select | :succeeds | :restore =>
+      panic("these were handled above")
   }
 }
 
 fn Operation.apply_to_alternatives(self, operands: [Value]) -> Value {
   var combinations: List<List<Value>> = [[]]
   for operand in operands {
-    combinations = combinations.flat_map(start => alternatives(operand).map(next => start + [next]))
+    combinations =
+      combinations.flat_map(start => operand.alternatives().map(next => start + [next]))
     if combinations.size > max_alternatives { return :unknown }
   }
 
   one_of(combinations.map(combination => @apply(combination)))
 }
 
-fn alternatives(value: Value) -> List<Value> {
-  if value is :either(values) { values.value } else { [value] }
-}
-
 // Returns a value that's any of these. An exception gives way to the others, since the script only
 // goes on with those.
 pub fn one_of(candidates: [Value]) -> Value {
   var distinct = List<Value>()
-  for candidate in candidates.flat_map(alternatives) {
+  for candidate in candidates.flat_map(value => value.alternatives()) {
     if candidate is :unknown or distinct.size > max_alternatives { return :unknown }
     if candidate is not :raised(_) { distinct.push_unique(candidate) }
   }
@@ -135,4 +151,31 @@ fn build(kind: Kind, operands: [Value]) -> Value {
   var dict = Collection.new(kind)
   for entry in operands.chunks(2) { dict.put(entry[0], entry[1]) }
   dict.into_value()
+}
+
+fn restore(operands: [Value]) -> Value {
+  :collection(ids) = operands[1] else panic("the ids are a tuple")
+  var replacements = Map<Int, Value>()
+  for at, id in ids.items {
+    replacements[id.integer() else panic("it's an id")] = operands[at + 2]
+  }
+
+  replace_kept(operands[0], replacements)
+}
+
+pub fn replace_kept(whole: Value, replacements: Map<Int, Value>) -> Value {
+  match whole {
+    :kept(id) => replacements.get(id) else whole
+    :either(values) => one_of(values.map(value => replace_kept(value, replacements)))
+    :collection(table) if table.has_kept => {
+      var operands = List<Value>()
+      for at, item in table.items {
+        operands.push(replace_kept(item, replacements))
+        if table.kind == :dict { operands.push(replace_kept(table.values[at], replacements)) }
+      }
+
+      build(table.kind, operands)
+    }
+    else => whole
+  }
 }

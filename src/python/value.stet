@@ -29,6 +29,7 @@ pub type Value =
   | delta(Int)     // Microseconds.
   | collection(Frozen<Collection>)
   | object(Int)  // A function, a class, an instance or a module, by the tracer's number for it.
+  | kept(Int)    // In a table, it stands for the term with this id. Here it's as good as unknown.
 
 pub type Kind = tuple | list | set | dict | struct_time | iso_date
 
@@ -37,6 +38,7 @@ pub type Collection {
   pub readonly kind: Kind,
   pub readonly items: List<Value> = [],
   pub readonly values: List<Value> = [],
+  pub readonly has_kept: Bool = false,  // Whether a `kept` may be in it, at any depth.
 }
 
 pub type Search = found(Size) | missing | unsure
@@ -46,12 +48,14 @@ pub fn Collection.new(kind: Kind) -> Collection { Collection { kind } }
 pub fn Collection.add(edit self, take item: Value) {
   require @kind != :dict
 
+  if item.has_kept() { @has_kept = true }
   if @kind != :set or @find(item) is not :found(_) { @items.push(item) }
 }
 
 pub fn Collection.put(edit self, take key: Value, take value: Value) {
   require @kind == :dict
 
+  if key.has_kept() or value.has_kept() { @has_kept = true }
   if @find(key) is :found(at) {
     @values[at] = value
   } else {
@@ -75,6 +79,11 @@ pub fn Collection.find(self, wanted: Value) -> Search {
 
 pub fn Collection.is_ordered(self) -> Bool { @kind is not (:set | :dict) }
 
+// What a subscript can give.
+pub fn Collection.entries(self) -> [Value] {
+  if @kind == :dict { @values } else { @items }
+}
+
 pub fn Collection.into_value(take self) -> Value { :collection(Frozen.of(self)) }
 
 pub fn collect(kind: Kind, items: [Value]) -> Value {
@@ -90,7 +99,7 @@ pub fn bool_or_unknown(truth: Bool?) -> Value {
 // Returns none if it can't be told.
 pub fn Value.truth(self) -> Bool? {
   match self {
-    :unknown | :raised(_) => none
+    :unknown | :kept(_) | :raised(_) => none
     :either(values) => {
       first = try values[0].truth()
       if values.all(value => value.truth() == first) { first } else { none }
@@ -121,7 +130,35 @@ pub fn Value.as_text(self) -> Str? {
   if self is :text(text) { text } else { none }
 }
 
-pub fn Value.is_unsure(self) -> Bool { self is :unknown | :either(_) }
+pub fn Value.is_unsure(self) -> Bool { @is_unknown() or self is :either(_) }
+
+pub fn Value.is_unknown(self) -> Bool { self is :unknown | :kept(_) }
+
+pub fn Value.alternatives(self) -> List<Value> {
+  if self is :either(values) { values.value } else { [self] }
+}
+
+// Whether it's a table, or one of several tables.
+pub fn Value.is_table(self) -> Bool { @alternatives().all(value => value is :collection(_)) }
+
+pub fn Value.has_kept(self) -> Bool {
+  match self {
+    :kept(_) => true
+    :either(values) => values.any(value => value.has_kept())
+    :collection(collection) => collection.has_kept
+    else => false
+  }
+}
+
+pub fn Value.kept_ids(self) -> List<Int> {
+  match self {
+    :kept(id) => [id]
+    :either(values) => values.flat_map(value => value.kept_ids())
+    :collection(table) if table.has_kept =>
+      (table.items + table.values).flat_map(value => value.kept_ids())
+    else => []
+  }
+}
 
 // Python's `==`. Returns none if it can't be told.
 pub fn equals(left: Value, right: Value) -> Bool? {

@@ -52,10 +52,9 @@ fn Tracer.assign_entry(edit self, owner: ExpressionId, key: ExpressionId, value:
   @change_table(owner, table, @with_entry(table, @follow(key), value))
 }
 
-// A time that's put into a table, such as a log, is a record of the past and not the clock any
-// more.
-fn Tracer.as_stored(self, value: TermId) -> TermId {
-  if @terms.get(value).reading is none { value } else { unknown }
+// Returns what stands for a value in a table.
+fn Tracer.as_stored(edit self, value: TermId) -> TermId {
+  if @terms.get(value).reading is none { value } else { @terms.keep(value) }
 }
 
 fn Tracer.with_entry(edit self, table: TermId, key: TermId, value: TermId) -> TermId {
@@ -66,11 +65,13 @@ fn Tracer.with_entry(edit self, table: TermId, key: TermId, value: TermId) -> Te
 }
 
 fn Tracer.extended(edit self, table: TermId, more: TermId) -> TermId {
+  stored = if @terms.get(more).reading is none { more } else { @terms.outlined(more) else unknown }
+
   // An unknown item stands for whatever was added.
-  items = if @terms.is_unknown(@as_stored(more)) {
+  items = if @terms.is_unknown(stored) {
     @terms.apply(:build(:dict), [unknown, unknown])
   } else {
-    more
+    stored
   }
 
   @terms.apply(:builtin(:extended), [table, items])

@@ -117,3 +117,32 @@ test "a main loop that keeps the time in a table has its expiry listed, and not 
 
     """
 }
+
+test "a time is found wherever a plain day is" {
+  (keeping, reading) = each(
+    ("if today.weekday() < 5: T['t'] = NOW", "T['t']"),
+    ("T['t'] = NOW\nif busy(): T['n'] = 1", "T.get('t')"),
+    ("T[today] = NOW", "T[today]"),
+    ("T[NOW] = 'opened'", "max(T)"),
+    ("T['t'] = NOW; T['day'] = today", "min(T['t'], T.get('t'))"),
+  )
+  source = "T = \{}\n{keeping}\nlate = {reading}.year > 2029"
+  expect findings(source.replace("NOW", "datetime.now()"))
+    == findings(source.replace("NOW", "today"))
+}
+
+test "a time that may have been put into a table gives a possible date" {
+  expect findings("T = \{}\nif busy(): T['t'] = datetime.now()\nlate = T.get('t').year > 2029")
+    == ["2030-01-01 possible: becomes true for good: T.get('t').year > 2029"]
+}
+
+test "the time doesn't turn the dates beside it into readings of the clock" {
+  keeping = each("T['at'] = datetime.now()", "T = \{**T, 'at': datetime.now()}")
+  source = """
+    T = \{day: datetime(2030, 6, 1) for day in range(7)}
+    {keeping}
+    if datetime.now() >= T[today.weekday()]: pass
+    """
+  expect findings(source)
+    == ["2030-06-01 becomes true for good: datetime.now() >= T[today.weekday()]"]
+}

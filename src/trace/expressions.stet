@@ -172,5 +172,5 @@ fn Tracer.call(edit self, span: Span, callee: TermId, arguments: Arguments) -> T
 
 fn Tracer.call_unknown(edit self, arguments: Arguments) -> TermId {
   @unknown_calls += 1
-  @terms.opaque(arguments.all())
+  @terms.opaque(arguments.all().map(argument => @terms.last_kept(argument) else argument))
 }

@@ -44,7 +44,7 @@ fn Tracer.call_function(edit self, closure: Closure, arguments: Arguments) -> Te
   definition = closure.definition
   if @calls.has(definition) { return none }
   is_idle = (@idle_steps.get(definition) else 0) > max_idle_steps
-    and not arguments.all().any(argument => @terms.is_on_clock(argument))
+    and not arguments.all().any(argument => @terms.holds_clock(argument))
   if is_idle or not @has_steps_left() {
     @skipped.add(definition)
     return none
@@ -52,7 +52,7 @@ fn Tracer.call_function(edit self, closure: Closure, arguments: Arguments) -> Te
 
   (steps, useful_steps) = (@steps, @useful_steps)
   result = @run_function(closure, arguments)
-  gives_data = @terms.is_on_clock(result) or @is_data(result)
+  gives_data = @terms.holds_clock(result) or @is_data(result)
   if @useful_steps == useful_steps and not gives_data {
     @idle_steps.get_or_insert(definition, 0) += @steps - steps
   }

@@ -1,0 +1,171 @@
+// Keeps terms inside tables. A table that the time is put into holds just a reference to it, and so
+// stays a constant: a log costs nothing to evaluate, and the dates beside the time aren't taken for
+// readings of the clock. A lookup gives back the very term that was put in.
+part of terms
+
+// Returns what stands for a term in a table. It's only good as an operand of `build`.
+pub fn Terms.keep(edit self, id: TermId) -> TermId {
+  @add(Term { form: :constant(:kept(Int(id))), has_kept: true })
+}
+
+// Lists the terms that a table keeps, oldest first.
+fn Terms.kept_in(self, table: TermId) -> List<TermId> {
+  if not @get(table).has_kept { return [] }
+  ids = @needed_for([table]).flat_map(id => @value(id)?.kept_ids() else [])
+  Set.of(ids.map(id => TermId(id))).keys().sorted()
+}
+
+// The latest value of the clock that a table keeps.
+pub fn Terms.last_kept(self, table: TermId) -> TermId? {
+  try @kept_in(table).last_where(id => @is_on_clock(id))
+}
+
+pub fn Terms.holds_clock(self, id: TermId) -> Bool {
+  @is_on_clock(id) or @last_kept(id) is not none
+}
+
+// What's known of a table on every day, with each value of the clock as a kept term.
+fn Terms.outline(edit self, id: TermId) -> Value {
+  if @value(id) is some(value) { return value }
+  if @outlines.get(id) is some(known) { return known }
+  found: Value = match copy @get(id).form {
+    :applied(:restore, [table, ..]) => @outline(table)
+    :applied(:choice, [_, first, second]) => either_table(@outline(first), @outline(second))
+    :applied(operation, operands)
+      if operation.item_use() == :passes_on or operation == :subscript =>
+        operation.apply(operands.map(operand => @outline(operand)))
+    else => :unknown
+  }
+
+  outline = if found.is_table() { found } else { Value.kept(Int(id)) }
+  @outlines[id] = outline
+  outline
+}
+
+// Returns a table's outline as a term, if it has one.
+pub fn Terms.outlined(edit self, table: TermId) -> TermId? {
+  outline = @outline(table)
+  if not outline.is_table() { return none }
+  result = @constant(outline)
+  if @get(table).is_uncertain { @guess(result) } else { result }
+}
+
+// Each branch that changes a dict would double its alternatives. So they're merged into two: one
+// with the keys that all have, and one with the keys that any has.
+fn either_table(first: Value, second: Value) -> Value {
+  tables = first.alternatives() + second.alternatives()
+  if not tables.all(table => table is :collection(dict) and dict.kind == :dict) {
+    return operation.one_of(tables)
+  }
+
+  var always = Collection.new(:dict), ever = Collection.new(:dict), keys = List<Value>()
+  for table in tables {
+    if table is :collection(dict) {
+      for key in dict.items { keys.push_unique(key) }
+    }
+  }
+
+  for key in keys {
+    entries = tables.filter_map(table => {
+      :collection(dict) = table else return none
+      dict.values[try dict.items.find(key)]
+    })
+
+    entry = operation.one_of(entries)
+    ever.put(key, entry)
+    if entries.size == tables.size { always.put(key, entry) }
+  }
+
+  operation.one_of([always.into_value(), ever.into_value()])
+}
+
+// `subscript` or `has_key`, where the table has a time in it and the clock has a say in the table
+// or the key. Otherwise it returns none. The result only counts as a reading if it may be that
+// time.
+fn Terms.look_up(edit self, operation: Operation, table: TermId, key: TermId) -> TermId? {
+  Term { has_kept, reading, is_uncertain, .. } = copy @get(table)
+  if (not has_kept and reading is none) or not (@is_on_clock(table) or @is_on_clock(key)) {
+    return none
+  }
+
+  outline = @outline(table)
+  if not has_kept and not outline.is_table() { return none }
+  wanted = @value(key) else :unknown
+  entry = Operation.subscript.apply([outline, wanted])
+  is_sure = Operation.has_key.apply([outline, wanted]) == :bool(true)
+  if is_sure and not @get(key).is_uncertain {
+    if operation == :has_key { return yes }
+    if entry is :kept(_)
+        or not entry.is_unsure()
+        or (entry is :unknown and outline is :collection(_)) {
+      result = @constant(entry)
+      return if is_uncertain { @guess(result) } else { result }
+    }
+  }
+
+  picked = @apply_as_given(operation, @with_items_for(operation, [table, key]))
+  is_blind = @is_on_clock(key) or not outline.is_table()
+  result = if operation == :subscript and (is_blind or entry.has_kept()) {
+    @restore(picked, @kept_in(table))
+  } else {
+    picked
+  }
+
+  times = if outline is :collection(whole)
+      and whole.entries().all(one => one is :kept(_))
+      and is_blind {
+    outline.kept_ids()
+  } else {
+    entry.kept_ids()
+  }
+
+  if @is_on_clock(result) {
+    @all[Int(result)].reading = @get(key).reading else @reading_of(times.map(id => TermId(id)))
+  }
+
+  result
+}
+
+// Returns these operands, with what they keep put back in place if the operation has to see it.
+fn Terms.with_items_for(edit self, operation: Operation, operands: [TermId]) -> List<TermId> {
+  if not operands.any(id => @get(id).has_kept) or not @needs_items(operation, operands) {
+    return operands
+  }
+
+  operands.map(id => @restore(id, @kept_in(id)))
+}
+
+fn Terms.needs_items(edit self, operation: Operation, operands: [TermId]) -> Bool {
+  if operation.item_use() is :passes_on | :ignores { return false }
+  values = operands.filter_map(id => @value(id))
+  if values.size == operands.size and operation.apply(values) is not :unknown { return false }
+  if operation.item_use() == :reads { return true }
+
+  is_membership = operation == :compare(:within)
+  (table, key) = if is_membership { (operands[1], operands[0]) } else { (operands[0], operands[1]) }
+  if @get(key).has_kept { return true }
+
+  // It's no use searching for a constant among times that the table may not have.
+  if @get(table).is_uncertain and not @is_on_clock(key) { return false }
+  @outline(table).alternatives().any(one => {
+    one is :collection(searched)
+      and (is_membership or searched.kind == :dict)
+      and searched.items.any(item => item.has_kept())
+  })
+}
+
+fn Terms.restore(edit self, whole: TermId, kept: [TermId]) -> TermId {
+  if kept.is_empty() { return whole }
+  items = kept.map(id => @restore(id, @kept_in(id)))
+  operands = [whole, @constant(collect(:tuple, kept.map(id => Value.int(Int(id)))))] + items
+  result = @apply_as_given(:restore, operands)
+  if @is_on_clock(result) { @all[Int(result)].reading = @reading_of(operands) }
+  result
+}
+
+// The reading of a value that may come from any of these. If they differ, it's a new one.
+fn Terms.reading_of(edit self, ids: [TermId]) -> TermId? {
+  readings = ids.filter_map(id => @get(id).reading)
+  first = try readings.first()
+  if readings.all(reading => reading == first) { first } else { @now() }
+}
