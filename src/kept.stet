@@ -24,6 +24,44 @@ pub fn Terms.holds_clock(self, id: TermId) -> Bool {
   @is_on_clock(id) or @last_kept(id) is not none
 }
 
+// Whether a table has the time of day in it, or depends on it.
+pub fn Terms.holds_time(self, table: TermId) -> Bool {
+  @get(table).is_timed or @kept_in(table).any(id => @get(id).is_timed)
+}
+
+// Returns a value of the clock as an earlier turn of a loop, or an earlier call, had it.
+pub fn Terms.past(edit self, id: TermId) -> TermId {
+  @add(Term {
+    form: :applied(:identity, [id]),
+    is_uncertain: true,
+    is_timed: true,
+    reading: Reading { id: @next_id(), is_past: true },
+  })
+}
+
+// Returns a guess at a table after a loop's turn, in which what the turn has added is past.
+pub fn Terms.aged(edit self, table: TermId, before: TermId) -> TermId {
+  outline = @outline(table)
+  if not outline.is_table() { return unknown }
+  older = Set.of(@outline(before).kept_ids())
+  @guess(@constant(@age(outline, older)))
+}
+
+fn Terms.age(edit self, outline: Value, older: Set<Int>) -> Value {
+  var replacements = Map<Int, Value>()
+  for id in outline.kept_ids() {
+    if older.has(id) or not @holds_clock(TermId(id)) { continue }
+    inner = @outline(TermId(id))
+    replacements[id] = if inner.is_table() {
+      @age(inner, older)
+    } else {
+      :kept(Int(@past(TermId(id))))
+    }
+  }
+
+  operation.replace_kept(outline, replacements)
+}
+
 // What's known of a table on every day, with each value of the clock as a kept term.
 fn Terms.outline(edit self, id: TermId) -> Value {
   if @value(id) is some(value) { return value }
@@ -83,10 +121,8 @@ fn either_table(first: Value, second: Value) -> Value {
 // or the key. Otherwise it returns none. The result only counts as a reading if it may be that
 // time.
 fn Terms.look_up(edit self, operation: Operation, table: TermId, key: TermId) -> TermId? {
-  Term { has_kept, reading, is_uncertain, .. } = copy @get(table)
-  if (not has_kept and reading is none) or not (@is_on_clock(table) or @is_on_clock(key)) {
-    return none
-  }
+  Term { has_kept, is_timed, is_uncertain, .. } = copy @get(table)
+  if not (has_kept or is_timed) or not (@is_on_clock(table) or @is_on_clock(key)) { return none }
 
   outline = @outline(table)
   if not has_kept and not outline.is_table() { return none }
@@ -164,8 +200,12 @@ fn Terms.restore(edit self, whole: TermId, kept: [TermId]) -> TermId {
 }
 
 // The reading of a value that may come from any of these. If they differ, it's a new one.
-fn Terms.reading_of(edit self, ids: [TermId]) -> TermId? {
+fn Terms.reading_of(edit self, ids: [TermId]) -> Reading? {
   readings = ids.filter_map(id => @get(id).reading)
   first = try readings.first()
-  if readings.all(reading => reading == first) { first } else { @now() }
+  if readings.all(reading => reading == first) {
+    first
+  } else {
+    Reading { id: @now(), is_past: readings.any(reading => reading.is_past) }
+  }
 }

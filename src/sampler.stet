@@ -28,15 +28,11 @@ type Sampler {
 }
 
 fn Sampler.new(terms: Terms, roots: [TermId]) -> Sampler {
-  var sampler = Sampler {}, positions = Map<TermId, Size>(), timed = Set<TermId>()
+  var sampler = Sampler {}, positions = Map<TermId, Size>()
   for at, id in terms.needed_for(roots) {
     positions[id] = at
     sampler.values.push(terms.value(id) else :unknown)
     sampler.is_stale.push(true)
-    if terms.get(id).form is :now or terms.operands(id).any(operand => timed.has(operand)) {
-      timed.add(id)
-    }
-
     match terms.get(id).form {
       :constant(_) | :opaque(_) => {}
       :today => sampler.todays.push(at)
@@ -45,7 +41,7 @@ fn Sampler.new(terms: Terms, roots: [TermId]) -> Sampler {
         operation,
         operands: operands.map(operand => positions[operand]),
         result: at,
-        reads_time_of_day: timed.has(id),
+        reads_time_of_day: terms.get(id).is_timed,
       })
     }
   }

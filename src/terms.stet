@@ -16,6 +16,9 @@ pub type Form =
   | applied(Operation, List<TermId>)
   | opaque(List<TermId>)  // It's always unknown, but was made from these values of the clock.
 
+// A past reading was made on an earlier turn of a loop or in an earlier call, maybe on another day.
+pub data Reading { id: TermId, is_past: Bool = false }
+
 pub data Term {
   form: Form,
 
@@ -23,11 +26,9 @@ pub data Term {
   // a *guess*, such as a setting's default.
   is_uncertain: Bool = false,
 
-  // The reading of the time of day that it came from. Two terms with different ones were read at
-  // different instants.
-  reading: TermId? = none,
-
-  has_kept: Bool = false,  // Whether its value may be a table that keeps other terms.
+  is_timed: Bool = false,    // Whether it can change in the course of a day.
+  reading: Reading? = none,  // The reading of the clock that its value came from.
+  has_kept: Bool = false,    // Whether its value may be a table that keeps other terms.
 }
 
 pub type Terms { all: List<Term>, outlines: Map<TermId, Value> = Map() }
@@ -78,7 +79,9 @@ pub fn Terms.constant(edit self, take value: Value) -> TermId {
   }
 }
 
-pub fn Terms.now(edit self) -> TermId { @add(Term { form: :now, reading: @next_id() }) }
+pub fn Terms.now(edit self) -> TermId {
+  @add(Term { form: :now, is_timed: true, reading: Reading { id: @next_id() } })
+}
 
 // The value of a term that doesn't depend on the clock.
 pub fn Terms.value(self, id: TermId) -> Value? {
@@ -142,11 +145,13 @@ fn Terms.apply_as_given(edit self, operation: Operation, given: [TermId]) -> Ter
     operands[0] = today
   }
 
+  // A choice's test is no part of its value.
+  sources = operands[if operation == :choice { 1 } else { 0 }..]
   @add(Term {
     is_uncertain: operands.any(id => @get(id).is_uncertain),
-    reading: operands.filter_map(id => @get(id).reading).first(),
-    has_kept: operation.item_use() == :passes_on
-      and operands[if operation == :choice { 1 } else { 0 }..].any(id => @get(id).has_kept),
+    is_timed: operands.any(id => @get(id).is_timed),
+    reading: sources.filter_map(id => @get(id).reading).first(),
+    has_kept: operation.item_use() == :passes_on and sources.any(id => @get(id).has_kept),
     form: :applied(operation, operands),
   })
 }
@@ -205,10 +210,12 @@ fn Terms.fold(edit self, operation: Operation, operands: [TermId]) -> TermId {
 
 // The time between two readings of the clock depends on how the script runs, and not on the date.
 fn Terms.measures_elapsed_time(self, operation: Operation, operands: [TermId]) -> Bool {
-  operation is :compare(_) | :calculate(:subtract)
-    and @get(operands[0]).reading is some(first)
-    and @get(operands[1]).reading is some(second)
-    and first != second
+  if operation is not (:compare(_) | :calculate(:subtract)) { return false }
+  match (@get(operands[0]).reading, @get(operands[1]).reading) {
+    (some(first), some(second)) => first != second
+    (some(only), none) | (none, some(only)) => only.is_past and operands.all(id => @is_on_clock(id))
+    (none, none) => false
+  }
 }
 
 // Such a term needs only one evaluation for each day.

@@ -54,7 +54,7 @@ fn Tracer.assign_entry(edit self, owner: ExpressionId, key: ExpressionId, value:
 
 // Returns what stands for a value in a table.
 fn Tracer.as_stored(edit self, value: TermId) -> TermId {
-  if @terms.get(value).reading is none { value } else { @terms.keep(value) }
+  if @terms.get(value).is_timed { @terms.keep(value) } else { value }
 }
 
 fn Tracer.with_entry(edit self, table: TermId, key: TermId, value: TermId) -> TermId {
@@ -65,7 +65,7 @@ fn Tracer.with_entry(edit self, table: TermId, key: TermId, value: TermId) -> Te
 }
 
 fn Tracer.extended(edit self, table: TermId, more: TermId) -> TermId {
-  stored = if @terms.get(more).reading is none { more } else { @terms.outlined(more) else unknown }
+  stored = if @terms.get(more).is_timed { @terms.outlined(more) else unknown } else { more }
 
   // An unknown item stands for whatever was added.
   items = if @terms.is_unknown(stored) {

@@ -45,6 +45,8 @@ fn Tracer.rows(edit self, table: TermId) -> List<Row>? {
 fn Tracer.most_rows(self, table: TermId) -> Size? {
   match @terms.get(table).form {
     :constant(:collection(collection)) => collection.items.size
+    :constant(:either(tables)) if @terms.get(table).has_kept =>
+      tables.filter_map(one => if one is :collection(rows) { rows.items.size } else { none }).max()
     :applied(:subscript, [outer, _]) if @terms.value(outer) is some(:collection(tables)) => {
       sizes = (tables.values + tables.items).filter_map(inner => if inner is :collection(rows) {
         rows.items.size
@@ -137,8 +139,19 @@ fn Tracer.run_repeatedly(edit self, turn: fn(edit Tracer)) {
 }
 
 fn Tracer.after_some_turns(edit self, before: TermId, written: TermId) -> TermId {
+  table = @latest(written)
+  if @terms.holds_time(table) { return @terms.aged(@unfiltered(table), before) }
   if @terms.is_on_clock(before) or @terms.is_on_clock(written) { return unknown }
   @terms.guess(if written == unknown { before } else { written })
+}
+
+// Returns a list that the clock has pruned, such as a log, with all the times that it may have.
+fn Tracer.unfiltered(edit self, table: TermId) -> TermId {
+  match copy @terms.get(table).form {
+    :applied(:select, operands) if operands.chunks(2).any(entry => @terms.get(entry[1]).is_timed) =>
+      @terms.apply(:build(:list), operands.chunks(2).map(entry => entry[1]))
+    else => table
+  }
 }
 
 // A loop's `else` is skipped after a `break`, like whatever else follows one.

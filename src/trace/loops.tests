@@ -113,3 +113,35 @@ test "a loop over this year's rows meets no unknown data" {
     """
   expect findings(source) == ["2029-01-01 table runs out, and raises KeyError: T[today.year]"]
 }
+
+test "a time that an earlier turn kept isn't taken for the present" {
+  source = """
+    state = \{"opened": datetime.now()}
+    while True:
+      if state["opened"].date() != today:
+        if today.year > 2029: pass
+      state["opened"] = datetime.now()
+    """
+  expect findings(source) == ["2030-01-01 possible: becomes true for good: today.year > 2029"]
+}
+
+test "a time that a loop kept is followed after it" {
+  source = """
+    log = []
+    for card in swipes(): log.append(datetime.now())
+    if len(log) > 100 and log[0].year > 2029: pass
+    """
+  expect findings(source)
+    == ["2030-01-01 possible: may become true for good: len(log) > 100 and log[0].year > 2029"]
+}
+
+test "a main loop's timeouts aren't listed" {
+  turn = each(
+    "if time.time() - T['last'] > 60: T['last'] = time.time()",
+    "now = time.time(); log = [t for t in log if now - t < 60]; log.append(now)",
+    "now = time.time(); log.append(now); log = [t for t in log if now - t < 60]",
+    "if swipe(): log.append(time.time())\n  busy = any(time.time() - t < 60 for t in log)",
+    "log.append(time.time()); slow = max(log) - min(log) > 60",
+  )
+  expect findings("import time\nT, log = \{'last': 0}, []\nwhile True:\n  {turn}").is_empty()
+}
