@@ -41,10 +41,19 @@ pub fn Terms.past(edit self, id: TermId) -> TermId {
 
 // Returns a guess at a table after a loop's turn, in which what the turn has added is past.
 pub fn Terms.aged(edit self, table: TermId, before: TermId) -> TermId {
-  outline = @outline(table)
+  outline = @value(table) else fullest(@outline(table))
   if not outline.is_table() { return unknown }
   older = Set.of(@outline(before).kept_ids())
   @guess(@constant(@age(outline, older)))
+}
+
+// Picks one table from an outline. Further turns may take an entry that differs past any of its
+// alternatives, so it's unknown.
+fn fullest(outline: Value) -> Value {
+  tables =
+    outline.alternatives().filter_map(one => if one is :collection(table) { table } else { none })
+  table = tables.max_by(one => one.items.size) else return :unknown
+  table.map(entry => if entry is :either(_) and not entry.has_kept() { :unknown } else { entry })
 }
 
 fn Terms.age(edit self, outline: Value, older: Set<Int>) -> Value {

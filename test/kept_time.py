@@ -45,7 +45,9 @@ IN_LIST = [
     ("pass", "T.extend([{t}])", "T[2:][-1]"),
     ("pass", "T += [{t}]", "list(reversed(T))[0]"),
     ("pass", "T.append({{'at': {t}, 'card': 7}})", "T[-1]['at']"),
-    ("pass", "T.append([]); T[-1].append({t})", "max(T[-1])"),
+    ("T.append(None)", "T[2] = {t}", "T[2]"),
+    ("pass", "T.append([]); T[-1].append({t})", "T[-1][-1]"),
+    ("pass", "T.append([{t}])", "max(T[-1])"),
 ]
 OTHER_WORK = [
     "pass",

@@ -1,6 +1,7 @@
 // Python's built-in functions, and the methods of its texts and tables. Each returns none for
 // arguments that it doesn't model.
 import unicode
+import ./lookups
 import ./operators { calculate, rounded }
 import ./texts
 import ./value { Collection, Kind, Value, bool_or_unknown, collect, order }
@@ -104,10 +105,7 @@ pub fn call(builtin: Builtin, arguments: [Value]) -> Value? {
     :values => collect(:list, (try dict_of(first)).values)
     :items => try zip([(try dict_of(first)).items, (try dict_of(first)).values])
     :extended => try extended(first, arguments[1])
-    :with_entry => {
-      _ = try dict_of(first)
-      try extended(first, collect(:list, [arguments[1]]))
-    }
+    :with_entry => try with_entry(first, arguments[1])
     :duplicate => if first is :collection(_) { first } else { return none }
     :starts_with => :bool((try first.as_text()).starts_with(try arguments[1].as_text()))
     :split => try split(try first.as_text(), arguments[1])
@@ -157,6 +155,16 @@ fn extended(table: Value, more: Value) -> Value? {
   var longer = copy collection.value
   for item in try items_of(more) { longer.add(item) }
   longer.into_value()
+}
+
+// `table[key] = value`, on a copy.
+fn with_entry(table: Value, entry: Value) -> Value? {
+  if dict_of(table) is not none { return extended(table, collect(:list, [entry])) }
+  [key, value] = try items_of(entry) else return none
+  :found(at) = lookups.search(table, key) else return none
+  var items = copy try items_of(table)
+  items[at] = value
+  collect(:list, items)
 }
 
 fn to_dict(source: Value) -> Value? {

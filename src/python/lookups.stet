@@ -1,7 +1,7 @@
 // Looks things up in dicts, sequences and texts.
 import ./value { Search, Value, collect }
 
-fn search(container: Value, key: Value) -> Search {
+pub fn search(container: Value, key: Value) -> Search {
   :collection(collection) = container else return :unsure
   if collection.kind == :dict { return collection.find(key) }
   index = key.integer() else return :unsure

@@ -167,15 +167,7 @@ pub fn replace_kept(whole: Value, replacements: Map<Int, Value>) -> Value {
   match whole {
     :kept(id) => replacements.get(id) else whole
     :either(values) => one_of(values.map(value => replace_kept(value, replacements)))
-    :collection(table) if table.has_kept => {
-      var operands = List<Value>()
-      for at, item in table.items {
-        operands.push(replace_kept(item, replacements))
-        if table.kind == :dict { operands.push(replace_kept(table.values[at], replacements)) }
-      }
-
-      build(table.kind, operands)
-    }
+    :collection(table) if table.has_kept => table.map(item => replace_kept(item, replacements))
     else => whole
   }
 }

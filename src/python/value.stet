@@ -84,6 +84,20 @@ pub fn Collection.entries(self) -> [Value] {
   if @kind == :dict { @values } else { @items }
 }
 
+// Changes each item, and each of a dict's values.
+pub fn Collection.map(self, change: fn(Value) -> Value) -> Value {
+  var changed = Collection.new(@kind)
+  for at, item in @items {
+    if @kind == :dict {
+      changed.put(change(item), change(@values[at]))
+    } else {
+      changed.add(change(item))
+    }
+  }
+
+  changed.into_value()
+}
+
 pub fn Collection.into_value(take self) -> Value { :collection(Frozen.of(self)) }
 
 pub fn collect(kind: Kind, items: [Value]) -> Value {

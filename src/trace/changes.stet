@@ -95,6 +95,14 @@ fn Tracer.after_method(edit self, table: TermId, name: Str, arguments: Arguments
   }
 }
 
+// What `pop` gives is only followed for a table that keeps terms.
+fn Tracer.popped(edit self, table: TermId, arguments: Arguments) -> TermId {
+  if not @terms.get(table).has_kept { return unknown }
+  key = arguments.positional.first() else @terms.constant(:int(-1))
+  has_key = @terms.apply(:has_key, [table, key])
+  @terms.choose(has_key, @entry(table, key), arguments.positional.get(1) else unknown)
+}
+
 fn Tracer.follow_calculation(edit self, operator: Operator, left: TermId, right: TermId) -> TermId {
   if operator is :add | :union {
     for (table, more) in [(left, right), (right, left)] {

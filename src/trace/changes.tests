@@ -146,3 +146,16 @@ test "the time doesn't turn the dates beside it into readings of the clock" {
   expect findings(source)
     == ["2030-06-01 becomes true for good: datetime.now() >= T[today.weekday()]"]
 }
+
+test "the time is put in a list's place, and taken out by pop" {
+  source = """
+    T = [date(2028, 2, 28), None]
+    T[1] = datetime.now()
+    if today > T[0]: pass
+    if T.pop().year > 2029: pass
+    """
+  expect findings(source) == [
+    "2028-02-29 becomes true for good: today > T[0]",
+    "2030-01-01 becomes true for good: T.pop().year > 2029",
+  ]
+}

@@ -125,7 +125,7 @@ fn Tracer.follow_call(edit self, span: Span, call: Call) -> TermId {
   if @object(receiver) is not none { return @call(span, @attribute(receiver, name), arguments) }
   if @after_method(receiver, name, arguments) is some(changed) {
     @change_table(owner, receiver, changed)
-    return unknown
+    return if name == "pop" { @popped(receiver, arguments) } else { unknown }
   }
 
   @call_method(span, receiver, name, arguments)

@@ -129,7 +129,7 @@ fn Tracer.run_repeatedly(edit self, turn: fn(edit Tracer)) {
       if before is not none and slot is not (:exit(_, _) | :result(_)) { has_changed = true }
       @write(
         slot,
-        if before is some(earlier) { @after_some_turns(earlier, written) } else { written },
+        if before is some(earlier) { @after_some_turns(slot, earlier, written) } else { written },
       )
     }
 
@@ -138,8 +138,8 @@ fn Tracer.run_repeatedly(edit self, turn: fn(edit Tracer)) {
   }
 }
 
-fn Tracer.after_some_turns(edit self, before: TermId, written: TermId) -> TermId {
-  table = @latest(written)
+fn Tracer.after_some_turns(edit self, slot: Slot, before: TermId, written: TermId) -> TermId {
+  table = if slot is :variable(_, _) { @latest(written) } else { written }
   if @terms.holds_time(table) { return @terms.aged(@unfiltered(table), before) }
   if @terms.is_on_clock(before) or @terms.is_on_clock(written) { return unknown }
   @terms.guess(if written == unknown { before } else { written })

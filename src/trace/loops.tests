@@ -145,3 +145,15 @@ test "a main loop's timeouts aren't listed" {
   )
   expect findings("import time\nT, log = \{'last': 0}, []\nwhile True:\n  {turn}").is_empty()
 }
+
+test "a count that's kept beside the time goes on rising" {
+  source = """
+    state = \{"nights": 0}
+    while True:
+      state["now"] = datetime.now()
+      if state["now"].hour > 21: state["nights"] += 1
+      if state["nights"] > 100:
+        if today.year > 2029: pass
+    """
+  expect findings(source)[0] == "2030-01-01 possible: becomes true for good: today.year > 2029"
+}
