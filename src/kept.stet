@@ -24,6 +24,11 @@ pub fn Terms.holds_clock(self, id: TermId) -> Bool {
   @is_on_clock(id) or @last_kept(id) is not none
 }
 
+// Whether a term is a reading of the clock, and not a table that has one in it.
+pub fn Terms.is_time(edit self, id: TermId) -> Bool {
+  @get(id).reading is not none and not @outline(id).is_table()
+}
+
 // Whether a table has the time of day in it, or depends on it.
 pub fn Terms.holds_time(self, table: TermId) -> Bool {
   @get(table).is_timed or @kept_in(table).any(id => @get(id).is_timed)

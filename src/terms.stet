@@ -62,7 +62,7 @@ fn Terms.add(edit self, take term: Term) -> TermId {
 
 pub fn Terms.constant(edit self, take value: Value) -> TermId {
   match value {
-    :unknown => unknown
+    :unknown | :more => unknown
     :null => null
     :bool(truth) => if truth { yes } else { no }
     :kept(id) => TermId(id)
@@ -109,7 +109,7 @@ pub fn Terms.guess(edit self, id: TermId) -> TermId {
   match term.form {
     // An empty table is waiting to be filled.
     :constant(:collection(table)) if table.items.is_empty() => @add(Term {
-      form: :constant(Operation.build(table.kind).apply([:unknown, :unknown])),
+      form: :constant(Operation.build(table.kind).apply([:more, :more])),
       is_uncertain: true,
     })
 
@@ -216,6 +216,14 @@ fn Terms.measures_elapsed_time(self, operation: Operation, operands: [TermId]) -
     (some(only), none) | (none, some(only)) => only.is_past and operands.all(id => @is_on_clock(id))
     (none, none) => false
   }
+}
+
+// Where unknown data picks a fixed value or a reading of the clock, returns the first as a guess.
+pub fn Terms.unless_renewed(edit self, id: TermId) -> TermId {
+  :applied(:choice, [test, first, second]) = copy @get(id).form else return id
+  if test != unknown or @get(id).reading is none { return id }
+  fixed = [first, second].first_where(side => not @is_on_clock(side)) else return id
+  @guess(fixed)
 }
 
 // Such a term needs only one evaluation for each day.

@@ -16,7 +16,8 @@ pub fn may_expire(terms: Terms, root: TermId) -> Bool {
   second = sampler.values_on(terms, involved, like_day)
   first[root].is_unsure() and involved.any(id => {
     first[id].is_unsure() and terms.operands(id).any(operand => {
-      first[operand] != second[operand] and first[operand] is not (:bool(_) | :unknown)
+      first[operand] != second[operand]
+        and first[operand] is not (:bool(_) | :unknown | :more | :kept(_))
     })
   })
 }

@@ -102,7 +102,7 @@ fn Operation.apply_to_alternatives(self, operands: [Value]) -> Value {
 pub fn one_of(candidates: [Value]) -> Value {
   var distinct = List<Value>()
   for candidate in candidates.flat_map(value => value.alternatives()) {
-    if candidate is :unknown or distinct.size > max_alternatives { return :unknown }
+    if candidate is :unknown | :more or distinct.size > max_alternatives { return :unknown }
     if candidate is not :raised(_) { distinct.push_unique(candidate) }
   }
 

@@ -29,6 +29,7 @@ pub type Value =
   | delta(Int)     // Microseconds.
   | collection(Frozen<Collection>)
   | object(Int)  // A function, a class, an instance or a module, by the tracer's number for it.
+  | more         // In a table, it stands for any number of unknown items.
   | kept(Int)    // In a table, it stands for the term with this id. Here it's as good as unknown.
 
 pub type Kind = tuple | list | set | dict | struct_time | iso_date
@@ -113,7 +114,7 @@ pub fn bool_or_unknown(truth: Bool?) -> Value {
 // Returns none if it can't be told.
 pub fn Value.truth(self) -> Bool? {
   match self {
-    :unknown | :kept(_) | :raised(_) => none
+    :unknown | :more | :kept(_) | :raised(_) => none
     :either(values) => {
       first = try values[0].truth()
       if values.all(value => value.truth() == first) { first } else { none }
@@ -146,7 +147,7 @@ pub fn Value.as_text(self) -> Str? {
 
 pub fn Value.is_unsure(self) -> Bool { @is_unknown() or self is :either(_) }
 
-pub fn Value.is_unknown(self) -> Bool { self is :unknown | :kept(_) }
+pub fn Value.is_unknown(self) -> Bool { self is :unknown | :more | :kept(_) }
 
 pub fn Value.alternatives(self) -> List<Value> {
   if self is :either(values) { values.value } else { [self] }

@@ -11,7 +11,7 @@ fn Tracer.latest(self, table: TermId) -> TermId {
 fn Tracer.write(edit self, take slot: Slot, value: TermId) {
   if slot is :contents(original) and value != unknown { @originals[value] = original }
   if slot is :variable(scope, name) and @is_unsettled(scope, name, value) {
-    return @store.set(slot, @terms.guess(value))
+    return @store.set(slot, @unsettled_value(name, value))
   }
 
   @store.set(slot, value)
@@ -19,7 +19,7 @@ fn Tracer.write(edit self, take slot: Slot, value: TermId) {
 
 // A callback can run at any time, so what it changes may have changed wherever it's read.
 fn Tracer.is_unsettled(self, scope: ScopeId, name: Str, value: TermId) -> Bool {
-  @unsettled.has(name) and not @scopes[scope].is_call and not @terms.is_on_clock(value)
+  @earlier.by_callbacks.has(name) and not @scopes[scope].is_call and not @terms.is_on_clock(value)
 }
 
 // `owner` is the expression that gave the table.
@@ -40,16 +40,17 @@ fn Tracer.change_table(edit self, owner: ExpressionId, table: TermId, changed: T
     :subscript(_, _) => @assign(owner, changed)
     :variable(name) | :attribute(_, name) => if @callback_start is some(start)
         and original < start {
-      @changed_by_callbacks.add(name)
+      @found.by_callbacks.add(name)
     }
     else => {}
   }
 }
 
 // `owner[key] = value`
-fn Tracer.assign_entry(edit self, owner: ExpressionId, key: ExpressionId, value: TermId) {
-  table = @follow(owner)
-  @change_table(owner, table, @with_entry(table, @follow(key), value))
+fn Tracer.assign_entry(edit self, owner: ExpressionId, key_id: ExpressionId, value: TermId) {
+  (table, key) = (@follow(owner), @follow(key_id))
+  @note_stored(owner, key, value)
+  @change_table(owner, table, @with_entry(table, key, value))
 }
 
 // Returns what stands for a value in a table.
@@ -83,6 +84,11 @@ fn Tracer.after_method(edit self, table: TermId, name: Str, arguments: Arguments
     ("append" | "add", [item]) => @extended(table, @terms.apply(:build(:list), [@as_stored(item)]))
     ("extend" | "update", [more]) => @extended(table, more)
     ("sort", []) if arguments.keywords.is_empty() => @terms.apply(:builtin(:sorted), [table, null])
+
+    ("setdefault", [key, time]) if @terms.is_time(time) => {
+      has_key = @terms.apply(:has_key, [table, key])
+      @terms.choose(has_key, table, @with_entry(table, key, time))
+    }
 
     // What it returns is usually added to, and that isn't followed.
     ("setdefault", [key, ..]) => @with_entry(table, key, unknown)

@@ -19,7 +19,10 @@ fn Tracer.follow(edit self, id: ExpressionId) -> TermId {
       value
     }
     :attribute(owner, name) => @attribute(@follow(owner), name)
-    :subscript(container, key) => @follow_subscript(span, @follow(container), @follow(key))
+    :subscript(owner, key_id) => {
+      (table, key) = (@follow(owner), @follow(key_id))
+      @or_past(@follow_subscript(span, table, key), owner, table, key)
+    }
     :slice(container, start, stop) => @apply(:slice, [container, start, stop])
     :call(call) => @follow_call(span, call)
     :calculate(operator, left, right) =>
@@ -62,8 +65,14 @@ fn Tracer.follow_comparison(
       return @follow_membership(span, left, right, link.is_negated)
     }
 
-    var holds = @terms.apply(:compare(link.comparator), [left, right])
-    if link.is_negated { holds = @terms.apply(:negation, [holds]) }
+    holds = @compare(link, left, right)
+
+    // A deadline that a reading of the clock may have replaced still possibly expires.
+    if holds == unknown and links.size == 1 {
+      fixed = @compare(link, @terms.unless_renewed(left), @terms.unless_renewed(right))
+      if not @terms.is_unknown(fixed) { @add_site(span, :condition([]), fixed) }
+    }
+
     whole = if whole is some(earlier) {
       @terms.apply(:conjunction, [earlier, holds])
     } else {
@@ -76,6 +85,11 @@ fn Tracer.follow_comparison(
   result = whole else panic("a comparison has an operator")
   @add_site(span, :condition([]), result)
   result
+}
+
+fn Tracer.compare(edit self, link: Comparison, left: TermId, right: TermId) -> TermId {
+  holds = @terms.apply(:compare(link.comparator), [left, right])
+  if link.is_negated { @terms.apply(:negation, [holds]) } else { holds }
 }
 
 fn Tracer.attribute(edit self, owner: TermId, name: Str) -> TermId {
@@ -123,12 +137,16 @@ fn Tracer.follow_call(edit self, span: Span, call: Call) -> TermId {
   receiver = @follow(owner)
   arguments = @follow_arguments(call)
   if @object(receiver) is not none { return @call(span, @attribute(receiver, name), arguments) }
-  if @after_method(receiver, name, arguments) is some(changed) {
+  result = if @after_method(receiver, name, arguments) is some(changed) {
+    @note_added(owner, arguments)
     @change_table(owner, receiver, changed)
-    return if name == "pop" { @popped(receiver, arguments) } else { unknown }
+    if name == "pop" { @popped(receiver, arguments) } else { unknown }
+  } else {
+    @call_method(span, receiver, name, arguments)
   }
 
-  @call_method(span, receiver, name, arguments)
+  if name is not ("get" | "pop" | "setdefault") { return result }
+  @or_past(result, owner, receiver, arguments.positional.first() else unknown)
 }
 
 // Calls a method of something that isn't one of the scripts' own objects.

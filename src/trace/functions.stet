@@ -163,7 +163,7 @@ fn Tracer.enter_alone(edit self, closure: Closure) {
   @callback_start = none
   writes = @rewind(fork)
   for slot, _ in writes {
-    if slot is :variable(_, name) { @changed_by_callbacks.add(name) }
+    if slot is :variable(_, name) { @found.by_callbacks.add(name) }
   }
 
   @merge(unknown, writes, Writes())

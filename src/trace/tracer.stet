@@ -9,12 +9,14 @@ part expressions
 part functions
 part imports
 part library
+part logs
 part loops
 part statements
 part tables
 
 import ../python/builtins { Builtin }
 import ../python/dates { DateFunction }
+import ../python/lookups
 import ../python/operation { Operation }
 import ../python/operators { Operator }
 import ../python/value { Value }
@@ -70,6 +72,9 @@ type Context {
   path: TermId? = none,
 }
 
+// What the scripts change, which matters in places that are followed before the change is.
+type Changes { by_callbacks: Set<Text> = Set(), logs: Set<Log> = Set() }
+
 type Tracer {
   scripts: List<Script>,
   modules: Modules,
@@ -88,8 +93,8 @@ type Tracer {
   unrolled_loops: Size = 0,
   unknown_calls: Size = 0,
   originals: Map<TermId, TermId> = Map(),  // The table that each changed one began as.
-  unsettled: Set<Text>,                    // The names that an earlier tracer saw callbacks change.
-  changed_by_callbacks: Set<Text> = Set(),
+  earlier: Changes,                        // What an earlier tracer found.
+  found: Changes = Changes {},
   callback_start: TermId? = none,  // The first term that the running callback made.
   entered: Set<Definition> = Set(),
   skipped: Set<Definition> = Set(),  // The functions with a call that wasn't followed.
@@ -101,20 +106,18 @@ type Tracer {
 
 pub fn trace(scripts: [Script]) -> Trace {
   // Callbacks are followed last, so what they change is only known in time for a second run.
-  var tracer = run_all(scripts, Set())
-  if not tracer.changed_by_callbacks.is_empty() {
-    tracer = run_all(scripts, tracer.changed_by_callbacks)
-  }
+  var tracer = run_all(scripts, Changes {})
+  if tracer.found != Changes {} { tracer = run_all(scripts, tracer.found) }
 
   Trace { terms: tracer.terms, sites: tracer.sites, cut_short: tracer.cut_short.keys().sorted() }
 }
 
-fn run_all(scripts: [Script], take unsettled: Set<Text>) -> Tracer {
+fn run_all(scripts: [Script], take earlier: Changes) -> Tracer {
   var tracer = Tracer {
     scripts: copy scripts,
     modules: Modules.new(scripts.map(script => script.path[..])),
     scopes: List.filled_by(scripts.size, script => Scope { script }),
-    unsettled,
+    earlier,
   }
 
   for script in 0..scripts.size { tracer.load(script) }
