@@ -3,6 +3,9 @@
 // readings of the clock. A lookup gives back the very term that was put in.
 part of terms
 
+// How many entries back, and how deep into each, a log is searched for a repeat.
+const max_lookback = 8
+
 // Returns what stands for a term in a table. It's only good as an operand of `build`.
 pub fn Terms.keep(edit self, id: TermId) -> TermId {
   @add(Term { form: :constant(:kept(Int(id))), has_kept: true })
@@ -156,7 +159,7 @@ fn Terms.look_up(edit self, operation: Operation, table: TermId, key: TermId) ->
   picked = @apply_as_given(operation, @with_items_for(operation, [table, key]))
   is_blind = @is_on_clock(key) or not outline.is_table()
   result = if operation == :subscript and (is_blind or entry.has_kept()) {
-    @restore(picked, @kept_in(table))
+    @restore(picked, @kept_in(table), none)
   } else {
     picked
   }
@@ -176,13 +179,57 @@ fn Terms.look_up(edit self, operation: Operation, table: TermId, key: TermId) ->
   result
 }
 
+// Returns a guess at an entry that's a kept term in those of a table's alternatives that have it.
+pub fn Terms.maybe_kept(edit self, table: TermId, key: TermId) -> TermId? {
+  wanted = try @value(key)
+  entries = (try @value(table)).alternatives()
+    .filter(one => Operation.has_key.apply([one, wanted]) == :bool(true))
+    .map(one => Operation.subscript.apply([one, wanted]))
+  entry = operation.one_of(entries)
+  if entry.has_kept() { @guess(@constant(entry)) } else { none }
+}
+
 // Returns these operands, with what they keep put back in place if the operation has to see it.
 fn Terms.with_items_for(edit self, operation: Operation, operands: [TermId]) -> List<TermId> {
   if not operands.any(id => @get(id).has_kept) or not @needs_items(operation, operands) {
     return operands
   }
 
-  operands.map(id => @restore(id, @kept_in(id)))
+  ignores_repeats = operation == :compare(:within)
+    or (operation is :builtin(:least | :greatest) and operands.size == 1)
+  operands.map(id => {
+    shorter = if ignores_repeats and id == operands.last() { @without_repeats(id) } else { id }
+    @restore(shorter, @kept_in(shorter), @reading_of([id]))
+  })
+}
+
+// All readings are evaluated at the same instant, so a long log has few entries that differ.
+fn Terms.without_repeats(edit self, table: TermId) -> TermId {
+  some(:collection(log)) = @value(table) else return table
+  if log.kind == :dict or not log.has_kept { return table }
+  var distinct = List<Value>()
+  for item in log.items {
+    is_repeat = item is :kept(id) and distinct.last_items(max_lookback).any(other => {
+      other is :kept(earlier) and @is_alike(TermId(id), TermId(earlier), max_lookback)
+    })
+
+    if not is_repeat { distinct.push(item) }
+  }
+
+  @add(Term { ..@get(table), form: :constant(collect(log.kind, distinct)) })
+}
+
+// Whether two terms are seen, within this depth, to differ only in their readings.
+fn Terms.is_alike(self, first: TermId, second: TermId, depth: Int) -> Bool {
+  if @get(first).form == @get(second).form { return true }
+  :applied(operation, operands) = @get(first).form else return false
+  :applied(other_operation, others) = @get(second).form else return false
+  depth > 0
+    and operation == other_operation
+    and operands.size == others.size
+    and List
+      .filled_by(operands.size, at => at)
+      .all(at => @is_alike(operands[at], others[at], depth - 1))
 }
 
 fn Terms.needs_items(edit self, operation: Operation, operands: [TermId]) -> Bool {
@@ -204,18 +251,19 @@ fn Terms.needs_items(edit self, operation: Operation, operands: [TermId]) -> Boo
   })
 }
 
-fn Terms.restore(edit self, whole: TermId, kept: [TermId]) -> TermId {
+fn Terms.restore(edit self, whole: TermId, kept: [TermId], reading: Reading?) -> TermId {
   if kept.is_empty() { return whole }
-  items = kept.map(id => @restore(id, @kept_in(id)))
+  items = kept.map(id => @restore(id, @kept_in(id), none))
   operands = [whole, @constant(collect(:tuple, kept.map(id => Value.int(Int(id)))))] + items
   result = @apply_as_given(:restore, operands)
-  if @is_on_clock(result) { @all[Int(result)].reading = @reading_of(operands) }
+  if @is_on_clock(result) { @all[Int(result)].reading = reading }
   result
 }
 
-// The reading of a value that may come from any of these. If they differ, it's a new one.
+// The reading of a value that may be any of these or what they keep. If they differ, it's a new
+// one.
 fn Terms.reading_of(edit self, ids: [TermId]) -> Reading? {
-  readings = ids.filter_map(id => @get(id).reading)
+  readings = ids.flat_map(id => [id] + @kept_in(id)).filter_map(id => @get(id).reading)
   first = try readings.first()
   if readings.all(reading => reading == first) {
     first

@@ -25,3 +25,18 @@ END
 test "$(grep -c 'becomes true for good' out)" = 500
 grep -qF '2037-01-01  shop/door.py:3  table runs out, and raises KeyError' out
 grep -qF '2036-12-28  shop/door.py:4  table runs out' out
+
+# A long log of times is read quickly, even if each pass looks through all of it.
+cat > log.py <<'END'
+import time
+from datetime import datetime
+log, events = [], []
+for _ in range(2000):
+    log.append(time.time())
+    events.append((datetime.now(), "opened"))
+    if max(log) >= 1893456000 or log[-1] - log[0] > 60: print(events)
+if max(events)[0].year > 2030: pass
+END
+timeout 60 "$PROGRAM" --from 2027-01-08 log.py > out
+grep -qF '2030-01-01  log.py:7' out
+grep -qF '2031-01-01  log.py:8' out

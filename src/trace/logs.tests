@@ -34,3 +34,13 @@ test "a deadline that the time may replace possibly expires" {
   expect findings(source)
     == [`2029-03-01 possible: becomes true for good: datetime.now() >= T["until"]`]
 }
+
+test "one callback reads the time that another keeps" {
+  source = """
+    state = \{}
+    def on_tick(): state["now"] = datetime.now()
+    def on_swipe(): return state["now"].year > 2029
+    """
+  expect findings(source)
+    == [`2030-01-01 possible: becomes true for good: state["now"].year > 2029`]
+}

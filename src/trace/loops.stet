@@ -57,7 +57,8 @@ fn Tracer.most_rows(self, table: TermId) -> Size? {
       sizes.max()
     }
     :applied(:choice, [_, first, second]) => max(try @most_rows(first), try @most_rows(second))
-    :applied(:builtin(:keys | :values | :items | :sorted), [source, ..]) => @most_rows(source)
+    :applied(:builtin(:keys | :values | :items | :sorted) | :restore, [source, ..]) =>
+      @most_rows(source)
     else => none
   }
 }

@@ -19,7 +19,8 @@ fn Tracer.entry(edit self, container: TermId, key: TermId) -> TermId {
     return @terms.guess(@terms.constant(operation.one_of(table.values)))
   }
 
-  @terms.apply(:subscript, [container, key])
+  found = @terms.apply(:subscript, [container, key])
+  if found == unknown { @terms.maybe_kept(container, key) else unknown } else { found }
 }
 
 // `dict.get(key, fallback)`
