@@ -108,3 +108,56 @@ test "a function whose call was skipped is still read" {
     """
   expect findings(source) == ["2030-01-01 possible: becomes true for good: today.year > 2029"]
 }
+
+test "a holiday list is made from spread days" {
+  source = """
+    DAYS = [(2027, 12, 25), (2028, 12, 25)]
+    HOLIDAYS = [date(*day) for day in DAYS]
+    if date.today() in HOLIDAYS:
+        print("closed")
+    """
+  expect findings(source) == ["2028-12-26 table runs out: date.today() in HOLIDAYS"]
+}
+
+test "the clock's fields are spread into a date" {
+  source = """
+    import time
+    RATES = \{2027: 7, 2028: 9}
+    today = date(*time.localtime()[:3])
+    print(RATES[today.year])
+    """
+  expect findings(source) == ["2029-01-01 table runs out, and raises KeyError: RATES[today.year]"]
+}
+
+test "the clock's fields are unpacked beside a starred name" {
+  source = """
+    import time
+    year, month, day, *rest = time.localtime()
+    if (year, month, day) > (2028, 2, 28):
+        print("permit ended")
+    if rest[3] >= 5:
+        print("weekend")
+    """
+  expect findings(source) == [
+    "2028-02-29 becomes true for good: (year, month, day) > (2028, 2, 28)",
+    "weekly rest[3] >= 5",
+  ]
+}
+
+test "a wrapper passes its arguments on" {
+  source = """
+    LAST = \{"year": 2032, "month": 2, "day": 29}
+    def may_sell(today, last):
+        return today <= last
+    def logged(*args, **kwargs):
+        print("checking")
+        return may_sell(*args, **kwargs)
+    logged(date.today(), last=date(**LAST))
+    """
+  expect findings(source) == ["2032-03-01 becomes false for good: today <= last"]
+}
+
+test "unknown data that's spread is unknown data" {
+  expect findings("import settings\nif date.today() > date(*settings.last_day()): print('ended')")
+    == ["possible: date.today() > date(*settings.last_day())"]
+}
