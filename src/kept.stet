@@ -85,6 +85,9 @@ fn Terms.outline(edit self, id: TermId) -> Value {
   if @outlines.get(id) is some(known) { return known }
   found: Value = match copy @get(id).form {
     :applied(:restore, [table, ..]) => @outline(table)
+    :applied(:build(kind), items) => Operation.build(kind).apply(items.map(item => {
+      if @is_guess(item) { Value.kept(Int(item)) } else { @outline(item) }
+    }))
     :applied(:choice, [_, first, second]) => either_table(@outline(first), @outline(second))
     :applied(operation, operands)
       if operation.item_use() == :passes_on or operation == :subscript =>
@@ -94,6 +97,12 @@ fn Terms.outline(edit self, id: TermId) -> Value {
 
   outline = if found.is_table() { found } else { Value.kept(Int(id)) }
   @outlines[id] = outline
+  if @get(id).form is :applied(operation, operands)
+      and (operation == :identity
+        or (operation is not :build(_) and operands.any(one => @is_guess(one)))) {
+    @guessed_outlines.add(id)
+  }
+
   outline
 }
 
@@ -101,8 +110,9 @@ fn Terms.outline(edit self, id: TermId) -> Value {
 pub fn Terms.outlined(edit self, table: TermId) -> TermId? {
   outline = @outline(table)
   if not outline.is_table() { return none }
+  if not @is_on_clock(table) { return table }
   result = @constant(outline)
-  if @get(table).is_uncertain { @guess(result) } else { result }
+  if @is_guess(table) { @guess(result) } else { result }
 }
 
 // Each branch that changes a dict would double its alternatives. So they're merged into two: one

@@ -197,7 +197,7 @@ class Writer:
             if isinstance(entry, list):
                 pieces[-1].extend(self.each(entry))
             else:
-                pieces += [Form.convert(kind, self.expression(entry)), []]
+                pieces += [Form.spread(kind, self.expression(entry)), []]
         joined, *rest = [Form.display(kind, piece) if isinstance(piece, list) else piece for piece in pieces]
         for piece in rest:
             joined = Form.calculate(operator, self.add(node, joined), self.add(node, piece))

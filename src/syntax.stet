@@ -47,6 +47,7 @@ pub type Form =
   | choice(ExpressionId, ExpressionId, ExpressionId)  // The test comes first.
   | display(Kind, List<ExpressionId>)                 // A dict has keys and values in turn.
   | convert(Kind, ExpressionId)
+  | spread(Kind, ExpressionId)     // `*items` or `**entries`, into a table of this kind.
   | formatted(ExpressionId, Text)  // One field of an f-string.
   | emit(ExpressionId)             // `yield`. A comprehension is a call of a generator.
   | function(Function)

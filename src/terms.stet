@@ -4,7 +4,7 @@ part kept
 
 import ./python/dates
 import ./python/operation { Operation }
-import ./python/value { Collection, Value, collect }
+import ./python/value { Collection, Kind, Value, collect }
 
 // A term's operands have lower ids than it has.
 pub type TermId = distinct Int
@@ -31,7 +31,11 @@ pub data Term {
   has_kept: Bool = false,    // Whether its value may be a table that keeps other terms.
 }
 
-pub type Terms { all: List<Term>, outlines: Map<TermId, Value> = Map() }
+pub type Terms {
+  all: List<Term>,
+  outlines: Map<TermId, Value> = Map(),
+  guessed_outlines: Set<TermId> = Set(),
+}
 
 pub const unknown = TermId(0)
 pub const null = TermId(1)
@@ -79,6 +83,13 @@ pub fn Terms.constant(edit self, take value: Value) -> TermId {
   }
 }
 
+// Returns a table of this kind with any number of unknown items, which were made from this term.
+pub fn Terms.unknown_table(edit self, kind: Kind, source: TermId) -> TermId {
+  more = @add(Term { form: :constant(:more) })
+  items: List<TermId> = if @is_on_clock(source) { [@keep(source), more] } else { [more] }
+  @apply(:build(kind), if kind == :dict { [more, unknown] } else { items })
+}
+
 pub fn Terms.now(edit self) -> TermId {
   @add(Term { form: :now, is_timed: true, reading: Reading { id: @next_id() } })
 }
@@ -100,6 +111,12 @@ pub fn Terms.truth(self, id: TermId) -> Bool? {
     :applied(:build(_), _) => true  // It isn't empty, or it would be a constant.
     else => none
   }
+}
+
+// Whether a constant, or the outline that a table has been given, is only a guess.
+pub fn Terms.is_guess(self, id: TermId) -> Bool {
+  value = @value(id) else return @guessed_outlines.has(id)
+  @get(id).is_uncertain and not value.is_unsure()
 }
 
 // Returns a term for a value that's probably this one, though unknown data may have replaced it.
@@ -200,7 +217,7 @@ pub fn Terms.choose(edit self, test: TermId, if_true: TermId, if_false: TermId) 
 
 fn Terms.fold(edit self, operation: Operation, operands: [TermId]) -> TermId {
   values = operands.filter_map(id => @value(id))
-  has_guess = operands.any(id => @get(id).is_uncertain and @value(id)?.is_unsure() == false)
+  has_guess = operands.any(id => @is_guess(id))
   result = @constant(operation.apply(values))
 
   // What comes out of one of several tables rests on the unknown data that picks the table.

@@ -7,7 +7,13 @@ pub fn search(container: Value, key: Value) -> Search {
   index = key.integer() else return :unsure
   size = collection.items.size
   if collection.kind == :set { return :unsure }
-  if not -size <= index < size { return :missing }
+  if not -size <= index < size {
+    return if collection.has_more { :unsure } else { :missing }
+  }
+
+  // Nobody knows which item is in a place that's counted across unknown ones.
+  counted = if index < 0 { collection.items[index + size..] } else { collection.items[..index + 1] }
+  if collection.has_more and counted.has(:more) { return :unsure }
   :found(if index < 0 { index + size } else { index })
 }
 
@@ -37,7 +43,14 @@ pub fn slice(container: Value, start: Value, stop: Value) -> Value? {
       :text(text[from..to])
     }
     :collection(collection) if collection.is_ordered() => {
-      (from, to) = try bounds(collection.items.size, start, stop)
+      var (from, to) = try bounds(collection.items.size, start, stop)
+
+      // A bound that's counted across unknown items may fall among them.
+      if collection.items.find(:more) is some(at) {
+        if start is :int(0..) { from = min(from, at) }
+        if stop is :int(..0) { to = max(to, at + 1) }
+      }
+
       collect(if collection.kind == :list { :list } else { :tuple }, collection.items[from..to])
     }
     else => none
@@ -61,4 +74,12 @@ test "negative positions count from the end" {
   expect subscript(years, :int(each(2, -3))) == :raised(:index_error)
   expect slice(:text("2028-03-01"), :int(-5), :int(99)) == :text("03-01")
   expect slice(years, :int(2), :int(1)) == collect(:list, [])
+}
+
+test "a place isn't counted across unknown items" {
+  years = collect(:list, [:int(2027), :more, :int(2030)])
+  expect subscript(years, :int(0)) == :int(2027) and subscript(years, :int(-1)) == :int(2030)
+  expect has_key(years, :int(each(1, 2, 3, -2, -3))) == :unknown
+  expect slice(years, :int(2), :null) == collect(:list, [:more, :int(2030)])
+  expect slice(years, :null, :int(-2)) == collect(:list, [:int(2027), :more])
 }

@@ -40,6 +40,7 @@ pub type Collection {
   pub readonly items: List<Value> = [],
   pub readonly values: List<Value> = [],
   pub readonly has_kept: Bool = false,  // Whether a `kept` may be in it, at any depth.
+  pub readonly has_more: Bool = false,  // Whether one of its items is `more`.
 }
 
 pub type Search = found(Size) | missing | unsure
@@ -49,6 +50,7 @@ pub fn Collection.new(kind: Kind) -> Collection { Collection { kind } }
 pub fn Collection.add(edit self, take item: Value) {
   require @kind != :dict
 
+  if item is :more { @has_more = true }
   if item.has_kept() { @has_kept = true }
   if @kind != :set or @find(item) is not :found(_) { @items.push(item) }
 }
@@ -56,6 +58,7 @@ pub fn Collection.add(edit self, take item: Value) {
 pub fn Collection.put(edit self, take key: Value, take value: Value) {
   require @kind == :dict
 
+  if key is :more { @has_more = true }
   if key.has_kept() or value.has_kept() { @has_kept = true }
   if @find(key) is :found(at) {
     @values[at] = value

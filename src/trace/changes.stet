@@ -68,13 +68,7 @@ fn Tracer.with_entry(edit self, table: TermId, key: TermId, value: TermId) -> Te
 fn Tracer.extended(edit self, table: TermId, more: TermId) -> TermId {
   stored = if @terms.get(more).is_timed { @terms.outlined(more) else unknown } else { more }
 
-  // An unknown item stands for whatever was added.
-  items = if @terms.is_unknown(stored) {
-    @terms.apply(:build(:dict), [unknown, unknown])
-  } else {
-    stored
-  }
-
+  items = if @terms.is_unknown(stored) { @terms.unknown_table(:dict, unknown) } else { stored }
   @terms.apply(:builtin(:extended), [table, items])
 }
 

@@ -159,3 +159,12 @@ test "the time is put in a list's place, and taken out by pop" {
     "2030-01-01 becomes true for good: T.pop().year > 2029",
   ]
 }
+
+test "unknown data that's stored with the time doesn't make the other entries possible" {
+  source = """
+    T = \{"last": date(2028, 2, 28)}
+    T.update(\{"now": datetime.now(), "card": read()})
+    if today > T["last"]: pass
+    """
+  expect findings(source) == [`2028-02-29 becomes true for good: today > T["last"]`]
+}

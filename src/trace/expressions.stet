@@ -33,6 +33,7 @@ fn Tracer.follow(edit self, id: ExpressionId) -> TermId {
     :disjunction(operands) => @follow_junction(span, :disjunction, operands)
     :choice(test, if_true, if_false) => @follow_choice(test, if_true, if_false)
     :convert(kind, source) => @apply(:builtin(builtins.conversion_to(kind)), [source])
+    :spread(kind, source) => @as_table(kind, @follow(source))
     :formatted(source, spec) =>
       @terms.apply(:builtin(:format), [@follow(source), @terms.constant(:text(spec))])
     :display(kind, items) => @apply(:build(kind), items)

@@ -27,9 +27,15 @@ fn Tracer.rows(edit self, table: TermId) -> List<Row>? {
     :applied(:builtin(:to_list | :to_tuple), [source]) => @rows(source)
     :applied(:build(kind), items) if kind != :dict =>
       items.map(item => Row { is_present: yes, item })
+    :applied(:calculate(:add), [first, second]) => {
+      @steps += 1
+      if not @has_steps_left() { return none }
+      (try @rows(first)) + (try @rows(second))
+    }
     else => {
+      most = @most_rows(table) else return @outlined_rows(table)
+
       // The clock picks the table, as in `HOLIDAYS[today.year]`, so each position is a row.
-      most = try @most_rows(table)
       items = @terms.apply(:builtin(:to_list), [table])
       List.filled_by(most, at => {
         position = @terms.constant(:int(at))
@@ -40,6 +46,12 @@ fn Tracer.rows(edit self, table: TermId) -> List<Row>? {
       })
     }
   }
+}
+
+// The rows of a table that's the same on every day, apart from the values of the clock in it.
+fn Tracer.outlined_rows(edit self, table: TermId) -> List<Row>? {
+  outline = try @terms.outlined(table)
+  if @terms.value(outline) is some(:collection(_)) { @rows(outline) } else { none }
 }
 
 fn Tracer.most_rows(self, table: TermId) -> Size? {

@@ -80,7 +80,7 @@ fn Tracer.assign(edit self, target: ExpressionId, value: TermId) {
 
     // These are the pieces of `first, *rest = value`.
     :calculate(_, left, right) => for piece in [left, right] { @assign(piece, unknown) }
-    :convert(_, rest) => @assign(rest, unknown)
+    :spread(_, rest) => @assign(rest, unknown)
     else => {}
   }
 }

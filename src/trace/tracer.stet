@@ -11,6 +11,7 @@ part imports
 part library
 part logs
 part loops
+part spreads
 part statements
 part tables
 
@@ -19,7 +20,7 @@ import ../python/dates { DateFunction }
 import ../python/lookups
 import ../python/operation { Operation }
 import ../python/operators { Operator }
-import ../python/value { Value }
+import ../python/value { Kind, Value }
 import ../sites { Catch, Lookup, Place, Role, Script, Site, SiteId, Trace }
 import ../syntax {
   Block, Call, Class, Comparison, Exit, ExpressionId, Function, Handler, Span, StatementId, Syntax,
