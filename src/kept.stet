@@ -8,6 +8,7 @@ const max_lookback = 8
 
 // Returns what stands for a term in a table. It's only good as an operand of `build`.
 pub fn Terms.keep(edit self, id: TermId) -> TermId {
+  if id == unknown { return unknown }
   @add(Term { form: :constant(:kept(Int(id))), has_kept: true })
 }
 

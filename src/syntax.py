@@ -164,6 +164,9 @@ class Writer:
             case ast.BoolOp(ast.And(), values): return Form.conjunction(self.each(values))
             case ast.BoolOp(ast.Or(), values): return Form.disjunction(self.each(values))
             case ast.IfExp(test, body, orelse): return Form.choice(one(test), one(body), one(orelse))
+            case ast.Starred(value): return Form.spread(Kind.tuple, one(value))
+            case ast.Tuple(items, ast.Store()) | ast.List(items, ast.Store()):
+                return Form.display(Kind.tuple, self.each(items))
             case ast.Tuple(items) | ast.List(items) | ast.Set(items):
                 entries = [item.value if isinstance(item, ast.Starred) else [item] for item in items]
                 return self.display(node, KINDS[type(node)], entries)

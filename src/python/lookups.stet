@@ -57,7 +57,7 @@ pub fn slice(container: Value, start: Value, stop: Value) -> Value? {
   }
 }
 
-fn bounds(size: Size, start: Value, stop: Value) -> (Int, Int)? {
+pub fn bounds(size: Size, start: Value, stop: Value) -> (Int, Int)? {
   from = if start == :null { 0 } else { position(size, try start.integer()) }
   to = if stop == :null { Int(size) } else { position(size, try stop.integer()) }
   (from, max(from, to))

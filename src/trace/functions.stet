@@ -67,7 +67,7 @@ fn Tracer.is_data(self, term: TermId) -> Bool {
 
 fn could_be_dated(value: Value) -> Bool {
   match value {
-    :int(_) | :date(_) | :datetime(_) => true
+    :int(_) | :date(_) | :datetime(_) | :kept(_) => true
     :text(text) => text.bytes.any(byte => byte.is_digit())
     :collection(table) => table.items.last() is some(item) and could_be_dated(item)
     else => false

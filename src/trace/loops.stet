@@ -27,11 +27,8 @@ fn Tracer.rows(edit self, table: TermId) -> List<Row>? {
     :applied(:builtin(:to_list | :to_tuple), [source]) => @rows(source)
     :applied(:build(kind), items) if kind != :dict =>
       items.map(item => Row { is_present: yes, item })
-    :applied(:calculate(:add), [first, second]) => {
-      @steps += 1
-      if not @has_steps_left() { return none }
+    :applied(:calculate(:add), [first, second]) if @take_step() =>
       (try @rows(first)) + (try @rows(second))
-    }
     else => {
       most = @most_rows(table) else return @outlined_rows(table)
 
@@ -69,8 +66,10 @@ fn Tracer.most_rows(self, table: TermId) -> Size? {
       sizes.max()
     }
     :applied(:choice, [_, first, second]) => max(try @most_rows(first), try @most_rows(second))
-    :applied(:builtin(:keys | :values | :items | :sorted) | :restore, [source, ..]) =>
-      @most_rows(source)
+    :applied(:builtin(:keys | :values | :items | :sorted | :to_list) | :slice | :restore, [
+      source,
+      ..,
+    ]) => @most_rows(source)
     else => none
   }
 }
@@ -175,11 +174,18 @@ fn Tracer.end_loop(edit self, otherwise: Block) {
 
 // `first, second = value`
 fn Tracer.unpack(edit self, targets: [ExpressionId], value: TermId) {
+  syntax = @syntax()
+  for at, target in targets {
+    if syntax.expression(target).form is :spread(_, rest) {
+      return @unpack_around(targets[..at], rest, targets[at + 1..], value)
+    }
+  }
+
   rows = @rows(value)
   for at, target in targets {
     item = match rows {
       some(known) if known.size == targets.size and known[at].is_present == yes => known[at].item
-      else => @terms.apply(:subscript, [value, @terms.constant(:int(at))])
+      else => @item_at(value, at)
     }
 
     @assign(target, item)

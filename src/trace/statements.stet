@@ -77,10 +77,6 @@ fn Tracer.assign(edit self, target: ExpressionId, value: TermId) {
       else => {}
     }
     :display(_, targets) => @unpack(targets, value)
-
-    // These are the pieces of `first, *rest = value`.
-    :calculate(_, left, right) => for piece in [left, right] { @assign(piece, unknown) }
-    :spread(_, rest) => @assign(rest, unknown)
     else => {}
   }
 }

@@ -133,6 +133,11 @@ fn Tracer.has_steps_left(edit self) -> Bool {
   @steps < max_steps
 }
 
+fn Tracer.take_step(edit self) -> Bool {
+  @steps += 1
+  @has_steps_left()
+}
+
 fn Tracer.script(self) -> Size { @scopes[@context.scope].script }
 
 fn Tracer.syntax(self) -> Frozen<Syntax> { @scripts[@script()].syntax }
