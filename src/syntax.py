@@ -6,7 +6,7 @@ import warnings
 
 from stet import (
     Binding, Call, Class, Comparator, Comparison, Exit, Expression, Form, Function, Handler, Kind,
-    NotPython, Operator, Parameter, Span, Statement, Syntax,
+    NotPython, Operator, Parameter, Passing, Span, Statement, Syntax,
 )
 
 warnings.simplefilter("ignore")  # A script's odd escapes aren't this program's business.
@@ -215,25 +215,28 @@ class Writer:
                 statement = ast.If(test, [statement], [])
             items = made(ast.Name("<items>"), node) if clause is first else clause.iter
             statement = ast.For(clause.target, items, [statement], [])
-        parameters = [Parameter("<items>", None, True)]
+        parameters = [Parameter("<items>", None, Passing.position)]
         generator = Function("<comprehension>", Binding.plain, parameters, [], [], True, self.block([statement]))
-        return Form.call(Call(self.add(node, Form.function(generator)), [self.expression(first.iter)], [], False))
+        return Form.call(Call(self.add(node, Form.function(generator)), [self.expression(first.iter)], [], []))
 
     def call(self, node):
-        positional = [argument for argument in node.args if not isinstance(argument, ast.Starred)]
         keywords = [(keyword.arg, self.expression(keyword.value)) for keyword in node.keywords if keyword.arg]
-        is_spread = len(positional) + len(keywords) < len(node.args) + len(node.keywords)
-        return Call(self.expression(node.func), self.each(positional), keywords, is_spread)
+        spreads = self.each(keyword.value for keyword in node.keywords if not keyword.arg)
+        return Call(self.expression(node.func), self.each(node.args), keywords, spreads)
 
     def function(self, node, name, body):
         arguments = node.args
         positional = arguments.posonlyargs + arguments.args
         defaults = [None] * (len(positional) - len(arguments.defaults)) + arguments.defaults
+        passings = ([Passing.position] * len(arguments.posonlyargs) + [Passing.either] * len(arguments.args)
+                    + [Passing.keyword] * len(arguments.kwonlyargs))
         parameters = [
-            Parameter(argument.arg, self.expression(default) if default else None, argument in positional)
-            for argument, default in zip(positional + arguments.kwonlyargs, defaults + arguments.kw_defaults)
+            Parameter(argument.arg, self.expression(default) if default else None, passing)
+            for argument, default, passing
+            in zip(positional + arguments.kwonlyargs, defaults + arguments.kw_defaults, passings)
         ]
-        parameters += [Parameter(rest.arg, None, False) for rest in (arguments.vararg, arguments.kwarg) if rest]
+        collectors = [(arguments.vararg, Passing.other_positions), (arguments.kwarg, Passing.other_keywords)]
+        parameters += [Parameter(rest.arg, None, passing) for rest, passing in collectors if rest]
         decorators = [last_name(decorator) for decorator in getattr(node, "decorator_list", [])]
         inner = list(own_nodes(body))
         return Form.function(Function(

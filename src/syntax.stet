@@ -59,14 +59,23 @@ pub data Comparison { comparator: Comparator, is_negated: Bool, right: Expressio
 
 pub data Call {
   callee: ExpressionId,
-  positional: List<ExpressionId>,
+  positional: List<ExpressionId>,  // Any of these may be a `spread`.
   keywords: List<(Text, ExpressionId)>,
-  is_spread: Bool,  // Whether it has `*` or `**` arguments, which are left out here.
+  keyword_spreads: List<ExpressionId>,
 }
 
 pub type Binding = plain | static_method | class_method | property
 
-pub data Parameter { name: Text, fallback: ExpressionId?, is_positional: Bool }
+// How a parameter is given its value. The last two are `*args` and `**kwargs`.
+pub table Passing | takes_position: Bool | takes_keyword: Bool {
+  position        | true                 | false
+  either          | true                 | true
+  keyword         | false                | true
+  other_positions | false                | false
+  other_keywords  | false                | false
+}
+
+pub data Parameter { name: Text, fallback: ExpressionId?, passing: Passing }
 
 pub data Function {
   name: Text,

@@ -12,6 +12,7 @@ pub type Operation =
   | compare(Comparator)
   | date_function(DateFunction)
   | builtin(Builtin)
+  | builtin_of_items(Builtin)  // Its one operand is a table of the arguments.
   | build(Kind)  // A dict's operands are keys and values in turn.
   | select  // Its operands are tests and items in turn. It lists the items whose tests are true.
   | subscript
@@ -44,13 +45,19 @@ pub fn Operation.item_use(self) -> ItemUse {
     :builtin(:keys | :values | :items | :extended | :with_entry) => :passes_on
     :succeeds | :negation | :compare(:same) | :builtin(:length | :to_bool | :is_a) => :ignores
     :subscript | :has_key | :compare(:within) => :searches
-    :calculate(_) | :compare(_) | :date_function(_) | :builtin(_) | :restore => :reads
+    :calculate(_)
+      | :compare(_)
+      | :date_function(_)
+      | :builtin(_)
+      | :builtin_of_items(_)
+      | :restore => :reads
   }
 }
 
 pub fn Operation.can_raise(self) -> Bool {
   self is :date_function(:new_date | :new_datetime | :replace)
     | :builtin(:next | :least | :greatest)
+    | :builtin_of_items(:next | :least | :greatest)
 }
 
 pub fn Operation.apply(self, operands: [Value]) -> Value {
@@ -76,6 +83,11 @@ pub fn Operation.apply(self, operands: [Value]) -> Value {
     :compare(comparator) => operators.compare(comparator, operands[0], operands[1])
     :date_function(function) => dates.call(function, operands) else :unknown
     :builtin(builtin) => builtins.call(builtin, operands) else :unknown
+    :builtin_of_items(builtin) => if operands[0] is :collection(arguments) {
+      Operation.builtin(builtin).apply(arguments.items)
+    } else {
+      :unknown
+    }
     :build(kind) => build(kind, operands)
     :subscript => lookups.subscript(operands[0], operands[1])
     :has_key => lookups.has_key(operands[0], operands[1])

@@ -60,13 +60,14 @@ fn Tracer.instantiate(edit self, class: ScopeId, arguments: Arguments) -> TermId
 
 // Does what the constructor of a dataclass or a NamedTuple does.
 fn Tracer.assign_fields(edit self, instance: TermId, scope: ScopeId, arguments: Arguments) {
-  for at, name in copy @scopes[@scopes[scope].bases[0]].fields {
-    given = arguments.positional.get(at) else arguments.keyword(name)
-    if given is some(value) {
-      @write(:variable(scope, name), value)
-    } else if arguments.is_spread and @member(instance, [scope], name) is some(fallback) {
-      @write(:variable(scope, name), @terms.guess(fallback))
-    }
+  // A default stays the class's own, unless something that's spread may replace it.
+  fields = (copy @scopes[@scopes[scope].bases[0]].fields).map(name => Receiver {
+    name,
+    fallback: if arguments.may_have_more() { @member(instance, [scope], name) } else { none },
+  })
+
+  for at, given in @distribute(arguments, fields) {
+    if given is some(value) { @write(:variable(scope, fields[at].name), value) }
   }
 }
 
@@ -77,8 +78,6 @@ fn Tracer.stand_in_receiver(edit self, closure: Closure) -> List<TermId> {
   match @function(closure.definition).binding {
     :static_method => []
     :class_method => [@add_object(:class(class))]
-    :plain | :property => [
-      @instances.get(class) else @instantiate(class, Arguments { is_spread: true }),
-    ]
+    :plain | :property => [@instances.get(class) else @instantiate(class, Arguments.unknown([]))]
   }
 }

@@ -104,30 +104,6 @@ fn Tracer.attribute(edit self, owner: TermId, name: Str) -> TermId {
   }
 }
 
-type Arguments {
-  positional: List<TermId> = [],
-  keywords: List<(Text, TermId)> = [],
-  is_spread: Bool = false,  // Whether there may be others, whose values aren't known.
-}
-
-fn Arguments.all(self) -> List<TermId> { @positional + @keywords.map(((_, value)) => value) }
-
-fn Arguments.keyword(self, wanted: Str) -> TermId? {
-  @keywords.first_where(((name, _)) => name == wanted)?.1
-}
-
-fn Arguments.after(self, receiver: TermId) -> Arguments {
-  Arguments { ..self, positional: [receiver] + @positional }
-}
-
-fn Tracer.follow_arguments(edit self, call: Call) -> Arguments {
-  Arguments {
-    positional: @follow_each(call.positional),
-    keywords: call.keywords.map(((name, value)) => (copy name, @follow(value))),
-    is_spread: call.is_spread,
-  }
-}
-
 fn Tracer.follow_call(edit self, span: Span, call: Call) -> TermId {
   syntax = @syntax()
   :attribute(owner, name) = syntax.expression(call.callee).form else {
@@ -158,11 +134,11 @@ fn Tracer.call_method(
   name: Str,
   arguments: Arguments,
 ) -> TermId {
-  if name == "get" and bind("key default", arguments) is some([key, fallback]) {
+  if name == "get" and @bind("key default", arguments) is some([key, fallback]) {
     return @follow_get(span, receiver, key, fallback)
   }
 
-  if name == "getenv" and bind("key default", arguments) is some([_, fallback]) {
+  if name == "getenv" and @bind("key default", arguments) is some([_, fallback]) {
     return @terms.guess(fallback)
   }
 

@@ -114,12 +114,13 @@ fn Tracer.emit(edit self, item: TermId) -> TermId {
 }
 
 fn Tracer.bind_parameters(edit self, function: Function, closure: Closure, arguments: Arguments) {
-  for at, parameter in function.parameters {
-    by_position = if parameter.is_positional { arguments.positional.get(at) } else { none }
-    given = by_position else arguments.keyword(parameter.name)
-    fallback = closure.fallbacks[at] else unknown
-    value = given else if arguments.is_spread { @terms.guess(fallback) } else { fallback }
-    @assign_variable(parameter.name, value)
+  parameters = List.filled_by(function.parameters.size, at => {
+    Parameter { name, passing, .. } = function.parameters[at]
+    Receiver { name, passing, fallback: closure.fallbacks[at] }
+  })
+
+  for at, value in @distribute(arguments, parameters) {
+    @assign_variable(parameters[at].name, value else unknown)
   }
 }
 
@@ -159,7 +160,7 @@ fn Tracer.enter_alone(edit self, closure: Closure) {
 
   fork = @fork(unknown)
   @callback_start = @terms.next_id()
-  _ = @run_function(closure, Arguments { positional: receiver, is_spread: true })
+  _ = @run_function(closure, Arguments.unknown(receiver))
   @callback_start = none
   writes = @rewind(fork)
   for slot, _ in writes {

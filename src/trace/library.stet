@@ -56,9 +56,30 @@ fn Tracer.library(edit self, name: Str) -> TermId {
 // Returns none if the function isn't modeled, or isn't with these arguments.
 fn Tracer.call_library(edit self, name: Str, arguments: Arguments) -> TermId? {
   if name.starts_with("datetime.") or name.starts_with("time.") { @useful_steps += 1 }
-  if @read_clock(name, arguments) is some(reading) { return reading }
+  if @read_clock(name, arguments) is some(reading) {
+    // `time.localtime(*more)` may be given another time than now.
+    return if name.starts_with("time.") and not arguments.rest.is_empty() {
+      @terms.guess(reading)
+    } else {
+      reading
+    }
+  }
+
   function = try library_functions.get(name)
-  @terms.apply(function.operation, try bind(function.parameters, arguments))
+  if function.parameters != "*" {
+    return @terms.apply(function.operation, try @bind(function.parameters, arguments))
+  }
+
+  if arguments.has_keywords() or arguments.rest.any(piece => @is_unknown_spread(piece)) {
+    return none
+  }
+
+  if arguments.rest.is_empty() {
+    return @terms.apply(function.operation, arguments.positional)
+  }
+
+  :builtin(builtin) = function.operation else panic("only a built-in takes any number of arguments")
+  @terms.apply(:builtin_of_items(builtin), [@collect(:tuple, arguments.pieces())])
 }
 
 fn Tracer.call_object_function(edit self, span: Span, name: Str, arguments: Arguments) -> TermId? {
@@ -105,16 +126,22 @@ fn Tracer.apply_to_now(edit self, function: DateFunction, others: [TermId]) -> T
 }
 
 // Returns an operand for each parameter. One that's left out is null, and so is a time zone.
-fn bind(parameters: Str, arguments: Arguments) -> List<TermId>? {
-  if parameters == "*" and not arguments.is_spread and arguments.keywords.is_empty() {
-    return arguments.positional
+fn Tracer.bind(edit self, parameters: Str, arguments: Arguments) -> List<TermId>? {
+  names = parameters.words().list()
+  if arguments.positional.size > names.size
+      or not arguments.keywords.all(((name, _)) => names.has(name)) {
+    return none
   }
 
-  names = parameters.words().list()
-  if arguments.is_spread or arguments.positional.size > names.size { return none }
-  var operands = copy arguments.positional
-  operands.grow_to(names.size, null)
-  for (name, value) in arguments.keywords { operands[try names.find(name)] = value }
-  if names.find_where(name => name is "tz" | "tzinfo") is some(zone) { operands[zone] = null }
-  operands
+  // A guess at a table is a guess at all of the call, so what it leaves out stays out.
+  given = @distribute(Arguments { ..arguments, is_guess: false }, names.map(name => Receiver {
+    name,
+    fallback: null,
+  }))
+
+  List.filled_by(names.size, at => if names[at] is "tz" | "tzinfo" {
+    null
+  } else {
+    given[at] else null
+  })
 }

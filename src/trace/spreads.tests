@@ -49,3 +49,53 @@ test "a starred name holds the rest of a table that the clock picks" {
     """
   expect findings(source) == ["2028-02-29 becomes true for good: today > day"]
 }
+
+test "a call gets the values of a table that the clock picks" {
+  limit = each(
+    "date(*T[today.weekday()])",
+    "date(**D[today.weekday()])",
+    "max(*L[today.weekday()])",
+    "date(*T.get(today.day, T[0]))",
+  )
+  source = """
+    T = \{n: (2028, 2, 28) for n in range(7)}
+    D = [\{"year": 2028, "month": 2, "day": 28} for n in range(7)]
+    L = [[date.min for _ in range(n + 1)] + [date(2028, 2, 28)] for n in range(7)]
+    last = {limit}
+    if today > last: pass
+    """
+  expect findings(source).has("2028-02-29 becomes true for good: today > last")
+}
+
+test "unknown data that's spread into a call hides nothing beside it" {
+  check = "def check(card, day, last=date(2028, 2, 28)): return day > last\n"
+  call =
+    each("check(None, today, *load())", "check(None, today, **load())", "check(*load(), today)")
+  expect findings(check + call) == ["2028-02-29 possible: becomes true for good: day > last"]
+  expect findings(check + "check(*load(), today, last=date(2029, 2, 28))")
+    == ["2029-03-01 becomes true for good: day > last"]
+}
+
+test "a table that unknown data may replace gives a possible date when it's spread" {
+  expect findings("if today > datetime(*settings.get('last', (2028, 2, 28))).date(): pass")[0]
+    .starts_with("2028-02-29 possible: becomes true")
+  source = """
+    def check(day, last=date(2028, 2, 28)): return day > last
+    check(**settings.get("options", \{"day": today}))
+    check(today, **settings.get("options", \{}))
+    """
+  expect findings(source) == ["2028-02-29 possible: becomes true for good: day > last"]
+}
+
+test "a dataclass and a named tuple are made from spread values, and spread in their turn" {
+  source = """
+    from collections import namedtuple
+    Day = namedtuple("Day", "year month day")
+    class Permit:
+      name: str
+      last: date = date.max
+    permit = Permit(*["beer"], **\{"last": date(*Day(*[2028, 2, 28]))})
+    if today > permit.last: pass
+    """
+  expect findings(source) == ["2028-02-29 becomes true for good: today > permit.last"]
+}

@@ -1,5 +1,6 @@
 // Walks through the scripts as Python would run them, with terms in place of values, and notes each
 // site that depends on the clock. Where a test isn't the same on every day, it takes both sides.
+part arguments
 part attempts
 part branches
 part changes
@@ -23,7 +24,8 @@ import ../python/operators { Operator }
 import ../python/value { Kind, Value }
 import ../sites { Catch, Lookup, Place, Role, Script, Site, SiteId, Trace }
 import ../syntax {
-  Block, Call, Class, Comparison, Exit, ExpressionId, Function, Handler, Span, StatementId, Syntax,
+  Block, Call, Class, Comparison, Exit, ExpressionId, Function, Handler, Parameter, Passing, Span,
+  StatementId, Syntax,
 }
 import ../terms { TermId, Terms, no, null, unknown, yes }
 import ./modules { Modules }
