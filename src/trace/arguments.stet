@@ -78,11 +78,49 @@ fn Tracer.distribute(edit self, arguments: Arguments, parameters: [Receiver]) ->
   late = @place_trailing(arguments, parameters)
   List.filled_by(parameters.size, at => {
     parameter = parameters[at]
+    if parameter.passing == :other_positions { return @other_positions(arguments, parameters) }
+    if parameter.passing == :other_keywords { return @other_keywords(arguments, parameters) }
     position: Size? = if parameter.passing.takes_position { at } else { none }
     keyword = if parameter.passing.takes_keyword { arguments.keyword(parameter.name) } else { none }
     if position is not none and arguments.positional.get(at) is some(value) { return value }
     keyword else late.get(at) else @from_spreads(arguments, parameter, position)
   })
+}
+
+// `*args`
+fn Tracer.other_positions(edit self, arguments: Arguments, parameters: [Receiver]) -> TermId {
+  taken = parameters.count(parameter => parameter.passing.takes_position)
+  given = arguments.positional.size
+  others = @collect(:tuple, arguments.pieces()[min(taken, given)..])
+  if taken <= given { return @as_collected(arguments, others) }
+  @as_collected(arguments, @terms.apply(:slice, [
+    others,
+    @terms.constant(:int(taken - given)),
+    null,
+  ]))
+}
+
+// `**kwargs`
+fn Tracer.other_keywords(edit self, arguments: Arguments, parameters: [Receiver]) -> TermId {
+  var entries = List<TermId>()
+  for (name, value) in arguments.keywords {
+    if not parameters.any(parameter => parameter.passing.takes_keyword and parameter.name == name) {
+      entries.extend([@terms.constant(:text(name)), @terms.keep(value)])
+    }
+  }
+
+  if entries.is_empty() and arguments.keyword_tables is [only] { return only }
+  var others = @terms.apply(:build(:dict), entries)
+  for table in arguments.keyword_tables {
+    others = @terms.apply(:calculate(:union), [others, @as_table(:dict, table)])
+  }
+
+  @as_collected(arguments, others)
+}
+
+// A guess at an empty table would be unknown data, which would hide the arguments in the other.
+fn Tracer.as_collected(edit self, arguments: Arguments, table: TermId) -> TermId {
+  if arguments.is_guess and @terms.truth(table) != false { @terms.guess(table) } else { table }
 }
 
 // Looks for a parameter's value in the tables whose extent the clock or unknown data decides.

@@ -99,3 +99,49 @@ test "a dataclass and a named tuple are made from spread values, and spread in t
     """
   expect findings(source) == ["2028-02-29 becomes true for good: today > permit.last"]
 }
+
+test "collected arguments are read as they were given" {
+  reading = each(
+    "args[1]",
+    "args[-1]",
+    "max(args[1:])",
+    "kwargs['day']",
+    "kwargs.get('day', date.min)",
+    "kwargs.pop('day')",
+  )
+  source = "def f(*args, **kwargs):\n day = {reading}\n return day.year > 2029\nf(read(), today, day=today)"
+  expect findings(source) == ["2030-01-01 becomes true for good: day.year > 2029"]
+}
+
+test "a wrapper passes on a table that's changed, a function, and the clock before unknown data" {
+  source = """
+    def call(function, *args, **kwargs): return function(*args, **kwargs)
+    def add(table, year): table[year] = 9
+    def rate(day, shop, last=2030): return day.year > last or RATES[day.year]
+    RATES = \{2027: 7}
+    call(add, RATES, year=2028)
+    call(rate, today, *load(), **load())
+    """
+  expect findings(source)
+    .has("2029-01-01 possible: table runs out, and raises KeyError: RATES[day.year]")
+}
+
+test "a wrapper passes on a spread that the clock decides" {
+  source = """
+    def check(year, month, day, last): return int(year) > last
+    def wrapper(first, *args): return check(first, *args)
+    wrapper(*str(today).split("-"), 2029)
+    """
+  expect findings(source) == ["2030-01-01 becomes true for good: int(year) > last"]
+}
+
+test "arguments that a loop keeps doubling don't fill the memory" {
+  source = """
+    def collect(*args): return args
+    items = (1,)
+    for _ in range(100):
+      items = collect(*items, *items)
+      if is_enough(): break
+    """
+  expect findings(source).is_empty()
+}
