@@ -33,6 +33,8 @@ IN_DICT = [
     ("pass", "T['t'] = {t}", "T['t']"),
     ("T['t'] = None", "T['t'] = {t}", "T.get('t')"),
     ("pass", "T.update({{'t': {t}}})", "T['t']"),
+    ("pass", "T.update(t={t})", "T['t']"),
+    ("pass", "T = dict(T, t={t})", "T['t']"),
     ("pass", "T = {{**T, 't': {t}}}", "T['t']"),
     ("pass", "T = {{'t': {t}, 'last': T['last'], 'days': T['days']}}", "T['t']"),
     ("T['door'] = {}", "T['door']['t'] = {t}", "T['door']['t']"),
@@ -45,6 +47,7 @@ IN_LIST = [
     ("pass", "T.extend([{t}])", "T[2:][-1]"),
     ("pass", "T += [{t}]", "list(reversed(T))[0]"),
     ("pass", "T.append({{'at': {t}, 'card': 7}})", "T[-1]['at']"),
+    ("pass", "T.insert(2, {t})", "T[2]"),
     ("T.append(None)", "T[2] = {t}", "T[2]"),
     ("pass", "T.append([]); T[-1].append({t})", "T[-1][-1]"),
     ("pass", "T.append([{t}])", "max(T[-1])"),

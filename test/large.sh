@@ -35,7 +35,7 @@ for _ in range(2000):
     log.append(time.time())
     events.append((datetime.now(), "opened"))
     if max(log) >= 1893456000 or log[-1] - log[0] > 60: print(events)
-if max(events)[0].year > 2030: pass
+if max(*events)[0].year > 2030: pass
 END
 timeout 60 "$PROGRAM" --from 2027-01-08 log.py > out
 grep -qF '2030-01-01  log.py:7' out

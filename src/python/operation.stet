@@ -57,7 +57,6 @@ pub fn Operation.item_use(self) -> ItemUse {
 pub fn Operation.can_raise(self) -> Bool {
   self is :date_function(:new_date | :new_datetime | :replace)
     | :builtin(:next | :least | :greatest)
-    | :builtin_of_items(:next | :least | :greatest)
 }
 
 pub fn Operation.apply(self, operands: [Value]) -> Value {

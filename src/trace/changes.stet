@@ -77,11 +77,19 @@ fn Tracer.after_method(edit self, table: TermId, name: Str, arguments: Arguments
   match (name, arguments.positional) {
     ("append" | "add", [item]) => @extended(table, @terms.apply(:build(:list), [@as_stored(item)]))
     ("extend" | "update", [more]) => @extended(table, more)
+    ("update", []) if arguments.has_keywords() => @extended(table, @other_keywords(arguments, []))
+    ("insert", [at, time]) if @terms.is_time(time) => @collect(:list, [
+      :several(@terms.apply(:slice, [table, null, at])),
+      :one(time),
+      :several(@terms.apply(:slice, [table, at, null])),
+    ])
+    ("pop", [key, ..]) if @without_keyword(table, key) is some(rest) => rest
     ("sort", []) if arguments.keywords.is_empty() => @terms.apply(:builtin(:sorted), [table, null])
 
-    ("setdefault", [key, time]) if @terms.is_time(time) => {
+    ("setdefault", [key, value])
+        if @terms.is_time(value) or @terms.value(value) is some(:date(_) | :datetime(_)) => {
       has_key = @terms.apply(:has_key, [table, key])
-      @terms.choose(has_key, table, @with_entry(table, key, time))
+      @terms.choose(has_key, table, @with_entry(table, key, value))
     }
 
     // What it returns is usually added to, and that isn't followed.
@@ -93,6 +101,22 @@ fn Tracer.after_method(edit self, table: TermId, name: Str, arguments: Arguments
     ) => @terms.guess(table)
     else => none
   }
+}
+
+// `kwargs.pop("name")`, which a wrapper does to take out an option of its own.
+fn Tracer.without_keyword(edit self, table: TermId, key: TermId) -> TermId? {
+  some(:collection(dict)) = @terms.value(table) else return none
+  some(:text(name)) = @terms.value(key) else return none
+  if dict.kind != :dict or @terms.is_guess(table) or not (dict.has_kept or dict.items.is_empty()) {
+    return none
+  }
+
+  var rest = Collection.new(:dict)
+  for at, other in dict.items {
+    if other != :text(name) { rest.put(other, dict.values[at]) }
+  }
+
+  @terms.constant(rest.into_value())
 }
 
 // What `pop` gives is only followed for a table that keeps terms.

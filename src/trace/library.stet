@@ -65,6 +65,12 @@ fn Tracer.call_library(edit self, name: Str, arguments: Arguments) -> TermId? {
     }
   }
 
+  if name == "dict" and arguments.has_keywords() and arguments.rest.is_empty() {
+    entries = @other_keywords(arguments, [])
+    base = arguments.positional.first() else return entries
+    return @terms.apply(:calculate(:union), [@as_table(:dict, base), @as_table(:dict, entries)])
+  }
+
   function = try library_functions.get(name)
   if function.parameters != "*" {
     return @terms.apply(function.operation, try @bind(function.parameters, arguments))
@@ -79,7 +85,13 @@ fn Tracer.call_library(edit self, name: Str, arguments: Arguments) -> TermId? {
   }
 
   :builtin(builtin) = function.operation else panic("only a built-in takes any number of arguments")
-  @terms.apply(:builtin_of_items(builtin), [@collect(:tuple, arguments.pieces())])
+  items = @collect(:tuple, arguments.pieces())
+
+  // `max(*days)` is `max(days)`, which is quick on a long log.
+  @terms.apply(
+    if builtin is :least | :greatest { function.operation } else { :builtin_of_items(builtin) },
+    [items],
+  )
 }
 
 fn Tracer.call_object_function(edit self, span: Span, name: Str, arguments: Arguments) -> TermId? {

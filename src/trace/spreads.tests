@@ -145,3 +145,23 @@ test "arguments that a loop keeps doubling don't fill the memory" {
     """
   expect findings(source).is_empty()
 }
+
+test "keywords that are gathered or changed before they're spread keep their dates" {
+  change = each(
+    "kwargs = dict(kwargs, last=LAST)",
+    "kwargs = dict(**kwargs, **dict(last=LAST))",
+    "kwargs.update(last=LAST)",
+    "kwargs.setdefault('last', LAST)",
+    "kwargs['last'] = LAST; kwargs.setdefault('last', date.min)",
+    "kwargs.pop('verbose', None); kwargs['last'] = LAST",
+  )
+  source = """
+    LAST = date(2028, 2, 28)
+    def check(day, last): return day > last
+    def wrapper(**kwargs):
+      {change}
+      return check(**kwargs)
+    wrapper(day=today)
+    """
+  expect findings(source) == ["2028-02-29 becomes true for good: day > last"]
+}

@@ -21,7 +21,7 @@ import ../python/dates { DateFunction }
 import ../python/lookups
 import ../python/operation { Operation }
 import ../python/operators { Operator }
-import ../python/value { Kind, Value }
+import ../python/value { Collection, Kind, Value }
 import ../sites { Catch, Lookup, Place, Role, Script, Site, SiteId, Trace }
 import ../syntax {
   Block, Call, Class, Comparison, Exit, ExpressionId, Function, Handler, Parameter, Passing, Span,
