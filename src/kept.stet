@@ -116,6 +116,22 @@ pub fn Terms.outlined(edit self, table: TermId) -> TermId? {
   if @is_guess(table) { @guess(result) } else { result }
 }
 
+// No two readings are the same, so a few branches that store the time make more alternatives of a
+// table than can be kept. This returns what stands for them all, unless it's a long log.
+pub fn Terms.fewer_tables(edit self, first: TermId, second: TermId) -> TermId? {
+  (one, other) = (try @value(first), try @value(second))
+  if not (one.is_table() and other.is_table() and (one.has_kept() or other.has_kept())) {
+    return none
+  }
+
+  merged = either_table(one, other)
+  is_exact = merged.is_table() and not @is_guess(first) and not @is_guess(second)
+  largest = fullest((if merged.is_table() { merged } else { one }))
+  :collection(table) = largest else return none
+  if table.items.size > operation.max_alternatives { return none }
+  if is_exact { @constant(merged) } else { @guess(@constant(largest)) }
+}
+
 // Each branch that changes a dict would double its alternatives. So they're merged into two: one
 // with the keys that all have, and one with the keys that any has.
 fn either_table(first: Value, second: Value) -> Value {

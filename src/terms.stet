@@ -35,6 +35,7 @@ pub type Terms {
   all: List<Term>,
   outlines: Map<TermId, Value> = Map(),
   guessed_outlines: Set<TermId> = Set(),
+  pub readonly timeouts: Int = 0,  // How often the time between two readings was measured.
 }
 
 pub const unknown = TermId(0)
@@ -155,7 +156,10 @@ pub fn Terms.apply(edit self, operation: Operation, given: [TermId]) -> TermId {
 
 fn Terms.apply_as_given(edit self, operation: Operation, given: [TermId]) -> TermId {
   if given.all(id => not @is_on_clock(id)) { return @fold(operation, given) }
-  if @measures_elapsed_time(operation, given) { return unknown }
+  if @measures_elapsed_time(operation, given) {
+    @timeouts += 1
+    return unknown
+  }
 
   var operands = copy given
   if @get(operands[0]).form is :now and @reads_only_the_date(operation, given) {

@@ -29,7 +29,7 @@ pub type Operation =
 pub type ItemUse = passes_on | ignores | searches | reads
 
 // Keeping more alternatives than this would be slow, so they become unknown.
-const max_alternatives = 64
+pub const max_alternatives = 64
 
 // Whether an unknown operand always makes the result unknown.
 pub fn Operation.is_strict(self) -> Bool {

@@ -59,7 +59,7 @@ fn Tracer.merge(edit self, test: TermId, if_true: Writes, if_false: Writes) {
   for slot in Set.of(if_true.keys() + if_false.keys()) {
     before = @store.get(slot) else unwritten_value(slot)
     merged = match (if_true.get(slot) else before, if_false.get(slot) else before) {
-      (some(first), some(second)) => @terms.choose(test, first, second)
+      (some(first), some(second)) => @merge_values(test, first, second)
 
       // A script that works only reads a variable where it has been set.
       (some(only), none) | (none, some(only)) => only
@@ -68,6 +68,14 @@ fn Tracer.merge(edit self, test: TermId, if_true: Writes, if_false: Writes) {
 
     @write(slot, merged)
   }
+}
+
+fn Tracer.merge_values(edit self, test: TermId, first: TermId, second: TermId) -> TermId {
+  merged = @terms.choose(test, first, second)
+
+  // It would be slow to do this again and again for a loop's rows.
+  if merged != unknown or @context.unrolled_loop is not none { return merged }
+  @terms.fewer_tables(first, second) else unknown
 }
 
 fn Tracer.follow_choice(

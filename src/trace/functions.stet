@@ -100,11 +100,24 @@ fn Tracer.run_function(edit self, closure: Closure, arguments: Arguments) -> Ter
     @assign_variable("super", @add_object(:super(class, receiver)))
   }
 
+  timeouts = @terms.timeouts
   @run_block(function.body)
   @context = outer
   _ = @calls.pop()
-  if function.is_generator { return @terms.apply(:select, @scopes[scope].emitted) }
+  if function.is_generator {
+    return @generated(copy @scopes[scope].emitted, has_timeout: @terms.timeouts > timeouts)
+  }
+
   @store.get(:result(scope)) else unknown
+}
+
+// A log that's pruned by the time since each entry may have any of its times left.
+fn Tracer.generated(edit self, emitted: [TermId], has_timeout: Bool) -> TermId {
+  items = emitted.chunks(2).map(entry => entry[1])
+  is_pruned = has_timeout
+    and emitted.chunks(2).any(entry => entry[0] == unknown and @terms.holds_time(entry[1]))
+  if not is_pruned { return @terms.apply(:select, emitted) }
+  @terms.guess(@collect(:list, items.map(item => Piece.one(item))))
 }
 
 // A generator is run to its end at once, and gives a list.

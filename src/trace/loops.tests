@@ -141,6 +141,7 @@ test "a main loop's timeouts aren't listed" {
     "now = time.time(); log = [t for t in log if now - t < 60]; log.append(now)",
     "now = time.time(); log.append(now); log = [t for t in log if now - t < 60]",
     "if swipe(): log.append(time.time())\n  busy = any(time.time() - t < 60 for t in log)",
+    "now = time.time(); log.append(now); busy = len([t for t in log if now - t < 60]) > 5",
     "log.append(time.time()); slow = max(log) - min(log) > 60",
   )
   expect findings("import time\nT, log = \{'last': 0}, []\nwhile True:\n  {turn}").is_empty()
