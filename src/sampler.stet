@@ -4,11 +4,13 @@ import ./horizon { Day, Horizon }
 import ./python/dates
 import ./python/operation { Operation }
 import ./python/value { Value, micros_per_second, order }
-import ./terms { TermId, Terms }
+import ./terms { Form, Term, TermId, Terms }
 import ./timeline { Outcome, Timeline, always_false, always_true }
 
 // The clock is read in whole seconds, so that `now <= 23:59:59` holds for all of its day.
 const last_second = 86_399
+
+const max_lookback = 32  // How far back a term's repeat is looked for.
 
 // One operation, which reads and writes positions in a Sampler's values.
 type Step { operation: Operation, operands: List<Size>, result: Size, reads_time_of_day: Bool }
@@ -19,6 +21,8 @@ type Standing = List<Int>
 type Sampler {
   values: List<Value> = [],
   is_stale: List<Bool> = [],  // Whether a value has changed, so that its users have to be redone.
+  root: Size = 0,             // The position of the last term, which is the one that's sampled.
+  constants: List<Size> = [],
   todays: List<Size> = [],
   nows: List<Size> = [],
   steps: List<Step> = [],
@@ -27,26 +31,47 @@ type Sampler {
   telling_seconds: Map<Standing, List<Int>> = Map(),
 }
 
-fn Sampler.new(terms: Terms, roots: [TermId]) -> Sampler {
+fn Sampler.new(terms: Terms, roots: [TermId]) -> Sampler { Sampler.with_positions(terms, roots).0 }
+
+// Also returns where each term's value is.
+fn Sampler.with_positions(terms: Terms, roots: [TermId]) -> (Sampler, Map<TermId, Size>) {
   var sampler = Sampler {}, positions = Map<TermId, Size>()
-  for at, id in terms.needed_for(roots) {
-    positions[id] = at
-    sampler.values.push(terms.value(id) else :unknown)
-    sampler.is_stale.push(true)
-    match terms.get(id).form {
-      :constant(_) | :opaque(_) => {}
-      :today => sampler.todays.push(at)
-      :now => sampler.nows.push(at)
-      :applied(operation, operands) => sampler.steps.push(Step {
-        operation,
-        operands: operands.map(operand => positions[operand]),
-        result: at,
-        reads_time_of_day: terms.get(id).is_timed,
-      })
-    }
+  for id in terms.needed_for(roots) {
+    term = terms.get(id)
+    operands = terms.operands(id).filter_map(operand => try positions.get(operand))
+    positions[id] = sampler.find_repeat(term.form, operands) else sampler.add(term, operands)
+    sampler.root = positions[id]
   }
 
-  sampler
+  (sampler, positions)
+}
+
+// Each entry of a log repeats the terms of the one before, which only have to be evaluated once.
+fn Sampler.find_repeat(self, form: Form, operands: [Size]) -> Size? {
+  match form {
+    :now => try @nows.first()
+    :constant(value) if value is not (:collection(_) | :either(_)) =>
+      try @constants.last_items(max_lookback).first_where(at => @values[at] == value)
+    :applied(operation, _) => @steps.last_items(max_lookback)
+      .first_where(step => step.operation == operation and step.operands == operands)?.result
+    else => none
+  }
+}
+
+fn Sampler.add(edit self, term: Term, operands: [Size]) -> Size {
+  at = @values.size
+  @values.push(if term.form is :constant(value) { value } else { :unknown })
+  @is_stale.push(true)
+  match term.form {
+    :constant(_) => @constants.push(at)
+    :opaque(_) => {}
+    :today => @todays.push(at)
+    :now => @nows.push(at)
+    :applied(operation, _) =>
+      @steps.push(Step { operation, operands, result: at, reads_time_of_day: term.is_timed })
+  }
+
+  at
 }
 
 fn Sampler.set(edit self, at: Size, take value: Value) {
@@ -84,7 +109,7 @@ fn Sampler.move_to(edit self, date: Date, second: Int) {
 
 fn Sampler.standing_at(edit self, date: Date, second: Int) -> Standing {
   @move_to(date, second)
-  var standing: Standing = [truth_code(@values[@values.size - 1])]
+  var standing: Standing = [truth_code(@values[@root])]
   for step in @steps {
     if step.reads_time_of_day and step.operation is :compare(_) {
       sign = order(@values[step.operands[0]], @values[step.operands[1]])
@@ -126,10 +151,9 @@ fn Sampler.outcome_on(edit self, date: Date) -> Outcome {
   outcome
 }
 
-// The term that's sampled is the last, since it comes after all that it needs.
 fn Sampler.outcome_at(edit self, date: Date, second: Int) -> Outcome {
   @move_to(date, second)
-  result = @values[@values.size - 1]
+  result = @values[@root]
   match result.truth() {
     some(true) => always_true
     some(false) => always_false
@@ -200,9 +224,7 @@ pub fn first_possible_day(
 
 // Returns the values of these terms as a day begins, and of all that they need.
 pub fn values_on(terms: Terms, roots: [TermId], date: Date) -> Map<TermId, Value> {
-  var sampler = Sampler.new(terms, roots)
+  var (sampler, positions) = Sampler.with_positions(terms, roots)
   sampler.move_to(date, 0)
-  var values = Map<TermId, Value>()
-  for at, id in terms.needed_for(roots) { values[id] = sampler.values[at] }
-  values
+  Map.of_pairs(positions.map((id, at) => (id, copy sampler.values[at])))
 }

@@ -40,3 +40,12 @@ END
 timeout 60 "$PROGRAM" --from 2027-01-08 log.py > out
 grep -qF '2030-01-01  log.py:7' out
 grep -qF '2031-01-01  log.py:8' out
+
+cat > search.py <<'END'
+import time
+log = []
+for _ in range(1000): log.append(time.time())
+if any(entry >= 1893456000 for entry in log): pass
+END
+timeout 60 "$PROGRAM" --from 2027-01-08 search.py > out
+grep -qF '2030-01-01  search.py:4' out
