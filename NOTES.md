@@ -5,6 +5,7 @@
 - **Which day is listed for a rhythm that ends,** such as `weekend and year < 2030`? Here it's the day after the last weekend that counts, since that's when the condition last differs from the day before. The first weekend that's treated differently comes later. A holiday table likewise runs out on the day after its last entry, and `weekend or today > LAST` may turn true for good on the Saturday before LAST.
 - **Which time zone do the scripts run in?** Here there's just one. Zones in a script are ignored, and a Unix timestamp is read as UTC, so a change near midnight can be listed a day off.
 - **How far does "also depends on unknown data" reach?** Here it covers the same expression, and the `if`s around it in the same function. A main loop, an earlier `return` or a caller's test doesn't count, or nearly everything would be possible.
+- **Does unknown data that's spread into a date hide it?** `datetime(2030, 1, 1, *more)` is unknown here, as it is with an unknown hour written out, so it's listed with no date. `date(2030, 1, 1, *more)` has no room for more, and is dated.
 
 ## Rules that must always hold
 1. The day that's listed is a day on which the condition really differs from the day before, leap years included.
@@ -13,6 +14,8 @@
 4. A change that also depends on data that the scripts don't hold is marked as possible.
 5. My scripts are only read. They're never run or changed.
 6. If a script couldn't be read, I'm told, and the calendar doesn't pass as complete.
+7. Spreading values, or keeping the time in a table, never makes a change drop off the calendar.
+8. A date that's written out in my scripts isn't called unknown data just because it's spread.
 
 ## Other rules
 - A change on the calendar's first day is listed.
@@ -24,7 +27,11 @@
 - A change that the script can't reach, as another test of the clock or a constant prevents it, isn't listed.
 - What raises again and again, such as `today.replace(year=today.year + 1)` on 29 February, is a rhythm, and is listed with its next day.
 - A setting's default, or a table that unknown data may add to, gives a date that's marked as possible.
-- A weekday or an hour that's compared with unknown data isn't listed, and nor is the time between two readings of the clock.
+- A weekday or an hour that's compared with unknown data isn't listed, and nor is the time between two readings of the clock, also when one was kept in a table. An entry that's still empty counts as a reading if the same script stores the time there, in a table of the same name.
+- A time that an earlier turn of a loop kept in a table gives a date that's marked as possible. So does a fixed deadline that unknown data may replace with a reading of the clock.
+- A test that hands a table with the time in it to an unknown function is listed with no date, as it is with a plain day.
+- A parameter's default is only possible if unknown data that's spread may replace it. Arguments that follow such a spread go to the last parameters that need a value, and are only possible if they could go elsewhere.
+- A position in a list that's counted across unknown items is unknown, so such a list only possibly runs out, after its last known item.
 - Times of day are tried to the minute, and at 23:59:59. A switch in the course of a day is listed on that day.
 - Each script is read as the main program, and a function that nothing calls is read with unknown arguments.
 - In a folder, a script is a .py or .pyw file, or one with no extension whose `#!` line names Python. Hidden names, site-packages, dist-packages, node_modules and links to folders are passed over. A folder with no script is an error.
