@@ -49,3 +49,20 @@ if any(entry >= 1893456000 for entry in log): pass
 END
 timeout 60 "$PROGRAM" --from 2027-01-08 search.py > out
 grep -qF '2030-01-01  search.py:4' out
+
+# So is a ring of the latest messages, which many callbacks write to.
+{
+  echo 'import time'
+  echo 'ring, at = {}, 0'
+  echo 'def note(line):'
+  echo '    global at'
+  echo '    ring[at] = (line, time.time())'
+  echo '    at = 0 if at >= 10 else at + 1'
+  for n in $(seq 200); do
+    echo "def on_$n(card):"
+    for test in ok known paid; do echo "    if card.$test: note(card.name)"; done
+  done
+  echo 'if time.time() >= 1893456000: pass'
+} > ring.py
+timeout 60 "$PROGRAM" --from 2027-01-08 ring.py > out
+grep -qF '2030-01-01  ring.py' out

@@ -1,6 +1,9 @@
 // Takes both sides of a branch, and then merges what they've written.
 part of tracer
 
+// How often a table with the time in it is cut down to fewer alternatives before it's given up.
+const max_thinnings = 8
+
 // One side of a branch, while it's being followed.
 type Fork { test: TermId, mark: Mark, outer: Context }
 
@@ -59,7 +62,7 @@ fn Tracer.merge(edit self, test: TermId, if_true: Writes, if_false: Writes) {
   for slot in Set.of(if_true.keys() + if_false.keys()) {
     before = @store.get(slot) else unwritten_value(slot)
     merged = match (if_true.get(slot) else before, if_false.get(slot) else before) {
-      (some(first), some(second)) => @merge_values(test, first, second)
+      (some(first), some(second)) => @merge_values(slot, test, first, second)
 
       // A script that works only reads a variable where it has been set.
       (some(only), none) | (none, some(only)) => only
@@ -70,12 +73,21 @@ fn Tracer.merge(edit self, test: TermId, if_true: Writes, if_false: Writes) {
   }
 }
 
-fn Tracer.merge_values(edit self, test: TermId, first: TermId, second: TermId) -> TermId {
+fn Tracer.merge_values(
+  edit self,
+  slot: Slot,
+  test: TermId,
+  first: TermId,
+  second: TermId,
+) -> TermId {
   merged = @terms.choose(test, first, second)
 
-  // It would be slow to do this again and again for a loop's rows.
-  if merged != unknown or @context.unrolled_loop is not none { return merged }
-  @terms.fewer_tables(first, second) else unknown
+  // It would be slow to do this again and again, as for each of a loop's rows.
+  is_spent = (@thinnings.get(slot) else 0) >= max_thinnings or @context.unrolled_loop is not none
+  if merged != unknown or is_spent { return merged }
+  thinned = @terms.fewer_tables(first, second) else return unknown
+  @thinnings.increment(slot)
+  thinned
 }
 
 fn Tracer.follow_choice(

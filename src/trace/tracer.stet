@@ -96,7 +96,8 @@ type Tracer {
   unrolled_loops: Size = 0,
   unknown_calls: Size = 0,
   originals: Map<TermId, TermId> = Map(),  // The table that each changed one began as.
-  earlier: Changes,                        // What an earlier tracer found.
+  thinnings: Map<Slot, Int> = Map(),
+  earlier: Changes,  // What an earlier tracer found.
   found: Changes = Changes {},
   callback_start: TermId? = none,  // The first term that the running callback made.
   entered: Set<Definition> = Set(),
