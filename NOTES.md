@@ -1,12 +1,5 @@
 # Notes
 
-## Open questions
-- **How long is "for good"?** The spec doesn't say. Here it means that the condition stays as it is for at least 15,000 days (41 years), which is longer than any wait for a given date to fall on a given weekday.
-- **Which day is listed for a rhythm that ends,** such as `weekend and year < 2030`? Here it's the day after the last weekend that counts, since that's when the condition last differs from the day before. The first weekend that's treated differently comes later. A holiday table likewise runs out on the day after its last entry, and `weekend or today > LAST` may turn true for good on the Saturday before LAST.
-- **Which time zone do the scripts run in?** Here there's just one. Zones in a script are ignored, and a Unix timestamp is read as UTC, so a change near midnight can be listed a day off.
-- **How far does "also depends on unknown data" reach?** Here it covers the same expression, and the `if`s around it in the same function. A main loop, an earlier `return` or a caller's test doesn't count, or nearly everything would be possible.
-- **Does unknown data that's spread into a date hide it?** `datetime(2030, 1, 1, *more)` is unknown here, as it is with an unknown hour written out, so it's listed with no date. `date(2030, 1, 1, *more)` has no room for more, and is dated.
-
 ## Rules that must always hold
 1. The day that's listed is a day on which the condition really differs from the day before, leap years included.
 2. A regular weekend rule is never called an expiry.
@@ -18,6 +11,11 @@
 8. A date that's written out in my scripts isn't called unknown data just because it's spread.
 
 ## Other rules
+- "For good" means that the condition stays as it is for at least 15,000 days (41 years), which is longer than any wait for a given date to fall on a given weekday.
+- A rhythm that ends, such as `weekend and year < 2030`, is listed on the day after the last weekend that counts. A holiday table likewise runs out on the day after its last entry, and `weekend or today > LAST` may turn true for good on the Saturday before LAST.
+- There's just one time zone. Zones in a script are ignored, and a Unix timestamp is read as UTC, so a change near midnight can be listed a day off.
+- "Also depends on unknown data" covers the same expression, and the `if`s around it in the same function. A main loop, an earlier `return` or a caller's test doesn't count.
+- `datetime(2030, 1, 1, *unknown)` is listed with no date, as it is with an unknown hour written out. `date(2030, 1, 1, *unknown)` has no room for more, and is dated.
 - A change on the calendar's first day is listed.
 - A period that happens once is listed at its start and its end. So is a rhythm that starts or ends.
 - A joined condition is dated as a whole. If one rhythm gives way to another, the part that causes it is listed.
