@@ -8,6 +8,7 @@ part classes
 part conditions
 part expressions
 part functions
+part handoffs
 part imports
 part library
 part logs

@@ -1,0 +1,2 @@
+// Follows the calls that a thread, a timer, an executor or a partial makes for a script.
+part of tracer
