@@ -23,3 +23,48 @@ test "a thread, a timer and a partial hand on their arguments" {
     "2032-03-01 becomes true for good: day > date(2032, 2, 29)",
   ]
 }
+
+const jobs = """
+  import asyncio, functools, threading
+  from concurrent.futures import ThreadPoolExecutor
+  from functools import partial as bound
+  from threading import *
+  def job(now, end, last=2031):
+    if now > end: pass
+    if now.year > last: pass
+  class Till:
+    def job(self, now, end, last=2031): return now > end or now.year == last
+
+  """
+
+// Each of these calls F with NOW and END.
+fn each_handoff() -> Text {
+  each(
+    "threading.Thread(target=F, args=(NOW, END), daemon=True).start()",
+    "t = Thread(None, F, 'job', [NOW], \{'end': END}); t.daemon = True; t.start(); t.join()",
+    "[t.start() for t in [Thread(**\{'target': F, 'args': (NOW, END)})]]",
+    "supervise(Thread(target=F, kwargs=dict(now=NOW, end=END)))",
+    "threading.Timer(delay(), F, (NOW, END)).start()",
+    "Timer(interval=5, function=F, args=[NOW], kwargs=\{'end': END}).start()",
+    "functools.partial(F, NOW)(END)",
+    "bound(bound(F, end=datetime(2040, 1, 1)), NOW)(end=END)",
+    "Thread(target=bound(F, NOW, END)).start()",
+    "button.when_pressed = bound(F, NOW, end=END, last=2031)",
+    "asyncio.run(asyncio.to_thread(F, NOW, end=END))",
+    "with ThreadPoolExecutor() as pool: pool.submit(F, *[NOW], end=END)",
+  )
+}
+
+fn job_findings(place: Str, call: Str, function: Str) -> List<Text> {
+  filled = call.replace("NOW", "datetime.now()").replace("END", "datetime(2030, 7, 1)")
+  findings(jobs + place + filled.replace("F", function))
+}
+
+test "a call that's handed on gets the calendar of the plain call" {
+  set_time_limit(120s)
+  (place, function) =
+    each(("", "job"), ("while True:\n  ", "Till().job"), ("def on_swipe(card):\n  ", "job"))
+  plain = job_findings(place, "F(NOW, END)", function)
+  expect plain[0].starts_with("2030-07-01 becomes true for good")
+  expect job_findings(place, each_handoff(), function) == plain
+}
