@@ -36,6 +36,19 @@ fn Arguments.after(self, receiver: TermId) -> Arguments {
   Arguments { ..self, positional: [receiver] + @positional }
 }
 
+// Adds a call's own arguments to those of a partial. Its keywords replace the partial's.
+fn Arguments.joined(self, more: Arguments) -> Arguments {
+  pieces = @pieces() + more.pieces()
+  positional = leading(pieces)
+  Arguments {
+    rest: pieces[positional.size..],
+    positional,
+    keywords: @keywords.filter(((name, _)) => more.keyword(name) is none) + more.keywords,
+    keyword_tables: more.keyword_tables + @keyword_tables,
+    is_guess: @is_guess or more.is_guess,
+  }
+}
+
 fn Tracer.follow_arguments(edit self, call: Call) -> Arguments {
   syntax = @syntax()
   var arguments = Arguments {}, pieces = List<Piece>()

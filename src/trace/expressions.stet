@@ -95,7 +95,7 @@ fn Tracer.compare(edit self, link: Comparison, left: TermId, right: TermId) -> T
 
 fn Tracer.attribute(edit self, owner: TermId, name: Str) -> TermId {
   match @object(owner) {
-    some(:function(_) | :method(_, _)) => unknown
+    some(:function(_) | :method(_, _) | :partial(_)) => unknown
     some(:class(scope) | :instance(scope)) => @member(owner, [scope], name) else unknown
     some(:super(class, receiver)) => @member(receiver, @scopes[class].bases, name) else unknown
     some(:module(module)) => @module_member(module, name)
@@ -157,6 +157,7 @@ fn Tracer.call(edit self, span: Span, callee: TermId, arguments: Arguments) -> T
     some(:method(closure, receiver)) => @call_function(closure, arguments.after(receiver))
     some(:class(scope)) => @instantiate(scope, arguments)
     some(:super(_, _)) => callee
+    some(:partial(id)) => @call_handoff(span, id, arguments)
     some(:library(name)) =>
       @call_object_function(span, name, arguments) else @call_watched(span, name, arguments)
     some(:instance(_) | :module(_)) | none => none

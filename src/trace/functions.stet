@@ -140,10 +140,14 @@ fn Tracer.bind_parameters(edit self, function: Function, closure: Closure, argum
 // Follows the functions that nothing was seen to call, such as callbacks, with unknown arguments.
 // Those that the scripts do call by name wait till last, in the hope of a call with real arguments.
 fn Tracer.enter_uncalled(edit self) {
-  called_names = Set.of(@scripts.flat_map(script => script.syntax.called_names()))
+  var called_names = Set.of(@scripts.flat_map(script => script.syntax.called_names()))
+  called_names.extend(@handoffs.filter_map(handoff => @function_name(handoff.callee)))
+  called_names.add_all(@earlier.handed_on)
   @enter_each(name => not called_names.has(name))
   loop {
-    before = @entered_alone.size
+    (before, resumed) = (@entered_alone.size, @resumed.size)
+    @resume_handoffs()
+    if @resumed.size > resumed { continue }
     @enter_each(_ => true)
     if @entered_alone.size == before { return }
   }
@@ -171,9 +175,15 @@ fn Tracer.enter_alone(edit self, closure: Closure) {
   // It may be the constructor, or one that the constructor has just called.
   if @entered.has(closure.definition) and not @skipped.has(closure.definition) { return }
 
+  @run_callback(tracer => {
+    _ = tracer.run_function(closure, Arguments.unknown(receiver))
+  })
+}
+
+fn Tracer.run_callback(edit self, callback: fn(edit Tracer)) {
   fork = @fork(unknown)
   @callback_start = @terms.next_id()
-  _ = @run_function(closure, Arguments.unknown(receiver))
+  callback(edit self)
   @callback_start = none
   writes = @rewind(fork)
   for slot, _ in writes {

@@ -68,3 +68,30 @@ test "a call that's handed on gets the calendar of the plain call" {
   expect plain[0].starts_with("2030-07-01 becomes true for good")
   expect job_findings(place, each_handoff(), function) == plain
 }
+
+test "a partial gives its function's result" {
+  source = """
+    from functools import partial
+    now, in_2030 = partial(datetime.now, tz=zone), partial(date, 2030)
+    if now().date() >= in_2030(7, day=1): pass
+    """
+  expect findings(source) == ["2030-07-01 becomes true for good: now().date() >= in_2030(7, day=1)"]
+}
+
+test "a partial that nothing is seen to call is a callback" {
+  source = """
+    from functools import partial
+    armed = False
+    def on_swipe(end, card):
+      global armed
+      armed = today > end or today > card.last
+      reader.on_swipe = partial(on_swipe, end)
+    reader.on_swipe = partial(on_swipe, date(2028, 2, 28))
+    if armed and today.year > 2029: pass
+    """
+  expect findings(source) == [
+    "2028-02-29 possible: becomes true for good: today > end or today > card.last",
+    "2030-01-01 possible: may become true for good: armed and today.year > 2029",
+    "possible: today > card.last",
+  ]
+}

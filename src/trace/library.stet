@@ -35,7 +35,9 @@ const clock_functions: List<Text> = [
 ]
 
 // These take or make functions and classes, which only the tracer knows about.
-const object_functions: List<Text> = ["isinstance", "map", "collections.namedtuple"]
+const object_functions: List<Text> = [
+  "isinstance", "map", "collections.namedtuple", "functools.partial",
+]
 
 const weekday_names = ["MONDAY", "TUESDAY", "WEDNESDAY", "THURSDAY", "FRIDAY", "SATURDAY", "SUNDAY"]
 
@@ -46,7 +48,7 @@ fn Tracer.library(edit self, name: Str) -> TermId {
   }
 
   if dates.constant(name) is some(value) { return @terms.constant(value) }
-  is_modeled = name is "datetime" | "time" | "calendar" | "collections"
+  is_modeled = name is "datetime" | "time" | "calendar" | "collections" | "functools"
     or object_functions.has(name)
     or library_functions.has(name)
     or clock_functions.has(name)
@@ -95,13 +97,12 @@ fn Tracer.call_library(edit self, name: Str, arguments: Arguments) -> TermId? {
 }
 
 fn Tracer.call_object_function(edit self, span: Span, name: Str, arguments: Arguments) -> TermId? {
-  [first, second] = arguments.positional else return none
-  match name {
-    "isinstance" => {
+  match (name, arguments.positional) {
+    ("isinstance", [first, second]) => {
       :library(type_name) = try @object(second) else return none
       @terms.apply(:builtin(:is_a), [first, @terms.constant(:text(type_name))])
     }
-    "map" => {
+    ("map", [first, second]) => {
       rows = try @rows(second)
       operands = rows.flat_map(row => [
         row.is_present,
@@ -109,7 +110,7 @@ fn Tracer.call_object_function(edit self, span: Span, name: Str, arguments: Argu
       ])
       @terms.apply(:select, operands)
     }
-    "collections.namedtuple" => {
+    ("collections.namedtuple", [_, second]) => {
       fields = match try @terms.value(second) {
         :text(names) => names.replace(",", " ").words().map(word => Text(word))
         :collection(names) => names.items.filter_map(item => item.as_text().map(word => Text(word)))
@@ -118,6 +119,7 @@ fn Tracer.call_object_function(edit self, span: Span, name: Str, arguments: Argu
 
       @add_object(:class(@add_scope(Scope { script: @script(), is_class: true, fields })))
     }
+    ("functools.partial", _) => @add_object(:partial(try @hand_on_rest(span, arguments)))
     else => none
   }
 }

@@ -50,6 +50,7 @@ type Object =
   | class(ScopeId)
   | instance(ScopeId)
   | super(ScopeId, TermId)  // `super` in a method of this class, with this `self`.
+  | partial(HandoffId)
 
 // A script's own scope has the script's position as its id.
 type Scope {
@@ -77,7 +78,11 @@ type Context {
 }
 
 // What the scripts change, which matters in places that are followed before the change is.
-type Changes { by_callbacks: Set<Text> = Set(), logs: Set<Log> = Set() }
+type Changes {
+  by_callbacks: Set<Text> = Set(),
+  logs: Set<Log> = Set(),
+  handed_on: Set<Text> = Set(),  // The functions that callbacks give to a partial or the like.
+}
 
 type Tracer {
   scripts: List<Script>,
@@ -107,6 +112,8 @@ type Tracer {
   idle_steps: Map<Definition, Int> = Map(),
   useful_steps: Int = 0,  // How often the tracer has met a date or the clock, or added to a table.
   calls: List<Definition> = [],  // The calls in progress.
+  handoffs: List<Handoff> = [],
+  resumed: Set<Place> = Set(),
 }
 
 pub fn trace(scripts: [Script]) -> Trace {
