@@ -81,7 +81,7 @@ fn Terms.age(edit self, outline: Value, older: Set<Int>) -> Value {
 }
 
 // What's known of a table on every day, with each value of the clock as a kept term.
-fn Terms.outline(edit self, id: TermId) -> Value {
+pub fn Terms.outline(edit self, id: TermId) -> Value {
   if @value(id) is some(value) { return value }
   if @outlines.get(id) is some(known) { return known }
   found: Value = match copy @get(id).form {

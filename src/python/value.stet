@@ -159,6 +159,18 @@ pub fn Value.alternatives(self) -> List<Value> {
 // Whether it's a table, or one of several tables.
 pub fn Value.is_table(self) -> Bool { @alternatives().all(value => value is :collection(_)) }
 
+// Whether it looks like a date, a year or a timestamp, or has one in it, unlike a flag or a count.
+pub fn Value.is_dated(self) -> Bool {
+  match self {
+    :date(_) | :datetime(_) | :kept(_) => true
+    :text(text) => text.bytes.count(byte => byte.is_digit()) >= 4
+    :either(values) => values.any(value => value.is_dated())
+    :collection(table) =>
+      table.items.any(item => item.is_dated()) or table.values.any(item => item.is_dated())
+    else => @number() is some(number) and number >= 1970.0
+  }
+}
+
 pub fn Value.has_kept(self) -> Bool {
   match self {
     :kept(_) => true

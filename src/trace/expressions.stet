@@ -36,7 +36,7 @@ fn Tracer.follow(edit self, id: ExpressionId) -> TermId {
     :spread(kind, source) => @as_table(kind, @follow(source))
     :formatted(source, spec) =>
       @terms.apply(:builtin(:format), [@follow(source), @terms.constant(:text(spec))])
-    :display(kind, items) => @apply(:build(kind), items)
+    :display(kind, items) => @follow_display(kind, @follow_each(items))
     :function(function) => @define_function(id, function)
     :module(name, dots) => @import_module(name, dots)
     :emit(item) => @emit(@follow(item))
@@ -50,6 +50,12 @@ fn Tracer.follow_each(edit self, ids: [ExpressionId]) -> List<TermId> { ids.map(
 fn Tracer.apply(edit self, operation: Operation, operands: [ExpressionId]) -> TermId {
   values = @follow_each(operands)
   @terms.apply(operation, values)
+}
+
+fn Tracer.follow_display(edit self, kind: Kind, take items: List<TermId>) -> TermId {
+  table = @terms.apply(:build(kind), items)
+  if items.any(item => @terms.get(item).is_uncertain) { @displays[table] = Display { kind, items } }
+  table
 }
 
 // A chain such as `first <= today <= last` is one condition.
@@ -95,7 +101,7 @@ fn Tracer.compare(edit self, link: Comparison, left: TermId, right: TermId) -> T
 
 fn Tracer.attribute(edit self, owner: TermId, name: Str) -> TermId {
   match @object(owner) {
-    some(:function(_) | :method(_, _) | :partial(_)) => unknown
+    some(:function(_) | :method(_, _) | :partial(_) | :thread(_) | :future(_, _)) => unknown
     some(:class(scope) | :instance(scope)) => @member(owner, [scope], name) else unknown
     some(:super(class, receiver)) => @member(receiver, @scopes[class].bases, name) else unknown
     some(:module(module)) => @module_member(module, name)
@@ -113,7 +119,11 @@ fn Tracer.follow_call(edit self, span: Span, call: Call) -> TermId {
 
   receiver = @follow(owner)
   arguments = @follow_arguments(call)
-  if @object(receiver) is not none { return @call(span, @attribute(receiver, name), arguments) }
+  if @object(receiver) is not none {
+    return @call_thread_method(span, receiver, name)
+      else @call(span, @attribute(receiver, name), arguments)
+  }
+
   result = if @after_method(receiver, name, arguments) is some(changed) {
     @note_added(owner, arguments)
     @change_table(owner, receiver, changed)
@@ -142,6 +152,7 @@ fn Tracer.call_method(
     return @terms.guess(fallback)
   }
 
+  if name == "submit" and @submit(span, arguments) is some(future) { return future }
   @call_watched(span, ".{name}()", arguments.after(receiver)) else @call_unknown(arguments)
 }
 
@@ -160,7 +171,7 @@ fn Tracer.call(edit self, span: Span, callee: TermId, arguments: Arguments) -> T
     some(:partial(id)) => @call_handoff(span, id, arguments)
     some(:library(name)) =>
       @call_object_function(span, name, arguments) else @call_watched(span, name, arguments)
-    some(:instance(_) | :module(_)) | none => none
+    some(:instance(_) | :module(_) | :thread(_) | :future(_, _)) | none => none
   }
 
   result else @call_unknown(arguments)

@@ -65,6 +65,10 @@ fn Tracer.is_data(self, term: TermId) -> Bool {
   not @terms.get(term).is_uncertain and @terms.value(term) is some(value) and could_be_dated(value)
 }
 
+fn Tracer.is_dated(self, term: TermId) -> Bool {
+  @terms.value(term)?.is_dated() else (not @terms.is_unknown(term))
+}
+
 fn could_be_dated(value: Value) -> Bool {
   match value {
     :int(_) | :date(_) | :datetime(_) | :kept(_) => true

@@ -2,9 +2,15 @@
 part of tracer
 
 // A function and the arguments that it's to be given.
-type Handoff { place: Place, callee: TermId, arguments: Arguments, progress: Progress = :waiting }
+type Handoff {
+  place: Place,
+  callee: TermId,
+  arguments: Arguments,
+  context: Context,
+  progress: Progress = :uncalled,
+}
 
-type Progress = waiting | done
+type Progress = uncalled | unstarted | running(List<Effect>) | done
 
 // A position in the tracer's handoffs.
 type HandoffId = Size
@@ -14,7 +20,13 @@ fn Tracer.add_handoff(edit self, span: Span, callee: TermId, arguments: Argument
     @found.handed_on.add(name)
   }
 
-  @handoffs.push(Handoff { place: Place { script: @script(), span }, callee, arguments })
+  @handoffs.push(Handoff {
+    place: Place { script: @script(), span },
+    callee,
+    arguments,
+    context: @context,
+  })
+
   @handoffs.size - 1
 }
 
@@ -51,9 +63,11 @@ fn Tracer.resume_handoffs(edit self) {
 fn Tracer.resume(edit self, place: Place, id: HandoffId) {
   @context = Context { scope: place.script }
   match @handoffs[id].progress {
-    :waiting => @run_callback(tracer => {
+    :uncalled => @run_callback(tracer => {
       _ = tracer.call_handoff(place.span, id, Arguments.unknown([]))
     })
+    :unstarted => @run_callback(tracer => { _ = tracer.call_handoff(place.span, id, Arguments {}) })
+    :running(effects) => @follow_late(id, effects)
     :done => return
   }
 

@@ -36,7 +36,8 @@ const clock_functions: List<Text> = [
 
 // These take or make functions and classes, which only the tracer knows about.
 const object_functions: List<Text> = [
-  "isinstance", "map", "collections.namedtuple", "functools.partial",
+  "isinstance", "map", "collections.namedtuple", "functools.partial", "threading.Thread",
+  "threading.Timer", "asyncio.to_thread",
 ]
 
 const weekday_names = ["MONDAY", "TUESDAY", "WEDNESDAY", "THURSDAY", "FRIDAY", "SATURDAY", "SUNDAY"]
@@ -48,7 +49,8 @@ fn Tracer.library(edit self, name: Str) -> TermId {
   }
 
   if dates.constant(name) is some(value) { return @terms.constant(value) }
-  is_modeled = name is "datetime" | "time" | "calendar" | "collections" | "functools"
+  is_modeled = name is "datetime" | "time" | "calendar" | "collections" | "functools" | "threading"
+      | "asyncio"
     or object_functions.has(name)
     or library_functions.has(name)
     or clock_functions.has(name)
@@ -119,6 +121,9 @@ fn Tracer.call_object_function(edit self, span: Span, name: Str, arguments: Argu
 
       @add_object(:class(@add_scope(Scope { script: @script(), is_class: true, fields })))
     }
+    ("threading.Thread", _) => @new_thread(span, "group target name args kwargs", arguments)
+    ("threading.Timer", _) => @new_thread(span, "interval function args kwargs", arguments)
+    ("asyncio.to_thread", _) => @start(span, try @hand_on_rest(span, arguments))
     ("functools.partial", _) => @add_object(:partial(try @hand_on_rest(span, arguments)))
     else => none
   }

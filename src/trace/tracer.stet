@@ -16,6 +16,7 @@ part loops
 part spreads
 part statements
 part tables
+part threads
 
 import ../python/builtins { Builtin }
 import ../python/dates { DateFunction }
@@ -51,6 +52,8 @@ type Object =
   | instance(ScopeId)
   | super(ScopeId, TermId)  // `super` in a method of this class, with this `self`.
   | partial(HandoffId)
+  | thread(HandoffId)
+  | future(HandoffId, TermId)  // What an executor gives, with the job's result.
 
 // A script's own scope has the script's position as its id.
 type Scope {
@@ -65,6 +68,9 @@ type Scope {
   // In a generator, each item that it yields, after the test for whether it does.
   emitted: List<TermId> = [],
 }
+
+// A table that's written out. A dict has keys and values in turn.
+type Display { kind: Kind, items: List<TermId> }
 
 // Where the tracer is, and what's known there.
 type Context {
@@ -102,6 +108,7 @@ type Tracer {
   unrolled_loops: Size = 0,
   unknown_calls: Size = 0,
   originals: Map<TermId, TermId> = Map(),  // The table that each changed one began as.
+  displays: Map<TermId, Display> = Map(),  // Those with unknown data in them, by their tables.
   thinnings: Map<Slot, Int> = Map(),
   earlier: Changes,  // What an earlier tracer found.
   found: Changes = Changes {},
