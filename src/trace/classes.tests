@@ -55,3 +55,41 @@ test "a dataclass's fields are followed" {
     "2030-02-01 becomes true for good: today > permit.last",
   ]
 }
+
+test "a field's factory reads the clock" {
+  source = """
+    from dataclasses import dataclass, field
+    VAT = \{2027: 19, 2028: 20}
+    @dataclass
+    class Sale:
+        price: int
+        at: datetime = field(default_factory=datetime.now)
+        def vat(self):
+            return self.price * VAT[self.at.year]
+    print(Sale(3).vat())
+    """
+  expect findings(source) == ["2029-01-01 table runs out, and raises KeyError: VAT[self.at.year]"]
+}
+
+test "a field's default is dated, unless a value is passed" {
+  source = """
+    from dataclasses import dataclass, field
+    @dataclass
+    class Config:
+        holidays: list = field(default_factory=lambda: [date(2027, 12, 25), date(2028, 12, 25)])
+        permit: date = field(default=date(2030, 1, 1))
+        lease: date = field(default=date(2031, 1, 1))
+    config = Config(lease=date(2032, 2, 28))
+    if date.today() in config.holidays:
+        print("closed")
+    if date.today() >= config.permit:
+        print("no permit")
+    if date.today() > config.lease:
+        print("no lease")
+    """
+  expect findings(source) == [
+    "2028-12-26 table runs out: date.today() in config.holidays",
+    "2030-01-01 becomes true for good: date.today() >= config.permit",
+    "2032-02-29 becomes true for good: date.today() > config.lease",
+  ]
+}
