@@ -93,3 +93,53 @@ test "a field's default is dated, unless a value is passed" {
     "2032-02-29 becomes true for good: date.today() > config.lease",
   ]
 }
+
+// Each of these makes a `permit`, whose fields `at` and `last` are given by AT and LAST. A call has
+// room for them at PASSED.
+fn each_permit() -> Text {
+  fields = "  at: datetime = AT\n  last: datetime = LAST\n"
+  class = "@dataclass\nclass Permit:\n  name: str\n"
+  each(
+    class + fields,
+    class + "  count: ClassVar[int] = 0\n  log: list = field(init=False)\n" + fields,
+    class + "  log: list = field(default_factory=list, kw_only=True)\n" + fields,
+    "@dataclass(kw_only=True)\nclass Base:\n  id: int = 0\n"
+      + class.replace("Permit", "Permit(Base)")
+      + fields,
+    "@dataclass\nclass Base:\n  name: str\n  _: KW_ONLY\n  id: int = 0\n"
+      + class.replace("Permit", "Permit(Base)")
+      + fields,
+    "class Base:\n  def __init__(self): pass\n" + class.replace("Permit", "Permit(Base)") + fields,
+    class.replace("Permit", "Base") + fields + "class Permit(Base): pass\n",
+    class.replace("Permit", "Base")
+      + fields
+      + "class Permit(Base):\n  def __init__(self, *given): super().__init__(*given)\n",
+  ) + "permit = Permit('beer', PASSED)\n"
+}
+
+fn permit_findings(making: Str, at: Str, last: Str, passed: Str) -> List<Text> {
+  findings(
+    "from dataclasses import *\n"
+      + making.replace("AT", at).replace("LAST", last).replace("PASSED", passed)
+      + "late = permit.at.year > 2028\nover = datetime.now() >= permit.last\n"
+      + "stale = datetime.now() - permit.at > timedelta(hours=1)"
+  )
+}
+
+test "a field gets the same calendar, whether its value is passed or is its default" {
+  set_time_limit(120s)
+  (at, last, passed) = each(
+    ("field(default_factory=datetime.now)", "field(default=datetime(2030, 1, 1))", ""),
+    (
+      "field(default=datetime.now(), repr=False)",
+      "field(init=False, default_factory=lambda: datetime(2030, 1, 1))",
+      "",
+    ),
+    ("field()", "field(default=datetime(2040, 1, 1))", "datetime.now(), datetime(2030, 1, 1)"),
+    ("None", "field(default_factory=datetime.now)", "datetime.now(), datetime(2030, 1, 1)"),
+  )
+  expect permit_findings(each_permit(), at, last, passed) == [
+    "2029-01-01 becomes true for good: permit.at.year > 2028",
+    "2030-01-01 becomes true for good: datetime.now() >= permit.last",
+  ]
+}
