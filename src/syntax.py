@@ -5,8 +5,8 @@ import sys
 import warnings
 
 from stet import (
-    Binding, Call, Class, Comparator, Comparison, Exit, Expression, Form, Function, Handler, Kind,
-    NotPython, Operator, Parameter, Passing, Span, Statement, Syntax,
+    Binding, Call, Class, Comparator, Comparison, Exit, Expression, Field, Form, Function, Handler,
+    Kind, NotPython, Operator, Parameter, Passing, Span, Statement, Syntax,
 )
 
 warnings.simplefilter("ignore")  # A script's odd escapes aren't this program's business.
@@ -103,6 +103,27 @@ def own_nodes(body):
         yield node
         if not isinstance(node, SCOPES):
             waiting.extend(ast.iter_child_nodes(node))
+
+
+def dataclass_options(node):
+    """Returns the options of a class's `@dataclass`, or none at all for another class."""
+    for decorator in node.decorator_list:
+        if last_name(getattr(decorator, "func", decorator)) == "dataclass":
+            given = getattr(decorator, "keywords", [])
+            return {"init": True} | {each.arg: getattr(each.value, "value", None) for each in given}
+    return {}
+
+
+def fields_of(node):
+    """Yields a class's annotated names, apart from those that a dataclass doesn't count."""
+    is_keyword_only = dataclass_options(node).get("kw_only") is True
+    for each in node.body:
+        if isinstance(each, ast.AnnAssign):
+            kind = last_name(each.annotation.value if isinstance(each.annotation, ast.Subscript) else each.annotation)
+            if kind == "KW_ONLY":
+                is_keyword_only = True
+            elif kind != "ClassVar":
+                yield Field(last_name(each.target), is_keyword_only)
 
 
 def literal(value):
@@ -285,8 +306,9 @@ class Writer:
             case ast.FunctionDef(name) | ast.AsyncFunctionDef(name):
                 return [self.define(node, name, self.function(node, name, node.body))]
             case ast.ClassDef(name, bases, _, body):
-                fields = [last_name(each.target) for each in body if isinstance(each, ast.AnnAssign)]
-                return [self.define(node, name, Form.new_class(Class(self.each(bases), fields, block(body))))]
+                gets_init = dataclass_options(node).get("init") is True
+                definition = Class(self.each(bases), gets_init, list(fields_of(node)), block(body))
+                return [self.define(node, name, Form.new_class(definition))]
             case ast.Import(aliases): return [self.import_module(node, alias) for alias in aliases]
             case ast.ImportFrom(_, aliases): return [self.import_name(node, alias) for alias in aliases]
         return []

@@ -87,8 +87,11 @@ pub data Function {
   body: Block,
 }
 
-// `fields` are the annotated names, which a dataclass or a NamedTuple takes as arguments.
-pub data Class { bases: List<ExpressionId>, fields: List<Text>, body: Block }
+// An annotated name, which a dataclass or a NamedTuple takes as an argument.
+pub data Field { name: Text, is_keyword_only: Bool }
+
+// `gets_init` is true for a dataclass that Python writes a constructor for.
+pub data Class { bases: List<ExpressionId>, gets_init: Bool, fields: List<Field>, body: Block }
 
 pub type Exit = returns | raises | breaks | continues
 

@@ -4,12 +4,11 @@ part of tracer
 fn Tracer.define_class(edit self, class: Class) -> TermId {
   bases = @follow_each(class.bases)
     .filter_map(base => if @object(base) is some(:class(scope)) { scope } else { none })
-  fields = bases.flat_map(base => @scopes[base].fields) + class.fields
   outer = @context
-  scope =
-    @add_scope(Scope { script: @script(), parent: outer.scope, is_class: true, bases, fields })
+  scope = @add_scope(Scope { script: @script(), parent: outer.scope, is_class: true, bases })
   @context.scope = scope
   @run_block(class.body)
+  @define_fields(scope, class)
   @context = outer
   @add_object(:class(scope))
 }
@@ -28,6 +27,10 @@ fn Tracer.find_owner(self, scopes: [ScopeId], name: Str) -> ScopeId? {
 fn Tracer.member(edit self, receiver: TermId, scopes: [ScopeId], name: Str) -> TermId? {
   owner = try @find_owner(scopes, name)
   value = @latest(try @store.get(:variable(owner, name)))
+  if @object(value) is some(:initializer(class, _)) and @object(receiver) is some(:instance(_)) {
+    return @add_object(:initializer(class, receiver))
+  }
+
   some(:function(closure)) = @object(value) else return value
   if not @scopes[owner].is_class { return value }
   match (@function(closure.definition).binding, @object(receiver)) {
@@ -44,31 +47,17 @@ fn Tracer.instantiate(edit self, class: ScopeId, arguments: Arguments) -> TermId
   scope = @add_scope(Scope { script: @scopes[class].script, bases: [class] })
   instance = @add_object(:instance(scope))
   @instances[class] = instance
-  if @find_owner([class], "__init__") is none { @assign_fields(instance, scope, arguments) }
+  if @find_owner([class], "__init__") is none { @assign_fields(class, arguments.after(instance)) }
   for name in ["__init__", "__post_init__"] {
-    if @member(instance, [class], name) is some(found)
-        and @object(found) is some(:method(closure, _)) {
-      _ = @call_function(
-        closure,
-        (if name == "__init__" { arguments } else { Arguments {} }).after(instance),
-      )
+    given = (if name == "__init__" { arguments } else { Arguments {} }).after(instance)
+    match @object(@member(instance, [class], name) else continue) {
+      some(:method(closure, _)) => _ = @call_function(closure, given)
+      some(:initializer(owner, _)) => @assign_fields(owner, given)
+      else => {}
     }
   }
 
   instance
-}
-
-// Does what the constructor of a dataclass or a NamedTuple does.
-fn Tracer.assign_fields(edit self, instance: TermId, scope: ScopeId, arguments: Arguments) {
-  // A default stays the class's own, unless something that's spread may replace it.
-  fields = (copy @scopes[@scopes[scope].bases[0]].fields).map(name => Receiver {
-    name,
-    fallback: if arguments.may_have_more() { @member(instance, [scope], name) } else { none },
-  })
-
-  for at, given in @distribute(arguments, fields) {
-    if given is some(value) { @write(:variable(scope, fields[at].name), value) }
-  }
 }
 
 // Returns the first argument for a method that nothing calls. It's an instance that the scripts

@@ -143,3 +143,29 @@ test "a field gets the same calendar, whether its value is passed or is its defa
     "2030-01-01 becomes true for good: datetime.now() >= permit.last",
   ]
 }
+
+test "each instance gets a table of its own from a factory" {
+  source = """
+    import dataclasses
+    @dataclasses.dataclass
+    class Shop:
+      days: list = dataclasses.field(default_factory=list)
+    north, south = Shop(), Shop()
+    north.days.append(date(2028, 2, 28))
+    south.days.append(date(2030, 1, 1))
+    if today in north.days: pass
+    """
+  expect findings(source) == ["2028-02-29 table runs out: today in north.days"]
+}
+
+test "a field that unknown data may fill gives a possible date" {
+  source = """
+    from dataclasses import dataclass, field
+    @dataclass
+    class Permit:
+      last: date = field({each("default=", "default_factory=lambda: ")}date(2028, 2, 28))
+      def is_over(self): return today > self.last
+    {each("Permit(**load()).is_over()", "pass")}
+    """
+  expect findings(source) == ["2028-02-29 possible: becomes true for good: today > self.last"]
+}

@@ -101,11 +101,11 @@ fn Tracer.compare(edit self, link: Comparison, left: TermId, right: TermId) -> T
 
 fn Tracer.attribute(edit self, owner: TermId, name: Str) -> TermId {
   match @object(owner) {
-    some(:function(_) | :method(_, _) | :partial(_) | :thread(_) | :future(_, _)) => unknown
     some(:class(scope) | :instance(scope)) => @member(owner, [scope], name) else unknown
     some(:super(class, receiver)) => @member(receiver, @scopes[class].bases, name) else unknown
     some(:module(module)) => @module_member(module, name)
     some(:library(prefix)) => @library("{prefix}.{name}")
+    some(_) => unknown
     none => @call_library(".{name}", Arguments { positional: [owner] }) else unknown
   }
 }
@@ -171,7 +171,14 @@ fn Tracer.call(edit self, span: Span, callee: TermId, arguments: Arguments) -> T
     some(:partial(id)) => @call_handoff(span, id, arguments)
     some(:library(name)) =>
       @call_object_function(span, name, arguments) else @call_watched(span, name, arguments)
-    some(:instance(_) | :module(_) | :thread(_) | :future(_, _)) | none => none
+    some(:initializer(class, receiver)) => {
+      @assign_fields(
+        class,
+        if receiver is some(bound) { arguments.after(bound) } else { arguments },
+      )
+      null
+    }
+    some(:instance(_) | :module(_) | :field(_, _) | :thread(_) | :future(_, _)) | none => none
   }
 
   result else @call_unknown(arguments)

@@ -37,7 +37,7 @@ const clock_functions: List<Text> = [
 // These take or make functions and classes, which only the tracer knows about.
 const object_functions: List<Text> = [
   "isinstance", "map", "collections.namedtuple", "functools.partial", "threading.Thread",
-  "threading.Timer", "asyncio.to_thread",
+  "threading.Timer", "asyncio.to_thread", "dataclasses.field",
 ]
 
 const weekday_names = ["MONDAY", "TUESDAY", "WEDNESDAY", "THURSDAY", "FRIDAY", "SATURDAY", "SUNDAY"]
@@ -50,7 +50,7 @@ fn Tracer.library(edit self, name: Str) -> TermId {
 
   if dates.constant(name) is some(value) { return @terms.constant(value) }
   is_modeled = name is "datetime" | "time" | "calendar" | "collections" | "functools" | "threading"
-      | "asyncio"
+      | "asyncio" | "dataclasses"
     or object_functions.has(name)
     or library_functions.has(name)
     or clock_functions.has(name)
@@ -113,17 +113,19 @@ fn Tracer.call_object_function(edit self, span: Span, name: Str, arguments: Argu
       @terms.apply(:select, operands)
     }
     ("collections.namedtuple", [_, second]) => {
-      fields = match try @terms.value(second) {
+      words = match try @terms.value(second) {
         :text(names) => names.replace(",", " ").words().map(word => Text(word))
         :collection(names) => names.items.filter_map(item => item.as_text().map(word => Text(word)))
         else => return none
       }
 
+      fields = words.map(word => Field { name: word })
       @add_object(:class(@add_scope(Scope { script: @script(), is_class: true, fields })))
     }
     ("threading.Thread", _) => @new_thread(span, "group target name args kwargs", arguments)
     ("threading.Timer", _) => @new_thread(span, "interval function args kwargs", arguments)
     ("asyncio.to_thread", _) => @start(span, try @hand_on_rest(span, arguments))
+    ("dataclasses.field", _) => @add_object(:field(span, arguments))
     ("functools.partial", _) => @add_object(:partial(try @hand_on_rest(span, arguments)))
     else => none
   }

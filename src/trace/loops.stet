@@ -20,7 +20,7 @@ fn Tracer.rows(edit self, table: TermId) -> List<Row>? {
       :instance(scope) = try @object(table) else return none
       fields = copy @scopes[@scopes[scope].bases[0]].fields
       if fields.is_empty() or @find_owner([scope], "__iter__") is not none { return none }
-      fields.map(name => Row { is_present: yes, item: @attribute(table, name) })
+      fields.map(field => Row { is_present: yes, item: @attribute(table, field.name) })
     }
     :applied(:select, operands) =>
       operands.chunks(2).map(entry => Row { is_present: entry[0], item: entry[1] })

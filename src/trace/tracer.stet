@@ -7,6 +7,7 @@ part changes
 part classes
 part conditions
 part expressions
+part fields
 part functions
 part handoffs
 part imports
@@ -51,6 +52,9 @@ type Object =
   | class(ScopeId)
   | instance(ScopeId)
   | super(ScopeId, TermId)  // `super` in a method of this class, with this `self`.
+  // A dataclass's `__init__`, and any bound `self`.
+  | initializer(ScopeId, TermId?)
+  | field(Span, Arguments)  // What `dataclasses.field` gives.
   | partial(HandoffId)
   | thread(HandoffId)
   | future(HandoffId, TermId)  // What an executor gives, with the job's result.
@@ -62,7 +66,7 @@ type Scope {
   is_call: Bool = false,
   is_class: Bool = false,
   bases: List<ScopeId> = [],  // A class's base classes, or an instance's class.
-  fields: List<Text> = [],
+  fields: List<Field> = [],
   globals: List<Text> = [],
   nonlocals: List<Text> = [],
   // In a generator, each item that it yields, after the test for whether it does.
