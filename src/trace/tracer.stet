@@ -18,6 +18,7 @@ part spreads
 part statements
 part tables
 part threads
+part timeouts
 
 import ../python/builtins { Builtin }
 import ../python/dates { DateFunction }
