@@ -87,6 +87,8 @@ type Judge {
   calendar: Calendar,
   recent: sampler.Recent,
   found: Map<SiteId, List<Entry>> = Map(),  // What each condition would list, if it stood alone.
+  found_days: Set<(Place, Day)> = Set(),
+  judged: Set<Place> = Set(),  // The places of the conditions that aren't cases.
 
   // The days that a table accounts for, by the value that the script gets from it. A condition that
   // uses the value isn't listed again on those.
@@ -111,9 +113,15 @@ pub fn of(trace: Trace, horizon: Horizon) -> Calendar {
   }
 
   for _, rows in loop_tests { judge.judge_rows(rows) }
-  for id, site in trace.sites {
-    if site.role is :condition(parts) and not judge.table_rows.has(id) {
-      judge.judge_condition(id, parts)
+
+  // Cases come last, because they leave out what has been found at their places.
+  for is_case in [false, true] {
+    for id, site in trace.sites {
+      if site.role is :condition(parts)
+          and site.is_case == is_case
+          and not judge.table_rows.has(id) {
+        judge.judge_condition(id, parts)
+      }
     }
   }
 
@@ -160,7 +168,7 @@ fn Judge.is_noticed(self, id: SiteId, day: Day) -> Bool {
 // A condition's parts come before it among the sites, so they've been judged already.
 fn Judge.judge_condition(edit self, id: SiteId, parts: [SiteId]) {
   timeline = @timeline(id)
-  site = @site(id)
+  site = copy @site(id)
   is_uncertain = @is_uncertain(id)
   table_days = @trace.terms.needed_for([site.term]).flat_map(term => @table_days.get(term) else [])
   var entries = days_to_list(timeline)
@@ -173,8 +181,18 @@ fn Judge.judge_condition(edit self, id: SiteId, parts: [SiteId]) {
   }
 
   entries.retain(entry => @is_noticed(id, entry.change.day))
+  if entries.is_empty() and not (site.is_case and @judged.has(site.place)) {
+    @note_rhythm(id, timeline)
+  }
+
+  if site.is_case {
+    entries.retain(entry => not @found_days.has((site.place, entry.change.day)))
+  } else {
+    @judged.add(site.place)
+    @found_days.extend(entries.map(entry => (site.place, entry.change.day)))
+  }
+
   if site.stands_alone() { @calendar.entries.extend(entries) }
-  if entries.is_empty() { @note_rhythm(id, timeline) }
   if parts.is_empty() { @note_if_undated(id, timeline) }
 
   @found[id] = entries
@@ -269,7 +287,7 @@ fn Judge.exception_on(self, id: SiteId, day: Day) -> Exception? {
 
 fn Judge.note_rhythm(edit self, id: SiteId, timeline: Timeline) {
   site = @site(id)
-  if not site.stands_alone() { return }
+  if not site.stands_alone() or site.is_past { return }
   horizon = timeline.horizon
   if timeline.outcomes[horizon.start()..].any(outcome => outcome.raises) { return }
   pattern = rhythm.of(timeline) else return
@@ -290,6 +308,7 @@ fn Judge.note_rhythm(edit self, id: SiteId, timeline: Timeline) {
 }
 
 fn Judge.note_if_undated(edit self, id: SiteId, timeline: Timeline) {
+  if @site(id).is_past or @site(id).is_timeout { return }
   if timeline.outcomes.all(outcome => outcome.is_unknown)
       and undated.may_expire(@trace.terms, @site(id).term)
       and @is_reached(id, timeline.horizon.start(), timeline.horizon.end()) {

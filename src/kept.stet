@@ -8,7 +8,7 @@ const max_lookback = 8
 
 // Returns what stands for a term in a table. It's only good as an operand of `build`.
 pub fn Terms.keep(edit self, id: TermId) -> TermId {
-  if id == unknown { return unknown }
+  if @is_blank(id) and not @is_renewed(id) { return unknown }
   @add(Term { form: :constant(:kept(Int(id))), has_kept: true })
 }
 
@@ -42,6 +42,7 @@ pub fn Terms.holds_time(self, table: TermId) -> Bool {
 pub fn Terms.past(edit self, id: TermId) -> TermId {
   @add(Term {
     form: :applied(:identity, [id]),
+    origin: if id == unknown { :clock } else { @origin(id) },
     is_uncertain: true,
     is_timed: true,
     reading: Reading { id: @next_id(), is_past: true },

@@ -64,6 +64,13 @@ pub data Site {
   // A condition that's only a part of larger ones is judged by what it does to those.
   is_part: Bool = false,
   is_tested: Bool = false,
+
+  // A case tries one of the values that a renewed variable may hold. If that's an earlier reading,
+  // only its dated changes are listed.
+  is_case: Bool = false,
+  is_past: Bool = false,
+
+  is_timeout: Bool = false,  // Whether a later turn of a loop measures a timeout here.
 }
 
 pub fn Site.stands_alone(self) -> Bool { not @is_part or @is_tested }

@@ -1,6 +1,7 @@
 // Terms are a script's values, written as expressions over the clock. What doesn't depend on the
 // clock is worked out as the term is made.
 part kept
+part renewals
 
 import ./python/dates
 import ./python/operation { Operation }
@@ -29,6 +30,10 @@ pub data Term {
   is_timed: Bool = false,    // Whether it can change in the course of a day.
   reading: Reading? = none,  // The reading of the clock that its value came from.
   has_kept: Bool = false,    // Whether its value may be a table that keeps other terms.
+  origin: Origin = :other,
+
+  // Guesses at a value that a reading may have replaced. They date what the value itself can't.
+  cases: List<TermId> = [],
 }
 
 pub type Terms {
@@ -48,10 +53,10 @@ pub fn Terms.new() -> Terms {
   Terms {
     all: [
       Term { form: :constant(:unknown), is_uncertain: true },
-      Term { form: :constant(:null) },
-      Term { form: :constant(:bool(true)) },
-      Term { form: :constant(:bool(false)) },
-      Term { form: :today },
+      Term { form: :constant(:null), origin: :written },
+      Term { form: :constant(:bool(true)), origin: :written },
+      Term { form: :constant(:bool(false)), origin: :written },
+      Term { form: :today, origin: :clock },
     ],
   }
 }
@@ -80,6 +85,7 @@ pub fn Terms.constant(edit self, take value: Value) -> TermId {
       is_uncertain: value.is_unsure(),
       has_kept: value.has_kept(),
       form: :constant(value),
+      origin: :written,
     })
   }
 }
@@ -92,7 +98,7 @@ pub fn Terms.unknown_table(edit self, kind: Kind, source: TermId) -> TermId {
 }
 
 pub fn Terms.now(edit self) -> TermId {
-  @add(Term { form: :now, is_timed: true, reading: Reading { id: @next_id() } })
+  @add(Term { form: :now, origin: :clock, is_timed: true, reading: Reading { id: @next_id() } })
 }
 
 // The value of a term that doesn't depend on the clock.
@@ -102,7 +108,10 @@ pub fn Terms.value(self, id: TermId) -> Value? {
 
 pub fn Terms.is_on_clock(self, id: TermId) -> Bool { @get(id).form is not :constant(_) }
 
-pub fn Terms.is_unknown(self, id: TermId) -> Bool { id == unknown or @get(id).form is :opaque(_) }
+// Whether a term is unknown, and wasn't made from the present reading of the clock.
+pub fn Terms.is_blank(self, id: TermId) -> Bool { @get(id).form is :constant(:unknown) }
+
+pub fn Terms.is_unknown(self, id: TermId) -> Bool { @is_blank(id) or @get(id).form is :opaque(_) }
 
 // Whether a test is true or false on every day, or none if that isn't sure.
 pub fn Terms.truth(self, id: TermId) -> Bool? {
@@ -122,6 +131,21 @@ pub fn Terms.is_guess(self, id: TermId) -> Bool {
 
 // Returns a term for a value that's probably this one, though unknown data may have replaced it.
 pub fn Terms.guess(edit self, id: TermId) -> TermId {
+  likely = @likely(id)
+  origin: Origin = if @origin(likely).has_reading() { :doubtful } else { :other }
+  if likely == unknown or @origin(likely) == origin { return likely }
+  if likely != id {
+    @all[Int(likely)].origin = origin
+    return likely
+  }
+
+  // Tables, and the values that are looked up in them, are known by their terms.
+  is_tracked = @value(id)?.is_table() else (origin == :other)
+  if is_tracked { id } else { @add(Term { ..@get(id), origin }) }
+}
+
+// Returns a guess at a value that only the scripts' own values may have replaced.
+pub fn Terms.likely(edit self, id: TermId) -> TermId {
   term = @get(id)
   if term.is_uncertain { return id }
   match term.form {
@@ -146,7 +170,10 @@ pub fn Terms.opaque(edit self, sources: [TermId]) -> TermId {
 }
 
 pub fn Terms.apply(edit self, operation: Operation, given: [TermId]) -> TermId {
-  if operation.is_strict() and given.any(id => @is_unknown(id)) { return @opaque(given) }
+  if operation.is_strict() and given.any(id => @is_unknown(id)) {
+    return @apply_to_unknown(operation, given)
+  }
+
   if operation is :subscript | :has_key and @look_up(operation, given[0], given[1]) is some(found) {
     return found
   }
@@ -158,7 +185,7 @@ fn Terms.apply_as_given(edit self, operation: Operation, given: [TermId]) -> Ter
   if given.all(id => not @is_on_clock(id)) { return @fold(operation, given) }
   if @measures_elapsed_time(operation, given) {
     @timeouts += 1
-    return unknown
+    return @blank(:other, @cases_of(operation, given))
   }
 
   var operands = copy given
@@ -168,7 +195,11 @@ fn Terms.apply_as_given(edit self, operation: Operation, given: [TermId]) -> Ter
 
   // A choice's test is no part of its value.
   sources = operands[if operation == :choice { 1 } else { 0 }..]
+  origin = @origin_of(operation, operands)
+  cases = if operation is :compare(_) { List<TermId>() } else { @cases_of(operation, operands) }
   @add(Term {
+    origin,
+    cases,
     is_uncertain: operands.any(id => @get(id).is_uncertain),
     is_timed: operands.any(id => @get(id).is_timed),
     reading: sources.filter_map(id => @get(id).reading).first(),
@@ -209,13 +240,17 @@ pub fn Terms.choose(edit self, test: TermId, if_true: TermId, if_false: TermId) 
     return if truth { if_true } else { if_false }
   }
 
+  if @is_renewed(if_true) or @is_renewed(if_false) { return @any_of([if_true, if_false]) }
   if @is_on_clock(test) and not @is_unknown(test) {
     return @apply(:choice, [test, if_true, if_false])
   }
 
   // This keeps the clock in `if day is None: day = date.today()`.
-  if if_true == null or @is_unknown(if_true) { return @guess(if_false) }
-  if if_false == null or @is_unknown(if_false) { return @guess(if_true) }
+  for (empty, other) in [(if_true, if_false), (if_false, if_true)] {
+    if empty == null { return @likely(other) }
+    if @is_unknown(empty) { return @guess(other) }
+  }
+
   @apply(:choice, [unknown, if_true, if_false])
 }
 
@@ -226,7 +261,13 @@ fn Terms.fold(edit self, operation: Operation, operands: [TermId]) -> TermId {
 
   // What comes out of one of several tables rests on the unknown data that picks the table.
   is_picked = @is_on_clock(result) and operands.any(id => @get(id).is_uncertain)
-  if has_guess or is_picked { @guess(result) } else { result }
+  guessed = if has_guess or is_picked { @likely(result) } else { result }
+  is_written = (sides_of(operation, operands) else operands).all(id => @origin(id) == :written)
+  if is_written or not @get(guessed).is_uncertain or @get(result).origin != :written {
+    guessed
+  } else {
+    @guess(guessed)
+  }
 }
 
 // The time between two readings of the clock depends on how the script runs, and not on the date.
@@ -237,14 +278,6 @@ fn Terms.measures_elapsed_time(self, operation: Operation, operands: [TermId]) -
     (some(only), none) | (none, some(only)) => only.is_past and operands.all(id => @is_on_clock(id))
     (none, none) => false
   }
-}
-
-// Where unknown data picks a fixed value or a reading of the clock, returns the first as a guess.
-pub fn Terms.unless_renewed(edit self, id: TermId) -> TermId {
-  :applied(:choice, [test, first, second]) = copy @get(id).form else return id
-  if test != unknown or @get(id).reading is none { return id }
-  fixed = [first, second].first_where(side => not @is_on_clock(side)) else return id
-  @guess(fixed)
 }
 
 // Such a term needs only one evaluation for each day.

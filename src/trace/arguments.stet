@@ -169,7 +169,7 @@ fn Tracer.from_spreads(
     found = @entry(table, key)
     has_key = @terms.apply(:has_key, [table, key])
     chosen = if value is some(otherwise) { @terms.choose(has_key, found, otherwise) } else { found }
-    value = if chosen == unknown and @terms.is_unknown(found) { found } else { chosen }
+    value = if @terms.is_blank(chosen) and @terms.is_unknown(found) { found } else { chosen }
   }
 
   value

@@ -84,8 +84,8 @@ fn Tracer.merge_values(
 
   // It would be slow to do this again and again, as for each of a loop's rows.
   is_spent = (@thinnings.get(slot) else 0) >= max_thinnings or @context.unrolled_loop is not none
-  if merged != unknown or is_spent { return merged }
-  thinned = @terms.fewer_tables(first, second) else return unknown
+  if not @terms.is_blank(merged) or is_spent { return merged }
+  thinned = @terms.fewer_tables(first, second) else return merged
   @thinnings.increment(slot)
   thinned
 }

@@ -9,7 +9,7 @@ fn Tracer.latest(self, table: TermId) -> TermId {
 }
 
 fn Tracer.write(edit self, take slot: Slot, value: TermId) {
-  if slot is :contents(original) and value != unknown { @originals[value] = original }
+  if slot is :contents(original) and not @terms.is_blank(value) { @originals[value] = original }
   if slot is :variable(scope, name) and @is_unsettled(scope, name, value) {
     return @store.set(slot, @unsettled_value(name, value))
   }
@@ -130,7 +130,7 @@ fn Tracer.popped(edit self, table: TermId, arguments: Arguments) -> TermId {
 fn Tracer.follow_calculation(edit self, operator: Operator, left: TermId, right: TermId) -> TermId {
   if operator is :add | :union {
     for (table, more) in [(left, right), (right, left)] {
-      if more == unknown and @terms.value(table) is some(:collection(_)) {
+      if @terms.is_blank(more) and @terms.value(table) is some(:collection(_)) {
         return @extended(table, more)
       }
     }

@@ -62,6 +62,7 @@ fn Tracer.follow_junction(
 fn Tracer.join(edit self, junction: Operation, left: TermId, right: TermId) -> TermId {
   // In `day or date.today()`, the right side is a fallback and not a condition.
   is_fallback = junction == :disjunction and not @site_of.has(right) and right != yes
+  if is_fallback and @terms.is_renewed(left) { return @terms.any_of([left, right]) }
   if is_fallback and @terms.is_unknown(left) { return @terms.guess(right) }
   if not @terms.is_on_clock(left) and not @terms.is_on_clock(right) {
     return @terms.apply(junction, [left, right])

@@ -53,6 +53,10 @@ fn Tracer.apply(edit self, operation: Operation, operands: [ExpressionId]) -> Te
 }
 
 fn Tracer.follow_display(edit self, kind: Kind, take items: List<TermId>) -> TermId {
+  if kind == :tuple and not items.is_empty() and items.all(item => @terms.is_renewed(item)) {
+    return @terms.apply_to_unknown(:build(kind), items)  // `(last.year, last.month)`
+  }
+
   table = @terms.apply(:build(kind), items)
   if items.any(item => @terms.get(item).is_uncertain) { @displays[table] = Display { kind, items } }
   table
@@ -73,11 +77,12 @@ fn Tracer.follow_comparison(
     }
 
     holds = @compare(link, left, right)
-
-    // A deadline that a reading of the clock may have replaced still possibly expires.
-    if holds == unknown and links.size == 1 {
-      fixed = @compare(link, @terms.unless_renewed(left), @terms.unless_renewed(right))
-      if not @terms.is_unknown(fixed) { @add_site(span, :condition([]), fixed) }
+    if link.comparator == :within {
+      @follow_cases(left, (edit tracer, case) => {
+        _ = tracer.follow_membership(span, case, right, link.is_negated)
+      })
+    } else {
+      @follow_cases(holds, (edit tracer, case) => tracer.add_site(span, :condition([]), case))
     }
 
     whole = if whole is some(earlier) {

@@ -125,9 +125,12 @@ fn Tracer.run_while(edit self, test_id: ExpressionId, body: Block) {
 }
 
 // Follows a loop's first turn. If that changes a variable that's older than the loop, it follows a
-// second, in which the variable isn't sure any more, and which stands for all the later turns.
+// second, in which the variable isn't sure any more, and which stands for all the later turns. It
+// takes a third if the second finds more that a renewed variable may hold.
 fn Tracer.run_repeatedly(edit self, turn: fn(edit Tracer)) {
-  for _ in 0..2 {
+  first_site = @sites.size
+  for number in 0..3 {
+    (turn_site, first_timeout) = (@sites.size, @timeouts.size)
     outer = @context
     mark = @mark()
     if @context.path is not none { @context.path = unknown }
@@ -138,23 +141,36 @@ fn Tracer.run_repeatedly(edit self, turn: fn(edit Tracer)) {
     for slot, written in @store.rewind(mark) {
       before = @store.get(slot) else unwritten_value(slot)
       if before == written { continue }
-      if before is not none and slot is not (:exit(_, _) | :result(_)) { has_changed = true }
-      @write(
-        slot,
-        if before is some(earlier) { @after_some_turns(slot, earlier, written) } else { written },
-      )
+      earlier = before else {
+        @write(slot, written)
+        continue
+      }
+
+      later = @after_some_turns(slot, earlier, written)
+      is_news = @adds_to_renewal(earlier, later)
+        or (number == 0 and not (@terms.is_blank(earlier) and @terms.is_blank(written)))
+      if is_news and slot is not (:exit(_, _) | :result(_)) { has_changed = true }
+      @write(slot, later)
     }
 
     @set_exit(:continues, no)
-    if not has_changed or not @has_steps_left() { return }
+    if not has_changed { return @mark_timeouts(first_site, turn_site, first_timeout) }
+    if not @has_steps_left() { return }
   }
 }
 
 fn Tracer.after_some_turns(edit self, slot: Slot, before: TermId, written: TermId) -> TermId {
   table = if slot is :variable(_, _) { @latest(written) } else { written }
-  if @terms.holds_time(table) { return @terms.aged(@unfiltered(table), before) }
-  if @terms.is_on_clock(before) or @terms.is_on_clock(written) { return unknown }
-  @terms.guess(if written == unknown { before } else { written })
+  aged = if @terms.holds_time(table) { @terms.aged(@unfiltered(table), before) } else { unknown }
+  if aged != unknown { return aged }
+  sides = [before, written]
+  if @terms.holds_time(table)
+      or sides.any(side => @terms.is_on_clock(side) or @terms.is_renewed(side)) {
+    return @terms.any_of(sides)
+  }
+
+  if sides.all(side => @terms.origin(side) == :written) { return @terms.likely(written) }
+  @terms.guess(if @terms.is_blank(written) { before } else { written })
 }
 
 // Returns a list that the clock has pruned, such as a log, with all the times that it may have.

@@ -2,6 +2,7 @@
 part of tracer
 
 fn Tracer.follow_subscript(edit self, span: Span, container: TermId, key: TermId) -> TermId {
+  @follow_cases(key, (edit tracer, case) => { _ = tracer.follow_subscript(span, container, case) })
   value = @entry(container, key)
   if @terms.is_on_clock(value) {
     has_key = @terms.apply(:has_key, [container, key])
@@ -13,7 +14,7 @@ fn Tracer.follow_subscript(edit self, span: Span, container: TermId, key: TermId
 
 // An unknown key, such as a shop's name, may pick any of a dict's entries.
 fn Tracer.entry(edit self, container: TermId, key: TermId) -> TermId {
-  if key == unknown
+  if @terms.is_blank(key)
       and @terms.value(container) is some(:collection(table))
       and table.kind == :dict {
     return @terms.guess(@terms.constant(operation.one_of(table.values)))
@@ -31,6 +32,10 @@ fn Tracer.follow_get(
   key: TermId,
   fallback: TermId,
 ) -> TermId {
+  @follow_cases(key, (edit tracer, case) => {
+    _ = tracer.follow_get(span, container, case, fallback)
+  })
+
   has_key = @terms.apply(:has_key, [container, key])
   entry = @entry(container, key)
   value = @terms.choose(has_key, entry, fallback)

@@ -56,3 +56,51 @@ test "a timeout that may count from unknown data has no date" {
     """
   expect findings(source) == ["possible: now - synced > 3600"]
 }
+
+test "a written deadline is dated wherever it meets a timeout" {
+  source = each(
+    "due = None\nwhile True:\n  if due: TEST\n  if a(): due = END\n  elif b(): due = SOON",
+    "due = None\nwhile True:\n  if due is None: due = SOON\n  elif TEST: due = END",
+    "due = SOON\nwhile True:\n  if TEST: due = min(SOON, END)",
+    "due = END\nfor card in swipes(): due = SOON\nTEST",
+    "due = END\nif a(): due = SOON\nif b(): due = SOON\nTEST",
+  )
+    .replace("END", "datetime(2029, 3, 1)")
+    .replace("SOON", "datetime.now() + timedelta(hours=1)")
+  condition = each("datetime.now() >= due", "(datetime.now() - due).days >= 0")
+  expect findings(source.replace("TEST", condition))
+    == ["2029-03-01 possible: becomes true for good: {condition}"]
+}
+
+test "an earlier turn's reading possibly meets a table's end, or a deadline" {
+  (use, words) = each(
+    ("T[last.year]", "table runs out, and raises KeyError"),
+    ("T.get(last.year)", "table runs out"),
+    ("last.year in T", "table runs out"),
+    ("last >= date(2029, 1, 1)", "becomes true for good"),
+  )
+  expect findings(
+    "T = \{2027: 7, 2028: 9}\nlast = None\nwhile True:\n  if last: {use}\n  last = today"
+  ) == ["2029-01-01 possible: {words}: {use}"]
+}
+
+test "a variable that a loop may set to something else has no date" {
+  renewal = each(
+    "due = load()",
+    "due = load() or datetime.now()",
+    "due = datetime.now().replace(2030, 1, 1)",
+    "due = load() if is_up else datetime.now(); is_up = True",
+  )
+  source = "due, is_up = datetime.now(), False\nwhile True:\n  if datetime.now() > due: {renewal}"
+  expect findings(source) == ["possible: datetime.now() > due"]
+}
+
+test "a timeout's length may be a setting" {
+  source = """
+    import time
+    last = {each("0", "time.time()")}
+    while True:
+      if time.time() - last > settings.wait: last = time.time()
+    """
+  expect findings(source).is_empty()
+}

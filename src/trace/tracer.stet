@@ -106,6 +106,7 @@ type Tracer {
   context: Context = Context { scope: 0 },
   sites: List<Site> = [],
   site_of: Map<TermId, SiteId> = Map(),
+  timeouts: List<Place> = [],  // Each test of the time since an earlier turn of a loop.
   defined: List<Closure> = [],
   instances: Map<ScopeId, TermId> = Map(),  // The latest of each class.
   steps: Int = 0,
@@ -212,6 +213,7 @@ fn Tracer.assign_variable(edit self, name: Str, value: TermId) {
 
 // Notes a site, if the clock has a part in it.
 fn Tracer.add_site(edit self, span: Span, take role: Role, term: TermId) {
+  if @terms.origin(term) == :timeout { @timeouts.push(Place { script: @script(), span }) }
   if not @terms.is_on_clock(term) { return }
   @steps += steps_per_site
   @useful_steps += 1
