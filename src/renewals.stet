@@ -31,7 +31,7 @@ pub fn Terms.deadlines(self, id: TermId) -> List<TermId> {
   @get(id).cases.filter(case => not @is_past(case))
 }
 
-fn Terms.blank(edit self, origin: Origin, take cases: List<TermId>) -> TermId {
+pub fn Terms.blank(edit self, origin: Origin, take cases: List<TermId>) -> TermId {
   if origin is :written | :other and cases.is_empty() { return unknown }
   @add(Term { form: :constant(:unknown), is_uncertain: true, origin, cases })
 }
@@ -65,7 +65,7 @@ fn Terms.origin_of_any(edit self, sides: [TermId]) -> Origin {
   if is_known and @deadlines_of_any(sides).size <= max_cases { :clock } else { :doubtful }
 }
 
-fn Terms.deadlines_of_any(edit self, sides: [TermId]) -> List<TermId> {
+pub fn Terms.deadlines_of_any(edit self, sides: [TermId]) -> List<TermId> {
   var found = List<TermId>()
   for side in sides {
     is_written = @value(side).map(value => may_be_deadline(value)) else (@origin(side) == :written)

@@ -19,6 +19,7 @@ fn Tracer.write(edit self, take slot: Slot, value: TermId) {
 
 // A callback can run at any time, so what it changes may have changed wherever it's read.
 fn Tracer.is_unsettled(self, scope: ScopeId, name: Str, value: TermId) -> Bool {
+  if @terms.is_renewed(value) { return @earlier.replaced.has(name) }
   @earlier.by_callbacks.has(name) and not @scopes[scope].is_call and not @terms.is_on_clock(value)
 }
 

@@ -190,8 +190,8 @@ fn Tracer.run_callback(edit self, callback: fn(edit Tracer)) {
   callback(edit self)
   @callback_start = none
   writes = @rewind(fork)
-  for slot, _ in writes {
-    if slot is :variable(_, name) { @found.by_callbacks.add(name) }
+  for slot, written in writes {
+    if slot is :variable(_, name) { @note_changed(name, @store.get(slot) else null, written) }
   }
 
   @merge(unknown, writes, Writes())

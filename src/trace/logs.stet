@@ -64,5 +64,5 @@ fn Tracer.unsettled_value(edit self, name: Str, value: TermId) -> TermId {
     return @terms.guess(@terms.apply(:build(table.kind), [first, past]))
   }
 
-  @terms.guess(value)
+  @renewed_by_callbacks(name, value) else @terms.guess(value)
 }

@@ -28,3 +28,20 @@ fn Tracer.mark_timeouts(edit self, first_site: SiteId, last_turn: SiteId, first_
     if places.has(site.place) { site.is_timeout = true }
   }
 }
+
+// Notes what a callback has made of a variable.
+fn Tracer.note_changed(edit self, name: Str, before: TermId, written: TermId) {
+  @found.by_callbacks.add(name)
+  after = @terms.any_of([before, written])
+  if @terms.is_renewed(after) { @found.renewed.add(name) }
+  if (@terms.origin(after) != :clock and @terms.truth(written) != false)
+      or @terms.deadlines(after).size > @terms.deadlines_of_any([before]).size {
+    @found.replaced.add(name)
+  }
+}
+
+// Returns what a variable may hold, if callbacks only renew it from the clock or clear it.
+fn Tracer.renewed_by_callbacks(edit self, name: Str, value: TermId) -> TermId? {
+  if not @earlier.renewed.has(name) or @earlier.replaced.has(name) { return none }
+  if value == null { @terms.blank(:clock, []) } else { @terms.likely(value) }
+}

@@ -104,3 +104,33 @@ test "a timeout's length may be a setting" {
     """
   expect findings(source).is_empty()
 }
+
+const timers = """
+  class Door:
+    def __init__(self):
+      self.last = FIRST
+    def poll(self):
+      if self.last and NOW - self.last > timedelta(days=1): pass
+      if is_open(): self.last = NOW
+
+  """
+
+test "a timeout that a callback starts or clears isn't listed" {
+  callback = each(
+    "  def on_open(self): self.last = NOW",
+    "  def on_shut(self): self.last = None",
+    "  def run(self):\n    while True: self.poll()",
+  )
+  source = timers + callback + each("", "\ndoor = Door()\nwhile True: door.poll()")
+  script = source.replace("FIRST", each("None", "datetime.min", "NOW"))
+  expect findings(script.replace("NOW", "datetime.now()")).is_empty()
+}
+
+test "a timeout has no date if a callback may set it to unknown data or to a deadline" {
+  value = each("message.time", "datetime(2030, 1, 1)")
+  source = timers
+    + "  def on_message(self, message): self.last = {value}\n"
+    + "door = Door()\nwhile True: door.poll()"
+  expect findings(source.replace("FIRST", each("None", "NOW")).replace("NOW", "datetime.now()"))
+    .has("possible: datetime.now() - self.last > timedelta(days=1)")
+}

@@ -91,6 +91,8 @@ type Context {
 // What the scripts change, which matters in places that are followed before the change is.
 type Changes {
   by_callbacks: Set<Text> = Set(),
+  renewed: Set<Text> = Set(),   // Those of them that may hold a reading of the clock.
+  replaced: Set<Text> = Set(),  // Those that a callback may give unknown data or a new deadline.
   logs: Set<Log> = Set(),
   handed_on: Set<Text> = Set(),  // The functions that callbacks give to a partial or the like.
 }
