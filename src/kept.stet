@@ -57,6 +57,18 @@ pub fn Terms.aged(edit self, table: TermId, before: TermId) -> TermId {
   @guess(@constant(@age(outline, older)))
 }
 
+// The same for a dict that has the day under fixed keys. All readings of the day are one term, so
+// each counts as past. Its other entries that depend on the clock become unknown.
+pub fn Terms.aged_days(edit self, table: TermId) -> TermId? {
+  if not @holds_clock(table) { return none }
+  outline = fullest(@outline(table))
+  :collection(dict) = outline else return none
+  if dict.kind != :dict or dict.items.any(key => key.has_kept()) { return none }
+  others = outline.kept_ids().filter(id => @origin(TermId(id)) != :clock)
+  days = operation.replace_kept(outline, Map.of(others, id => (id, Value.unknown)))
+  if days.has_kept() { @aged(@constant(days), null) } else { none }
+}
+
 // Picks one table from an outline. Further turns may take an entry that differs past any of its
 // alternatives, so it's unknown.
 fn fullest(outline: Value) -> Value {

@@ -163,6 +163,7 @@ fn Tracer.after_some_turns(edit self, slot: Slot, before: TermId, written: TermI
   table = if slot is :variable(_, _) { @latest(written) } else { written }
   aged = if @terms.holds_time(table) { @terms.aged(@unfiltered(table), before) } else { unknown }
   if aged != unknown { return aged }
+  if @terms.aged_days(table) is some(dict) { return dict }
   sides = [before, written]
   if @terms.holds_time(table)
       or sides.any(side => @terms.is_on_clock(side) or @terms.is_renewed(side)) {

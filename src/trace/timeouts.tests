@@ -134,3 +134,18 @@ test "a timeout has no date if a callback may set it to unknown data or to a dea
   expect findings(source.replace("FIRST", each("None", "NOW")).replace("NOW", "datetime.now()"))
     .has("possible: datetime.now() - self.last > timedelta(days=1)")
 }
+
+test "a day that a loop renews in a dict isn't listed, and hides nothing" {
+  source = """
+    state = \{"day": {each("None", "today")}, "service": date(2029, 3, 1)}
+    while True:
+      if today >= state["service"]: state["service"] = today + timedelta(days=365)
+      if today != state["day"]:
+        state["day"] = today
+        if today.year > 2029: pass
+    """
+  expect findings(source).map(line => line.replace("possible: ", "")) == [
+    `2029-03-01 becomes true for good: today >= state["service"]`,
+    "2030-01-01 becomes true for good: today.year > 2029",
+  ]
+}
