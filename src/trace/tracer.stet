@@ -6,6 +6,7 @@ part branches
 part changes
 part classes
 part conditions
+part entries
 part expressions
 part fields
 part functions
