@@ -97,6 +97,11 @@ pub fn Terms.unknown_table(edit self, kind: Kind, source: TermId) -> TermId {
   @apply(:build(kind), if kind == :dict { [more, unknown] } else { items })
 }
 
+// Returns a term that can be told from all others, which `unknown` itself can't.
+pub fn Terms.identified(edit self, id: TermId) -> TermId {
+  if id == unknown { @add(@get(unknown)) } else { id }
+}
+
 pub fn Terms.now(edit self) -> TermId {
   @add(Term { form: :now, origin: :clock, is_timed: true, reading: Reading { id: @next_id() } })
 }
@@ -241,16 +246,16 @@ pub fn Terms.choose(edit self, test: TermId, if_true: TermId, if_false: TermId) 
   }
 
   if @is_renewed(if_true) or @is_renewed(if_false) { return @any_of([if_true, if_false]) }
+  if @is_blank(if_true) and @is_blank(if_false) { return unknown }
   if @is_on_clock(test) and not @is_unknown(test) {
     return @apply(:choice, [test, if_true, if_false])
   }
 
   // This keeps the clock in `if day is None: day = date.today()`.
-  for (empty, other) in [(if_true, if_false), (if_false, if_true)] {
-    if empty == null { return @likely(other) }
-    if @is_unknown(empty) { return @guess(other) }
-  }
-
+  if if_true == null { return @likely(if_false) }
+  if if_false == null { return @likely(if_true) }
+  if @is_unknown(if_true) { return @guess(if_false) }
+  if @is_unknown(if_false) { return @guess(if_true) }
   @apply(:choice, [unknown, if_true, if_false])
 }
 

@@ -54,7 +54,7 @@ fn unwritten_value(slot: Slot) -> TermId? {
   match slot {
     :exit(_, _) => no
     :contents(original) => original
-    :variable(_, _) | :result(_) => none
+    :variable(_, _) | :entry(_) | :result(_) => none
   }
 }
 
@@ -80,6 +80,7 @@ fn Tracer.merge_values(
   first: TermId,
   second: TermId,
 ) -> TermId {
+  if slot is :entry(_) and @merge_entry(first, second) is some(value) { return value }
   merged = @terms.choose(test, first, second)
 
   // It would be slow to do this again and again, as for each of a loop's rows.

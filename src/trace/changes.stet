@@ -10,17 +10,22 @@ fn Tracer.latest(self, table: TermId) -> TermId {
 
 fn Tracer.write(edit self, take slot: Slot, value: TermId) {
   if slot is :contents(original) and not @terms.is_blank(value) { @originals[value] = original }
-  if slot is :variable(scope, name) and @is_unsettled(scope, name, value) {
-    return @store.set(slot, @unsettled_value(name, value))
+  if not @earlier.by_callbacks.is_empty()
+      and slot.name() is some(name)
+      and @is_unsettled(slot, name, value) {
+    guess = @terms.identified(@unsettled_value(name, value))
+    @unsettled.add(@original(guess))
+    return @store.set(slot, guess)
   }
 
-  @store.set(slot, value)
+  @store.set(slot, if slot is :exit(_, _) { value } else { @terms.identified(value) })
 }
 
 // A callback can run at any time, so what it changes may have changed wherever it's read.
-fn Tracer.is_unsettled(self, scope: ScopeId, name: Str, value: TermId) -> Bool {
+fn Tracer.is_unsettled(self, slot: Slot, name: Str, value: TermId) -> Bool {
   if @terms.is_renewed(value) { return @earlier.replaced.has(name) }
-  @earlier.by_callbacks.has(name) and not @scopes[scope].is_call and not @terms.is_on_clock(value)
+  is_local = slot.scope() is some(scope) and @scopes[scope].is_call
+  @earlier.by_callbacks.has(name) and not is_local and not @terms.is_on_clock(value)
 }
 
 // `owner` is the expression that gave the table.
@@ -51,6 +56,8 @@ fn Tracer.change_table(edit self, owner: ExpressionId, table: TermId, changed: T
 fn Tracer.assign_entry(edit self, owner: ExpressionId, key_id: ExpressionId, value: TermId) {
   (table, key) = (@follow(owner), @follow(key_id))
   @note_stored(owner, key, value)
+  if @terms.get(key).is_uncertain { @doubt_entries(table) }
+  @write_entry(table, @entry_key(key), value)
   @change_table(owner, table, @with_entry(table, key, value))
 }
 

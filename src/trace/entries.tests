@@ -15,3 +15,33 @@ test "the time is followed into a table that was loaded, whose other entries sta
     `possible: time.time() > state["paid_until"]`,
   ]
 }
+
+test "an attribute that a script sets is known" {
+  making = each(
+    "S = parser.parse_args(); S.now = datetime.now()",
+    "from types import SimpleNamespace; S = SimpleNamespace(now=datetime.now())",
+    "S.clock = datetime.now; S.now = S.clock()",
+  )
+  expect findings("{making}\nlate = S.now.year > 2029\nover = S.now > S.end")
+    == ["2030-01-01 becomes true for good: S.now.year > 2029", "possible: S.now > S.end"]
+}
+
+test "a timeout in a loaded table has no date, unless the script has started it" {
+  source = """
+    S = load()
+    FIRST
+    while True:
+      if S["last"] and datetime.now() - S["last"] > timedelta(1): pass
+      if pressed(): S["last"] = datetime.now()
+    """
+  expect findings(source.replace("FIRST", each("pass", "if new(): S['last'] = datetime.now()")))
+    == [`possible: datetime.now() - S["last"] > timedelta(1)`]
+  expect findings(source.replace("FIRST", "S['last'] = {each("None", "datetime.now()")}"))
+    .is_empty()
+}
+
+test "a stored flag hides nothing once other code may have changed it" {
+  change = each("S.refresh()", "refresh(S)", "def on_key(): S.armed = True", "S = load()")
+  expect findings("S = load()\nS.armed = False\n{change}\nif S.armed and today.year > 2029: pass")
+    == ["2030-01-01 possible: may become true for good: S.armed and today.year > 2029"]
+}

@@ -105,7 +105,7 @@ fn Tracer.compare(edit self, link: Comparison, left: TermId, right: TermId) -> T
 }
 
 fn Tracer.attribute(edit self, owner: TermId, name: Str) -> TermId {
-  match @object(owner) {
+  found = match @object(owner) {
     some(:class(scope) | :instance(scope)) => @member(owner, [scope], name) else unknown
     some(:super(class, receiver)) => @member(receiver, @scopes[class].bases, name) else unknown
     some(:module(module)) => @module_member(module, name)
@@ -113,6 +113,8 @@ fn Tracer.attribute(edit self, owner: TermId, name: Str) -> TermId {
     some(_) => unknown
     none => @call_library(".{name}", Arguments { positional: [owner] }) else unknown
   }
+
+  @read_entry(owner, :attribute(name), found)
 }
 
 fn Tracer.follow_call(edit self, span: Span, call: Call) -> TermId {
@@ -124,7 +126,7 @@ fn Tracer.follow_call(edit self, span: Span, call: Call) -> TermId {
 
   receiver = @follow(owner)
   arguments = @follow_arguments(call)
-  if @object(receiver) is not none {
+  if @object(receiver) is not none or @stored(receiver, :attribute(name)) is not none {
     return @call_thread_method(span, receiver, name)
       else @call(span, @attribute(receiver, name), arguments)
   }
@@ -158,7 +160,9 @@ fn Tracer.call_method(
   }
 
   if name == "submit" and @submit(span, arguments) is some(future) { return future }
-  @call_watched(span, ".{name}()", arguments.after(receiver)) else @call_unknown(arguments)
+  if @call_watched(span, ".{name}()", arguments.after(receiver)) is some(result) { return result }
+  @forget_flags(receiver)
+  @call_unknown(arguments)
 }
 
 fn Tracer.call_watched(edit self, span: Span, name: Str, arguments: Arguments) -> TermId? {
@@ -183,7 +187,8 @@ fn Tracer.call(edit self, span: Span, callee: TermId, arguments: Arguments) -> T
       )
       null
     }
-    some(:instance(_) | :module(_) | :field(_, _) | :thread(_) | :future(_, _)) | none => none
+    some(:instance(_) | :module(_) | :namespace | :field(_, _) | :thread(_) | :future(_, _))
+      | none => none
   }
 
   result else @call_unknown(arguments)
@@ -191,5 +196,6 @@ fn Tracer.call(edit self, span: Span, callee: TermId, arguments: Arguments) -> T
 
 fn Tracer.call_unknown(edit self, arguments: Arguments) -> TermId {
   @unknown_calls += 1
+  for argument in arguments.all() { @forget_flags(argument) }
   @terms.opaque(arguments.all().map(argument => @terms.last_kept(argument) else argument))
 }

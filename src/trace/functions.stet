@@ -44,7 +44,8 @@ fn Tracer.call_function(edit self, closure: Closure, arguments: Arguments) -> Te
   definition = closure.definition
   if @calls.has(definition) { return none }
   is_idle = (@idle_steps.get(definition) else 0) > max_idle_steps
-    and not arguments.all().any(argument => @terms.holds_clock(argument))
+    and not arguments.all()
+      .any(argument => @terms.holds_clock(argument) or @has_stored_dates(argument))
   if is_idle or not @has_steps_left() {
     @skipped.add(definition)
     return none
@@ -191,7 +192,7 @@ fn Tracer.run_callback(edit self, callback: fn(edit Tracer)) {
   @callback_start = none
   writes = @rewind(fork)
   for slot, written in writes {
-    if slot is :variable(_, name) { @note_changed(name, @store.get(slot) else null, written) }
+    if slot.name() is some(name) { @note_changed(name, @store.get(slot) else null, written) }
   }
 
   @merge(unknown, writes, Writes())

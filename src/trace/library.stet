@@ -37,7 +37,13 @@ const clock_functions: List<Text> = [
 // These take or make functions and classes, which only the tracer knows about.
 const object_functions: List<Text> = [
   "isinstance", "map", "collections.namedtuple", "functools.partial", "threading.Thread",
-  "threading.Timer", "asyncio.to_thread", "dataclasses.field",
+  "threading.Timer", "asyncio.to_thread", "dataclasses.field", "types.SimpleNamespace", "getattr",
+  "setattr",
+]
+
+const library_modules: List<Text> = [
+  "datetime", "time", "calendar", "collections", "functools", "threading", "asyncio", "dataclasses",
+  "types",
 ]
 
 const weekday_names = ["MONDAY", "TUESDAY", "WEDNESDAY", "THURSDAY", "FRIDAY", "SATURDAY", "SUNDAY"]
@@ -49,8 +55,7 @@ fn Tracer.library(edit self, name: Str) -> TermId {
   }
 
   if dates.constant(name) is some(value) { return @terms.constant(value) }
-  is_modeled = name is "datetime" | "time" | "calendar" | "collections" | "functools" | "threading"
-      | "asyncio" | "dataclasses"
+  is_modeled = library_modules.has(name)
     or object_functions.has(name)
     or library_functions.has(name)
     or clock_functions.has(name)
@@ -126,6 +131,15 @@ fn Tracer.call_object_function(edit self, span: Span, name: Str, arguments: Argu
     ("threading.Timer", _) => @new_thread(span, "interval function args kwargs", arguments)
     ("asyncio.to_thread", _) => @start(span, try @hand_on_rest(span, arguments))
     ("dataclasses.field", _) => @add_object(:field(span, arguments))
+    ("types.SimpleNamespace", _) => @new_namespace(arguments)
+    ("setattr", [owner, key, value]) if @entry_key(key) is :name(attribute) => {
+      @assign_attribute(owner, attribute, value)
+      null
+    }
+    ("getattr", [owner, key, ..]) if @entry_key(key) is :name(attribute) => {
+      value = @attribute(owner, attribute)
+      if @is_dated(value) { value } else { none }
+    }
     ("functools.partial", _) => @add_object(:partial(try @hand_on_rest(span, arguments)))
     else => none
   }

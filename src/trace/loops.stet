@@ -160,7 +160,12 @@ fn Tracer.run_repeatedly(edit self, turn: fn(edit Tracer)) {
 }
 
 fn Tracer.after_some_turns(edit self, slot: Slot, before: TermId, written: TermId) -> TermId {
-  table = if slot is :variable(_, _) { @latest(written) } else { written }
+  if slot is :entry(_) and @merge_entry(before, written) is some(value) { return value }
+  if @terms.is_blank(before) and @terms.is_blank(written) {
+    return @merge_values(slot, unknown, before, written)
+  }
+
+  table = if slot is :variable(_, _) | :entry(_) { @latest(written) } else { written }
   aged = if @terms.holds_time(table) { @terms.aged(@unfiltered(table), before) } else { unknown }
   if aged != unknown { return aged }
   if @terms.aged_days(table) is some(dict) { return dict }

@@ -70,13 +70,17 @@ fn Tracer.assign(edit self, target: ExpressionId, value: TermId) {
   match syntax.expression(target).form {
     :variable(name) => @assign_variable(name, value)
     :subscript(owner, key) => @assign_entry(owner, key, value)
-    :attribute(owner, name) => match @object(@follow(owner)) {
-      some(:class(scope) | :instance(scope)) => @write(:variable(scope, name), value)
-      some(:module(module)) if @modules.script(module) is some(script) =>
-        @write(:variable(script, name), value)
-      else => {}
-    }
+    :attribute(owner, name) => @assign_attribute(@follow(owner), name, value)
     :display(_, targets) => @unpack(targets, value)
     else => {}
+  }
+}
+
+fn Tracer.assign_attribute(edit self, owner: TermId, name: Str, value: TermId) {
+  match @object(owner) {
+    some(:class(scope) | :instance(scope)) => @write(:variable(scope, name), value)
+    some(:module(module)) if @modules.script(module) is some(script) =>
+      @write(:variable(script, name), value)
+    else => @write_entry(owner, :attribute(name), value)
   }
 }

@@ -6,8 +6,15 @@ import ../terms { TermId }
 // A position in the tracer's list of scopes.
 pub type ScopeId = Size
 
+// What an entry is stored under. A key that isn't written out is known by its term.
+pub type EntryKey = attribute(Text) | name(Text) | index(Int) | term(TermId)
+
+// An entry of unknown data. `root` is the outermost table or object that its owner was found in.
+pub data Entry { root: TermId, owner: TermId, key: EntryKey }
+
 pub type Slot =
   | variable(ScopeId, Text)
+  | entry(Entry)
   | contents(TermId)     // What a table holds now, by the term that first made it.
   | result(ScopeId)      // What a call returns.
   | exit(ScopeId, Exit)  // Whether such a statement has run, and is skipping what follows it.
@@ -15,7 +22,16 @@ pub type Slot =
 pub fn Slot.scope(self) -> ScopeId? {
   match self {
     :variable(scope, _) | :result(scope) | :exit(scope, _) => scope
-    :contents(_) => none
+    :contents(_) | :entry(_) => none
+  }
+}
+
+// What a slot is called in every run of the tracer.
+pub fn Slot.name(self) -> Text? {
+  match self {
+    :variable(_, name) | :entry(Entry { key: :attribute(name), .. }) => name
+    :entry(Entry { key: :name(name), .. }) => "[{name}]"
+    else => none
   }
 }
 
@@ -36,6 +52,9 @@ pub fn Store.set(edit self, take slot: Slot, value: TermId) {
   @journal.push((slot, @get(slot)))
   @values[slot] = value
 }
+
+// Gives a slot the value that it's had all along.
+pub fn Store.begin_with(edit self, take slot: Slot, value: TermId) { @values[slot] = value }
 
 pub fn Store.mark(self, scopes: Size, next_term: TermId) -> Mark {
   Mark { writes: @journal.size, scopes, next_term }
@@ -59,6 +78,7 @@ pub fn Store.rewind(edit self, mark: Mark) -> Writes {
   for (slot, before) in reverse @journal.split_off(mark.writes) {
     if slot.scope() is some(scope) and scope >= mark.scopes { continue }
     if slot is :contents(table) and table >= mark.next_term { continue }
+    if slot is :entry(entry) and entry.root >= mark.next_term { continue }
     _ = writes.get_or_insert(slot, @values[slot])
     if before is some(value) { @values[slot] = value } else { _ = @values.swap_remove(slot) }
   }

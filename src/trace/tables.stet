@@ -5,7 +5,7 @@ fn Tracer.follow_subscript(edit self, span: Span, container: TermId, key: TermId
   @follow_cases(key, (edit tracer, case) => { _ = tracer.follow_subscript(span, container, case) })
   value = @entry(container, key)
   if @terms.is_on_clock(value) {
-    has_key = @terms.apply(:has_key, [container, key])
+    has_key = @has_key(container, key)
     @add_raising_site(span, :lookup(Lookup { table: container, value, raises: true }), has_key)
   }
 
@@ -21,7 +21,13 @@ fn Tracer.entry(edit self, container: TermId, key: TermId) -> TermId {
   }
 
   found = @terms.apply(:subscript, [container, key])
-  if found == unknown { @terms.maybe_kept(container, key) else unknown } else { found }
+  kept = if found == unknown { @terms.maybe_kept(container, key) } else { none }
+  @read_entry(container, @entry_key(key), kept else found)
+}
+
+fn Tracer.has_key(edit self, container: TermId, key: TermId) -> TermId {
+  if @stored(container, @entry_key(key)) is not none { return yes }
+  @terms.apply(:has_key, [container, key])
 }
 
 // `dict.get(key, fallback)`
@@ -36,7 +42,7 @@ fn Tracer.follow_get(
     _ = tracer.follow_get(span, container, case, fallback)
   })
 
-  has_key = @terms.apply(:has_key, [container, key])
+  has_key = @has_key(container, key)
   entry = @entry(container, key)
   value = @terms.choose(has_key, entry, fallback)
   if @terms.is_on_clock(key) {

@@ -34,7 +34,7 @@ import ../syntax {
 }
 import ../terms { TermId, Terms, no, null, unknown, yes }
 import ./modules { Modules }
-import ./store { Mark, ScopeId, Slot, Store, Writes }
+import ./store { Entry, EntryKey, Mark, ScopeId, Slot, Store, Writes }
 
 // Following each call and each row can take exponential time. So a script's top level, and each
 // callback, gets this many steps, after which calls and tables' rows are treated as unknown.
@@ -57,6 +57,7 @@ type Object =
   // A dataclass's `__init__`, and any bound `self`.
   | initializer(ScopeId, TermId?)
   | field(Span, Arguments)  // What `dataclasses.field` gives.
+  | namespace               // A `SimpleNamespace`.
   | partial(HandoffId)
   | thread(HandoffId)
   | future(HandoffId, TermId)  // What an executor gives, with the job's result.
@@ -106,6 +107,12 @@ type Tracer {
   terms: Terms = Terms.new(),
   store: Store = Store.new(),
   objects: List<Object> = [],
+  object_terms: List<TermId> = [],     // The term that each object was made with.
+  roots: Map<TermId, TermId> = Map(),  // The root of each unknown that was found in an entry.
+  // The written keys that an owner has been given.
+  stored_keys: Map<TermId, Set<EntryKey>> = Map(),
+  undefined_names: Map<(Size, Text), TermId> = Map(),
+  unsettled: Set<TermId> = Set(),  // The guesses at what callbacks may have changed.
   context: Context = Context { scope: 0 },
   sites: List<Site> = [],
   site_of: Map<TermId, SiteId> = Map(),
@@ -173,7 +180,9 @@ fn Tracer.span(self, id: ExpressionId) -> Span { @scripts[@script()].syntax.expr
 
 fn Tracer.add_object(edit self, take object: Object) -> TermId {
   @objects.push(object)
-  @terms.constant(:object(@objects.size - 1))
+  term = @terms.constant(:object(@objects.size - 1))
+  @object_terms.push(term)
+  term
 }
 
 fn Tracer.object(self, term: TermId) -> Object? {
@@ -198,7 +207,7 @@ fn Tracer.variable(edit self, name: Str) -> TermId {
   if library_functions.has(name) or object_functions.has(name) {
     @add_object(:library(name))
   } else {
-    unknown
+    @undefined(name)
   }
 }
 
