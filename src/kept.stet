@@ -8,7 +8,11 @@ const max_lookback = 8
 
 // Returns what stands for a term in a table. It's only good as an operand of `build`.
 pub fn Terms.keep(edit self, id: TermId) -> TermId {
-  if @is_blank(id) and not @is_renewed(id) { return unknown }
+  if @is_blank(id) and not @is_renewed(id) { unknown } else { @refer_to(id) }
+}
+
+// The same, even for unknown data.
+pub fn Terms.refer_to(edit self, id: TermId) -> TermId {
   @add(Term { form: :constant(:kept(Int(id))), has_kept: true })
 }
 

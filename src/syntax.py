@@ -287,6 +287,7 @@ class Writer:
             case ast.AnnAssign(target, _, value) if value: return [Statement.assign([one(target)], one(value))]
             case ast.AugAssign(target, op, value):
                 return [Statement.assign([one(target)], one(made(ast.BinOp(target, op, value), node)))]
+            case ast.Delete(targets): return [Statement.delete(one(each)) for each in targets]
             case ast.If(test, body, orelse): return [Statement.branch(one(test), block(body), block(orelse))]
             case ast.Assert(test):
                 failure = self.add_statements([Statement.leave(Exit.raises, self.add(node, Form.null))])

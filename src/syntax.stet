@@ -106,6 +106,7 @@ pub type Statement =
   | for_loop(ExpressionId, ExpressionId, Block, Block)
   | attempt(Block, List<Handler>, Block, Block)  // The last blocks are its `else` and `finally`.
   | leave(Exit, ExpressionId)
+  | delete(ExpressionId)
   | import_all(ExpressionId)
 
 pub fn Syntax.expression(self, id: ExpressionId) -> read Expression { @expressions[Int(id)] }

@@ -71,12 +71,18 @@ fn Tracer.follow_arguments(edit self, call: Call) -> Arguments {
 
 // `**table`
 fn Tracer.spread_keywords(edit self, edit arguments: Arguments, table: TermId) {
+  stored = @stored_keywords(table)
+  arguments.keywords.extend(stored)
   outline = @terms.outlined(table) else table
   some(:collection(dict)) = @terms.value(outline) else return arguments.keyword_tables.push(table)
   if @terms.is_guess(outline) { arguments.is_guess = true }
   for key in dict.items {
     if key is :text(name) {
-      arguments.keywords.push((name, @entry(outline, @terms.constant(key))))
+      if stored.any(((other, _)) => other == name) { continue }
+      found = @entry(outline, @terms.constant(key))
+      is_lost = @terms.is_blank(found) and outline != table  // An outline has no entries.
+      value = if is_lost { @read_entry(table, :name(name), unknown) } else { found }
+      arguments.keywords.push((name, value))
     } else {
       arguments.keyword_tables.push_unique(unknown)
     }
@@ -118,12 +124,12 @@ fn Tracer.other_keywords(edit self, arguments: Arguments, parameters: [Receiver]
   var entries = List<TermId>()
   for (name, value) in arguments.keywords {
     if not parameters.any(parameter => parameter.passing.takes_keyword and parameter.name == name) {
-      entries.extend([@terms.constant(:text(name)), @terms.keep(value)])
+      entries.extend([@terms.constant(:text(name)), value])
     }
   }
 
   if entries.is_empty() and arguments.keyword_tables is [only] { return only }
-  var others = @terms.apply(:build(:dict), entries)
+  var others = @build_kept(:dict, entries)
   for table in arguments.keyword_tables {
     others = @terms.apply(:calculate(:union), [others, @as_table(:dict, table)])
   }

@@ -81,7 +81,7 @@ fn Tracer.merge_values(
   second: TermId,
 ) -> TermId {
   if slot is :entry(_) and @merge_entry(first, second) is some(value) { return value }
-  merged = @terms.choose(test, first, second)
+  merged = @with_entries_of(@terms.choose(test, first, second), [first, second])
 
   // It would be slow to do this again and again, as for each of a loop's rows.
   is_spent = (@thinnings.get(slot) else 0) >= max_thinnings or @context.unrolled_loop is not none

@@ -24,6 +24,12 @@ fn Tracer.write(edit self, take slot: Slot, value: TermId) {
 // A callback can run at any time, so what it changes may have changed wherever it's read.
 fn Tracer.is_unsettled(self, slot: Slot, name: Str, value: TermId) -> Bool {
   if @terms.is_renewed(value) { return @earlier.replaced.has(name) }
+  if slot is :entry(_)
+      and @callback_start is not none
+      and (@is_dated(value) or @object(value) is not none) {
+    return false
+  }
+
   is_local = slot.scope() is some(scope) and @scopes[scope].is_call
   @earlier.by_callbacks.has(name) and not is_local and not @terms.is_on_clock(value)
 }
@@ -63,6 +69,7 @@ fn Tracer.assign_entry(edit self, owner: ExpressionId, key_id: ExpressionId, val
 
 // Returns what stands for a value in a table.
 fn Tracer.as_stored(edit self, value: TermId) -> TermId {
+  if @terms.is_blank(value) and @has_stored_dates(value) { return @terms.refer_to(value) }
   if @terms.get(value).is_timed { @terms.keep(value) } else { value }
 }
 
@@ -136,6 +143,13 @@ fn Tracer.popped(edit self, table: TermId, arguments: Arguments) -> TermId {
 }
 
 fn Tracer.follow_calculation(edit self, operator: Operator, left: TermId, right: TermId) -> TermId {
+  if operator == :union
+      and @terms.is_blank(left)
+      and @terms.outline(right).is_table()
+      and (@terms.is_on_clock(right) or @has_stored_dates(left)) {
+    return @extended(@as_table(:dict, left), right)
+  }
+
   if operator is :add | :union {
     for (table, more) in [(left, right), (right, left)] {
       if @terms.is_blank(more) and @terms.value(table) is some(:collection(_)) {

@@ -42,14 +42,53 @@ fn Tracer.stored(self, owner: TermId, key: EntryKey) -> TermId? {
 fn Tracer.read_entry(edit self, owner: TermId, key: EntryKey, found: TermId) -> TermId {
   if owner == unknown or key == :term(unknown) { return found }
   if @stored(owner, key) is some(value) { return value }
+  if @terms.get(owner).form is :constant(:object(number))
+      and @stored(@object_terms[number], key) is some(value) {
+    return @or_unknown(value)  // The owner is only a guess at this object.
+  }
+
+  if key is :term(id) and @terms.is_on_clock(id) { return found }
   is_outside = found == unknown or (@terms.is_unknown(found) and @terms.is_on_clock(owner))
-  if not is_outside or (key is :term(id) and @terms.is_on_clock(id)) { return found }
+  if not is_outside and not @is_loaded(found) { return found }
   entry = @entry_of(owner, key)
-  @store.get(:entry(entry)) else {
-    first = @terms.identified(found)
-    @roots[first] = entry.root
-    @store.begin_with(:entry(entry), first)
-    first
+  if @store.get(:entry(entry)) is some(value) {
+    return if is_outside { value } else { found }
+  }
+
+  // From now on, this entry gives the same term each time.
+  if @displayed_item(owner, key) is some(item)
+      and @is_loaded(item)
+      and @terms.get(item).form == @terms.get(found).form {
+    @begin_entry(entry, item)
+    return @latest(item)
+  }
+
+  if not is_outside { return found }
+  first = @terms.identified(found)
+  @roots[first] = entry.root
+  @begin_entry(entry, first)
+  first
+}
+
+fn Tracer.begin_entry(edit self, entry: Entry, value: TermId) {
+  @store.begin_with(:entry(entry), value)
+  if entry.key is not :term(_) { @entry_keys.get_or_insert(entry.owner, []).push(entry.key) }
+}
+
+// Whether a term is unknown data, or a table that it may have replaced.
+fn Tracer.is_loaded(self, term: TermId) -> Bool {
+  if @terms.is_blank(term) { return term != unknown }
+  @terms.is_guess(term) and @terms.get(term).form is :constant(:collection(_))
+}
+
+// The term that a table was written out with under a key. A list's places may have moved since.
+fn Tracer.displayed_item(self, table: TermId, key: EntryKey) -> TermId? {
+  Display { kind, items } =
+    try @displays.get(if key is :index(_) { table } else { @original(table) })
+  match key {
+    _ if kind == :dict => (try items.chunks(2).first_where(pair => @entry_key(pair[0]) == key))[1]
+    :index(index) => try items.get(if index < 0 { items.size + index } else { index })
+    else => none
   }
 }
 
@@ -62,13 +101,24 @@ fn Tracer.write_entry(edit self, owner: TermId, key: EntryKey, value: TermId) {
     or (@has_no_contents(owner) and key is not :term(_))
     or (@terms.get(owner).is_uncertain
       and @is_dated(value)
-      and (@terms.is_on_clock(value) or not @unsettled.has(entry.owner)))
-  if not is_needed and @store.get(:entry(entry)) is none { return }
-  if @store.get(:entry(entry)) is none {
-    @store.begin_with(:entry(entry), @terms.identified(unknown))
+      and (@terms.is_on_clock(value)
+        or @callback_start is not none
+        or not @unsettled.has(entry.owner)))
+  held = @store.get(:entry(entry))
+  if held is none {
+    if not is_needed { return }
+    @begin_entry(entry, @terms.identified(unknown))
   }
 
-  if key is not :term(_) { @stored_keys.get_or_insert(entry.owner, Set()).add(key) }
+  // A table that's put back after a change is still the same table.
+  if held is some(table) and @original(table) == @original(value) {
+    return @write(:entry(entry), table)
+  }
+
+  if is_needed and key is not :term(_) and (not @terms.is_unknown(value) or @is_dated(value)) {
+    @stored_keys.get_or_insert(entry.owner, Set()).add(key)
+  }
+
   @write(:entry(entry), if is_needed { value } else { unknown })
 }
 
@@ -76,7 +126,7 @@ fn Tracer.has_no_contents(self, owner: TermId) -> Bool {
   @terms.is_unknown(owner) or @object(owner) is not none
 }
 
-// Each written key that the scripts have stored something under, with what's there now.
+// Each written key that the scripts have stored a known value under, with what's there now.
 fn Tracer.stored_entries(self, owner: TermId) -> List<(EntryKey, TermId)> {
   keys = @stored_keys.get(@holder(owner)) else return []
   keys.filter_map(key => (copy key, @latest(try @store.get(:entry(@entry_of(owner, key))))))
@@ -118,6 +168,89 @@ fn Tracer.doubt_entries(edit self, owner: TermId) {
       @write_entry(owner, key, if @has_no_contents(owner) { @or_unknown(value) } else { unknown })
     }
   }
+}
+
+// Does to a table's entries what one of its methods does. Returns what that gives, if it's known.
+fn Tracer.change_entries(edit self, table: TermId, method: Str, arguments: Arguments) -> TermId? {
+  if not @terms.get(table).is_uncertain and not @entry_keys.has(@holder(table)) { return none }
+  match (method, arguments.positional) {
+    ("update", sources) => {
+      var given = copy arguments
+      for source in sources { @spread_keywords(edit given, @itemized(source)) }
+      if given.may_have_more() { @doubt_entries(table) }
+      if given.keywords.is_empty() { @forget_flags(table) }
+      for (name, value) in given.keywords { @write_entry(table, :name(name), value) }
+    }
+    ("setdefault", [key, fallback]) if @terms.is_unknown(table) => {
+      held = @entry(table, key)
+      if not @terms.is_unknown(held) or not @is_dated(fallback) { return held }
+      value = @or_unknown(fallback)
+      @write_entry(table, @entry_key(key), value)
+      return value
+    }
+    ("setdefault", [key, fallback]) if @is_loaded(table) and not @is_dated(fallback) =>
+      return @read_entry(table, @entry_key(key), unknown)
+    ("pop", [key, ..]) if @entry_key(key) is :name(name) => {
+      value = @stored(table, :name(name))
+      @write_entry(table, :name(name), unknown)
+      return value
+    }
+    else => {
+      keys = @entry_keys.get(@holder(table))?.filter(key => is_moved(key, method)) else []
+      for key in keys { @write_entry(table, key, unknown) }
+      @forget_flags(table)
+    }
+  }
+
+  none
+}
+
+// `del owner[key]` or `del owner.name`
+fn Tracer.delete(edit self, target: ExpressionId) {
+  syntax = @syntax()
+  match syntax.expression(target).form {
+    :subscript(owner, key) => @write_entry(@follow(owner), @entry_key(@follow(key)), unknown)
+    :attribute(owner, name) => @write_entry(@follow(owner), :attribute(name), unknown)
+    else => {}
+  }
+}
+
+// Whether a method may leave something else under a key.
+fn is_moved(key: EntryKey, method: Str) -> Bool {
+  :index(index) = key else return method == "clear"
+  index < 0 or method is not ("append" | "extend" | "setdefault")
+}
+
+// `table.copy()` or `dict(table)`, if times or dates are stored in it.
+fn Tracer.copy_entries(edit self, table: TermId) -> TermId? {
+  if not @has_stored_dates(table) { return none }
+  duplicate = @terms.identified(@terms.apply(:builtin(:duplicate), [table]))
+  for (key, value) in @stored_entries(table) { @write_entry(duplicate, key, value) }
+  duplicate
+}
+
+// The entries that `**table` passes on, as far as the scripts have stored them.
+fn Tracer.stored_keywords(self, table: TermId) -> List<(Text, TermId)> {
+  @stored_entries(table).filter_map(((key, value)) => {
+    :name(name) = key else return none
+    if @terms.is_unknown(value) and not @terms.is_renewed(value) {
+      none
+    } else {
+      (copy name, value)
+    }
+  })
+}
+
+// Where a variable is one of two tables, their merged form possibly has what's stored in either.
+fn Tracer.with_entries_of(edit self, merged: TermId, sides: [TermId]) -> TermId {
+  if not sides.any(side => @has_stored_dates(side)) { return merged }
+  if sides.any(side => @holder(side) == @holder(merged) and side != unknown) { return merged }
+  whole = @terms.identified(merged)
+  for (key, value) in sides.flat_map(side => @stored_entries(side)) {
+    if @is_dated(value) { @write_entry(whole, key, @or_unknown(value)) }
+  }
+
+  whole
 }
 
 fn Tracer.new_namespace(edit self, arguments: Arguments) -> TermId {

@@ -45,3 +45,41 @@ test "a stored flag hides nothing once other code may have changed it" {
   expect findings("S = load()\nS.armed = False\n{change}\nif S.armed and today.year > 2029: pass")
     == ["2030-01-01 possible: may become true for good: S.armed and today.year > 2029"]
 }
+
+const stored = "S = load()\nS['now'] = datetime.now()\nS['end'] = date(2028, 2, 28)\n"
+const reading = "\nlate = S['now'].year > 2029\nover = today > S['end']"
+
+test "what's stored goes along with its table" {
+  passing = each(
+    "S = dict(S)",
+    "S = \{**S, 'card': 7}",
+    "S |= \{'at': datetime.now()}",
+    "sales = []; sales.append(S); S = sales[0]",
+    "S, _ = S, 0",
+    "if 'now' not in S: S = load()",
+  )
+  expect findings(stored + passing + reading) == [
+    "2028-02-29 becomes true for good: today > S['end']",
+    "2030-01-01 becomes true for good: S['now'].year > 2029",
+  ]
+}
+
+test "what unknown data may have replaced is possible" {
+  change = each(
+    "S.update(load())",
+    "for key, value in load(): S[key] = value",
+    "if changed(): S = load()",
+    "while changed(): S = load()",
+    "S = load(); S.setdefault('now', datetime.now()); S.setdefault('end', date(2028, 2, 28))",
+  )
+  expect findings(stored + change + reading) == [
+    "2028-02-29 possible: becomes true for good: today > S['end']",
+    "2030-01-01 possible: becomes true for good: S['now'].year > 2029",
+  ]
+}
+
+test "what has been replaced or removed is unknown again" {
+  change =
+    each("S = load()", "S.clear()", "del S['now'], S['end']", "S.pop('now'); S['end'] = read()")
+  expect findings(stored + change + reading) == ["possible: today > S['end']"]
+}

@@ -57,7 +57,11 @@ fn Tracer.follow_display(edit self, kind: Kind, take items: List<TermId>) -> Ter
     return @terms.apply_to_unknown(:build(kind), items)  // `(last.year, last.month)`
   }
 
-  table = @terms.apply(:build(kind), items)
+  @displayed(@terms.apply(:build(kind), items), kind, items)
+}
+
+// Remembers the terms that a table was made of, since its value has lost those of unknown data.
+fn Tracer.displayed(edit self, table: TermId, kind: Kind, take items: List<TermId>) -> TermId {
   if items.any(item => @terms.get(item).is_uncertain) { @displays[table] = Display { kind, items } }
   table
 }
@@ -100,7 +104,10 @@ fn Tracer.follow_comparison(
 }
 
 fn Tracer.compare(edit self, link: Comparison, left: TermId, right: TermId) -> TermId {
-  holds = @terms.apply(:compare(link.comparator), [left, right])
+  is_stored = link.comparator == :within
+    and @entry_key(left) is :name(name)
+    and @stored(right, :name(name)) is not none
+  holds = if is_stored { yes } else { @terms.apply(:compare(link.comparator), [left, right]) }
   if link.is_negated { @terms.apply(:negation, [holds]) } else { holds }
 }
 
@@ -133,8 +140,9 @@ fn Tracer.follow_call(edit self, span: Span, call: Call) -> TermId {
 
   result = if @after_method(receiver, name, arguments) is some(changed) {
     @note_added(owner, arguments)
+    stored = @change_entries(receiver, name, arguments)
     @change_table(owner, receiver, changed)
-    if name == "pop" { @popped(receiver, arguments) } else { unknown }
+    stored else (if name == "pop" { @popped(receiver, arguments) } else { unknown })
   } else {
     @call_method(span, receiver, name, arguments)
   }

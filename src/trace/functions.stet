@@ -67,6 +67,7 @@ fn Tracer.is_data(self, term: TermId) -> Bool {
 }
 
 fn Tracer.is_dated(self, term: TermId) -> Bool {
+  if @terms.is_renewed(term) { return true }
   @terms.value(term)?.is_dated() else (not @terms.is_unknown(term))
 }
 

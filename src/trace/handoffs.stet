@@ -2,15 +2,9 @@
 part of tracer
 
 // A function and the arguments that it's to be given.
-type Handoff {
-  place: Place,
-  callee: TermId,
-  arguments: Arguments,
-  context: Context,
-  progress: Progress = :uncalled,
-}
+type Handoff { place: Place, callee: TermId, arguments: Arguments, progress: Progress = :uncalled }
 
-type Progress = uncalled | unstarted | running(List<Effect>) | done
+type Progress = uncalled | unstarted | running(Context, List<Effect>) | done
 
 // A position in the tracer's handoffs.
 type HandoffId = Size
@@ -20,12 +14,7 @@ fn Tracer.add_handoff(edit self, span: Span, callee: TermId, arguments: Argument
     @found.handed_on.add(name)
   }
 
-  @handoffs.push(Handoff {
-    place: Place { script: @script(), span },
-    callee,
-    arguments,
-    context: @context,
-  })
+  @handoffs.push(Handoff { place: Place { script: @script(), span }, callee, arguments })
 
   @handoffs.size - 1
 }
@@ -67,7 +56,7 @@ fn Tracer.resume(edit self, place: Place, id: HandoffId) {
       _ = tracer.call_handoff(place.span, id, Arguments.unknown([]))
     })
     :unstarted => @run_callback(tracer => { _ = tracer.call_handoff(place.span, id, Arguments {}) })
-    :running(effects) => @follow_late(id, effects)
+    :running(context, effects) => @follow_late(id, context, effects)
     :done => return
   }
 

@@ -74,6 +74,13 @@ fn Tracer.call_library(edit self, name: Str, arguments: Arguments) -> TermId? {
     }
   }
 
+  if name is "dict" | ".copy()"
+      and arguments.all().size == 1
+      and arguments.positional is [table]
+      and @copy_entries(table) is some(duplicate) {
+    return duplicate
+  }
+
   if name == "dict" and arguments.has_keywords() and arguments.rest.is_empty() {
     entries = @other_keywords(arguments, [])
     base = arguments.positional.first() else return entries

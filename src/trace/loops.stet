@@ -10,8 +10,12 @@ fn Tracer.rows(edit self, table: TermId) -> List<Row>? {
   match term.form {
     :constant(:collection(collection)) => {
       is_guess = term.is_uncertain
-      collection.items.map(value => {
-        item = @terms.constant(value)
+      List.filled_by(collection.items.size, at => {
+        var item = @terms.constant(collection.items[at])
+        if collection.is_ordered() and not collection.has_more {
+          item = @read_entry(table, :index(at), item)
+        }
+
         Row { is_present: yes, item: if is_guess { @terms.guess(item) } else { item } }
       })
     }
@@ -168,7 +172,7 @@ fn Tracer.after_some_turns(edit self, slot: Slot, before: TermId, written: TermI
   table = if slot is :variable(_, _) | :entry(_) { @latest(written) } else { written }
   aged = if @terms.holds_time(table) { @terms.aged(@unfiltered(table), before) } else { unknown }
   if aged != unknown { return aged }
-  if @terms.aged_days(table) is some(dict) { return dict }
+  if not @is_loaded(before) and @terms.aged_days(table) is some(dict) { return dict }
   sides = [before, written]
   if @terms.holds_time(table)
       or sides.any(side => @terms.is_on_clock(side) or @terms.is_renewed(side)) {

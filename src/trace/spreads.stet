@@ -94,7 +94,7 @@ fn Tracer.collect(edit self, kind: Kind, pieces: [Piece]) -> TermId {
   var parts = List<TermId>()
   for run in pieces.chunks_by(piece => piece is :one(_)) {
     if run[0] is :one(_) {
-      parts.push(@terms.apply(:build(kind), run.map(piece => @terms.keep(piece.term()))))
+      parts.push(@build_kept(kind, run.map(piece => piece.term())))
     } else {
       parts.extend(run.map(piece => @as_table(kind, piece.term())))
     }
@@ -103,6 +103,15 @@ fn Tracer.collect(edit self, kind: Kind, pieces: [Piece]) -> TermId {
   var whole = parts.first() else return @terms.apply(:build(kind), [])
   for part in parts[1..] { whole = @terms.apply(:calculate(:add), [whole, part]) }
   whole
+}
+
+// Makes a table that keeps each item's own term. A dict has keys and values in turn.
+fn Tracer.build_kept(edit self, kind: Kind, items: [TermId]) -> TermId {
+  kept = List.filled_by(items.size, at => {
+    if kind == :dict and at % 2 == 0 { items[at] } else { @terms.keep(items[at]) }
+  })
+
+  @displayed(@terms.apply(:build(kind), kept), kind, items)
 }
 
 // `first, *rest, last = value`, where `rest` is the starred name's own target.
@@ -144,5 +153,12 @@ fn Tracer.as_table(edit self, kind: Kind, source: TermId) -> TermId {
   }
 
   table = @terms.apply(:builtin(builtins.conversion_to(kind)), [source])
-  if @terms.is_unknown(table) { @terms.unknown_table(kind, table) } else { table }
+  if not @terms.is_unknown(table) { return table }
+  var known = @terms.unknown_table(kind, table)
+  if kind != :dict { return known }
+  for (name, value) in @stored_keywords(source) {
+    known = @extended(known, @build_kept(:dict, [@terms.constant(:text(name)), value]))
+  }
+
+  known
 }

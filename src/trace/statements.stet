@@ -61,6 +61,7 @@ fn Tracer.run(edit self, id: StatementId) {
       if exit == :returns { @store.set(:result(@context.scope), value) }
       @set_exit(exit, yes)
     }
+    :delete(target) => @delete(target)
     :import_all(module) => @import_all(@follow(module))
   }
 }

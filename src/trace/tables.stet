@@ -27,7 +27,19 @@ fn Tracer.entry(edit self, container: TermId, key: TermId) -> TermId {
 
 fn Tracer.has_key(edit self, container: TermId, key: TermId) -> TermId {
   if @stored(container, @entry_key(key)) is not none { return yes }
-  @terms.apply(:has_key, [container, key])
+  if @is_unknown_key(container, key) { unknown } else { @terms.apply(:has_key, [container, key]) }
+}
+
+// The day in a loaded dict has no say in which other keys it has.
+fn Tracer.is_unknown_key(edit self, table: TermId, key: TermId) -> Bool {
+  some(:text(name)) = @terms.value(key) else return false
+  if not @terms.is_on_clock(table) or not @terms.get(table).is_uncertain { return false }
+  @terms.outline(table).alternatives().all(one => {
+    one is :collection(dict)
+      and dict.kind == :dict
+      and dict.find(:text(name)) is :unsure
+      and not dict.items.any(item => item.has_kept())
+  })
 }
 
 // `dict.get(key, fallback)`

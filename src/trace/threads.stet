@@ -27,13 +27,7 @@ fn Tracer.new_thread(edit self, span: Span, parameters: Str, arguments: Argument
 // make guesses of the rest.
 fn Tracer.itemized(edit self, table: TermId) -> TermId {
   display = @displays.get(table) else return table
-  @terms.apply(
-    :build(display.kind),
-    List.filled_by(display.items.size, at => {
-      is_key = display.kind == :dict and at % 2 == 0
-      if is_key { display.items[at] } else { @terms.keep(display.items[at]) }
-    }),
-  )
+  @build_kept(display.kind, display.items)
 }
 
 // An executor is unknown data, so it's told by a `submit` that's given a function.
@@ -62,7 +56,7 @@ fn Tracer.call_thread_method(edit self, span: Span, receiver: TermId, name: Str)
 }
 
 fn Tracer.wait_for(edit self, id: HandoffId) {
-  if @handoffs[id].progress is :running(_) { @handoffs[id].progress = :done }
+  if @handoffs[id].progress is :running(_, _) { @handoffs[id].progress = :done }
 }
 
 // A slot that a job has changed.
@@ -81,7 +75,7 @@ fn Tracer.start(edit self, span: Span, id: HandoffId) -> TermId {
     if is_sure { effects.push(Effect { slot, before, after: written }) }
   }
 
-  @handoffs[id].progress = :running(effects)
+  @handoffs[id].progress = :running(@context, effects)
   result
 }
 
@@ -101,13 +95,13 @@ fn Tracer.stores_dates(edit self, before: TermId, after: TermId) -> Bool {
 
 // A job that nothing waits for may see what the script does after starting it. So it's followed
 // again at the end, without what it did the first time.
-fn Tracer.follow_late(edit self, id: HandoffId, effects: [Effect]) {
+fn Tracer.follow_late(edit self, id: HandoffId, context: Context, effects: [Effect]) {
   mark = @mark()
   for effect in effects {
     if @store.get(effect.slot) == effect.after { @store.set(effect.slot, effect.before) }
   }
 
-  @context = Context { ..@handoffs[id].context, path: none }
+  @context = Context { ..context, path: none }
   _ = @call_handoff(@handoffs[id].place.span, id, Arguments {})
   _ = @store.rewind(mark)
 }

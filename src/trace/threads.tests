@@ -74,3 +74,11 @@ test "a setting among a thread's arguments doesn't make the others possible" {
     """
   expect findings(imports + source) == ["2028-02-29 becomes true for good: today > last"]
 }
+
+test "a job isn't reached on the days when it isn't started" {
+  source = """
+    thread = Thread(target=lambda day: day.year > 2029, args=(today,))
+    if today.year < 2028: thread.start()
+    """
+  expect findings(imports + source) == ["2028-01-01 becomes false for good: today.year < 2028"]
+}

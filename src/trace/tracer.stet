@@ -53,11 +53,10 @@ type Object =
   | method(Closure, TermId)  // It's bound to its first argument.
   | class(ScopeId)
   | instance(ScopeId)
-  | super(ScopeId, TermId)  // `super` in a method of this class, with this `self`.
-  // A dataclass's `__init__`, and any bound `self`.
-  | initializer(ScopeId, TermId?)
-  | field(Span, Arguments)  // What `dataclasses.field` gives.
-  | namespace               // A `SimpleNamespace`.
+  | super(ScopeId, TermId)         // `super` in a method of this class, with this `self`.
+  | initializer(ScopeId, TermId?)  // A dataclass's `__init__`, and its `self`.
+  | field(Span, Arguments)         // What `dataclasses.field` gives.
+  | namespace                      // A `SimpleNamespace`.
   | partial(HandoffId)
   | thread(HandoffId)
   | future(HandoffId, TermId)  // What an executor gives, with the job's result.
@@ -107,10 +106,10 @@ type Tracer {
   terms: Terms = Terms.new(),
   store: Store = Store.new(),
   objects: List<Object> = [],
-  object_terms: List<TermId> = [],     // The term that each object was made with.
+  object_terms: List<TermId> = [],  // The term that each object was made with.
   roots: Map<TermId, TermId> = Map(),  // The root of each unknown that was found in an entry.
-  // The written keys that an owner has been given.
-  stored_keys: Map<TermId, Set<EntryKey>> = Map(),
+  entry_keys: Map<TermId, List<EntryKey>> = Map(),  // Each owner's written keys.
+  stored_keys: Map<TermId, Set<EntryKey>> = Map(),  // Those that were ever given a known value.
   undefined_names: Map<(Size, Text), TermId> = Map(),
   unsettled: Set<TermId> = Set(),  // The guesses at what callbacks may have changed.
   context: Context = Context { scope: 0 },
