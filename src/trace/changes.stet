@@ -70,7 +70,7 @@ fn Tracer.assign_entry(edit self, owner: ExpressionId, key_id: ExpressionId, val
 // Returns what stands for a value in a table.
 fn Tracer.as_stored(edit self, value: TermId) -> TermId {
   if @terms.is_blank(value) and @has_stored_dates(value) { return @terms.refer_to(value) }
-  if @terms.get(value).is_timed { @terms.keep(value) } else { value }
+  if @terms.get(value).is_timed or @terms.is_renewed(value) { @terms.keep(value) } else { value }
 }
 
 fn Tracer.with_entry(edit self, table: TermId, key: TermId, value: TermId) -> TermId {

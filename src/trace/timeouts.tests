@@ -149,3 +149,14 @@ test "a day that a loop renews in a dict isn't listed, and hides nothing" {
     "2030-01-01 becomes true for good: today.year > 2029",
   ]
 }
+
+test "an earlier turn's reading isn't unknown data once it's in a table" {
+  source = """
+    T = \{"last": datetime.now()}
+    opened = datetime.now()
+    while True:
+      T["last"] = opened
+      if datetime.now() - T["last"] > timedelta(1): opened = datetime.now()
+    """
+  expect findings(source).is_empty()
+}
