@@ -80,7 +80,7 @@ fn Tracer.merge_values(
   first: TermId,
   second: TermId,
 ) -> TermId {
-  if slot is :entry(_) and @merge_entry(first, second) is some(value) { return value }
+  if @merge_entry(slot, first, second) is some(value) { return value }
   merged = @with_entries_of(@terms.choose(test, first, second), [first, second])
 
   // It would be slow to do this again and again, as for each of a loop's rows.

@@ -143,10 +143,13 @@ fn Tracer.or_unknown(edit self, value: TermId) -> TermId {
   if @is_dated(value) { @terms.guess(value) } else { unknown }
 }
 
-// Merges two values of an entry, if either is unknown data.
-fn Tracer.merge_entry(edit self, first: TermId, second: TermId) -> TermId? {
+// Merges two values of an entry, if either is unknown data. A table with contents of its own then
+// knows better what the entry may be.
+fn Tracer.merge_entry(edit self, slot: Slot, first: TermId, second: TermId) -> TermId? {
+  :entry(entry) = slot else return none
   for (one, other) in [(first, second), (second, first)] {
-    if @terms.is_blank(one) and not @terms.is_renewed(one) { return @or_unknown(@latest(other)) }
+    if not @terms.is_blank(one) or @terms.is_renewed(one) { continue }
+    return if @has_no_contents(entry.owner) { @or_unknown(@latest(other)) } else { unknown }
   }
 
   none
@@ -247,7 +250,10 @@ fn Tracer.with_entries_of(edit self, merged: TermId, sides: [TermId]) -> TermId 
   if sides.any(side => @holder(side) == @holder(merged) and side != unknown) { return merged }
   whole = @terms.identified(merged)
   for (key, value) in sides.flat_map(side => @stored_entries(side)) {
-    if @is_dated(value) { @write_entry(whole, key, @or_unknown(value)) }
+    possible = @or_unknown(value)
+
+    // A guess would take the place of the merged table's own entry.
+    if @has_no_contents(whole) or @terms.is_renewed(possible) { @write_entry(whole, key, possible) }
   }
 
   whole

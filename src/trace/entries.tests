@@ -83,3 +83,12 @@ test "what has been replaced or removed is unknown again" {
     each("S = load()", "S.clear()", "del S['now'], S['end']", "S.pop('now'); S['end'] = read()")
   expect findings(stored + change + reading) == ["possible: today > S['end']"]
 }
+
+test "a date that may be stored doesn't hide the default that it would replace" {
+  source = """
+    S = load() or \{"end": date(2028, 2, 28)}
+    if renewed(): S["end"] = date(2030, 2, 28)
+    if today > S["end"]: pass
+    """
+  expect findings(source).map(line => Text(line.first_bytes(10))) == ["2028-02-29", "2030-03-01"]
+}

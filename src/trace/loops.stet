@@ -164,7 +164,7 @@ fn Tracer.run_repeatedly(edit self, turn: fn(edit Tracer)) {
 }
 
 fn Tracer.after_some_turns(edit self, slot: Slot, before: TermId, written: TermId) -> TermId {
-  if slot is :entry(_) and @merge_entry(before, written) is some(value) { return value }
+  if @merge_entry(slot, before, written) is some(value) { return value }
   if @terms.is_blank(before) and @terms.is_blank(written) {
     return @merge_values(slot, unknown, before, written)
   }
