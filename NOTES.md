@@ -1,5 +1,9 @@
 # Notes
 
+## Open questions
+- **Is a thread's job always just a plain call?** Not where that would hide a change (rule 3). A flag that the job changes may not have changed yet, and a job that no `join()` or `result()` waits for also sees what the script does later. A `Thread` or a `Timer` that hands its function nothing leaves it a function that nothing calls.
+- **Does a `try` around `Thread(...).start()` catch what the job raises?** In Python it doesn't. Here the line says "(caught)", as it does for the plain call.
+
 ## Rules that must always hold
 1. The day that's listed is a day on which the condition really differs from the day before, leap years included.
 2. A regular weekend rule is never called an expiry.
@@ -7,8 +11,12 @@
 4. A change that also depends on data that the scripts don't hold is marked as possible.
 5. My scripts are only read. They're never run or changed.
 6. If a script couldn't be read, I'm told, and the calendar doesn't pass as complete.
-7. Spreading values, or keeping the time in a table, never makes a change drop off the calendar.
+7. Spreading values, or keeping the time in a list or a dict that my scripts write out, doesn't make a change drop off the calendar.
 8. A date that's written out in my scripts isn't called unknown data just because it's spread.
+9. A change doesn't drop off the calendar, or lose its date, because the time or a written date reached it through a dataclass's field, a thread, a timer, a partial, `to_thread`, `submit`, or a written key or an attribute of unknown data.
+10. A timeout that counts from an earlier reading of the clock isn't listed, and leaving it out never hides a written deadline.
+
+Rules 3, 7, 9 and 10 hold only within the limits that README.md gives.
 
 ## Other rules
 - "For good" means that the condition stays as it is for at least 15,000 days (41 years), which is longer than any wait for a given date to fall on a given weekday.
@@ -26,7 +34,11 @@
 - What raises again and again, such as `today.replace(year=today.year + 1)` on 29 February, is a rhythm, and is listed with its next day.
 - A setting's default, or a table that unknown data may add to, gives a date that's marked as possible.
 - A weekday or an hour that's compared with unknown data isn't listed, and nor is the time between two readings of the clock, also when one was kept in a table. An entry that's still empty counts as a reading if the same script stores the time there, in a table of the same name.
-- A time that an earlier turn of a loop kept in a table gives a date that's marked as possible. So does a fixed deadline that unknown data may replace with a reading of the clock.
+- A time that an earlier turn of a loop kept, in a table or a variable, gives a date that's marked as possible. So does a written deadline that a reading of the clock may have replaced before it's tested, or that caps one, as in `min(now + WAIT, END)`.
+- A variable that a loop or a callback renews from the clock is a timeout if it otherwise only holds readings and written values. If it may hold unknown data, a setting's default, more than 16 written deadlines or one that a callback gives it, a loop's test of it has no date.
+- What's stored in unknown data is only possible after an `update` or a key that's unknown, or if it's stored by `setdefault` or on one side of a branch.
+- Unknown code that's given unknown data or a `SimpleNamespace` is taken to leave the times and dates that were stored there, but may change its flags and counts.
+- A thread that isn't seen to start, or a partial that isn't seen to be called, is read as a callback with the arguments that it holds. Any unknown object's `submit` that's given a function counts as an executor's.
 - A test that hands a table with the time in it to an unknown function is listed with no date, as it is with a plain day.
 - A parameter's default is only possible if unknown data that's spread may replace it. Arguments that follow such a spread go to the last parameters that need a value, and are only possible if they could go elsewhere.
 - A position in a list that's counted across unknown items is unknown, so such a list only possibly runs out, after its last known item.

@@ -66,3 +66,26 @@ grep -qF '2030-01-01  search.py:4' out
 } > ring.py
 timeout 60 "$PROGRAM" --from 2027-01-08 ring.py > out
 grep -qF '2030-01-01  ring.py' out
+
+# So are thousands of sales, threads and stored times, in a main loop with timeouts.
+cat > busy.py <<'END'
+import json, threading, time
+from dataclasses import dataclass, field
+from datetime import datetime
+VAT = {2027: 19, 2028: 20}
+@dataclass
+class Sale:
+    at: datetime = field(default_factory=datetime.now)
+def book(at): return VAT[at.year]
+state = json.load(open("state.json"))
+last = 0
+while True:
+    for n in range(2000):
+        state[f"sale{n}"] = Sale().at
+        threading.Thread(target=book, args=(state[f"sale{n}"],)).start()
+        json.dump(state, open("state.json", "w"))
+    if time.time() - last > 60: last = time.time()
+END
+timeout 60 "$PROGRAM" --from 2027-01-08 busy.py > out
+grep -qF '2029-01-01  busy.py:8  table runs out' out
+test "$(wc -l < out)" -eq 2
