@@ -61,8 +61,8 @@ pub fn Terms.aged(edit self, table: TermId, before: TermId) -> TermId {
   @guess(@constant(@age(outline, older)))
 }
 
-// The same for a dict that has the day under fixed keys. All readings of the day are one term, so
-// each counts as past. Its other entries that depend on the clock become unknown.
+// The same for a dict that has the day under fixed keys. Each of its days counts as past, and its
+// other entries that depend on the clock become unknown.
 pub fn Terms.aged_days(edit self, table: TermId) -> TermId? {
   if not @holds_clock(table) { return none }
   outline = fullest(@outline(table))

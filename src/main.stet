@@ -38,7 +38,7 @@ fn main() -> u8 {
   for problem in found.problems { _ = complain(1, problem) }
   if found.scripts.is_empty() { return 1 }
 
-  trace = tracer.trace(found.scripts)
+  trace = tracer.trace(found.scripts, horizon)
   for script in trace.cut_short {
     _ = complain(
       1,

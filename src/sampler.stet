@@ -49,6 +49,7 @@ fn Sampler.with_positions(terms: Terms, roots: [TermId]) -> (Sampler, Map<TermId
 // Each entry of a log repeats the terms of the one before, which only have to be evaluated once.
 fn Sampler.find_repeat(self, form: Form, operands: [Size]) -> Size? {
   match form {
+    :today => try @todays.first()
     :now => try @nows.first()
     :constant(value) if value is not (:collection(_) | :either(_)) =>
       try @constants.last_items(max_lookback).first_where(at => @values[at] == value)
@@ -215,8 +216,7 @@ pub fn first_possible_day(
 ) -> Day? {
   var sampler = Sampler.new(terms, [term])
   for day in start..end {
-    outcome = sampler.outcome_on(horizon.date(day))
-    if outcome.is_true or outcome.is_unknown { return day }
+    if sampler.outcome_on(horizon.date(day)).may_be_true() { return day }
   }
 
   none

@@ -35,7 +35,7 @@ test "a condition that holds for one minute of each day is seen" {
   now = all.now()
   time = all.apply(:date_function(:time), [now])
   is_due = all.compare_with(time, :equal, :time((3 * 60 + 15) * 60 * micros_per_second))
-  is_early = all.compare_with(terms.today, :less, :date(date("2030-01-01")))
+  is_early = all.compare_with(all.today(), :less, :date(date("2030-01-01")))
   both = all.apply(:conjunction, [is_due, is_early])
   expect change_dates(all, both) == ["2030-01-01"]
   expect Sampler.new(all, [both]).into_timeline(test_horizon()).outcomes[0]
@@ -45,7 +45,7 @@ test "a condition that holds for one minute of each day is seen" {
 test "a timeline is only reused for a term that's the same" {
   var all = Terms.new(), recent = Recent.new(test_horizon())
   for year in List.filled_by(40, at => 2028 + at) + [2067, 2028] {
-    term = all.compare_with(terms.today, :less, :date(date("{year}-01-01")))
+    term = all.compare_with(all.today(), :less, :date(date("{year}-01-01")))
     expect recent.timeline(all, term).change_days().map(day => test_horizon().date(day).year)
       == [year]
   }

@@ -47,7 +47,6 @@ pub const unknown = TermId(0)
 pub const null = TermId(1)
 pub const yes = TermId(2)
 pub const no = TermId(3)
-pub const today = TermId(4)
 
 pub fn Terms.new() -> Terms {
   Terms {
@@ -56,7 +55,6 @@ pub fn Terms.new() -> Terms {
       Term { form: :constant(:null), origin: :written },
       Term { form: :constant(:bool(true)), origin: :written },
       Term { form: :constant(:bool(false)), origin: :written },
-      Term { form: :today, origin: :clock },
     ],
   }
 }
@@ -102,9 +100,26 @@ pub fn Terms.identified(edit self, id: TermId) -> TermId {
   if id == unknown { @add(@get(unknown)) } else { id }
 }
 
+// Each reading of the day is a term of its own, as a script may run for days between two of them.
+pub fn Terms.today(edit self) -> TermId { @add(Term { form: :today, origin: :clock }) }
+
 pub fn Terms.now(edit self) -> TermId {
+  _ = @today()  // `day_of` finds it here.
   @add(Term { form: :now, origin: :clock, is_timed: true, reading: Reading { id: @next_id() } })
 }
+
+// The day of a reading, which is a term that `today` or `now` made.
+pub fn Terms.day_of(self, reading: TermId) -> TermId {
+  if @get(reading).reading is some(time) { TermId(Int(time.id) - 1) } else { reading }
+}
+
+// Either of two readings of the day is still the day, but maybe not the same as any other reading.
+pub fn Terms.either_day(edit self, first: TermId, second: TermId) -> TermId? {
+  if @get(first).form is :today and @get(second).form is :today { @today() } else { none }
+}
+
+// Makes a term's value unknown, though no unknown data has a part in it.
+pub fn Terms.forget(edit self, id: TermId) { @all[Int(id)].form = :opaque([]) }
 
 // The value of a term that doesn't depend on the clock.
 pub fn Terms.value(self, id: TermId) -> Value? {
@@ -195,7 +210,7 @@ fn Terms.apply_as_given(edit self, operation: Operation, given: [TermId]) -> Ter
 
   var operands = copy given
   if @get(operands[0]).form is :now and @reads_only_the_date(operation, given) {
-    operands[0] = today
+    operands[0] = @day_of(operands[0])
   }
 
   // A choice's test is no part of its value.
@@ -245,6 +260,7 @@ pub fn Terms.choose(edit self, test: TermId, if_true: TermId, if_false: TermId) 
     return if truth { if_true } else { if_false }
   }
 
+  if @either_day(if_true, if_false) is some(day) { return day }
   if @is_renewed(if_true) or @is_renewed(if_false) { return @any_of([if_true, if_false]) }
   if @is_blank(if_true) and @is_blank(if_false) { return unknown }
   if @is_on_clock(test) and not @is_unknown(test) {

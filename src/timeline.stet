@@ -12,6 +12,8 @@ pub data Outcome {
 pub const always_true = Outcome { is_true: true }
 pub const always_false = Outcome { is_false: true }
 
+pub fn Outcome.may_be_true(self) -> Bool { @is_true or @is_unknown }
+
 pub fn Outcome.union(self, other: Outcome) -> Outcome {
   Outcome {
     is_true: @is_true or other.is_true,
@@ -105,6 +107,13 @@ pub fn Timeline.change_days(self) -> List<Day> {
   }
 
   days
+}
+
+// All that the condition gives on any day.
+pub fn Timeline.overall(self) -> Outcome {
+  var all = Outcome {}
+  for outcome in @outcomes { all = all.union(outcome) }
+  all
 }
 
 // Whether the condition still comes and goes after the calendar's last day.

@@ -13,7 +13,7 @@ from textwrap import indent
 
 rng = random.Random(int(sys.argv[1]) if len(sys.argv) > 1 else 1)
 
-# Each clock, with its placeholders, 1 March 2029, what renews V, and tests that switch on V's day.
+# Each clock, with its placeholders, a written V, what renews V, and tests that then switch on 1 March 2029.
 CLOCKS = [
     (
         "time.time()", ["0", "None"], "1867017600",
@@ -30,6 +30,9 @@ CLOCKS = [
         ["NOW", "NOW + timedelta(days=7 - NOW.weekday())"],
         ["NOW >= V", "(V - NOW).days <= 0", "(NOW.year, NOW.month) >= (V.year, V.month)"],
     ),
+    # These tests are false on the day that V was read, so only a later day gets past them.
+    ("date.today()", ["None"], "date(2029, 2, 28)", ["NOW"], ["NOW > V", "(NOW - V).days >= 1"]),
+    ("datetime.now().date()", ["None"], "date(2029, 2, 22)", ["NOW"], ["NOW - V >= timedelta(days=7)"]),
     ("time.strftime('%Y-%m-%d')", ["''", "None"], "'2029-03-01'", ["NOW"], ["NOW >= V", "NOW[:7] < V[:7]"]),
 ]
 UNKNOWN = ["V = load()", "try: V = load()\nexcept OSError: V = FIRST", "V = saved.get('last', FIRST)"]
@@ -87,7 +90,7 @@ def dates_of(calendar, script, source):
 
 
 wrong = []
-for _ in range(120):
+for _ in range(180):
     script, test, expected = draw()
     found = calendar_of(script)
     dates = dates_of(found, script, test)

@@ -154,7 +154,7 @@ fn Tracer.call_object_function(edit self, span: Span, name: Str, arguments: Argu
 
 fn Tracer.read_clock(edit self, name: Str, arguments: Arguments) -> TermId? {
   match (name, arguments.positional) {
-    ("datetime.date.today", _) => terms.today
+    ("datetime.date.today", _) => @terms.today()
     ("time.time", _) => @apply_to_now(:timestamp, [])
     ("time.localtime" | "time.gmtime", []) => @apply_to_now(:struct_time, [])
     ("time.strftime", [pattern]) => @apply_to_now(:format, [pattern])

@@ -165,6 +165,7 @@ fn Tracer.run_repeatedly(edit self, turn: fn(edit Tracer)) {
 
 fn Tracer.after_some_turns(edit self, slot: Slot, before: TermId, written: TermId) -> TermId {
   if @merge_entry(slot, before, written) is some(value) { return value }
+  if @terms.either_day(before, written) is some(day) { return day }
   if @terms.is_blank(before) and @terms.is_blank(written) {
     return @merge_values(slot, unknown, before, written)
   }

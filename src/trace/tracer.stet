@@ -21,6 +21,7 @@ part tables
 part threads
 part timeouts
 
+import ../horizon { Horizon }
 import ../python/builtins { Builtin }
 import ../python/dates { DateFunction }
 import ../python/lookups
@@ -33,6 +34,7 @@ import ../syntax {
   StatementId, Syntax,
 }
 import ../terms { TermId, Terms, no, null, unknown, yes }
+import ../waits
 import ./modules { Modules }
 import ./store { Entry, EntryKey, Mark, ScopeId, Slot, Store, Writes }
 
@@ -138,11 +140,12 @@ type Tracer {
   resumed: Set<Place> = Set(),
 }
 
-pub fn trace(scripts: [Script]) -> Trace {
+pub fn trace(scripts: [Script], horizon: Horizon) -> Trace {
   // Callbacks are followed last, so what they change is only known in time for a second run.
   var tracer = run_all(scripts, Changes {})
   if tracer.found != Changes {} { tracer = run_all(scripts, tracer.found) }
 
+  waits.make_unknown(edit tracer.terms, edit tracer.sites, horizon)
   Trace { terms: tracer.terms, sites: tracer.sites, cut_short: tracer.cut_short.keys().sorted() }
 }
 

@@ -1,9 +1,11 @@
 import ../syntax { Parser }
+import ../timeline { test_horizon }
 
 // Lists the source of each site in a script.
 fn sites_in(source: Str) -> List<Text> {
   syntax = Frozen.of(Parser.parse(source))
-  trace([Script { path: "door.py", syntax }]).sites.map(site => syntax.quote(site.place.span))
+  trace([Script { path: "door.py", syntax }], test_horizon()).sites
+    .map(site => syntax.quote(site.place.span))
 }
 
 test "the clock is followed through imports, variables and arithmetic" {

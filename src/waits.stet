@@ -1,0 +1,72 @@
+// Finds the tests that wait for another day, as a daily job's `today != last_day` does. All
+// readings of the clock are evaluated on the same day, on which such a test never changes. The
+// script gets past it all the same, so its outcome has to be unknown.
+import ./horizon { Horizon }
+import ./python/operation { Operation }
+import ./sampler { Recent }
+import ./sites { Site }
+import ./terms { TermId, Terms }
+import ./timeline { Outcome }
+
+// The readings of the clock that a value is made from.
+type Readings =
+  | zero
+  | one(TermId)
+  | several
+  | related  // One has been subtracted from another, or compared with it.
+
+fn Readings.joined(self, other: Readings) -> Readings {
+  match (self, other) {
+    (:related, _) | (_, :related) => :related
+    (:zero, only) | (only, :zero) => only
+    else => if self == other { self } else { :several }
+  }
+}
+
+fn is_test(operation: Operation) -> Bool { operation is :compare(_) | :has_key }
+
+fn readings_from(operation: Operation, operands: [Readings]) -> Readings {
+  var all = Readings.zero
+  for readings in operands { all = all.joined(readings) }
+  relates = is_test(operation) or operation == :calculate(:subtract)
+  if relates and all == :several and not operands.has(:zero) { :related } else { all }
+}
+
+pub fn make_unknown(edit terms: Terms, edit sites: [Site], horizon: Horizon) {
+  var recent = Recent.new(horizon)
+  waits = find(terms, sites, edit recent)
+  if waits.is_empty() { return }
+
+  // What the script only gets to by waiting is possible, as it is after any other timeout.
+  for edit site in sites {
+    if terms.needed_for([site.guard]).any(id => waits.has(id))
+        and not recent.timeline(terms, site.guard).overall().may_be_true() {
+      site.is_uncertain = true
+    }
+  }
+
+  for id in waits { terms.forget(id) }
+}
+
+fn find(terms: Terms, sites: [Site], edit recent: Recent) -> Set<TermId> {
+  // A value can be a test by itself, as in `if (today - last_day).days`.
+  tested = Set.of(sites.filter(site => site.role is :condition([])).map(site => site.term))
+  var waits = Set<TermId>(), readings = Map<TermId, Readings>()
+  for id in terms.needed_for(sites.flat_map(site => [site.term, site.guard])) {
+    readings[id] = match terms.get(id).form {
+      :constant(_) | :opaque(_) => :zero
+      :today | :now => :one(terms.day_of(id))
+      :applied(operation, operands) => {
+        found = readings_from(operation, operands.map(operand => readings[operand]))
+        if found == :related and (is_test(operation) or tested.has(id)) {
+          Outcome { is_true, is_false, is_unknown, .. } = recent.timeline(terms, id).overall()
+          if is_true != is_false and not is_unknown { waits.add(id) }
+        }
+
+        if is_test(operation) or waits.has(id) { :zero } else { found }
+      }
+    }
+  }
+
+  waits
+}

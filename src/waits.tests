@@ -1,0 +1,76 @@
+import ./report { findings }
+
+const rates = "RATES = \{2027: 1, 2028: 2}\n"
+const rates_end = "2029-01-01 possible: table runs out, and raises KeyError: RATES[today.year]"
+
+test "a job that runs once a day is reached, wherever its last day is kept" {
+  (setup, last_day) = each(
+    ("", "last_day"),
+    ("class Door: pass\ndoor = Door()\n", "door.day"),
+    ("state = \{}\n", "state['day']"),
+    ("state = load()\n", "state['day']"),
+  )
+  wait = each("today != LAST", "(today - LAST).days >= 7")
+  source = """
+    LAST = date.today()
+    while True:
+      today = date.today()
+      if {wait}:
+        LAST = today
+        rate = RATES[today.year]
+    """
+  expect findings(rates + setup + source.replace("LAST", last_day)) == [rates_end]
+}
+
+test "a wait is got past, however it's written" {
+  wait = each(
+    "today > start",
+    "(today - start).days",
+    "today.month != start.month",
+    "today >= start + timedelta(days=7 - start.weekday())",
+    "today.toordinal() // 7 - start.toordinal() // 7 > 1",
+    "today not in \{start}",
+    "str(today) != start.isoformat()",
+    "datetime.now().date() != start",
+  )
+  source = """
+    start = date.today()
+    def tick():
+      today = date.today()
+      if {wait}: rate = RATES[today.year]
+    """
+  expect findings(rates + source) == [rates_end]
+}
+
+test "a wait hides nothing that's joined to it, or that comes after it" {
+  expect findings("if date.today() != today and today.year > 2029: pass") == [
+    "2030-01-01 possible: may become true for good: date.today() != today and today.year > 2029",
+  ]
+  expect findings(rates + "while True:\n if date.today() == today: continue\n RATES[today.year]")
+    == [rates_end]
+}
+
+test "a wait for an anniversary is got past, though it can raise" {
+  wait = "date.today() >= today.replace(year=today.year + 1)"
+  expect findings(rates + "if {wait}: RATES[today.year]").has(rates_end)
+}
+
+test "two readings of the day don't make a condition possible" {
+  christmas = "date.today() == date(date.today().year, 12, 25)"
+  expect findings("if {christmas} and today.year < 2030: pass")
+    == ["2029-12-26 becomes false for good: {christmas} and today.year < 2030"]
+
+  rereading = each(
+    "if pressed(): today = date.today()",
+    "while running(): today = date.today()",
+    "if date.today() != today: raise SystemExit",
+  )
+  expect findings("{rereading}\nif today.year > 2029: pass")
+    == ["2030-01-01 becomes true for good: today.year > 2029"]
+}
+
+test "one reading of the clock never differs from itself" {
+  expect findings(rates + "same = today\nif today != same: RATES[today.year]").is_empty()
+  expect findings(rates + "now = datetime.now()\nif now.date() > now.date(): RATES[now.year]")
+    .is_empty()
+}
