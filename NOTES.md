@@ -41,6 +41,7 @@ Rules 3, 7, 9 and 10 hold only within the limits that README.md gives.
 - Unknown code that's given unknown data or a `SimpleNamespace` is taken to leave the times and dates that were stored there, but may change its flags and counts.
 - A thread that isn't seen to start, or a partial that isn't seen to be called, is read as a callback with the arguments that it holds. Any unknown object's `submit` that's given a function counts as an executor's.
 - A test that hands a table with the time in it to an unknown function is listed with no date, as it is with a plain day.
+- A test of a reading through a method that isn't modeled, such as `str(today).zfill(12)`, is listed with no date, unless the method is about the time zone.
 - A parameter's default is only possible if unknown data that's spread may replace it. Arguments that follow such a spread go to the last parameters that need a value, and are only possible if they could go elsewhere.
 - A position in a list that's counted across unknown items is unknown, so such a list only possibly runs out, after its last known item.
 - Times of day are tried to the minute, and at 23:59:59. A switch in the course of a day is listed on that day.

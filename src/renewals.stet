@@ -153,10 +153,16 @@ fn Terms.mixes_in_date(self, operation: Operation, operands: [TermId]) -> Bool {
   operands.filter_map(id => @value(id)).any(value => {
     if operation is :calculate(_) and value.number() is some(number) {
       number >= least_timestamp
+        and (number >= least_timestamp * 1e9 or not operands.any(id => @counts_nanoseconds(id)))
     } else {
       value.is_dated()
     }
   })
+}
+
+fn Terms.counts_nanoseconds(self, id: TermId) -> Bool {
+  reading = @reading_in(id) else return false
+  @needed_for([reading]).any(part => @get(part).form is :applied(:date_function(:nanoseconds), _))
 }
 
 // What an operation gives in each of its operands' cases.

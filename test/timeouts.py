@@ -21,6 +21,11 @@ CLOCKS = [
         ["NOW - V > 60", "NOW >= V + 60", "not V > NOW", "int(NOW - V) // 60 >= 5"],
     ),
     (
+        "time.time_ns()", ["0", "None"], "1867017600 * 10**9",
+        ["NOW", "NOW + 5 * 10**9"],
+        ["NOW - V > 60 * 10**9", "NOW >= V + 2 * 10**9", "(NOW - V) // 10**9 >= 5"],
+    ),
+    (
         "datetime.now()", ["None", "datetime.min"], "datetime(2029, 3, 1)",
         ["NOW", "NOW + timedelta(hours=1)", "NOW.replace(hour=3) + timedelta(days=1)"],
         ["NOW >= V", "NOW - V > timedelta(minutes=5)", "(NOW - V).total_seconds() > 9", "NOW.date() >= V.date()"],
@@ -90,7 +95,7 @@ def dates_of(calendar, script, source):
 
 
 wrong = []
-for _ in range(180):
+for _ in range(200):
     script, test, expected = draw()
     found = calendar_of(script)
     dates = dates_of(found, script, test)

@@ -7,43 +7,44 @@ import ./texts
 import ./value { Collection, Kind, Value, bool_or_unknown, collect, order }
 
 // Parameters of "*" stand for any number of arguments, given by position.
-pub table Builtin | python: Str     | parameters: Str {
-  to_int          | "int"           | "x"
-  to_float        | "float"         | "x"
-  to_text         | "str"           | "x"
-  to_bool         | "bool"          | "x"
-  to_list         | "list iter"     | "*"
-  to_tuple        | "tuple"         | "*"
-  to_set          | "set frozenset" | "*"
-  to_dict         | "dict"          | "*"
-  length          | "len"           | "x"
-  absolute        | "abs"           | "x"
-  round           | "round"         | "x"
-  divmod          | "divmod"        | "x y"
-  least           | "min"           | "*"
-  greatest        | "max"           | "*"
-  any_true        | "any"           | "items"
-  all_true        | "all"           | "items"
-  next            | "next"          | "*"
-  sorted          | "sorted"        | "items reverse"
-  reversed        | "reversed"      | "items"
-  range           | "range"         | "start stop step"
-  enumerate       | "enumerate"     | "items start"
-  zip             | "zip"           | "*"
-  keys            | ".keys()"       | "self"
-  values          | ".values()"     | "self"
-  items           | ".items()"      | "self"
-  duplicate       | ".copy()"       | "self"
-  starts_with     | ".startswith()" | "self prefix"
-  split           | ".split()"      | "self sep"
-  upper           | ".upper()"      | "self"
-  strip           | ".strip()"      | "self"
-  lower           | ".lower()"      | "self"
-  fill_fields     | ".format()"     | "*"
-  format          | "format"        | "x spec"
-  extended        | ""              | "table items"
-  with_entry      | ""              | "table entry"
-  is_a            | ""              | "x type"
+pub table Builtin | python: Str        | parameters: Str {
+  to_int          | "int"              | "x"
+  to_float        | "float"            | "x"
+  to_text         | "str"              | "x"
+  to_bool         | "bool"             | "x"
+  to_list         | "list iter"        | "*"
+  to_tuple        | "tuple"            | "*"
+  to_set          | "set frozenset"    | "*"
+  to_dict         | "dict"             | "*"
+  length          | "len"              | "x"
+  absolute        | "abs"              | "x"
+  same_number     | ".real .numerator" | "self"
+  round           | "round"            | "x"
+  divmod          | "divmod"           | "x y"
+  least           | "min"              | "*"
+  greatest        | "max"              | "*"
+  any_true        | "any"              | "items"
+  all_true        | "all"              | "items"
+  next            | "next"             | "*"
+  sorted          | "sorted"           | "items reverse"
+  reversed        | "reversed"         | "items"
+  range           | "range"            | "start stop step"
+  enumerate       | "enumerate"        | "items start"
+  zip             | "zip"              | "*"
+  keys            | ".keys()"          | "self"
+  values          | ".values()"        | "self"
+  items           | ".items()"         | "self"
+  duplicate       | ".copy()"          | "self"
+  starts_with     | ".startswith()"    | "self prefix"
+  split           | ".split()"         | "self sep"
+  upper           | ".upper()"         | "self"
+  strip           | ".strip()"         | "self"
+  lower           | ".lower()"         | "self"
+  fill_fields     | ".format()"        | "*"
+  format          | "format"           | "x spec"
+  extended        | ""                 | "table items"
+  with_entry      | ""                 | "table entry"
+  is_a            | ""                 | "x type"
 }
 
 // A longer range is a counter and not a table, so it's left unknown.
@@ -72,6 +73,7 @@ pub fn call(builtin: Builtin, arguments: [Value]) -> Value? {
       zero = if first is :delta(_) { Value.delta(0) } else { Value.int(0) }
       if try order(first, zero) < 0 { calculate(:subtract, zero, first) } else { first }
     }
+    :same_number => if first.number() is not none { first } else { return none }
     :divmod => collect(:tuple, [
       calculate(:floor_divide, first, arguments[1]),
       calculate(:modulo, first, arguments[1]),

@@ -23,6 +23,9 @@ pub table DateFunction | python: Str                                | parameters
   struct_from_stamp    | "time.localtime time.gmtime"               | "timestamp"
   format_struct        | "time.strftime"                            | "format time"
   timestamp            | ".timestamp() time.mktime calendar.timegm" | "self"
+  nanoseconds          | ""                                         | "self"
+  c_format             | ".ctime() time.asctime"                    | "self"
+  c_format_stamp       | "time.ctime"                               | "timestamp"
   is_leap              | "calendar.isleap"                          | "year"
   month_range          | "calendar.monthrange"                      | "year month"
   year                 | ".year .tm_year"                           | "self"
@@ -38,8 +41,8 @@ pub table DateFunction | python: Str                                | parameters
   week                 | ".week"                                    | "self"
   ordinal              | ".toordinal()"                             | "self"
   date                 | ".date()"                                  | "self"
-  time                 | ".time()"                                  | "self"
-  struct_time          | ".timetuple()"                             | "self"
+  time                 | ".time() .timetz()"                        | "self"
+  struct_time          | ".timetuple() .utctimetuple()"             | "self"
   iso_format           | ".isoformat()"                             | "self"
   format               | ".strftime()"                              | "self format"
   replace              | ".replace()"                               | "self year month day hour minute second microsecond tzinfo"
@@ -76,6 +79,13 @@ pub fn call(function: DateFunction, arguments: [Value]) -> Value? {
     :struct_from_stamp => try struct_time(try from_timestamp(first))
     :format_struct => :text(try strftime(arguments[1], try first.as_text()))
     :timestamp => :float(F64(try micros_of(first)) / F64(micros_per_second))
+    :nanoseconds => {
+      // After 2262 it doesn't fit an Int, and a float is near enough.
+      micros = try micros_of(first)
+      if micros.checked_mul(1000) is some(count) { :int(count) } else { :float(F64(micros) * 1e3) }
+    }
+    :c_format => :text(try strftime(first, "%c"))
+    :c_format_stamp => :text(try strftime(try from_timestamp(first), "%c"))
     :is_leap => :bool(time.days_in_month(try first.integer(), 2) == 29)
     :month_range => {
       start = try Date.of(try first.integer(), try arguments[1].integer(), 1)
@@ -275,6 +285,9 @@ pub fn iso_text(value: Value, separator: Str) -> Text? {
   }
 }
 
+// What `time.clock_gettime` takes for the clock that tells the date.
+pub const wall_clock = Value.int(0)
+
 pub fn constant(name: Str) -> Value? {
   match name {
     "datetime.date.min" => date_value(:datetime(earliest_datetime))
@@ -283,6 +296,7 @@ pub fn constant(name: Str) -> Value? {
     "datetime.datetime.max" => :datetime(latest_datetime)
     "datetime.time.min" => :time(0)
     "datetime.time.max" => :time(micros_per_day - 1)
+    "time.CLOCK_REALTIME" | "time.CLOCK_TAI" => wall_clock
     else => none
   }
 }

@@ -40,6 +40,11 @@ test "a timestamp is read as UTC" {
   expect run(:timestamp, [at("2038-01-19T03:14:07")]) == :float(2_147_483_647.0)
 }
 
+test "nanoseconds go on being counted after 2262" {
+  expect run(:nanoseconds, [at("2030-01-01")]) == :int(1_893_456_000_000_000_000)
+  expect run(:nanoseconds, [at("2300-01-01")]) == :float(10_413_792_000e9)
+}
+
 test "a negative timedelta's days round down" {
   hour_ago = run(:new_delta, [:null, :int(-3600)])
   expect run(:days, [hour_ago]) == :int(-1) and run(:seconds, [hour_ago]) == :int(82_800)

@@ -170,7 +170,15 @@ fn Tracer.call_method(
   if name == "submit" and @submit(span, arguments) is some(future) { return future }
   if @call_watched(span, ".{name}()", arguments.after(receiver)) is some(result) { return result }
   @forget_flags(receiver)
-  @call_unknown(arguments)
+  result = @call_unknown(arguments)
+
+  // A method that isn't modeled may still give the date, unless it's about the time zone.
+  is_reading = @terms.is_on_clock(receiver) and not @terms.is_unknown(receiver)
+  if is_reading and name is not ("dst" | "tzname" | "utcoffset") {
+    @terms.opaque([receiver, result])
+  } else {
+    result
+  }
 }
 
 fn Tracer.call_watched(edit self, span: Span, name: Str, arguments: Arguments) -> TermId? {

@@ -31,7 +31,10 @@ const clock_functions: List<Text> = [
   "datetime.datetime.now",
   "datetime.datetime.today",
   "datetime.datetime.utcnow",
+  "time.clock_gettime",
+  "time.clock_gettime_ns",
   "time.time",
+  "time.time_ns",
 ]
 
 // These take or make functions and classes, which only the tracer knows about.
@@ -153,10 +156,16 @@ fn Tracer.call_object_function(edit self, span: Span, name: Str, arguments: Argu
 }
 
 fn Tracer.read_clock(edit self, name: Str, arguments: Arguments) -> TermId? {
-  match (name, arguments.positional) {
+  // A time of None stands for the present.
+  given = if arguments.positional == [null] { [] } else { arguments.positional[..] }
+  match (name, given) {
     ("datetime.date.today", _) => @terms.today()
-    ("time.time", _) => @apply_to_now(:timestamp, [])
+    ("time.clock_gettime" | "time.clock_gettime_ns", _)
+      if given.size != 1 or @terms.value(given[0]) != dates.wall_clock => none
+    ("time.time" | "time.clock_gettime", _) => @apply_to_now(:timestamp, [])
+    ("time.time_ns" | "time.clock_gettime_ns", _) => @apply_to_now(:nanoseconds, [])
     ("time.localtime" | "time.gmtime", []) => @apply_to_now(:struct_time, [])
+    ("time.asctime" | "time.ctime", []) => @apply_to_now(:c_format, [])
     ("time.strftime", [pattern]) => @apply_to_now(:format, [pattern])
     else => if clock_functions.has(name) { @terms.now() } else { none }
   }

@@ -74,3 +74,20 @@ test "named tuples, map and isinstance are followed" {
     """
   expect findings(source) == ["2028-02-29 table runs out: day == now"]
 }
+
+test "the clock is followed in nanoseconds and as text" {
+  condition = each("time.time_ns() >= 1893456000 * 10**9", "int(time.asctime()[-4:]) >= 2030")
+  expect findings("import time\nif {condition}: pass")
+    == ["2030-01-01 becomes true for good: {condition}"]
+}
+
+test "a clock that doesn't tell the date isn't followed" {
+  clock = each("time.monotonic()", "time.clock_gettime(time.CLOCK_MONOTONIC)")
+  expect findings("import time\nif {clock} >= 1893456000: pass").is_empty()
+}
+
+test "a reading's method that isn't modeled has no date" {
+  expect findings("if today.ctime().endswith('2030'): pass")
+    == ["possible: today.ctime().endswith('2030')"]
+  expect findings("if datetime.now().dst(): pass").is_empty()
+}
