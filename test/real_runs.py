@@ -34,6 +34,8 @@ WAITING = [
     "LAST = NOW\ndef tick():\n    global last\n    day = NOW\n    if WAIT:\n        LAST = day\n        JOB\nshop.every_day(tick)",
     "LAST = NOW\nfor turn in range(2):\n    day = NOW\n    if day > LAST:\n        JOB\n    time.sleep(86400)",
     "last = time.time()\nwhile True:\n    day = NOW\n    if time.time() - last > 60:\n        last = time.time()\n        JOB\n    time.sleep(60)",
+    "is_up = False\ndef tick():\n    global is_up\n    day = NOW\n    if is_up:\n        JOB\n    is_up = True\n    shop.after(60, tick)\ntick()\nshop.run()",
+    "a = b = c = False\nwhile True:\n    day = NOW\n    if c:\n        JOB\n    c = b\n    if a: b = True\n    a = True\n    time.sleep(60)",
 ]
 WAITS = ["day != LAST", "(day - LAST).days >= 7", "day.month != LAST.month", "day >= LAST + timedelta(days=2)"]
 KEEPERS = [

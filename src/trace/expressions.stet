@@ -212,6 +212,10 @@ fn Tracer.call(edit self, span: Span, callee: TermId, arguments: Arguments) -> T
 
 fn Tracer.call_unknown(edit self, arguments: Arguments) -> TermId {
   @unknown_calls += 1
-  for argument in arguments.all() { @forget_flags(argument) }
+  for argument in arguments.all() {
+    @forget_flags(argument)
+    @note_if_rearmed(argument)
+  }
+
   @terms.opaque(arguments.all().map(argument => @terms.last_kept(argument) else argument))
 }

@@ -161,3 +161,36 @@ test "unknown data that's spread is unknown data" {
   expect findings("import settings\nif date.today() > date(*settings.last_day()): print('ended')")
     == ["possible: date.today() > date(*settings.last_day())"]
 }
+
+test "a function that has itself called again sees what it changed the time before" {
+  again = each("root.after(1000, tick)", "threading.Timer(1, tick).start()")
+  source = """
+    import threading
+    is_up = False
+    def tick():
+      global is_up
+      if is_up:
+        if date.today().year > 2029: pass
+      is_up = True
+      {again}
+    tick()
+    """
+  expect findings(source)
+    == ["2030-01-01 possible: becomes true for good: date.today().year > 2029"]
+}
+
+test "a callback sees what another only changes after a third has run" {
+  source = """
+    is_armed = is_open = False
+    def on_tick():
+      if is_open and date.today().year > 2029: pass
+    def on_swipe():
+      global is_open
+      if is_armed: is_open = True
+    def on_key():
+      global is_armed
+      is_armed = True
+    """
+  expect findings(source)
+    == ["2030-01-01 possible: may become true for good: is_open and date.today().year > 2029"]
+}

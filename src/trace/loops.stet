@@ -1,6 +1,9 @@
 // Follows loops. One over a known table is unrolled, and any other is taken once or twice.
 part of tracer
 
+// How many turns it may take for a change to pass through a loop's variables.
+const max_turns = 10
+
 // An item of a table, and whether the table has it.
 type Row { is_present: TermId, item: TermId }
 
@@ -130,10 +133,11 @@ fn Tracer.run_while(edit self, test_id: ExpressionId, body: Block) {
 
 // Follows a loop's first turn. If that changes a variable that's older than the loop, it follows a
 // second, in which the variable isn't sure any more, and which stands for all the later turns. It
-// takes a third if the second finds more that a renewed variable may hold.
+// takes a third if the second finds more that a renewed variable may hold, and goes on for as long
+// as each turn changes another variable that was still sure.
 fn Tracer.run_repeatedly(edit self, turn: fn(edit Tracer)) {
   first_site = @sites.size
-  for number in 0..3 {
+  for number in 0..max_turns {
     (turn_site, first_timeout) = (@sites.size, @timeouts.size)
     outer = @context
     mark = @mark()
@@ -151,7 +155,8 @@ fn Tracer.run_repeatedly(edit self, turn: fn(edit Tracer)) {
       }
 
       later = @after_some_turns(slot, earlier, written)
-      is_news = @adds_to_renewal(earlier, later)
+      is_news = (number < 2 and @adds_to_renewal(earlier, later))
+        or @loses_its_value(earlier, written)
         or (number == 0 and not (@terms.is_blank(earlier) and @terms.is_blank(written)))
       if is_news and slot is not (:exit(_, _) | :result(_)) { has_changed = true }
       @write(slot, later)
@@ -161,6 +166,12 @@ fn Tracer.run_repeatedly(edit self, turn: fn(edit Tracer)) {
     if not has_changed { return @mark_timeouts(first_site, turn_site, first_timeout) }
     if not @has_steps_left() { return }
   }
+}
+
+// Whether a variable that had a sure value, such as a flag, may now have another.
+fn Tracer.loses_its_value(self, before: TermId, written: TermId) -> Bool {
+  value = @terms.value(before) else return false
+  not @terms.get(before).is_uncertain and value is not :object(_) and @terms.value(written) != value
 }
 
 fn Tracer.after_some_turns(edit self, slot: Slot, before: TermId, written: TermId) -> TermId {

@@ -71,6 +71,19 @@ test "what a loop changes isn't taken for its first value" {
     == ["2030-01-01 possible: may become true for good: tries > 3 and today.year > 2029"]
 }
 
+test "a change that takes several turns to pass through a loop's flags is followed" {
+  source = """
+    a = b = c = False
+    while True:
+      if c and today.year > 2029: pass
+      if b: c = True
+      if a: b = True
+      a = True
+    """
+  expect findings(source)
+    == ["2030-01-01 possible: may become true for good: c and today.year > 2029"]
+}
+
 test "a search for the next working day meets the table's end" {
   expect findings(holidays + "day = today\nwhile day in HOLIDAYS: day += timedelta(days=1)")
     == ["2028-02-29 table runs out: day in HOLIDAYS"]

@@ -43,6 +43,8 @@ import ./store { Entry, EntryKey, Mark, ScopeId, Slot, Store, Writes }
 const max_steps = 1_000_000
 const steps_per_site = 50  // Each site has to be evaluated on every day.
 
+const max_runs = 5  // How often the scripts are followed, to learn what their callbacks change.
+
 // Most code has nothing to do with dates. Once the calls of a function have taken this many steps
 // and shown nothing of use, it's only followed again if it's given the clock.
 const max_idle_steps = 2000
@@ -144,6 +146,13 @@ pub fn trace(scripts: [Script], horizon: Horizon) -> Trace {
   // Callbacks are followed last, so what they change is only known in time for a second run.
   var tracer = run_all(scripts, Changes {})
   if tracer.found != Changes {} { tracer = run_all(scripts, tracer.found) }
+
+  // What one callback changes may let another change more.
+  for _ in 2..max_runs {
+    if tracer.earlier.by_callbacks.has_all(tracer.found.by_callbacks) { break }
+    by_callbacks = tracer.found.by_callbacks.union(tracer.earlier.by_callbacks)
+    tracer = run_all(scripts, Changes { ..tracer.found, by_callbacks })
+  }
 
   waits.make_unknown(edit tracer.terms, edit tracer.sites, horizon)
   Trace { terms: tracer.terms, sites: tracer.sites, cut_short: tracer.cut_short.keys().sorted() }
