@@ -18,6 +18,12 @@ type Step { operation: Operation, operands: List<Size>, result: Size, reads_time
 // How each comparison stands at one instant.
 type Standing = List<Int>
 
+// One second of a day for each way that the comparisons stand on it.
+type Scan = Map<Standing, Int>
+
+// For each sort of day. A table of sunsets would otherwise need hundreds.
+const max_scans = 12
+
 type Sampler {
   values: List<Value> = [],
   is_stale: List<Bool> = [],  // Whether a value has changed, so that its users have to be redone.
@@ -27,8 +33,8 @@ type Sampler {
   nows: List<Size> = [],
   steps: List<Step> = [],
 
-  // The seconds at which to evaluate a day, by how its comparisons stand at its two ends.
-  telling_seconds: Map<Standing, List<Int>> = Map(),
+  // A day's sort is how its comparisons stand at its two ends.
+  scans: Map<Standing, List<Frozen<Scan>>> = Map(),
 }
 
 fn Sampler.new(terms: Terms, roots: [TermId]) -> Sampler { Sampler.with_positions(terms, roots).0 }
@@ -129,27 +135,58 @@ fn truth_code(value: Value) -> Int {
   }
 }
 
-// Trying every minute of every day would be slow. So that's done for the first day of each sort,
-// which finds one time for each way that the comparisons can stand.
-fn Sampler.seconds_to_try(edit self, date: Date) -> List<Int> {
-  sort = @standing_at(date, 0) + @standing_at(date, last_second)
-  if @telling_seconds.get(sort) is some(known) { return known }
-
-  var seen = Map<Standing, Int>()
-  for second in List.filled_by(24 * 60, minute => minute * 60) + [last_second] {
-    standing = @standing_at(date, second)
-    _ = seen.get_or_insert(standing, second)
-  }
-
-  @telling_seconds[sort] = seen.values()
-  seen.values()
+// Whether a value can come and go within a minute.
+fn Sampler.reads_seconds(self) -> Bool {
+  @steps.any(
+    step => step.reads_time_of_day and match step.operation {
+      :date_function(:second) | :calculate(:modulo) => true
+      :date_function(:format | :format_struct) => step.operands.any(at => {
+        @values[at] is :text(pattern) and ["%S", "%T", "%X"].any(code => pattern.contains(code))
+      })
+      else => false
+    }
+  )
 }
 
+fn Sampler.scan(edit self, date: Date) -> Scan {
+  stride = if @reads_seconds() { 1 } else { 60 }
+  var scan = Scan()
+  for second in List.filled_by((last_second + 1) / stride, at => at * stride) + [last_second] {
+    standing = @standing_at(date, second)
+    _ = scan.get_or_insert(standing, second)
+  }
+
+  scan
+}
+
+// Returns a day's outcome at a scan's times, and whether the comparisons stand there as they did.
+fn Sampler.replay(edit self, date: Date, scan: Scan) -> (Outcome, Bool) {
+  var outcome = Outcome {}, fits = true
+  for standing, second in scan {
+    outcome = outcome.union(@outcome_at(date, second))
+    if scan.size > 1 and @standing_at(date, second) != standing { fits = false }
+  }
+
+  (outcome, fits)
+}
+
+// Trying every minute of every day would be slow. So that's only done for a day that no scan of its
+// sort fits, as when the opening hour has changed.
 fn Sampler.outcome_on(edit self, date: Date) -> Outcome {
   if @nows.is_empty() { return @outcome_at(date, 0) }
-  var outcome = Outcome {}
-  for second in @seconds_to_try(date) { outcome = outcome.union(@outcome_at(date, second)) }
-  outcome
+  sort = @standing_at(date, 0) + @standing_at(date, last_second)
+  known = copy @scans.get(sort) else []
+  var seen = Outcome {}
+  for scan in known {
+    (outcome, fits) = @replay(date, scan)
+    if fits { return outcome }
+    seen = seen.union(outcome)
+  }
+
+  if known.size == max_scans { return seen }
+  scan = Frozen.of(@scan(date))
+  @scans.get_or_insert(sort, []).push(scan)
+  @replay(date, scan).0
 }
 
 fn Sampler.outcome_at(edit self, date: Date, second: Int) -> Outcome {

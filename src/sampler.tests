@@ -1,4 +1,5 @@
 import ./python/operators { Comparator }
+import ./report { findings }
 import ./timeline { date, test_horizon }
 
 fn Terms.compare_with(edit self, left: TermId, comparator: Comparator, right: Value) -> TermId {
@@ -49,4 +50,26 @@ test "a timeline is only reused for a term that's the same" {
     expect recent.timeline(all, term).change_days().map(day => test_horizon().date(day).year)
       == [year]
   }
+}
+
+test "an hour that changes with the day is still met" {
+  expect findings("now = datetime.now()\nif now.hour == (8 if now.year < 2030 else 10): pass") == [
+    "2030-01-01 becomes false for good: now.year < 2030",
+    "daily now.hour == (8 if now.year < 2030 else 10)",
+  ]
+  source = """
+    now = datetime.now()
+    if now.hour == [8, 8, 8, 8, 8, 9, 11][now.weekday()] and now.year < 2030: pass
+    """
+  expect findings(source).map(line => line.cut(':').0) == ["2030-01-01 becomes false for good"]
+}
+
+test "what's only done in one second of a minute is reached" {
+  moment = each(
+    "now.second == 30",
+    "now.strftime('%H:%M:%S') == '06:30:15'",
+    "int(now.timestamp()) % 60 == 30",
+  )
+  expect findings("now = datetime.now()\nif {moment}:\n if now.year > 2029: pass")
+    == ["2030-01-01 becomes true for good: now.year > 2029", "daily {moment}"]
 }
