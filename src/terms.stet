@@ -217,12 +217,13 @@ fn Terms.apply_as_given(edit self, operation: Operation, given: [TermId]) -> Ter
   sources = operands[if operation == :choice { 1 } else { 0 }..]
   origin = @origin_of(operation, operands)
   cases = if operation is :compare(_) { List<TermId>() } else { @cases_of(operation, operands) }
+  reading = sources.filter_map(id => @get(id).reading).first()
   @add(Term {
     origin,
     cases,
     is_uncertain: operands.any(id => @get(id).is_uncertain),
     is_timed: operands.any(id => @get(id).is_timed),
-    reading: sources.filter_map(id => @get(id).reading).first(),
+    reading: if @has_written_year(operation, operands) { none } else { reading },
     has_kept: operation.item_use() == :passes_on and sources.any(id => @get(id).has_kept),
     form: :applied(operation, operands),
   })
@@ -299,6 +300,17 @@ fn Terms.measures_elapsed_time(self, operation: Operation, operands: [TermId]) -
     (some(only), none) | (none, some(only)) => only.is_past and operands.all(id => @is_on_clock(id))
     (none, none) => false
   }
+}
+
+// Such a time is a deadline and not a reading, though the clock may give its other fields.
+fn Terms.has_written_year(self, operation: Operation, operands: [TermId]) -> Bool {
+  year = match operation {
+    :date_function(:replace) => operands[1]
+    :date_function(:new_datetime | :combine) => operands[0]
+    else => return false
+  }
+
+  @value(year)?.is_dated() == true and @value(year) is not some(:text(_))
 }
 
 // Such a term needs only one evaluation for each day.

@@ -160,3 +160,13 @@ test "an earlier turn's reading isn't unknown data once it's in a table" {
     """
   expect findings(source).is_empty()
 }
+
+test "a reading that's given a written year is a deadline, and not a timeout" {
+  end = each(
+    "datetime.now().replace(year=2030, month=1, day=1)",
+    "datetime.combine(date(2030, 1, 1), datetime.now().time())",
+    "datetime(2030, 1, 1, datetime.now().hour)",
+  )
+  expect findings("end = {end}\nif datetime.now() >= end: pass")
+    == ["2030-01-01 becomes true for good: datetime.now() >= end"]
+}
