@@ -28,7 +28,7 @@ Rules 3, 7, 9 and 10 hold only within the limits that README.md gives.
 - A period that happens once is listed at its start and its end. So is a rhythm that starts or ends.
 - A joined condition is dated as a whole. If one rhythm gives way to another, the part that causes it is listed.
 - A table is listed where it runs out, where it skips a whole calendar year, and where it begins if it then holds for such a year. If a missing entry raises, every gap is listed.
-- A loop's rows that each match for less than a year count as one table. Rows that switch for good, such as permits with end dates, are each listed.
+- A loop's rows that each match for less than a year count as one table, which is possible if any row is. It goes on while a longer row matches, but not for one that comes round again. Rows that switch for good, such as permits with end dates, are each listed.
 - A branch isn't listed on a day when a table that it uses is. A lookup that's asked about several days is listed for the first on which it runs out.
 - A change that the script can't reach, as another test of the clock or a constant prevents it, isn't listed.
 - A test between two readings of the day that would never change if both were made on the same day, such as `today != last_day`, is a timeout. It may go either way, and what's only reached through it is possible. In other tests, a day that was read earlier is taken for today.

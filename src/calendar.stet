@@ -5,7 +5,7 @@ import ./rhythm { Rhythm }
 import ./sampler
 import ./sites { Lookup, Place, Site, SiteId, Trace }
 import ./terms { TermId }
-import ./timeline { Change, Timeline, always_false, always_true, repeats_weekly }
+import ./timeline { Change, Outcome, Timeline, always_false, always_true, repeats_weekly }
 import ./undated
 
 pub type Entry {
@@ -108,7 +108,7 @@ pub fn of(trace: Trace, horizon: Horizon) -> Calendar {
         loop_tests.get_or_insert((number, site.place), []).push(id)
       }
       :lookup(Lookup { value, .. }) | :calculation(value) =>
-        judge.judge_table(id, judge.timeline(id), [value])
+        judge.judge_table(id, judge.timeline(id), [value], judge.is_uncertain(id))
     }
   }
 
@@ -223,7 +223,13 @@ fn involves_exception(timeline: Timeline, day: Day) -> Bool {
 
 // A table's entries come and go, so what's listed is where it begins, skips a year or runs out. If
 // a missing entry raises, every gap is.
-fn Judge.judge_table(edit self, id: SiteId, timeline: Timeline, values: [TermId]) {
+fn Judge.judge_table(
+  edit self,
+  id: SiteId,
+  timeline: Timeline,
+  values: [TermId],
+  is_uncertain: Bool,
+) {
   horizon = timeline.horizon
   can_raise = @site(id).role.raising_value() is not none
   has_gaps = can_raise and not timeline.keeps_changing()
@@ -231,7 +237,7 @@ fn Judge.judge_table(edit self, id: SiteId, timeline: Timeline, values: [TermId]
   var accounted = copy change_days.first_items(1), is_listed = false
   for day in change_days {
     if day >= horizon.end() or involves_exception(timeline, day) { continue }
-    entry = entry_on(day, timeline, id, @is_uncertain(id)) else panic("it's a day with a change")
+    entry = entry_on(day, timeline, id, is_uncertain) else panic("it's a day with a change")
     until = entry.change.until else horizon.size
     is_noticed = if entry.change.is_loss() {
       (has_gaps or timeline.is_lasting(day)) and @is_reached(id, max(day, horizon.start()), until)
@@ -261,22 +267,38 @@ fn Judge.judge_table(edit self, id: SiteId, timeline: Timeline, values: [TermId]
 // A loop that compares each row with today, as in `if day == today`, is a lookup written out. So
 // rows that each match for less than a year are judged as one table, and not one by one.
 fn Judge.judge_rows(edit self, rows: [SiteId]) {
-  var outcomes = List.filled(@calendar.horizon.size, always_false), brief = List<SiteId>()
+  var outcomes = List.filled(@calendar.horizon.size, always_false)
+  var brief = List<BriefRow>(), lasting = List<SiteId>()
   for id in rows {
     timeline = @timeline(id)
-    if timeline.changes_briefly() { brief.push(id) }
-    for day, outcome in timeline.outcomes {
-      if outcome != timeline.outcomes[0] { outcomes[day] = always_true }
+    end = timeline.change_days().last() else continue
+    if timeline.changes_briefly() {
+      brief.push(BriefRow { id, end, resting: timeline.outcomes[0] })
+      add_matches(edit outcomes, timeline, timeline.outcomes[0])
+    } else if not timeline.keeps_changing() {
+      lasting.push(id)
     }
   }
 
-  first = brief.first() else return
-  @table_rows.extend(brief)
+  // A longer row is listed by itself, but the table goes on for as long as that matches.
+  last = brief.max_by(row => row.end) else return
+  for id in lasting { add_matches(edit outcomes, @timeline(id), last.resting) }
+  @table_rows.extend(brief.map(row => row.id))
   @judge_table(
-    first,
+    last.id,
     Timeline { horizon: @calendar.horizon, outcomes },
-    brief.map(id => @site(id).term),
+    brief.map(row => @site(row.id).term),
+    is_uncertain: rows.any(id => @is_uncertain(id)),
   )
+}
+
+// `resting` is a row's outcome on the days when it doesn't match.
+type BriefRow { id: SiteId, end: Day, resting: Outcome }
+
+fn add_matches(edit outcomes: [Outcome], row: Timeline, resting: Outcome) {
+  for day, outcome in row.outcomes {
+    if outcome != resting and not outcome.raises { outcomes[day] = always_true }
+  }
 }
 
 fn Judge.exception_on(self, id: SiteId, day: Day) -> Exception? {

@@ -39,6 +39,43 @@ test "a table whose last period has no end doesn't run out" {
   ]
 }
 
+test "a table runs out though its first period has no start, or another row comes every year" {
+  periods = """
+    for first, last in [(date.min, date(2027, 12, 31)), (date(2028, 1, 1), date(2028, 6, 30))]:
+      if first <= today <= last: pass
+    """
+  expect findings(periods) == [
+    "2028-01-01 becomes false for good: first <= today <= last",
+    "2028-07-01 table runs out: first <= today <= last",
+  ]
+
+  days = """
+    for year, month, day in [(today.year, 12, 25), (2028, 5, 1), (2029, 5, 7)]:
+      if today == date(year, month, day): pass
+    """
+  expect findings(days) == [
+    "2029-05-08 table runs out: today == date(year, month, day)",
+    "yearly today == date(year, month, day)",
+  ]
+}
+
+test "a table's end is reached if its last row is" {
+  source = """
+    for open_until, day in [(2026, date(2027, 5, 1)), (9999, date(2028, 2, 28))]:
+      if today.year < open_until:
+        if day == today: pass
+    """
+  expect findings(source) == ["2028-02-29 table runs out: day == today"]
+}
+
+test "a table's end is possible if unknown data has a say in any row" {
+  source = """
+    for day in [date(2027, 5, 1), settings.get("fair", date(2028, 2, 28))]:
+      if day == today: pass
+    """
+  expect findings(source) == ["2028-02-29 possible: table runs out: day == today"]
+}
+
 test "each row that switches for good is listed" {
   source = """
     for name, last in [("fridge", date(2028, 5, 31)), ("scales", date(2030, 1, 31))]:
