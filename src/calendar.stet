@@ -90,9 +90,10 @@ type Judge {
   found_days: Set<(Place, Day)> = Set(),
   judged: Set<Place> = Set(),  // The places of the conditions that aren't cases.
 
-  // The days that a table accounts for, by the value that the script gets from it. A condition that
-  // uses the value isn't listed again on those.
+  // The days on which a table is listed, by the value that the script gets from it. A condition
+  // that uses the value isn't listed again on those, nor for a passing change at the table's first.
   table_days: Map<TermId, List<Day>> = Map(),
+  table_starts: Map<TermId, Day> = Map(),
 
   table_rows: Set<SiteId> = Set(),  // The conditions that were judged together, as a table.
 }
@@ -170,9 +171,12 @@ fn Judge.judge_condition(edit self, id: SiteId, parts: [SiteId]) {
   timeline = @timeline(id)
   site = copy @site(id)
   is_uncertain = @is_uncertain(id)
-  table_days = @trace.terms.needed_for([site.term]).flat_map(term => @table_days.get(term) else [])
+  used = @trace.terms.needed_for([site.term])
+  table_days = used.flat_map(term => @table_days.get(term) else [])
+  table_starts = used.filter_map(term => try @table_starts.get(term))
   var entries = days_to_list(timeline)
     .filter(day => not table_days.has(day) and not involves_exception(timeline, day))
+    .filter(day => not table_starts.has(day) or timeline.is_for_good(day))
     .filter_map(day => entry_on(day, timeline, id, is_uncertain))
 
   from_parts = parts.flat_map(part_id => @found.get(part_id) else [])
@@ -234,7 +238,7 @@ fn Judge.judge_table(
   can_raise = @site(id).role.raising_value() is not none
   has_gaps = can_raise and not timeline.keeps_changing()
   change_days = timeline.change_days()
-  var accounted = copy change_days.first_items(1), is_listed = false
+  var listed_days = List<Day>()
   for day in change_days {
     if day >= horizon.end() or involves_exception(timeline, day) { continue }
     entry = entry_on(day, timeline, id, is_uncertain) else panic("it's a day with a change")
@@ -249,8 +253,7 @@ fn Judge.judge_table(
     }
 
     if not is_noticed { continue }
-    accounted.push(day)
-    is_listed = true
+    listed_days.push(day)
     listed = Entry { ..entry, is_table: true, exception: @exception_on(id, day) }
     if horizon.covers(day) {
       @calendar.entries.push(listed)
@@ -259,8 +262,12 @@ fn Judge.judge_table(
     }
   }
 
-  for value in values { @table_days[value] = accounted }
-  if not is_listed { @note_rhythm(id, timeline) }
+  for value in values {
+    @table_days[value] = listed_days
+    if change_days.first() is some(day) { @table_starts[value] = day }
+  }
+
+  if listed_days.is_empty() { @note_rhythm(id, timeline) }
   @note_if_undated(id, timeline)
 }
 

@@ -145,13 +145,19 @@ fn Timeline.spans_a_year(self, start: Day, end: Day) -> Bool {
     and (end == @outcomes.size or @horizon.date(end).year > @horizon.date(start - 1).year + 1)
 }
 
+// Whether the condition stays as it is on this day for longer than any rhythm pauses.
+pub fn Timeline.is_for_good(self, day: Day) -> Bool {
+  require day < @outcomes.size
+
+  @stretch_end(day) - day >= margin_days
+}
+
 // A change is lasting if a long quiet follows it. So is one that holds for a whole year, as where a
 // table skips one, unless the condition keeps on changing.
 pub fn Timeline.is_lasting(self, day: Day) -> Bool {
   require 1 <= day < @outcomes.size
 
-  end = @stretch_end(day)
-  end - day >= margin_days or (@spans_a_year(day, end) and not @keeps_changing())
+  @is_for_good(day) or (@spans_a_year(day, @stretch_end(day)) and not @keeps_changing())
 }
 
 pub fn Timeline.is_one_time(self, day: Day) -> Bool {

@@ -16,6 +16,14 @@ test "a weekend rule doesn't hide a table beside it" {
   ]
 }
 
+test "a table's first entry doesn't hide a switch for good on its day" {
+  condition = "today in [date(2030, 1, 1)] or today.year >= 2030"
+  expect findings("if {condition}: pass") == [
+    "2030-01-01 becomes true for good: {condition}",
+    "2030-01-02 table runs out: today in [date(2030, 1, 1)]",
+  ]
+}
+
 test "a yearly table runs out on a new year's day" {
   expect findings(
     "T = \{2027: [(12, 25)], 2028: [(12, 25)]}\nif (today.month, today.day) in T[today.year]: pass"
