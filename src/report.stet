@@ -1,7 +1,8 @@
 // Writes a calendar as text, with a line for each finding.
 import printf
-import ./calendar { Calendar, Entry }
+import ./calendar { Calendar }
 import ./horizon { Horizon }
+import ./picks { Entry }
 import ./python/value { Exception }
 import ./sites { Place, Script, Site }
 import ./timeline { Change, always_false, always_true }

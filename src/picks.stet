@@ -1,0 +1,165 @@
+// Picks the changes of one condition or one table that belong on the calendar.
+import ./horizon { Day, Horizon, margin_days }
+import ./python/value { Exception }
+import ./rhythm
+import ./sampler
+import ./sites { SiteId, Trace }
+import ./timeline { Change, Timeline, repeats_weekly }
+
+pub type Entry {
+  pub readonly site: SiteId,
+  pub readonly change: Change,
+  pub readonly comes_back: Bool,  // Whether the next change is undone in its turn.
+  pub readonly is_possible: Bool,
+  pub readonly is_table: Bool = false,
+  pub readonly exception: Exception? = none,  // What the site raises from this day on.
+}
+  // Nothing that rests on an unknown outcome is given as certain.
+  claim if @change.before.is_unknown or @change.after.is_unknown { @is_possible }
+
+// The site that's being judged.
+pub data Subject { trace: read Trace, id: SiteId, is_uncertain: Bool }
+
+pub fn Subject.of(trace: Trace, id: SiteId) -> Subject {
+  site = trace.sites[id]
+  Subject { trace, id, is_uncertain: site.is_uncertain or trace.terms.get(site.term).is_uncertain }
+}
+
+// Whether the script can get to it on some day from `start` up to `end`.
+pub fn Subject.is_reached(self, horizon: Horizon, start: Day, end: Day) -> Bool {
+  sampler.first_possible_day(@trace.terms, @trace.sites[@id].guard, horizon, start, end) is not none
+}
+
+// Nobody notices a change unless the script gets there both before it and after it.
+fn Subject.notices(self, horizon: Horizon, day: Day) -> Bool {
+  @is_reached(horizon, day, horizon.size)
+    and (@is_reached(horizon, day - 1, day) or @is_reached(horizon, 0, day))
+}
+
+pub fn Subject.exception_on(self, horizon: Horizon, day: Day) -> Exception? {
+  value = try @trace.sites[@id].role.raising_value()
+  values = sampler.values_on(@trace.terms, [value], horizon.date(day))
+  if values[value] is :raised(exception) { exception } else { none }
+}
+
+// The days on which the tables that a condition uses are listed, and those on which they start.
+pub data TableDays { listed: List<Day>, starts: List<Day> }
+
+fn entry_on(day: Day, timeline: Timeline, site: SiteId, is_uncertain: Bool) -> Entry? {
+  claim (result is not none) == timeline.changes_on(day)
+  claim if result is some(entry) {
+    entry.site == site
+      and entry.change.day == day
+      and entry.is_possible
+        == (is_uncertain
+          or timeline.outcomes[day - 1].is_unknown
+          or timeline.outcomes[day].is_unknown)
+  }
+
+  change = try timeline.change_on(day)
+  Entry {
+    site,
+    comes_back: change.until is some(next) and timeline.change_on(next)?.until is not none,
+    is_possible: is_uncertain or change.before.is_unknown or change.after.is_unknown,
+    change,
+  }
+}
+
+// The days on which the calendar lists a condition as a whole.
+fn days_to_list(timeline: Timeline) -> List<Day> {
+  // A regular weekend rule is never called an expiry.
+  claim if repeats_weekly(timeline.outcomes) { result.is_empty() }
+
+  // Each day is one that the calendar covers, and differs from the day before.
+  claim every day in result {
+    timeline.horizon.covers(day) and timeline.outcomes[day] != timeline.outcomes[day - 1]
+  }
+
+  // Every switch for good in those years is there.
+  claim every day in timeline.horizon.start()..timeline.horizon.end() {
+    if timeline.outcomes[day] != timeline.outcomes[day - 1]
+        and (every later in day..day + margin_days {
+          timeline.outcomes[later] == timeline.outcomes[day]
+        }) {
+      result.has(day)
+    }
+  }
+
+  var days = List<Day>()
+  for day in timeline.horizon.start()..timeline.horizon.end() {
+    if timeline.is_one_time(day) { days.push(day) }
+  }
+
+  days
+}
+
+// `from_parts` has what the conditions that it joins would list, if they stood alone.
+pub fn of_condition(
+  subject: Subject,
+  timeline: Timeline,
+  tables: TableDays,
+  from_parts: [Entry],
+) -> List<Entry> {
+  var entries = days_to_list(timeline)
+    .filter(day => not tables.listed.has(day) and not involves_exception(timeline, day))
+    .filter(day => not tables.starts.has(day) or timeline.is_for_good(day))
+    .filter_map(day => entry_on(day, timeline, subject.id, subject.is_uncertain))
+
+  for entry in shown_through(timeline, from_parts) {
+    entries.push_unique(Entry { ..entry, is_possible: entry.is_possible or subject.is_uncertain })
+  }
+
+  entries.filter(entry => subject.notices(timeline.horizon, entry.change.day))
+}
+
+// Returns those changes of a condition's parts that matter to it, but that its own one-time changes
+// don't show. So in `year == 2028 and month >= 6`, the start of 2028 isn't listed.
+fn shown_through(whole: Timeline, from_parts: [Entry]) -> List<Entry> {
+  if from_parts.is_empty() { return [] }
+  part_days = Set.of(from_parts.map(entry => entry.change.day))
+  rhythmic_days =
+    whole.change_days().filter(day => not part_days.has(day) and not whole.is_one_time(day))
+  is_weekly = rhythm.repeats_after(whole.outcomes, 7)
+  from_parts.filter(entry => {
+    day = entry.change.day
+    is_hidden = whole.outcomes[day - 1].is_unknown and whole.outcomes[day].is_unknown
+    is_amid_rhythm =
+      rhythmic_days.any(other => other < day) and rhythmic_days.any(other => other > day)
+    not whole.is_one_time(day)
+      and (is_hidden or (not is_weekly and (whole.changes_on(day) or is_amid_rhythm)))
+  })
+}
+
+// An exception is listed at the site that raises it.
+fn involves_exception(timeline: Timeline, day: Day) -> Bool {
+  timeline.outcomes[day - 1].raises or timeline.outcomes[day].raises
+}
+
+// A table's entries come and go, so what's listed is where it begins, skips a year or runs out. If
+// a missing entry raises, every gap is. The timeline is true on the days that the table has.
+pub fn of_table(subject: Subject, timeline: Timeline) -> List<Entry> {
+  horizon = timeline.horizon
+  can_raise = subject.trace.sites[subject.id].role.raising_value() is not none
+  has_gaps = can_raise and not timeline.keeps_changing()
+  var entries = List<Entry>()
+  for day in 1..horizon.end() {
+    entry = entry_on(day, timeline, subject.id, subject.is_uncertain) else continue
+    if involves_exception(timeline, day) { continue }
+    until = entry.change.until else horizon.size
+    is_noticed = if entry.change.is_loss() {
+      (has_gaps or timeline.is_lasting(day))
+        and subject.is_reached(horizon, max(day, horizon.start()), until)
+    } else {
+      horizon.covers(day)
+        and timeline.is_quiet_before(day)
+        and timeline.is_lasting(day)
+        and subject.is_reached(horizon, horizon.start(), horizon.size)
+    }
+
+    if is_noticed {
+      entries.push(Entry { ..entry, is_table: true, exception: subject.exception_on(horizon, day) })
+    }
+  }
+
+  entries
+}
