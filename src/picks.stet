@@ -4,7 +4,9 @@ import ./python/value { Exception }
 import ./rhythm
 import ./sampler
 import ./sites { SiteId, Trace }
-import ./timeline { Change, Timeline, repeats_weekly }
+import ./timeline {
+  Change, Timeline, describes, never_unknown, repeats_weekly, runs_out, switches_for_good,
+}
 
 pub type Entry {
   pub readonly site: SiteId,
@@ -17,10 +19,20 @@ pub type Entry {
   // Nothing that rests on an unknown outcome is given as certain.
   claim if @change.before.is_unknown or @change.after.is_unknown { @is_possible }
 
+pub spec fn lists(entries: [Entry], site: SiteId, day: Int) -> Bool {
+  any entry in entries { entry.site == site and entry.change.day == day }
+}
+
 // The site that's being judged.
 pub data Subject { trace: read Trace, id: SiteId, is_uncertain: Bool }
 
 pub fn Subject.of(trace: Trace, id: SiteId) -> Subject {
+  // Unknown data in the site's own expression, or in an `if` around it, makes it uncertain.
+  claim result.id == id
+  claim if trace.sites[id].is_uncertain or trace.terms.get(trace.sites[id].term).is_uncertain {
+    result.is_uncertain
+  }
+
   site = trace.sites[id]
   Subject { trace, id, is_uncertain: site.is_uncertain or trace.terms.get(site.term).is_uncertain }
 }
@@ -32,6 +44,8 @@ pub fn Subject.is_reached(self, horizon: Horizon, start: Day, end: Day) -> Bool 
 
 // Nobody notices a change unless the script gets there both before it and after it.
 fn Subject.notices(self, horizon: Horizon, day: Day) -> Bool {
+  claim if @is_reached(horizon, 0, day) and @is_reached(horizon, day, horizon.size) { result }
+
   @is_reached(horizon, day, horizon.size)
     and (@is_reached(horizon, day - 1, day) or @is_reached(horizon, 0, day))
 }
@@ -50,6 +64,7 @@ fn entry_on(day: Day, timeline: Timeline, site: SiteId, is_uncertain: Bool) -> E
   claim if result is some(entry) {
     entry.site == site
       and entry.change.day == day
+      and describes(entry.change, timeline.outcomes)
       and entry.is_possible
         == (is_uncertain
           or timeline.outcomes[day - 1].is_unknown
@@ -100,21 +115,59 @@ pub fn of_condition(
   tables: TableDays,
   from_parts: [Entry],
 ) -> List<Entry> {
-  var entries = days_to_list(timeline)
-    .filter(day => not tables.listed.has(day) and not involves_exception(timeline, day))
-    .filter(day => not tables.starts.has(day) or timeline.is_for_good(day))
-    .filter_map(day => entry_on(day, timeline, subject.id, subject.is_uncertain))
-
-  for entry in shown_through(timeline, from_parts) {
-    entries.push_unique(Entry { ..entry, is_possible: entry.is_possible or subject.is_uncertain })
+  // A switch for good is only left out if the script can't get to it on both sides of that day, or
+  // if a table that it uses is listed then.
+  claim every day in timeline.horizon.start()..timeline.horizon.end() {
+    if switches_for_good(timeline.outcomes, day)
+        and subject.is_reached(timeline.horizon, 0, day)
+        and subject.is_reached(timeline.horizon, day, timeline.horizon.size)
+        and not tables.listed.has(day) {
+      lists(result, subject.id, day)
+    }
   }
 
-  entries.filter(entry => subject.notices(timeline.horizon, entry.change.day))
+  // A regular weekend rule is never called an expiry, whatever its parts do.
+  claim if repeats_weekly(timeline.outcomes) and never_unknown(timeline.outcomes) {
+    result.is_empty()
+  }
+
+  // Each entry is a change of the condition or of one of its parts.
+  claim every entry in result {
+    (entry.site == subject.id and describes(entry.change, timeline.outcomes))
+      or any part in from_parts { part.site == entry.site and part.change == entry.change }
+  }
+
+  claim if subject.is_uncertain {
+    every entry in result { entry.is_possible }
+  }
+
+  var entries = List<Entry>()
+  for day in days_to_list(timeline) {
+    is_left_to_table =
+      tables.listed.has(day) or (tables.starts.has(day) and not timeline.is_for_good(day))
+    if is_left_to_table or involves_exception(timeline, day) { continue }
+    if subject.notices(timeline.horizon, day) {
+      entries.push(
+        entry_on(day, timeline, subject.id, subject.is_uncertain) else panic("it's a change")
+      )
+    }
+  }
+
+  for entry in shown_through(timeline, from_parts) {
+    if subject.notices(timeline.horizon, entry.change.day) {
+      entries.push_unique(Entry { ..entry, is_possible: entry.is_possible or subject.is_uncertain })
+    }
+  }
+
+  entries
 }
 
 // Returns those changes of a condition's parts that matter to it, but that its own one-time changes
 // don't show. So in `year == 2028 and month >= 6`, the start of 2028 isn't listed.
 fn shown_through(whole: Timeline, from_parts: [Entry]) -> List<Entry> {
+  claim every entry in result { from_parts.has(entry) }
+  claim if repeats_weekly(whole.outcomes) and never_unknown(whole.outcomes) { result.is_empty() }
+
   if from_parts.is_empty() { return [] }
   part_days = Set.of(from_parts.map(entry => entry.change.day))
   rhythmic_days =
@@ -138,6 +191,29 @@ fn involves_exception(timeline: Timeline, day: Day) -> Bool {
 // A table's entries come and go, so what's listed is where it begins, skips a year or runs out. If
 // a missing entry raises, every gap is. The timeline is true on the days that the table has.
 pub fn of_table(subject: Subject, timeline: Timeline) -> List<Entry> {
+  // A table that has its last day before the calendar ends is listed on the day after, unless the
+  // script never asks it again.
+  claim every day in 1..timeline.horizon.end() {
+    if runs_out(timeline.outcomes, day)
+        and subject.is_reached(
+          timeline.horizon,
+          max(day, timeline.horizon.start()),
+          timeline.horizon.size,
+        ) {
+      lists(result, subject.id, day)
+    }
+  }
+
+  // A table of weekdays is never said to run out, even if a missing entry raises.
+  claim if repeats_weekly(timeline.outcomes) { result.is_empty() }
+
+  claim every entry in result {
+    entry.site == subject.id
+      and describes(entry.change, timeline.outcomes)
+      and entry.change.day < timeline.horizon.end()
+      and (entry.is_possible or not subject.is_uncertain)
+  }
+
   horizon = timeline.horizon
   can_raise = subject.trace.sites[subject.id].role.raising_value() is not none
   has_gaps = can_raise and not timeline.keeps_changing()

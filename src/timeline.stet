@@ -118,6 +118,11 @@ pub fn Timeline.overall(self) -> Outcome {
 
 // Whether the condition still comes and goes after the calendar's last day.
 pub fn Timeline.keeps_changing(self) -> Bool {
+  // A weekly rule that changes at all goes on doing so.
+  claim every day in 1..@outcomes.size {
+    if repeats_weekly(@outcomes) and @outcomes[day] != @outcomes[day - 1] { result }
+  }
+
   next = @stretch_end(@horizon.end())
   next < @outcomes.size and @stretch_end(next) < @outcomes.size
 }
@@ -132,6 +137,7 @@ pub fn Timeline.changes_briefly(self) -> Bool {
 // Whether the condition had been the same for longer than any rhythm pauses.
 pub fn Timeline.is_quiet_before(self, day: Day) -> Bool {
   require 1 <= day < @outcomes.size
+  claim if repeats_weekly(@outcomes) and @outcomes[day] != @outcomes[day - 1] { not result }
 
   day - @stretch_start(day - 1) >= margin_days
 }
@@ -148,6 +154,7 @@ fn Timeline.spans_a_year(self, start: Day, end: Day) -> Bool {
 // Whether the condition stays as it is on this day for longer than any rhythm pauses.
 pub fn Timeline.is_for_good(self, day: Day) -> Bool {
   require day < @outcomes.size
+  claim if switches_for_good(@outcomes, day) { result }
 
   @stretch_end(day) - day >= margin_days
 }
@@ -156,6 +163,7 @@ pub fn Timeline.is_for_good(self, day: Day) -> Bool {
 // table skips one, unless the condition keeps on changing.
 pub fn Timeline.is_lasting(self, day: Day) -> Bool {
   require 1 <= day < @outcomes.size
+  claim if repeats_weekly(@outcomes) and @outcomes[day] != @outcomes[day - 1] { not result }
 
   @is_for_good(day) or (@spans_a_year(day, @stretch_end(day)) and not @keeps_changing())
 }
@@ -181,4 +189,36 @@ pub fn Timeline.is_one_time(self, day: Day) -> Bool {
 
 pub spec fn repeats_weekly(outcomes: [Outcome]) -> Bool {
   every day in 7..outcomes.size { outcomes[day] == outcomes[day - 7] }
+}
+
+pub spec fn never_unknown(outcomes: [Outcome]) -> Bool {
+  every outcome in outcomes { not outcome.is_unknown }
+}
+
+// A day differs from the day before, neither raises, and the next 41 years are like it.
+pub spec fn switches_for_good(outcomes: [Outcome], day: Int) -> Bool {
+  1 <= day <= outcomes.size - margin_days
+    and outcomes[day] != outcomes[day - 1]
+    and not (outcomes[day].raises or outcomes[day - 1].raises)
+    and every later in day..day + margin_days { outcomes[later] == outcomes[day] }
+}
+
+// A table has the day before, and isn't known to have any later day. Or it may have the day before,
+// and lacks the later ones.
+pub spec fn runs_out(outcomes: [Outcome], day: Int) -> Bool {
+  switches_for_good(outcomes, day)
+    and (outcomes[day - 1].is_true
+      or (outcomes[day - 1] == Outcome { is_unknown: true } and outcomes[day].is_false))
+    and not outcomes[day].is_true
+    and every later in day..outcomes.size { outcomes[later] == outcomes[day] }
+}
+
+// The change is on a day that differs from the day before, and lasts just as long as it says.
+pub spec fn describes(change: Change, outcomes: [Outcome]) -> Bool {
+  until = change.until else outcomes.size
+  1 <= change.day < until <= outcomes.size
+    and change.before == outcomes[change.day - 1]
+    and change.before != change.after
+    and (every day in change.day..until { outcomes[day] == change.after })
+    and (change.until is none or (until < outcomes.size and outcomes[until] != change.after))
 }
