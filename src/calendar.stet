@@ -1,12 +1,15 @@
 // Decides what goes on the calendar.
 import ./horizon { Day, Horizon, margin_days }
-import ./picks { Entry, Subject, TableDays }
+import ./picks { Entry, Subject, TableDays, lists }
 import ./python/value { Exception }
 import ./rhythm { Rhythm }
 import ./sampler
 import ./sites { Lookup, Place, Site, SiteId, Trace }
 import ./terms { TermId }
-import ./timeline { Change, Outcome, Timeline, always_false, always_true, repeats_weekly }
+import ./timeline {
+  Outcome, Timeline, always_false, always_true, never_unknown, repeats_weekly, runs_out,
+  switches_for_good,
+}
 import ./undated
 
 pub data Recurring {
@@ -38,6 +41,16 @@ type Judge {
   table_starts: Map<TermId, Day> = Map(),
 
   table_rows: Set<SiteId> = Set(),  // The conditions that were judged together, as a table.
+}
+  // A condition is only left out for a table's sake on a day when the calendar has a table's line.
+  claim every _, days in @table_days {
+    every day in days {
+      has_table_line(@calendar.entries, day) or has_table_line(@calendar.overdue, day)
+    }
+  }
+
+spec fn has_table_line(entries: [Entry], day: Int) -> Bool {
+  any entry in entries { entry.is_table and entry.change.day == day }
 }
 
 pub fn of(trace: Trace, horizon: Horizon) -> Calendar {
@@ -75,15 +88,53 @@ pub fn of(trace: Trace, horizon: Horizon) -> Calendar {
 // One lookup may be asked about several days, as in a search for the next open one. Its table then
 // runs out for each in turn, and the first of those is when the trouble starts.
 fn first_ends_only(entries: [Entry], sites: [Site]) -> List<Entry> {
-  var ended = Set<(Place, TermId)>()
-  entries.sorted_by(entry => (entry.change.day, entry.is_possible)).filter(entry => {
+  // An entry is only dropped if it's a lookup's end, and one that's no later is kept for it.
+  claim every entry in entries {
+    result.has(entry) or any kept in result { stands_in_for(kept, entry, sites) }
+  }
+
+  claim every entry in result { entries.has(entry) }
+
+  sorted = entries.sorted_by(entry => (entry.change.day, entry.is_possible))
+  var ended = Map<(Place, TermId), Entry>(), kept = List<Entry>()
+  for at, entry in sorted {
+    invariant every key, first in ended {
+      kept.has(first)
+        and ended_table(first, sites) == key
+        and every later in sorted[at..] { first.change.day <= later.change.day }
+    }
+
+    invariant every done in sorted[..at] {
+      kept.has(done) or any first in kept { stands_in_for(first, done, sites) }
+    }
+
     site = sites[entry.site]
-    :lookup(lookup) = site.role else return true
-    if not entry.change.is_loss() or entry.change.until is not none { return true }
-    is_first = not ended.has((site.place, lookup.table))
-    ended.add((site.place, lookup.table))
-    is_first
-  })
+    if site.role is :lookup(lookup) and entry.change.is_loss() and entry.change.until is none {
+      if ended.get((site.place, lookup.table)) is some(first) {
+        prove stands_in_for(first, entry, sites)
+        continue
+      }
+
+      ended[(site.place, lookup.table)] = entry
+    }
+
+    kept.push(entry)
+  }
+
+  kept
+}
+
+// The place of a lookup and its table, if this entry is where that ends for good.
+spec fn ended_table(entry: Entry, sites: [Site]) -> (Place, TermId)? {
+  site = try sites.get(entry.site)
+  :lookup(lookup) = site.role else return none
+  if entry.change.until is none { (site.place, lookup.table) } else { none }
+}
+
+spec fn stands_in_for(first: Entry, later: Entry, sites: [Site]) -> Bool {
+  ended_table(later, sites) is not none
+    and ended_table(first, sites) == ended_table(later, sites)
+    and first.change.day <= later.change.day
 }
 
 fn Judge.site(self, id: SiteId) -> read Site { @trace.sites[id] }
@@ -95,6 +146,10 @@ fn Judge.timeline(edit self, id: SiteId) -> Timeline {
 fn Judge.subject(self, id: SiteId) -> Subject { Subject.of(@trace, id) }
 
 fn Judge.tables_used_by(self, id: SiteId) -> TableDays {
+  claim every day in result.listed {
+    has_table_line(@calendar.entries, day) or has_table_line(@calendar.overdue, day)
+  }
+
   used = @trace.terms.needed_for([@site(id).term])
   TableDays {
     listed: used.flat_map(term => @table_days.get(term) else []),
@@ -104,6 +159,27 @@ fn Judge.tables_used_by(self, id: SiteId) -> TableDays {
 
 // A condition's parts come before it among the sites, so they've been judged already.
 fn Judge.judge_condition(edit self, id: SiteId, timeline: Timeline, parts: [SiteId]) {
+  // A switch for good that the script gets to is put on the calendar, unless a table's line is
+  // there on that day, or it's a case of a test that has the switch already.
+  claim every day in timeline.horizon.start()..timeline.horizon.end() {
+    if switches_for_good(timeline.outcomes, day)
+        and @site(id).stands_alone()
+        and @subject(id).is_reached(timeline.horizon, 0, day)
+        and @subject(id).is_reached(timeline.horizon, day, timeline.horizon.size) {
+      lists(@calendar.entries, id, day)
+        or (old self).tables_used_by(id).listed.has(day)
+        or (@site(id).is_case and (old @found_days).has((@site(id).place, day)))
+    }
+  }
+
+  // A weekly rule adds nothing, and nothing that was listed is lost.
+  claim if repeats_weekly(timeline.outcomes) and never_unknown(timeline.outcomes) {
+    @calendar.entries == old @calendar.entries
+  }
+
+  claim @calendar.entries.starts_with(old @calendar.entries)
+  claim @calendar.overdue == old @calendar.overdue
+
   site = copy @site(id)
   from_parts = parts.flat_map(part_id => @found.get(part_id) else [])
   var entries = picks.of_condition(@subject(id), timeline, @tables_used_by(id), from_parts)
@@ -126,6 +202,30 @@ fn Judge.judge_condition(edit self, id: SiteId, timeline: Timeline, parts: [Site
 
 // `values` are what the script gets from the table.
 fn Judge.judge_table(edit self, subject: Subject, timeline: Timeline, values: [TermId]) {
+  // A table's end is put on the calendar, or among those that have run out already.
+  claim every day in 1..timeline.horizon.end() {
+    if runs_out(timeline.outcomes, day)
+        and subject.is_reached(
+          timeline.horizon,
+          max(day, timeline.horizon.start()),
+          timeline.horizon.size,
+        ) {
+      lists(
+        if day < timeline.horizon.start() { @calendar.overdue } else { @calendar.entries },
+        subject.id,
+        day,
+      )
+    }
+  }
+
+  // A weekly table adds nothing, and nothing that was listed is lost.
+  claim if repeats_weekly(timeline.outcomes) {
+    @calendar.entries == old @calendar.entries and @calendar.overdue == old @calendar.overdue
+  }
+
+  claim @calendar.entries.starts_with(old @calendar.entries)
+  claim @calendar.overdue.starts_with(old @calendar.overdue)
+
   entries = picks.of_table(subject, timeline)
   @calendar.entries.extend(entries.filter(entry => timeline.horizon.covers(entry.change.day)))
   @calendar.overdue.extend(entries.filter(entry => not timeline.horizon.covers(entry.change.day)))

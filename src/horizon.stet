@@ -19,6 +19,13 @@ pub type Horizon { pub readonly first_day_number: Int, pub readonly size: Size }
 
 // Returns none if the margins would reach outside the years that Python has.
 pub fn Horizon.of(start: Date, years: Int) -> Horizon? {
+  // The calendar covers just the years that were asked about.
+  claim if result is some(horizon) {
+    horizon.first_day_number + horizon.start() == start.day_number()
+      and start.plus_months(years * 12) is some(after)
+      and horizon.first_day_number + horizon.end() == after.day_number()
+  }
+
   end = try start.plus_months(try years.checked_mul(12))
   first_day_number = start.day_number() - margin_days
   size = end.day_number() + margin_days - first_day_number

@@ -209,6 +209,7 @@ pub fn of_table(subject: Subject, timeline: Timeline) -> List<Entry> {
 
   claim every entry in result {
     entry.site == subject.id
+      and entry.is_table
       and describes(entry.change, timeline.outcomes)
       and entry.change.day < timeline.horizon.end()
       and (entry.is_possible or not subject.is_uncertain)

@@ -129,6 +129,11 @@ pub fn Timeline.keeps_changing(self) -> Bool {
 
 // Whether the condition changes, and is back to what it was for good within a year.
 pub fn Timeline.changes_briefly(self) -> Bool {
+  // So neither a row that switches for good nor a weekly one is merged into a table.
+  claim if result {
+    @outcomes[@outcomes.size - 1] == @outcomes[0] and not repeats_weekly(@outcomes)
+  }
+
   last = @outcomes.size - 1
   (start, end) = (@stretch_end(0), @stretch_start(last))
   start < end < start + 365 and @outcomes[last] == @outcomes[0]
