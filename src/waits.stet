@@ -48,6 +48,11 @@ pub fn make_unknown(edit terms: Terms, edit sites: [Site], horizon: Horizon) {
   for id in waits { terms.forget(id) }
 }
 
+// Such a table, as in `RATES[today.year]`, has written keys and not earlier days.
+fn is_picked_by_clock(terms: Terms, table: TermId) -> Bool {
+  terms.get(table).form is :applied(:subscript, [_, key]) and terms.is_on_clock(key)
+}
+
 fn find(terms: Terms, sites: [Site], edit recent: Recent) -> Set<TermId> {
   // A value can be a test by itself, as in `if (today - last_day).days`.
   tested = Set.of(sites.filter(site => site.role is :condition([])).map(site => site.term))
@@ -58,7 +63,10 @@ fn find(terms: Terms, sites: [Site], edit recent: Recent) -> Set<TermId> {
       :today | :now => :one(terms.day_of(id))
       :applied(operation, operands) => {
         found = readings_from(operation, operands.map(operand => readings[operand]))
-        if found == :related and (is_test(operation) or tested.has(id)) {
+        may_wait = found == :related
+          and (is_test(operation) or tested.has(id))
+          and not (operation == :has_key and is_picked_by_clock(terms, operands[0]))
+        if may_wait {
           Outcome { is_true, is_false, is_unknown, .. } = recent.timeline(terms, id).overall()
           if is_true != is_false and not is_unknown { waits.add(id) }
         }

@@ -69,6 +69,14 @@ test "two readings of the day don't make a condition possible" {
     == ["2030-01-01 becomes true for good: today.year > 2029"]
 }
 
+test "a key that's always in this year's table isn't a wait" {
+  source = """
+    T = \{year: \{day: year - 2027 for day in range(7)} for year in (2027, 2028)}
+    if T[date.today().year].get(date.today().weekday(), 0) > 0: pass
+    """
+  expect findings(source)[0].starts_with("2028-01-01 becomes true through 2028-12-31:")
+}
+
 test "one reading of the clock never differs from itself" {
   expect findings(rates + "same = today\nif today != same: RATES[today.year]").is_empty()
   expect findings(rates + "now = datetime.now()\nif now.date() > now.date(): RATES[now.year]")

@@ -105,6 +105,16 @@ test "a timeout's length may be a setting" {
   expect findings(source).is_empty()
 }
 
+test "a timeout in nanoseconds isn't taken for a written timestamp" {
+  source = """
+    import time
+    due = 0
+    while True:
+      if time.time_ns() >= due: due = time.time_ns() + 5 * 10**9
+    """
+  expect findings(source).is_empty()
+}
+
 const timers = """
   class Door:
     def __init__(self):
