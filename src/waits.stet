@@ -38,14 +38,29 @@ pub fn make_unknown(edit terms: Terms, edit sites: [Site], horizon: Horizon) {
   if waits.is_empty() { return }
 
   // What the script only gets to by waiting is possible, as it is after any other timeout.
+  var blocks = Blocks { waits, recent }
   for edit site in sites {
-    if terms.needed_for([site.guard]).any(id => waits.has(id))
-        and not recent.timeline(terms, site.guard).overall().may_be_true() {
-      site.is_uncertain = true
-    }
+    if blocks.is_blocked(terms, site.guard) { site.is_uncertain = true }
   }
 
   for id in waits { terms.forget(id) }
+}
+
+type Blocks { waits: Set<TermId>, recent: Recent, known: Map<TermId, Bool> = Map() }
+
+// Whether one of a guard's tests is never passed without waiting. They're asked one by one, as the
+// guards of a table's rows are long and have most of their tests in common.
+fn Blocks.is_blocked(edit self, terms: Terms, guard: TermId) -> Bool {
+  if @known.get(guard) is some(answer) { return answer }
+  answer = if terms.get(guard).form is :applied(:conjunction, [outer, inner]) {
+    @is_blocked(terms, outer) or @is_blocked(terms, inner)
+  } else {
+    terms.needed_for([guard]).any(id => @waits.has(id))
+      and not @recent.timeline(terms, guard).overall().may_be_true()
+  }
+
+  @known[guard] = answer
+  answer
 }
 
 // Such a table, as in `RATES[today.year]`, has written keys and not earlier days.

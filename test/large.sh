@@ -89,3 +89,19 @@ END
 timeout 60 "$PROGRAM" --from 2027-01-08 busy.py > out
 grep -qF '2029-01-01  busy.py:8  table runs out' out
 test "$(wc -l < out)" -eq 2
+
+# So is a daily job that searches the whole table of holidays.
+cat > shop/job.py <<'END'
+from datetime import date
+from tables import HOLIDAYS
+def is_holiday(today):
+    for day in HOLIDAYS:
+        if day == today: return True
+last = date.today()
+while True:
+    if date.today() != last:
+        last = date.today()
+        if is_holiday(last): pass
+END
+timeout 30 "$PROGRAM" --from 2027-01-08 shop/job.py shop/tables.py > out
+grep -qF '2036-12-28  shop/job.py:5  possible: table runs out' out
