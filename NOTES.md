@@ -3,6 +3,7 @@
 ## Open questions
 - **Is a thread's job always just a plain call?** Not where that would hide a change (rule 3). A flag that the job changes may not have changed yet, and a job that no `join()` or `result()` waits for also sees what the script does later. A `Thread` or a `Timer` that hands its function nothing leaves it a function that nothing calls.
 - **Does a `try` around `Thread(...).start()` catch what the job raises?** In Python it doesn't. Here the line says "(caught)", as it does for the plain call.
+- **Is what a daily job does certain?** Behind `today != last_day`, where `last_day` starts as today, it's marked as possible, as it is behind any other timeout. No unknown data is involved, so it could be called certain.
 
 ## Rules that must always hold
 1. The day that's listed is a day on which the condition really differs from the day before, leap years included.
@@ -29,7 +30,7 @@ Rules 3, 7, 9 and 10 hold only within the limits that README.md gives.
 - A joined condition is dated as a whole. If one rhythm gives way to another, the part that causes it is listed.
 - A table is listed where it runs out, where it skips a whole calendar year, and where it begins if it then holds for such a year. If a missing entry raises, every gap is listed.
 - A loop's rows that each match for less than a year count as one table, which is possible if any row is. It goes on while a longer row matches, but not for one that comes round again. Rows that switch for good, such as permits with end dates, are each listed.
-- A branch isn't listed on a day when a table that it uses is. A lookup that's asked about several days is listed for the first on which it runs out.
+- A branch isn't listed on a day when a table that it uses is, nor for a passing change at that table's first entry. A lookup that's asked about several days is listed for the first on which it runs out.
 - A change that the script can't reach, as another test of the clock or a constant prevents it, isn't listed.
 - A test between two readings of the day that would never change if both were made on the same day, such as `today != last_day`, is a timeout. It may go either way, and what's only reached through it is possible. In other tests, a day that was read earlier is taken for today.
 - What raises again and again, such as `today.replace(year=today.year + 1)` on 29 February, is a rhythm, and is listed with its next day.
@@ -45,7 +46,7 @@ Rules 3, 7, 9 and 10 hold only within the limits that README.md gives.
 - A parameter's default is only possible if unknown data that's spread may replace it. Arguments that follow such a spread go to the last parameters that need a value, and are only possible if they could go elsewhere.
 - A position in a list that's counted across unknown items is unknown, so such a list only possibly runs out, after its last known item.
 - Times of day are tried to the minute, and at 23:59:59. A condition that reads `.second`, writes the seconds with `strftime` or takes a remainder of the time is tried to the second. A switch in the course of a day is listed on that day.
-- Each script is read as the main program, and a function that nothing calls is read with unknown arguments.
+- Each script is read as the main program, and a function that nothing calls is read with unknown arguments. So is one that hands itself to unknown code, as in `root.after(1000, tick)`, besides its calls.
 - In a folder, a script is a .py or .pyw file, or one with no extension whose `#!` line names Python. Hidden names, site-packages, dist-packages, node_modules and links to folders are passed over. A folder with no script is an error.
 - A script has to parse in the Python that the command was built with.
 - A script's top level, and each function that nothing calls, is followed for a million steps. One that needs more is named, and the calendar is incomplete.
