@@ -73,3 +73,12 @@ test "what's only done in one second of a minute is reached" {
   expect findings("now = datetime.now()\nif {moment}:\n if now.year > 2029: pass")
     == ["2030-01-01 becomes true for good: now.year > 2029", "daily {moment}"]
 }
+
+test "a switch isn't hidden by the leap days on which its test raises" {
+  expect findings("if today.replace(year=today.year + 1) > date(2030, 1, 1): pass") == [
+    "2029-01-02 becomes true for good: today.replace(year=today.year + 1) > date(2030, 1, 1)",
+    "every few years raises ValueError, next on 2028-02-29: today.replace(year=today.year + 1)",
+  ]
+  expect findings("T = \{2028: 1, 2029: 2}\nrate = T[today.replace(year=today.year + 1).year]")[0]
+    == "2029-01-01 table runs out, and raises KeyError: T[today.replace(year=today.year + 1).year]"
+}
