@@ -43,6 +43,9 @@ def simple_condition():
         f"(t.month, t.day) {op} {d.month, d.day}",
         f"t.timetuple().tm_yday {op} {n % 367}",
         f"calendar.isleap(t.year)",
+        f"t.replace(year=t.year + {n % 3 + 1}) {op} {literal}",
+        f"t.replace(day={29 + n % 3}) {op} {literal}",
+        f"date(t.year - 1, t.month, t.day).year in ({d.year}, {d.year + 1})",
     ])
 
 
@@ -54,8 +57,15 @@ def condition(depth):
 
 
 def outcomes(source):
+    """A day on which the condition raises is no change, so it counts as the day before does."""
     rule = eval(f"lambda t: {source}", {"date": date, "timedelta": timedelta, "calendar": calendar})
-    return [bool(rule(day)) for day in DAYS]
+    truth = []
+    for day in DAYS:
+        try:
+            truth.append(bool(rule(day)))
+        except ValueError:
+            truth.append(truth[-1])
+    return truth
 
 
 def check_line(day, words, source):
@@ -71,7 +81,7 @@ def check_line(day, words, source):
         assert len(set(truth[at:])) == 1, "it isn't for good"
 
 
-conditions = [each for each in (condition(2) for _ in range(500)) if len(each) <= 100]  # Longer ones are cut.
+conditions = [each for each in (condition(2) for _ in range(600)) if len(each) <= 100]  # Longer ones are cut.
 with open("rules.py", "w") as script:
     script.write(PREAMBLE + "".join(f"if {each}: pass\n" for each in conditions))
 report = subprocess.run(
