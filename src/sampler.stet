@@ -195,10 +195,10 @@ fn Sampler.outcome_at(edit self, date: Date, second: Int) -> Outcome {
   match result.truth() {
     some(true) => always_true
     some(false) => always_false
-    none => if result is :raised(_) {
-      Outcome { raises: true }
-    } else {
-      Outcome { is_unknown: true }
+    none => match result {
+      :raised(:no_such_date) => no_outcome
+      :raised(_) => Outcome { raises: true }
+      else => Outcome { is_unknown: true }
     }
   }
 }
@@ -213,6 +213,7 @@ fn Sampler.into_timeline(take self, horizon: Horizon) -> Timeline {
   }
 
   var outcomes = List.filled_by(horizon.size, day => sampler.outcome_on(horizon.date(day)))
+  pass_over_missing_dates(edit outcomes)
   count_switches_from_their_day(edit outcomes)
   Timeline { horizon, outcomes }
 }
@@ -231,6 +232,27 @@ pub fn Recent.timeline(edit self, terms: Terms, term: TermId) -> Timeline {
   sampled = (copy sampler).into_timeline(@horizon)
   @timelines.push((sampler, sampled))
   sampled
+}
+
+// A date that doesn't exist, such as 29 February a year on, raises at a site of its own. Here it
+// has no outcome, and its day counts as the day before does. Otherwise no switch would seem to last
+// beyond the next leap year.
+const no_outcome = Outcome {}
+
+fn pass_over_missing_dates(edit outcomes: [Outcome]) {
+  // No day's own outcome is lost, and a day without one is never a change.
+  claim every day in 0..outcomes.size {
+    (old outcomes)[day] == no_outcome or outcomes[day] == (old outcomes)[day]
+  }
+
+  claim every day in 1..outcomes.size {
+    if (old outcomes)[day] == no_outcome { outcomes[day] == outcomes[day - 1] }
+  }
+
+  var latest = outcomes.first_where(outcome => outcome != no_outcome) else no_outcome
+  for day in 0..outcomes.size {
+    if outcomes[day] == no_outcome { outcomes[day] = latest } else { latest = outcomes[day] }
+  }
 }
 
 // A switch at noon is one change, on that day, and not a change then and another the day after.

@@ -81,4 +81,6 @@ test "a switch isn't hidden by the leap days on which its test raises" {
   ]
   expect findings("T = \{2028: 1, 2029: 2}\nrate = T[today.replace(year=today.year + 1).year]")[0]
     == "2029-01-01 table runs out, and raises KeyError: T[today.replace(year=today.year + 1).year]"
+  expect findings("now = datetime.now()\nif now.replace(hour=now.hour + 1).year > 2029: pass")[0]
+    == "2030-01-01 becomes true for good: now.replace(hour=now.hour + 1).year > 2029"
 }

@@ -168,7 +168,7 @@ fn new_datetime(fields: [Value]) -> Value? {
   if date is some(valid) and valid.year >= 1 and try new_time(fields[3..]) is :time(micros) {
     :datetime(midnight(valid) + micros)
   } else {
-    :raised(:value_error)
+    :raised(:no_such_date)
   }
 }
 

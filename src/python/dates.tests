@@ -10,8 +10,8 @@ fn at(text: Str) -> Value { run(:datetime_from_iso, [:text(text)]) }
 
 test "only a leap year has 29 February" {
   expect run(:new_date, [:int(2028), :int(2), :int(29)]) == day("2028-02-29")
-  expect run(:new_date, [:int(2100), :int(2), :int(29)]) == :raised(:value_error)
-  expect run(:replace, [day("2028-02-29"), :int(2029)]) == :raised(:value_error)
+  expect run(:new_date, [:int(2100), :int(2), :int(29)]) == :raised(:no_such_date)
+  expect run(:replace, [day("2028-02-29"), :int(2029)]) == :raised(:no_such_date)
   expect run(:is_leap, [:int(2000)]) == :bool(true) and run(:is_leap, [:int(2100)]) == :bool(false)
   expect run(:month_range, [:int(2028), :int(2)]) == collect(:tuple, [:int(1), :int(29)])
 }

@@ -8,6 +8,7 @@ pub table Exception | words: Str      | family: Str {
   key_error         | "KeyError"      | "LookupError"
   index_error       | "IndexError"    | "LookupError"
   value_error       | "ValueError"    | "Exception"
+  no_such_date      | "ValueError"    | "Exception"
   overflow_error    | "OverflowError" | "ArithmeticError"
   stop_iteration    | "StopIteration" | "Exception"
 }
