@@ -33,6 +33,19 @@ test "a change from one rhythm to another is listed by the part that causes it" 
     == ["2029-12-30 becomes false for good: today.weekday() == 5 and today.year < 2030"]
 }
 
+test "opening hours that change are a change, though the shop opens on every day" {
+  expect findings("now = datetime.now(); a = now.hour < 20 or (now.year >= 2030 and now.hour < 22)")
+    == ["2030-01-01 becomes true for part of the day for good: now.year >= 2030 and now.hour < 22"]
+  source = """
+    hour = datetime.now().hour
+    a = (today.year < 2030 and 6 <= hour < 20) or (today.year >= 2030 and 7 <= hour < 22)
+    """
+  expect findings(source) == [
+    "2030-01-01 becomes false for good: today.year < 2030 and 6 <= hour < 20",
+    "2030-01-01 becomes true for part of the day for good: today.year >= 2030 and 7 <= hour < 22",
+  ]
+}
+
 test "each of two periods has a start and an end" {
   source = "a = date(2028, 1, 1) <= today < date(2028, 2, 1) or date(2028, 5, 1) <= today < date(2028, 6, 1)"
   expect findings(source).map(line => line.first_bytes(10))
