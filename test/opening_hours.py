@@ -1,0 +1,47 @@
+#!/usr/bin/env python3
+"""Makes up rules of hours and weekdays around one date, and has Python evaluate them for each hour.
+
+A rule is on the calendar, within a week of its date, just if its weeks differ from then on."""
+import os
+import random
+import re
+import subprocess
+import sys
+from datetime import datetime, timedelta
+
+rng = random.Random(int(sys.argv[1]) if len(sys.argv) > 1 else 1)
+
+
+def rule(day, depth):
+    if depth > 0:
+        return f"({rule(day, depth - 1)} {rng.choice(['and', 'or'])} {rule(day, rng.randrange(depth))})"
+    op, hour = rng.choice(["<", ">="]), rng.randint(1, 20)
+    return rng.choice([
+        f"n {op} datetime({day.year}, {day.month}, {day.day})",
+        f"n.hour {op} {hour}",
+        f"{hour} <= n.hour < {hour + 3}",
+        f"n.weekday() {op} {rng.randint(1, 6)}",
+    ])
+
+
+def week(source, start):
+    test = eval(f"lambda n: {source}")
+    return [test(start + timedelta(hours=hour)) for hour in range(7 * 24)]
+
+
+days = [datetime(2028, 1, 1) + timedelta(days=rng.randrange(500)) for _ in range(400)]
+rules = [(day, source) for day in days if "datetime" in (source := rule(day, 3))][:40]
+with open("rules.py", "w") as script:
+    script.write("from datetime import datetime; n = datetime.now()\n" + "".join(f"if {source}: pass\n" for _, source in rules))
+command = [os.environ["PROGRAM"], "--from", "2027-01-08", "--years", "3", "rules.py"]
+report = subprocess.run(command, check=True, capture_output=True, text=True).stdout
+
+changes = 0
+for line, (day, source) in enumerate(rules, start=2):
+    listed = [datetime.fromisoformat(each) for each in re.findall(rf"^  (\d\S+)  rules.py:{line} ", report, re.M)]
+    differs = week(source, day - timedelta(days=7)) != week(source, day)
+    changes += differs
+    if differs != bool(listed):
+        sys.exit(f"{source} {'changes, but is not listed' if differs else 'is listed, but is the same every week'}")
+    assert all(abs((each - day).days) <= 7 for each in listed), f"{source} is listed on {listed}"
+assert 10 < changes < len(rules) - 3, f"{changes} of {len(rules)} rules change"
