@@ -27,7 +27,7 @@ Rules 3, 7, 9 and 10 hold only within the limits that README.md gives.
 - `datetime(2030, 1, 1, *unknown)` is listed with no date, as it is with an unknown hour written out. `date(2030, 1, 1, *unknown)` has no room for more, and is dated.
 - A change on the calendar's first day is listed.
 - A period that happens once is listed at its start and its end. So is a rhythm that starts or ends.
-- A joined condition is dated as a whole. If one rhythm gives way to another, the part that causes it is listed.
+- A joined condition is dated as a whole. If one rhythm gives way to another, or its hours shift, the part that causes it is listed.
 - A table is listed where it runs out, where it skips a whole calendar year, and where it begins if it then holds for such a year. If a missing entry raises, every gap is listed.
 - A loop's rows that each match for less than a year count as one table, which is possible if any row is. It goes on while a longer row matches, but not for one that comes round again. Rows that switch for good, such as permits with end dates, are each listed.
 - A branch isn't listed on a day when a table that it uses is, nor for a passing change at that table's first entry. A lookup that's asked about several days is listed for the first on which it runs out.

@@ -8,7 +8,7 @@ import ./sites { Lookup, Place, Site, SiteId, Trace }
 import ./terms { TermId }
 import ./timeline {
   Outcome, Timeline, always_false, always_true, never_unknown, repeats_weekly, runs_out,
-  switches_for_good,
+  switches_for_good, whole_days,
 }
 import ./undated
 
@@ -172,13 +172,18 @@ fn Judge.judge_condition(edit self, id: SiteId, timeline: Timeline, parts: [Site
     }
   }
 
-  // A weekly rule adds nothing, and nothing that was listed is lost.
-  claim if repeats_weekly(timeline.outcomes) and never_unknown(timeline.outcomes) {
-    @calendar.entries == old @calendar.entries
-  }
-
+  // Nothing that was listed is lost, and a weekly rule adds nothing unless its hours shift.
   claim @calendar.entries.starts_with(old @calendar.entries)
   claim @calendar.overdue == old @calendar.overdue
+  claim if repeats_weekly(timeline.outcomes) and never_unknown(timeline.outcomes) {
+    every entry in @calendar.entries[(old @calendar.entries).size..] {
+      (old self).subject(id).shifts_its_hours(timeline, entry.change.day)
+    }
+  }
+
+  claim if repeats_weekly(timeline.outcomes) and whole_days(timeline.outcomes) {
+    @calendar.entries == old @calendar.entries
+  }
 
   site = copy @site(id)
   from_parts = parts.flat_map(part_id => @found.get(part_id) else [])

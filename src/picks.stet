@@ -6,6 +6,7 @@ import ./sampler
 import ./sites { SiteId, Trace }
 import ./timeline {
   Change, Timeline, describes, never_unknown, repeats_weekly, runs_out, switches_for_good,
+  whole_days,
 }
 
 pub type Entry {
@@ -48,6 +49,30 @@ fn Subject.notices(self, horizon: Horizon, day: Day) -> Bool {
 
   @is_reached(horizon, day, horizon.size)
     and (@is_reached(horizon, day - 1, day) or @is_reached(horizon, 0, day))
+}
+
+// Whether a day in the week from this one has the outcome that it had a week before, but at other
+// times, as when a shop begins to close later.
+pub fn Subject.shifts_its_hours(self, timeline: Timeline, day: Day) -> Bool {
+  claim if result {
+    day < timeline.horizon.size and not whole_days(timeline.outcomes)
+  }
+
+  for later in max(day, 7)..min(day + 7, timeline.outcomes.size) {
+    outcome = timeline.outcomes[later]
+    if outcome.varies_within_the_day()
+        and outcome == timeline.outcomes[later - 7]
+        and sampler.differs_at_some_time(
+          @trace.terms,
+          @trace.sites[@id].term,
+          timeline.horizon.date(later - 7),
+          timeline.horizon.date(later),
+        ) {
+      return true
+    }
+  }
+
+  false
 }
 
 pub fn Subject.exception_on(self, horizon: Horizon, day: Day) -> Exception? {
@@ -126,9 +151,11 @@ pub fn of_condition(
     }
   }
 
-  // A regular weekend rule is never called an expiry, whatever its parts do.
+  // A regular weekend rule is never called an expiry, whatever its parts do, unless its hours
+  // shift.
   claim if repeats_weekly(timeline.outcomes) and never_unknown(timeline.outcomes) {
-    result.is_empty()
+    (every entry in result { subject.shifts_its_hours(timeline, entry.change.day) })
+      and (result.is_empty() or not whole_days(timeline.outcomes))
   }
 
   // Each entry is a change of the condition or of one of its parts.
@@ -153,7 +180,7 @@ pub fn of_condition(
     }
   }
 
-  for entry in shown_through(timeline, from_parts) {
+  for entry in shown_through(subject, timeline, from_parts) {
     if subject.notices(timeline.horizon, entry.change.day) {
       entries.push_unique(Entry { ..entry, is_possible: entry.is_possible or subject.is_uncertain })
     }
@@ -164,9 +191,11 @@ pub fn of_condition(
 
 // Returns those changes of a condition's parts that matter to it, but that its own one-time changes
 // don't show. So in `year == 2028 and month >= 6`, the start of 2028 isn't listed.
-fn shown_through(whole: Timeline, from_parts: [Entry]) -> List<Entry> {
+fn shown_through(subject: Subject, whole: Timeline, from_parts: [Entry]) -> List<Entry> {
   claim every entry in result { from_parts.has(entry) }
-  claim if repeats_weekly(whole.outcomes) and never_unknown(whole.outcomes) { result.is_empty() }
+  claim if repeats_weekly(whole.outcomes) and never_unknown(whole.outcomes) {
+    every entry in result { subject.shifts_its_hours(whole, entry.change.day) }
+  }
 
   if from_parts.is_empty() { return [] }
   part_days = Set.of(from_parts.map(entry => entry.change.day))
@@ -179,7 +208,9 @@ fn shown_through(whole: Timeline, from_parts: [Entry]) -> List<Entry> {
     is_amid_rhythm =
       rhythmic_days.any(other => other < day) and rhythmic_days.any(other => other > day)
     not whole.is_one_time(day)
-      and (is_hidden or (not is_weekly and (whole.changes_on(day) or is_amid_rhythm)))
+      and (is_hidden
+        or (not is_weekly and (whole.changes_on(day) or is_amid_rhythm))
+        or subject.shifts_its_hours(whole, day))
   })
 }
 

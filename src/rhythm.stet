@@ -25,7 +25,7 @@ pub fn of(timeline: Timeline) -> Rhythm? {
   start = timeline.horizon.end()
   later = timeline.outcomes[start..]
   if not timeline.keeps_changing() {
-    return if later.all(varies_within_the_day) { :daily } else { none }
+    return if later.all(outcome => outcome.varies_within_the_day()) { :daily } else { none }
   }
 
   if repeats_after(later, 7) { return :weekly }
@@ -37,10 +37,6 @@ pub fn of(timeline: Timeline) -> Rhythm? {
   if longest > longest_yearly_wait { return :every_few_years }
   if shortest == longest and repeats_after(later, longest) { return :every_days(longest) }
   if shortest >= 28 and longest <= longest_monthly_wait { :monthly } else { :yearly }
-}
-
-fn varies_within_the_day(outcome: Outcome) -> Bool {
-  [outcome.is_true, outcome.is_false, outcome.is_unknown].count(is_seen => is_seen) > 1
 }
 
 pub fn repeats_after(outcomes: [Outcome], days: Int) -> Bool {

@@ -148,10 +148,14 @@ fn Sampler.reads_seconds(self) -> Bool {
   )
 }
 
-fn Sampler.scan(edit self, date: Date) -> Scan {
+fn Sampler.seconds_to_try(self) -> List<Int> {
   stride = if @reads_seconds() { 1 } else { 60 }
+  List.filled_by((last_second + 1) / stride, at => at * stride) + [last_second]
+}
+
+fn Sampler.scan(edit self, date: Date) -> Scan {
   var scan = Scan()
-  for second in List.filled_by((last_second + 1) / stride, at => at * stride) + [last_second] {
+  for second in @seconds_to_try() {
     standing = @standing_at(date, second)
     _ = scan.get_or_insert(standing, second)
   }
@@ -279,6 +283,13 @@ pub fn first_possible_day(
   }
 
   none
+}
+
+// Whether a term gives something else, at some time of day, on one date than on another.
+pub fn differs_at_some_time(terms: Terms, term: TermId, first: Date, second: Date) -> Bool {
+  var sampler = Sampler.new(terms, [term])
+  sampler.seconds_to_try()
+    .any(at => sampler.outcome_at(first, at) != sampler.outcome_at(second, at))
 }
 
 // Returns the values of these terms as a day begins, and of all that they need.

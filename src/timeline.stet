@@ -14,6 +14,10 @@ pub const always_false = Outcome { is_false: true }
 
 pub fn Outcome.may_be_true(self) -> Bool { @is_true or @is_unknown }
 
+pub fn Outcome.varies_within_the_day(self) -> Bool {
+  (@is_true and @is_false) or (@is_unknown and (@is_true or @is_false))
+}
+
 pub fn Outcome.union(self, other: Outcome) -> Outcome {
   Outcome {
     is_true: @is_true or other.is_true,
@@ -198,6 +202,11 @@ pub spec fn repeats_weekly(outcomes: [Outcome]) -> Bool {
 
 pub spec fn never_unknown(outcomes: [Outcome]) -> Bool {
   every outcome in outcomes { not outcome.is_unknown }
+}
+
+// Each day is true from start to end, or false.
+pub spec fn whole_days(outcomes: [Outcome]) -> Bool {
+  every outcome in outcomes { outcome == always_true or outcome == always_false }
 }
 
 // A day differs from the day before, neither raises, and the next 41 years are like it.
