@@ -48,3 +48,42 @@ test "the usual care for 29 February leaves a change certain" {
     """
   expect findings(source)[0] == "2028-02-29 becomes true for good: next_year >= date(2029, 3, 1)"
 }
+
+test "a handler doesn't see what the body would have done after it raised" {
+  step = each("connect()", "import reader", "port = settings['port']", "port = int(text)", "fail()")
+  source = """
+    def fail(): raise OSError
+    online = False
+    try:
+      {step}
+      online = True
+    except Exception: pass
+    if not online and today.year > 2029: pass
+    """
+  expect findings(source)
+    == ["2030-01-01 possible: may become true for good: not online and today.year > 2029"]
+}
+
+test "a variable keeps its value when the lookup for it fails" {
+  attempt = each(
+    "try: last = T[today.year]\nexcept KeyError: pass",
+    "with contextlib.suppress(KeyError): last = T[today.year]",
+  )
+  expect findings("T = \{2027: 2027}; last = 2030\n{attempt}\nif today.year > last: pass") == [
+    "2028-01-01 table runs out, and raises KeyError (caught): T[today.year]",
+    "2031-01-01 becomes true for good: today.year > last",
+  ]
+}
+
+test "a finally block also runs when the body stops early" {
+  source = """
+    done = False
+    try:
+      connect()
+      done = True
+    finally:
+      if not done and today.year > 2029: pass
+    """
+  expect findings(source)
+    == ["2030-01-01 possible: becomes true for good: not done and today.year > 2029"]
+}
