@@ -31,10 +31,12 @@ pub fn Role.raising_value(self) -> TermId? {
 // The exceptions that an `except` names. One that names none catches them all.
 pub data Catch { exceptions: List<Text> }
 
+pub fn Catch.catches_all(self) -> Bool {
+  @exceptions.is_empty() or @exceptions.any(name => name is "Exception" | "BaseException")
+}
+
 pub fn Catch.catches(self, exception: Exception) -> Bool {
-  @exceptions.is_empty() or @exceptions.any(name => {
-    name is "Exception" | "BaseException" or name == exception.words or name == exception.family
-  })
+  @catches_all() or @exceptions.any(name => name == exception.words or name == exception.family)
 }
 
 pub fn Catch.may_catch(self, role: Role) -> Bool {

@@ -297,6 +297,10 @@ class Writer:
                 return [Statement.for_loop(one(target), one(items), block(body), block(orelse))]
             case ast.Try(body, handlers, orelse, final) | ast.TryStar(body, handlers, orelse, final):
                 return [Statement.attempt(block(body), [self.handler(each) for each in handlers], block(orelse), block(final))]
+            case ast.With([ast.withitem(ast.Call(callee, caught))], body) if last_name(callee) == "suppress":
+                return [Statement.attempt(block(body), [Handler([last_name(each) for each in caught], [])], [], [])]
+            case ast.With([first, *others], body) if others:
+                return self.rewrite(ast.With([first], [ast.With(others, body)]))
             case ast.With(items, body) | ast.AsyncWith(items, body):
                 return [self.enter(item) for item in items] + [each for inner in body for each in self.rewrite(inner)]
             case ast.Match(): return [each for inner in as_branches(node) for each in self.rewrite(inner)]

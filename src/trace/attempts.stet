@@ -1,13 +1,23 @@
 // Follows `try` statements. The body is run to its end, and each handler is then a branch on
-// whether something in it raised.
+// whether something in it raised, which starts by taking back what came after that.
 part of tracer
 
+// A piece of a `try` statement's body, with the values that it changed.
+type Stage {
+  before: Writes,
+  after: Writes,
+  first_site: SiteId,
+  end_site: SiteId,
+  has_mishap: Bool,
+  raises: TermId,  // Whether a `raise` in it has run.
+}
+
 // What may have gone wrong in a `try` statement's body.
-type Risks { raising_sites: List<SiteId>, has_unknown_call: Bool }
+type Risks { stages: List<Stage>, raising_sites: List<SiteId>, has_unknown_call: Bool }
 
 fn Tracer.run_attempt(edit self, body: Block, handlers: [Handler], otherwise: Block, last: Block) {
   (first_site, unknown_calls) = (@sites.size, @unknown_calls)
-  @run_block(body)
+  stages = @run_in_stages(body)
   var raising_sites = List<SiteId>()
   for id in first_site..@sites.size {
     edit site = @sites[id]
@@ -16,42 +26,149 @@ fn Tracer.run_attempt(edit self, body: Block, handlers: [Handler], otherwise: Bl
     site.handlers.extend(handlers.map(handler => Catch { exceptions: handler.exceptions }))
   }
 
-  @run_handlers(handlers, otherwise, Risks {
-    raising_sites,
-    has_unknown_call: @unknown_calls > unknown_calls,
-  })
+  risks = Risks { stages, raising_sites, has_unknown_call: @unknown_calls > unknown_calls }
+  catches_all = handlers.any(handler => Catch { exceptions: handler.exceptions }.catches_all())
+  var uncaught = Writes()
+  if not last.is_empty() and not catches_all {
+    uncaught =
+      @when_raised(stages, stages.map(stage => if stage.has_mishap { unknown } else { no }))
+  }
 
-  if last.is_empty() { return }
+  @run_handlers(handlers, otherwise, risks)
+  if not last.is_empty() { @run_finally(last, uncaught) }
+}
 
-  // `finally` runs however the rest ended.
+// `finally` runs however the rest ended. So it may see the `uncaught` values, which an exception
+// that no handler catches would leave, though the script doesn't go on with those.
+fn Tracer.run_finally(edit self, last: Block, uncaught: Writes) {
   exits = Exit.all.map(exit => @exit(exit))
   for exit in Exit.all { @set_exit(exit, no) }
+  var widened = List<Effect>()
+  for slot, value in uncaught {
+    before = @store.get(slot) else continue
+    @write(slot, @merge_values(slot, unknown, value, before))
+    widened.push(Effect { slot, before, after: @store.get(slot) else panic("it was written") })
+  }
+
   @run_block(last)
+  @undo(widened)
   for at, exit in Exit.all { @set_exit(exit, @terms.either(@exit(exit), exits[at])) }
+}
+
+// An assignment has two stages, since its targets stay as they are if its source raises.
+fn Tracer.run_in_stages(edit self, body: Block) -> List<Stage> {
+  syntax = @syntax()
+  var stages = List<Stage>(), forks = List<Fork>()
+  for statement in body {
+    if not @go_on(edit forks) { break }
+    if syntax.statement(statement) is :assign(targets, source) {
+      var value = unknown
+      stages.push(@stage(tracer => { value = tracer.follow(source) }))
+      stages.push(@stage(tracer => {
+        for target in targets { tracer.assign(target, value) }
+      }))
+    } else {
+      stages.push(@stage(tracer => tracer.run(statement)))
+    }
+  }
+
+  @close(forks)
+  stages
+}
+
+fn Tracer.stage(edit self, run: fn(edit Tracer)) -> Stage {
+  (mark, first_site, mishaps) = (@mark(), @sites.size, @mishaps)
+  run(edit self)
+  var before = Writes(), after = Writes()
+  for slot, earlier in @store.overwritten(mark) {
+    if slot is :exit(_, _) | :result(_) { continue }
+    before[slot] = earlier else unwritten_value(slot) else continue
+    after[slot] = @store.get(slot) else panic("it was written")
+  }
+
+  Stage {
+    before,
+    after,
+    first_site,
+    end_site: @sites.size,
+    has_mishap: @mishaps > mishaps,
+    raises: @exit(:raises),
+  }
+}
+
+// Returns the variables as they were when the exception came. `causes` has a test for each stage,
+// of whether it raised other than by `raise`.
+fn Tracer.when_raised(edit self, stages: [Stage], causes: [TermId]) -> Writes {
+  var then = Writes(), merged = Writes(), has_later_cause = false
+  for at, stage in reverse stages {
+    for slot, value in stage.before { then[slot] = value }
+    cause = @terms.either(causes[at], stage.raises)
+    if cause == no { continue }
+    for slot, earlier in then {
+      var value = stage.after.get(slot) else earlier
+
+      // The stage may have done just a part of its work.
+      if causes[at] != no and value != earlier {
+        value = @merge_values(slot, unknown, value, earlier)
+      }
+
+      if has_later_cause {
+        value = @merge_values(slot, cause, value, merged.get(slot) else @store.get(slot) else value)
+      }
+
+      merged[slot] = value
+    }
+
+    has_later_cause = true
+  }
+
+  merged
+}
+
+// Leaves the variables as they are if no `raise` has cut the body short.
+fn Tracer.go_past_raises(edit self, stages: [Stage]) {
+  if not Exit.all.all(exit => (@exit(exit) != no) == (exit == :raises)) { return }
+  @set_exit(:raises, no)
+  for stage in stages {
+    for slot, value in stage.after { @write(slot, value) }
+  }
 }
 
 fn Tracer.run_handlers(edit self, handlers: [Handler], otherwise: Block, risks: Risks) {
   handler = handlers.first() else return @run_block(otherwise)
-  @branch(
-    @handler_test(Catch { exceptions: handler.exceptions }, risks),
-    (edit tracer, has_raised) => {
-      if not has_raised { return tracer.run_handlers(handlers[1..], otherwise, risks) }
-      for exit in Exit.all { tracer.set_exit(exit, no) }
-      tracer.run_block(handler.body)
-    },
-  )
+  causes = @causes(Catch { exceptions: handler.exceptions }, risks)
+  var test = @exit(:raises)
+  for cause in causes { test = @terms.either(test, cause) }
+  @branch(test, (edit tracer, has_raised) => {
+    if not has_raised {
+      tracer.go_past_raises(risks.stages)
+      return tracer.run_handlers(handlers[1..], otherwise, risks)
+    }
+
+    for slot, value in tracer.when_raised(risks.stages, causes) { tracer.write(slot, value) }
+    for exit in Exit.all { tracer.set_exit(exit, no) }
+    tracer.run_block(handler.body)
+  })
 }
 
-// Returns the test for whether a handler runs.
-fn Tracer.handler_test(edit self, handler: Catch, risks: Risks) -> TermId {
+// Returns a test for each stage, of whether it raises what a handler catches, other than by
+// `raise`.
+fn Tracer.causes(edit self, handler: Catch, risks: Risks) -> List<TermId> {
   caught = risks.raising_sites.filter(id => handler.may_catch(@sites[id].role))
-  var test = @exit(:raises)
-  for id in caught { test = @terms.either(test, @sites[id].guard) }
 
   // A handler for a missing entry is taken to be there for the lookups, and not for a `print`.
   is_for_lookups = not handler.exceptions.is_empty()
     and handler.exceptions.all(name => name is "KeyError" | "IndexError" | "LookupError")
-  has_other_causes =
-    (caught.is_empty() and test == no) or (risks.has_unknown_call and not is_for_lookups)
-  if has_other_causes { @terms.either(test, unknown) } else { test }
+  has_other_causes = (caught.is_empty() and risks.stages.all(stage => stage.raises == no))
+    or (risks.has_unknown_call and not is_for_lookups)
+  has_suspect = risks.stages.any(stage => stage.has_mishap)
+  risks.stages.map(stage => {
+    var test = no
+    for id in caught {
+      if stage.first_site <= id < stage.end_site { test = @terms.either(test, @sites[id].guard) }
+    }
+
+    is_suspect = has_other_causes and (stage.has_mishap or not has_suspect)
+    if is_suspect { @terms.either(test, unknown) } else { test }
+  })
 }

@@ -85,5 +85,5 @@ test "a finally block also runs when the body stops early" {
       if not done and today.year > 2029: pass
     """
   expect findings(source)
-    == ["2030-01-01 possible: becomes true for good: not done and today.year > 2029"]
+    == ["2030-01-01 possible: may become true for good: not done and today.year > 2029"]
 }

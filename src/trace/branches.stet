@@ -50,6 +50,16 @@ fn Tracer.branch(edit self, test: TermId, side: fn(edit Tracer, Bool)) {
   @merge(test, if_true, if_false)
 }
 
+// A slot that has been changed.
+type Effect { slot: Slot, before: TermId, after: TermId }
+
+// Takes back the changes that nothing has overwritten since.
+fn Tracer.undo(edit self, effects: [Effect]) {
+  for effect in effects {
+    if @store.get(effect.slot) == effect.after { @store.set(effect.slot, effect.before) }
+  }
+}
+
 fn unwritten_value(slot: Slot) -> TermId? {
   match slot {
     :exit(_, _) => no

@@ -6,7 +6,7 @@ fn Tracer.follow(edit self, id: ExpressionId) -> TermId {
   expression = syntax.expression(id)
   span = expression.span
   @steps += 1
-  match expression.form {
+  result = match expression.form {
     :null => null
     :truth(truth) => @terms.constant(:bool(truth))
     :integer(number) => @terms.constant(:int(number))
@@ -43,6 +43,13 @@ fn Tracer.follow(edit self, id: ExpressionId) -> TermId {
     :other(inner) => @terms.opaque(@follow_each(inner))
     :new_class(class) => @define_class(class)
   }
+
+  if @terms.is_unknown(result)
+      and expression.form is :call(_) | :subscript(_, _) | :attribute(_, _) | :module(_, _) {
+    @mishaps += 1
+  }
+
+  result
 }
 
 fn Tracer.follow_each(edit self, ids: [ExpressionId]) -> List<TermId> { ids.map(id => @follow(id)) }
@@ -142,7 +149,11 @@ fn Tracer.follow_call(edit self, span: Span, call: Call) -> TermId {
     @note_added(owner, arguments)
     stored = @change_entries(receiver, name, arguments)
     @change_table(owner, receiver, changed)
-    stored else (if name == "pop" { @popped(receiver, arguments) } else { unknown })
+    stored else match name {
+      "pop" => @popped(receiver, arguments)
+      "setdefault" => unknown
+      else => if @terms.is_unknown(receiver) { unknown } else { null }
+    }
   } else {
     @call_method(span, receiver, name, arguments)
   }

@@ -71,14 +71,31 @@ pub fn Store.names_in(self, scope: ScopeId) -> List<Text> {
 // Makes the writes since the mark permanent.
 pub fn Store.keep(edit self, mark: Mark) { @journal.truncate(mark.writes) }
 
+// Whether a slot belongs to a scope or a table that was made after the mark.
+fn Mark.precedes(self, slot: Slot) -> Bool {
+  match slot {
+    :variable(scope, _) | :result(scope) | :exit(scope, _) => scope >= @scopes
+    :contents(table) => table >= @next_term
+    :entry(entry) => entry.root >= @next_term
+  }
+}
+
+// Returns the older slots that were written since the mark, with what they held then.
+pub fn Store.overwritten(self, mark: Mark) -> Map<Slot, TermId?> {
+  var earlier = Map<Slot, TermId?>()
+  for (slot, before) in @journal[mark.writes..] {
+    if not mark.precedes(slot) { _ = earlier.get_or_insert(slot, before) }
+  }
+
+  earlier
+}
+
 // Takes back the writes since the mark, and returns them. Those to newer scopes and tables stay,
 // since nothing on the branch's other side can refer to these.
 pub fn Store.rewind(edit self, mark: Mark) -> Writes {
   var writes = Writes()
   for (slot, before) in reverse @journal.split_off(mark.writes) {
-    if slot.scope() is some(scope) and scope >= mark.scopes { continue }
-    if slot is :contents(table) and table >= mark.next_term { continue }
-    if slot is :entry(entry) and entry.root >= mark.next_term { continue }
+    if mark.precedes(slot) { continue }
     _ = writes.get_or_insert(slot, @values[slot])
     if before is some(value) { @values[slot] = value } else { _ = @values.swap_remove(slot) }
   }

@@ -59,9 +59,6 @@ fn Tracer.wait_for(edit self, id: HandoffId) {
   if @handoffs[id].progress is :running(_, _) { @handoffs[id].progress = :done }
 }
 
-// A slot that a job has changed.
-type Effect { slot: Slot, before: TermId, after: TermId }
-
 // The times and dates that a job stores count at once. Anything else that it changes, such as the
 // flag that ends a main loop, may not have changed yet.
 fn Tracer.start(edit self, span: Span, id: HandoffId) -> TermId {
@@ -97,10 +94,7 @@ fn Tracer.stores_dates(edit self, before: TermId, after: TermId) -> Bool {
 // again at the end, without what it did the first time.
 fn Tracer.follow_late(edit self, id: HandoffId, context: Context, effects: [Effect]) {
   mark = @mark()
-  for effect in effects {
-    if @store.get(effect.slot) == effect.after { @store.set(effect.slot, effect.before) }
-  }
-
+  @undo(effects)
   @context = Context { ..context, path: none }
   _ = @call_handoff(@handoffs[id].place.span, id, Arguments {})
   _ = @store.rewind(mark)
