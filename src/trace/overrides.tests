@@ -1,0 +1,39 @@
+import ../report { findings }
+
+test "a default that unknown data may replace only gives a possible date" {
+  (change, value) = each(
+    ("S.update(load())", "S['end']"),
+    ("S = \{**S, **load()}", "S['end']"),
+    ("S = S | load()", "S['end']"),
+    ("S[read()] = read()", "S['end']"),
+    ("from local_settings import *", "END"),
+    ("globals().update(load())", "END"),
+    ("setattr(door, read(), read())", "door.end"),
+    ("door.__dict__.update(load())", "door.end"),
+  )
+  source = """
+    S = \{'end': 2029}; END = 2029
+    class Door: end = 2029
+    door = Door()
+    {change}
+    if today.year > {value}: pass
+    """
+  expect findings(source) == ["2030-01-01 possible: becomes true for good: today.year > {value}"]
+}
+
+test "a flag that unknown data may replace doesn't hide a change" {
+  expect findings(
+    "S = \{'trial': False}; S.update(load())\nif S['trial'] and today.year > 2029: pass"
+  ) == ["2030-01-01 possible: may become true for good: S['trial'] and today.year > 2029"]
+}
+
+test "what's written after the unknown data is certain" {
+  expect findings("S = \{**load(), 'end': 2029}\nif today.year > S['end']: pass")
+    == ["2030-01-01 becomes true for good: today.year > S['end']"]
+}
+
+test "a list of unknown items may be empty" {
+  cards = each("cards = []; cards.extend(load())", "cards = [*load()]")
+  expect findings("{cards}\nif not cards and today.year > 2029: pass")
+    == ["2030-01-01 possible: may become true for good: not cards and today.year > 2029"]
+}
