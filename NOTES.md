@@ -35,7 +35,7 @@ Rules 3, 7, 9 and 10 hold only within the limits that README.md gives.
 - A test between two readings of the day that would never change if both were made on the same day, such as `today != last_day`, is a timeout. It may go either way, and what's only reached through it is possible. In other tests, a day that was read earlier is taken for today.
 - What raises again and again, such as `today.replace(year=today.year + 1)` on 29 February, is a rhythm, and is listed with its next day. To a condition or a table that uses a date that doesn't exist, that day counts as the day before does, so it neither makes a change nor interrupts one.
 - A handler or a `finally` block sees the variables as they were at any step of the `try` that may have raised. A step may raise if it gives unknown data. `contextlib.suppress` counts as a `try`.
-- A setting's default, or a table that unknown data may add to, gives a date that's marked as possible.
+- A setting's default, or a table that unknown data may add to, gives a date that's marked as possible. So does a written value that unknown data may replace: by `update`, `|` or `**`, under an unknown key or attribute name, or by `import *` from a module that wasn't given.
 - A weekday or an hour that's compared with unknown data isn't listed, and nor is the time between two readings of the clock, also when one was kept in a table. An entry that's still empty counts as a reading if the same script stores the time there, in a table of the same name.
 - A time that an earlier turn of a loop kept, in a table or a variable, gives a date that's marked as possible. So does a written deadline that a reading of the clock may have replaced before it's tested, or that caps one, as in `min(now + WAIT, END)`.
 - A variable that a loop or a callback renews from the clock is a timeout if it otherwise only holds readings and written values. If it may hold unknown data, a setting's default, more than 16 written deadlines or one that a callback gives it, a loop's test of it has no date.

@@ -95,6 +95,19 @@ def as_branches(node):
     return [ast.Assign([subject], node.subject), *rest]
 
 
+def as_loop(owner, update):
+    """Rewrites `owner.__dict__.update(...)` as a loop of `setattr`."""
+    key, value = ast.Name("<key>"), ast.Name("<value>")
+    entries = ast.Call(ast.Name("dict"), update.args, update.keywords)
+    loop = ast.For(
+        ast.Tuple([key, value], ast.Store()),
+        ast.Call(ast.Attribute(entries, "items"), [], []),
+        [ast.Expr(ast.Call(ast.Name("setattr"), [owner, key, value], []))],
+        [],
+    )
+    return ast.fix_missing_locations(made(loop, update))
+
+
 def own_nodes(body):
     """Yields the nodes of a function's body, apart from those of the functions inside it."""
     waiting = list(body)
@@ -282,6 +295,12 @@ class Writer:
         match node:
             case ast.Expr(ast.Call(callee) as value) if self.is_exit(callee):
                 return [Statement.leave(Exit.raises, one(value))]
+            case ast.Expr(ast.Call(ast.Attribute(
+                ast.Attribute(owner, "__dict__") | ast.Call(ast.Name("vars"), [owner]), "update"
+            )) as update):
+                return self.rewrite(as_loop(owner, update))
+            case ast.Expr(ast.Call(ast.Attribute(ast.Call(ast.Name("globals")), "update")) as update):
+                return [Statement.import_all(one(update))]
             case ast.Expr(value): return [Statement.evaluate(one(value))]
             case ast.Assign(targets, value): return [Statement.assign(self.each(targets), one(value))]
             case ast.AnnAssign(target, _, value) if value: return [Statement.assign([one(target)], one(value))]

@@ -128,7 +128,8 @@ pub fn Value.truth(self) -> Bool? {
     :int(number) | :delta(number) => number != 0
     :float(number) => number != 0.0
     :text(text) => not text.is_empty()
-    :collection(collection) => not collection.items.is_empty()
+    :collection(table) if table.has_more and table.items.all(item => item is :more) => none
+    :collection(table) => not table.items.is_empty()
     :date(_) | :datetime(_) | :time(_) | :object(_) => true
   }
 }

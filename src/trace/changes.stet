@@ -64,7 +64,12 @@ fn Tracer.assign_entry(edit self, owner: ExpressionId, key_id: ExpressionId, val
   @note_stored(owner, key, value)
   if @terms.get(key).is_uncertain { @doubt_entries(table) }
   @write_entry(table, @entry_key(key), value)
-  @change_table(owner, table, @with_entry(table, key, value))
+  changed = @with_entry(table, key, value)
+  @change_table(
+    owner,
+    table,
+    if @terms.is_blank(key) { @doubt_keys(table, changed) } else { changed },
+  )
 }
 
 // Returns what stands for a value in a table.
@@ -91,8 +96,11 @@ fn Tracer.extended(edit self, table: TermId, more: TermId) -> TermId {
 fn Tracer.after_method(edit self, table: TermId, name: Str, arguments: Arguments) -> TermId? {
   match (name, arguments.positional) {
     ("append" | "add", [item]) => @extended(table, @terms.apply(:build(:list), [@as_stored(item)]))
-    ("extend" | "update", [more]) => @extended(table, more)
-    ("update", []) if arguments.has_keywords() => @extended(table, @other_keywords(arguments, []))
+    ("extend" | "update", [more]) => @overridden(table, more, @extended(table, more))
+    ("update", []) if arguments.has_keywords() => {
+      more = @other_keywords(arguments, [])
+      @overridden(table, more, @extended(table, more))
+    }
     ("insert", [at, time]) if @terms.is_time(time) => @collect(:list, [
       :several(@terms.apply(:slice, [table, null, at])),
       :one(time),
@@ -143,6 +151,11 @@ fn Tracer.popped(edit self, table: TermId, arguments: Arguments) -> TermId {
 }
 
 fn Tracer.follow_calculation(edit self, operator: Operator, left: TermId, right: TermId) -> TermId {
+  result = @calculated(operator, left, right)
+  if operator == :union { @united(left, right, result) } else { result }
+}
+
+fn Tracer.calculated(edit self, operator: Operator, left: TermId, right: TermId) -> TermId {
   if operator == :union
       and @terms.is_blank(left)
       and @terms.outline(right).is_table()

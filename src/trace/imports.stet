@@ -45,13 +45,13 @@ fn Tracer.module_member(edit self, module: Str, name: Str) -> TermId {
 // `from module import *`
 fn Tracer.import_all(edit self, module: TermId) {
   names = match @object(module) {
-    some(:module(path)) if @modules.script(path) is some(script) => @store.names_in(script)
+    some(:module(path)) if @modules.script(path) is some(script) => @store.names_in([script])
     some(:library(prefix)) => (
       library_functions.keys() + clock_functions + object_functions
     ).filter_map(name => {
       name.strip_prefix("{prefix}.").map(rest => Text(rest.cut('.').0))
     })
-    else => List<Text>()
+    else => return @doubt_variables(@script())
   }
 
   for name in names {

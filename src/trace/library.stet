@@ -87,7 +87,7 @@ fn Tracer.call_library(edit self, name: Str, arguments: Arguments) -> TermId? {
   if name == "dict" and arguments.has_keywords() and arguments.rest.is_empty() {
     entries = @other_keywords(arguments, [])
     base = arguments.positional.first() else return entries
-    return @terms.apply(:calculate(:union), [@as_table(:dict, base), @as_table(:dict, entries)])
+    return @follow_calculation(:union, @as_table(:dict, base), @as_table(:dict, entries))
   }
 
   function = try library_functions.get(name)
@@ -145,6 +145,10 @@ fn Tracer.call_object_function(edit self, span: Span, name: Str, arguments: Argu
     ("setattr", [owner, key, value]) if @entry_key(key) is :name(attribute) => {
       @assign_attribute(owner, attribute, value)
       null
+    }
+    ("setattr", [owner, _, _]) => {
+      @doubt_attributes(owner)
+      none
     }
     ("getattr", [owner, key, ..]) if @entry_key(key) is :name(attribute) => {
       value = @attribute(owner, attribute)

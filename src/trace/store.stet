@@ -60,8 +60,8 @@ pub fn Store.mark(self, scopes: Size, next_term: TermId) -> Mark {
   Mark { writes: @journal.size, scopes, next_term }
 }
 
-pub fn Store.names_in(self, scope: ScopeId) -> List<Text> {
-  @values.filter_map((slot, _) => if slot is :variable(owner, name) and owner == scope {
+pub fn Store.names_in(self, scopes: [ScopeId]) -> List<Text> {
+  @values.filter_map((slot, _) => if slot is :variable(owner, name) and scopes.has(owner) {
     copy name
   } else {
     none

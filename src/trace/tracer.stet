@@ -15,6 +15,7 @@ part imports
 part library
 part logs
 part loops
+part overrides
 part spreads
 part statements
 part tables

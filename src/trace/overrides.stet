@@ -1,0 +1,63 @@
+// Notes where unknown data may replace what the scripts have written, which makes that a guess.
+part of tracer
+
+// `changed` is what `table` becomes when the entries of `more` are put into it.
+fn Tracer.overridden(edit self, table: TermId, more: TermId, changed: TermId) -> TermId {
+  has_unknown_key = @terms.is_unknown(more) or @has_key_that(more, key => key is :unknown | :more)
+  if has_unknown_key { @doubt_keys(table, changed) } else { changed }
+}
+
+// `changed` is what `table` becomes when something is put under an unknown key.
+fn Tracer.doubt_keys(edit self, table: TermId, changed: TermId) -> TermId {
+  if @has_key_that(table, key => not key.is_unknown()) { @terms.guess(changed) } else { changed }
+}
+
+fn Tracer.has_key_that(edit self, table: TermId, is_wanted: fn(Value) -> Bool) -> Bool {
+  @terms.outline(table).alternatives().any(one => {
+    one is :collection(dict) and dict.kind == :dict and dict.items.any(key => is_wanted(key))
+  })
+}
+
+// `first | second`, in which the second's entries win.
+fn Tracer.united(edit self, first: TermId, second: TermId, whole: TermId) -> TermId {
+  result = @overridden(first, second, whole)
+  if @terms.is_guess(result)
+      and not @terms.get(second).is_uncertain
+      and @terms.value(second) is some(:collection(dict))
+      and dict.kind == :dict
+      and not dict.has_more {
+    for at, key in dict.items {
+      if key is :text(name) {
+        @write_entry(result, :name(name), @terms.constant(dict.values[at]))
+      }
+    }
+  }
+
+  result
+}
+
+// `setattr` with an unknown name.
+fn Tracer.doubt_attributes(edit self, owner: TermId) {
+  match @object(owner) {
+    some(:class(scope) | :instance(scope)) => @doubt_variables(scope)
+    some(:module(module)) if @modules.script(module) is some(script) => @doubt_variables(script)
+    else => @doubt_entries(owner)
+  }
+}
+
+// Makes guesses of the written values that a scope has, or gets from its classes.
+fn Tracer.doubt_variables(edit self, scope: ScopeId) {
+  for name in @store.names_in(@with_bases(scope)) {
+    owner = @find_owner([scope], name) else panic("it's a variable of one of them")
+    value = @latest(@store.get(:variable(owner, name)) else panic("that's its owner"))
+    if @terms.value(value) is some(known)
+        and known is not :object(_)
+        and not name.starts_with("_") {
+      @write(:variable(scope, name), @terms.guess(value))
+    }
+  }
+}
+
+fn Tracer.with_bases(self, scope: ScopeId) -> List<ScopeId> {
+  [scope] + @scopes[scope].bases.flat_map(base => @with_bases(base))
+}
