@@ -168,3 +168,53 @@ test "unknown data that's stored with the time doesn't make the other entries po
     """
   expect findings(source) == [`2028-02-29 becomes true for good: today > T["last"]`]
 }
+
+test "a table runs out sooner when its last entry is taken out" {
+  (table, removal) = each(
+    ("\{2027: 5, 2028: 6, 2029: 7}", "del T[2029]"),
+    ("\{2027: 5, 2028: 6, 2029: 7}", "T.pop(2029)"),
+    ("\{2027: 5, 2028: 6, 2029: 7}", "T.popitem()"),
+    ("[2027, 2028, 2029]", "T.pop()"),
+    ("[2027, 2028, 2029]", "T.remove(2029)"),
+    ("[2027, 2028, 2029]", "del T[2:]"),
+    ("[2027, 2028, 2029]", "T[:] = [2027, 2028]"),
+    ("\{2027, 2028, 2029}", "T.discard(2029)"),
+    ("\{2027, 2028, 2029}", "T.difference_update([2029])"),
+  )
+  expect findings("T = {table}\n{removal}\nif today.year in T: pass")
+    == ["2029-01-01 table runs out: today.year in T"]
+}
+
+test "a table that unknown data takes from only gives a possible date" {
+  expect findings("T = \{2027: 5, 2028: 6}; del T[read()]\nif today.year in T: pass")
+    == ["2029-01-01 possible: table runs out: today.year in T"]
+}
+
+test "a table runs out after what's added to it under another name" {
+  addition = each(
+    "alias = T; alias += [2028]",
+    "def add(years): years += [2028]\nadd(T)",
+    "ALL = \{'door': T}; ALL['door'].append(2028)",
+    "ALL = \{'door': T}; T.append(2028); T = ALL['door']",
+    "ALL = \{'door': [2027]}; alias = ALL['door']; alias.append(2028); T = ALL['door']",
+  )
+  expect findings("T = [2027]\n{addition}\nif today.year in T: pass")
+    == ["2029-01-01 table runs out: today.year in T"]
+}
+
+test "a table that a counted loop fills runs out after its last turn" {
+  expect findings("T = []; y = 2027\nwhile y < 2033: T.append(y); y += 1\nif today.year in T: pass")
+    == ["2033-01-01 table runs out: today.year in T"]
+}
+
+test "a table also runs out for `pop` and `index`" {
+  expect findings("T = \{2027: 5, 2028: 6}; rate = T.pop(today.year)")
+    == ["2029-01-01 table runs out, and raises KeyError: T.pop(today.year)"]
+  expect findings("at = [2027, 2028].index(today.year)")
+    == ["2029-01-01 raises ValueError for good: [2027, 2028].index(today.year)"]
+}
+
+test "a table of 365 days lacks a leap year's last" {
+  expect findings("T = [0] * 365; n = T[today.timetuple().tm_yday - 1]")
+    == ["every few years raises IndexError, next on 2028-12-31: T[today.timetuple().tm_yday - 1]"]
+}
