@@ -39,6 +39,7 @@ Rules 3, 7, 9 and 10 hold only within the limits that README.md gives.
 - A weekday or an hour that's compared with unknown data isn't listed, and nor is the time between two readings of the clock, also when one was kept in a table. An entry that's still empty counts as a reading if the same script stores the time there, in a table of the same name.
 - A time that an earlier turn of a loop kept, in a table or a variable, gives a date that's marked as possible. So does a written deadline that a reading of the clock may have replaced before it's tested, or that caps one, as in `min(now + WAIT, END)`.
 - A variable that a loop or a callback renews from the clock is a timeout if it otherwise only holds readings and written values. If it may hold unknown data, a setting's default, more than 16 written deadlines or one that a callback gives it, a loop's test of it has no date.
+- A table that unknown data or the clock takes entries from is taken to be as it was, and gives a date that's marked as possible.
 - What's stored in unknown data is only possible after an `update` or a key that's unknown, or if it's stored by `setdefault` or on one side of a branch.
 - Unknown code that's given unknown data or a `SimpleNamespace` is taken to leave the times and dates that were stored there, but may change its flags and counts.
 - A thread that isn't seen to start, or a partial that isn't seen to be called, is read as a callback with the arguments that it holds. Any unknown object's `submit` that's given a function counts as an executor's.

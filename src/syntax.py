@@ -304,6 +304,8 @@ class Writer:
             case ast.Expr(value): return [Statement.evaluate(one(value))]
             case ast.Assign(targets, value): return [Statement.assign(self.each(targets), one(value))]
             case ast.AnnAssign(target, _, value) if value: return [Statement.assign([one(target)], one(value))]
+            case ast.AugAssign(target, op, value) if type(op) in OPERATORS:
+                return [Statement.augment(one(target), OPERATORS[type(op)], one(value))]
             case ast.AugAssign(target, op, value):
                 return [Statement.assign([one(target)], one(made(ast.BinOp(target, op, value), node)))]
             case ast.Delete(targets): return [Statement.delete(one(each)) for each in targets]

@@ -101,6 +101,7 @@ pub data Handler { exceptions: List<Text>, body: Block }
 pub type Statement =
   | evaluate(ExpressionId)
   | assign(List<ExpressionId>, ExpressionId)
+  | augment(ExpressionId, Operator, ExpressionId)  // `target += source`
   | branch(ExpressionId, Block, Block)
   | while_loop(ExpressionId, Block, Block)
   | for_loop(ExpressionId, ExpressionId, Block, Block)

@@ -35,6 +35,7 @@ pub table Builtin | python: Str        | parameters: Str {
   values          | ".values()"        | "self"
   items           | ".items()"         | "self"
   duplicate       | ".copy()"          | "self"
+  position        | ".index()"         | "self item"
   starts_with     | ".startswith()"    | "self prefix"
   split           | ".split()"         | "self sep"
   upper           | ".upper()"         | "self"
@@ -109,6 +110,15 @@ pub fn call(builtin: Builtin, arguments: [Value]) -> Value? {
     :extended => try extended(first, arguments[1])
     :with_entry => try with_entry(first, arguments[1])
     :duplicate => if first is :collection(_) { first } else { return none }
+    :position => {
+      :collection(table) = first else return none
+      if not table.is_ordered() or table.has_more { return none }
+      match table.find(arguments[1]) {
+        :found(at) => :int(at)
+        :missing => :raised(:value_error)
+        :unsure => return none
+      }
+    }
     :starts_with => :bool((try first.as_text()).starts_with(try arguments[1].as_text()))
     :split => try split(try first.as_text(), arguments[1])
     :upper => :text(unicode.upper(try first.as_text()))

@@ -56,7 +56,7 @@ pub fn Operation.item_use(self) -> ItemUse {
 
 pub fn Operation.can_raise(self) -> Bool {
   self is :date_function(:new_date | :new_datetime | :replace)
-    | :builtin(:next | :least | :greatest)
+    | :builtin(:next | :least | :greatest | :position)
 }
 
 pub fn Operation.apply(self, operands: [Value]) -> Value {

@@ -1,6 +1,6 @@
 // Python's arithmetic and comparisons. What Python would refuse with a TypeError is unknown here.
 import ./texts
-import ./value { Collection, Value, bool_or_unknown, equals, micros_per_day, order }
+import ./value { Collection, Value, bool_or_unknown, collect, equals, micros_per_day, order }
 
 pub type Operator = add | subtract | multiply | divide | floor_divide | modulo | power | union
 pub type Comparator = equal | less | at_most | greater | at_least | same | within
@@ -12,6 +12,9 @@ pub const latest_datetime = 253_402_300_799_999_999
 // A loop can double a text or a list far more often here than it would in a real run. So one that
 // would be longer than this is unknown.
 const max_joined_size = 1_000_000
+
+// A list that's repeated to more than a year's days is a buffer and not a table, so it's unknown.
+const max_repeated_size = 400
 
 pub fn compare(comparator: Comparator, left: Value, right: Value) -> Value {
   bool_or_unknown(match comparator {
@@ -52,6 +55,8 @@ pub fn calculate(operator: Operator, left: Value, right: Value) -> Value {
     (:text(pattern), _) if operator == :modulo =>
       texts.percent_format(pattern, right).map(text => Value.text(text))
     (:collection(first), :collection(second)) => combine(operator, first, second)
+    (:collection(table), :int(times)) | (:int(times), :collection(table))
+      if operator == :multiply => repeat(table, times)
     else => if left.integer() is some(a) and right.integer() is some(b) {
       calculate_integers(operator, a, b)
     } else if left.number() is some(a) and right.number() is some(b) {
@@ -164,4 +169,10 @@ fn combine(operator: Operator, first: Collection, second: Collection) -> Value? 
   }
 
   combined.into_value()
+}
+
+fn repeat(table: Collection, times: Int) -> Value? {
+  size = try table.items.size.checked_mul(max(times, 0))
+  if table.kind is not (:list | :tuple) or size > max_repeated_size { return none }
+  collect(table.kind, List.filled_by(size, at => table.items[at % table.items.size]))
 }

@@ -56,6 +56,92 @@ fn Tracer.change_table(edit self, owner: ExpressionId, table: TermId, changed: T
     }
     else => {}
   }
+
+  @put_back(table, changed, [original])
+}
+
+// Runs a method that changes its table. Returns what that gives, or none for any other method.
+fn Tracer.change_by_method(
+  edit self,
+  span: Span,
+  owner: ExpressionId,
+  table: TermId,
+  name: Str,
+  arguments: Arguments,
+) -> TermId? {
+  changed = try @after_method(table, name, arguments)
+  @note_added(owner, arguments)
+  stored = @change_entries(table, name, arguments)
+  @change_table(owner, table, changed)
+  stored else match name {
+    "pop" => @popped(span, table, arguments)
+    "popitem" | "setdefault" => unknown
+    else => if @terms.is_unknown(table) { unknown } else { null }
+  }
+}
+
+// `target += source` and the like, which change a list, a set or a dict in place.
+fn Tracer.augment(edit self, target: ExpressionId, operator: Operator, source: ExpressionId) {
+  (left, right) = (@follow(target), @follow(source))
+  method = match (@terms.outline(left).alternatives()[0], operator) {
+    (:collection(table), :add) if table.kind == :list => "extend"
+    (:collection(table), :union) if table.kind is :set | :dict => "update"
+    (:collection(table), :subtract) if table.kind == :set => "difference_update"
+    else => return @assign(target, @follow_calculation(operator, left, right))
+  }
+
+  _ = @change_by_method(@span(target), target, left, method, Arguments { positional: [right] })
+}
+
+// `owner[start:stop] = items`. A log stays as it is, so that pruning doesn't lose its times.
+fn Tracer.assign_slice(edit self, owner: ExpressionId, bounds: [ExpressionId], items: TermId) {
+  table = @follow(owner)
+  [start, stop] = @follow_each(bounds) else panic("a slice has two bounds")
+  if not @is_changeable(table) or @terms.get(table).has_kept { return }
+  var pieces = [Piece.several(items)].list()
+  if start != null {
+    pieces.insert(0, :several(@terms.apply(:slice, [table, null, start])))
+  }
+
+  if stop != null {
+    pieces.push(:several(@terms.apply(:slice, [table, stop, null])))
+  }
+
+  is_known = pieces.all(piece => not @is_unknown_spread(piece))
+  @change_table(owner, table, if is_known { @collect(:list, pieces) } else { @terms.guess(table) })
+}
+
+// `del owner[key]`, `del owner[start:stop]` or `del owner.name`
+fn Tracer.delete(edit self, target: ExpressionId) {
+  syntax = @syntax()
+  match syntax.expression(target).form {
+    :subscript(owner, key_id) => {
+      (table, key) = (@follow(owner), @follow(key_id))
+      @write_entry(table, @entry_key(key), unknown)
+      if @is_changeable(table) and not @terms.get(table).has_kept {
+        @change_table(owner, table, @edited(table, "__delitem__", [key]))
+      }
+    }
+    :slice(owner, start, stop) =>
+      @assign_slice(owner, [start, stop], @terms.apply(:build(:list), []))
+    :attribute(owner, name) => @write_entry(@follow(owner), :attribute(name), unknown)
+    else => {}
+  }
+}
+
+// Returns a table after entries are taken out or moved. Unless all that is written out, it's a
+// guess at the table as it was.
+fn Tracer.edited(edit self, table: TermId, method: Str, arguments: [TermId]) -> TermId {
+  given = arguments.filter(id => not @terms.get(id).is_uncertain).filter_map(id => @terms.value(id))
+  if given.size == arguments.size
+      and @terms.value(table) is some(:collection(contents))
+      and not contents.has_kept
+      and edits.after(contents, method, given) is some(result) {
+    changed = @terms.constant(result)
+    return if @terms.is_guess(table) { @terms.guess(changed) } else { changed }
+  }
+
+  @terms.guess(table)
 }
 
 // `owner[key] = value`
@@ -64,6 +150,7 @@ fn Tracer.assign_entry(edit self, owner: ExpressionId, key_id: ExpressionId, val
   @note_stored(owner, key, value)
   if @terms.get(key).is_uncertain { @doubt_entries(table) }
   @write_entry(table, @entry_key(key), value)
+  @note_inside(table, key, value)
   changed = @with_entry(table, key, value)
   @change_table(
     owner,
@@ -107,7 +194,8 @@ fn Tracer.after_method(edit self, table: TermId, name: Str, arguments: Arguments
       :several(@terms.apply(:slice, [table, at, null])),
     ])
     ("pop", [key, ..]) if @without_keyword(table, key) is some(rest) => rest
-    ("sort", []) if arguments.keywords.is_empty() => @terms.apply(:builtin(:sorted), [table, null])
+    ("sort", []) if @bind("reverse", arguments) is some([order]) =>
+      @terms.apply(:builtin(:sorted), [table, order])
 
     ("setdefault", [key, value])
         if @terms.is_time(value) or @terms.value(value) is some(:date(_) | :datetime(_)) => {
@@ -117,11 +205,12 @@ fn Tracer.after_method(edit self, table: TermId, name: Str, arguments: Arguments
 
     // What it returns is usually added to, and that isn't followed.
     ("setdefault", [key, ..]) => @with_entry(table, key, unknown)
+    ("append" | "extend" | "update" | "sort", _) => @terms.guess(table)
     (
-      "append" | "extend" | "update" | "insert" | "sort" | "reverse" | "remove" | "discard" | "pop"
-        | "clear",
-      _,
-    ) => @terms.guess(table)
+      "insert" | "reverse" | "remove" | "discard" | "pop" | "popitem" | "clear"
+        | "difference_update" | "intersection_update",
+      given,
+    ) => if arguments.may_have_more() { @terms.guess(table) } else { @edited(table, name, given) }
     else => none
   }
 }
@@ -142,8 +231,16 @@ fn Tracer.without_keyword(edit self, table: TermId, key: TermId) -> TermId? {
   @terms.constant(rest.into_value())
 }
 
-// What `pop` gives is only followed for a table that keeps terms.
-fn Tracer.popped(edit self, table: TermId, arguments: Arguments) -> TermId {
+// What `pop` gives is only followed if the clock picks from a written table, or one keeps terms.
+fn Tracer.popped(edit self, span: Span, table: TermId, arguments: Arguments) -> TermId {
+  if arguments.positional.first() is some(key)
+      and @terms.is_on_clock(key)
+      and @is_changeable(table)
+      and not @terms.get(table).is_uncertain {
+    fallback = arguments.positional.get(1) else return @follow_subscript(span, table, key)
+    return @follow_get(span, table, key, fallback)
+  }
+
   if not @terms.get(table).has_kept { return unknown }
   key = arguments.positional.first() else @terms.constant(:int(-1))
   has_key = @terms.apply(:has_key, [table, key])

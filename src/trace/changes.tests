@@ -218,3 +218,8 @@ test "a table of 365 days lacks a leap year's last" {
   expect findings("T = [0] * 365; n = T[today.timetuple().tm_yday - 1]")
     == ["every few years raises IndexError, next on 2028-12-31: T[today.timetuple().tm_yday - 1]"]
 }
+
+test "a table may hold itself" {
+  expect findings("T = \{}; T['all'] = T; T['end'] = 2029\nif today.year > T['end']: pass")
+    == ["2030-01-01 becomes true for good: today.year > T['end']"]
+}

@@ -208,16 +208,6 @@ fn Tracer.change_entries(edit self, table: TermId, method: Str, arguments: Argum
   none
 }
 
-// `del owner[key]` or `del owner.name`
-fn Tracer.delete(edit self, target: ExpressionId) {
-  syntax = @syntax()
-  match syntax.expression(target).form {
-    :subscript(owner, key) => @write_entry(@follow(owner), @entry_key(@follow(key)), unknown)
-    :attribute(owner, name) => @write_entry(@follow(owner), :attribute(name), unknown)
-    else => {}
-  }
-}
-
 // Whether a method may leave something else under a key.
 fn is_moved(key: EntryKey, method: Str) -> Bool {
   :index(index) = key else return method == "clear"

@@ -64,7 +64,9 @@ fn Tracer.follow_display(edit self, kind: Kind, take items: List<TermId>) -> Ter
     return @terms.apply_to_unknown(:build(kind), items)  // `(last.year, last.month)`
   }
 
-  @displayed(@terms.apply(:build(kind), items), kind, items)
+  table = @terms.apply(:build(kind), items)
+  @note_items_inside(table, kind, items)
+  @displayed(table, kind, items)
 }
 
 // Remembers the terms that a table was made of, since its value has lost those of unknown data.
@@ -145,19 +147,8 @@ fn Tracer.follow_call(edit self, span: Span, call: Call) -> TermId {
       else @call(span, @attribute(receiver, name), arguments)
   }
 
-  result = if @after_method(receiver, name, arguments) is some(changed) {
-    @note_added(owner, arguments)
-    stored = @change_entries(receiver, name, arguments)
-    @change_table(owner, receiver, changed)
-    stored else match name {
-      "pop" => @popped(receiver, arguments)
-      "setdefault" => unknown
-      else => if @terms.is_unknown(receiver) { unknown } else { null }
-    }
-  } else {
-    @call_method(span, receiver, name, arguments)
-  }
-
+  result = @change_by_method(span, owner, receiver, name, arguments)
+    else @call_method(span, receiver, name, arguments)
   if name is not ("get" | "pop" | "setdefault") { return result }
   @or_past(result, owner, receiver, arguments.positional.first() else unknown)
 }

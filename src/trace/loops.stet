@@ -4,6 +4,9 @@ part of tracer
 // How many turns it may take for a change to pass through a loop's variables.
 const max_turns = 10
 
+// How many steps a `while` loop gets for turns that are followed one by one.
+const max_counted_steps = 100_000
+
 // An item of a table, and whether the table has it.
 type Row { is_present: TermId, item: TermId }
 
@@ -114,36 +117,54 @@ fn Tracer.run_for_unknown(edit self, target: ExpressionId, table: TermId, body: 
   @run_repeatedly(tracer => {
     tracer.assign(target, tracer.terms.opaque([table]))
     tracer.run_block(body)
+    false
   })
 }
 
+// A loop that only counts up to a bound, as one that fills a table does, is followed turn by turn
+// to its end.
 fn Tracer.run_while(edit self, test_id: ExpressionId, body: Block) {
+  is_bounded = @syntax().expression(test_id).form is :compare(_, [link, ..])
+    and link.comparator is :less | :at_most | :greater | :at_least
+  last_step = @steps + max_counted_steps
   @run_repeatedly(tracer => {
-    test = tracer.follow_test(test_id)
-    if tracer.terms.truth(test) == false { return }
+    loop {
+      findings = tracer.findings()
+      test = tracer.follow_test(test_id)
+      if test == no { return true }
 
-    // A main loop's test, such as `while running`, is no part of the conditions inside it.
-    if tracer.terms.is_on_clock(test) {
-      tracer.context.guard = tracer.terms.both(tracer.context.guard, test)
+      // A main loop's test, such as `while running`, is no part of the conditions inside it.
+      if tracer.terms.is_on_clock(test) {
+        tracer.context.guard = tracer.terms.both(tracer.context.guard, test)
+      }
+
+      tracer.run_block(body)
+      only_counts = is_bounded and test == yes and tracer.findings() == findings
+      if not only_counts or tracer.steps > last_step { return false }
+      if tracer.exit(:continues) == yes { tracer.set_exit(:continues, no) }
+      if Exit.all.any(exit => tracer.exit(exit) != no) { return tracer.exit(:breaks) == yes }
     }
-
-    tracer.run_block(body)
   })
 }
+
+// A count that goes up with each site, timeout or handoff.
+fn Tracer.findings(self) -> Int { @sites.size + @terms.timeouts + @handoffs.size }
 
 // Follows a loop's first turn. If that changes a variable that's older than the loop, it follows a
 // second, in which the variable isn't sure any more, and which stands for all the later turns. It
 // takes a third if the second finds more that a renewed variable may hold, and goes on for as long
-// as each turn changes another variable that was still sure.
-fn Tracer.run_repeatedly(edit self, turn: fn(edit Tracer)) {
+// as each turn changes another variable that was still sure. `turn` returns whether the
+// loop has surely ended.
+fn Tracer.run_repeatedly(edit self, turn: fn(edit Tracer) -> Bool) {
   first_site = @sites.size
   for number in 0..max_turns {
     (turn_site, first_timeout) = (@sites.size, @timeouts.size)
     outer = @context
     mark = @mark()
     if @context.path is not none { @context.path = unknown }
-    turn(edit self)
+    has_ended = turn(edit self)
     @context = outer
+    if has_ended and number == 0 { return }
 
     var has_changed = false
     for slot, written in @store.rewind(mark) {

@@ -44,6 +44,7 @@ fn Tracer.run(edit self, id: StatementId) {
       value = @follow(source)
       for target in targets { @assign(target, value) }
     }
+    :augment(target, operator, source) => @augment(target, operator, source)
     :branch(test, if_true, if_false) => @branch(@follow_test(test), (edit tracer, is_true) => {
       tracer.run_block(if is_true { if_true } else { if_false })
     })
@@ -71,6 +72,7 @@ fn Tracer.assign(edit self, target: ExpressionId, value: TermId) {
   match syntax.expression(target).form {
     :variable(name) => @assign_variable(name, value)
     :subscript(owner, key) => @assign_entry(owner, key, value)
+    :slice(owner, start, stop) => @assign_slice(owner, [start, stop], value)
     :attribute(owner, name) => @assign_attribute(@follow(owner), name, value)
     :display(_, targets) => @unpack(targets, value)
     else => {}

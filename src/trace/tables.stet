@@ -22,7 +22,7 @@ fn Tracer.entry(edit self, container: TermId, key: TermId) -> TermId {
 
   found = @terms.apply(:subscript, [container, key])
   kept = if found == unknown { @terms.maybe_kept(container, key) } else { none }
-  @read_entry(container, @entry_key(key), kept else found)
+  @read_entry(container, @entry_key(key), kept else @inner_table(container, key, found))
 }
 
 fn Tracer.has_key(edit self, container: TermId, key: TermId) -> TermId {

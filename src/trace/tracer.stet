@@ -15,6 +15,7 @@ part imports
 part library
 part logs
 part loops
+part nesting
 part overrides
 part spreads
 part statements
@@ -25,6 +26,7 @@ part timeouts
 import ../horizon { Horizon }
 import ../python/builtins { Builtin }
 import ../python/dates { DateFunction }
+import ../python/edits
 import ../python/lookups
 import ../python/operation { Operation }
 import ../python/operators { Operator }
@@ -130,6 +132,8 @@ type Tracer {
   mishaps: Int = 0,  // How often the tracer has met what may raise for an unknown reason.
   originals: Map<TermId, TermId> = Map(),  // The table that each changed one began as.
   displays: Map<TermId, Display> = Map(),  // Those with unknown data in them, by their tables.
+  inner_tables: Map<Pocket, TermId> = Map(),
+  outer_tables: Map<TermId, List<(TermId, TermId)>> = Map(),  // Each table's holders, and its keys.
   thinnings: Map<Slot, Int> = Map(),
   earlier: Changes,  // What an earlier tracer found.
   found: Changes = Changes {},
