@@ -95,3 +95,34 @@ test "a partial that nothing is seen to call is a callback" {
     "possible: today > card.last",
   ]
 }
+
+test "a function that's called is a callback too, if unknown code is given it" {
+  source = """
+    def check(is_trial=False):
+      if is_trial: return
+      if date.today().year > 2029: pass
+    check(True)
+    every_day(check)
+    """
+  expect findings(source) == ["2030-01-01 becomes true for good: date.today().year > 2029"]
+}
+
+test "each closure and each object's method that unknown code is given is followed" {
+  source = """
+    class Permit:
+      def __init__(self, last): self.last = last
+      def check(self): return date.today().year > self.last
+    def checker(last): return lambda: date.today().year > last
+    for year in (2029, 2030): every_day({each("Permit(year).check", "checker(year)")})
+    """
+  expect findings(source).map(line => line.first_bytes(10)) == ["2030-01-01", "2031-01-01"]
+}
+
+test "the clock that unknown code is given for a function isn't lost" {
+  call = each(
+    "pool.map(check, [today])",
+    "loop.run_in_executor(None, check, today)",
+    "Process(target=check, args=(today,))",
+  )
+  expect findings("def check(day): return day.year > 2029\n{call}") == ["possible: day.year > 2029"]
+}
