@@ -1,7 +1,7 @@
 # Notes
 
 ## Open questions
-- **Is a thread's job always just a plain call?** Not where that would hide a change (rule 3). A flag that the job changes may not have changed yet, and a job that no `join()` or `result()` waits for also sees what the script does later. A `Thread` or a `Timer` that hands its function nothing leaves it a function that nothing calls.
+- **Is a thread's job always just a plain call?** Not where that would hide a change (rule 3). A flag that the job changes may not have changed yet, and a job that no `join()` or `result()` waits for also sees what the script does later. A `Thread` or a `Timer` that hands its function nothing counts as unknown code that's given it.
 - **Does a `try` around `Thread(...).start()` catch what the job raises?** In Python it doesn't. Here the line says "(caught)", as it does for the plain call.
 - **Is what a daily job does certain?** Behind `today != last_day`, where `last_day` starts as today, it's marked as possible, as it is behind any other timeout. No unknown data is involved, so it could be called certain.
 
@@ -48,7 +48,8 @@ Rules 3, 7, 9 and 10 hold only within the limits that README.md gives.
 - A parameter's default is only possible if unknown data that's spread may replace it. Arguments that follow such a spread go to the last parameters that need a value, and are only possible if they could go elsewhere.
 - A position in a list that's counted across unknown items is unknown, so such a list only possibly runs out, after its last known item.
 - Times of day are tried to the minute, and at 23:59:59. A condition that reads `.second`, writes the seconds with `strftime` or takes a remainder of the time is tried to the second. A switch in the course of a day is listed on that day.
-- Each script is read as the main program, and a function that nothing calls is read with unknown arguments. So is one that hands itself to unknown code, as in `root.after(1000, tick)`, besides its calls.
+- Each script is read as the main program, and a function that nothing calls is read with unknown arguments. So is each function, closure or bound method that unknown code is given, as in `root.after(1000, tick)`, besides its calls.
+- What's in a function or a method that unknown data picks from several is possible.
 - In a folder, a script is a .py or .pyw file, or one with no extension whose `#!` line names Python. Hidden names, site-packages, dist-packages, node_modules and links to folders are passed over. A folder with no script is an error.
 - A script has to parse in the Python that the command was built with.
 - A script's top level, and each function that nothing calls, is followed for a million steps. One that needs more is named, and the calendar is incomplete.

@@ -118,6 +118,12 @@ def own_nodes(body):
             waiting.extend(ast.iter_child_nodes(node))
 
 
+def defined_name(function):
+    """A property's setter is called "name.setter", so that it doesn't replace the getter."""
+    roles = [last_name(each) for each in function.decorator_list if last_name(each) in ("setter", "deleter")]
+    return ".".join([function.name, *roles])
+
+
 def dataclass_options(node):
     """Returns the options of a class's `@dataclass`, or none at all for another class."""
     for decorator in node.decorator_list:
@@ -330,7 +336,7 @@ class Writer:
             case ast.Break(): return [Statement.leave(Exit.breaks, self.add(node, Form.null))]
             case ast.Continue(): return [Statement.leave(Exit.continues, self.add(node, Form.null))]
             case ast.FunctionDef(name) | ast.AsyncFunctionDef(name):
-                return [self.define(node, name, self.function(node, name, node.body))]
+                return [self.define(node, defined_name(node), self.function(node, name, node.body))]
             case ast.ClassDef(name, bases, _, body):
                 gets_init = dataclass_options(node).get("init") is True
                 definition = Class(self.each(bases), gets_init, list(fields_of(node)), block(body))
@@ -348,7 +354,7 @@ class Writer:
         return Handler([last_name(each) for each in types], self.block(node.body))
 
     def enter(self, item):
-        value = self.add(item.context_expr, Form.other([self.expression(item.context_expr)]))
+        value = self.add(item.context_expr, Form.entered(self.expression(item.context_expr)))
         return Statement.assign(self.each([item.optional_vars] if item.optional_vars else []), value)
 
     def import_module(self, node, alias):

@@ -49,6 +49,7 @@ pub type Form =
   | convert(Kind, ExpressionId)
   | spread(Kind, ExpressionId)     // `*items` or `**entries`, into a table of this kind.
   | formatted(ExpressionId, Text)  // One field of an f-string.
+  | entered(ExpressionId)          // What `with` gets from a context manager.
   | emit(ExpressionId)             // `yield`. A comprehension is a call of a generator.
   | function(Function)
   | new_class(Class)

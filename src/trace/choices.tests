@@ -40,3 +40,13 @@ test "Python's special methods are followed" {
   source = "class Door:\n  @property\n  def day(self): return today\n  {method}\n{use}"
   expect findings(source) == ["2030-01-01 becomes true for good: day.year > 2029"]
 }
+
+test "an object that a table no longer has gives no date" {
+  source = """
+    class Permit:
+      def __init__(self, last): self.last = last
+    T = \{2027: Permit(date(2029, 3, 1)), 2028: Permit(date(2031, 5, 1))}
+    if today > T[today.year].last: pass
+    """
+  expect findings(source) == ["2029-01-01 table runs out, and raises KeyError: T[today.year]"]
+}

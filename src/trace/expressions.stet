@@ -18,10 +18,12 @@ fn Tracer.follow(edit self, id: ExpressionId) -> TermId {
       @assign_variable(name, value)
       value
     }
-    :attribute(owner, name) => @attribute(@follow(owner), name)
+    :attribute(owner, name) =>
+      @for_each_option(@follow(owner), (edit tracer, one) => tracer.attribute(one, name))
     :subscript(owner, key_id) => {
       (table, key) = (@follow(owner), @follow(key_id))
-      @or_past(@follow_subscript(span, table, key), owner, table, key)
+      @ask_instance(span, table, "__getitem__", key)
+        else @or_past(@follow_subscript(span, table, key), owner, table, key)
     }
     :slice(container, start, stop) => @apply(:slice, [container, start, stop])
     :call(call) => @follow_call(span, call)
@@ -39,6 +41,7 @@ fn Tracer.follow(edit self, id: ExpressionId) -> TermId {
     :display(kind, items) => @follow_display(kind, @follow_each(items))
     :function(function) => @define_function(id, function)
     :module(name, dots) => @import_module(name, dots)
+    :entered(manager) => @enter_manager(span, @follow(manager))
     :emit(item) => @emit(@follow(item))
     :other(inner) => @terms.opaque(@follow_each(inner))
     :new_class(class) => @define_class(class)
@@ -85,6 +88,12 @@ fn Tracer.follow_comparison(
   var left = @follow(first), whole: TermId? = none
   for link in links {
     right = @follow(link.right)
+    if links.size == 1
+        and link.comparator == :within
+        and @ask_instance(span, right, "__contains__", left) is some(has) {
+      return if link.is_negated { @negate_in_place(has) } else { has }
+    }
+
     if links.size == 1 and link.comparator == :within and @terms.is_on_clock(left) {
       return @follow_membership(span, left, right, link.is_negated)
     }
@@ -142,6 +151,21 @@ fn Tracer.follow_call(edit self, span: Span, call: Call) -> TermId {
 
   receiver = @follow(owner)
   arguments = @follow_arguments(call)
+  @for_each_option(
+    receiver,
+    (edit tracer, one) => tracer.call_on(span, owner, one, name, arguments),
+  )
+}
+
+// `owner` is the expression that gave the receiver.
+fn Tracer.call_on(
+  edit self,
+  span: Span,
+  owner: ExpressionId,
+  receiver: TermId,
+  name: Str,
+  arguments: Arguments,
+) -> TermId {
   if @object(receiver) is not none or @stored(receiver, :attribute(name)) is not none {
     return @call_thread_method(span, receiver, name)
       else @call(span, @attribute(receiver, name), arguments)
@@ -172,7 +196,7 @@ fn Tracer.call_method(
   if name == "submit" and @submit(span, arguments) is some(future) { return future }
   if @call_watched(span, ".{name}()", arguments.after(receiver)) is some(result) { return result }
   @forget_flags(receiver)
-  result = @call_unknown(arguments)
+  result = @call_unknown(span, arguments)
 
   // A method that isn't modeled may still give the date, unless it's about the time zone.
   is_reading = @terms.is_on_clock(receiver) and not @terms.is_unknown(receiver)
@@ -190,6 +214,10 @@ fn Tracer.call_watched(edit self, span: Span, name: Str, arguments: Arguments) -
 }
 
 fn Tracer.call(edit self, span: Span, callee: TermId, arguments: Arguments) -> TermId {
+  @for_each_option(callee, (edit tracer, one) => tracer.call_one(span, one, arguments))
+}
+
+fn Tracer.call_one(edit self, span: Span, callee: TermId, arguments: Arguments) -> TermId {
   result = match @object(callee) {
     some(:function(closure)) => @call_function(closure, arguments)
     some(:method(closure, receiver)) => @call_function(closure, arguments.after(receiver))
@@ -205,19 +233,16 @@ fn Tracer.call(edit self, span: Span, callee: TermId, arguments: Arguments) -> T
       )
       null
     }
-    some(:instance(_) | :module(_) | :namespace | :field(_, _) | :thread(_) | :future(_, _))
-      | none => none
+    some(:instance(_)) => @call_special(span, callee, "__call__", arguments)
+    some(:module(_) | :namespace | :field(_, _) | :thread(_) | :future(_, _)) | none => none
   }
 
-  result else @call_unknown(arguments)
+  result else @call_unknown(span, arguments)
 }
 
-fn Tracer.call_unknown(edit self, arguments: Arguments) -> TermId {
+fn Tracer.call_unknown(edit self, span: Span, arguments: Arguments) -> TermId {
   @unknown_calls += 1
-  for argument in arguments.all() {
-    @forget_flags(argument)
-    @note_if_rearmed(argument)
-  }
-
+  for argument in arguments.all() { @forget_flags(argument) }
+  @give_away(span, arguments)
   @terms.opaque(arguments.all().map(argument => @terms.last_kept(argument) else argument))
 }

@@ -61,13 +61,6 @@ fn Tracer.call_function(edit self, closure: Closure, arguments: Arguments) -> Te
   result
 }
 
-// A function that hands itself to unknown code, as in `root.after(1000, tick)`, is run again later.
-// So it's also a callback, though the script has called it.
-fn Tracer.note_if_rearmed(edit self, argument: TermId) {
-  some(:function(closure) | :method(closure, _)) = @object(argument) else return
-  if @calls.has(closure.definition) { @skipped.add(closure.definition) }
-}
-
 // Whether a term is known, and could be a date, a part of one or a table of them.
 fn Tracer.is_data(self, term: TermId) -> Bool {
   not @terms.get(term).is_uncertain and @terms.value(term) is some(value) and could_be_dated(value)

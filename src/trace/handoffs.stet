@@ -30,6 +30,31 @@ fn Tracer.hand_on_rest(edit self, span: Span, arguments: Arguments) -> HandoffId
   @add_handoff(span, callee, Arguments { ..arguments, positional: arguments.positional[1..] })
 }
 
+// Unknown code may run a function that it's given, as `root.after(1000, tick)` does. It may also
+// hand it the values that follow, so any of those that's from the clock has a part in its
+// arguments.
+fn Tracer.give_away(edit self, span: Span, arguments: Arguments) {
+  values = arguments.all()
+  for at, value in values {
+    if not @may_be_object(value, max_choice_depth) { continue }
+    handed = arguments.positional[min(at + 1, arguments.positional.size)..]
+      + ["args", "kwargs"].filter_map(name => arguments.keyword(name))
+    source = @terms.opaque(handed.map(one => @terms.last_kept(one) else one))
+    for callee in [value] + @options(value).map(option => option.value) {
+      identity: (Definition, ScopeId, TermId?) = match @object(callee) {
+        some(:function(closure)) if closure.class is none =>
+          (closure.definition, closure.scope, none)
+        some(:method(closure, receiver)) => (closure.definition, closure.scope, @holder(receiver))
+        else => continue
+      }
+
+      if source == unknown and @given_away.has(identity) { continue }
+      @given_away.add(identity)
+      _ = @add_handoff(span, callee, Arguments { rest: [:several(source)] })
+    }
+  }
+}
+
 fn Tracer.call_handoff(edit self, span: Span, id: HandoffId, more: Arguments) -> TermId {
   @handoffs[id].progress = :done
   @call(span, @handoffs[id].callee, @handoffs[id].arguments.joined(more))

@@ -108,13 +108,14 @@ test "a function that's called is a callback too, if unknown code is given it" {
 }
 
 test "each closure and each object's method that unknown code is given is followed" {
-  source = """
-    class Permit:
-      def __init__(self, last): self.last = last
-      def check(self): return date.today().year > self.last
-    def checker(last): return lambda: date.today().year > last
-    for year in (2029, 2030): every_day({each("Permit(year).check", "checker(year)")})
-    """
+  (definition, job) = each(
+    (
+      "class Permit:\n def __init__(s, last): s.last = last\n def check(s): return today.year > s.last",
+      "Permit(year).check",
+    ),
+    ("def checker(last): return lambda: today.year > last", "checker(year)"),
+  )
+  source = "{definition}\nfor year in (2029, 2030): every_day({job})"
   expect findings(source).map(line => line.first_bytes(10)) == ["2030-01-01", "2031-01-01"]
 }
 

@@ -73,7 +73,14 @@ fn Tracer.assign(edit self, target: ExpressionId, value: TermId) {
     :variable(name) => @assign_variable(name, value)
     :subscript(owner, key) => @assign_entry(owner, key, value)
     :slice(owner, start, stop) => @assign_slice(owner, [start, stop], value)
-    :attribute(owner, name) => @assign_attribute(@follow(owner), name, value)
+    :attribute(owner, name) => _ = @for_each_option(@follow(owner), (edit tracer, one) => {
+      setter = tracer.call_special(tracer.span(target), one, "{name}.setter", Arguments {
+        positional: [value],
+      })
+
+      if setter is none { tracer.assign_attribute(one, name, value) }
+      null
+    })
     :display(_, targets) => @unpack(targets, value)
     else => {}
   }

@@ -12,12 +12,12 @@ fn Tracer.follow_subscript(edit self, span: Span, container: TermId, key: TermId
   value
 }
 
-// An unknown key, such as a shop's name, may pick any of a dict's entries.
+// An unknown key, such as a shop's name, may pick any of a dict's entries or of a list's objects.
 fn Tracer.entry(edit self, container: TermId, key: TermId) -> TermId {
   if @terms.is_blank(key)
       and @terms.value(container) is some(:collection(table))
-      and table.kind == :dict {
-    return @terms.guess(@terms.constant(operation.one_of(table.values)))
+      and (table.kind == :dict or table.items.any(item => item is :object(_))) {
+    return @terms.guess(@terms.constant(operation.one_of(table.entries())))
   }
 
   found = @terms.apply(:subscript, [container, key])
@@ -74,7 +74,11 @@ fn Tracer.follow_membership(
 ) -> TermId {
   value = @terms.apply(:compare(:within), [item, container])
   @add_site(span, :lookup(Lookup { table: container, value }), value)
-  if not is_negated { return value }
+  if is_negated { @negate_in_place(value) } else { value }
+}
+
+// The `not` of `not in`, which shares the site of what it negates.
+fn Tracer.negate_in_place(edit self, value: TermId) -> TermId {
   negated = @terms.negate(value)
   if @site_of.get(value) is some(site) { @site_of[negated] = site }
   negated

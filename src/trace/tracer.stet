@@ -4,6 +4,7 @@ part arguments
 part attempts
 part branches
 part changes
+part choices
 part classes
 part conditions
 part entries
@@ -145,6 +146,7 @@ type Tracer {
   useful_steps: Int = 0,  // How often the tracer has met a date or the clock, or added to a table.
   calls: List<Definition> = [],  // The calls in progress.
   handoffs: List<Handoff> = [],
+  given_away: Set<(Definition, ScopeId, TermId?)> = Set(),  // Each closure, and its `self`.
   resumed: Set<Place> = Set(),
 }
 
