@@ -27,3 +27,26 @@ test "scripts that import each other, or inside a branch, are read once" {
   ])
   expect findings_in(report) == ["2030-01-01 b.py:3 becomes true for good: day.year > LAST"]
 }
+
+test "a script's main block isn't run for those that import it" {
+  report = report_on([
+    ("rules.py", "LAST = 2029\nif __name__ == '__main__': LAST = 2035\nelse: OTHER = 2030"),
+    (
+      "till.py",
+      "import datetime, rules\nyear = datetime.date.today().year\na = year > rules.LAST\nb = year > rules.OTHER",
+    ),
+  ])
+  expect findings_in(report) == [
+    "2030-01-01 till.py:3 becomes true for good: year > rules.LAST",
+    "2031-01-01 till.py:4 becomes true for good: year > rules.OTHER",
+  ]
+}
+
+test "what one program does to a module doesn't hide a change in another" {
+  report = report_on([
+    ("demo.py", "import rules\nrules.IS_DEMO = True"),
+    ("rules.py", "IS_DEMO = False\ndef is_late(day):\n if not IS_DEMO: return day.year > 2029"),
+    ("till.py", "import datetime, rules\nrules.is_late(datetime.date.today())"),
+  ])
+  expect findings_in(report) == ["2030-01-01 rules.py:3 becomes true for good: day.year > 2029"]
+}
