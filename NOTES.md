@@ -48,7 +48,8 @@ Rules 3, 7, 9 and 10 hold only within the limits that README.md gives.
 - A parameter's default is only possible if unknown data that's spread may replace it. Arguments that follow such a spread go to the last parameters that need a value, and are only possible if they could go elsewhere.
 - A position in a list that's counted across unknown items is unknown, so such a list only possibly runs out, after its last known item.
 - Times of day are tried to the minute, and at 23:59:59. A condition that reads `.second`, writes the seconds with `strftime` or takes a remainder of the time is tried to the second. A switch in the course of a day is listed on that day.
-- Each script is read as the main program, and a function that nothing calls is read with unknown arguments. So is each function, closure or bound method that unknown code is given, as in `root.after(1000, tick)`, besides its calls.
+- Each script is read as a program of its own. It doesn't see the main block of a script that it imports, nor what another program does to a module. A callback may see what any of them did, so a date that rests on that is possible.
+- A function that nothing calls is read with unknown arguments. So is each function, closure or bound method that unknown code is given, as in `root.after(1000, tick)`, besides its calls.
 - What's in a function or a method that unknown data picks from several is possible.
 - In a folder, a script is a .py or .pyw file, or one with no extension whose `#!` line names Python. Hidden names, site-packages, dist-packages, node_modules and links to folders are passed over. A folder with no script is an error.
 - A script has to parse in the Python that the command was built with.

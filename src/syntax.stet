@@ -139,3 +139,13 @@ pub fn Syntax.called_names(self) -> List<Text> {
     }
   })
 }
+
+// The tests of `__name__ == "__main__"` that end a script, or none if it has any other.
+pub fn Syntax.main_tests(self) -> Block? {
+  tests = @body.filter(id => {
+    @statement(id) is :branch(test, _, _) and @quote(@expression(test).span).contains("__main__")
+  })
+
+  uses = @expressions.count(expression => expression.form is :string("__main__"))
+  if tests.size == uses and @body.ends_with(tests) { tests } else { none }
+}

@@ -1,24 +1,6 @@
 // Follows imports, of other scripts and of Python's library.
 part of tracer
 
-// Runs a script's top level, if that hasn't begun yet. Each is run as the main program, since any
-// of them may be started by itself.
-fn Tracer.load(edit self, script: Size) {
-  if @loaded.has(script) { return }
-  @loaded.add(script)
-  (outer, mark, steps) = (@context, @mark(), @steps)
-  @steps = 0
-  @context = Context { scope: script }
-  @assign_variable("__name__", @terms.constant(:text("__main__")))
-  syntax = @syntax()
-  @run_block(syntax.body)
-  @context = outer
-  @steps = steps
-
-  // It isn't loaded again, so it has to outlast a branch that imported it.
-  @store.keep(mark)
-}
-
 fn Tracer.import_module(edit self, dotted_name: Str, dots: Int) -> TermId {
   if dots == 0 and dotted_name is "datetime" | "time" { return @library(dotted_name) }
   if @modules.resolve(@scripts[@script()].path, dotted_name, dots) is some(module) {
@@ -29,7 +11,12 @@ fn Tracer.import_module(edit self, dotted_name: Str, dots: Int) -> TermId {
 }
 
 fn Tracer.add_module(edit self, module: Str) -> TermId {
-  if @modules.script(module) is some(script) { @load(script) }
+  if @modules.script(module) is some(script) {
+    @found.imported.add(script)
+    @found.importers.add(@script())
+    @load(script)
+  }
+
   @add_object(:module(module))
 }
 

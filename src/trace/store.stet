@@ -72,7 +72,7 @@ pub fn Store.names_in(self, scopes: [ScopeId]) -> List<Text> {
 pub fn Store.keep(edit self, mark: Mark) { @journal.truncate(mark.writes) }
 
 // Whether a slot belongs to a scope or a table that was made after the mark.
-fn Mark.precedes(self, slot: Slot) -> Bool {
+pub fn Mark.precedes(self, slot: Slot) -> Bool {
   match slot {
     :variable(scope, _) | :result(scope) | :exit(scope, _) => scope >= @scopes
     :contents(table) => table >= @next_term
@@ -93,9 +93,15 @@ pub fn Store.overwritten(self, mark: Mark) -> Map<Slot, TermId?> {
 // Takes back the writes since the mark, and returns them. Those to newer scopes and tables stay,
 // since nothing on the branch's other side can refer to these.
 pub fn Store.rewind(edit self, mark: Mark) -> Writes {
+  @take_back(mark, slot => not mark.precedes(slot))
+}
+
+// Takes back the writes to these slots since the mark, and returns them. The others become
+// permanent.
+pub fn Store.take_back(edit self, mark: Mark, is_wanted: fn(Slot) -> Bool) -> Writes {
   var writes = Writes()
   for (slot, before) in reverse @journal.split_off(mark.writes) {
-    if mark.precedes(slot) { continue }
+    if not is_wanted(slot) { continue }
     _ = writes.get_or_insert(slot, @values[slot])
     if before is some(value) { @values[slot] = value } else { _ = @values.swap_remove(slot) }
   }

@@ -18,6 +18,7 @@ part logs
 part loops
 part nesting
 part overrides
+part programs
 part spreads
 part statements
 part tables
@@ -97,19 +98,22 @@ type Context {
   path: TermId? = none,
 }
 
-// What the scripts change, which matters in places that are followed before the change is.
+// What the scripts change or import, which matters in places that are followed before they do.
 type Changes {
   by_callbacks: Set<Text> = Set(),
   renewed: Set<Text> = Set(),   // Those of them that may hold a reading of the clock.
   replaced: Set<Text> = Set(),  // Those that a callback may give unknown data or a new deadline.
   logs: Set<Log> = Set(),
   handed_on: Set<Text> = Set(),  // The functions that callbacks give to a partial or the like.
+  imported: Set<Size> = Set(),
+  importers: Set<Size> = Set(),
 }
 
 type Tracer {
   scripts: List<Script>,
   modules: Modules,
   loaded: Set<Size> = Set(),
+  loads: List<(Mark, Mark)> = [],  // Where each import began and ended.
   scopes: List<Scope>,
   terms: Terms = Terms.new(),
   store: Store = Store.new(),
@@ -174,7 +178,7 @@ fn run_all(scripts: [Script], take earlier: Changes) -> Tracer {
     earlier,
   }
 
-  for script in 0..scripts.size { tracer.load(script) }
+  tracer.run_programs()
   tracer.enter_uncalled()
   tracer
 }
