@@ -69,3 +69,25 @@ test "the cases of a match are branches" {
     "2031-01-01 becomes true for good: year > 2030",
   ]
 }
+
+test "a test in a decorator, a message or a class's keywords is read" {
+  source = each(
+    "@enabled(today.year > 2029)\ndef sale(): pass",
+    "@enabled(when=today.year > 2029)\nclass Sale: pass",
+    "class Sale(Base, is_over=today.year > 2029): pass",
+    "assert False, message(today.year > 2029)",
+    "raise Closed from cause(today.year > 2029)",
+  )
+  expect findings(source) == ["2030-01-01 becomes true for good: today.year > 2029"]
+}
+
+test "a class, a dict or a star in a pattern doesn't hide the clock" {
+  (subject, pattern, mark) = each(
+    ("today", "date(year=2030)", "possible: may become"),
+    ("\{'year': today.year}", "\{'year': 2030}", "becomes"),
+    ("today.timetuple()", "(2030, *_)", "becomes"),
+    ("today.day, 1, today.year", "(*_, 2030)", "becomes"),
+  )
+  expect findings("match {subject}:\n  case {pattern}: pass")[0]
+    == "2030-01-01 {mark} true through 2030-12-31: case {pattern}"
+}
