@@ -70,15 +70,35 @@ def case_test(subject, pattern):
         case ast.MatchOr(options): test = ast.BoolOp(ast.Or(), [case_test(subject, each) for each in options])
         case ast.MatchAs(None): test = ast.Constant(True)
         case ast.MatchAs(inner): test = case_test(subject, inner)
-        case ast.MatchSequence([_, *_] as items) if not any(isinstance(each, ast.MatchStar) for each in items):
-            fields = [made(ast.Subscript(subject, made(ast.Constant(at), pattern)), pattern) for at in range(len(items))]
-            test = ast.BoolOp(ast.And(), [case_test(field, each) for field, each in zip(fields, items)])
+        case ast.MatchSequence(items):
+            star = next((at for at, each in enumerate(items) if isinstance(each, ast.MatchStar)), len(items))
+            places = [at if at < star else at - len(items) for at in range(len(items))]
+            size = ast.Call(ast.Name("<length>"), [subject], [])
+            op, least = (ast.GtE(), len(items) - 1) if star < len(items) else (ast.Eq(), len(items))
+            fits = ast.Compare(size, [op], [ast.Constant(least)])
+            test = all_match(pattern, [fits], [ast.Subscript(subject, ast.Constant(at)) for at in places], items)
+        case ast.MatchStar(): test = ast.Constant(True)
+        case ast.MatchMapping([_, *_] as keys, items):
+            has_keys = [ast.Compare(key, [ast.In()], [subject]) for key in keys]
+            test = all_match(pattern, has_keys, [ast.Subscript(subject, key) for key in keys], items)
+        case ast.MatchClass(_, places, names, items):
+            # `~` isn't modeled, so it stands for an unknown part of the subject.
+            fields = [ast.UnaryOp(ast.Invert(), subject) for _ in places]
+            fields += [ast.Attribute(subject, name) for name in names]
+            test = all_match(pattern, [ast.Constant(...)], fields, places + items)
         case _: test = ast.Constant(...)
     if isinstance(pattern, ast.MatchAs) and pattern.name:
         capture = made(ast.NamedExpr(ast.Name(pattern.name), subject), pattern)
         is_bound = made(ast.Tuple([capture]), pattern)  # This is true, whatever was captured.
         test = ast.BoolOp(ast.And(), [is_bound, made(test, pattern)])
     return made(test, pattern)
+
+
+def all_match(pattern, shape, fields, items):
+    """Joins the tests of a subject's shape and those of its fields. With the last, one alone is quoted in full."""
+    for node in shape + fields:
+        ast.fix_missing_locations(made(node, pattern))
+    return ast.BoolOp(ast.And(), [*shape, *map(case_test, fields, items), made(ast.Constant(True), pattern)])
 
 
 def as_branches(node):
@@ -191,6 +211,7 @@ class Writer:
             case ast.Subscript(value, ast.Slice(lower, upper, None)):
                 return Form.slice(one(value), self.or_null(lower, node), self.or_null(upper, node))
             case ast.Subscript(value, key): return Form.subscript(one(value), one(key))
+            case ast.Call(ast.Name("<length>"), [subject]): return Form.length(one(subject))
             case ast.Call(): return Form.call(self.call(node))
             case ast.BinOp(left, op, right) if type(op) in OPERATORS:
                 return Form.calculate(OPERATORS[type(op)], one(left), one(right))
@@ -316,8 +337,8 @@ class Writer:
                 return [Statement.assign([one(target)], one(made(ast.BinOp(target, op, value), node)))]
             case ast.Delete(targets): return [Statement.delete(one(each)) for each in targets]
             case ast.If(test, body, orelse): return [Statement.branch(one(test), block(body), block(orelse))]
-            case ast.Assert(test):
-                failure = self.add_statements([Statement.leave(Exit.raises, self.add(node, Form.null))])
+            case ast.Assert(test, message):
+                failure = self.add_statements([Statement.leave(Exit.raises, self.or_null(message, node))])
                 return [Statement.branch(one(test), [], failure)]
             case ast.While(test, body, orelse): return [Statement.while_loop(one(test), block(body), block(orelse))]
             case ast.For(target, items, body, orelse) | ast.AsyncFor(target, items, body, orelse):
@@ -332,18 +353,28 @@ class Writer:
                 return [self.enter(item) for item in items] + [each for inner in body for each in self.rewrite(inner)]
             case ast.Match(): return [each for inner in as_branches(node) for each in self.rewrite(inner)]
             case ast.Return(value): return [Statement.leave(Exit.returns, self.or_null(value, node))]
-            case ast.Raise(value): return [Statement.leave(Exit.raises, self.or_null(value, node))]
+            case ast.Raise(value, cause):
+                parts = self.each(each for each in (value, cause) if each)
+                return [Statement.leave(Exit.raises, self.add(node, Form.other(parts)))]
             case ast.Break(): return [Statement.leave(Exit.breaks, self.add(node, Form.null))]
             case ast.Continue(): return [Statement.leave(Exit.continues, self.add(node, Form.null))]
             case ast.FunctionDef(name) | ast.AsyncFunctionDef(name):
-                return [self.define(node, defined_name(node), self.function(node, name, node.body))]
+                return [*self.options(node), self.define(node, defined_name(node), self.function(node, name, node.body))]
             case ast.ClassDef(name, bases, _, body):
                 gets_init = dataclass_options(node).get("init") is True
                 definition = Class(self.each(bases), gets_init, list(fields_of(node)), block(body))
-                return [self.define(node, name, Form.new_class(definition))]
+                return [*self.options(node), self.define(node, name, Form.new_class(definition))]
             case ast.Import(aliases): return [self.import_module(node, alias) for alias in aliases]
             case ast.ImportFrom(_, aliases): return [self.import_name(node, alias) for alias in aliases]
         return []
+
+    def options(self, node):
+        """Reads a definition's decorators, without calling them, and a class's keywords."""
+        parts = [each.value for each in getattr(node, "keywords", [])]
+        for each in node.decorator_list:
+            is_call = isinstance(each, ast.Call)
+            parts += [each.func, *each.args, *(keyword.value for keyword in each.keywords)] if is_call else [each]
+        return [Statement.evaluate(part) for part in self.each(parts)]
 
     def is_exit(self, callee):
         return last_name(callee) in ("exit", "_exit", "quit") and (

@@ -50,6 +50,7 @@ pub type Form =
   | spread(Kind, ExpressionId)     // `*items` or `**entries`, into a table of this kind.
   | formatted(ExpressionId, Text)  // One field of an f-string.
   | entered(ExpressionId)          // What `with` gets from a context manager.
+  | length(ExpressionId)           // Of the subject of `match`.
   | emit(ExpressionId)             // `yield`. A comprehension is a call of a generator.
   | function(Function)
   | new_class(Class)

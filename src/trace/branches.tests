@@ -91,3 +91,12 @@ test "a class, a dict or a star in a pattern doesn't hide the clock" {
   expect findings("match {subject}:\n  case {pattern}: pass")[0]
     == "2030-01-01 {mark} true through 2030-12-31: case {pattern}"
 }
+
+test "a pattern that only captures doesn't hide the cases after it" {
+  source = """
+    match read():
+      case {each("[word]", "[*words]", "\{'word': word}")}: pass
+      case _: late = today.year > 2029
+    """
+  expect findings(source) == ["2030-01-01 possible: becomes true for good: today.year > 2029"]
+}

@@ -42,6 +42,7 @@ fn Tracer.follow(edit self, id: ExpressionId) -> TermId {
     :function(function) => @define_function(id, function)
     :module(name, dots) => @import_module(name, dots)
     :entered(manager) => @enter_manager(span, @follow(manager))
+    :length(subject) => @length(@follow(subject))
     :emit(item) => @emit(@follow(item))
     :other(inner) => @terms.opaque(@follow_each(inner))
     :new_class(class) => @define_class(class)

@@ -53,6 +53,14 @@ fn Tracer.item_at(edit self, table: TermId, at: Int) -> TermId {
   @terms.apply(:subscript, [table, @terms.constant(:int(at))])
 }
 
+// A sequence's length, which is a constant wherever it can be.
+fn Tracer.length(edit self, table: TermId) -> TermId {
+  pieces = @spread(table)
+  if leading(pieces).size < pieces.size { return @terms.apply(:builtin(:length), [table]) }
+  size = @terms.constant(:int(pieces.size))
+  if @terms.is_guess(table) { @terms.guess(size) } else { size }
+}
+
 // The length of a sequence, if it's the same on every day.
 fn Tracer.fixed_size(self, table: TermId) -> Size? {
   match @terms.get(table).form {
