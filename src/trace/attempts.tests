@@ -87,3 +87,37 @@ test "a finally block also runs when the body stops early" {
   expect findings(source)
     == ["2030-01-01 possible: may become true for good: not done and today.year > 2029"]
 }
+
+test "a function may raise before the body's own `raise`" {
+  source = """
+    def refuse():
+      if broken: raise OSError
+    last = 2030
+    try:
+      refuse()
+      last = 2029
+      if late: raise OSError
+    except OSError: pass
+    if today.year > last: pass
+    """
+  expect findings(source) == [
+    "2030-01-01 possible: may become true through 2030-12-31: today.year > last",
+    "2031-01-01 possible: becomes true for good: today.year > last",
+  ]
+}
+
+test "what the body only makes after a step that may raise is certain" {
+  source = """
+    try:
+      connect()
+      T = [2027]; T.append(2028)
+      last = 2027; last = 2029
+    except OSError: pass
+    if today.year in T: pass
+    if today.year > last: pass
+    """
+  expect findings(source) == [
+    "2029-01-01 table runs out: today.year in T",
+    "2030-01-01 becomes true for good: today.year > last",
+  ]
+}
