@@ -4,7 +4,8 @@ part of tracer
 
 // A piece of a `try` statement's body, with the values that it changed.
 type Stage {
-  before: Writes,
+  start: Mark,
+  before: Map<Slot, TermId?>,
   after: Writes,
   first_site: SiteId,
   end_site: SiteId,
@@ -13,10 +14,10 @@ type Stage {
 }
 
 // What may have gone wrong in a `try` statement's body.
-type Risks { stages: List<Stage>, raising_sites: List<SiteId>, has_unknown_call: Bool }
+type Risks { stages: List<Stage>, raising_sites: List<SiteId> }
 
 fn Tracer.run_attempt(edit self, body: Block, handlers: [Handler], otherwise: Block, last: Block) {
-  (first_site, unknown_calls) = (@sites.size, @unknown_calls)
+  first_site = @sites.size
   stages = @run_in_stages(body)
   var raising_sites = List<SiteId>()
   for id in first_site..@sites.size {
@@ -26,7 +27,7 @@ fn Tracer.run_attempt(edit self, body: Block, handlers: [Handler], otherwise: Bl
     site.handlers.extend(handlers.map(handler => Catch { exceptions: handler.exceptions }))
   }
 
-  risks = Risks { stages, raising_sites, has_unknown_call: @unknown_calls > unknown_calls }
+  risks = Risks { stages, raising_sites }
   catches_all = handlers.any(handler => Catch { exceptions: handler.exceptions }.catches_all())
   var uncaught = Writes()
   if not last.is_empty() and not catches_all {
@@ -79,14 +80,15 @@ fn Tracer.run_in_stages(edit self, body: Block) -> List<Stage> {
 fn Tracer.stage(edit self, run: fn(edit Tracer)) -> Stage {
   (mark, first_site, mishaps) = (@mark(), @sites.size, @mishaps)
   run(edit self)
-  var before = Writes(), after = Writes()
+  var before = Map<Slot, TermId?>(), after = Writes()
   for slot, earlier in @store.overwritten(mark) {
     if slot is :exit(_, _) | :result(_) { continue }
-    before[slot] = earlier else unwritten_value(slot) else continue
+    before[slot] = earlier else unwritten_value(slot)
     after[slot] = @store.get(slot) else panic("it was written")
   }
 
   Stage {
+    start: mark,
     before,
     after,
     first_site,
@@ -101,7 +103,12 @@ fn Tracer.stage(edit self, run: fn(edit Tracer)) -> Stage {
 fn Tracer.when_raised(edit self, stages: [Stage], causes: [TermId]) -> Writes {
   var then = Writes(), merged = Writes(), has_later_cause = false
   for at, stage in reverse stages {
-    for slot, value in stage.before { then[slot] = value }
+    // A script that works doesn't read what it hadn't made yet.
+    then.retain((slot, _) => not stage.start.precedes(slot) and not stage.before.has(slot))
+    for slot, held in stage.before {
+      if held is some(value) { then[slot] = value }
+    }
+
     cause = @terms.either(causes[at], stage.raises)
     if cause == no { continue }
     for slot, earlier in then {
@@ -159,9 +166,9 @@ fn Tracer.causes(edit self, handler: Catch, risks: Risks) -> List<TermId> {
   // A handler for a missing entry is taken to be there for the lookups, and not for a `print`.
   is_for_lookups = not handler.exceptions.is_empty()
     and handler.exceptions.all(name => name is "KeyError" | "IndexError" | "LookupError")
-  has_other_causes = (caught.is_empty() and risks.stages.all(stage => stage.raises == no))
-    or (risks.has_unknown_call and not is_for_lookups)
   has_suspect = risks.stages.any(stage => stage.has_mishap)
+  has_other_causes = (caught.is_empty() and risks.stages.all(stage => stage.raises == no))
+    or (has_suspect and not is_for_lookups)
   risks.stages.map(stage => {
     var test = no
     for id in caught {

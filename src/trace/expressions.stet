@@ -242,7 +242,6 @@ fn Tracer.call_one(edit self, span: Span, callee: TermId, arguments: Arguments) 
 }
 
 fn Tracer.call_unknown(edit self, span: Span, arguments: Arguments) -> TermId {
-  @unknown_calls += 1
   for argument in arguments.all() { @forget_flags(argument) }
   @give_away(span, arguments)
   @terms.opaque(arguments.all().map(argument => @terms.last_kept(argument) else argument))

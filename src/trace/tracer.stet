@@ -133,7 +133,6 @@ type Tracer {
   steps: Int = 0,
   cut_short: Set<Size> = Set(),  // The scripts in which the steps ran out.
   unrolled_loops: Size = 0,
-  unknown_calls: Size = 0,
   mishaps: Int = 0,  // How often the tracer has met what may raise for an unknown reason.
   originals: Map<TermId, TermId> = Map(),  // The table that each changed one began as.
   displays: Map<TermId, Display> = Map(),  // Those with unknown data in them, by their tables.
