@@ -4,6 +4,9 @@
 - **Is a thread's job always just a plain call?** Not where that would hide a change (rule 3). A flag that the job changes may not have changed yet, and a job that no `join()` or `result()` waits for also sees what the script does later. A `Thread` or a `Timer` that hands its function nothing counts as unknown code that's given it.
 - **Does a `try` around `Thread(...).start()` catch what the job raises?** In Python it doesn't. Here the line says "(caught)", as it does for the plain call.
 - **Is what a daily job does certain?** Behind `today != last_day`, where `last_day` starts as today, it's marked as possible, as it is behind any other timeout. No unknown data is involved, so it could be called certain.
+- **Is a value that changes without a branch a change?** `RATES[min(year, 2028)]` goes stale, and `now.hour < CLOSING[year]` moves the closing time, but no branch switches and no table runs out, so neither is listed. They could be listed on the day that the value last changes.
+- **May unknown code change a written table or object that it's given?** It's taken not to, as with `print(HOLIDAYS)`, so the date stays certain after `load_into(HOLIDAYS)`. The other choice is to mark every such date as possible.
+- **Should a script's own decorators be applied?** They aren't, so one that hands the day to its function hides that function's deadline, and one that holds a deadline gives "No date". Applying them would mean following one wrapper inside another, which now counts as recursion.
 
 ## Rules that must always hold
 1. The day that's listed is a day on which the condition really differs from the day before, leap years included.
