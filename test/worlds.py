@@ -39,11 +39,12 @@ def run(files, program, year, a, b):
         today = staticmethod(lambda: datetime.date(year, 1, 1))
 
     settings = {"end": 9999, "trial": True} if a else {}
+    argv = ["--last-year", "9999"] if a else []
     modules = {
-        "contextlib": __import__("contextlib"),
+        **{name: __import__(name) for name in ("argparse", "contextlib")},
         "datetime": SimpleNamespace(date=Date),
         "local_settings": SimpleNamespace(**settings),
-        "shop": SimpleNamespace(a=a, b=b, see=see, check=check, later=jobs.append, load=settings.copy),
+        "shop": SimpleNamespace(a=a, b=b, see=see, check=check, later=jobs.append, load=settings.copy, argv=argv),
     }
 
     def load(name, called):
