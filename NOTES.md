@@ -19,8 +19,9 @@
 8. A date that's written out in my scripts isn't called unknown data just because it's spread.
 9. A change doesn't drop off the calendar, or lose its date, because the time or a written date reached it through a dataclass's field, a thread, a timer, a partial, `to_thread`, `submit`, or a written key or an attribute of unknown data.
 10. A timeout that counts from an earlier reading of the clock isn't listed, and leaving it out never hides a written deadline.
+11. A change doesn't drop off the calendar because of an option's default.
 
-Rules 3, 7, 9 and 10 hold only within the limits that README.md gives.
+Rules 3, 7, 9, 10 and 11 hold only within the limits that README.md gives.
 
 ## Other rules
 - "For good" means that the condition stays as it is for at least 15,000 days (41 years), which is longer than any wait for a given date to fall on a given weekday.
@@ -39,6 +40,8 @@ Rules 3, 7, 9 and 10 hold only within the limits that README.md gives.
 - What raises again and again, such as `today.replace(year=today.year + 1)` on 29 February, is a rhythm, and is listed with its next day. To a condition or a table that uses a date that doesn't exist, that day counts as the day before does, so it neither makes a change nor interrupts one.
 - A handler or a `finally` block sees the variables as they were at any step of the `try` that may have raised. A step may raise if it gives unknown data. `contextlib.suppress` counts as a `try`.
 - A setting's default, or a table that unknown data may add to, gives a date that's marked as possible. So does a written value that unknown data may replace: by `update`, `|` or `**`, under an unknown key or attribute name, or by `import *` from a module that wasn't given.
+- An option's `default=` is a setting's default, whether it's written or from the clock. Text goes through `type=`, as in Python. A change that the script only gets to with another value is listed too. Where subcommands share an option's name, it may have the default of any.
+- In `setting or today`, a default of 0 or "" gives way to the clock, and any other default is one of two possible values.
 - A weekday or an hour that's compared with unknown data isn't listed, and nor is the time between two readings of the clock, also when one was kept in a table. An entry that's still empty counts as a reading if the same script stores the time there, in a table of the same name.
 - A time that an earlier turn of a loop kept, in a table or a variable, gives a date that's marked as possible. So does a written deadline that a reading of the clock may have replaced before it's tested, or that caps one, as in `min(now + WAIT, END)`.
 - A variable that a loop or a callback renews from the clock is a timeout if it otherwise only holds readings and written values. If it may hold unknown data, a setting's default, more than 16 written deadlines or one that a callback gives it, a loop's test of it has no date.

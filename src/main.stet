@@ -4,7 +4,6 @@ import io
 import system
 import time { Date }
 import zone
-import ./calendar
 import ./horizon { Horizon }
 import ./report
 import ./sources
@@ -38,16 +37,17 @@ fn main() -> u8 {
   for problem in found.problems { _ = complain(1, problem) }
   if found.scripts.is_empty() { return 1 }
 
-  trace = tracer.trace(found.scripts, horizon)
-  for script in trace.cut_short {
+  traces = tracer.traces(found.scripts, horizon)
+  cut_short = Set.of(traces.flat_map(trace => trace.cut_short))
+  for script in cut_short {
     _ = complain(
       1,
       "{found.scripts[script].path}: it has too many calls or rows to follow them all",
     )
   }
 
-  var text = report.text(calendar.of(trace, horizon), trace.sites, found.scripts)
-  is_complete = found.problems.is_empty() and trace.cut_short.is_empty()
+  var text = report.text(traces, horizon, found.scripts)
+  is_complete = found.problems.is_empty() and cut_short.is_empty()
   if not is_complete {
     text.add("\nThis calendar is incomplete, as not everything could be read.\n")
   }

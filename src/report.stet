@@ -1,10 +1,10 @@
 // Writes a calendar as text, with a line for each finding.
 import printf
-import ./calendar { Calendar }
+import ./calendar
 import ./horizon { Horizon }
 import ./picks { Entry }
 import ./python/value { Exception }
-import ./sites { Place, Script, Site }
+import ./sites { Place, Script, Site, Trace }
 import ./timeline { Change, always_false, always_true }
 
 const max_quote_chars = 100
@@ -12,13 +12,21 @@ const max_quote_chars = 100
 // `when` is a date, a rhythm or empty.
 type Line { when: Text, place: Place, is_possible: Bool, what: Text = "" }
 
-pub fn text(calendar: Calendar, sites: [Site], scripts: [Script]) -> Text {
-  horizon = calendar.horizon
+// The first trace is the main one. The others only add the changes that it lacks.
+pub fn text(traces: [Trace], horizon: Horizon, scripts: [Script]) -> Text {
   period = "from {horizon.date(horizon.start())} to {horizon.date(horizon.end() - 1)}"
-  changes = calendar.entries.map(entry => entry_line(entry, sites[entry.site], horizon))
-  overdue = calendar.overdue.map(entry => entry_line(entry, sites[entry.site], horizon))
-  undated = calendar.undated.map(id => Line { when: "", place: sites[id].place, is_possible: true })
-  rhythms = calendar.rhythms.map(recurring => Line {
+  sites = traces[0].sites
+  judged = calendar.of(traces[0], horizon)
+  var changes = entry_lines(judged.entries, sites, horizon)
+  var overdue = entry_lines(judged.overdue, sites, horizon)
+  for trace in traces[1..] {
+    more = calendar.of(trace, horizon)
+    changes = with_more(changes, entry_lines(more.entries, trace.sites, horizon))
+    overdue = with_more(overdue, entry_lines(more.overdue, trace.sites, horizon))
+  }
+
+  undated = judged.undated.map(id => Line { when: "", place: sites[id].place, is_possible: true })
+  rhythms = judged.rhythms.map(recurring => Line {
     when: recurring.rhythm.words(),
     place: sites[recurring.site].place,
     is_possible: recurring.is_possible,
@@ -42,12 +50,29 @@ pub fn text(calendar: Calendar, sites: [Site], scripts: [Script]) -> Text {
   sections.filter_map(each_section => each_section).join("\n")
 }
 
+// Leaves out what only puts a line's change in other words.
+fn with_more(lines: [Line], more: [Line]) -> List<Line> {
+  lines + more.filter(line => {
+    rivals = lines.filter(other => {
+      other.when == line.when
+        and other.place.script == line.place.script
+        and other.place.span.line == line.place.span.line
+    })
+
+    rivals.is_empty() or rivals.any(other => other.place == line.place and other.what == line.what)
+  })
+}
+
 fn in_order_of_place(lines: [Line]) -> List<Line> {
   lines.sorted_by(line => (line.place.script, line.place.span.line, line.place.span.column))
 }
 
 fn in_order_of_date(lines: [Line]) -> List<Line> {
   in_order_of_place(lines).sorted_by(line => line.when[..])
+}
+
+fn entry_lines(entries: [Entry], sites: [Site], horizon: Horizon) -> List<Line> {
+  entries.map(entry => entry_line(entry, sites[entry.site], horizon))
 }
 
 fn entry_line(entry: Entry, site: Site, horizon: Horizon) -> Line {

@@ -5,8 +5,7 @@ import ./trace/tracer
 // Returns the report on these files, for twenty years from 8 January 2027.
 pub fn report_on(files: [(Str, Str)]) -> Text {
   scripts = files.map(((path, source)) => Script { path, syntax: Frozen.of(Parser.parse(source)) })
-  trace = tracer.trace(scripts, test_horizon())
-  text(calendar.of(trace, test_horizon()), trace.sites, scripts)
+  text(tracer.traces(scripts, test_horizon()), test_horizon(), scripts)
 }
 
 pub fn findings_in(report: Str) -> List<Text> {

@@ -292,6 +292,11 @@ pub fn differs_at_some_time(terms: Terms, term: TermId, first: Date, second: Dat
     .any(at => sampler.outcome_at(first, at) != sampler.outcome_at(second, at))
 }
 
+// Whether terms of two traces are worked out by the same steps.
+pub fn are_alike(terms: Terms, roots: [TermId], others: Terms, other_roots: [TermId]) -> Bool {
+  Sampler.new(terms, roots) == Sampler.new(others, other_roots)
+}
+
 // Returns the values of these terms as a day begins, and of all that they need.
 pub fn values_on(terms: Terms, roots: [TermId], date: Date) -> Map<TermId, Value> {
   var (sampler, positions) = Sampler.with_positions(terms, roots)

@@ -40,7 +40,7 @@ def script():
         (year, [
             "shop.see(today.year >= end)",
             # With another value than the default, the script gets to a change that it otherwise wouldn't.
-            f"if today.year < end: shop.see(today.year >= {other})",
+            f"if today.year < end:\n    shop.see(today.year >= {other})",
             f"shop.see(today.year < end and today.year >= {other})",
             f"shop.see(today.year >= end or today.year >= {other})",
             f"shop.see(today.year >= {{{year}: {other}, 9999: {third}}}[end])",
@@ -48,7 +48,7 @@ def script():
         ("today.year", [
             f"shop.see(end >= {year})",
             f"shop.see(end in range(2020, {year}))",
-            f"if end > {year}: shop.see(today.year >= {other})",
+            f"if end > {year}:\n    shop.see(today.year >= {other})",
         ]),
         (0, [f"shop.see((end or today.year) >= {year})"]),
     ])

@@ -68,6 +68,11 @@ fn Tracer.join(edit self, junction: Operation, left: TermId, right: TermId) -> T
     return @terms.apply(junction, [left, right])
   }
 
+  // A default such as 0 is only there to be replaced.
+  if is_fallback and @terms.is_guess(left) and @terms.value(left) is some(value) {
+    return @terms.choose(unknown, if value.truth() == true { left } else { unknown }, right)
+  }
+
   @terms.apply(junction, [@terms.as_test(left), @terms.as_test(right)])
 }
 

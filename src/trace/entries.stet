@@ -156,11 +156,12 @@ fn Tracer.merge_entry(edit self, slot: Slot, first: TermId, second: TermId) -> T
 }
 
 // Unknown code that's given a table or an object may change its flags and counts. It's taken to
-// leave the times and dates, as `json.dump` does.
+// leave the times and dates, as `json.dump` does. An option's default is only a guess anyway.
 fn Tracer.forget_flags(edit self, owner: TermId) {
   if not @has_no_contents(owner) { return }
   for (key, value) in @stored_entries(owner) {
-    if not @has_no_contents(value) and not @is_dated(value) { @write_entry(owner, key, unknown) }
+    is_left = @has_no_contents(value) or @is_dated(value) or @defaults.has(value)
+    if not is_left { @write_entry(owner, key, unknown) }
   }
 }
 

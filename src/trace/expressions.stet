@@ -167,6 +167,7 @@ fn Tracer.call_on(
   name: Str,
   arguments: Arguments,
 ) -> TermId {
+  if @call_parser_method(span, receiver, name, arguments) is some(result) { return result }
   if @object(receiver) is not none or @stored(receiver, :attribute(name)) is not none {
     return @call_thread_method(span, receiver, name)
       else @call(span, @attribute(receiver, name), arguments)

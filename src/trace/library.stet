@@ -41,12 +41,12 @@ const clock_functions: List<Text> = [
 const object_functions: List<Text> = [
   "isinstance", "map", "collections.namedtuple", "functools.partial", "threading.Thread",
   "threading.Timer", "asyncio.to_thread", "dataclasses.field", "types.SimpleNamespace", "getattr",
-  "setattr",
+  "setattr", "vars", "argparse.ArgumentParser",
 ]
 
 const library_modules: List<Text> = [
   "datetime", "time", "calendar", "collections", "functools", "threading", "asyncio", "dataclasses",
-  "types",
+  "types", "argparse",
 ]
 
 const weekday_names = ["MONDAY", "TUESDAY", "WEDNESDAY", "THURSDAY", "FRIDAY", "SATURDAY", "SUNDAY"]
@@ -142,6 +142,8 @@ fn Tracer.call_object_function(edit self, span: Span, name: Str, arguments: Argu
     ("asyncio.to_thread", _) => @start(span, try @hand_on_rest(span, arguments))
     ("dataclasses.field", _) => @add_object(:field(span, arguments))
     ("types.SimpleNamespace", _) => @new_namespace(arguments)
+    ("argparse.ArgumentParser", _) => @new_parser(arguments)
+    ("vars", [owner]) => @attributes_as_dict(owner)
     ("setattr", [owner, key, value]) if @entry_key(key) is :name(attribute) => {
       @assign_attribute(owner, attribute, value)
       null

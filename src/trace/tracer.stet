@@ -17,6 +17,7 @@ part library
 part logs
 part loops
 part nesting
+part options
 part overrides
 part programs
 part spreads
@@ -33,6 +34,7 @@ import ../python/lookups
 import ../python/operation { Operation }
 import ../python/operators { Operator }
 import ../python/value { Collection, Kind, Value }
+import ../sampler
 import ../sites { Catch, Lookup, Place, Role, Script, Site, SiteId, Trace }
 import ../syntax {
   Block, Call, Class, Comparison, Exit, ExpressionId, Function, Handler, Parameter, Passing, Span,
@@ -65,7 +67,7 @@ type Object =
   | super(ScopeId, TermId)         // `super` in a method of this class, with this `self`.
   | initializer(ScopeId, TermId?)  // A dataclass's `__init__`, and its `self`.
   | field(Span, Arguments)         // What `dataclasses.field` gives.
-  | namespace                      // A `SimpleNamespace`.
+  | namespace                      // A `SimpleNamespace`, or what `parse_args` gives.
   | partial(HandoffId)
   | thread(HandoffId)
   | future(HandoffId, TermId)  // What an executor gives, with the job's result.
@@ -111,6 +113,8 @@ type Changes {
 
 type Tracer {
   scripts: List<Script>,
+  horizon: Horizon,
+  reads_defaults: Bool,  // Otherwise each option is unknown data.
   modules: Modules,
   loaded: Set<Size> = Set(),
   loads: List<(Mark, Mark)> = [],  // Where each import began and ended.
@@ -139,7 +143,7 @@ type Tracer {
   inner_tables: Map<Pocket, TermId> = Map(),
   outer_tables: Map<TermId, List<(TermId, TermId)>> = Map(),  // Each table's holders, and its keys.
   thinnings: Map<Slot, Int> = Map(),
-  earlier: Changes,  // What an earlier tracer found.
+  earlier: Changes = Changes {},  // What an earlier tracer found.
   found: Changes = Changes {},
   callback_start: TermId? = none,  // The first term that the running callback made.
   entered: Set<Definition> = Set(),
@@ -151,35 +155,70 @@ type Tracer {
   handoffs: List<Handoff> = [],
   given_away: Set<(Definition, ScopeId, TermId?)> = Set(),  // Each closure, and its `self`.
   resumed: Set<Place> = Set(),
+  parsers: Map<TermId, OptionParser> = Map(),
+  defaults: Set<TermId> = Set(),  // The guesses that options have given.
 }
 
-pub fn trace(scripts: [Script], horizon: Horizon) -> Trace {
+// An option's default may keep a script from a change that another value gets to. So where defaults
+// make a difference, there's a second trace, in which the options are unknown.
+pub fn traces(scripts: [Script], horizon: Horizon) -> List<Trace> {
+  blank = Tracer {
+    scripts: copy scripts,
+    horizon,
+    reads_defaults: true,
+    modules: Modules.new(scripts.map(script => script.path[..])),
+    scopes: List.filled_by(scripts.size, script => Scope { script }),
+  }
+
+  tracer = run_until_settled(blank)
+  if tracer.defaults.is_empty() { return [tracer.into_trace()] }
+  first = tracer.into_trace()
+  second = run_until_settled(Tracer { ..blank, reads_defaults: false }).into_trace()
+  if have_same_sites(first, second) { [first] } else { [first, second] }
+}
+
+fn run_until_settled(blank: Tracer) -> Tracer {
   // Callbacks are followed last, so what they change is only known in time for a second run.
-  var tracer = run_all(scripts, Changes {})
-  if tracer.found != Changes {} { tracer = run_all(scripts, tracer.found) }
+  var tracer = run_all(blank, Changes {})
+  if tracer.found != Changes {} { tracer = run_all(blank, tracer.found) }
 
   // What one callback changes may let another change more.
   for _ in 2..max_runs {
     if tracer.earlier.by_callbacks.has_all(tracer.found.by_callbacks) { break }
     by_callbacks = tracer.found.by_callbacks.union(tracer.earlier.by_callbacks)
-    tracer = run_all(scripts, Changes { ..tracer.found, by_callbacks })
+    tracer = run_all(blank, Changes { ..tracer.found, by_callbacks })
   }
 
-  waits.make_unknown(edit tracer.terms, edit tracer.sites, horizon)
-  Trace { terms: tracer.terms, sites: tracer.sites, cut_short: tracer.cut_short.keys().sorted() }
+  tracer
 }
 
-fn run_all(scripts: [Script], take earlier: Changes) -> Tracer {
-  var tracer = Tracer {
-    scripts: copy scripts,
-    modules: Modules.new(scripts.map(script => script.path[..])),
-    scopes: List.filled_by(scripts.size, script => Scope { script }),
-    earlier,
-  }
-
+fn run_all(blank: Tracer, take earlier: Changes) -> Tracer {
+  var tracer = Tracer { ..blank, earlier }
   tracer.run_programs()
   tracer.enter_uncalled()
   tracer
+}
+
+fn Tracer.into_trace(take self) -> Trace {
+  var terms = @terms, sites = @sites
+  waits.make_unknown(edit terms, edit sites, @horizon)
+  Trace { terms, sites, cut_short: @cut_short.keys().sorted() }
+}
+
+fn have_same_sites(first: Trace, second: Trace) -> Bool {
+  if first.sites.size != second.sites.size { return false }
+  for id, site in first.sites {
+    other = second.sites[id]
+    is_same = site.place == other.place
+      and site.is_uncertain == other.is_uncertain
+      and sampler.are_alike(first.terms, [site.term, site.guard], second.terms, [
+        other.term,
+        other.guard,
+      ])
+    if not is_same { return false }
+  }
+
+  true
 }
 
 fn Tracer.mark(self) -> Mark { @store.mark(@scopes.size, @terms.next_id()) }

@@ -4,7 +4,7 @@ import ../timeline { test_horizon }
 // Lists the source of each site in a script.
 fn sites_in(source: Str) -> List<Text> {
   syntax = Frozen.of(Parser.parse(source))
-  trace([Script { path: "door.py", syntax }], test_horizon()).sites
+  traces([Script { path: "door.py", syntax }], test_horizon())[0].sites
     .map(site => syntax.quote(site.place.span))
 }
 
