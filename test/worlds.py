@@ -41,10 +41,13 @@ def run(files, program, year, a, b):
     settings = {"end": 9999, "trial": True} if a else {}
     argv = ["--last-year", "9999"] if a else []
     modules = {
-        **{name: __import__(name) for name in ("argparse", "contextlib")},
+        **{name: __import__(name) for name in ("argparse", "contextlib", "functools")},
         "datetime": SimpleNamespace(date=Date),
         "local_settings": SimpleNamespace(**settings),
-        "shop": SimpleNamespace(a=a, b=b, see=see, check=check, later=jobs.append, load=settings.copy, argv=argv),
+        "shop": SimpleNamespace(
+            a=a, b=b, see=see, check=check, later=jobs.append, load=settings.copy, argv=argv,
+            apply=lambda job, *args: job(*args),
+        ),
     }
 
     def load(name, called):
