@@ -6,7 +6,7 @@
 - **Is what a daily job does certain?** Behind `today != last_day`, where `last_day` starts as today, it's marked as possible, as it is behind any other timeout. No unknown data is involved, so it could be called certain.
 - **Is a value that changes without a branch a change?** `RATES[min(year, 2028)]` goes stale, and `now.hour < CLOSING[year]` moves the closing time, but no branch switches and no table runs out, so neither is listed. They could be listed on the day that the value last changes.
 - **May unknown code change a written table or object that it's given?** It's taken not to, as with `print(HOLIDAYS)`, so the date stays certain after `load_into(HOLIDAYS)`. The other choice is to mark every such date as possible.
-- **Should a script's own decorators be applied?** They aren't, so one that hands the day to its function hides that function's deadline, and one that holds a deadline gives "No date". Applying them would mean following one wrapper inside another, which now counts as recursion.
+- **Is a change lost if a decorator's own test keeps the script from it?** Under `@until(date(2028, 6, 30))`, a function's test of 2030 never runs, so it's left out like any change that can't be reached. It used to be listed if the function read the clock itself or its caller gave it the day. Rule 11 is taken to be about changes that can happen.
 
 ## Rules that must always hold
 1. The day that's listed is a day on which the condition really differs from the day before, leap years included.
@@ -19,7 +19,7 @@
 8. A date that's written out in my scripts isn't called unknown data just because it's spread.
 9. A change doesn't drop off the calendar, or lose its date, because the time or a written date reached it through a dataclass's field, a thread, a timer, a partial, `to_thread`, `submit`, or a written key or an attribute of unknown data.
 10. A timeout that counts from an earlier reading of the clock isn't listed, and leaving it out never hides a written deadline.
-11. A change doesn't drop off the calendar because of an option's default.
+11. A change doesn't drop off the calendar because of an option's default or a decorator of mine.
 
 Rules 3, 7, 9, 10 and 11 hold only within the limits that README.md gives.
 
@@ -56,6 +56,8 @@ Rules 3, 7, 9, 10 and 11 hold only within the limits that README.md gives.
 - Times of day are tried to the minute, and at 23:59:59. A condition that reads `.second`, writes the seconds with `strftime` or takes a remainder of the time is tried to the second. A switch in the course of a day is listed on that day.
 - Each script is read as a program of its own. It doesn't see the main block of a script that it imports, nor what another program does to a module. A callback may see what any of them did, so a date that rests on that is possible.
 - A function that nothing calls is read with unknown arguments. So is each function, closure or bound method that unknown code is given, as in `root.after(1000, tick)`, besides its calls.
+- My scripts' own decorators are applied as in Python, and a decorated function that nothing calls is read through its wrapper. Any other decorator leaves its function as it is, and so does one of mine that gives back unknown data.
+- If a wrapper isn't seen to call its function, the call is read as if it weren't decorated. If the wrapper turns the arguments or the result into unknown data, they possibly stay what they were.
 - What's in a function or a method that unknown data picks from several is possible.
 - In a folder, a script is a .py or .pyw file, or one with no extension whose `#!` line names Python. Hidden names, site-packages, dist-packages, node_modules and links to folders are passed over. A folder with no script is an error.
 - A script has to parse in the Python that the command was built with.

@@ -359,22 +359,20 @@ class Writer:
             case ast.Break(): return [Statement.leave(Exit.breaks, self.add(node, Form.null))]
             case ast.Continue(): return [Statement.leave(Exit.continues, self.add(node, Form.null))]
             case ast.FunctionDef(name) | ast.AsyncFunctionDef(name):
-                return [*self.options(node), self.define(node, defined_name(node), self.function(node, name, node.body))]
-            case ast.ClassDef(name, bases, _, body):
+                return [self.define(node, defined_name(node), self.decorated(node, self.function(node, name, node.body)))]
+            case ast.ClassDef(name, bases, keywords, body):
                 gets_init = dataclass_options(node).get("init") is True
                 definition = Class(self.each(bases), gets_init, list(fields_of(node)), block(body))
-                return [*self.options(node), self.define(node, name, Form.new_class(definition))]
+                options = [Statement.evaluate(one(each.value)) for each in keywords]
+                return [*options, self.define(node, name, self.decorated(node, Form.new_class(definition)))]
             case ast.Import(aliases): return [self.import_module(node, alias) for alias in aliases]
             case ast.ImportFrom(_, aliases): return [self.import_name(node, alias) for alias in aliases]
         return []
 
-    def options(self, node):
-        """Reads a definition's decorators, without calling them, and a class's keywords."""
-        parts = [each.value for each in getattr(node, "keywords", [])]
-        for each in node.decorator_list:
-            is_call = isinstance(each, ast.Call)
-            parts += [each.func, *each.args, *(keyword.value for keyword in each.keywords)] if is_call else [each]
-        return [Statement.evaluate(part) for part in self.each(parts)]
+    def decorated(self, node, form):
+        for decorator in reversed(node.decorator_list):
+            form = Form.decorated(self.expression(decorator), self.add(node, form))
+        return form
 
     def is_exit(self, callee):
         return last_name(callee) in ("exit", "_exit", "quit") and (

@@ -54,8 +54,9 @@ pub type Form =
   | emit(ExpressionId)             // `yield`. A comprehension is a call of a generator.
   | function(Function)
   | new_class(Class)
-  | module(Text, Int)          // A dotted name, and the number of dots before it.
-  | other(List<ExpressionId>)  // Anything else, with the expressions inside it.
+  | decorated(ExpressionId, ExpressionId)  // The decorator comes first.
+  | module(Text, Int)                      // A dotted name, and the number of dots before it.
+  | other(List<ExpressionId>)              // Anything else, with the expressions inside it.
 
 pub data Comparison { comparator: Comparator, is_negated: Bool, right: ExpressionId }
 

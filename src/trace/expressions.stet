@@ -46,6 +46,7 @@ fn Tracer.follow(edit self, id: ExpressionId) -> TermId {
     :emit(item) => @emit(@follow(item))
     :other(inner) => @terms.opaque(@follow_each(inner))
     :new_class(class) => @define_class(class)
+    :decorated(decorator, target) => @follow_decorated(decorator, target)
   }
 
   if @terms.is_unknown(result)
@@ -136,6 +137,8 @@ fn Tracer.attribute(edit self, owner: TermId, name: Str) -> TermId {
     some(:super(class, receiver)) => @member(receiver, @scopes[class].bases, name) else unknown
     some(:module(module)) => @module_member(module, name)
     some(:library(prefix)) => @library("{prefix}.{name}")
+    some(:function(Closure { decoration: some(id), .. })) =>
+      @attribute(@decorations[id].wrapper, name)
     some(_) => unknown
     none => @call_library(".{name}", Arguments { positional: [owner] }) else unknown
   }
@@ -216,13 +219,16 @@ fn Tracer.call_watched(edit self, span: Span, name: Str, arguments: Arguments) -
 }
 
 fn Tracer.call(edit self, span: Span, callee: TermId, arguments: Arguments) -> TermId {
-  @for_each_option(callee, (edit tracer, one) => tracer.call_one(span, one, arguments))
+  @for_each_option(callee, (edit tracer, one) => {
+    tracer.watch_call(one, arguments, caller => caller.call_one(span, one, arguments))
+  })
 }
 
 fn Tracer.call_one(edit self, span: Span, callee: TermId, arguments: Arguments) -> TermId {
   result = match @object(callee) {
     some(:function(closure)) => @call_function(closure, arguments)
     some(:method(closure, receiver)) => @call_function(closure, arguments.after(receiver))
+    some(:class(scope)) if @scopes[scope].decoration is some(id) => @call_decorated(id, arguments)
     some(:class(scope)) => @instantiate(scope, arguments)
     some(:super(_, _)) => callee
     some(:partial(id)) => @call_handoff(span, id, arguments)

@@ -6,10 +6,17 @@ type Closure {
   scope: ScopeId,            // Where it was defined.
   class: ScopeId?,           // The class that it's a method of.
   fallbacks: List<TermId?>,  // Each parameter's default.
+  decoration: DecorationId? = none,
 }
 
 // A script, and a function's expression in it.
 type Definition = (Size, ExpressionId)
+
+// A call that's in progress.
+type Frame { definition: Definition, scope: ScopeId, callables: Set<Callable> }
+
+// A function by its definition and the scope that it was made in, or an instance by its scope.
+type Callable = (Definition, ScopeId)
 
 fn Tracer.function(self, definition: Definition) -> Function {
   :function(function) = @scripts[definition.0].syntax.expression(definition.1).form
@@ -42,8 +49,10 @@ fn Tracer.add_scope(edit self, take scope: Scope) -> ScopeId {
 // Returns none if the call isn't followed, as a recursive one never is.
 fn Tracer.call_function(edit self, closure: Closure, arguments: Arguments) -> TermId? {
   definition = closure.definition
-  if @calls.has(definition) { return none }
+  if @is_recursive(closure, arguments) { return none }
+  if closure.decoration is some(id) { return @call_decorated(id, arguments) }
   is_idle = (@idle_steps.get(definition) else 0) > max_idle_steps
+    and not @wrappers.has(definition)
     and not arguments.all()
       .any(argument => @terms.holds_clock(argument) or @has_stored_dates(argument))
   if is_idle or not @has_steps_left() {
@@ -59,6 +68,32 @@ fn Tracer.call_function(edit self, closure: Closure, arguments: Arguments) -> Te
   }
 
   result
+}
+
+// One wrapper may run inside another with the same definition, since it has another function to
+// call. But a function that makes new ones for itself would never come to an end.
+fn Tracer.is_recursive(self, closure: Closure, arguments: Arguments) -> Bool {
+  if not @calls.any(frame => frame.definition == closure.definition) { return false }
+  frames = @calls.filter(frame => frame.definition == closure.definition)
+  callables = @callables(closure, arguments)
+  frames.any(frame => frame.callables == callables)
+    or (frames.size > 1 and callables.any(((_, scope)) => scope >= frames[1].scope))
+}
+
+// The function that's called, and those that it's given.
+fn Tracer.callables(self, closure: Closure, arguments: Arguments) -> Set<Callable> {
+  var found = Set.of([(closure.definition, closure.scope)])
+  for argument in arguments.all() {
+    given = @closure_of(argument) else continue
+    found.add(
+      (
+        given.definition,
+        if @object(argument) is some(:instance(scope)) { scope } else { given.scope },
+      )
+    )
+  }
+
+  found
 }
 
 // Whether a term is known, and could be a date, a part of one or a table of them.
@@ -83,7 +118,6 @@ fn could_be_dated(value: Value) -> Bool {
 fn Tracer.run_function(edit self, closure: Closure, arguments: Arguments) -> TermId {
   function = @function(closure.definition)
   @entered.add(closure.definition)
-  @calls.push(closure.definition)
   outer = @context
   scope = @add_scope(Scope {
     script: closure.definition.0,
@@ -91,6 +125,12 @@ fn Tracer.run_function(edit self, closure: Closure, arguments: Arguments) -> Ter
     is_call: true,
     globals: function.globals,
     nonlocals: function.nonlocals,
+  })
+
+  @calls.push(Frame {
+    definition: closure.definition,
+    scope,
+    callables: @callables(closure, arguments),
   })
 
   // What led to the call is no part of the function's own conditions.
@@ -160,15 +200,26 @@ fn Tracer.enter_uncalled(edit self) {
   }
 }
 
-// A call that was skipped may have led somewhere new, so its function counts as uncalled too.
+// A call that was skipped may have led somewhere new, so its function counts as uncalled too. A
+// wrapper is left to the functions that it wraps.
+fn Tracer.is_uncalled(self, closure: Closure) -> Bool {
+  definition = closure.definition
+  is_called = if closure.decoration is some(id) {
+    @decorations[id].is_called
+  } else {
+    @entered.has(definition) or @wrappers.has(definition)
+  }
+
+  not is_called or @skipped.has(definition)
+}
+
 fn Tracer.enter_each(edit self, is_wanted: fn(Str) -> Bool) {
   var next = 0
   while next < @defined.size {
     closure = @defined[next]
     next += 1
     definition = closure.definition
-    is_due = (not @entered.has(definition) or @skipped.has(definition))
-      and not @entered_alone.has(definition)
+    is_due = @is_uncalled(closure) and not @entered_alone.has(definition)
     if is_due and is_wanted(@function(definition).name) { @enter_alone(closure) }
   }
 }
@@ -180,10 +231,14 @@ fn Tracer.enter_alone(edit self, closure: Closure) {
   receiver = @stand_in_receiver(closure)
 
   // It may be the constructor, or one that the constructor has just called.
-  if @entered.has(closure.definition) and not @skipped.has(closure.definition) { return }
+  if not @is_uncalled(closure) { return }
 
   @run_callback(tracer => {
-    _ = tracer.run_function(closure, Arguments.unknown(receiver))
+    _ = if closure.decoration is some(id) {
+      tracer.call_decorated(id, Arguments.unknown(receiver))
+    } else {
+      tracer.run_function(closure, Arguments.unknown(receiver))
+    }
   })
 }
 

@@ -41,7 +41,7 @@ const clock_functions: List<Text> = [
 const object_functions: List<Text> = [
   "isinstance", "map", "collections.namedtuple", "functools.partial", "threading.Thread",
   "threading.Timer", "asyncio.to_thread", "dataclasses.field", "types.SimpleNamespace", "getattr",
-  "setattr", "vars", "argparse.ArgumentParser",
+  "setattr", "vars", "argparse.ArgumentParser", "functools.wraps", "functools.update_wrapper",
 ]
 
 const library_modules: List<Text> = [
@@ -156,6 +156,8 @@ fn Tracer.call_object_function(edit self, span: Span, name: Str, arguments: Argu
       value = @attribute(owner, attribute)
       if @is_dated(value) { value } else { none }
     }
+    ("functools.wraps", _) => @library("functools.update_wrapper")
+    ("functools.update_wrapper", [wrapper, ..]) => wrapper
     ("functools.partial", _) => @add_object(:partial(try @hand_on_rest(span, arguments)))
     else => none
   }

@@ -93,7 +93,8 @@ fn Tracer.default_values(edit self, span: Span, owner: TermId) -> Map<Text, Term
   parser = copy @parser(owner)
   var values = Map<Text, TermId>()
   for name, value in parser.defaults {
-    values[name] = if parser.converters.get(name) is some(converter) and @is_text(value) {
+    is_text = @sample(value).alternatives().any(one => one is :text(_))
+    values[name] = if is_text and parser.converters.get(name) is some(converter) {
       @call(span, converter, Arguments { positional: [@terms.guess(value)] })
     } else {
       value
@@ -107,12 +108,6 @@ fn Tracer.default_values(edit self, span: Span, owner: TermId) -> Map<Text, Term
   }
 
   values
-}
-
-fn Tracer.is_text(self, term: TermId) -> Bool {
-  sampler.values_on(@terms, [term], @horizon.date(@horizon.start()))[term]
-    .alternatives()
-    .any(value => value is :text(_))
 }
 
 // `vars(arguments)`

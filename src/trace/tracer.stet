@@ -7,6 +7,7 @@ part changes
 part choices
 part classes
 part conditions
+part decorators
 part entries
 part expressions
 part fields
@@ -80,6 +81,7 @@ type Scope {
   is_class: Bool = false,
   bases: List<ScopeId> = [],  // A class's base classes, or an instance's class.
   fields: List<Field> = [],
+  decoration: DecorationId? = none,  // For a class that's called through a wrapper.
   globals: List<Text> = [],
   nonlocals: List<Text> = [],
   // In a generator, each item that it yields, after the test for whether it does.
@@ -151,10 +153,13 @@ type Tracer {
   entered_alone: Set<Definition> = Set(),
   idle_steps: Map<Definition, Int> = Map(),
   useful_steps: Int = 0,  // How often the tracer has met a date or the clock, or added to a table.
-  calls: List<Definition> = [],  // The calls in progress.
+  calls: List<Frame> = [],  // The calls in progress.
   handoffs: List<Handoff> = [],
   given_away: Set<(Definition, ScopeId, TermId?)> = Set(),  // Each closure, and its `self`.
   resumed: Set<Place> = Set(),
+  decorations: List<Decoration> = [],
+  wrappers: Set<Definition> = Set(),  // The functions that decorators have given back.
+  unwrappings: List<Unwrapping> = [],
   parsers: Map<TermId, OptionParser> = Map(),
   defaults: Set<TermId> = Set(),  // The guesses that options have given.
 }
@@ -238,6 +243,11 @@ fn Tracer.script(self) -> Size { @scopes[@context.scope].script }
 fn Tracer.syntax(self) -> Frozen<Syntax> { @scripts[@script()].syntax }
 
 fn Tracer.span(self, id: ExpressionId) -> Span { @scripts[@script()].syntax.expression(id).span }
+
+// A term's value as the calendar begins, which shows what sort of thing it is.
+fn Tracer.sample(self, term: TermId) -> Value {
+  sampler.values_on(@terms, [term], @horizon.date(@horizon.start()))[term]
+}
 
 fn Tracer.add_object(edit self, take object: Object) -> TermId {
   @objects.push(object)
