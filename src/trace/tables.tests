@@ -93,3 +93,17 @@ test "a condition that comes to raise isn't called a rhythm" {
   expect findings("T = \{2027: [1]}; closed = today.weekday() == 6 or today.day in T[today.year]")
     == ["2028-01-01 table runs out, and raises KeyError: T[today.year]"]
 }
+
+test "a lookup with a capped key runs out when the clock passes the cap" {
+  source = """
+    RATES = \{2027: 7, 2028: 9}
+    DEPOSITS = \{2027: 25, 2028: 25, 2029: 30}
+    year = date.today().year
+    print(RATES[min(year, 2028)])
+    print(DEPOSITS[min(max(DEPOSITS), year)])
+    """
+  expect findings(source) == [
+    "2029-01-01 table runs out: RATES[min(year, 2028)]",
+    "2030-01-01 table runs out: DEPOSITS[min(max(DEPOSITS), year)]",
+  ]
+}
