@@ -4,7 +4,6 @@
 - **Is a thread's job always just a plain call?** Not where that would hide a change (rule 3). A flag that the job changes may not have changed yet, and a job that no `join()` or `result()` waits for also sees what the script does later. A `Thread` or a `Timer` that hands its function nothing counts as unknown code that's given it.
 - **Does a `try` around `Thread(...).start()` catch what the job raises?** In Python it doesn't. Here the line says "(caught)", as it does for the plain call.
 - **Is what a daily job does certain?** Behind `today != last_day`, where `last_day` starts as today, it's marked as possible, as it is behind any other timeout. No unknown data is involved, so it could be called certain.
-- **Is a value that changes without a branch a change?** `RATES[min(year, 2028)]` goes stale, and `now.hour < CLOSING[year]` moves the closing time, but no branch switches and no table runs out, so neither is listed. They could be listed on the day that the value last changes.
 - **May unknown code change a written table or object that it's given?** It's taken not to, as with `print(HOLIDAYS)`, so the date stays certain after `load_into(HOLIDAYS)`. The other choice is to mark every such date as possible.
 - **Is a change lost if a decorator's own test keeps the script from it?** Under `@until(date(2028, 6, 30))`, a function's test of 2030 never runs, so it's left out like any change that can't be reached. It used to be listed if the function read the clock itself or its caller gave it the day. Rule 11 is taken to be about changes that can happen.
 
@@ -19,7 +18,7 @@
 8. A date that's written out in my scripts isn't called unknown data just because it's spread.
 9. A change doesn't drop off the calendar, or lose its date, because the time or a written date reached it through a dataclass's field, a thread, a timer, a partial, `to_thread`, `submit`, or a written key or an attribute of unknown data.
 10. A timeout that counts from an earlier reading of the clock isn't listed, and leaving it out never hides a written deadline.
-11. A change doesn't drop off the calendar because of an option's default or a decorator of mine.
+11. A change doesn't drop off the calendar because of an option's default, a decorator of mine, or a cap.
 
 Rules 3, 7, 9, 10 and 11 hold only within the limits that README.md gives.
 
@@ -33,6 +32,8 @@ Rules 3, 7, 9, 10 and 11 hold only within the limits that README.md gives.
 - A period that happens once is listed at its start and its end. So is a rhythm that starts or ends.
 - A joined condition is dated as a whole. If one rhythm gives way to another, or its hours shift, the part that causes it is listed.
 - A table is listed where it runs out, where it skips a whole calendar year, and where it begins if it then holds for such a year. If a missing entry raises, every gap is listed.
+- A lookup whose key is capped by `min`, also by `get` or `in`, runs out on the first day from which the clock's key stays above the cap for good, unless it has already run out. So `RATES[min(today, END).year]` runs out when END's year ends, and a capped weekday or month never does. A branch that uses it keeps its own line on that day.
+- Any other value that changes with no branch, such as the closing time in `now.hour < CLOSING[year]`, isn't listed.
 - A loop's rows that each match for less than a year count as one table, which is possible if any row is. It goes on while a longer row matches, but not for one that comes round again. Rows that switch for good, such as permits with end dates, are each listed.
 - A branch isn't listed on a day when a table that it uses is, nor for a passing change at that table's first entry. A lookup that's asked about several days is listed for the first on which it runs out.
 - A change that the script can't reach, as another test of the clock or a constant prevents it, isn't listed.

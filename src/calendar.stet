@@ -63,6 +63,10 @@ pub fn of(trace: Trace, horizon: Horizon) -> Calendar {
       :condition(_) => if site.unrolled_loop is some(number) and site.stands_alone() {
         loop_tests.get_or_insert((number, site.place), []).push(id)
       }
+      // What uses a capped table isn't left to its line, since the table's values don't change
+      // then.
+      :lookup(Lookup { is_cap: true, .. }) =>
+        judge.judge_table(Subject.of(trace, id), judge.timeline(id).without_gaps(), [])
       :lookup(Lookup { value, .. }) | :calculation(value) =>
         judge.judge_table(Subject.of(trace, id), judge.timeline(id), [value])
     }
@@ -96,7 +100,7 @@ fn first_ends_only(entries: [Entry], sites: [Site]) -> List<Entry> {
   claim every entry in result { entries.has(entry) }
 
   sorted = entries.sorted_by(entry => (entry.change.day, entry.is_possible))
-  var ended = Map<(Place, TermId), Entry>(), kept = List<Entry>()
+  var ended = Map<(Place, TermId, Bool), Entry>(), kept = List<Entry>()
   for at, entry in sorted {
     invariant every key, first in ended {
       kept.has(first)
@@ -110,12 +114,12 @@ fn first_ends_only(entries: [Entry], sites: [Site]) -> List<Entry> {
 
     site = sites[entry.site]
     if site.role is :lookup(lookup) and entry.change.is_loss() and entry.change.until is none {
-      if ended.get((site.place, lookup.table)) is some(first) {
+      if ended.get((site.place, lookup.table, lookup.is_cap)) is some(first) {
         prove stands_in_for(first, entry, sites)
         continue
       }
 
-      ended[(site.place, lookup.table)] = entry
+      ended[(site.place, lookup.table, lookup.is_cap)] = entry
     }
 
     kept.push(entry)
@@ -124,11 +128,12 @@ fn first_ends_only(entries: [Entry], sites: [Site]) -> List<Entry> {
   kept
 }
 
-// The place of a lookup and its table, if this entry is where that ends for good.
-spec fn ended_table(entry: Entry, sites: [Site]) -> (Place, TermId)? {
+// The place of a lookup, its table and whether a cap ends it, if this entry is where that ends for
+// good.
+spec fn ended_table(entry: Entry, sites: [Site]) -> (Place, TermId, Bool)? {
   site = try sites.get(entry.site)
   :lookup(lookup) = site.role else return none
-  if entry.change.until is none { (site.place, lookup.table) } else { none }
+  if entry.change.until is none { (site.place, lookup.table, lookup.is_cap) } else { none }
 }
 
 spec fn stands_in_for(first: Entry, later: Entry, sites: [Site]) -> Bool {

@@ -172,7 +172,7 @@ fn Terms.cases_of(edit self, operation: Operation, operands: [TermId]) -> List<T
       return []
     }
 
-    return @deadlines_of_any(sides).first_items(max_cases)
+    return @capped_past(operation, sides) + @deadlines_of_any(sides).first_items(max_cases)
   }
 
   // A lookup by a case is a site of its own.
@@ -191,6 +191,15 @@ fn Terms.cases_of(edit self, operation: Operation, operands: [TermId]) -> List<T
     is_lost = @is_blank(case) or (@is_unknown(case) and given.any(id => @is_past(id)))
     if is_lost { none } else { case }
   })
+}
+
+// An earlier reading is still a case once it's capped, as in `min(last.year, 2028)`.
+fn Terms.capped_past(edit self, operation: Operation, sides: [TermId]) -> List<TermId> {
+  if operation != :builtin(:least) or not sides.any(side => @is_renewed(side)) { return [] }
+  given = sides.map(side => @get(side).cases.first_where(case => @is_past(case)) else side)
+  if given.any(side => @is_unknown(side)) { return [] }
+  capped = @apply(operation, given)
+  if @is_past(capped) { [@as_case(capped)] } else { [] }
 }
 
 // Applies an operation whose result is unknown, since one of its operands is.

@@ -11,8 +11,9 @@ pub data Place { script: Size, span: Span }
 // A position in a Trace's sites.
 pub type SiteId = Size
 
-// `value` is what the script gets from it.
-pub data Lookup { table: TermId, value: TermId, raises: Bool = false }
+// `value` is what the script gets from it. A capped key has a site of its own beside the lookup's,
+// whose term is true until the cap takes the place of the clock's key.
+pub data Lookup { table: TermId, value: TermId, raises: Bool = false, is_cap: Bool = false }
 
 pub type Role =
   | condition(List<SiteId>)  // It holds the conditions that it joins by `and`, `or` or `not`.

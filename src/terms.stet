@@ -1,5 +1,6 @@
 // Terms are a script's values, written as expressions over the clock. What doesn't depend on the
 // clock is worked out as the term is made.
+part caps
 part kept
 part renewals
 

@@ -120,6 +120,30 @@ pub fn Timeline.overall(self) -> Outcome {
   all
 }
 
+// Returns a timeline that's true up to this one's last true day, or its last unknown one if it has
+// none. So a key that comes back under its cap, as a weekday does, hasn't passed it.
+pub fn Timeline.without_gaps(self) -> Timeline {
+  // An end stays on its day, and there's no other change while a true day is still to come.
+  claim every day in 1..@outcomes.size {
+    if runs_out(@outcomes, day) and @outcomes[day - 1].is_true { runs_out(result.outcomes, day) }
+  }
+
+  claim every day in 0..@outcomes.size {
+    if @outcomes[day].is_true {
+      every earlier in 0..=day { result.outcomes[earlier] == always_true }
+    }
+  }
+
+  last = @outcomes.find_last_where(outcome => outcome.is_true)
+    else @outcomes.find_last_where(outcome => outcome.is_unknown)
+    else return self
+  end = @outcomes[@outcomes.size - 1]
+  Timeline {
+    horizon: @horizon,
+    outcomes: List.filled_by(@outcomes.size, day => if day <= last { always_true } else { end }),
+  }
+}
+
 // Whether the condition still comes and goes after the calendar's last day.
 pub fn Timeline.keeps_changing(self) -> Bool {
   // A weekly rule that changes at all goes on doing so.

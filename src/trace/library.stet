@@ -99,6 +99,10 @@ fn Tracer.call_library(edit self, name: Str, arguments: Arguments) -> TermId? {
     return none
   }
 
+  if name == "min" and arguments.pieces() is [:one(table)] and @capped_items(table) is some(items) {
+    return @terms.apply(function.operation, items)
+  }
+
   if arguments.rest.is_empty() {
     return @terms.apply(function.operation, arguments.positional)
   }
@@ -111,6 +115,15 @@ fn Tracer.call_library(edit self, name: Str, arguments: Arguments) -> TermId? {
     if builtin is :least | :greatest { function.operation } else { :builtin_of_items(builtin) },
     [items],
   )
+}
+
+// `min([year, 2028])` has a cap just as `min(year, 2028)` does.
+fn Tracer.capped_items(edit self, table: TermId) -> List<TermId>? {
+  if not @terms.holds_clock(table) or @terms.is_guess(table) { return none }
+  pieces = @spread(table)
+  items = leading(pieces)
+  has_cap = items.any(item => @terms.value(item) is some(value) and not value.is_unknown())
+  if items.size > 1 and items.size == pieces.size and has_cap { items } else { none }
 }
 
 fn Tracer.call_object_function(edit self, span: Span, name: Str, arguments: Arguments) -> TermId? {

@@ -7,6 +7,7 @@ fn Tracer.follow_subscript(edit self, span: Span, container: TermId, key: TermId
   if @terms.is_on_clock(value) {
     has_key = @has_key(container, key)
     @add_raising_site(span, :lookup(Lookup { table: container, value, raises: true }), has_key)
+    @watch_caps(span, container, key, has_key)
   }
 
   value
@@ -59,6 +60,7 @@ fn Tracer.follow_get(
   value = @terms.choose(has_key, entry, fallback)
   if @terms.is_on_clock(key) {
     @add_site(span, :lookup(Lookup { table: container, value }), has_key)
+    @watch_caps(span, container, key, has_key)
   }
 
   value
@@ -74,7 +76,26 @@ fn Tracer.follow_membership(
 ) -> TermId {
   value = @terms.apply(:compare(:within), [item, container])
   @add_site(span, :lookup(Lookup { table: container, value }), value)
+  @watch_caps(span, container, item, value)
   if is_negated { @negate_in_place(value) } else { value }
+}
+
+// Notes each cap on a key. It only counts while the table has that key.
+fn Tracer.watch_caps(edit self, span: Span, table: TermId, key: TermId, has_key: TermId) {
+  caps = @terms.caps_in(key)
+  if caps.is_empty() { return }
+  free_key = @terms.without_caps(key, caps)
+  if free_key == key { return }
+  is_same = @terms.apply(:compare(:equal), [key, free_key])
+  outer = @context
+  @assume(has_key)
+  for _, cap in caps {
+    is_within = @terms.apply(:compare(:at_most), [cap.free, cap.limit])
+    role = Role.lookup(Lookup { table, value: unknown, is_cap: true })
+    @add_site(span, role, @terms.either(is_within, is_same))
+  }
+
+  @context = outer
 }
 
 // The `not` of `not in`, which shares the site of what it negates.
