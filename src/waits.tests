@@ -82,3 +82,20 @@ test "one reading of the clock never differs from itself" {
   expect findings(rates + "now = datetime.now()\nif now.date() > now.date(): RATES[now.year]")
     .is_empty()
 }
+
+test "a wait that a written date caps is possible, and hides nothing" {
+  source = """
+    import lock
+    END = date(2031, 1, 1)
+    start = date.today()
+    while True:
+        today = date.today()
+        if today >= min(start + timedelta(days=30), END):
+            if today.year >= 2029:
+                lock.call_engineer()
+    """
+  expect findings(source) == [
+    "2029-01-01 possible: becomes true for good: today.year >= 2029",
+    "2031-01-01 possible: becomes true for good: today >= min(start + timedelta(days=30), END)",
+  ]
+}
