@@ -99,3 +99,27 @@ test "a wait that a written date caps is possible, and hides nothing" {
     "2031-01-01 possible: becomes true for good: today >= min(start + timedelta(days=30), END)",
   ]
 }
+
+test "a wait with a written date has the same calendar, whether it's counted in days or in seconds" {
+  set_time_limit(120s)
+  due = each(
+    "due = min(start + WAIT, END)",
+    "due = min([END, start + WAIT, END + WAIT])",
+    "due = min(start + 2 * WAIT, END + WAIT) - WAIT",
+    "due = max(start + WAIT, END)",
+    "due = start + WAIT\nif due > END: due = END",
+    "due = END if rented() else start + WAIT",
+  )
+  wait = each(
+    "if now >= due: INNER",
+    "if now < due: pass\n  else: INNER",
+    "if now < due: INNER",
+    "if (now - due).days >= 0 and now.year >= 2029: pass",
+  )
+  source = "END, WAIT = KIND(2031, 1, 1), timedelta(days=30)\nstart = KIND.today()\n{due}\n"
+    + "while True:\n  now = KIND.today()\n  {wait.replace("INNER", "now.year >= 2029")}"
+  in_days = findings(source.replace("KIND", "date")).filter(line => not line.ends_with("due > END"))
+  expect in_days
+    == findings(source.replace("KIND", "datetime")).filter(line => not line.ends_with("due > END"))
+  expect in_days.map(line => line.first_bytes(19)) == ["2029-01-01 possible", "2031-01-01 possible"]
+}
