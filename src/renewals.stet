@@ -166,13 +166,14 @@ fn Terms.counts_nanoseconds(self, id: TermId) -> Bool {
 }
 
 // What an operation gives in each of its operands' cases.
-fn Terms.cases_of(edit self, operation: Operation, operands: [TermId]) -> List<TermId> {
+pub fn Terms.cases_of(edit self, operation: Operation, operands: [TermId]) -> List<TermId> {
   if sides_of(operation, operands) is some(sides) {
     if not sides.any(side => @origin(side).has_reading() or @get(side).reading is not none) {
       return []
     }
 
-    return @capped_past(operation, sides) + @deadlines_of_any(sides).first_items(max_cases)
+    deadlines = @deadlines_of_any(@within_limits(operation, sides))
+    return @capped_past(operation, sides) + deadlines.first_items(max_cases)
   }
 
   // A lookup by a case is a site of its own.
@@ -191,6 +192,15 @@ fn Terms.cases_of(edit self, operation: Operation, operands: [TermId]) -> List<T
     is_lost = @is_blank(case) or (@is_unknown(case) and given.any(id => @is_past(id)))
     if is_lost { none } else { case }
   })
+}
+
+// The deadlines that `min` or `max` can give, so that one that another overrules isn't a case.
+fn Terms.within_limits(edit self, operation: Operation, sides: [TermId]) -> List<TermId> {
+  limits = sides.filter(side => @origin(side) == :written)
+  if operation is not :builtin(_) or limits.is_empty() { return sides }
+  limit = @one_among(operation, limits)
+  others = @deadlines_of_any(sides.filter(side => not limits.has(side)))
+  others.map(other => @apply(operation, [other, limit])) + [limit]
 }
 
 // An earlier reading is still a case once it's capped, as in `min(last.year, 2028)`.

@@ -204,10 +204,7 @@ pub fn Terms.apply(edit self, operation: Operation, given: [TermId]) -> TermId {
 
 fn Terms.apply_as_given(edit self, operation: Operation, given: [TermId]) -> TermId {
   if given.all(id => not @is_on_clock(id)) { return @fold(operation, given) }
-  if @measures_elapsed_time(operation, given) {
-    @timeouts += 1
-    return @blank(:other, @cases_of(operation, given))
-  }
+  if @measures_elapsed_time(operation, given) { return @timeout(@cases_of(operation, given)) }
 
   var operands = copy given
   if @get(operands[0]).form is :now and @reads_only_the_date(operation, given) {
@@ -291,6 +288,12 @@ fn Terms.fold(edit self, operation: Operation, operands: [TermId]) -> TermId {
   } else {
     @guess(guessed)
   }
+}
+
+// Returns an unknown for what measures the time between two readings.
+pub fn Terms.timeout(edit self, take cases: List<TermId>) -> TermId {
+  @timeouts += 1
+  @blank(:other, cases)
 }
 
 // The time between two readings of the clock depends on how the script runs, and not on the date.

@@ -6,7 +6,7 @@ import ./python/operation { Operation }
 import ./sampler { Recent }
 import ./sites { Site }
 import ./terms { TermId, Terms }
-import ./timeline { Outcome }
+import ./timeline { Outcome, Timeline }
 
 // The readings of the clock that a value is made from.
 type Readings =
@@ -30,6 +30,44 @@ fn readings_from(operation: Operation, operands: [Readings]) -> Readings {
   for readings in operands { all = all.joined(readings) }
   relates = is_test(operation) or operation == :calculate(:subtract)
   if relates and all == :several and not operands.has(:zero) { :related } else { all }
+}
+
+// Returns a timeout for a test that would be a wait without its written date, as in
+// `today >= min(start + WAIT, END)`, and otherwise the test itself. That date is then only a case.
+pub fn or_capped(edit terms: Terms, test: TermId, horizon: Horizon) -> TermId {
+  :applied(operation, operands) = copy terms.get(test).form else return test
+  if operands.all(id => terms.get(id).cases.is_empty()) { return test }
+  free = terms.without_caps(test, terms.caps_in(test))
+  if free == test or not relates_readings(terms, free) { return test }
+  var recent = Recent.new(horizon)
+  truth = constant_truth(recent.timeline(terms, free)) else return test
+
+  // The date has to end the wait. In `today >= min(start, END)` there's none for it to end.
+  cases = terms.cases_of(operation, operands)
+  at_first = sampler.values_on(terms, cases, horizon.date(0))
+  if cases.any(case => at_first[case].truth() != not truth) { terms.timeout(cases) } else { test }
+}
+
+fn relates_readings(terms: Terms, test: TermId) -> Bool {
+  var readings = Map<TermId, Readings>()
+  for id in terms.needed_for([test]) { readings[id] = readings_of(terms, id, readings) }
+  readings[test] == :related
+}
+
+// `known` has the readings of the term's operands.
+fn readings_of(terms: Terms, id: TermId, known: Map<TermId, Readings>) -> Readings {
+  match terms.get(id).form {
+    :constant(_) | :opaque(_) => :zero
+    :today | :now => :one(terms.day_of(id))
+    :applied(operation, operands) =>
+      readings_from(operation, operands.map(operand => known[operand]))
+  }
+}
+
+// What a test gives on every day, if that's always the same.
+fn constant_truth(timeline: Timeline) -> Bool? {
+  Outcome { is_true, is_false, is_unknown, .. } = timeline.overall()
+  if is_true != is_false and not is_unknown { is_true } else { none }
 }
 
 pub fn make_unknown(edit terms: Terms, edit sites: [Site], horizon: Horizon) {
@@ -73,22 +111,13 @@ fn find(terms: Terms, sites: [Site], edit recent: Recent) -> Set<TermId> {
   tested = Set.of(sites.filter(site => site.role is :condition([])).map(site => site.term))
   var waits = Set<TermId>(), readings = Map<TermId, Readings>()
   for id in terms.needed_for(sites.flat_map(site => [site.term, site.guard])) {
-    readings[id] = match terms.get(id).form {
-      :constant(_) | :opaque(_) => :zero
-      :today | :now => :one(terms.day_of(id))
-      :applied(operation, operands) => {
-        found = readings_from(operation, operands.map(operand => readings[operand]))
-        may_wait = found == :related
-          and (is_test(operation) or tested.has(id))
-          and not (operation == :has_key and is_picked_by_clock(terms, operands[0]))
-        if may_wait {
-          Outcome { is_true, is_false, is_unknown, .. } = recent.timeline(terms, id).overall()
-          if is_true != is_false and not is_unknown { waits.add(id) }
-        }
-
-        if is_test(operation) or waits.has(id) { :zero } else { found }
-      }
-    }
+    readings[id] = readings_of(terms, id, readings)
+    :applied(operation, operands) = terms.get(id).form else continue
+    may_wait = readings[id] == :related
+      and (is_test(operation) or tested.has(id))
+      and not (operation == :has_key and is_picked_by_clock(terms, operands[0]))
+    if may_wait and constant_truth(recent.timeline(terms, id)) is not none { waits.add(id) }
+    if is_test(operation) or waits.has(id) { readings[id] = :zero }
   }
 
   waits

@@ -106,6 +106,7 @@ test "a wait with a written date has the same calendar, whether it's counted in 
     "due = min(start + WAIT, END)",
     "due = min([END, start + WAIT, END + WAIT])",
     "due = min(start + 2 * WAIT, END + WAIT) - WAIT",
+    "due = min(min(start + WAIT, END + WAIT), END)",
     "due = max(start + WAIT, END)",
     "due = start + WAIT\nif due > END: due = END",
     "due = END if rented() else start + WAIT",
@@ -122,4 +123,14 @@ test "a wait with a written date has the same calendar, whether it's counted in 
   expect in_days
     == findings(source.replace("KIND", "datetime")).filter(line => not line.ends_with("due > END"))
   expect in_days.map(line => line.first_bytes(19)) == ["2029-01-01 possible", "2031-01-01 possible"]
+}
+
+test "a capped day that nothing waits for keeps its calendar" {
+  expect findings("if today >= min(today + timedelta(days=30), date(2031, 1, 1)): pass")[0]
+    .starts_with("2031-01-01 becomes true for good")
+  expect findings("if date.today() >= max(today, date(2031, 1, 1)): pass")[0]
+    .starts_with("2031-01-01 becomes true for good")
+  expect findings("if date.today() >= min(today, date(2031, 1, 1)): pass").is_empty()
+  expect findings("if date.today() >= min(date(today.year, 12, 1), date(2031, 1, 1)): pass")[0]
+    .starts_with("2030-12-01 becomes true for good")
 }

@@ -127,7 +127,8 @@ fn Tracer.compare(edit self, link: Comparison, left: TermId, right: TermId) -> T
   is_stored = link.comparator == :within
     and @entry_key(left) is :name(name)
     and @stored(right, :name(name)) is not none
-  holds = if is_stored { yes } else { @terms.apply(:compare(link.comparator), [left, right]) }
+  compared = if is_stored { yes } else { @terms.apply(:compare(link.comparator), [left, right]) }
+  holds = waits.or_capped(edit @terms, compared, @horizon)
   if link.is_negated { @terms.apply(:negation, [holds]) } else { holds }
 }
 

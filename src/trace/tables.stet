@@ -80,9 +80,10 @@ fn Tracer.follow_membership(
   if is_negated { @negate_in_place(value) } else { value }
 }
 
-// Notes each cap on a key. It only counts while the table has that key.
+// Notes each cap that `min` puts on a key. It only counts while the table has that key.
 fn Tracer.watch_caps(edit self, span: Span, table: TermId, key: TermId, has_key: TermId) {
-  caps = @terms.caps_in(key)
+  var caps = @terms.caps_in(key)
+  caps.retain((_, cap) => cap.is_min)
   if caps.is_empty() { return }
   free_key = @terms.without_caps(key, caps)
   if free_key == key { return }
