@@ -82,3 +82,17 @@ test "a job isn't reached on the days when it isn't started" {
     """
   expect findings(imports + source) == ["2028-01-01 becomes false for good: today.year < 2028"]
 }
+
+test "a try around a thread's start doesn't catch its job's error" {
+  source = """
+    RATES = \{2027: 7, 2028: 9, 2029: 9}
+    def report(today):
+        print(RATES[today.year])
+    try:
+        Thread(target=report, args=(date.today(),)).start()
+    except KeyError:
+        print("no rate")
+    """
+  expect findings(imports + source)
+    == ["2030-01-01 table runs out, and raises KeyError: RATES[today.year]"]
+}
