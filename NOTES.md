@@ -1,8 +1,6 @@
 # Notes
 
 ## Open questions
-- **Is a thread's job always just a plain call?** Not where that would hide a change (rule 3). A flag that the job changes may not have changed yet, and a job that no `join()` or `result()` waits for also sees what the script does later. A `Thread` or a `Timer` that hands its function nothing counts as unknown code that's given it.
-- **Does a `try` around `Thread(...).start()` catch what the job raises?** In Python it doesn't. Here the line says "(caught)", as it does for the plain call.
 - **May unknown code change a written table or object that it's given?** It's taken not to, as with `print(HOLIDAYS)`, so the date stays certain after `load_into(HOLIDAYS)`. The other choice is to mark every such date as possible.
 - **Is a change lost if a decorator's own test keeps the script from it?** Under `@until(date(2028, 6, 30))`, a function's test of 2030 never runs, so it's left out like any change that can't be reached. It used to be listed if the function read the clock itself or its caller gave it the day. Rule 11 is taken to be about changes that can happen.
 
@@ -48,6 +46,8 @@ Rules 3, 7, 9, 10 and 11 hold only within the limits that README.md gives.
 - A table that unknown data or the clock takes entries from is taken to be as it was, and gives a date that's marked as possible.
 - What's stored in unknown data is only possible after an `update` or a key that's unknown, or if it's stored by `setdefault` or on one side of a branch.
 - Unknown code that's given unknown data or a `SimpleNamespace` is taken to leave the times and dates that were stored there, but may change its flags and counts.
+- A thread's job is a plain call, except where that would hide a change (rule 3). A flag that the job changes may not have changed yet, and a job that no `join()` or `result()` waits for also sees what the script does later. A `Thread` or a `Timer` that hands its function nothing counts as unknown code that's given it.
+- A `try` around a thread's or a timer's `start()` doesn't catch what the job raises. One around an executor's `submit` is taken to, as it does if it asks for the result. A table's end only says "(caught)" if each call that meets it on that day catches it.
 - A thread that isn't seen to start, or a partial that isn't seen to be called, is read as a callback with the arguments that it holds. Any unknown object's `submit` that's given a function counts as an executor's.
 - A test that hands a table with the time in it to an unknown function is listed with no date, as it is with a plain day.
 - A test of a reading through a method that isn't modeled, such as `str(today).zfill(12)`, is listed with no date, unless the method is about the time zone.

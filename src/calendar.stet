@@ -90,7 +90,8 @@ pub fn of(trace: Trace, horizon: Horizon) -> Calendar {
 }
 
 // One lookup may be asked about several days, as in a search for the next open one. Its table then
-// runs out for each in turn, and the first of those is when the trouble starts.
+// runs out for each in turn, and the first of those is when the trouble starts. Of those on one
+// day, it's the surest and the worst.
 fn first_ends_only(entries: [Entry], sites: [Site]) -> List<Entry> {
   // An entry is only dropped if it's a lookup's end, and one that's no later is kept for it.
   claim every entry in entries {
@@ -99,7 +100,9 @@ fn first_ends_only(entries: [Entry], sites: [Site]) -> List<Entry> {
 
   claim every entry in result { entries.has(entry) }
 
-  sorted = entries.sorted_by(entry => (entry.change.day, entry.is_possible))
+  sorted = entries.sorted_by(
+    entry => (entry.change.day, entry.is_possible, sites[entry.site].catches(entry.exception))
+  )
   var ended = Map<(Place, TermId, Bool), Entry>(), kept = List<Entry>()
   for at, entry in sorted {
     invariant every key, first in ended {

@@ -110,8 +110,7 @@ fn table_words(entry: Entry, site: Site, horizon: Horizon) -> Text {
 
 fn raise_words(raised: Exception?, site: Site) -> Text {
   exception = raised else return "raises an exception"
-  is_caught = site.handlers.any(handler => handler.catches(exception))
-  "raises {exception.words}{if is_caught { " (caught)" } else { "" }}"
+  "raises {exception.words}{if site.catches(exception) { " (caught)" } else { "" }}"
 }
 
 fn switch_words(change: Change) -> Str {

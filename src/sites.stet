@@ -63,6 +63,7 @@ pub data Site {
   unrolled_loop: Size?,
 
   handlers: List<Catch> = [],  // Those of the `try` statements around it.
+  is_in_thread: Bool = false,  // Whether its thread has been left, so that no other `try` counts.
 
   // A condition that's only a part of larger ones is judged by what it does to those.
   is_part: Bool = false,
@@ -77,6 +78,10 @@ pub data Site {
 }
 
 pub fn Site.stands_alone(self) -> Bool { not @is_part or @is_tested }
+
+pub fn Site.catches(self, raised: Exception?) -> Bool {
+  raised is some(exception) and @handlers.any(handler => handler.catches(exception))
+}
 
 pub data Trace {
   terms: Terms,

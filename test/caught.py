@@ -10,6 +10,7 @@ from textwrap import indent
 PREAMBLE = """import asyncio, contextlib, functools, threading
 from concurrent.futures import ThreadPoolExecutor
 from datetime import date
+RATES = {2027: 7}
 def launch(thread):
     thread.start()
     thread.join()
@@ -30,7 +31,7 @@ CATCHES = ["STEP", "try: STEP\nexcept KeyError: pass", "try: STEP\nexcept OSErro
 def script(outer_way, outer_catch, inner_way, inner_catch):
     inner = indent(inner_catch.replace("STEP", inner_way.replace("JOB", "rate")), "    ")
     outer = outer_catch.replace("STEP", outer_way.replace("JOB", "report"))
-    return f"{PREAMBLE}def rate(day): return {{2027: 7}}[day.year]\ndef report(day):\n{inner}\nday = date.today()\n{outer}\n"
+    return f"{PREAMBLE}def rate(day): return RATES[day.year]\ndef report(day):\n{inner}\nday = date.today()\n{outer}\n"
 
 
 def is_caught(source):

@@ -22,7 +22,7 @@ fn Tracer.run_attempt(edit self, body: Block, handlers: [Handler], otherwise: Bl
   var raising_sites = List<SiteId>()
   for id in first_site..@sites.size {
     edit site = @sites[id]
-    if site.role.raising_value() is none { continue }
+    if site.role.raising_value() is none or site.is_in_thread { continue }
     if not site.handlers.any(handler => handler.may_catch(site.role)) { raising_sites.push(id) }
     site.handlers.extend(handlers.map(handler => Catch { exceptions: handler.exceptions }))
   }

@@ -4,7 +4,7 @@ part of tracer
 // A function and the arguments that it's to be given.
 type Handoff { place: Place, callee: TermId, arguments: Arguments, progress: Progress = :uncalled }
 
-type Progress = uncalled | unstarted | running(Context, List<Effect>) | done
+type Progress = uncalled | unstarted | running(Job) | done
 
 // A position in the tracer's handoffs.
 type HandoffId = Size
@@ -81,7 +81,7 @@ fn Tracer.resume(edit self, place: Place, id: HandoffId) {
       _ = tracer.call_handoff(place.span, id, Arguments.unknown([]))
     })
     :unstarted => @run_callback(tracer => { _ = tracer.call_handoff(place.span, id, Arguments {}) })
-    :running(context, effects) => @follow_late(id, context, effects)
+    :running(job) => @follow_late(id, job)
     :done => return
   }
 

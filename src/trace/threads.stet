@@ -2,6 +2,9 @@
 // neither may hide a change in the other.
 part of tracer
 
+// Where a job was started, what it changed, and the sites that it had.
+type Job { context: Context, effects: List<Effect>, first_site: SiteId, end_site: SiteId }
+
 // `Thread(...)` or `Timer(...)`. Both have the function second, and end with its arguments.
 fn Tracer.new_thread(edit self, span: Span, parameters: Str, arguments: Arguments) -> TermId? {
   given = @distribute(arguments, parameters.words().map(name => Receiver { name, fallback: none }))
@@ -40,7 +43,14 @@ fn Tracer.submit(edit self, span: Span, arguments: Arguments) -> TermId? {
 fn Tracer.call_thread_method(edit self, span: Span, receiver: TermId, name: Str) -> TermId? {
   match (try @object(receiver), name) {
     (:thread(id), "start" | "run") => {
+      first_site = @sites.size
       _ = @start(span, id)
+
+      // `run` is a plain call, but what a started job raises only ends its own thread.
+      if name == "start" {
+        for edit site in @sites[first_site..] { site.is_in_thread = true }
+      }
+
       null
     }
     (:thread(id), "join") => {
@@ -56,13 +66,13 @@ fn Tracer.call_thread_method(edit self, span: Span, receiver: TermId, name: Str)
 }
 
 fn Tracer.wait_for(edit self, id: HandoffId) {
-  if @handoffs[id].progress is :running(_, _) { @handoffs[id].progress = :done }
+  if @handoffs[id].progress is :running(_) { @handoffs[id].progress = :done }
 }
 
 // The times and dates that a job stores count at once. Anything else that it changes, such as the
 // flag that ends a main loop, may not have changed yet.
 fn Tracer.start(edit self, span: Span, id: HandoffId) -> TermId {
-  mark = @mark()
+  (mark, first_site) = (@mark(), @sites.size)
   result = @call_handoff(span, id, Arguments {})
   var effects = List<Effect>()
   for slot, written in @store.rewind(mark) {
@@ -72,7 +82,8 @@ fn Tracer.start(edit self, span: Span, id: HandoffId) -> TermId {
     if is_sure { effects.push(Effect { slot, before, after: written }) }
   }
 
-  @handoffs[id].progress = :running(@context, effects)
+  @handoffs[id].progress =
+    :running(Job { context: @context, effects, first_site, end_site: @sites.size })
   result
 }
 
@@ -92,10 +103,20 @@ fn Tracer.stores_dates(edit self, before: TermId, after: TermId) -> Bool {
 
 // A job that nothing waits for may see what the script does after starting it. So it's followed
 // again at the end, without what it did the first time.
-fn Tracer.follow_late(edit self, id: HandoffId, context: Context, effects: [Effect]) {
-  mark = @mark()
-  @undo(effects)
-  @context = Context { ..context, path: none }
+fn Tracer.follow_late(edit self, id: HandoffId, job: Job) {
+  (mark, first_site) = (@mark(), @sites.size)
+  @undo(job.effects)
+  @context = Context { ..job.context, path: none }
   _ = @call_handoff(@handoffs[id].place.span, id, Arguments {})
   _ = @store.rewind(mark)
+
+  // It's still inside the same `try` statements.
+  var handlers = Map<Place, List<Catch>>()
+  for site in @sites[job.first_site..job.end_site] {
+    if site.role.raising_value() is not none { handlers[site.place] = site.handlers }
+  }
+
+  for edit site in @sites[first_site..] {
+    if handlers.get(site.place) is some(earlier) { site.handlers = earlier }
+  }
 }
