@@ -208,3 +208,21 @@ test "a count that's kept beside the time goes on rising" {
     """
   expect findings(source)[0] == "2030-01-01 possible: becomes true for good: today.year > 2029"
 }
+
+test "a loop that looks a year ahead has one line for a deadline, and one for a table" {
+  set_time_limit(120s)
+  source = """
+    END = date(2030, 1, 1)
+    HOLIDAYS = [date(2027, 12, 25), date(2028, 12, 25)]
+    for n in range(365):
+        day = date.today() + timedelta(days=n)
+        if day in HOLIDAYS:
+            print("closed on", day)
+        if day >= END:
+            print("no bookings on", day)
+    """
+  expect findings(source) == [
+    "2027-12-28 table runs out: day in HOLIDAYS",
+    "2029-01-02 becomes true for good: day >= END",
+  ]
+}
