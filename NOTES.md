@@ -1,6 +1,7 @@
 # Notes
 
 ## Open questions
+- **Should a loop that looks ahead also list its passing changes once?** The rule below names switches for good. So the start of a period of a year or more, a table's beginning and a gap that raises still get a line for each turn.
 - **May unknown code change a written table or object that it's given?** It's taken not to, as with `print(HOLIDAYS)`, so the date stays certain after `load_into(HOLIDAYS)`. The other choice is to mark every such date as possible.
 - **Is a change lost if a decorator's own test keeps the script from it?** Under `@until(date(2028, 6, 30))`, a function's test of 2030 never runs, so it's left out like any change that can't be reached. It used to be listed if the function read the clock itself or its caller gave it the day. Rule 11 is taken to be about changes that can happen.
 
@@ -32,6 +33,8 @@ Rules 3, 7, 9, 10 and 11 hold only within the limits that README.md gives.
 - A lookup whose key is capped by `min`, also by `get` or `in`, runs out on the first day from which the clock's key stays above the cap for good, unless it has already run out. So `RATES[min(today, END).year]` runs out when END's year ends, and a capped weekday or month never does. A branch that uses it keeps its own line on that day.
 - Any other value that changes with no branch, such as the closing time in `now.hour < CLOSING[year]`, isn't listed.
 - A loop's rows that each match for less than a year count as one table, which is possible if any row is. It goes on while a longer row matches, but not for one that comes round again. Rows that switch for good, such as permits with end dates, are each listed.
+- Where a loop's turns differ only in how far they shift the clock, a switch for good, a rhythm's start or a table's end is listed once, on its earliest day. For a table, that may be under "Already run out". For a branch, it's the earliest that the calendar covers. Separate written deadlines keep a line each, and so do turns that shift the deadline.
+- A table only skips a year if it lacks one of those that it's asked about, however the clock is shifted. A loop that looks ahead lists that once, for the turn that's nearest to today.
 - A branch isn't listed on a day when a table that it uses is, nor for a passing change at that table's first entry. A lookup that's asked about several days is listed for the first on which it runs out.
 - A change that the script can't reach, as another test of the clock or a constant prevents it, isn't listed.
 - A test between two readings of the day that would never change if both were made on the same day, such as `today != last_day`, is a timeout. It may go either way, and what's only reached through it, such as what a daily job does, is possible. A test that would be such a timeout but for a written date, as in `today >= min(start + WAIT, END)`, is one too, and that date is listed as possible. In other tests, a day that was read earlier is taken for today.

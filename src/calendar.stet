@@ -36,9 +36,10 @@ type Judge {
   judged: Set<Place> = Set(),  // The places of the conditions that aren't cases.
 
   // The days on which a table is listed, by the value that the script gets from it. A condition
-  // that uses the value isn't listed again on those, nor for a passing change at the table's first.
+  // that uses the value isn't listed again on those, nor for a passing change at the table's first
+  // entry, or at a gap that only a shift of the clock makes a year of.
   table_days: Map<TermId, List<Day>> = Map(),
-  table_starts: Map<TermId, Day> = Map(),
+  table_pauses: Map<TermId, List<Day>> = Map(),
 
   table_rows: Set<SiteId> = Set(),  // The conditions that were judged together, as a table.
 }
@@ -85,8 +86,73 @@ pub fn of(trace: Trace, horizon: Horizon) -> Calendar {
     }
   }
 
-  judge.calendar.entries = first_ends_only(judge.calendar.entries, trace.sites)
-  judge.calendar
+  entries = first_turns_only(judge.calendar.overdue + judge.calendar.entries, trace.sites)
+  Calendar {
+    ..judge.calendar,
+    entries: first_ends_only(
+      entries.filter(entry => horizon.covers(entry.change.day)),
+      trace.sites,
+    ),
+    overdue: entries.filter(entry => not horizon.covers(entry.change.day)),
+  }
+}
+
+// A loop that looks ahead meets one deadline in each of its turns, and the earliest stands for all.
+fn first_turns_only(entries: [Entry], sites: [Site]) -> List<Entry> {
+  // An entry is only dropped if it's final, and a like one of its series is kept that's no later.
+  claim every entry in entries {
+    result.has(entry) or any kept in result {
+      turn_of(entry, sites) is not none
+        and turn_of(kept, sites) == turn_of(entry, sites)
+        and kept.change.day <= entry.change.day
+    }
+  }
+
+  // What's kept of a series is on its earliest day.
+  claim every kept in result {
+    entries.has(kept) and every entry in entries {
+      if turn_of(kept, sites) is not none and turn_of(kept, sites) == turn_of(entry, sites) {
+        kept.change.day <= entry.change.day
+      }
+    }
+  }
+
+  var earliest = Map<Turn, Entry>()
+  for at, entry in entries {
+    invariant every key, first in earliest { entries.has(first) and turn_of(first, sites) == key }
+    invariant every done in entries[..at] {
+      if turn_of(done, sites) is some(key) {
+        earliest.has(key) and earliest[key].change.day <= done.change.day
+      }
+    }
+
+    turn = turn_of(entry, sites) else continue
+    if earliest.get(turn) is some(other) and other.change.day <= entry.change.day { continue }
+    earliest[turn] = entry
+  }
+
+  entries.filter(entry => {
+    turn = turn_of(entry, sites) else return true
+    earliest[turn].change.day == entry.change.day
+  })
+}
+
+// What the entries that say the same in each turn of a loop have in common.
+type Turn { series: SiteId, is_loss: Bool, is_possible: Bool }
+
+fn turn_of(entry: Entry, sites: [Site]) -> Turn? {
+  claim if result is some(turn) {
+    entry.is_final
+      and sites[entry.site].series == turn.series
+      and entry.is_possible == turn.is_possible
+  }
+
+  if not entry.is_final { return none }
+  Turn {
+    series: try sites[entry.site].series,
+    is_loss: entry.change.is_loss(),
+    is_possible: entry.is_possible,
+  }
 }
 
 // One lookup may be asked about several days, as in a search for the next open one. Its table then
@@ -161,7 +227,7 @@ fn Judge.tables_used_by(self, id: SiteId) -> TableDays {
   used = @trace.terms.needed_for([@site(id).term])
   TableDays {
     listed: used.flat_map(term => @table_days.get(term) else []),
-    starts: used.filter_map(term => try @table_starts.get(term)),
+    passing: used.flat_map(term => @table_pauses.get(term) else []),
   }
 }
 
@@ -243,10 +309,16 @@ fn Judge.judge_table(edit self, subject: Subject, timeline: Timeline, values: [T
   @calendar.entries.extend(entries.filter(entry => timeline.horizon.covers(entry.change.day)))
   @calendar.overdue.extend(entries.filter(entry => not timeline.horizon.covers(entry.change.day)))
 
-  start = timeline.change_days().first()
+  change_days = timeline.change_days()
+  pauses = change_days.first_items(1) + change_days.filter(day => {
+    timeline.outcomes[day - 1].may_be_true()
+      and timeline.is_lasting(day)
+      and not subject.lacks_a_year(timeline, day)
+  })
+
   for value in values {
     @table_days[value] = entries.map(entry => entry.change.day)
-    if start is some(day) { @table_starts[value] = day }
+    @table_pauses[value] = pauses
   }
 
   if entries.is_empty() { @note_rhythm(subject.id, timeline) }

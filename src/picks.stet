@@ -13,6 +13,7 @@ pub type Entry {
   pub readonly site: SiteId,
   pub readonly change: Change,
   pub readonly comes_back: Bool,  // Whether the next change is undone in its turn.
+  pub readonly is_final: Bool,    // Whether it's for good, or begins a rhythm that is.
   pub readonly is_possible: Bool,
   pub readonly is_table: Bool = false,
   pub readonly exception: Exception? = none,  // What the site raises from this day on.
@@ -81,8 +82,21 @@ pub fn Subject.exception_on(self, horizon: Horizon, day: Day) -> Exception? {
   if values[value] is :raised(exception) { exception } else { none }
 }
 
-// The days on which the tables that a condition uses are listed, and those on which they start.
-pub data TableDays { listed: List<Day>, starts: List<Day> }
+// Whether a table lacks a whole year from this day on. That goes by the days that it's asked about,
+// and of a loop's turns by the one that's nearest to the clock.
+pub fn Subject.lacks_a_year(self, timeline: Timeline, day: Day) -> Bool {
+  require 1 <= day < timeline.outcomes.size
+  claim if switches_for_good(timeline.outcomes, day) { result }
+  claim if repeats_weekly(timeline.outcomes) and timeline.changes_on(day) { not result }
+
+  site = @trace.sites[@id]
+  is_nearest = @trace.sites[site.series else @id].days_ahead == site.days_ahead
+  timeline.is_lasting(day, site.days_ahead) and (is_nearest or timeline.is_for_good(day))
+}
+
+// The days on which the tables that a condition uses are listed, and those on which they only
+// start or pause.
+pub data TableDays { listed: List<Day>, passing: List<Day> }
 
 fn entry_on(day: Day, timeline: Timeline, site: SiteId, is_uncertain: Bool) -> Entry? {
   claim (result is not none) == timeline.changes_on(day)
@@ -100,6 +114,7 @@ fn entry_on(day: Day, timeline: Timeline, site: SiteId, is_uncertain: Bool) -> E
   Entry {
     site,
     comes_back: change.until is some(next) and timeline.change_on(next)?.until is not none,
+    is_final: change.until is none or timeline.keeps_changing(),
     is_possible: is_uncertain or change.before.is_unknown or change.after.is_unknown,
     change,
   }
@@ -171,7 +186,7 @@ pub fn of_condition(
   var entries = List<Entry>()
   for day in days_to_list(timeline) {
     is_left_to_table =
-      tables.listed.has(day) or (tables.starts.has(day) and not timeline.is_for_good(day))
+      tables.listed.has(day) or (tables.passing.has(day) and not timeline.is_for_good(day))
     if is_left_to_table or involves_exception(timeline, day) { continue }
     if subject.notices(timeline.horizon, day) {
       entries.push(
@@ -255,7 +270,7 @@ pub fn of_table(subject: Subject, timeline: Timeline) -> List<Entry> {
     if involves_exception(timeline, day) { continue }
     until = entry.change.until else horizon.size
     is_noticed = if entry.change.is_loss() {
-      (has_gaps or timeline.is_lasting(day))
+      (has_gaps or subject.lacks_a_year(timeline, day))
         and subject.is_reached(horizon, max(day, horizon.start()), until)
     } else {
       horizon.covers(day)

@@ -62,6 +62,13 @@ pub data Site {
   // row.
   unrolled_loop: Size?,
 
+  // In such a loop, a number for the outermost one and the calls that lead here from it.
+  route: Size?,
+
+  // If the turns of a loop only differ here in how far they shift the clock, the least shifted.
+  series: SiteId? = none,
+  days_ahead: Int = 0,
+
   handlers: List<Catch> = [],  // Those of the `try` statements around it.
   is_in_thread: Bool = false,  // Whether its thread has been left, so that no other `try` counts.
 

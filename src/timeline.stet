@@ -177,11 +177,15 @@ pub fn Timeline.is_quiet_before(self, day: Day) -> Bool {
 
 // Whether the days from `start` up to `end` include a whole year from 1 January to 31 December.
 // Their number alone won't do, since more than a year can pass from one Easter to the next.
-fn Timeline.spans_a_year(self, start: Day, end: Day) -> Bool {
+// Each day is first moved by `days_ahead`.
+fn Timeline.spans_a_year(self, start: Day, end: Day, days_ahead: Int) -> Bool {
   require 1 <= start < end <= @outcomes.size
 
-  end - start >= 365
-    and (end == @outcomes.size or @horizon.date(end).year > @horizon.date(start - 1).year + 1)
+  if end - start < 365 { return false }
+  if end == @outcomes.size { return true }
+  @horizon.date(start - 1).plus_days(days_ahead) is some(before)
+    and @horizon.date(end).plus_days(days_ahead) is some(after)
+    and after.year > before.year + 1
 }
 
 // Whether the condition stays as it is on this day for longer than any rhythm pauses.
@@ -194,11 +198,11 @@ pub fn Timeline.is_for_good(self, day: Day) -> Bool {
 
 // A change is lasting if a long quiet follows it. So is one that holds for a whole year, as where a
 // table skips one, unless the condition keeps on changing.
-pub fn Timeline.is_lasting(self, day: Day) -> Bool {
+pub fn Timeline.is_lasting(self, day: Day, days_ahead: Int = 0) -> Bool {
   require 1 <= day < @outcomes.size
   claim if repeats_weekly(@outcomes) and @outcomes[day] != @outcomes[day - 1] { not result }
 
-  @is_for_good(day) or (@spans_a_year(day, @stretch_end(day)) and not @keeps_changing())
+  @is_for_good(day) or (@spans_a_year(day, @stretch_end(day), days_ahead) and not @keeps_changing())
 }
 
 pub fn Timeline.is_one_time(self, day: Day) -> Bool {

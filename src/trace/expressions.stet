@@ -220,9 +220,14 @@ fn Tracer.call_watched(edit self, span: Span, name: Str, arguments: Arguments) -
 }
 
 fn Tracer.call(edit self, span: Span, callee: TermId, arguments: Arguments) -> TermId {
-  @for_each_option(callee, (edit tracer, one) => {
+  route = @context.route
+  @context.route = @route_through(span)
+  result = @for_each_option(callee, (edit tracer, one) => {
     tracer.watch_call(one, arguments, caller => caller.call_one(span, one, arguments))
   })
+
+  @context.route = route
+  result
 }
 
 fn Tracer.call_one(edit self, span: Span, callee: TermId, arguments: Arguments) -> TermId {

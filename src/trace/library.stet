@@ -134,6 +134,7 @@ fn Tracer.call_object_function(edit self, span: Span, name: Str, arguments: Argu
     }
     ("map", [first, second]) => {
       rows = try @rows(second)
+      @context.route = @context.route else @new_route()  // It ends with this call.
       operands = rows.flat_map(row => [
         row.is_present,
         @call(span, first, Arguments { positional: [row.item] }),

@@ -87,8 +87,9 @@ fn Tracer.most_rows(self, table: TermId) -> Size? {
 fn Tracer.run_for(edit self, target: ExpressionId, source: ExpressionId, body: Block) {
   table = @follow(source)
   rows = @rows(table) else return @run_for_unknown(target, table, body)
-  outer_loop = @context.unrolled_loop
+  (outer_loop, outer_route) = (@context.unrolled_loop, @context.route)
   if rows.size > 1 {
+    @context.route = outer_route else @new_route()
     @context.unrolled_loop = @unrolled_loops
     @unrolled_loops += 1
   }
@@ -111,6 +112,19 @@ fn Tracer.run_for(edit self, target: ExpressionId, source: ExpressionId, body: B
 
   @close(forks)
   @context.unrolled_loop = outer_loop
+  @context.route = outer_route
+}
+
+fn Tracer.new_route(edit self) -> Size {
+  @route_count += 1
+  @route_count
+}
+
+// Each turn of a loop takes the same route to a call, but two calls in one turn take their own.
+fn Tracer.route_through(edit self, call: Span) -> Size? {
+  key = (try @context.route, call)
+  if not @routes.has(key) { @routes[key] = @new_route() }
+  @routes[key]
 }
 
 fn Tracer.run_for_unknown(edit self, target: ExpressionId, table: TermId, body: Block) {

@@ -226,3 +226,39 @@ test "a loop that looks a year ahead has one line for a deadline, and one for a 
     "2029-01-02 becomes true for good: day >= END",
   ]
 }
+
+test "separate written deadlines keep a line each, though the clock is shifted" {
+  (deadlines, condition) = each(
+    ("date(2030, 1, 2), date(2031, 1, 2)", "today + timedelta(days=n) >= end"),
+    ("2025, 2026", "today.year - end >= 5"),
+    ("1893456000, 1924992000", "time.time() - end >= 0"),
+  )
+  source = "import time\nfor n in range(2):\n  for end in [{deadlines}]: {condition}"
+  expect findings(source).map(line => line.first_bytes(10)) == ["2030-01-01", "2031-01-01"]
+}
+
+test "two calls in one turn keep a line each" {
+  source = """
+    def is_over(day, end): return day >= end
+    for end in [date(2030, 1, 2), date(2031, 1, 2)]:
+      is_over(today + timedelta(days=1), end), is_over(today, end)
+    """
+  expect findings(source).map(line => line.first_bytes(10))
+    == ["2030-01-01", "2030-01-02", "2031-01-01", "2031-01-02"]
+}
+
+test "a rhythm that starts for good is listed once in a loop that looks ahead" {
+  source = """
+    for n in range(9):
+      day = today + timedelta(days=n)
+      if day.weekday() < 5 and day >= date(2030, 1, 9): pass
+    """
+  expect findings(source).map(line => line.cut(':').0)
+    == ["2030-01-01 becomes true through 2030-01-03, and again later"]
+}
+
+test "a shifted lookup only skips a year that its table lacks" {
+  lookup = "today + timedelta(days=360) in [date(2028, 12, 25), date(LAST, 12, 25)]"
+  expect findings("{lookup} or staffed()".replace("LAST", "2029")).size == 1
+  expect findings(lookup.replace("LAST", "2030"))[0].contains("table has no entry")
+}

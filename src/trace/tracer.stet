@@ -36,6 +36,7 @@ import ../python/operation { Operation }
 import ../python/operators { Operator }
 import ../python/value { Collection, Kind, Value }
 import ../sampler
+import ../shifts
 import ../sites { Catch, Lookup, Place, Role, Script, Site, SiteId, Trace }
 import ../syntax {
   Block, Call, Class, Comparison, Exit, ExpressionId, Function, Handler, Parameter, Passing, Span,
@@ -97,6 +98,7 @@ type Context {
   guard: TermId = yes,
   is_uncertain: Bool = false,
   unrolled_loop: Size? = none,
+  route: Size? = none,
 
   // In a generator, all the tests that lead here from its start.
   path: TermId? = none,
@@ -139,6 +141,8 @@ type Tracer {
   steps: Int = 0,
   cut_short: Set<Size> = Set(),  // The scripts in which the steps ran out.
   unrolled_loops: Size = 0,
+  routes: Map<(Size, Span), Size> = Map(),  // Where each call leads from each route.
+  route_count: Size = 0,
   mishaps: Int = 0,  // How often the tracer has met what may raise for an unknown reason.
   originals: Map<TermId, TermId> = Map(),  // The table that each changed one began as.
   displays: Map<TermId, Display> = Map(),  // Those with unknown data in them, by their tables.
@@ -207,6 +211,7 @@ fn run_all(blank: Tracer, take earlier: Changes) -> Tracer {
 fn Tracer.into_trace(take self) -> Trace {
   var terms = @terms, sites = @sites
   waits.make_unknown(edit terms, edit sites, @horizon)
+  shifts.find_series(terms, edit sites)
   Trace { terms, sites, cut_short: @cut_short.keys().sorted() }
 }
 
@@ -308,5 +313,6 @@ fn Tracer.add_site(edit self, span: Span, take role: Role, term: TermId) {
     guard: @context.guard,
     is_uncertain: @context.is_uncertain,
     unrolled_loop: @context.unrolled_loop,
+    route: @context.route,
   })
 }
