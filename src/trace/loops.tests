@@ -262,3 +262,15 @@ test "a shifted lookup only skips a year that its table lacks" {
   expect findings("{lookup} or staffed()".replace("LAST", "2029")).size == 1
   expect findings(lookup.replace("LAST", "2030"))[0].contains("table has no entry")
 }
+
+test "a while loop that looks ahead has the calendar of the for loop" {
+  (start, end) = each(
+    ("n = 0\nwhile n < 30:\n  day = today + timedelta(days=n)", "n += 1"),
+    ("n, day = 0, today\nwhile n < 30:", "n += 1; day += timedelta(days=1)"),
+    ("day = today\nwhile day < today + timedelta(days=30):", "day += timedelta(days=1)"),
+  )
+  body = "day >= date(2030, 1, 30), day in [date(2028, 1, 30)], day == date(2029, 1, 30)"
+  expect findings("{start}\n  {body}\n  {end}\ntoday.year > 2030") == findings(
+    "for n in range(30):\n  day = today + timedelta(days=n)\n  {body}\ntoday.year > 2030"
+  )
+}
