@@ -1,5 +1,6 @@
 // Finds the turns of a loop that differ only in how far they shift the clock, as those of
 // `for n in range(365): check(today + timedelta(days=n))` do. Their sites make up a series.
+import ./python/operators { Operator }
 import ./python/value { micros_per_day }
 import ./sites { Place, Site, SiteId }
 import ./terms { TermId, Terms }
@@ -10,8 +11,7 @@ type Shift { source: TermId, days: F64 }
 pub fn find_series(terms: Terms, edit sites: [Site]) {
   var turns = Map<(Size, Place), List<SiteId>>()
   for id in 0..sites.size {
-    days = days_ahead(terms, sites[id].term)
-    sites[id].days_ahead = days?.round().to_int() else 0
+    sites[id].days_ahead = days_ahead(terms, sites[id].term) else 0
     if sites[id].route is some(route) { turns.get_or_insert((route, sites[id].place), []).push(id) }
   }
 
@@ -26,8 +26,8 @@ pub fn find_series(terms: Terms, edit sites: [Site]) {
   }
 }
 
-// How far a term looks ahead of the clock, or none if it doesn't shift that.
-fn days_ahead(terms: Terms, root: TermId) -> F64? {
+// How many days a term looks ahead of the clock, or none if it doesn't shift that.
+pub fn days_ahead(terms: Terms, root: TermId) -> Int? {
   var ahead = Map<TermId, F64>()
   for id in terms.needed_for([root]) {
     inner =
@@ -39,7 +39,7 @@ fn days_ahead(terms: Terms, root: TermId) -> F64? {
     }
   }
 
-  try ahead.get(root)
+  (try ahead.get(root)).round().to_int()
 }
 
 fn shift_in(terms: Terms, id: TermId) -> Shift? {
@@ -68,6 +68,21 @@ fn shift_in(terms: Terms, id: TermId) -> Shift? {
   if number.abs() < least_date { Shift { source, days: sign * number * unit } } else { none }
 }
 
+// Adds the next step of `day += timedelta(days=1)` to the last, or a loop would make a long chain.
+pub fn join_steps(edit terms: Terms, operator: Operator, day: TermId, step: TermId) -> TermId? {
+  :applied(operation, [start, last]) = copy terms.get(day).form else return none
+  is_whole = [last, step].all(id => {
+    terms.value(id) is some(:delta(micros)) and micros % micros_per_day == 0
+  })
+
+  if operator is not (:add | :subtract) or operation != :calculate(operator) or not is_whole {
+    return none
+  }
+
+  total = terms.apply(:calculate(:add), [last, step])
+  terms.apply(operation, [start, total])
+}
+
 fn is_timestamp(terms: Terms, id: TermId) -> Bool {
   var inner = id
   while terms.get(inner).form is :applied(:builtin(:to_int) | :calculate(:add), [first, ..]) {
@@ -77,10 +92,17 @@ fn is_timestamp(terms: Terms, id: TermId) -> Bool {
   terms.get(inner).form is :applied(:date_function(:timestamp), _)
 }
 
-fn unshifted(terms: Terms, id: TermId) -> TermId {
+pub fn unshifted(terms: Terms, id: TermId) -> TermId {
   var inner = id
   while shift_in(terms, inner) is some(shift) { inner = shift.source }
   inner
+}
+
+// Whether a test compares two shifts of one day, as `day < today + timedelta(days=30)` does.
+pub fn compares_shifts(terms: Terms, test: TermId) -> Bool {
+  terms.get(test).form is :applied(:compare(_), [left, right])
+    and not (terms.get(test).is_uncertain or terms.get(test).is_timed)
+    and unshifted(terms, left) == unshifted(terms, right)
 }
 
 // Whether two terms are the same but for their shifts.
@@ -96,7 +118,7 @@ fn is_shift_of(terms: Terms, first: TermId, second: TermId) -> Bool {
         for at, operand in operands { waiting.push((operand, others[at])) }
         operation == other_operation
       }
-      (:opaque(_), :opaque(_)) => true
+      (:today | :now, :today | :now) | (:opaque(_), :opaque(_)) => true
       (form, other_form) => form == other_form
     }
 

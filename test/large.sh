@@ -105,3 +105,20 @@ while True:
 END
 timeout 30 "$PROGRAM" --from 2027-01-08 shop/job.py shop/tables.py > out
 grep -qF '2036-12-28  shop/job.py:5  possible: table runs out' out
+
+# So are loops that look a year ahead, and one that counts a year's working days.
+cat > sign.py <<'END'
+from datetime import date, timedelta
+today = day = date.today()
+while day < today + timedelta(days=365):
+    if day >= date(2030, 1, 1): pass
+    day += timedelta(days=1)
+day, count = today, 0
+while day < today + timedelta(days=365):
+    if day.weekday() < 5: count += 1
+    day += timedelta(days=1)
+if count > 260: pass
+END
+timeout 60 "$PROGRAM" --from 2027-01-08 sign.py > out
+grep -qF '2029-01-02  sign.py:4' out
+test "$(grep -c sign.py:4 out)" = 1

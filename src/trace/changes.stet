@@ -260,6 +260,7 @@ fn Tracer.calculated(edit self, operator: Operator, left: TermId, right: TermId)
     return @extended(@as_table(:dict, left), right)
   }
 
+  if shifts.join_steps(edit @terms, operator, left, right) is some(day) { return day }
   if operator is :add | :union {
     for (table, more) in [(left, right), (right, left)] {
       if @terms.is_blank(more) and @terms.value(table) is some(:collection(_)) {

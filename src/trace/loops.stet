@@ -136,15 +136,18 @@ fn Tracer.run_for_unknown(edit self, target: ExpressionId, table: TermId, body: 
 }
 
 // A loop that only counts up to a bound, as one that fills a table does, is followed turn by turn
-// to its end.
+// to its end. So is one that looks further ahead on each turn.
 fn Tracer.run_while(edit self, test_id: ExpressionId, body: Block) {
   is_bounded = @syntax().expression(test_id).form is :compare(_, [link, ..])
     and link.comparator is :less | :at_most | :greater | :at_least
   last_step = @steps + max_counted_steps
+  outer_route = @context.route
+  if is_bounded { @context.route = outer_route else @new_route() }
   @run_repeatedly(tracer => {
+    var lookahead: Lookahead? = none
     loop {
       findings = tracer.findings()
-      test = tracer.follow_test(test_id)
+      test = tracer.follow_bound(test_id)
       if test == no { return true }
 
       // A main loop's test, such as `while running`, is no part of the conditions inside it.
@@ -152,12 +155,64 @@ fn Tracer.run_while(edit self, test_id: ExpressionId, body: Block) {
         tracer.context.guard = tracer.terms.both(tracer.context.guard, test)
       }
 
+      (mark, first_site) = (tracer.mark(), tracer.sites.size)
       tracer.run_block(body)
-      only_counts = is_bounded and test == yes and tracer.findings() == findings
-      if not only_counts or tracer.steps > last_step { return false }
+      if not is_bounded or test != yes or tracer.steps > last_step { return false }
+      if tracer.findings() != findings {
+        lookahead = tracer.look_further(lookahead, mark, first_site)
+        if lookahead is none { return false }
+      }
+
       if tracer.exit(:continues) == yes { tracer.set_exit(:continues, no) }
       if Exit.all.any(exit => tracer.exit(exit) != no) { return tracer.exit(:breaks) == yes }
     }
+  })
+
+  @context.route = outer_route
+}
+
+// A test of one shifted day against another is the same on every day.
+fn Tracer.follow_bound(edit self, test_id: ExpressionId) -> TermId {
+  test = @follow_test(test_id)
+  if not shifts.compares_shifts(@terms, test) { return test }
+  @sample(test).truth().map(truth => if truth { yes } else { no }) else test
+}
+
+// A turn of a `while` loop, with how far each of its sites looks ahead.
+type Lookahead { unrolled_loop: Size, first_site: SiteId, days: List<Int> }
+
+// Returns the turn that has just ended, if it shifts the clock, and to other days than the last one
+// did.
+fn Tracer.look_further(edit self, last: Lookahead?, start: Mark, first_site: SiteId) -> Lookahead? {
+  tested = @sites[first_site..].map(site => site.term)
+  written = @store.overwritten(start).keys().filter_map(slot => @store.get(slot))
+  days = tested.map(term => shifts.days_ahead(@terms, term) else 0)
+  is_shifted = (tested + written).any(term => shifts.days_ahead(@terms, term) is not none)
+  if days.is_empty() or not is_shifted or last?.days == days { return none }
+
+  // It would take minutes to evaluate all the turns of these.
+  if tested.any(term => @terms.get(term).is_timed) or @accumulates(start) { return none }
+  before = last else {
+    @unrolled_loops += 1
+    return Lookahead { unrolled_loop: @unrolled_loops - 1, first_site, days }
+  }
+
+  for edit site in @sites[before.first_site..] {
+    site.unrolled_loop = site.unrolled_loop else before.unrolled_loop
+  }
+
+  Lookahead { ..before, first_site, days }
+}
+
+// Whether a turn has built on a value in another way than by one shift of it, as a count of working
+// days does.
+fn Tracer.accumulates(self, start: Mark) -> Bool {
+  @store.overwritten(start).any((slot, held) => {
+    before = held else unwritten_value(slot) else return false
+    after = @store.get(slot) else panic("it was written")
+    after != before
+      and shifts.unshifted(@terms, after) != before
+      and @terms.needed_for([after]).has(before)
   })
 }
 

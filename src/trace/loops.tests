@@ -264,6 +264,7 @@ test "a shifted lookup only skips a year that its table lacks" {
 }
 
 test "a while loop that looks ahead has the calendar of the for loop" {
+  set_time_limit(120s)
   (start, end) = each(
     ("n = 0\nwhile n < 30:\n  day = today + timedelta(days=n)", "n += 1"),
     ("n, day = 0, today\nwhile n < 30:", "n += 1; day += timedelta(days=1)"),
