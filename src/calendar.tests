@@ -72,3 +72,22 @@ test "a condition that a constant settles has no changes" {
   expect findings("TRIAL = False; a = TRIAL and today.year > 2029; b = today.year > 2029 and TRIAL")
     .is_empty()
 }
+
+test "a weekend rule with opening hours is a rhythm, if a dated part changes none of them" {
+  rule = "(day >= 5 and hour < 14) or (now.year >= 2030 and day == 6 and hour < 12)"
+  expect findings("now = datetime.now(); day, hour = now.weekday(), now.hour\nif {rule}: pass")
+    == ["weekly {rule}"]
+}
+
+test "weekend hours that change from a Tuesday are listed" {
+  rule = "now.weekday() >= 5 and (now.hour < 14 or (now.year >= 2030 and now.hour < 16))"
+  expect findings("now = datetime.now()\nif {rule}: pass")
+    == ["2030-01-01 becomes true for part of the day for good: now.year >= 2030 and now.hour < 16"]
+}
+
+test "hours that change by less than an hour are listed" {
+  later = "now.year >= 2030 and now.time() < time(20, 45)"
+  expect findings(
+    "from datetime import time; now = datetime.now()\nif now.time() < time(20, 15) or ({later}): pass"
+  ) == ["2030-01-01 becomes true for part of the day for good: {later}"]
+}

@@ -59,6 +59,16 @@ pub fn Subject.shifts_its_hours(self, timeline: Timeline, day: Day) -> Bool {
     day < timeline.horizon.size and not whole_days(timeline.outcomes)
   }
 
+  // A rule that does at each time what it did a week before never shifts.
+  claim if result {
+    any later in day..day + 7 { @differs_from_last_week(timeline.horizon, later) }
+  }
+
+  // A shift is found on whichever day of the week it first shows.
+  claim every later in day..day + 7 {
+    if @has_other_hours(timeline, later) { result }
+  }
+
   for later in max(day, 7)..min(day + 7, timeline.outcomes.size) {
     outcome = timeline.outcomes[later]
     if outcome.varies_within_the_day()
@@ -74,6 +84,26 @@ pub fn Subject.shifts_its_hours(self, timeline: Timeline, day: Day) -> Bool {
   }
 
   false
+}
+
+// At some time of this day, the condition doesn't give what it gave on the same day of last week.
+pub spec fn Subject.differs_from_last_week(self, horizon: Horizon, day: Int) -> Bool {
+  7 <= day < horizon.size
+    and @trace.sites.get(@id) is some(site)
+    and sampler.differs_at_some_time(
+      @trace.terms,
+      site.term,
+      horizon.date(day - 7),
+      horizon.date(day),
+    )
+}
+
+// The condition holds for a part of this day, as it did a week before, but for another part.
+spec fn Subject.has_other_hours(self, timeline: Timeline, day: Int) -> Bool {
+  @differs_from_last_week(timeline.horizon, day)
+    and timeline.outcomes[day].is_true
+    and timeline.outcomes[day].is_false
+    and timeline.outcomes[day] == timeline.outcomes[day - 7]
 }
 
 pub fn Subject.exception_on(self, horizon: Horizon, day: Day) -> Exception? {
@@ -173,6 +203,27 @@ pub fn of_condition(
       and (result.is_empty() or not whole_days(timeline.outcomes))
   }
 
+  // So one with the same opening hours every week never is.
+  claim if repeats_weekly(timeline.outcomes)
+      and never_unknown(timeline.outcomes)
+      and (every day in 0..timeline.horizon.size {
+        not subject.differs_from_last_week(timeline.horizon, day)
+      }) {
+    result.is_empty()
+  }
+
+  // A part's change is listed if the hours are others within a week, unless the whole changes then.
+  claim every part in from_parts {
+    if (any later in part.change.day..part.change.day + 7 {
+      subject.has_other_hours(timeline, later)
+    })
+        and not timeline.changes_on(part.change.day)
+        and subject.is_reached(timeline.horizon, 0, part.change.day)
+        and subject.is_reached(timeline.horizon, part.change.day, timeline.horizon.size) {
+      lists(result, part.site, part.change.day)
+    }
+  }
+
   // Each entry is a change of the condition or of one of its parts.
   claim every entry in result {
     (entry.site == subject.id and describes(entry.change, timeline.outcomes))
@@ -195,7 +246,15 @@ pub fn of_condition(
     }
   }
 
-  for entry in shown_through(subject, timeline, from_parts) {
+  shown = shown_through(subject, timeline, from_parts)
+  for at, entry in shown {
+    invariant every done in shown[..at] {
+      if subject.is_reached(timeline.horizon, 0, done.change.day)
+          and subject.is_reached(timeline.horizon, done.change.day, timeline.horizon.size) {
+        lists(entries, done.site, done.change.day)
+      }
+    }
+
     if subject.notices(timeline.horizon, entry.change.day) {
       entries.push_unique(Entry { ..entry, is_possible: entry.is_possible or subject.is_uncertain })
     }
@@ -210,6 +269,14 @@ fn shown_through(subject: Subject, whole: Timeline, from_parts: [Entry]) -> List
   claim every entry in result { from_parts.has(entry) }
   claim if repeats_weekly(whole.outcomes) and never_unknown(whole.outcomes) {
     every entry in result { subject.shifts_its_hours(whole, entry.change.day) }
+  }
+
+  claim every entry in from_parts {
+    if (any later in entry.change.day..entry.change.day + 7 {
+      subject.has_other_hours(whole, later)
+    }) and not whole.changes_on(entry.change.day) {
+      result.has(entry)
+    }
   }
 
   if from_parts.is_empty() { return [] }

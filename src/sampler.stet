@@ -149,8 +149,17 @@ fn Sampler.reads_seconds(self) -> Bool {
 }
 
 fn Sampler.seconds_to_try(self) -> List<Int> {
+  // Each minute of the day is tried, and so is its last second.
+  claim every minute in 0..24 * 60 { result.has(minute * 60) }
+  claim result.has(last_second)
+
   stride = if @reads_seconds() { 1 } else { 60 }
-  List.filled_by((last_second + 1) / stride, at => at * stride) + [last_second]
+  seconds = List.filled_by((last_second + 1) / stride, at => at * stride) + [last_second]
+  prove every minute in 0..24 * 60 {
+    seconds[if stride == 1 { minute * 60 } else { minute }] == minute * 60
+  }
+
+  seconds
 }
 
 fn Sampler.scan(edit self, date: Date) -> Scan {

@@ -84,3 +84,28 @@ test "a switch isn't hidden by the leap days on which its test raises" {
   expect findings("now = datetime.now()\nif now.replace(hour=now.hour + 1).year > 2029: pass")[0]
     == "2030-01-01 becomes true for good: now.replace(hour=now.hour + 1).year > 2029"
 }
+
+test "two days differ if they do in just one minute, whichever it is" {
+  set_time_limit(120s)
+  for minute in 0..24 * 60 {
+    var all = Terms.new()
+    now = all.now()
+    is_due = all.compare_with(now, :equal, instant("2030-01-08", minute * 60))
+    expect differs_at_some_time(all, is_due, date("2030-01-01"), date("2030-01-08"))
+  }
+}
+
+test "two days differ if they do in one second that's asked for, or in their last" {
+  var all = Terms.new()
+  now = all.now()
+  second = all.apply(:date_function(:second), [now])
+  is_due = each(
+    all.both(
+      all.compare_with(now, :at_least, instant("2030-01-08", 0)),
+      all.compare_with(second, :equal, :int(17)),
+    ),
+    all.compare_with(now, :equal, instant("2030-01-08", last_second)),
+  )
+  expect differs_at_some_time(all, is_due, date("2030-01-01"), date("2030-01-08"))
+  expect not differs_at_some_time(all, is_due, date("2030-01-01"), date("2029-12-25"))
+}

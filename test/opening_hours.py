@@ -1,5 +1,5 @@
 #!/usr/bin/env python3
-"""Makes up rules of hours and weekdays around one date, and has Python evaluate them for each hour.
+"""Makes up rules of hours and weekdays around one date, and has Python evaluate them for each minute.
 
 A rule is on the calendar, within a week of its date, just if its weeks differ from then on."""
 import os
@@ -7,7 +7,8 @@ import random
 import re
 import subprocess
 import sys
-from datetime import datetime, timedelta
+from datetime import datetime, time, timedelta
+from itertools import product
 
 rng = random.Random(int(sys.argv[1]) if len(sys.argv) > 1 else 1)
 
@@ -24,15 +25,30 @@ def rule(day, depth):
     ])
 
 
+def shifted_rule(day, weekday, minutes):
+    """One weekday's closing time moves by these minutes. If that's to an earlier one, it changes nothing."""
+    usual = datetime(2028, 1, 1) + timedelta(minutes=rng.randrange(2, 24 * 60 - 2))
+    first, second = (f"n.time() < time({each.hour}, {each.minute})" for each in (usual, usual + timedelta(minutes=minutes)))
+    return f"n.weekday() == {weekday} and ({first} or (n >= datetime({day.year}, {day.month}, {day.day}) and {second}))"
+
+
 def week(source, start):
     test = eval(f"lambda n: {source}")
-    return [test(start + timedelta(hours=hour)) for hour in range(7 * 24)]
+    return [test(start + timedelta(minutes=minute)) for minute in range(7 * 24 * 60)]
 
 
 days = [datetime(2028, 1, 1) + timedelta(days=rng.randrange(500)) for _ in range(400)]
 rules = [(day, source) for day in days if "datetime" in (source := rule(day, 3))][:40]
+
+# Each weekday's hours change from each day of the week, and one of them only seems to.
+for start, weekday in product(range(7), repeat=2):
+    day = datetime(2028, 3, 6 + start)
+    rules.append((day, shifted_rule(day, weekday, 1)))
+    if weekday == start * 3 % 7:
+        rules.append((day, f"{shifted_rule(day, weekday, -1)} or (n.weekday() == {(weekday + 6) % 7} and n.hour < 1)"))
+
 with open("rules.py", "w") as script:
-    script.write("from datetime import datetime; n = datetime.now()\n" + "".join(f"if {source}: pass\n" for _, source in rules))
+    script.write("from datetime import datetime, time; n = datetime.now()\n" + "".join(f"if {source}: pass\n" for _, source in rules))
 command = [os.environ["PROGRAM"], "--from", "2027-01-08", "--years", "3", "rules.py"]
 report = subprocess.run(command, check=True, capture_output=True, text=True).stdout
 
@@ -44,4 +60,4 @@ for line, (day, source) in enumerate(rules, start=2):
     if differs != bool(listed):
         sys.exit(f"{source} {'changes, but is not listed' if differs else 'is listed, but is the same every week'}")
     assert all(abs((each - day).days) <= 7 for each in listed), f"{source} is listed on {listed}"
-assert 10 < changes < len(rules) - 3, f"{changes} of {len(rules)} rules change"
+assert 10 + 49 < changes < len(rules) - 7 - 3, f"{changes} of {len(rules)} rules change"
