@@ -2,12 +2,11 @@
 
 ## Open questions
 - **Should a loop that looks ahead also list its passing changes once?** The rule below names switches for good. So the start of a period of a year or more, a table's beginning and a gap that raises still get a line for each turn.
-- **May unknown code change a written table or object that it's given?** It's taken not to, as with `print(HOLIDAYS)`, so the date stays certain after `load_into(HOLIDAYS)`. The other choice is to mark every such date as possible.
 - **Is a change lost if a decorator's own test keeps the script from it?** Under `@until(date(2028, 6, 30))`, a function's test of 2030 never runs, so it's left out like any change that can't be reached. It used to be listed if the function read the clock itself or its caller gave it the day. Rule 11 is taken to be about changes that can happen.
 
 ## Rules that must always hold
 1. The day that's listed is a day on which the condition really differs from the day before, leap years included.
-2. A regular weekend rule is never called an expiry.
+2. A regular weekend rule is never called an expiry, even if it has opening hours.
 3. A condition that switches for good, or a table that runs out, in the years that I asked about is on the calendar.
 4. A change that also depends on data that the scripts don't hold is marked as possible.
 5. My scripts are only read. They're never run or changed.
@@ -48,6 +47,7 @@ Rules 3, 7, 9, 10 and 11 hold only within the limits that README.md gives.
 - A variable that a loop or a callback renews from the clock is a timeout if it otherwise only holds readings and written values. If it may hold unknown data, a setting's default, more than 16 written deadlines or one that a callback gives it, a loop's test of it has no date.
 - A table that unknown data or the clock takes entries from is taken to be as it was, and gives a date that's marked as possible.
 - What's stored in unknown data is only possible after an `update` or a key that's unknown, or if it's stored by `setdefault` or on one side of a branch.
+- Unknown code is taken to leave a written table or object alone, as `print(HOLIDAYS)` does.
 - Unknown code that's given unknown data or a `SimpleNamespace` is taken to leave the times and dates that were stored there, but may change its flags and counts.
 - A thread's job is a plain call, except where that would hide a change (rule 3). A flag that the job changes may not have changed yet, and a job that no `join()` or `result()` waits for also sees what the script does later. A `Thread` or a `Timer` that hands its function nothing counts as unknown code that's given it.
 - A `try` around a thread's or a timer's `start()` doesn't catch what the job raises. One around an executor's `submit` is taken to, as it does if it asks for the result. A table's end only says "(caught)" if each call that meets it on that day catches it.
