@@ -29,7 +29,10 @@ def shifted_rule(day, weekday, minutes):
     """One weekday's closing time moves by these minutes. If that's to an earlier one, it changes nothing."""
     usual = datetime(2028, 1, 1) + timedelta(minutes=rng.randrange(2, 24 * 60 - 2))
     first, second = (f"n.time() < time({each.hour}, {each.minute})" for each in (usual, usual + timedelta(minutes=minutes)))
-    return f"n.weekday() == {weekday} and ({first} or (n >= datetime({day.year}, {day.month}, {day.day}) and {second}))"
+    is_open, is_late = f"n.weekday() == {weekday}", f"n >= datetime({day.year}, {day.month}, {day.day})"
+    if minutes > 0:
+        return f"{is_open} and ({first} or ({is_late} and {second}))"
+    return f"({is_open} and {first}) or ({is_late} and {is_open} and {second})"
 
 
 def week(source, start):
@@ -45,7 +48,7 @@ for start, weekday in product(range(7), repeat=2):
     day = datetime(2028, 3, 6 + start)
     rules.append((day, shifted_rule(day, weekday, 1)))
     if weekday == start * 3 % 7:
-        rules.append((day, f"{shifted_rule(day, weekday, -1)} or (n.weekday() == {(weekday + 6) % 7} and n.hour < 1)"))
+        rules.append((day, shifted_rule(day, weekday, -1)))
 
 with open("rules.py", "w") as script:
     script.write("from datetime import datetime, time; n = datetime.now()\n" + "".join(f"if {source}: pass\n" for _, source in rules))
