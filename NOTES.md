@@ -64,5 +64,5 @@ Rules 3, 7, 9, 10 and 11 hold only within the limits that README.md gives.
 - What's in a function or a method that unknown data picks from several is possible.
 - In a folder, a script is a .py or .pyw file, or one with no extension whose `#!` line names Python. Hidden names, site-packages, dist-packages, node_modules and links to folders are passed over. A folder with no script is an error.
 - A script has to parse in the Python that the command was built with.
-- A script's top level, and each function that nothing calls, is followed for a million steps. One that needs more is named, and the calendar is incomplete.
+- A script's top level, and each function that nothing calls, is followed for a million steps. One that needs more is named, and the calendar is incomplete. Each try of a wrapper that retries counts, so several of those inside each other can use them up.
 - The calendar has to lie between the years 43 and 9957, since 41 years on each side of it are evaluated too.
