@@ -1,8 +1,8 @@
 # Notes
 
 ## Open questions
-- **Should a loop that looks ahead also list its passing changes once?** The rule below names switches for good. So the start of a period of a year or more, a table's beginning and a gap that raises still get a line for each turn.
-- **Is a change lost if a decorator's own test keeps the script from it?** Under `@until(date(2028, 6, 30))`, a function's test of 2030 never runs, so it's left out like any change that can't be reached. It used to be listed if the function read the clock itself or its caller gave it the day. Rule 11 is taken to be about changes that can happen.
+- **Is a picture or a pickle that a script opens `broken`?** Other formats stay unknown data, but a file that isn't UTF-8 is `broken`. The second rule is followed, so such a file makes the calendar incomplete. One in another format that is UTF-8, such as YAML, is shown as `read`, though what it holds stays unknown.
+- **Is a file `written` if a script only writes it when it's absent?** It's taken to be, since the script "may write to it". So a settings file that a script creates with its defaults stays unknown data.
 
 ## Rules that must always hold
 1. The day that's listed is a day on which the condition really differs from the day before, leap years included.
@@ -16,8 +16,11 @@
 9. A change doesn't drop off the calendar, or lose its date, because the time or a written date reached it through a dataclass's field, a thread, a timer, a partial, `to_thread`, `submit`, or a written key or an attribute of unknown data.
 10. A timeout that counts from an earlier reading of the clock isn't listed, and leaving it out never hides a written deadline.
 11. A change doesn't drop off the calendar because of an option's default, a decorator of mine, or a cap.
+12. A table in a file that's read gets the same dates as it would if it were written in the script.
+13. `--data` only takes a change off the calendar if a file that was read rules it out.
+14. My data files are never changed, and none outside the folders that I gave is read. Without `--data`, none is opened.
 
-Rules 3, 7, 9, 10 and 11 hold only within the limits that README.md gives.
+Rules 3, 7, 9, 10, 11 and 12 hold only within the limits that README.md gives.
 
 ## Other rules
 - "For good" means that the condition stays as it is for at least 15,000 days (41 years), which is longer than any wait for a given date to fall on a given weekday.
@@ -32,10 +35,10 @@ Rules 3, 7, 9, 10 and 11 hold only within the limits that README.md gives.
 - A lookup whose key is capped by `min`, also by `get` or `in`, runs out on the first day from which the clock's key stays above the cap for good, unless it has already run out. So `RATES[min(today, END).year]` runs out when END's year ends, and a capped weekday or month never does. A branch that uses it keeps its own line on that day.
 - Any other value that changes with no branch, such as the closing time in `now.hour < CLOSING[year]`, isn't listed.
 - A loop's rows that each match for less than a year count as one table, which is possible if any row is. It goes on while a longer row matches, but not for one that comes round again. Rows that switch for good, such as permits with end dates, are each listed.
-- Where a loop's turns differ only in how far they shift the clock, a switch for good, a rhythm's start or a table's end is listed once, on its earliest day. For a table, that may be under "Already run out". For a branch, it's the earliest that the calendar covers. Separate written deadlines keep a line each, and so do turns that shift the deadline.
-- A table only skips a year if it lacks one of those that it's asked about, however the clock is shifted. A loop that looks ahead lists that once, for the turn that's nearest to today.
+- Where a loop's turns differ only in how far they shift the clock, each change is listed once, as the turn that meets it first has it. That goes for a switch for good, a period's or a rhythm's start, a table's beginning and end, and a gap that raises. For a table, that may be under "Already run out". For a branch, it's the earliest that the calendar covers. Separate written deadlines keep a line each, and so do turns that shift the deadline.
+- A table only skips a year if it lacks one of those that it's asked about, however the clock is shifted. Unless it raises, a loop that looks ahead lists that once, for the turn that's nearest to today.
 - A branch isn't listed on a day when a table that it uses is, nor for a passing change at that table's first entry. A lookup that's asked about several days is listed for the first on which it runs out.
-- A change that the script can't reach, as another test of the clock or a constant prevents it, isn't listed.
+- A change that the script can't reach, as another test of the clock or a constant prevents it, isn't listed. That includes a decorator's own test, as with a function's test of 2030 under `@until(date(2028, 6, 30))`.
 - A test between two readings of the day that would never change if both were made on the same day, such as `today != last_day`, is a timeout. It may go either way, and what's only reached through it, such as what a daily job does, is possible. A test that would be such a timeout but for a written date, as in `today >= min(start + WAIT, END)`, is one too, and that date is listed as possible. In other tests, a day that was read earlier is taken for today.
 - What raises again and again, such as `today.replace(year=today.year + 1)` on 29 February, is a rhythm, and is listed with its next day. To a condition or a table that uses a date that doesn't exist, that day counts as the day before does, so it neither makes a change nor interrupts one.
 - A handler or a `finally` block sees the variables as they were at any step of the `try` that may have raised. A step may raise if it gives unknown data. `contextlib.suppress` counts as a `try`.
@@ -63,6 +66,13 @@ Rules 3, 7, 9, 10 and 11 hold only within the limits that README.md gives.
 - If a wrapper isn't seen to call its function, the call is read as if it weren't decorated. If the wrapper turns the arguments or the result into unknown data, they possibly stay what they were.
 - What's in a function or a method that unknown data picks from several is possible.
 - In a folder, a script is a .py or .pyw file, or one with no extension whose `#!` line names Python. Hidden names, site-packages, dist-packages, node_modules and links to folders are passed over. A folder with no script is an error.
+- A script that's given by itself has no data files, unless they're in a folder that's given too. A link that leads out of its folder is `missing`.
+- A file whose name is a setting's or an option's default is read, and what it holds is possible.
+- A name that's written to means the file that reading it would find. A file that's opened in an unknown mode counts as written.
+- A test of whether a file exists is only true if the file is `read`. For one that no script opens, such as a flag, it's unknown data.
+- In a `try` that opens a file that's read, a handler is only reached if something else in it may raise. Printing and logging aren't taken to.
+- A name from the clock is no table if the scripts write any of its files under a name from the clock, or write one that isn't there yet. A file of it that's only written under a fixed name is an entry that holds unknown data.
+- A file of a table that's named from the clock is only named as `broken` if it's found on one of the calendar's days.
 - A script has to parse in the Python that the command was built with.
 - A script's top level, and each function that nothing calls, is followed for a million steps. One that needs more is named, and the calendar is incomplete. Each try of a wrapper that retries counts, so several of those inside each other can use them up.
 - The calendar has to lie between the years 43 and 9957, since 41 years on each side of it are evaluated too.
