@@ -97,9 +97,9 @@ pub fn of(trace: Trace, horizon: Horizon) -> Calendar {
   }
 }
 
-// A loop that looks ahead meets one deadline in each of its turns, and the earliest stands for all.
+// A loop that looks ahead meets each change in each of its turns, and the earliest stands for all.
 fn first_turns_only(entries: [Entry], sites: [Site]) -> List<Entry> {
-  // An entry is only dropped if it's final, and a like one of its series is kept that's no later.
+  // An entry is only dropped if a like one of its series is kept that's no later.
   claim every entry in entries {
     result.has(entry) or any kept in result {
       turn_of(entry, sites) is not none
@@ -137,19 +137,21 @@ fn first_turns_only(entries: [Entry], sites: [Site]) -> List<Entry> {
   })
 }
 
-// What the entries that say the same in each turn of a loop have in common.
-type Turn { series: SiteId, is_loss: Bool, is_possible: Bool }
+// What the entries that say the same in each turn of a loop have in common. A final one has no
+// rank.
+type Turn { series: SiteId, rank: Int?, is_loss: Bool, is_possible: Bool }
 
 fn turn_of(entry: Entry, sites: [Site]) -> Turn? {
+  // A passing change never stands in for a final one, nor for another of its own turn's.
   claim if result is some(turn) {
-    entry.is_final
+    (if entry.is_final { turn.rank is none } else { turn.rank == entry.rank })
       and sites[entry.site].series == turn.series
       and entry.is_possible == turn.is_possible
   }
 
-  if not entry.is_final { return none }
   Turn {
     series: try sites[entry.site].series,
+    rank: if entry.is_final { none } else { entry.rank },
     is_loss: entry.change.is_loss(),
     is_possible: entry.is_possible,
   }

@@ -14,6 +14,7 @@ pub type Entry {
   pub readonly change: Change,
   pub readonly comes_back: Bool,  // Whether the next change is undone in its turn.
   pub readonly is_final: Bool,    // Whether it's for good, or begins a rhythm that is.
+  pub readonly rank: Int = 0,     // How many changes come before it, in each turn of a loop.
   pub readonly is_possible: Bool,
   pub readonly is_table: Bool = false,
   pub readonly exception: Exception? = none,  // What the site raises from this day on.
@@ -124,11 +125,25 @@ pub fn Subject.lacks_a_year(self, timeline: Timeline, day: Day) -> Bool {
   timeline.is_lasting(day, site.days_ahead) and (is_nearest or timeline.is_for_good(day))
 }
 
+// Lists the days of its changes, for ranking those of a loop's turns. The first of the evaluated
+// days are left out, since a turn that looks ahead doesn't have all that the others have there.
+fn Subject.ranked_days(self, timeline: Timeline) -> List<Day> {
+  site = @trace.sites[@id]
+  if site.series is none { return [] }
+  timeline.change_days().filter(day => day + site.days_ahead >= margin_days / 4)
+}
+
 // The days on which the tables that a condition uses are listed, and those on which they only
 // start or pause.
 pub data TableDays { listed: List<Day>, passing: List<Day> }
 
-fn entry_on(day: Day, timeline: Timeline, site: SiteId, is_uncertain: Bool) -> Entry? {
+fn entry_on(
+  day: Day,
+  timeline: Timeline,
+  site: SiteId,
+  is_uncertain: Bool,
+  ranked: [Day],
+) -> Entry? {
   claim (result is not none) == timeline.changes_on(day)
   claim if result is some(entry) {
     entry.site == site
@@ -145,6 +160,7 @@ fn entry_on(day: Day, timeline: Timeline, site: SiteId, is_uncertain: Bool) -> E
     site,
     comes_back: change.until is some(next) and timeline.change_on(next)?.until is not none,
     is_final: change.until is none or timeline.keeps_changing(),
+    rank: ranked.partition_point(other => other < day),
     is_possible: is_uncertain or change.before.is_unknown or change.after.is_unknown,
     change,
   }
@@ -234,6 +250,7 @@ pub fn of_condition(
     every entry in result { entry.is_possible }
   }
 
+  ranked = subject.ranked_days(timeline)
   var entries = List<Entry>()
   for day in days_to_list(timeline) {
     is_left_to_table =
@@ -241,7 +258,8 @@ pub fn of_condition(
     if is_left_to_table or involves_exception(timeline, day) { continue }
     if subject.notices(timeline.horizon, day) {
       entries.push(
-        entry_on(day, timeline, subject.id, subject.is_uncertain) else panic("it's a change")
+        entry_on(day, timeline, subject.id, subject.is_uncertain, ranked)
+          else panic("it's a change")
       )
     }
   }
@@ -329,11 +347,12 @@ pub fn of_table(subject: Subject, timeline: Timeline) -> List<Entry> {
   }
 
   horizon = timeline.horizon
-  can_raise = subject.trace.sites[subject.id].role.raising_value() is not none
-  has_gaps = can_raise and not timeline.keeps_changing()
+  site = subject.trace.sites[subject.id]
+  has_gaps = site.role.raising_value() is not none and not timeline.keeps_changing()
+  ranked = subject.ranked_days(timeline)
   var entries = List<Entry>()
   for day in 1..horizon.end() {
-    entry = entry_on(day, timeline, subject.id, subject.is_uncertain) else continue
+    entry = entry_on(day, timeline, subject.id, subject.is_uncertain, ranked) else continue
     if involves_exception(timeline, day) { continue }
     until = entry.change.until else horizon.size
     is_noticed = if entry.change.is_loss() {
@@ -342,7 +361,7 @@ pub fn of_table(subject: Subject, timeline: Timeline) -> List<Entry> {
     } else {
       horizon.covers(day)
         and timeline.is_quiet_before(day)
-        and timeline.is_lasting(day)
+        and timeline.is_lasting(day, if site.series is none { 0 } else { site.days_ahead })
         and subject.is_reached(horizon, horizon.start(), horizon.size)
     }
 

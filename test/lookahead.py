@@ -2,7 +2,8 @@
 """Makes up loops that shift the clock, and has Python find the day on which each turn last changes.
 
 Each written deadline and each table has one line, on the earliest of those days. A table has one more
-just if it has no entry in a year between two others."""
+just if it has no entry in a year between two others. So has each start of a period, and each gap
+that raises."""
 import os
 import random
 import re
@@ -61,16 +62,42 @@ def draw():
     return PREAMBLE + values.replace("datetime.", "") + loop + "\n", sorted(days), gaps
 
 
-wrong = []
-for _ in range(100):
-    script, days, gaps = draw()
+def draw_passing():
+    """Returns a script with a period, a table that begins or gaps that raise, and all of its dates."""
+    shifts = sorted(rng.sample([-30, -1, 0, 1, 2, 7, 30, 200], 3))
+    start = date(2029, rng.randint(1, 12), rng.randint(1, 28))
+    end = start + timedelta(days=rng.randint(400, 900))
+    years = [2029, *sorted(rng.sample(range(2030, 2034), 2))]
+    body, days = rng.choice([
+        (f"if {start!r} <= day < {end!r}: pass", [start, end]),
+        ("if day.year in [2029, 2030]: pass", [date(2029, 1, 1), date(2031, 1, 1)]),
+        (f"print({dict.fromkeys([*range(2020, 2029), *years], 1)}[day.year])",
+         [date(year + 1, 1, 1) for year in years if year + 1 not in years]),
+    ])
+    loop = re.sub(r"^( *)BODY", lambda found: indent(body, found[1]), rng.choice(LOOPS), flags=re.M)
+    script = PREAMBLE + loop.replace("SHIFTS", str(shifts)).replace("datetime.date(", "date(") + "\n"
+    return script, [str(day - timedelta(days=max(shifts))) for day in days]
+
+
+def calendar(script):
     with open("sign.py", "w") as file:
         file.write(script)
     command = [os.environ["PROGRAM"], "--from", "2027-01-08", "--years", "8", "sign.py"]
     report = subprocess.run(command, check=True, capture_output=True, text=True).stdout
-    lines = re.findall(r"^  (\d\S+)  \S+  (.*?):", report, re.M)
+    return report, re.findall(r"^  (\d\S+)  \S+  (.*?):", report, re.M)
+
+
+wrong = []
+for _ in range(100):
+    script, days, gaps = draw()
+    report, lines = calendar(script)
     final = sorted(day for day, words in lines if re.search("for good|runs out", words))
     if final != days or len(lines) != len(days) + gaps:
         wrong.append(f"{script}\ngives\n{report}\nbut should have {days} and {gaps} gaps")
+for _ in range(40):
+    script, days = draw_passing()
+    report, lines = calendar(script)
+    if [day for day, _ in lines] != days:
+        wrong.append(f"{script}\ngives\n{report}\nbut should have {days}")
 if wrong:
-    sys.exit(f"{min(wrong, key=len)}\n{len(wrong)} of 100 loops are listed wrongly")
+    sys.exit(f"{min(wrong, key=len)}\n{len(wrong)} of 140 loops are listed wrongly")

@@ -275,3 +275,32 @@ test "a while loop that looks ahead has the calendar of the for loop" {
     "for n in range(30):\n  day = today + timedelta(days=n)\n  {body}\ntoday.year > 2030"
   )
 }
+
+fn looking_ahead(setup: Str, use: Str) -> List<Text> {
+  findings("{setup}\nfor n in range(14):\n  day = today + timedelta(days=n)\n  {use}")
+    .map(line => Text(line.cut(':').0))
+}
+
+test "a loop that looks ahead lists each period's start once" {
+  setup = "A, B, C, D = date(2029, 3, 1), date(2031, 3, 1), date(2033, 3, 1), date(2035, 3, 1)"
+  expect looking_ahead(setup, "A <= day <= B")
+    == ["2029-02-16 becomes true through 2031-02-16", "2031-02-17 becomes false for good"]
+  expect looking_ahead(setup, "A <= day <= B or C <= day <= D").map(line => line.first_bytes(10))
+    == ["2029-02-16", "2031-02-17", "2033-02-16", "2035-02-17"]
+}
+
+test "a loop that looks ahead lists a table's beginning once" {
+  expect looking_ahead("", "day.year in [2029]")
+    == ["2028-12-19 table begins", "2029-12-19 table runs out"]
+}
+
+test "a loop that looks ahead lists each gap that raises once" {
+  expect looking_ahead("T = \{2027: 1, 2029: 2, 2031: 3}", "T[day.year]") == [
+    "2027-12-19 table has no entry through 2028-12-18, and raises KeyError",
+    "2029-12-19 table has no entry through 2030-12-18, and raises KeyError",
+    "2031-12-19 table runs out, and raises KeyError",
+  ]
+  expect findings(
+    "for n in range(2): \{2027: 1, 2028: 1, 2029: 2, 2031: 3, 2032: 3}[today.year + n]"
+  ).map(line => line.first_bytes(10)) == ["2029-01-01", "2032-01-01"]
+}
