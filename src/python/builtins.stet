@@ -7,45 +7,51 @@ import ./texts
 import ./value { Collection, Kind, Value, bool_or_unknown, collect, order }
 
 // Parameters of "*" stand for any number of arguments, given by position.
-pub table Builtin | python: Str        | parameters: Str {
-  to_int          | "int"              | "x"
-  to_float        | "float"            | "x"
-  to_text         | "str"              | "x"
-  to_bool         | "bool"             | "x"
-  to_list         | "list iter"        | "*"
-  to_tuple        | "tuple"            | "*"
-  to_set          | "set frozenset"    | "*"
-  to_dict         | "dict"             | "*"
-  length          | "len"              | "x"
-  absolute        | "abs"              | "x"
-  same_number     | ".real .numerator" | "self"
-  round           | "round"            | "x"
-  divmod          | "divmod"           | "x y"
-  least           | "min"              | "*"
-  greatest        | "max"              | "*"
-  any_true        | "any"              | "items"
-  all_true        | "all"              | "items"
-  next            | "next"             | "*"
-  sorted          | "sorted"           | "items reverse"
-  reversed        | "reversed"         | "items"
-  range           | "range"            | "start stop step"
-  enumerate       | "enumerate"        | "items start"
-  zip             | "zip"              | "*"
-  keys            | ".keys()"          | "self"
-  values          | ".values()"        | "self"
-  items           | ".items()"         | "self"
-  duplicate       | ".copy()"          | "self"
-  position        | ".index()"         | "self item"
-  starts_with     | ".startswith()"    | "self prefix"
-  split           | ".split()"         | "self sep"
-  upper           | ".upper()"         | "self"
-  strip           | ".strip()"         | "self"
-  lower           | ".lower()"         | "self"
-  fill_fields     | ".format()"        | "*"
-  format          | "format"           | "x spec"
-  extended        | ""                 | "table items"
-  with_entry      | ""                 | "table entry"
-  is_a            | ""                 | "x type"
+pub table Builtin | python: Str            | parameters: Str {
+  to_int          | "int"                  | "x"
+  to_float        | "float"                | "x"
+  to_text         | "str"                  | "x"
+  to_bool         | "bool"                 | "x"
+  to_list         | "list iter"            | "*"
+  to_tuple        | "tuple"                | "*"
+  to_set          | "set frozenset"        | "*"
+  to_dict         | "dict"                 | "*"
+  length          | "len"                  | "x"
+  absolute        | "abs"                  | "x"
+  same_number     | ".real .numerator"     | "self"
+  round           | "round"                | "x"
+  divmod          | "divmod"               | "x y"
+  least           | "min"                  | "*"
+  greatest        | "max"                  | "*"
+  any_true        | "any"                  | "items"
+  all_true        | "all"                  | "items"
+  next            | "next"                 | "*"
+  sorted          | "sorted"               | "items reverse"
+  reversed        | "reversed"             | "items"
+  range           | "range"                | "start stop step"
+  enumerate       | "enumerate"            | "items start"
+  zip             | "zip"                  | "*"
+  keys            | ".keys()"              | "self"
+  values          | ".values()"            | "self"
+  items           | ".items()"             | "self"
+  duplicate       | ".copy()"              | "self"
+  position        | ".index()"             | "self item"
+  starts_with     | ".startswith()"        | "self prefix"
+  split           | ".split()"             | "self sep maxsplit"
+  split_lines     | ".splitlines()"        | "self"
+  partition       | ".partition()"         | "self sep"
+  join            | ".join()"              | "self items"
+  is_digits       | ".isdigit()"           | "self"
+  upper           | ".upper()"             | "self"
+  strip           | ".strip() str.strip"   | "self chars"
+  strip_start     | ".lstrip() str.lstrip" | "self chars"
+  strip_end       | ".rstrip() str.rstrip" | "self chars"
+  lower           | ".lower()"             | "self"
+  fill_fields     | ".format()"            | "*"
+  format          | "format"               | "x spec"
+  extended        | ""                     | "table items"
+  with_entry      | ""                     | "table entry"
+  is_a            | ""                     | "x type"
 }
 
 // A longer range is a counter and not a table, so it's left unknown.
@@ -69,7 +75,8 @@ pub fn call(builtin: Builtin, arguments: [Value]) -> Value? {
     :to_tuple => collect(:tuple, try items_of(first))
     :to_set => collect(:set, try items_of(first))
     :to_dict => try to_dict(first)
-    :length => :int((try known_items(first)).size)
+    :length =>
+      :int(if first is :text(text) { text.char_count() } else { (try known_items(first)).size })
     :absolute => {
       zero = if first is :delta(_) { Value.delta(0) } else { Value.int(0) }
       if try order(first, zero) < 0 { calculate(:subtract, zero, first) } else { first }
@@ -119,10 +126,29 @@ pub fn call(builtin: Builtin, arguments: [Value]) -> Value? {
         :unsure => return none
       }
     }
-    :starts_with => :bool((try first.as_text()).starts_with(try arguments[1].as_text()))
-    :split => try split(try first.as_text(), arguments[1])
+    :starts_with => {
+      text = try first.as_text()
+      prefixes = try texts_of(items_of(arguments[1]) else arguments[1..])
+      :bool(prefixes.any(prefix => text.starts_with(prefix)))
+    }
+    :split => try texts.split(try first.as_text(), arguments[1], arguments[2])
+    :split_lines => texts.split_lines(try first.as_text())
+    :partition => try texts.partition(try first.as_text(), try arguments[1].as_text())
+    :join => try texts.join(try first.as_text(), try texts_of(try items_of(arguments[1])))
+    :is_digits => {
+      text = try first.as_text()
+      if not text.bytes.all(byte => byte.is_digit() or byte >= 0x80) { return :bool(false) }
+      if text.is_ascii() { :bool(not text.is_empty()) } else { return none }
+    }
     :upper => :text(unicode.upper(try first.as_text()))
-    :strip => :text((try first.as_text()).trim())
+    :strip | :strip_start | :strip_end => :text(
+      try texts.strip(
+        try first.as_text(),
+        arguments[1],
+        at_start: builtin != :strip_end,
+        at_end: builtin != :strip_start,
+      )
+    )
     :lower => :text(unicode.lower(try first.as_text()))
     :fill_fields => :text(try texts.fill_fields(try first.as_text(), arguments[1..]))
     :format => :text(
@@ -144,6 +170,11 @@ fn is_a(value: Value, type_name: Str) -> Bool? {
 
 fn items_of(value: Value) -> [Value]? {
   if value is :collection(collection) { collection.items } else { none }
+}
+
+pub fn texts_of(values: [Value]) -> List<Str>? {
+  found = values.filter_map(value => value.as_text())
+  if found.size == values.size { found } else { none }
 }
 
 // An unknown item may stand for several that were added to a table, or be the same as another.
@@ -229,17 +260,6 @@ fn range(arguments: [Value]) -> Value? {
 fn zip(columns: [List<Value>]) -> Value? {
   size = try columns.map(column => column.size).min()
   collect(:list, List.filled_by(size, row => collect(:tuple, columns.map(column => column[row]))))
-}
-
-fn split(text: Str, separator: Value) -> Value? {
-  if separator.as_text() == "" { return none }
-  pieces = if separator == :null {
-    text.words().list()
-  } else {
-    text.split_text(try separator.as_text())
-  }
-
-  collect(:list, pieces.map(piece => Value.text(piece)))
 }
 
 pub table conversion_to(kind: Kind) -> Builtin {

@@ -2,6 +2,11 @@
 import ./value { Search, Value, collect }
 
 pub fn search(container: Value, key: Value) -> Search {
+  if container is :text(text) and key is :int(index) {
+    size = text.char_count()
+    return if -size <= index < size { :found(index.floor_mod(size)) } else { :missing }
+  }
+
   :collection(collection) = container else return :unsure
   if collection.kind == :dict { return collection.find(key) }
   index = key.integer() else return :unsure
@@ -26,6 +31,11 @@ pub fn has_key(container: Value, key: Value) -> Value {
 }
 
 pub fn subscript(container: Value, key: Value) -> Value {
+  if container is :text(text) and key is :int(_) {
+    :found(at) = search(container, key) else return :raised(:index_error)
+    return :text("{text.char_list()[at]}")
+  }
+
   :collection(collection) = container else return :unknown
   is_dict = collection.kind == :dict
   match search(container, key) {
@@ -38,9 +48,9 @@ pub fn subscript(container: Value, key: Value) -> Value {
 // `container[start:stop]`, where a bound that's left out is null.
 pub fn slice(container: Value, start: Value, stop: Value) -> Value? {
   match container {
-    :text(text) if text.is_ascii() => {
-      (from, to) = try bounds(text.size, start, stop)
-      :text(text[from..to])
+    :text(text) => {
+      (from, to) = try bounds(text.char_count(), start, stop)
+      :text(text.first_chars(to)[text.first_chars(from).size..])
     }
     :collection(collection) if collection.is_ordered() => {
       var (from, to) = try bounds(collection.items.size, start, stop)

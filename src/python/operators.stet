@@ -11,7 +11,7 @@ pub const latest_datetime = 253_402_300_799_999_999
 
 // A loop can double a text or a list far more often here than it would in a real run. So one that
 // would be longer than this is unknown.
-const max_joined_size = 1_000_000
+pub const max_joined_size = 1_000_000
 
 // A list that's repeated to more than a year's days is a buffer and not a table, so it's unknown.
 const max_repeated_size = 400

@@ -55,6 +55,7 @@ fn Tracer.item_at(edit self, table: TermId, at: Int) -> TermId {
 
 // A sequence's length, which is a constant wherever it can be.
 fn Tracer.length(edit self, table: TermId) -> TermId {
+  if @sample(table) is :text(_) { return @terms.opaque([table]) }  // To `match`, it's no sequence.
   pieces = @spread(table)
   if leading(pieces).size < pieces.size { return @terms.apply(:builtin(:length), [table]) }
   size = @terms.constant(:int(pieces.size))
