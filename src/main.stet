@@ -1,9 +1,11 @@
-// expiry-calendar [--from DATE] [--years N] PATH...
+// expiry-calendar [--from DATE] [--years N] [--data] PATH...
 import cli
 import io
 import system
 import time { Date }
 import zone
+import ./data_files { Listing }
+import ./finder
 import ./horizon { Horizon }
 import ./report
 import ./sources
@@ -17,6 +19,7 @@ data Options {
   paths: Paths,       // scripts, or folders to search for them
   from: Date?,        // the calendar's first day, as YYYY-MM-DD (default: today)
   years: Years = 20,  // how many years it covers
+  data: Bool,         // also read the files that the scripts read
 }
 
 Options is cli.Cli { paths as "PATH", from as "--from DATE", years as "--years N" }
@@ -37,7 +40,14 @@ fn main() -> u8 {
   for problem in found.problems { _ = complain(1, problem) }
   if found.scripts.is_empty() { return 1 }
 
-  traces = tracer.traces(found.scripts, horizon)
+  (traces, files) = if options.data {
+    finder.traces(found, horizon)
+  } else {
+    (tracer.traces(found.scripts, horizon), List<Listing>())
+  }
+
+  broken = files.filter_map(file => "{file.path}: {try file.problem}")
+  for problem in broken { _ = complain(1, problem) }
   cut_short = Set.of(traces.flat_map(trace => trace.cut_short))
   for script in cut_short {
     _ = complain(
@@ -46,8 +56,8 @@ fn main() -> u8 {
     )
   }
 
-  var text = report.text(traces, horizon, found.scripts)
-  is_complete = found.problems.is_empty() and cut_short.is_empty()
+  var text = report.text(traces, horizon, found.scripts) + report.files_text(files)
+  is_complete = found.problems.is_empty() and broken.is_empty() and cut_short.is_empty()
   if not is_complete {
     text.add("\nThis calendar is incomplete, as not everything could be read.\n")
   }

@@ -66,3 +66,123 @@ test "a folder without scripts doesn't pass for one without changes" with scenar
     }
   })
 }
+
+fn run_on(files: [(Str, Str)], options: Str = "--data shop") -> CommandResult {
+  var result = CommandResult {}
+  scenarios.run(main, autostart: false, files: [], () => {
+    for (path, text) in files { write_file(path, text) }
+    result = run_command("--from 2027-01-09 {options}")
+  })
+
+  result
+}
+
+const preamble = "import csv, json, os, shutil; from datetime import date; from pathlib import Path; today = date.today()\n"
+
+// The calendar's lines for shop/door.py beside these files, without their places and quotes.
+fn lines_for(script: Str, files: [(Str, Str)]) -> List<Text> {
+  source = preamble + script
+  run_on(files + [("shop/door.py", source[..])]).stdout
+    .lines()
+    .filter(line => line.starts_with(" "))
+    .map(line => {
+      (start, end) = line.cut_text("shop/door.py:")
+      words = (end else "").cut(' ').1 else ""
+      (start + if words.contains(": ") { words.cut_last(':').0 } else { "" }).words()
+        .list()
+        .join(" ")
+    })
+}
+
+const days = "day\r\n2027-12-25\r\n2028-12-25\r\n"
+
+test "text is followed, whether it's read whole or by lines" with scenarios {
+  reading = each(
+    "days = f.read().split()",
+    "days = [line.rstrip('\\n') for line in f.readlines()]",
+    "days = set(map(str.strip, f))",
+    "next(f); days = [str(date.fromisoformat(line[:10])) for line in f]",
+    "f.readline(); f.seek(0); days = f.read().splitlines()[1:]; f.close()",
+    "head, *days = [line.strip() for line in f]",
+    "days = []\nwhile line := f.readline(): days.append(line.strip())",
+    "days = []\nwhile True:\n  line = f.readline()\n  if not line: break\n  days.append(line[:10])",
+    "for line in f:\n  if line.startswith('day'): break\ndays = [str(date.fromisoformat(x.strip())) for x in f]",
+    "for line in f: days = [next(f)[:10], next(f)[:10]]",
+  )
+  expect lines_for("f = open('days.txt')\n{reading}\nstr(today) in days", [("shop/days.txt", days)])
+    == ["2028-12-26 table runs out", "read shop/days.txt"]
+}
+
+test "a search of a file's lines is a lookup" with scenarios {
+  search = each(
+    "for line in f:\n    if line.strip() == str(today): return True",
+    "while line := f.readline():\n    if line.strip() == str(today): return True",
+    "return str(today) + '\\n' in f",
+  )
+  expect lines_for("def closed(f):\n  {search}\nwith open('days.txt') as f: closed(f)", [
+    ("shop/days.txt", days),
+  ]) == ["2028-12-26 table runs out", "read shop/days.txt"]
+}
+
+test "no file is read unless that's asked for" with scenarios {
+  script = preamble + "str(today) in open('days.txt').read().split()"
+  report = run_on([("shop/door.py", script), ("shop/days.txt", days)], "shop").stdout
+  expect report.contains("No date") and not report.contains("Data files")
+}
+
+test "a name is looked for beside the script and above it, but only in the given folders"
+    with scenarios {
+  script = "for name in ['a', 'b', 'c', '../../c', '../b', '/c']: open(name)"
+  files: List<(Str, Str)> = [
+    ("shop/bin/door.py", script),
+    ("shop/bin/a", ""),
+    ("shop/a", ""),
+    ("shop/b", ""),
+    ("c", ""),
+  ]
+  expect run_on(files).stdout.ends_with(
+    "Data files\n  missing  ../../c\n  missing  /c\n  missing  c\n  read     shop/b\n  read     shop/bin/a\n"
+  )
+  expect not run_on(files, "--data shop/bin/door.py").stdout.contains("read")
+}
+
+test "a file may name another" with scenarios {
+  script = "str(today) in open(open('which').read().strip()).read().split()"
+  expect lines_for(script, [("shop/which", "\u{feff}days.txt\n"), ("shop/days.txt", days)])
+    == ["2028-12-26 table runs out", "read shop/days.txt", "read shop/which"]
+}
+
+test "a file that a setting names by default gives a possible date" with scenarios {
+  script = "str(today) in open(os.getenv('DAYS', 'days.txt')).read().split()"
+  expect lines_for(script, [("shop/days.txt", days)])
+    == ["2028-12-26 possible: table runs out", "read shop/days.txt"]
+}
+
+test "a file of over 100,000 bytes stays unknown data" with scenarios {
+  script = "str(today) in open('days.txt').read().split()"
+  expect lines_for(script, [("shop/days.txt", "2028-12-25".pad_end(100_000))])
+    == ["2028-12-26 table runs out", "read shop/days.txt"]
+  expect lines_for(script, [("shop/days.txt", "2028-12-25".pad_end(100_001))])
+    == ["possible", "large shop/days.txt"]
+}
+
+test "a file that isn't UTF-8 is named, and the calendar is incomplete" with scenarios {
+  with_shop(() => {
+    write_file("shop/licence.py", "open('days.txt')")
+    write_file("shop/days.txt", [0xa3])
+    expect run_command("--from 2027-01-08 --data shop") == CommandResult {
+      exit_code: 1,
+      stdout: "No changes from 2027-01-08 to 2047-01-07\n\nData files\n  broken  shop/days.txt\n"
+        + "\nThis calendar is incomplete, as not everything could be read.\n",
+      stderr: "expiry-calendar: shop/days.txt: it isn't UTF-8\n",
+    }
+  })
+}
+
+test "a main loop that reads a file's first line on each turn is followed as any other"
+    with scenarios {
+  script =
+    "while True:\n  f = open('days.txt'); next(f)\n  today > date.fromisoformat(next(f).strip())"
+  result = run_on([("shop/door.py", preamble + script), ("shop/days.txt", days)])
+  expect result.exit_code == 0 and result.stdout.count("2027-12-26") == 1
+}

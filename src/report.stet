@@ -1,6 +1,7 @@
 // Writes a calendar as text, with a line for each finding.
 import printf
 import ./calendar
+import ./data_files { Listing }
 import ./horizon { Horizon }
 import ./picks { Entry }
 import ./python/value { Exception }
@@ -48,6 +49,17 @@ pub fn text(traces: [Trace], horizon: Horizon, scripts: [Script]) -> Text {
     section("Rhythms, which don't expire", in_order_of_place(rhythms), scripts),
   ]
   sections.filter_map(each_section => each_section).join("\n")
+}
+
+// The last section, which is left out if it's empty.
+pub fn files_text(files: [Listing]) -> Text {
+  width = files.map(file => file.word.size).max() else return ""
+  "\nData files\n"
+    + files
+      .map(file => {
+        "  {file.word.pad_end(width)}  {printf.replace_control_chars(file.path)}\n"
+      })
+      .join("")
 }
 
 // Leaves out what only puts a line's change in other words.

@@ -4,8 +4,13 @@ import io
 import ./sites { Script }
 import ./syntax { Parser }
 
+// A folder that was given. `prefix` is what its files' names are shown with.
+pub data Folder { path: Path, prefix: Text, location: Text }
+
 pub type Sources {
   pub readonly scripts: List<Script> = [],
+  pub readonly locations: List<Text> = [],  // Where each script really is.
+  pub readonly folders: List<Folder> = [],
   pub readonly problems: List<Text> = [],  // Each says why something wasn't read.
   seen: Set<(Int, Int)> = Set(),           // The device and inode of each file so far.
 }
@@ -25,6 +30,7 @@ fn Sources.add_named(edit self, file: cli.File) {
   }
 
   prefix = "{file.text().trim_end_chars("/")}/".trim_prefix("./")
+  @folders.push(Folder { path: file.path(), prefix, location: io.real_path(file.path()) })
   entries = io.walk(
     file.path(),
     enter: below => is_searched(below),
@@ -76,5 +82,7 @@ fn Sources.add_script(edit self, name: Str, path: Path) {
     return @problems.push("{name}{line}: {e.message}")
   }
 
+  // A script that comes through a pipe isn't anywhere.
+  @locations.push(io.real_path(path) catch _ { "/" })
   @scripts.push(Script { path: name, syntax: Frozen.of(syntax) })
 }

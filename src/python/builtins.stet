@@ -49,6 +49,7 @@ pub table Builtin | python: Str            | parameters: Str {
   lower           | ".lower()"             | "self"
   fill_fields     | ".format()"            | "*"
   format          | "format"               | "x spec"
+  file_lines      | ""                     | "text keeps_ends"
   extended        | ""                     | "table items"
   with_entry      | ""                     | "table entry"
   is_a            | ""                     | "x type"
@@ -133,6 +134,7 @@ pub fn call(builtin: Builtin, arguments: [Value]) -> Value? {
     }
     :split => try texts.split(try first.as_text(), arguments[1], arguments[2])
     :split_lines => texts.split_lines(try first.as_text())
+    :file_lines => texts.file_lines(try first.as_text(), try arguments[1].truth())
     :partition => try texts.partition(try first.as_text(), try arguments[1].as_text())
     :join => try texts.join(try first.as_text(), try texts_of(try items_of(arguments[1])))
     :is_digits => {

@@ -127,6 +127,20 @@ pub fn split_lines(text: Str) -> Value {
   collect(:list, lines)
 }
 
+// The lines that an open file gives. Unless their ends are kept, each ends in "\n".
+pub fn file_lines(text: Str, keeps_ends: Bool) -> Value {
+  whole = if keeps_ends { Text(text) } else { text.replace("\r\n", "\n").replace("\r", "\n") }
+  var lines = List<Str>(), start = 0
+  for at, byte in whole.bytes {
+    if byte == '\n' or (byte == '\r' and whole.get(at + 1) != '\n') or at == whole.size - 1 {
+      lines.push(whole[start..at + 1])
+      start = at + 1
+    }
+  }
+
+  list_of(lines)
+}
+
 pub fn partition(text: Str, separator: Str) -> Value? {
   if separator.is_empty() { return none }
   (before, after) = text.cut_text(separator)

@@ -64,7 +64,7 @@ fn unwritten_value(slot: Slot) -> TermId? {
   match slot {
     :exit(_, _) => no
     :contents(original) => original
-    :variable(_, _) | :entry(_) | :result(_) => none
+    :variable(_, _) | :entry(_) | :position(_) | :result(_) => none
   }
 }
 

@@ -173,7 +173,11 @@ fn Tracer.with_entry(edit self, table: TermId, key: TermId, value: TermId) -> Te
 }
 
 fn Tracer.extended(edit self, table: TermId, more: TermId) -> TermId {
-  stored = if @terms.get(more).is_timed { @terms.outlined(more) else unknown } else { more }
+  stored = if @terms.get(more).is_timed {
+    @terms.outlined(more) else unknown
+  } else {
+    @unread(more)
+  }
 
   items = if @terms.is_unknown(stored) { @terms.unknown_table(:dict, unknown) } else { stored }
   @terms.apply(:builtin(:extended), [table, items])

@@ -89,7 +89,8 @@ fn Tracer.follow_comparison(
 ) -> TermId {
   var left = @follow(first), whole: TermId? = none
   for link in links {
-    right = @follow(link.right)
+    operand = @follow(link.right)
+    right = if link.comparator == :within { @unread(operand) } else { operand }
     if links.size == 1
         and link.comparator == :within
         and @ask_instance(span, right, "__contains__", left) is some(has) {
@@ -144,7 +145,9 @@ fn Tracer.attribute(edit self, owner: TermId, name: Str) -> TermId {
     none => @call_library(".{name}", Arguments { positional: [owner] }) else unknown
   }
 
-  @read_entry(owner, :attribute(name), found)
+  value = @read_entry(owner, :attribute(name), found)
+  prefix = copy @dotted_names.get(owner) else return value
+  @called(value, "{prefix}.{name}")
 }
 
 fn Tracer.follow_call(edit self, span: Span, call: Call) -> TermId {
@@ -177,6 +180,7 @@ fn Tracer.call_on(
       else @call(span, @attribute(receiver, name), arguments)
   }
 
+  if @call_file_method(receiver, name, arguments) is some(result) { return result }
   result = @change_by_method(span, owner, receiver, name, arguments)
     else @call_method(span, receiver, name, arguments)
   if name is not ("get" | "pop" | "setdefault") { return result }
@@ -214,7 +218,7 @@ fn Tracer.call_method(
 }
 
 fn Tracer.call_watched(edit self, span: Span, name: Str, arguments: Arguments) -> TermId? {
-  result = try @call_library(name, arguments)
+  result = try @call_library(name, @with_unread(arguments))
   @watch_calculation(span, result)
   result
 }
@@ -238,8 +242,9 @@ fn Tracer.call_one(edit self, span: Span, callee: TermId, arguments: Arguments) 
     some(:class(scope)) => @instantiate(scope, arguments)
     some(:super(_, _)) => callee
     some(:partial(id)) => @call_handoff(span, id, arguments)
-    some(:library(name)) =>
-      @call_object_function(span, name, arguments) else @call_watched(span, name, arguments)
+    some(:library(name)) => @call_with_stream(name, arguments)
+      else @call_object_function(span, name, arguments)
+      else @call_watched(span, name, arguments)
     some(:initializer(class, receiver)) => {
       @assign_fields(
         class,
@@ -248,7 +253,12 @@ fn Tracer.call_one(edit self, span: Span, callee: TermId, arguments: Arguments) 
       null
     }
     some(:instance(_)) => @call_special(span, callee, "__call__", arguments)
-    some(:module(_) | :namespace | :field(_, _) | :thread(_) | :future(_, _)) | none => none
+    some(:module(_) | :namespace | :field(_, _) | :thread(_) | :future(_, _)) => none
+    none => if copy @dotted_names.get(callee) is some(name) {
+      @call_file_function(name, arguments)
+    } else {
+      none
+    }
   }
 
   result else @call_unknown(span, arguments)

@@ -58,6 +58,7 @@ fn Tracer.library(edit self, name: Str) -> TermId {
   }
 
   if dates.constant(name) is some(value) { return @terms.constant(value) }
+  if file_modules.has(name) { return @called(unknown, name) }
   is_modeled = library_modules.has(name)
     or object_functions.has(name)
     or library_functions.has(name)

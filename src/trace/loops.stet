@@ -12,6 +12,7 @@ type Row { is_present: TermId, item: TermId }
 
 // Returns what a loop over this term would get, if that's known.
 fn Tracer.rows(edit self, table: TermId) -> List<Row>? {
+  if @streams.has(table) { return @rows(@unread(table)) }
   term = copy @terms.get(table)
   match term.form {
     :constant(:collection(collection)) => {
@@ -94,9 +95,16 @@ fn Tracer.run_for(edit self, target: ExpressionId, source: ExpressionId, body: B
     @unrolled_loops += 1
   }
 
+  start = @sure_position(table)
   var forks = List<Fork>()
-  for row in rows {
+  for at, row in rows {
     if not @go_on(edit forks) { break }
+    if start is some(first) {
+      // The last turn may have taken this row from the file.
+      if (@sure_position(table) else 0) > first + at { continue }
+      @move_to(table, first + at + 1)
+    }
+
     if not @has_steps_left() {
       @run_for_unknown(target, table, body)
       break
@@ -146,7 +154,7 @@ fn Tracer.run_while(edit self, test_id: ExpressionId, body: Block) {
   @run_repeatedly(tracer => {
     var lookahead: Lookahead? = none
     loop {
-      findings = tracer.findings()
+      (findings, start) = (tracer.findings(), tracer.mark())
       test = tracer.follow_bound(test_id)
       if test == no { return true }
 
@@ -157,6 +165,10 @@ fn Tracer.run_while(edit self, test_id: ExpressionId, body: Block) {
 
       (mark, first_site) = (tracer.mark(), tracer.sites.size)
       tracer.run_block(body)
+      if test == yes and tracer.has_read_on(start) {
+        return tracer.read_on(test_id, body, first_site)
+      }
+
       if not is_bounded or test != yes or tracer.steps > last_step { return false }
       if tracer.findings() != findings {
         lookahead = tracer.look_further(lookahead, mark, first_site)

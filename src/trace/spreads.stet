@@ -25,6 +25,7 @@ fn trailing(pieces: [Piece]) -> List<TermId> { leading(pieces.reversed()).revers
 
 // `*table`
 fn Tracer.spread(edit self, table: TermId) -> List<Piece> {
+  if @streams.has(table) { return @spread(@unread(table)) }
   match copy @terms.get(table).form {
     :constant(:collection(contents)) if contents.items.size > max_pieces => [:several(table)]
     :constant(:collection(contents)) => {
@@ -161,7 +162,7 @@ fn Tracer.as_table(edit self, kind: Kind, source: TermId) -> TermId {
     return @terms.apply(:build(kind), fields.map(field => field.item))
   }
 
-  table = @terms.apply(:builtin(builtins.conversion_to(kind)), [source])
+  table = @terms.apply(:builtin(builtins.conversion_to(kind)), [@unread(source)])
   if not @terms.is_unknown(table) { return table }
   var known = @terms.unknown_table(kind, table)
   if kind != :dict { return known }

@@ -16,13 +16,14 @@ pub type Slot =
   | variable(ScopeId, Text)
   | entry(Entry)
   | contents(TermId)     // What a table holds now, by the term that first made it.
+  | position(TermId)     // How many rows have been taken from an open file.
   | result(ScopeId)      // What a call returns.
   | exit(ScopeId, Exit)  // Whether such a statement has run, and is skipping what follows it.
 
 pub fn Slot.scope(self) -> ScopeId? {
   match self {
     :variable(scope, _) | :result(scope) | :exit(scope, _) => scope
-    :contents(_) | :entry(_) => none
+    :contents(_) | :position(_) | :entry(_) => none
   }
 }
 
@@ -75,7 +76,7 @@ pub fn Store.keep(edit self, mark: Mark) { @journal.truncate(mark.writes) }
 pub fn Mark.precedes(self, slot: Slot) -> Bool {
   match slot {
     :variable(scope, _) | :result(scope) | :exit(scope, _) => scope >= @scopes
-    :contents(table) => table >= @next_term
+    :contents(table) | :position(table) => table >= @next_term
     :entry(entry) => entry.root >= @next_term
   }
 }

@@ -11,6 +11,7 @@ part decorators
 part entries
 part expressions
 part fields
+part files
 part functions
 part handoffs
 part imports
@@ -23,10 +24,12 @@ part overrides
 part programs
 part spreads
 part statements
+part streams
 part tables
 part threads
 part timeouts
 
+import ../data_files { DataFiles, Name, Uses }
 import ../horizon { Horizon }
 import ../python/builtins { Builtin }
 import ../python/dates { DateFunction }
@@ -166,12 +169,25 @@ type Tracer {
   unwrappings: List<Unwrapping> = [],
   parsers: Map<TermId, OptionParser> = Map(),
   defaults: Set<TermId> = Set(),  // The guesses that options have given.
+  data: Frozen<DataFiles>?,       // Without it, every file is unknown data.
+  uses: Uses = Uses {},
+  dotted_names: Map<TermId, Text> = Map(),  // The unknowns that may have to do with files.
+  streams: Map<TermId, TermId> = Map(),     // Each open file's rows.
+}
+
+pub fn traces(scripts: [Script], horizon: Horizon) -> List<Trace> {
+  traces_with(scripts, horizon, none).0
 }
 
 // An option's default may keep a script from a change that another value gets to. So where defaults
 // make a difference, there's a second trace, in which the options are unknown.
-pub fn traces(scripts: [Script], horizon: Horizon) -> List<Trace> {
+pub fn traces_with(
+  scripts: [Script],
+  horizon: Horizon,
+  take data: Frozen<DataFiles>?,
+) -> (List<Trace>, Uses) {
   blank = Tracer {
+    data,
     scripts: copy scripts,
     horizon,
     reads_defaults: true,
@@ -180,10 +196,13 @@ pub fn traces(scripts: [Script], horizon: Horizon) -> List<Trace> {
   }
 
   tracer = run_until_settled(blank)
-  if tracer.defaults.is_empty() { return [tracer.into_trace()] }
+  uses = copy tracer.uses
+  if tracer.defaults.is_empty() { return ([tracer.into_trace()], uses) }
   first = tracer.into_trace()
-  second = run_until_settled(Tracer { ..blank, reads_defaults: false }).into_trace()
-  if have_same_sites(first, second) { [first] } else { [first, second] }
+  other = run_until_settled(Tracer { ..blank, reads_defaults: false, uses })
+  all_uses = copy other.uses
+  second = other.into_trace()
+  (if have_same_sites(first, second) { [first] } else { [first, second] }, all_uses)
 }
 
 fn run_until_settled(blank: Tracer) -> Tracer {
@@ -282,6 +301,8 @@ fn Tracer.variable(edit self, name: Str) -> TermId {
 
   if library_functions.has(name) or object_functions.has(name) {
     @add_object(:library(name))
+  } else if name == "open" {
+    @called(@undefined(name), name)
   } else {
     @undefined(name)
   }

@@ -1,0 +1,77 @@
+// What's known of the files that the scripts read. The tracer notes which it wants, and is run
+// again once those have been looked for.
+import ./python/paths
+
+pub const max_bytes = 100_000
+
+// A file as a script names it.
+pub data Name { script: Size, text: Text }
+
+// Its device and its inode.
+pub type FileId = (Int, Int)
+
+// `path` is how it's shown, and `location` is absolute.
+pub data File { id: FileId, path: Text, location: Text }
+
+pub type Contents = text(Text) | large | broken(Text)
+
+// What the scripts were seen to do with files.
+pub data Uses { opened: Set<Name> = Set() }
+
+pub data DataFiles {
+  scripts: List<Text>,  // Where each one really is.
+  folders: List<Text>,  // The same for those that were given.
+  found: Map<Name, File?> = Map(),
+  contents: Map<FileId, Contents> = Map(),
+}
+
+// Where a name is looked for, in order.
+pub fn DataFiles.places(self, name: Name) -> List<Text> {
+  var folder = paths.normal("{@scripts[name.script]}/.."), places = List<Text>()
+  loop {
+    places.push_unique(paths.normal("/{paths.join(folder, name.text).trim_start_chars("/")}"))
+    above = paths.normal(paths.join(folder, ".."))
+    if above == folder or @folders.all(given => paths.below(above, given) is none) { return places }
+    folder = above
+  }
+}
+
+pub fn DataFiles.file(self, name: Name) -> File? { try @found.get(name) }
+
+// What a file holds, unless it stays unknown data.
+pub fn DataFiles.text(self, file: File) -> Text? {
+  if @contents.get(file.id) is some(:text(text)) { text } else { none }
+}
+
+// A line of the section "Data files". `problem` says why the file is broken.
+pub data Listing { word: Text, path: Text, problem: Text? = none }
+
+fn DataFiles.listing(self, file: File) -> Listing {
+  require @contents.has(file.id)
+
+  // A file is shown as read just if the tracer is given what it holds.
+  claim (result.word == "read") == (@text(file) is not none)
+
+  // A broken file never passes in silence.
+  claim (result.word == "broken") == (result.problem is not none)
+
+  match @contents[file.id] {
+    :text(_) => Listing { word: "read", path: file.path }
+    :large => Listing { word: "large", path: file.path }
+    :broken(problem) => Listing { word: "broken", path: file.path, problem }
+  }
+}
+
+pub fn DataFiles.listings(self, uses: Uses) -> List<Listing> {
+  var listings = List<Listing>(), seen = Set<FileId>()
+  for name in uses.opened {
+    if @file(name) is some(file) {
+      if not seen.has(file.id) { listings.push(@listing(file)) }
+      seen.add(file.id)
+    } else {
+      listings.push_unique(Listing { word: "missing", path: name.text })
+    }
+  }
+
+  listings.sorted_by(listing => listing.path[..])
+}
