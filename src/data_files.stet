@@ -16,7 +16,7 @@ pub data File { id: FileId, path: Text, location: Text }
 pub type Contents = text(Text) | large | broken(Text)
 
 // What the scripts were seen to do with files.
-pub data Uses { opened: Set<Name> = Set() }
+pub data Uses { opened: Set<Name> = Set(), not_json: Set<FileId> = Set() }
 
 pub data DataFiles {
   scripts: List<Text>,  // Where each one really is.

@@ -32,6 +32,8 @@ fn Finder.learn(edit self, uses: Uses) {
     file = @find(name) else continue
     if not @known.contents.has(file.id) { @known.contents[file.id] = @read(file) }
   }
+
+  for id in uses.not_json { @known.contents[id] = :broken("it isn't JSON") }
 }
 
 // Returns how a location is shown, and its path. No link can lead that out of its folder.

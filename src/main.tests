@@ -186,3 +186,51 @@ test "a main loop that reads a file's first line on each turn is followed as any
   result = run_on([("shop/door.py", preamble + script), ("shop/days.txt", days)])
   expect result.exit_code == 0 and result.stdout.count("2027-12-26") == 1
 }
+
+test "JSON is followed, however it's loaded" with scenarios {
+  loading = each(
+    "json.load(open('a.json'))",
+    "json.loads(open('a.json').read())",
+    "json.load(open('a.json', 'rb'))",
+    "json.loads(open('a.json', mode='rb').read().decode('utf-8'))",
+    "[json.loads(line) for line in open('a.json')][0]",
+  )
+  file = `{"lease": {"ends": "2032-02-28", "agent": null}, "rates": {"2027": 0.19}}`
+  script =
+    "S = {loading}\ntoday > date.fromisoformat(S['lease']['ends'])\nS['rates'][str(today.year)]"
+  expect lines_for(script, [("shop/a.json", file)]) == [
+    "2028-01-01 table runs out, and raises KeyError",
+    "2032-02-29 becomes true for good",
+    "read shop/a.json",
+  ]
+}
+
+test "a file that isn't the JSON that a script takes it for is broken for all" with scenarios {
+  script =
+    "str(today) in open('days.txt').read().split()\njson.load(open('days.txt')); open('same.txt')"
+  expect lines_for(script, [("shop/days.txt", days), ("shop/same.txt", days)])
+    == ["possible", "broken shop/days.txt", "read shop/same.txt"]
+}
+
+test "CSV is followed as rows and by header" with scenarios {
+  reading = each(
+    "[row[1] for row in csv.reader(f, delimiter=';') if row]",
+    "[row['day'] for row in csv.DictReader(f, delimiter=';')]",
+    "[row['b'] for row in csv.DictReader(f, ['a', 'b'], delimiter=';')]",
+    "[row['day'] for row in csv.DictReader((x for x in f if x[0] != '#'), delimiter=';')]",
+  )
+  file = "name;day\r\n\"a;\r\nb\";2027-12-25\r\n\r\nc;2028-12-25"
+  expect lines_for("f = open('a.csv', newline='')\nstr(today) in {reading}", [("shop/a.csv", file)])
+    == ["2028-12-26 table runs out", "read shop/a.csv"]
+}
+
+test "other formats stay unknown data" with scenarios {
+  reading = each(
+    "yaml.safe_load(f)",
+    "json.load(f, object_hook=hook)",
+    "next(csv.reader(f, dialect=guessed))",
+  )
+  expect lines_for("import yaml; f = open('a')\nstr(today) in {reading}", [
+    ("shop/a", `["2028-12-25"]`),
+  ]) == ["possible", "read shop/a"]
+}

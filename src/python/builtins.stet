@@ -1,6 +1,7 @@
 // Python's built-in functions, and the methods of its texts and tables. Each returns none for
 // arguments that it doesn't model.
 import unicode
+import ./formats
 import ./lookups
 import ./operators { calculate, rounded }
 import ./texts
@@ -50,6 +51,9 @@ pub table Builtin | python: Str            | parameters: Str {
   fill_fields     | ".format()"            | "*"
   format          | "format"               | "x spec"
   file_lines      | ""                     | "text keeps_ends"
+  from_json       | ""                     | "text"
+  csv_rows        | ""                     | "lines delimiter quote skips_spaces"
+  by_header       | ""                     | "rows names filler"
   extended        | ""                     | "table items"
   with_entry      | ""                     | "table entry"
   is_a            | ""                     | "x type"
@@ -135,6 +139,13 @@ pub fn call(builtin: Builtin, arguments: [Value]) -> Value? {
     :split => try texts.split(try first.as_text(), arguments[1], arguments[2])
     :split_lines => texts.split_lines(try first.as_text())
     :file_lines => texts.file_lines(try first.as_text(), try arguments[1].truth())
+    :from_json => try formats.from_json(try first.as_text())
+    :csv_rows => try formats.csv_rows(try texts_of(try items_of(first)), formats.Dialect {
+      delimiter: try one_char(arguments[1]),
+      quote: if arguments[2] == :null { '"' } else { try one_char(arguments[2]) },
+      skips_spaces: try arguments[3].truth(),
+    })
+    :by_header => try formats.by_header(try items_of(first), arguments[1], arguments[2])
     :partition => try texts.partition(try first.as_text(), try arguments[1].as_text())
     :join => try texts.join(try first.as_text(), try texts_of(try items_of(arguments[1])))
     :is_digits => {
@@ -174,7 +185,11 @@ fn items_of(value: Value) -> [Value]? {
   if value is :collection(collection) { collection.items } else { none }
 }
 
-pub fn texts_of(values: [Value]) -> List<Str>? {
+fn one_char(value: Value) -> Char? {
+  if (try value.as_text()).char_list() is [only] { only } else { none }
+}
+
+fn texts_of(values: [Value]) -> List<Str>? {
   found = values.filter_map(value => value.as_text())
   if found.size == values.size { found } else { none }
 }

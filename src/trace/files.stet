@@ -2,7 +2,7 @@
 // stay unknown data, and are told by their names, so all else about them is as it is without.
 part of tracer
 
-const file_modules: List<Text> = ["io", "codecs"]
+const file_modules: List<Text> = ["io", "codecs", "json", "csv"]
 
 // Returns a term for unknown data, and remembers what it's called.
 fn Tracer.called(edit self, term: TermId, dotted_name: Str) -> TermId {
@@ -16,6 +16,10 @@ fn Tracer.called(edit self, term: TermId, dotted_name: Str) -> TermId {
 fn Tracer.call_file_function(edit self, name: Str, arguments: Arguments) -> TermId? {
   match name {
     "open" | "io.open" | "codecs.open" => @open(arguments)
+    "json.load" if arguments.positional is [file] and @streams.has(file) =>
+      @load_json(@whole_text(file), arguments)
+    "json.loads" if arguments.positional is [text] => @load_json(text, arguments)
+    "csv.reader" | "csv.DictReader" => @read_csv(arguments, has_header: name != "csv.reader")
     else => none
   }
 }
@@ -30,6 +34,8 @@ fn Tracer.call_file_method(
     return @call_file_function("{name}.{method}", arguments)
   }
 
+  // A file's bytes are taken for text.
+  if method == "decode" and @data is not none and @sample(receiver) is :text(_) { return receiver }
   if @streams.has(receiver) { @call_stream_method(receiver, method, arguments) } else { none }
 }
 
@@ -73,7 +79,10 @@ fn Tracer.contents(edit self, name: TermId) -> TermId? {
 fn Tracer.text_of(edit self, name: Name) -> Value {
   known = @data else return :unknown
   file = known.file(name) else return :unknown
-  :text(known.text(file) else return :unknown)
+  text = known.text(file) else return :unknown
+  @texts_read.retain(((id, _)) => id != file.id)
+  @texts_read.push((file.id, text))
+  :text(text)
 }
 
 // The names that a value may be, or none if it may be anything else.
@@ -81,4 +90,43 @@ fn file_names(value: Value) -> List<Text>? {
   alternatives = value.alternatives()
   names = alternatives.filter_map(one => Text(try one.as_text()))
   if names.size == alternatives.size { names } else { none }
+}
+
+// `json.loads`. A file whose text isn't JSON is broken.
+fn Tracer.load_json(edit self, text: TermId, arguments: Arguments) -> TermId? {
+  if @texts_read.is_empty() { return none }
+  for one in @terms.value(text)?.alternatives() else [] {
+    if one is :text(source) and formats.from_json(source) is none { @blame(source) }
+  }
+
+  // A hook may make anything of it.
+  if arguments.has_keywords() { none } else { @terms.apply(:builtin(:from_json), [text]) }
+}
+
+fn Tracer.blame(edit self, source: Str) {
+  wanted = source.words().list()
+  (file, _) = @texts_read.last_where(((_, text)) => text.words().list() == wanted) else return
+  @uses.not_json.add(file)
+}
+
+// `csv.reader(lines, ...)`, or with `has_header`, `csv.DictReader(lines, ...)`.
+fn Tracer.read_csv(edit self, arguments: Arguments, has_header: Bool) -> TermId? {
+  if @texts_read.is_empty() or arguments.may_have_more() { return none }
+  parameters = if has_header { "f fieldnames restval" } else { "f" }
+  given = try @bind("{parameters} dialect delimiter quotechar skipinitialspace", arguments)
+  [.., dialect, delimiter, quote, skips_spaces] = given else panic("it has those parameters")
+  if has_header and arguments.positional.size > 2 { return none }
+  usual = match @terms.value(dialect) {
+    some(:null | :text("excel" | "unix")) => ","
+    some(:text("excel-tab")) => "\t"
+    else => return none
+  }
+
+  separator = if delimiter == null { @terms.constant(:text(usual)) } else { delimiter }
+  var rows = @terms.apply(:builtin(:csv_rows), [@unread(given[0]), separator, quote, skips_spaces])
+  if has_header {
+    rows = @terms.apply(:builtin(:by_header), [rows, given[1], given[2]])
+  }
+
+  if @terms.is_unknown(rows) { none } else { @new_stream(rows) }
 }

@@ -29,11 +29,12 @@ part tables
 part threads
 part timeouts
 
-import ../data_files { DataFiles, Name, Uses }
+import ../data_files { DataFiles, FileId, Name, Uses }
 import ../horizon { Horizon }
 import ../python/builtins { Builtin }
 import ../python/dates { DateFunction }
 import ../python/edits
+import ../python/formats
 import ../python/lookups
 import ../python/operation { Operation }
 import ../python/operators { Operator }
@@ -171,6 +172,7 @@ type Tracer {
   defaults: Set<TermId> = Set(),  // The guesses that options have given.
   data: Frozen<DataFiles>?,       // Without it, every file is unknown data.
   uses: Uses = Uses {},
+  texts_read: List<(FileId, Text)> = [],    // In the order of their latest opening.
   dotted_names: Map<TermId, Text> = Map(),  // The unknowns that may have to do with files.
   streams: Map<TermId, TermId> = Map(),     // Each open file's rows.
 }
