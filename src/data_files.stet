@@ -1,6 +1,7 @@
 // What's known of the files that the scripts read. The tracer notes which it wants, and is run
 // again once those have been looked for.
 import ./python/paths
+import ./sites { Script }
 
 pub const max_bytes = 100_000
 
@@ -23,6 +24,16 @@ pub data DataFiles {
   folders: List<Text>,  // The same for those that were given.
   found: Map<Name, File?> = Map(),
   contents: Map<FileId, Contents> = Map(),
+}
+
+// What `__file__` gives. Its second slash marks the names that are built from it.
+pub fn DataFiles.location_for(self, script: Size) -> Text { "/{@scripts[script]}" }
+
+// A name that's built from the script's location is shown from where the script's own path starts.
+fn DataFiles.as_named(self, name: Name, script_path: Str) -> Text {
+  if not name.text.starts_with("//") { return name.text }
+  way = paths.way_to(paths.normal(name.text), paths.cut_name(@scripts[name.script]).0)
+  paths.normal(paths.join(paths.cut_name(script_path).0, way))
 }
 
 // Where a name is looked for, in order.
@@ -62,14 +73,17 @@ fn DataFiles.listing(self, file: File) -> Listing {
   }
 }
 
-pub fn DataFiles.listings(self, uses: Uses) -> List<Listing> {
+pub fn DataFiles.listings(self, uses: Uses, scripts: [Script]) -> List<Listing> {
   var listings = List<Listing>(), seen = Set<FileId>()
   for name in uses.opened {
     if @file(name) is some(file) {
       if not seen.has(file.id) { listings.push(@listing(file)) }
       seen.add(file.id)
     } else {
-      listings.push_unique(Listing { word: "missing", path: name.text })
+      listings.push_unique(Listing {
+        word: "missing",
+        path: @as_named(name, scripts[name.script].path),
+      })
     }
   }
 

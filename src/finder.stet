@@ -23,7 +23,7 @@ pub fn traces(sources: Sources, horizon: Horizon) -> (List<Trace>, List<Listing>
     before = Frozen.of(copy finder.known)
     (found, uses) = tracer.traces_with(sources.scripts, horizon, before)
     finder.learn(uses)
-    if finder.known == before.value { return (found, finder.known.listings(uses)) }
+    if finder.known == before.value { return (found, finder.known.listings(uses, sources.scripts)) }
   }
 }
 

@@ -234,3 +234,28 @@ test "other formats stay unknown data" with scenarios {
     ("shop/a", `["2028-12-25"]`),
   ]) == ["possible", "read shop/a"]
 }
+
+test "a name may be joined from parts, or built from the script's location" with scenarios {
+  opening = each(
+    "open(os.path.join('data', 'days' + '.txt'))",
+    "open('/'.join(['.', 'data', 'days.txt']))",
+    "open(os.path.join(os.path.dirname(os.path.abspath(__file__)), 'data', 'days.txt'))",
+    "open(os.path.dirname(__file__) + '/../shop/data/days.txt')",
+    "open(os.path.join(os.getcwd(), 'data/days.txt'))",
+    "(Path(__file__).resolve().parent / 'data' / 'days.txt').open(encoding='utf-8')",
+    "open(Path(__file__).parents[1].joinpath('shop', 'data/days.csv').with_suffix('.txt'))",
+    "open(f'\{Path(__file__).with_name(\"data\")}/days.txt')",
+    "open(Path(sys.argv[0]).parent / 'data/days.txt')",
+    "open(join(sys.path[0], 'data', 'days.txt'))",
+    "(lambda name: open(file=Path('data', name)))('days.txt')",
+  )
+  script = "import sys; from os.path import join\nf = {opening}\nstr(today) in f.read().split()"
+  expect lines_for(script, [("shop/data/days.txt", days)])
+    == ["2028-12-26 table runs out", "read shop/data/days.txt"]
+}
+
+test "a missing file that's named from the script's location is shown as the script is"
+    with scenarios {
+  script = "here = Path(__file__).parent\n(here / 'data/a').read_text(); open(here.parent / 'b')"
+  expect lines_for(script, [("b", "")]) == ["missing b", "missing shop/data/a"]
+}

@@ -4,6 +4,7 @@ import ./builtins { Builtin }
 import ./dates { DateFunction }
 import ./lookups
 import ./operators { Comparator, Operator }
+import ./paths { PathFunction }
 import ./value { Collection, Kind, Value, bool_or_unknown }
 
 pub type Operation =
@@ -11,6 +12,7 @@ pub type Operation =
   | calculate(Operator)
   | compare(Comparator)
   | date_function(DateFunction)
+  | path_function(PathFunction)
   | builtin(Builtin)
   | builtin_of_items(Builtin)  // Its one operand is a table of the arguments.
   | build(Kind)  // A dict's operands are keys and values in turn.
@@ -48,6 +50,7 @@ pub fn Operation.item_use(self) -> ItemUse {
     :calculate(_)
       | :compare(_)
       | :date_function(_)
+      | :path_function(_)
       | :builtin(_)
       | :builtin_of_items(_)
       | :restore => :reads
@@ -81,6 +84,7 @@ pub fn Operation.apply(self, operands: [Value]) -> Value {
     :calculate(operator) => operators.calculate(operator, operands[0], operands[1])
     :compare(comparator) => operators.compare(comparator, operands[0], operands[1])
     :date_function(function) => dates.call(function, operands) else :unknown
+    :path_function(function) => paths.call(function, operands) else :unknown
     :builtin(builtin) => builtins.call(builtin, operands) else :unknown
     :builtin_of_items(builtin) => if operands[0] is :collection(arguments) {
       Operation.builtin(builtin).apply(arguments.items)

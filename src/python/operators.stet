@@ -1,4 +1,5 @@
 // Python's arithmetic and comparisons. What Python would refuse with a TypeError is unknown here.
+import ./paths
 import ./texts
 import ./value { Collection, Value, bool_or_unknown, collect, equals, micros_per_day, order }
 
@@ -52,6 +53,7 @@ pub fn calculate(operator: Operator, left: Value, right: Value) -> Value {
     (:text(first), :text(second))
       if operator == :add and first.size + second.size <= max_joined_size =>
         Value.text(first + second)
+    (:path(_), _) | (_, :path(_)) if operator == :divide => paths.call(:new, [left, right])
     (:text(pattern), _) if operator == :modulo =>
       texts.percent_format(pattern, right).map(text => Value.text(text))
     (:collection(first), :collection(second)) => combine(operator, first, second)

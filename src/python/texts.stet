@@ -10,7 +10,7 @@ const max_width = 1000
 // Python's `str`.
 pub fn to_text(value: Value) -> Text? {
   match value {
-    :text(text) => text
+    :text(text) | :path(text) => text
     :int(number) => "{number}"
     else => dates.iso_text(value, " ")
   }

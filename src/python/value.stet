@@ -24,6 +24,7 @@ pub type Value =
   | int(Int)
   | float(F64)
   | text(Text)
+  | path(Text)
   | date(Date)
   | datetime(Int)  // Microseconds since 1970.
   | time(Int)      // Microseconds since midnight.
@@ -130,7 +131,7 @@ pub fn Value.truth(self) -> Bool? {
     :text(text) => not text.is_empty()
     :collection(table) if table.has_more and table.items.all(item => item is :more) => none
     :collection(table) => not table.items.is_empty()
-    :date(_) | :datetime(_) | :time(_) | :object(_) => true
+    :path(_) | :date(_) | :datetime(_) | :time(_) | :object(_) => true
   }
 }
 
@@ -148,6 +149,10 @@ pub fn Value.number(self) -> F64? {
 
 pub fn Value.as_text(self) -> Str? {
   if self is :text(text) { text } else { none }
+}
+
+pub fn Value.as_file_name(self) -> Str? {
+  if self is :text(name) | :path(name) { name } else { none }
 }
 
 pub fn Value.is_unsure(self) -> Bool { @is_unknown() or self is :either(_) }
@@ -236,6 +241,7 @@ pub fn order(left: Value, right: Value) -> Int? {
     :time(a) if right is :time(b) => sign_of(a < b, a == b)
     :delta(a) if right is :delta(b) => sign_of(a < b, a == b)
     :text(a) if right is :text(b) => sign_of(a < b, a == b)
+    :path(a) if right is :path(b) => sign_of(a < b, a == b)
     :collection(a) if right is :collection(b) => order_collections(a, b)
     else => {
       (a, b) = (try left.number(), try right.number())

@@ -23,6 +23,7 @@ fn Tracer.follow(edit self, id: ExpressionId) -> TermId {
     :subscript(owner, key_id) => {
       (table, key) = (@follow(owner), @follow(key_id))
       @ask_instance(span, table, "__getitem__", key)
+        else @own_place(table, key)
         else @or_past(@follow_subscript(span, table, key), owner, table, key)
     }
     :slice(container, start, stop) => @apply(:slice, [container, start, stop])
@@ -142,7 +143,9 @@ fn Tracer.attribute(edit self, owner: TermId, name: Str) -> TermId {
     some(:function(Closure { decoration: some(id), .. })) =>
       @attribute(@decorations[id].wrapper, name)
     some(_) => unknown
-    none => @call_library(".{name}", Arguments { positional: [owner] }) else unknown
+    none => @ask_path(owner, ".{name}", [])
+      else @call_library(".{name}", Arguments { positional: [owner] })
+      else unknown
   }
 
   value = @read_entry(owner, :attribute(name), found)

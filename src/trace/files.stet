@@ -2,7 +2,7 @@
 // stay unknown data, and are told by their names, so all else about them is as it is without.
 part of tracer
 
-const file_modules: List<Text> = ["io", "codecs", "json", "csv"]
+const file_modules: List<Text> = ["io", "codecs", "json", "csv", "os", "os.path", "pathlib", "sys"]
 
 // Returns a term for unknown data, and remembers what it's called.
 fn Tracer.called(edit self, term: TermId, dotted_name: Str) -> TermId {
@@ -10,6 +10,31 @@ fn Tracer.called(edit self, term: TermId, dotted_name: Str) -> TermId {
   identified = @terms.identified(term)
   @dotted_names[identified] = dotted_name
   identified
+}
+
+fn Tracer.own_location(self) -> Text? { (try @data).location_for(@script()) }
+
+// `sys.argv[0]` and `sys.path[0]`, which are taken to be about the script that uses them.
+fn Tracer.own_place(edit self, list: TermId, key: TermId) -> TermId? {
+  name = try @dotted_names.get(list)
+  if name is not ("sys.argv" | "sys.path") or @terms.value(key) != :int(0) { return none }
+  location = try @own_location()
+  @terms.constant(:text(if name == "sys.argv" { location[..] } else { paths.cut_name(location).0 }))
+}
+
+fn path_function(name: Str) -> PathFunction? {
+  try PathFunction.all.first_where(function => function.python.words().has(name))
+}
+
+fn Tracer.is_path(self, term: TermId) -> Bool {
+  @data is not none and @sample(term).alternatives().any(one => one is :path(_))
+}
+
+// A method or an attribute of a path, by a name such as ".parent".
+fn Tracer.ask_path(edit self, path: TermId, name: Str, given: [TermId]) -> TermId? {
+  if @data is none { return none }
+  function = try path_function(name)
+  if @is_path(path) { @terms.apply(:path_function(function), [path] + given) } else { none }
 }
 
 // Returns none for a call that stays unknown code.
@@ -20,6 +45,8 @@ fn Tracer.call_file_function(edit self, name: Str, arguments: Arguments) -> Term
       @load_json(@whole_text(file), arguments)
     "json.loads" if arguments.positional is [text] => @load_json(text, arguments)
     "csv.reader" | "csv.DictReader" => @read_csv(arguments, has_header: name != "csv.reader")
+    _ if arguments.rest.is_empty() =>
+      @terms.apply(:path_function(try path_function(name)), arguments.positional)
     else => none
   }
 }
@@ -36,7 +63,14 @@ fn Tracer.call_file_method(
 
   // A file's bytes are taken for text.
   if method == "decode" and @data is not none and @sample(receiver) is :text(_) { return receiver }
-  if @streams.has(receiver) { @call_stream_method(receiver, method, arguments) } else { none }
+  if @streams.has(receiver) { return @call_stream_method(receiver, method, arguments) }
+  if @data is none or not arguments.rest.is_empty() { return none }
+  match method {
+    "open" if @is_path(receiver) => @open(arguments.after(receiver))
+    "read_text" | "read_bytes" if @is_path(receiver) =>
+      @whole_text(try @open(Arguments { positional: [receiver] }))
+    else => @ask_path(receiver, ".{method}()", arguments.positional)
+  }
 }
 
 // An argument by its place, or by any of its names. It's null if it's left out.
@@ -88,7 +122,7 @@ fn Tracer.text_of(edit self, name: Name) -> Value {
 // The names that a value may be, or none if it may be anything else.
 fn file_names(value: Value) -> List<Text>? {
   alternatives = value.alternatives()
-  names = alternatives.filter_map(one => Text(try one.as_text()))
+  names = alternatives.filter_map(one => Text(try one.as_file_name()))
   if names.size == alternatives.size { names } else { none }
 }
 

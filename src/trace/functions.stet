@@ -96,7 +96,7 @@ fn Tracer.callables(self, closure: Closure, arguments: Arguments) -> Set<Callabl
   found
 }
 
-// Whether a term is known, and could be a date, a part of one or a table of them.
+// Whether a term is known, and could be a date, a part of one or a table of them, or a path to one.
 fn Tracer.is_data(self, term: TermId) -> Bool {
   not @terms.get(term).is_uncertain and @terms.value(term) is some(value) and could_be_dated(value)
 }
@@ -108,7 +108,7 @@ fn Tracer.is_dated(self, term: TermId) -> Bool {
 
 fn could_be_dated(value: Value) -> Bool {
   match value {
-    :int(_) | :date(_) | :datetime(_) | :kept(_) => true
+    :int(_) | :date(_) | :datetime(_) | :kept(_) | :path(_) => true
     :text(text) => text.bytes.any(byte => byte.is_digit())
     :collection(table) => table.items.last() is some(item) and could_be_dated(item)
     else => false

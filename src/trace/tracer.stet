@@ -38,6 +38,7 @@ import ../python/formats
 import ../python/lookups
 import ../python/operation { Operation }
 import ../python/operators { Operator }
+import ../python/paths { PathFunction }
 import ../python/value { Collection, Kind, Value }
 import ../sampler
 import ../shifts
@@ -303,6 +304,8 @@ fn Tracer.variable(edit self, name: Str) -> TermId {
 
   if library_functions.has(name) or object_functions.has(name) {
     @add_object(:library(name))
+  } else if name == "__file__" and @own_location() is some(location) {
+    @terms.constant(:text(location))
   } else if name == "open" {
     @called(@undefined(name), name)
   } else {
