@@ -12,18 +12,27 @@ pub data Name { script: Size, text: Text }
 pub type FileId = (Int, Int)
 
 // `path` is how it's shown, and `location` is absolute.
-pub data File { id: FileId, path: Text, location: Text }
+pub data File { id: FileId, path: Text, location: Text, is_folder: Bool }
 
 pub type Contents = text(Text) | large | broken(Text)
 
+// A write to a tree may replace a folder, with all that's in it.
+pub data Write { name: Name, is_tree: Bool }
+
 // What the scripts were seen to do with files.
-pub data Uses { opened: Set<Name> = Set(), not_json: Set<FileId> = Set() }
+pub data Uses {
+  opened: Set<Name> = Set(),
+  written: Set<Write> = Set(),
+  not_json: Set<FileId> = Set(),
+}
 
 pub data DataFiles {
   scripts: List<Text>,  // Where each one really is.
   folders: List<Text>,  // The same for those that were given.
   found: Map<Name, File?> = Map(),
   contents: Map<FileId, Contents> = Map(),
+  written: Set<FileId> = Set(),
+  written_trees: Set<Text> = Set(),
 }
 
 // What `__file__` gives. Its second slash marks the names that are built from it.
@@ -49,8 +58,16 @@ pub fn DataFiles.places(self, name: Name) -> List<Text> {
 
 pub fn DataFiles.file(self, name: Name) -> File? { try @found.get(name) }
 
+pub fn DataFiles.is_written(self, file: File) -> Bool {
+  @written.has(file.id) or @written_trees.any(tree => paths.below(file.location, tree) is not none)
+}
+
 // What a file holds, unless it stays unknown data.
 pub fn DataFiles.text(self, file: File) -> Text? {
+  // Yesterday's state never passes for a deadline.
+  claim if @written.has(file.id) { result is none }
+
+  if @is_written(file) { return none }
   if @contents.get(file.id) is some(:text(text)) { text } else { none }
 }
 
@@ -58,15 +75,14 @@ pub fn DataFiles.text(self, file: File) -> Text? {
 pub data Listing { word: Text, path: Text, problem: Text? = none }
 
 fn DataFiles.listing(self, file: File) -> Listing {
-  require @contents.has(file.id)
-
   // A file is shown as read just if the tracer is given what it holds.
   claim (result.word == "read") == (@text(file) is not none)
 
   // A broken file never passes in silence.
   claim (result.word == "broken") == (result.problem is not none)
 
-  match @contents[file.id] {
+  if @is_written(file) { return Listing { word: "written", path: file.path } }
+  match @contents.get(file.id) else panic("each file that's opened has been looked at") {
     :text(_) => Listing { word: "read", path: file.path }
     :large => Listing { word: "large", path: file.path }
     :broken(problem) => Listing { word: "broken", path: file.path, problem }

@@ -28,9 +28,17 @@ pub fn traces(sources: Sources, horizon: Horizon) -> (List<Trace>, List<Listing>
 }
 
 fn Finder.learn(edit self, uses: Uses) {
+  for write in uses.written {
+    file = @find(write.name) else continue
+    @known.written.add(file.id)
+    if write.is_tree and file.is_folder { @known.written_trees.add(file.location) }
+  }
+
   for name in uses.opened {
     file = @find(name) else continue
-    if not @known.contents.has(file.id) { @known.contents[file.id] = @read(file) }
+    if not (@known.contents.has(file.id) or @known.is_written(file)) {
+      @known.contents[file.id] = @read(file)
+    }
   }
 
   for id in uses.not_json { @known.contents[id] = :broken("it isn't JSON") }
@@ -40,7 +48,10 @@ fn Finder.learn(edit self, uses: Uses) {
 fn Finder.path_to(self, location: Str) -> (Text, Path)? {
   for folder in @folders {
     name = paths.below(location, folder.location) else continue
-    return (folder.prefix + name, try folder.path.inside(name))
+    return (
+      folder.prefix + name,
+      if name.is_empty() { folder.path } else { try folder.path.inside(name) },
+    )
   }
 
   none
@@ -57,7 +68,12 @@ fn Finder.search(self, name: Name) -> File? {
 
     // A link that leads out of the folder is denied, and one in a circle is invalid.
     stat = (io.stat(path) catch _ { continue }) else continue
-    return File { id: (stat.device, stat.inode), path: shown, location }
+    return File {
+      id: (stat.device, stat.inode),
+      path: shown,
+      location,
+      is_folder: stat.kind == :folder,
+    }
   }
 
   none

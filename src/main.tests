@@ -259,3 +259,52 @@ test "a missing file that's named from the script's location is shown as the scr
   script = "here = Path(__file__).parent\n(here / 'data/a').read_text(); open(here.parent / 'b')"
   expect lines_for(script, [("b", "")]) == ["missing b", "missing shop/data/a"]
 }
+
+const reads_days = "str(today) in open('data/days.txt').read().split()"
+
+fn beside_writer(writer: Str) -> List<Text> {
+  lines_for(reads_days, [
+    ("shop/data/days.txt", days),
+    ("shop/bin/sync.py", (preamble + writer)[..]),
+  ])
+}
+
+test "a file that any script may write to stays unknown data" with scenarios {
+  writer = each(
+    "open('data/days.txt', 'w')",
+    "open('../data/./days.txt', mode='ab')",
+    "open('data/days.txt', 'r+')",
+    "open('data/days.txt', mode)",
+    "open(os.getenv('DAYS', 'data/days.txt'), 'w')",
+    "open('a' if is_test() else 'data/days.txt', 'w')",
+    "def on_press(): (Path(__file__).parent.parent / 'data/days.txt').write_text(fetch())",
+    "def save(name): Path(name).open('w')\nfor n in range(500): save(f'\{n}')\nsave('data/days.txt')",
+    "if not os.path.exists('data/days.txt'): open('data/days.txt', 'x')",
+    "shutil.copy(download(), 'data/days.txt')",
+    "shutil.copy('/media/stick/days.txt', 'data')",
+    "from shutil import move; move(src='new/days.txt', dst='.'); move('new/data', '..')",
+    "shutil.copytree('/media/stick', 'data', dirs_exist_ok=True)",
+    "os.replace(temporary, 'data/days.txt')",
+    "temporary().replace(Path('data/days.txt'))",
+    "Path('new').rename('data/days.txt')",
+    "import urllib.request; urllib.request.urlretrieve(URL, 'data/days.txt')",
+  )
+  expect beside_writer(writer) == ["possible", "written shop/data/days.txt"]
+}
+
+test "a write to another file, or under an unknown name, doesn't count" with scenarios {
+  writer = each(
+    "open(name, 'w'); open(f'data/\{name}.txt', 'w')",
+    "open('days.txt', 'w')",
+    "shutil.copy('data/days.txt', 'backup'); shutil.move('other.txt', 'data')",
+    "'a'.replace('data/days.txt', 'data/days.txt')",
+  )
+  expect beside_writer(writer) == ["2028-12-26 table runs out", "read shop/data/days.txt"]
+}
+
+test "the first word that fits is given" with scenarios {
+  script = "for name in 'a', 'b', 'c': json.load(open(name))\nopen('a', 'w'); open('b', 'w')"
+  large = "x".repeat(100_001)
+  expect lines_for(script, [("shop/b", large[..]), ("shop/c", large[..])])
+    == ["missing a", "written shop/b", "large shop/c"]
+}

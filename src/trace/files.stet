@@ -2,7 +2,10 @@
 // stay unknown data, and are told by their names, so all else about them is as it is without.
 part of tracer
 
-const file_modules: List<Text> = ["io", "codecs", "json", "csv", "os", "os.path", "pathlib", "sys"]
+const file_modules: List<Text> = [
+  "io", "codecs", "json", "csv", "os", "os.path", "pathlib", "sys", "shutil", "logging", "urllib",
+  "urllib.request",
+]
 
 // Returns a term for unknown data, and remembers what it's called.
 fn Tracer.called(edit self, term: TermId, dotted_name: Str) -> TermId {
@@ -39,6 +42,7 @@ fn Tracer.ask_path(edit self, path: TermId, name: Str, given: [TermId]) -> TermI
 
 // Returns none for a call that stays unknown code.
 fn Tracer.call_file_function(edit self, name: Str, arguments: Arguments) -> TermId? {
+  @watch_function(name, arguments)
   match name {
     "open" | "io.open" | "codecs.open" => @open(arguments)
     "json.load" if arguments.positional is [file] and @streams.has(file) =>
@@ -65,6 +69,7 @@ fn Tracer.call_file_method(
   if method == "decode" and @data is not none and @sample(receiver) is :text(_) { return receiver }
   if @streams.has(receiver) { return @call_stream_method(receiver, method, arguments) }
   if @data is none or not arguments.rest.is_empty() { return none }
+  @watch_method(receiver, method, arguments)
   match method {
     "open" if @is_path(receiver) => @open(arguments.after(receiver))
     "read_text" | "read_bytes" if @is_path(receiver) =>
@@ -87,12 +92,20 @@ fn Tracer.open(edit self, arguments: Arguments) -> TermId? {
   @useful_steps += 1
   name = @argument(arguments, 0, "file filename")
   mode = @argument(arguments, 1, "mode")
-  letters = if mode == null { "r" } else { Text(try (try @terms.value(mode)).as_text()) }
+  letters = @mode_letters(mode)
+  if letters.bytes.any(letter => "wax+".has(letter)) { @note_write(name) }
   if not letters.has('r') { return none }
 
   keeps_ends = letters.has('b') or @terms.value(@argument(arguments, 5, "newline")) == :text("")
   text = try @contents(name)
   @new_stream(@terms.apply(:builtin(:file_lines), [text, @terms.constant(:bool(keeps_ends))]))
+}
+
+// The letters of all that a mode may be. An unknown one may read and write.
+fn Tracer.mode_letters(self, mode: TermId) -> Text {
+  if mode == null { return "r" }
+  modes = @terms.value(mode) else return "rw"
+  (file_names(modes) else return "rw").join("").replace("a+", "ra")
 }
 
 // The text of the file that a term names, if that's read.

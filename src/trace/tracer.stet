@@ -28,8 +28,9 @@ part streams
 part tables
 part threads
 part timeouts
+part writes
 
-import ../data_files { DataFiles, FileId, Name, Uses }
+import ../data_files { DataFiles, FileId, Name, Uses, Write }
 import ../horizon { Horizon }
 import ../python/builtins { Builtin }
 import ../python/dates { DateFunction }
