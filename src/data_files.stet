@@ -22,6 +22,7 @@ pub data Write { name: Name, is_tree: Bool }
 // What the scripts were seen to do with files.
 pub data Uses {
   opened: Set<Name> = Set(),
+  sought: Set<Name> = Set(),
   written: Set<Write> = Set(),
   not_json: Set<FileId> = Set(),
 }

@@ -34,6 +34,7 @@ fn Finder.learn(edit self, uses: Uses) {
     if write.is_tree and file.is_folder { @known.written_trees.add(file.location) }
   }
 
+  for name in uses.sought { _ = @find(name) }
   for name in uses.opened {
     file = @find(name) else continue
     if not (@known.contents.has(file.id) or @known.is_written(file)) {

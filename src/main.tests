@@ -308,3 +308,42 @@ test "the first word that fits is given" with scenarios {
   expect lines_for(script, [("shop/b", large[..]), ("shop/c", large[..])])
     == ["missing a", "written shop/b", "large shop/c"]
 }
+
+fn with_settings(loading: Str) -> List<Text> {
+  script = "end = 2029\n{loading}\ntoday.year >= end"
+  lines_for(script, [("shop/a.json", `{"end": 2033}`)]).filter(line => not line.starts_with("read"))
+}
+
+test "a fallback for the absence of a file that's read isn't reached" with scenarios {
+  loading = each(
+    "try:\n  with open('a.json') as f: end = json.load(f)['end']\nexcept FileNotFoundError: pass",
+    "try:\n  end = json.load(open('a.json'))['end']; print(end)\nexcept: end = 2030",
+    "try: end = json.loads(Path('a.json').read_text())['end']\nexcept (OSError, KeyError): pass",
+    "def load(): return json.load(open(os.path.join('.', 'a.json')))\ntry: end = load()['end']\nexcept json.JSONDecodeError: pass",
+    "import contextlib\nwith contextlib.suppress(OSError): end = json.load(open('a.json'))['end']",
+    "if os.path.exists('a.json'): end = json.load(open('a.json'))['end']",
+    "end = json.load(open('./a.json'))['end'] if Path('a.json').is_file() else 2030",
+  )
+  expect with_settings(loading) == ["2033-01-01 becomes true for good"]
+}
+
+test "a fallback is still reached if anything else may raise" with scenarios {
+  loading = each(
+    "try: door.connect(); end = json.load(open('a.json'))['end']\nexcept OSError: pass",
+    "try: open('b.json'); end = json.load(open('a.json'))['end']\nexcept FileNotFoundError: pass",
+    "try: end = json.load(open(os.getenv('A', 'a.json')))['end']\nexcept FileNotFoundError: pass",
+    "try: end = json.load(open('a.json'))['end']\nexcept KeyboardInterrupt: pass",
+  )
+  expect with_settings(loading)[0].starts_with("2029-01-01 possible")
+}
+
+test "a fallback for a key that the file lacks is certain" with scenarios {
+  expect with_settings(
+    "try: end = json.load(open('a.json'))['last']\nexcept (OSError, KeyError): pass"
+  ) == ["2029-01-01 becomes true for good"]
+}
+
+test "a file that no script opens may come and go" with scenarios {
+  expect with_settings("if os.path.exists('a.json'): end = 2040").map(line => line.first_bytes(19))
+    == ["2029-01-01 possible", "2040-01-01 possible"]
+}

@@ -40,6 +40,14 @@ pub fn Catch.catches(self, exception: Exception) -> Bool {
   @catches_all() or @exceptions.any(name => name == exception.words or name == exception.family)
 }
 
+// Whether it catches what a file that's absent or unreadable raises.
+pub fn Catch.is_for_files(self) -> Bool {
+  @catches_all() or @exceptions.any(name => {
+    name is "FileNotFoundError" | "OSError" | "IOError" | "EnvironmentError" | "PermissionError"
+      | "ValueError" | "JSONDecodeError" | "UnicodeDecodeError"
+  })
+}
+
 pub fn Catch.may_catch(self, role: Role) -> Bool {
   Exception.all.any(
     exception => @catches(exception) and (exception.family == "LookupError") == (role is :lookup(_))

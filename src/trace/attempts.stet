@@ -10,6 +10,8 @@ type Stage {
   first_site: SiteId,
   end_site: SiteId,
   has_mishap: Bool,
+  has_risk: Bool,
+  opens_file: Bool,
   raises: TermId,  // Whether a `raise` in it has run.
 }
 
@@ -79,6 +81,7 @@ fn Tracer.run_in_stages(edit self, body: Block) -> List<Stage> {
 
 fn Tracer.stage(edit self, run: fn(edit Tracer)) -> Stage {
   (mark, first_site, mishaps) = (@mark(), @sites.size, @mishaps)
+  (risks, openings) = (@risks, @openings)
   run(edit self)
   var before = Map<Slot, TermId?>(), after = Writes()
   for slot, earlier in @store.overwritten(mark) {
@@ -94,6 +97,8 @@ fn Tracer.stage(edit self, run: fn(edit Tracer)) -> Stage {
     first_site,
     end_site: @sites.size,
     has_mishap: @mishaps > mishaps,
+    has_risk: @risks > risks,
+    opens_file: @openings > openings,
     raises: @exit(:raises),
   }
 }
@@ -169,13 +174,21 @@ fn Tracer.causes(edit self, handler: Catch, risks: Risks) -> List<TermId> {
   has_suspect = risks.stages.any(stage => stage.has_mishap)
   has_other_causes = (caught.is_empty() and risks.stages.all(stage => stage.raises == no))
     or (has_suspect and not is_for_lookups)
+
+  // A file that's read does open, so a fallback for it needs another cause.
+  is_fallback = handler.is_for_files() and risks.stages.any(stage => stage.opens_file)
   risks.stages.map(stage => {
     var test = no
     for id in caught {
       if stage.first_site <= id < stage.end_site { test = @terms.either(test, @sites[id].guard) }
     }
 
-    is_suspect = has_other_causes and (stage.has_mishap or not has_suspect)
+    is_suspect = if is_fallback {
+      stage.has_risk
+    } else {
+      has_other_causes and (stage.has_mishap or not has_suspect)
+    }
+
     if is_suspect { @terms.either(test, unknown) } else { test }
   })
 }

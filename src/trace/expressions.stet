@@ -55,6 +55,8 @@ fn Tracer.follow(edit self, id: ExpressionId) -> TermId {
     @mishaps += 1
   }
 
+  if @is_risk(expression.form, result) { @risks += 1 }
+
   result
 }
 

@@ -45,6 +45,7 @@ fn Tracer.call_file_function(edit self, name: Str, arguments: Arguments) -> Term
   @watch_function(name, arguments)
   match name {
     "open" | "io.open" | "codecs.open" => @open(arguments)
+    "os.path.exists" | "os.path.isfile" => @exists(@argument(arguments, 0, "path"))
     "json.load" if arguments.positional is [file] and @streams.has(file) =>
       @load_json(@whole_text(file), arguments)
     "json.loads" if arguments.positional is [text] => @load_json(text, arguments)
@@ -72,6 +73,7 @@ fn Tracer.call_file_method(
   @watch_method(receiver, method, arguments)
   match method {
     "open" if @is_path(receiver) => @open(arguments.after(receiver))
+    "exists" | "is_file" if @is_path(receiver) => @exists(receiver)
     "read_text" | "read_bytes" if @is_path(receiver) =>
       @whole_text(try @open(Arguments { positional: [receiver] }))
     else => @ask_path(receiver, ".{method}()", arguments.positional)
@@ -98,7 +100,38 @@ fn Tracer.open(edit self, arguments: Arguments) -> TermId? {
 
   keeps_ends = letters.has('b') or @terms.value(@argument(arguments, 5, "newline")) == :text("")
   text = try @contents(name)
+  @openings += 1
+  if @terms.get(text).is_uncertain { @risks += 1 }
   @new_stream(@terms.apply(:builtin(:file_lines), [text, @terms.constant(:bool(keeps_ends))]))
+}
+
+// A file that's read is there. Any other may come and go, as a flag does.
+fn Tracer.exists(edit self, name: TermId) -> TermId? {
+  @useful_steps += 1
+  known = copy try @data
+  names = (try file_names(try @terms.value(name))).map(text => Name { script: @script(), text })
+  @uses.sought.extend(names)
+  are_read = names.all(one => known.file(one) is some(file) and known.text(file) is not none)
+  if are_read and not @terms.is_guess(name) { yes } else { none }
+}
+
+// Whether an expression may have raised. It's asked in a `try` that has opened a file.
+fn Tracer.is_risk(self, expression: syntax.Form, result: TermId) -> Bool {
+  if @data is none or @dotted_names.has(result) or @streams.has(result) { return false }
+  syntax = @syntax()
+  match expression {
+    :call(call)
+      if syntax.expression(call.callee).form is :variable(name) | :attribute(_, name)
+        and name is "print" | "debug" | "info" | "warning" => false
+    :call(_)
+      | :subscript(_, _)
+      | :attribute(_, _)
+      | :module(_, _)
+      | :calculate(_, _, _)
+      | :other(_) => @terms.is_unknown(result)
+        or @terms.value(result)?.alternatives().any(one => one is :raised(_)) == true
+    else => false
+  }
 }
 
 // The letters of all that a mode may be. An unknown one may read and write.

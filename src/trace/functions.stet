@@ -148,7 +148,11 @@ fn Tracer.run_function(edit self, closure: Closure, arguments: Arguments) -> Ter
 
   timeouts = @terms.timeouts
   @run_block(function.body)
-  if @exit(:raises) != no { @mishaps += 1 }
+  if @exit(:raises) != no {
+    @mishaps += 1
+    @risks += 1
+  }
+
   @context = outer
   _ = @calls.pop()
   if function.is_generator {
