@@ -12,20 +12,25 @@ pub data Name { script: Size, text: Text }
 pub type FileId = (Int, Int)
 
 // `path` is how it's shown, and `location` is absolute.
-pub data File { id: FileId, path: Text, location: Text, is_folder: Bool }
+pub data File { id: FileId, path: Text, location: Text }
 
 pub type Contents = text(Text) | large | broken(Text)
 
 // A write to a tree may replace a folder, with all that's in it.
-pub data Write { name: Name, is_tree: Bool }
+pub data Write { name: Name, is_tree: Bool, is_dated: Bool = false }
 
 // What the scripts were seen to do with files.
 pub data Uses {
   opened: Set<Name> = Set(),
+
+  // The names from the clock, and whether the calendar covers them.
+  picked: Map<Name, Bool> = Map(),
   sought: Set<Name> = Set(),
   written: Set<Write> = Set(),
   not_json: Set<FileId> = Set(),
 }
+
+pub fn Uses.size(self) -> Int { @opened.size + @picked.size + @sought.size + @written.size }
 
 pub data DataFiles {
   scripts: List<Text>,  // Where each one really is.
@@ -34,6 +39,7 @@ pub data DataFiles {
   contents: Map<FileId, Contents> = Map(),
   written: Set<FileId> = Set(),
   written_trees: Set<Text> = Set(),
+  made: Set<Text> = Set(),  // Where the scripts may make new files, or write under a dated name.
 }
 
 // What `__file__` gives. Its second slash marks the names that are built from it.
@@ -60,7 +66,29 @@ pub fn DataFiles.places(self, name: Name) -> List<Text> {
 pub fn DataFiles.file(self, name: Name) -> File? { try @found.get(name) }
 
 pub fn DataFiles.is_written(self, file: File) -> Bool {
-  @written.has(file.id) or @written_trees.any(tree => paths.below(file.location, tree) is not none)
+  @written.has(file.id) or @is_in_written_tree(file.location)
+}
+
+fn DataFiles.is_in_written_tree(self, location: Str) -> Bool {
+  var folder = location
+  while folder != "/" {
+    folder = paths.cut_name(folder).0
+    if @written_trees.has(folder) { return true }
+  }
+
+  false
+}
+
+// Whether the scripts write such files as these names from the clock stand for. A folder above
+// those that the files are found in doesn't count.
+pub fn DataFiles.are_written(self, names: [Name]) -> Bool {
+  if @made.is_empty() and @written_trees.is_empty() { return false }
+  highest = names.filter_map(name => @places(name).find((try @file(name)).location)).max()
+  names.any(name => {
+    places = @places(name)
+    places.first_items((highest else places.size) + 1)
+      .any(place => @made.has(place) or @is_in_written_tree(place))
+  })
 }
 
 // What a file holds, unless it stays unknown data.
@@ -92,7 +120,11 @@ fn DataFiles.listing(self, file: File) -> Listing {
 
 pub fn DataFiles.listings(self, uses: Uses, scripts: [Script]) -> List<Listing> {
   var listings = List<Listing>(), seen = Set<FileId>()
-  for name in uses.opened {
+  shown = uses.picked.filter_map((name, is_covered) => {
+    if is_covered and @file(name) is not none { copy name } else { none }
+  })
+
+  for name in uses.opened.keys() + shown {
     if @file(name) is some(file) {
       if not seen.has(file.id) { listings.push(@listing(file)) }
       seen.add(file.id)

@@ -29,13 +29,20 @@ pub fn traces(sources: Sources, horizon: Horizon) -> (List<Trace>, List<Listing>
 
 fn Finder.learn(edit self, uses: Uses) {
   for write in uses.written {
-    file = @find(write.name) else continue
-    @known.written.add(file.id)
-    if write.is_tree and file.is_folder { @known.written_trees.add(file.location) }
+    file = @find(write.name)
+    places = if file is some(found) {
+      [copy found.location].list()
+    } else {
+      @known.places(write.name)
+    }
+
+    if file is some(found) { @known.written.add(found.id) }
+    if file is none or write.is_dated { @known.made.extend(places) }
+    if write.is_tree { @known.written_trees.extend(places) }
   }
 
   for name in uses.sought { _ = @find(name) }
-  for name in uses.opened {
+  for name in uses.opened.keys() + uses.picked.keys() {
     file = @find(name) else continue
     if not (@known.contents.has(file.id) or @known.is_written(file)) {
       @known.contents[file.id] = @read(file)
@@ -69,12 +76,7 @@ fn Finder.search(self, name: Name) -> File? {
 
     // A link that leads out of the folder is denied, and one in a circle is invalid.
     stat = (io.stat(path) catch _ { continue }) else continue
-    return File {
-      id: (stat.device, stat.inode),
-      path: shown,
-      location,
-      is_folder: stat.kind == :folder,
-    }
+    return File { id: (stat.device, stat.inode), path: shown, location }
   }
 
   none

@@ -88,7 +88,14 @@ fn lines_for(script: Str, files: [(Str, Str)]) -> List<Text> {
     .map(line => {
       (start, end) = line.cut_text("shop/door.py:")
       words = (end else "").cut(' ').1 else ""
-      (start + if words.contains(": ") { words.cut_last(':').0 } else { "" }).words()
+      (
+        start
+          + if words.contains(": ") {
+            words.split_text(": ").reversed()[1..].reversed().join(": ")
+          } else {
+            ""
+          }
+      ).words()
         .list()
         .join(" ")
     })
@@ -346,4 +353,68 @@ test "a fallback for a key that the file lacks is certain" with scenarios {
 test "a file that no script opens may come and go" with scenarios {
   expect with_settings("if os.path.exists('a.json'): end = 2040").map(line => line.first_bytes(19))
     == ["2029-01-01 possible", "2040-01-01 possible"]
+}
+
+fn with_years(script: Str, last: Str = `{"closed": ["2028-04-14", "2028-12-25"]}`) -> List<Text> {
+  lines_for("name = f'\{today.year}.json'\n{script}", [
+    ("shop/2026.json", "not JSON"),
+    ("shop/2027.json", `{"closed": ["2027-12-25"]}`),
+    ("shop/2028.json", last),
+  ])
+}
+
+const years_read: List<Text> = ["read shop/2027.json", "read shop/2028.json"]
+const years_end = "2029-01-01 table runs out, and raises FileNotFoundError"
+
+test "a name from the clock is a table of the files that are there" with scenarios {
+  loading = each(
+    "json.load(open(name))",
+    "json.loads((Path(__file__).parent / name).read_text())",
+    "json.load(open(os.path.join('.', '%d.json' % today.year)))",
+    "json.load(open(f'\{datetime.now():%Y}.json'))",
+  )
+  expect with_years("from datetime import datetime\nstr(today) in {loading}['closed']")
+    == [Text(years_end)] + years_read
+}
+
+test "what a year's file holds is looked up, with a fallback for other years" with scenarios {
+  search = each("str(today) in days", "today in [date.fromisoformat(day) for day in days]")
+  loading = "days = json.load(open(name))['closed']"
+  ending = "2028-12-26 table runs out"
+  expect with_years("try: {loading}\nexcept IOError: days = []\n{search}").first_items(2)
+    == [Text(ending), "{years_end} (caught)"]
+  expect with_years("days = []\nif os.path.exists(name): {loading}\n{search}").first_items(2)
+    == [Text(ending), "2029-01-01 table runs out"]
+}
+
+test "a handler for a missing key doesn't catch a missing file" with scenarios {
+  expect with_years("try: open(name)\nexcept KeyError: pass")[0] == years_end
+}
+
+test "a broken file of a table is still one of its entries" with scenarios {
+  expect with_years("json.load(open(name))", "[")
+    == [years_end, "read shop/2027.json", "broken shop/2028.json"]
+}
+
+test "files that the scripts write make no table" with scenarios {
+  writer = each(
+    "open(name, 'a')",
+    "open(f'\{today.year + 1}.json', 'w')",
+    "open('2030.json', 'w')",
+    "shutil.copytree(stick, '.')",
+  )
+  expect with_years("{writer}\nstr(today) in json.load(open(name))") == ["possible"]
+}
+
+test "a file that's written under a name from the clock is written" with scenarios {
+  expect with_years("open(name, 'w'); open('2028.json')") == ["written shop/2028.json"]
+}
+
+test "files for weekdays or hours don't run out" with scenarios {
+  files: List<(Str, Str)> = [("shop/0", ""), ("shop/1", "")]
+  expect lines_for("open(str(today.weekday()))", files)[0]
+    .starts_with("weekly raises FileNotFoundError")
+  expect lines_for("import time; open(str(time.localtime().tm_hour // 12))", files)
+    == ["read shop/0", "read shop/1"]
+  expect lines_for("open(f'\{today:%a}')", files) == ["possible"]
 }

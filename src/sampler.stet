@@ -312,3 +312,54 @@ pub fn values_on(terms: Terms, roots: [TermId], date: Date) -> Map<TermId, Value
   sampler.move_to(date, 0)
   Map.of_pairs(positions.map((id, at) => (id, copy sampler.values[at])))
 }
+
+// The texts that terms give, each with whether it's on a day that the calendar covers.
+pub type Texts { known: List<(Sampler, Frozen<Map<Text, Bool>>?)> = [] }
+
+pub fn Texts.new() -> Texts { Texts {} }
+
+// Terms that are worked out alike get the same number. It's none if they may give anything else.
+pub fn Texts.of(
+  edit self,
+  terms: Terms,
+  term: TermId,
+  horizon: Horizon,
+) -> (Size, Frozen<Map<Text, Bool>>)? {
+  sampler = Sampler.new(terms, [term])
+  number = @known.find_where(((other, _)) => other == sampler) else @known.size
+  if number == @known.size {
+    @known.push((sampler, (copy sampler).into_texts(horizon).map(texts => Frozen.of(texts))))
+  }
+
+  (number, try @known[number].1)
+}
+
+// One that has the date and the hour in it would give too many to look for.
+const max_texts_a_day = 4
+
+fn Sampler.into_texts(take self, horizon: Horizon) -> Map<Text, Bool>? {
+  var sampler = self, seconds = List<Int>(), seen = List<Value>()
+  for second in if sampler.nows.is_empty() { [0].list() } else { sampler.seconds_to_try() } {
+    sampler.move_to(horizon.date(horizon.start()), second)
+    if seen.has(sampler.values[sampler.root]) { continue }
+    if seconds.size == 24 { return none }
+    seen.push(sampler.values[sampler.root])
+    seconds.push(second)
+  }
+
+  var texts = Map<Text, Bool>()
+  for second in seconds {
+    for day in 0..horizon.size {
+      sampler.move_to(horizon.date(day), second)
+      for value in sampler.values[sampler.root].alternatives() {
+        if value is :raised(_) { continue }
+        edit is_covered = texts.get_or_insert(try value.as_text(), false)
+        is_covered = is_covered or horizon.covers(day)
+      }
+    }
+
+    if texts.size > max_texts_a_day * horizon.size { return none }
+  }
+
+  texts
+}

@@ -12,8 +12,15 @@ pub data Place { script: Size, span: Span }
 pub type SiteId = Size
 
 // `value` is what the script gets from it. A capped key has a site of its own beside the lookup's,
-// whose term is true until the cap takes the place of the clock's key.
-pub data Lookup { table: TermId, value: TermId, raises: Bool = false, is_cap: Bool = false }
+// whose term is true until the cap takes the place of the clock's key. A file that's named from
+// the clock is looked up among those that are there, and its `value` is whether it's found.
+pub data Lookup {
+  table: TermId,
+  value: TermId,
+  raises: Bool = false,
+  is_cap: Bool = false,
+  is_file: Bool = false,
+}
 
 pub type Role =
   | condition(List<SiteId>)  // It holds the conditions that it joins by `and`, `or` or `not`.
@@ -37,7 +44,10 @@ pub fn Catch.catches_all(self) -> Bool {
 }
 
 pub fn Catch.catches(self, exception: Exception) -> Bool {
-  @catches_all() or @exceptions.any(name => name == exception.words or name == exception.family)
+  @catches_all() or @exceptions.any(name => {
+    (if name is "IOError" | "EnvironmentError" { "OSError" } else { name[..] }) == exception.family
+      or name == exception.words
+  })
 }
 
 // Whether it catches what a file that's absent or unreadable raises.
@@ -49,9 +59,12 @@ pub fn Catch.is_for_files(self) -> Bool {
 }
 
 pub fn Catch.may_catch(self, role: Role) -> Bool {
-  Exception.all.any(
-    exception => @catches(exception) and (exception.family == "LookupError") == (role is :lookup(_))
-  )
+  families = match role {
+    :lookup(lookup) => if lookup.is_file { "OSError" } else { "LookupError" }
+    else => "Exception ArithmeticError"
+  }
+
+  Exception.all.any(exception => @catches(exception) and families.words().has(exception.family))
 }
 
 pub data Site {

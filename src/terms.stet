@@ -1,6 +1,7 @@
 // Terms are a script's values, written as expressions over the clock. What doesn't depend on the
 // clock is worked out as the term is made.
 part caps
+part file_tables
 part kept
 part renewals
 
@@ -41,6 +42,7 @@ pub type Terms {
   all: List<Term>,
   outlines: Map<TermId, Value> = Map(),
   guessed_outlines: Set<TermId> = Set(),
+  file_tables: Set<TermId> = Set(),
   pub readonly timeouts: Int = 0,  // How often the time between two readings was measured.
 }
 
@@ -195,6 +197,7 @@ pub fn Terms.apply(edit self, operation: Operation, given: [TermId]) -> TermId {
     return @apply_to_unknown(operation, given)
   }
 
+  if @apply_to_files(operation, given) is some(found) { return found }
   if operation is :subscript | :has_key and @look_up(operation, given[0], given[1]) is some(found) {
     return found
   }

@@ -4,13 +4,14 @@ import time { Date }
 pub const micros_per_second = 1_000_000
 pub const micros_per_day = 86_400 * micros_per_second
 
-pub table Exception | words: Str      | family: Str {
-  key_error         | "KeyError"      | "LookupError"
-  index_error       | "IndexError"    | "LookupError"
-  value_error       | "ValueError"    | "Exception"
-  no_such_date      | "ValueError"    | "Exception"
-  overflow_error    | "OverflowError" | "ArithmeticError"
-  stop_iteration    | "StopIteration" | "Exception"
+pub table Exception | words: Str          | family: Str {
+  key_error         | "KeyError"          | "LookupError"
+  index_error       | "IndexError"        | "LookupError"
+  file_not_found    | "FileNotFoundError" | "OSError"
+  value_error       | "ValueError"        | "Exception"
+  no_such_date      | "ValueError"        | "Exception"
+  overflow_error    | "OverflowError"     | "ArithmeticError"
+  stop_iteration    | "StopIteration"     | "Exception"
 }
 
 // Whatever can't be worked out is `unknown`, whether it's outside data or Python that isn't
@@ -102,6 +103,11 @@ pub fn Collection.map(self, change: fn(Value) -> Value) -> Value {
   }
 
   changed.into_value()
+}
+
+// Changes each of a dict's values. None may become a table that keeps terms.
+pub fn Collection.map_values(self, change: fn(Value) -> Value) -> Value {
+  Collection { ..self, values: @values.map(value => change(value)) }.into_value()
 }
 
 pub fn Collection.into_value(take self) -> Value { :collection(Frozen.of(self)) }

@@ -185,7 +185,7 @@ fn Tracer.call_on(
       else @call(span, @attribute(receiver, name), arguments)
   }
 
-  if @call_file_method(receiver, name, arguments) is some(result) { return result }
+  if @call_file_method(span, receiver, name, arguments) is some(result) { return result }
   result = @change_by_method(span, owner, receiver, name, arguments)
     else @call_method(span, receiver, name, arguments)
   if name is not ("get" | "pop" | "setdefault") { return result }
@@ -260,7 +260,7 @@ fn Tracer.call_one(edit self, span: Span, callee: TermId, arguments: Arguments) 
     some(:instance(_)) => @call_special(span, callee, "__call__", arguments)
     some(:module(_) | :namespace | :field(_, _) | :thread(_) | :future(_, _)) => none
     none => if copy @dotted_names.get(callee) is some(name) {
-      @call_file_function(name, arguments)
+      @call_file_function(span, name, arguments)
     } else {
       none
     }

@@ -41,11 +41,11 @@ fn Tracer.ask_path(edit self, path: TermId, name: Str, given: [TermId]) -> TermI
 }
 
 // Returns none for a call that stays unknown code.
-fn Tracer.call_file_function(edit self, name: Str, arguments: Arguments) -> TermId? {
+fn Tracer.call_file_function(edit self, span: Span, name: Str, arguments: Arguments) -> TermId? {
   @watch_function(name, arguments)
   match name {
-    "open" | "io.open" | "codecs.open" => @open(arguments)
-    "os.path.exists" | "os.path.isfile" => @exists(@argument(arguments, 0, "path"))
+    "open" | "io.open" | "codecs.open" => @open(span, arguments)
+    "os.path.exists" | "os.path.isfile" => @exists(span, @argument(arguments, 0, "path"))
     "json.load" if arguments.positional is [file] and @streams.has(file) =>
       @load_json(@whole_text(file), arguments)
     "json.loads" if arguments.positional is [text] => @load_json(text, arguments)
@@ -58,12 +58,13 @@ fn Tracer.call_file_function(edit self, name: Str, arguments: Arguments) -> Term
 
 fn Tracer.call_file_method(
   edit self,
+  span: Span,
   receiver: TermId,
   method: Str,
   arguments: Arguments,
 ) -> TermId? {
   if @dotted_names.get(receiver) is some(name) {
-    return @call_file_function("{name}.{method}", arguments)
+    return @call_file_function(span, "{name}.{method}", arguments)
   }
 
   // A file's bytes are taken for text.
@@ -72,10 +73,10 @@ fn Tracer.call_file_method(
   if @data is none or not arguments.rest.is_empty() { return none }
   @watch_method(receiver, method, arguments)
   match method {
-    "open" if @is_path(receiver) => @open(arguments.after(receiver))
-    "exists" | "is_file" if @is_path(receiver) => @exists(receiver)
+    "open" if @is_path(receiver) => @open(span, arguments.after(receiver))
+    "exists" | "is_file" if @is_path(receiver) => @exists(span, receiver)
     "read_text" | "read_bytes" if @is_path(receiver) =>
-      @whole_text(try @open(Arguments { positional: [receiver] }))
+      @whole_text(try @open(span, Arguments { positional: [receiver] }))
     else => @ask_path(receiver, ".{method}()", arguments.positional)
   }
 }
@@ -90,7 +91,7 @@ fn Tracer.argument(edit self, arguments: Arguments, at: Size, names: Str) -> Ter
 }
 
 // `open(file, mode, ...)`
-fn Tracer.open(edit self, arguments: Arguments) -> TermId? {
+fn Tracer.open(edit self, span: Span, arguments: Arguments) -> TermId? {
   @useful_steps += 1
   name = @argument(arguments, 0, "file filename")
   mode = @argument(arguments, 1, "mode")
@@ -99,15 +100,16 @@ fn Tracer.open(edit self, arguments: Arguments) -> TermId? {
   if not letters.has('r') { return none }
 
   keeps_ends = letters.has('b') or @terms.value(@argument(arguments, 5, "newline")) == :text("")
-  text = try @contents(name)
+  text = try @contents(span, name)
   @openings += 1
   if @terms.get(text).is_uncertain { @risks += 1 }
   @new_stream(@terms.apply(:builtin(:file_lines), [text, @terms.constant(:bool(keeps_ends))]))
 }
 
 // A file that's read is there. Any other may come and go, as a flag does.
-fn Tracer.exists(edit self, name: TermId) -> TermId? {
+fn Tracer.exists(edit self, span: Span, name: TermId) -> TermId? {
   @useful_steps += 1
+  if @is_dated_name(name) { return (try @look_up_file(span, name, :seeks)).0 }
   known = copy try @data
   names = (try file_names(try @terms.value(name))).map(text => Name { script: @script(), text })
   @uses.sought.extend(names)
@@ -142,7 +144,12 @@ fn Tracer.mode_letters(self, mode: TermId) -> Text {
 }
 
 // The text of the file that a term names, if that's read.
-fn Tracer.contents(edit self, name: TermId) -> TermId? {
+fn Tracer.contents(edit self, span: Span, name: TermId) -> TermId? {
+  if @is_dated_name(name) {
+    (_, text) = try @look_up_file(span, name, :opens)
+    return if @terms.is_unknown(text) { none } else { text }
+  }
+
   names = try file_names(try @terms.value(name))
   var texts = List<Value>()
   for text in names {
@@ -175,7 +182,9 @@ fn file_names(value: Value) -> List<Text>? {
 // `json.loads`. A file whose text isn't JSON is broken.
 fn Tracer.load_json(edit self, text: TermId, arguments: Arguments) -> TermId? {
   if @texts_read.is_empty() { return none }
-  for one in @terms.value(text)?.alternatives() else [] {
+  sources = @terms.value(text)?.alternatives()
+    else @terms.by_file(text).map(((files, _)) => copy files.values)
+  for one in sources else [] {
     if one is :text(source) and formats.from_json(source) is none { @blame(source) }
   }
 

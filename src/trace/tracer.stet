@@ -7,6 +7,7 @@ part changes
 part choices
 part classes
 part conditions
+part dated_files
 part decorators
 part entries
 part expressions
@@ -176,7 +177,9 @@ type Tracer {
   defaults: Set<TermId> = Set(),  // The guesses that options have given.
   data: Frozen<DataFiles>?,       // Without it, every file is unknown data.
   uses: Uses = Uses {},
-  texts_read: List<(FileId, Text)> = [],    // In the order of their latest opening.
+  texts_read: List<(FileId, Text)> = [],  // In the order of their latest opening.
+  sampled_names: sampler.Texts = sampler.Texts.new(),
+  file_tables: Map<NameUse, TermId?> = Map(),
   dotted_names: Map<TermId, Text> = Map(),  // The unknowns that may have to do with files.
   streams: Map<TermId, TermId> = Map(),     // Each open file's rows.
 }
