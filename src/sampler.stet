@@ -1,4 +1,6 @@
 // Evaluates terms on each day.
+part turning_days
+
 import time { Date }
 import ./horizon { Day, Horizon }
 import ./python/dates
@@ -216,16 +218,14 @@ fn Sampler.outcome_at(edit self, date: Date, second: Int) -> Outcome {
   }
 }
 
-fn Sampler.into_timeline(take self, horizon: Horizon) -> Timeline {
+fn Sampler.into_timeline(take self, horizon: Horizon, turning_days: Set<Day>? = none) -> Timeline {
   var sampler = self
-  if sampler.todays.is_empty() and sampler.nows.is_empty() {
-    return Timeline {
-      horizon,
-      outcomes: List.filled(horizon.size, sampler.outcome_on(horizon.date(0))),
-    }
+  var outcomes = if turning_days is some(days) {
+    sampler.outcomes_by(days, horizon)
+  } else {
+    List.filled_by(horizon.size, day => sampler.outcome_on(horizon.date(day)))
   }
 
-  var outcomes = List.filled_by(horizon.size, day => sampler.outcome_on(horizon.date(day)))
   pass_over_missing_dates(edit outcomes)
   count_switches_from_their_day(edit outcomes)
   Timeline { horizon, outcomes }
@@ -234,7 +234,11 @@ fn Sampler.into_timeline(take self, horizon: Horizon) -> Timeline {
 const max_recent = 32
 
 // The latest timelines. Each turn of a loop and each call makes new terms, which often repeat.
-pub type Recent { horizon: Horizon, timelines: List<(Sampler, Timeline)> = [] }
+pub type Recent {
+  horizon: Horizon,
+  timelines: List<(Sampler, Timeline)> = [],
+  columns: List<(Sampler, Frozen<Column>?)> = [],
+}
 
 pub fn Recent.new(horizon: Horizon) -> Recent { Recent { horizon } }
 
@@ -242,7 +246,8 @@ pub fn Recent.timeline(edit self, terms: Terms, term: TermId) -> Timeline {
   sampler = Sampler.new(terms, [term])
   if @timelines.first_where(((known, _)) => known == sampler) is some((_, found)) { return found }
   if @timelines.size == max_recent { _ = @timelines.remove(0) }
-  sampled = (copy sampler).into_timeline(@horizon)
+  turning_days = @turning_days(terms, term)
+  sampled = (copy sampler).into_timeline(@horizon, turning_days)
   @timelines.push((sampler, sampled))
   sampled
 }
@@ -327,9 +332,7 @@ pub fn Texts.of(
 ) -> (Size, Frozen<Map<Text, Bool>>)? {
   sampler = Sampler.new(terms, [term])
   number = @known.find_where(((other, _)) => other == sampler) else @known.size
-  if number == @known.size {
-    @known.push((sampler, (copy sampler).into_texts(horizon).map(texts => Frozen.of(texts))))
-  }
+  if number == @known.size { @known.push((sampler, (copy sampler).into_texts(horizon))) }
 
   (number, try @known[number].1)
 }
@@ -337,7 +340,7 @@ pub fn Texts.of(
 // One that has the date and the hour in it would give too many to look for.
 const max_texts_a_day = 4
 
-fn Sampler.into_texts(take self, horizon: Horizon) -> Map<Text, Bool>? {
+fn Sampler.into_texts(take self, horizon: Horizon) -> Frozen<Map<Text, Bool>>? {
   var sampler = self, seconds = List<Int>(), seen = List<Value>()
   for second in if sampler.nows.is_empty() { [0].list() } else { sampler.seconds_to_try() } {
     sampler.move_to(horizon.date(horizon.start()), second)
@@ -361,5 +364,5 @@ fn Sampler.into_texts(take self, horizon: Horizon) -> Map<Text, Bool>? {
     if texts.size > max_texts_a_day * horizon.size { return none }
   }
 
-  texts
+  Frozen.of(texts)
 }

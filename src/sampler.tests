@@ -109,3 +109,43 @@ test "two days differ if they do in one second that's asked for, or in their las
   expect differs_at_some_time(all, is_due, date("2030-01-01"), date("2030-01-08"))
   expect not differs_at_some_time(all, is_due, date("2030-01-01"), date("2029-12-25"))
 }
+
+test "evaluating only the turning days gives what evaluating every day does" {
+  var all = Terms.new(), recent = Recent.new(test_horizon())
+  (pattern, first, second) = each(
+    ("%Y-%m-%d", "2028-02-29", "2030"),
+    ("%d.%m.%Y", "29.02.2028", "01.03.2028"),
+    ("%a", "Sun", "Sat"),
+    ("%Y", "1900", "9999"),
+  )
+  today = all.today()
+  text = all.apply(:date_function(:format), [today, all.constant(:text(pattern))])
+  comparator = each(Comparator.equal, :less, :at_most, :greater, :at_least)
+  one = all.compare_with(text, comparator, :text(first))
+  other = all.apply(:compare(comparator), [all.constant(:text(second)), text])
+  late = all.compare_with(today, :greater, :date(date("2040-01-01")))
+  root = all.choose(late, one, all.either(one, other))
+  expect recent.timeline(all, root) == Sampler.new(all, [root]).into_timeline(test_horizon())
+  expect comparator != :equal or recent.turning_days(all, root) is not none
+}
+
+test "the same goes for a search of a table or a line, also at some hours" {
+  var all = Terms.new(), recent = Recent.new(test_horizon())
+  pattern = all.constant(:text(each("%Y-%m-%d", "%d.%m.%Y")))
+  now = all.now()
+  text = all.apply(:builtin(:format), [now, pattern])
+  line = all.constant(:text("2028-02-29 01.03.2028"))
+  items = [Value.text("2028-02-29"), :text("01.03.2028"), :int(1), each(Value.null, :unknown)]
+  list = all.constant(value.collect(:list, items))
+  dict = all.constant(Operation.build(:dict).apply(items.flat_map(item => [item, item].list())))
+  search = [
+    all.apply(:compare(:within), [text, line]),
+    all.apply(:compare(:within), [text, list]),
+    all.apply(:has_key, [dict, text]),
+    all.apply(:builtin(:starts_with), [line, text]),
+  ][each(0..4)]
+  is_late = all.compare_with(all.apply(:date_function(:hour), [now]), :greater, :int(18))
+  root = all.both(search, is_late)
+  expect recent.turning_days(all, root) is not none
+  expect recent.timeline(all, root) == Sampler.new(all, [root]).into_timeline(test_horizon())
+}

@@ -43,7 +43,8 @@ pub type Terms {
   outlines: Map<TermId, Value> = Map(),
   guessed_outlines: Set<TermId> = Set(),
   file_tables: Set<TermId> = Set(),
-  pub readonly timeouts: Int = 0,  // How often the time between two readings was measured.
+  newest_used: TermId = TermId(3),  // No later term is needed as it is, by a term or a mark.
+  pub readonly timeouts: Int = 0,   // How often the time between two readings was measured.
 }
 
 pub const unknown = TermId(0)
@@ -67,8 +68,36 @@ pub fn Terms.get(self, id: TermId) -> read Term { @all[Int(id)] }
 pub fn Terms.next_id(self) -> TermId { TermId(@all.size) }
 
 fn Terms.add(edit self, take term: Term) -> TermId {
+  match term.form {
+    :applied(_, operands) | :opaque(operands) => for id in operands { @note_used(id) }
+    :constant(:kept(id)) => @note_used(TermId(id))
+    :constant(_) | :today | :now => {}
+  }
+
   @all.push(term)
   TermId(@all.size - 1)
+}
+
+pub fn Terms.note_used(edit self, id: TermId) { @newest_used = max(@newest_used, id) }
+
+// Adds to a table in place, unless something may need it as it is. A dict is given a key and a
+// value.
+pub fn Terms.grow(edit self, table: TermId, entry: [TermId]) -> Bool {
+  is_plain = (entry + [table]).all(id => {
+    @origin(id) == :written and not (@is_on_clock(id) or @get(id).is_uncertain or @get(id).has_kept)
+  })
+
+  if table <= @newest_used or not is_plain { return false }
+  values = entry.filter_map(id => @value(id))
+  if values.any(value => value is :raised(_)) { return false }
+  :constant(:collection(contents)) = edit @all[Int(table)].form else return false
+  match (contents.kind, values) {
+    (:list | :set, [item]) => contents.edit_value(it => it.add(item))
+    (:dict, [key, value]) => contents.edit_value(it => it.put(key, value))
+    else => return false
+  }
+
+  true
 }
 
 pub fn Terms.constant(edit self, take value: Value) -> TermId {

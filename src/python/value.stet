@@ -74,6 +74,13 @@ pub fn Collection.put(edit self, take key: Value, take value: Value) {
 pub fn Collection.find(self, wanted: Value) -> Search {
   var search = Search.missing
   for at, item in @items {
+    // A long table is mostly searched for one of these, on every day.
+    match (item, wanted) {
+      (:text(one), :text(other)) => if one != other { continue }
+      (:date(one), :date(other)) => if one != other { continue }
+      else => {}
+    }
+
     match equals(item, wanted) {
       some(true) => return :found(at)
       some(false) => {}

@@ -60,6 +60,19 @@ fn Tracer.change_table(edit self, owner: ExpressionId, table: TermId, changed: T
   @put_back(table, changed, [original])
 }
 
+// Adds to a table without keeping a copy, as a loop that loads thousands of rows has to. The table
+// has been changed before, so all else that a change does is done. Returns false if it can't.
+fn Tracer.grow(edit self, owner: ExpressionId, table: TermId, entry: [TermId]) -> Bool {
+  original = @original(table)
+  is_alone = original != table
+    and @latest(table) == table
+    and @syntax().expression(owner).form is :variable(_) | :attribute(_, _)
+    and not (@outer_tables.has(original) or @entry_keys.has(original))
+  is_grown = is_alone and @terms.grow(table, entry)
+  if is_grown and @is_data(table) { @useful_steps += 1 }
+  is_grown
+}
+
 // Runs a method that changes its table. Returns what that gives, or none for any other method.
 fn Tracer.change_by_method(
   edit self,
@@ -69,6 +82,12 @@ fn Tracer.change_by_method(
   name: Str,
   arguments: Arguments,
 ) -> TermId? {
+  if name is "append" | "add"
+      and arguments.pieces() is [:one(item)]
+      and @grow(owner, table, [item]) {
+    return null
+  }
+
   changed = try @after_method(table, name, arguments)
   @note_added(owner, arguments)
   stored = @change_entries(table, name, arguments)
@@ -151,6 +170,7 @@ fn Tracer.assign_entry(edit self, owner: ExpressionId, key_id: ExpressionId, val
   if @terms.get(key).is_uncertain { @doubt_entries(table) }
   @write_entry(table, @entry_key(key), value)
   @note_inside(table, key, value)
+  if @grow(owner, table, [key, value]) { return }
   changed = @with_entry(table, key, value)
   @change_table(
     owner,

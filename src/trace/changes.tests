@@ -223,3 +223,15 @@ test "a table may hold itself" {
   expect findings("T = \{}; T['all'] = T; T['end'] = 2029\nif today.year > T['end']: pass")
     == ["2030-01-01 becomes true for good: today.year > T['end']"]
 }
+
+test "a table that goes on growing leaves what was made of it before as it was" {
+  use = each(
+    "today.year in T\nT.append(2029)",
+    "U = T[:]; T.append(2029)\ntoday.year in U",
+    "U = [year for year in T]; T.append(2029)\ntoday.year in U",
+    "if today.year > 2060: T.append(2029)\ntoday.year in T",
+  )
+  expect findings(
+    "T = list(range(1980, 2026)); T.append(2026); T.append(2027); T.append(2028)\n{use}"
+  ).map(line => line.first_bytes(25)) == ["2029-01-01 table runs out"]
+}

@@ -165,8 +165,8 @@ fn Tracer.run_while(edit self, test_id: ExpressionId, body: Block) {
 
       (mark, first_site) = (tracer.mark(), tracer.sites.size)
       tracer.run_block(body)
-      if test == yes and tracer.has_read_on(start) {
-        return tracer.read_on(test_id, body, first_site)
+      if test == yes and tracer.read_since(start) is some(stream) {
+        return tracer.read_on(stream, test_id, body, first_site)
       }
 
       if not is_bounded or test != yes or tracer.steps > last_step { return false }

@@ -78,21 +78,36 @@ fn Tracer.call_with_stream(edit self, name: Str, arguments: Arguments) -> TermId
   }
 }
 
-// Whether a file that was open at the mark has given more rows since, or has just come to its end.
-fn Tracer.has_read_on(self, mark: Mark) -> Bool {
-  not @streams.is_empty() and @store.overwritten(mark).any((slot, held) => {
-    :position(stream) = slot else return false
-    some(:int(before)) = @terms.value(held else return false) else return false
-    @terms.value(@streams[stream]) is some(:collection(rows))
-      and before <= rows.items.size
-      and @sure_position(stream) is some(after)
-      and after > before
-  })
+// Whether a file has given more rows since it was at this position, or has just come to its end.
+fn Tracer.has_read_on(self, stream: TermId, position: TermId) -> Bool {
+  @terms.value(position) is some(:int(before))
+    and @terms.value(@streams[stream]) is some(:collection(rows))
+    and before <= rows.items.size
+    and @sure_position(stream) is some(after)
+    and after > before
+}
+
+// A file that was open at the mark, and has been read on since.
+fn Tracer.read_since(self, mark: Mark) -> TermId? {
+  if @streams.is_empty() { return none }
+  for slot, held in @store.overwritten(mark) {
+    if slot is :position(stream) and held is some(position) and @has_read_on(stream, position) {
+      return stream
+    }
+  }
+
+  none
 }
 
 // A `while` loop whose turn has taken a row is a loop over the rows. This follows its other turns,
 // and returns whether it has surely ended.
-fn Tracer.read_on(edit self, test_id: ExpressionId, body: Block, first_site: SiteId) -> Bool {
+fn Tracer.read_on(
+  edit self,
+  stream: TermId,
+  test_id: ExpressionId,
+  body: Block,
+  first_site: SiteId,
+) -> Bool {
   for edit site in @sites[first_site..] {
     site.unrolled_loop = site.unrolled_loop else @unrolled_loops
   }
@@ -104,12 +119,12 @@ fn Tracer.read_on(edit self, test_id: ExpressionId, body: Block, first_site: Sit
     @set_exit(:continues, no)
     has_ended = not @go_on(edit forks)
     if has_ended or not has_read or not @has_steps_left() { break }
-    mark = @mark()
+    position = @position(stream)
     test = @follow_test(test_id)
     has_ended = test == no
     if test != yes { break }
     @run_block(body)
-    has_read = @has_read_on(mark)
+    has_read = @has_read_on(stream, position)
   }
 
   @close(forks)

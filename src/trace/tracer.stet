@@ -259,7 +259,10 @@ fn have_same_sites(first: Trace, second: Trace) -> Bool {
   true
 }
 
-fn Tracer.mark(self) -> Mark { @store.mark(@scopes.size, @terms.next_id()) }
+fn Tracer.mark(edit self) -> Mark {
+  @terms.note_used(TermId(Int(@terms.next_id()) - 1))
+  @store.mark(@scopes.size, @terms.next_id())
+}
 
 fn Tracer.has_steps_left(edit self) -> Bool {
   if @steps >= max_steps { @cut_short.add(@script()) }

@@ -1,0 +1,35 @@
+#!/usr/bin/env python3
+"""Loads and searches a file of 3,000 dates in the usual ways, and then the largest that's read."""
+import json
+import os
+import subprocess
+from datetime import date, timedelta
+
+PREAMBLE = "import csv, json; from datetime import date, datetime; today = date.today()\n"
+LOOKUPS = [
+    "str(today) in json.load(open('days.json'))",
+    "today in {date.fromisoformat(line.strip()) for line in open('days.txt')}",
+    "T = set()\nfor line in open('days.txt'):\n    if line[0] != '#': T.add(date.fromisoformat(line.split()[0]))\ntoday in T",
+    "T = {}\nfor row in csv.DictReader(open('days.txt'), ['day']): T[row['day']] = row\nT[str(today)]",
+    "f, T = open('days.txt'), []\nwhile line := f.readline(): T.append(line.strip())\nstr(today) in T",
+]
+SEARCHES = [
+    "for row in csv.reader(open('days.txt')):\n    if row[0] == today.isoformat(): print(row)",
+    "def closed():\n    for day in json.load(open('days.json')):\n        if date.fromisoformat(day) == today: return True\n    return False\nif closed(): pass",
+    "if any(line.strip() == str(today) for line in open('days.txt')): pass",
+    "for line in open('days.txt'):\n    if line.startswith(str(today)) and datetime.now().hour > 8: pass",
+]
+
+for count, scripts, seconds in [(3000, LOOKUPS + SEARCHES, 20), (9090, LOOKUPS[1:] + SEARCHES[:1], 60)]:
+    *days, end = [str(date(2020, 1, 1) + timedelta(n)) for n in range(count + 1)]
+    with open("days.json", "w") as file:
+        json.dump(dict.fromkeys(days, 1), file)
+    with open("days.txt", "w") as file:
+        file.write("\n".join(days))
+    for script in scripts:
+        with open("door.py", "w") as file:
+            file.write(PREAMBLE + script)
+        command = [os.environ["PROGRAM"], "--from", "2027-01-09", "--data", "."]
+        report = subprocess.run(command, capture_output=True, text=True, timeout=seconds).stdout
+        lines = report.splitlines()
+        assert len(lines) == 5 and lines[1].split()[::2][:2] == [end, "table"], f"{script}\ngives\n{report}"
