@@ -418,3 +418,351 @@ test "files for weekdays or hours don't run out" with scenarios {
     == ["read shop/0", "read shop/1"]
   expect lines_for("open(f'\{today:%a}')", files) == ["possible"]
 }
+
+test "the shop has JSON that a helper loads" with scenarios {
+  door = """
+    import json
+    from datetime import date
+    from pathlib import Path
+
+    HERE = Path(__file__).resolve().parent
+
+    def load(name):
+        return json.loads((HERE / "data" / name).read_text(encoding="utf-8"))
+
+    HOLIDAYS = load("holidays.json")
+    SETTINGS = load("settings.json")
+    today = date.today()
+    if today.weekday() == 6:
+        print("closed")
+    if today.isoformat() in HOLIDAYS:
+        print("closed")
+    if today > date.fromisoformat(SETTINGS["lease"]["ends"]):
+        print("closed")
+
+    """
+  stdout = """
+    Changes from 2027-01-09 to 2047-01-08
+      2028-12-26  shop/door.py:15  table runs out: today.isoformat() in HOLIDAYS
+      2032-02-29  shop/door.py:17  becomes true for good: today > date.fromisoformat(SETTINGS["lease"]["ends"])
+
+    Rhythms, which don't expire
+      weekly  shop/door.py:13  today.weekday() == 6
+
+    Data files
+      read  shop/data/holidays.json
+      read  shop/data/settings.json
+
+    """
+  files: List<(Str, Str)> = [
+    ("shop/door.py", door[..]),
+    (
+      "shop/data/holidays.json",
+      "\{\"2027-12-25\": \"Christmas\", \"2028-04-14\": \"Good Friday\", \"2028-12-25\": \"Christmas\"}\n",
+    ),
+    (
+      "shop/data/settings.json",
+      "\{\"name\": \"Caf\\u00e9 shop\", \"lease\": \{\"ends\": \"2032-02-28\", \"rent\": 410.5, \"agent\": null}}\n",
+    ),
+    ("shop/data/unused.json", "not JSON\n"),
+  ]
+  expect run_on(files) == CommandResult { stdout }
+}
+
+test "the shop has CSV beside the script and above it" with scenarios {
+  till = """
+    import csv
+    from datetime import date, datetime
+
+    with open("rates.csv", newline="", encoding="utf-8-sig") as f:
+        RATES = \{int(row["year"]): float(row["rate"]) for row in csv.DictReader(f)}
+    print(RATES[date.today().year])
+
+    with open("permits.csv", newline="") as f:
+        rows = csv.reader(f, delimiter=";")
+        next(rows)
+        for name, ends in rows:
+            if date.today() > datetime.strptime(ends, "%d.%m.%Y").date():
+                print("no more", name)
+
+    """
+  stdout = """
+    Changes from 2027-01-09 to 2047-01-08
+      2029-01-01  shop/bin/till.py:6  table runs out, and raises KeyError: RATES[date.today().year]
+      2029-07-01  shop/bin/till.py:12  becomes true for good: date.today() > datetime.strptime(ends, "%d.%m.%Y").date()
+      2031-03-01  shop/bin/till.py:12  becomes true for good: date.today() > datetime.strptime(ends, "%d.%m.%Y").date()
+
+    Data files
+      read  shop/bin/permits.csv
+      read  shop/rates.csv
+
+    """
+  files: List<(Str, Str)> = [
+    ("shop/bin/till.py", till[..]),
+    ("shop/rates.csv", "\u{feff}year,rate\r\n2027,0.19\r\n2028,0.2\r\n"),
+    ("shop/bin/permits.csv", "name;ends\n\"beer; wine\";30.06.2029\ntobacco;28.02.2031\n"),
+    ("shop/permits.csv", "name;ends\nold copy;31.12.2027\n"),
+  ]
+  expect run_on(files) == CommandResult { stdout }
+}
+
+test "the shop has text, with a table that has run out" with scenarios {
+  door = """
+    import os
+    from datetime import date
+
+    CLOSED = set()
+    with open(os.path.join(os.path.dirname(__file__), "closed.txt")) as f:
+        for line in f:
+            line = line.strip()
+            if line and not line.startswith("#"):
+                CLOSED.add(date.fromisoformat(line.split()[0]))
+    if date.today() in CLOSED:
+        print("closed")
+    if date.today().isoformat() in open("deliveries.txt").read().splitlines():
+        print("open the hatch")
+
+    """
+  stdout = """
+    Changes from 2027-01-09 to 2047-01-08
+      2028-02-29  shop/door.py:12  table runs out: date.today().isoformat() in open("deliveries.txt").read().splitlines()
+
+    Already run out
+      2026-12-26  shop/door.py:10  table runs out: date.today() in CLOSED
+
+    Data files
+      read  shop/closed.txt
+      read  shop/deliveries.txt
+
+    """
+  files: List<(Str, Str)> = [
+    ("shop/door.py", door[..]),
+    (
+      "shop/closed.txt",
+      "# days off\r\n2025-12-25 Christmas\r\n\r\n2026-12-25 Christmas\r\n#2027-12-25\r\n",
+    ),
+    ("shop/deliveries.txt", "2027-03-01\n2027-09-01\n2028-02-28\n"),
+  ]
+  expect run_on(files) == CommandResult { stdout }
+}
+
+test "the shop has one file a year" with scenarios {
+  door = """
+    import json
+    from datetime import date
+
+    today = date.today()
+    with open(f"log_\{today}.txt", "a") as log:
+        log.write("started\\n")
+    with open(f"holidays_\{today.year}.json") as f:
+        holidays = json.load(f)
+    if today.isoformat() in holidays:
+        print("closed")
+
+    """
+  till = """
+    import os
+    from datetime import date
+
+    year = date.today().year
+    if os.path.exists(f"offers_\{year}.txt"):
+        print("offers")
+    print(open(f"prices_\{year}.csv").read())
+
+    """
+  stdout = """
+    Changes from 2027-01-09 to 2047-01-08
+      2028-01-01  shop/till.py:5  table runs out: os.path.exists(f"offers_\{year}.txt")
+      2029-01-01  shop/door.py:7  table runs out, and raises FileNotFoundError: open(f"holidays_\{today.year}.json")
+
+    No date, as the clock is compared with unknown data
+      shop/till.py:7  possible: open(f"prices_\{year}.csv")
+
+    Data files
+      read  shop/holidays_2027.json
+      read  shop/holidays_2028.json
+
+    """
+  files: List<(Str, Str)> = [
+    ("shop/door.py", door[..]),
+    ("shop/till.py", till[..]),
+    ("shop/holidays_2026.json", "[\"2026-12-25\"]\n"),
+    ("shop/holidays_2027.json", "[\"2027-12-25\"]\n"),
+    ("shop/holidays_2028.json", "[\"2028-04-14\", \"2028-12-25\"]\n"),
+    ("shop/offers_2027.txt", "tea\n"),
+    ("shop/log_2027-01-09.txt", "started\n"),
+  ]
+  expect run_on(files) == CommandResult { stdout }
+}
+
+test "the shop has files that are missing or written" with scenarios {
+  door = """
+    import json
+    from datetime import date
+
+    today = date.today()
+    if today > date.fromisoformat(open("paid_until.txt").read().strip()):
+        print("unpaid")
+    if today.isoformat() > json.load(open("state.json"))["service"]:
+        print("service due")
+    if today.isoformat() in json.load(open("../outside.json")):
+        print("closed")
+    if today.isoformat() in json.load(open("local.json")):
+        print("closed")
+
+    """
+  sync = """
+    import os
+    import bank
+
+    with open("paid_until.txt", "w") as f:
+        f.write(bank.paid_until())
+    with open("state.tmp", "w") as f:
+        f.write(bank.state())
+    os.replace("state.tmp", "state.json")
+
+    """
+  stdout = """
+    No changes from 2027-01-09 to 2047-01-08
+
+    No date, as the clock is compared with unknown data
+      shop/door.py:5  possible: today > date.fromisoformat(open("paid_until.txt").read().strip())
+      shop/door.py:7  possible: today.isoformat() > json.load(open("state.json"))["service"]
+      shop/door.py:9  possible: today.isoformat() in json.load(open("../outside.json"))
+      shop/door.py:11  possible: today.isoformat() in json.load(open("local.json"))
+
+    Data files
+      missing  ../outside.json
+      missing  local.json
+      written  shop/paid_until.txt
+      written  shop/state.json
+
+    """
+  files: List<(Str, Str)> = [
+    ("shop/door.py", door[..]),
+    ("shop/sync.py", sync[..]),
+    ("shop/paid_until.txt", "2027-01-31\n"),
+    ("shop/state.json", "\{\"service\": \"2027-06-01\"}\n"),
+    ("outside.json", "[\"2027-12-25\"]\n"),
+  ]
+  expect run_on(files) == CommandResult { stdout }
+}
+
+test "the shop has a file that's broken" with scenarios {
+  door = """
+    import json
+    from datetime import date
+
+    today = date.today()
+    if today >= date(2030, 1, 1):
+        print("new hours")
+    if today.isoformat() in json.load(open("holidays.json")):
+        print("closed")
+
+    """
+  till = """
+    import json
+    from datetime import date
+
+    print(json.load(open("rates.json"))[str(date.today().year)])
+
+    """
+  stdout = """
+    Changes from 2027-01-09 to 2047-01-08
+      2029-01-01  shop/till.py:4  table runs out, and raises KeyError: json.load(open("rates.json"))[str(date.today().year)]
+      2030-01-01  shop/door.py:5  becomes true for good: today >= date(2030, 1, 1)
+
+    No date, as the clock is compared with unknown data
+      shop/door.py:7  possible: today.isoformat() in json.load(open("holidays.json"))
+
+    Data files
+      broken  shop/holidays.json
+      read    shop/rates.json
+
+    This calendar is incomplete, as not everything could be read.
+
+    """
+  files: List<(Str, Str)> = [
+    ("shop/door.py", door[..]),
+    ("shop/till.py", till[..]),
+    ("shop/holidays.json", "[\"2027-12-25\", \"2028-12-25\",]\n"),
+    ("shop/rates.json", "\{\"2027\": 0.19, \"2028\": 0.2}\n"),
+  ]
+  expect run_on(files) == CommandResult {
+    stdout,
+    exit_code: 1,
+    stderr: "expiry-calendar: shop/holidays.json: it isn't JSON\n",
+  }
+}
+
+test "the shop has a file with a fallback" with scenarios {
+  door = """
+    import json
+    from datetime import date
+    import sensors
+
+    try:
+        with open("settings.json") as f:
+            SETTINGS = json.load(f)
+    except FileNotFoundError:
+        SETTINGS = \{"closed": ["2027-12-25"], "permit": "2028-06-30", "rest_days": [6]}
+    today = date.today()
+    if today.isoformat() in SETTINGS["closed"]:
+        print("closed")
+    if sensors.has_alcohol() and today > date.fromisoformat(SETTINGS["permit"]):
+        print("refuse")
+    if today.weekday() in SETTINGS["rest_days"]:
+        print("closed")
+
+    """
+  stdout = """
+    Changes from 2027-01-09 to 2047-01-08
+      2029-12-26  shop/door.py:11  table runs out: today.isoformat() in SETTINGS["closed"]
+      2033-07-01  shop/door.py:13  possible: may become true for good: sensors.has_alcohol() and today > date.fromisoformat(SETTINGS["permit"])
+
+    Rhythms, which don't expire
+      weekly  shop/door.py:15  today.weekday() in SETTINGS["rest_days"]
+
+    Data files
+      read  shop/settings.json
+
+    """
+  files: List<(Str, Str)> = [
+    ("shop/door.py", door[..]),
+    (
+      "shop/settings.json",
+      "\{\"closed\": [\"2027-12-25\", \"2028-12-25\", \"2029-12-25\"], \"permit\": \"2033-06-30\", \"rest_days\": [5, 6]}\n",
+    ),
+  ]
+  expect run_on(files) == CommandResult { stdout }
+}
+
+test "the shop has a loop that looks ahead, with no data" with scenarios {
+  sign = """
+    import json
+    from datetime import date, timedelta
+
+    WORKS_FROM, WORKS_TO = date(2029, 3, 1), date(2031, 3, 1)
+    for ahead in range(14):
+        day = date.today() + timedelta(days=ahead)
+        if WORKS_FROM <= day <= WORKS_TO:
+            print(day, "use the side door")
+    if date.today().isoformat() in json.load(open("holidays.json")):
+        print("closed")
+
+    """
+  stdout = """
+    Changes from 2027-01-09 to 2047-01-08
+      2029-02-16  shop/sign.py:7  becomes true through 2031-02-16: WORKS_FROM <= day <= WORKS_TO
+      2031-02-17  shop/sign.py:7  becomes false for good: WORKS_FROM <= day <= WORKS_TO
+
+    No date, as the clock is compared with unknown data
+      shop/sign.py:9  possible: date.today().isoformat() in json.load(open("holidays.json"))
+
+    """
+  files: List<(Str, Str)> = [
+    ("shop/sign.py", sign[..]),
+    ("shop/holidays.json", "[\"2027-12-25\"]\n"),
+  ]
+  expect run_on(files, "shop") == CommandResult { stdout }
+}
