@@ -77,7 +77,7 @@ fn run_on(files: [(Str, Str)], options: Str = "--data shop") -> CommandResult {
   result
 }
 
-const preamble = "import csv, json, os, shutil; from datetime import date; from pathlib import Path; today = date.today()\n"
+const preamble = "import csv, io, json, os, shutil; from datetime import date; from pathlib import Path; today = date.today()\n"
 
 // The calendar's lines for shop/door.py beside these files, without their places and quotes.
 fn lines_for(script: Str, files: [(Str, Str)]) -> List<Text> {
@@ -223,6 +223,8 @@ test "CSV is followed as rows and by header" with scenarios {
   reading = each(
     "[row[1] for row in csv.reader(f, delimiter=';') if row]",
     "[row['day'] for row in csv.DictReader(f, delimiter=';')]",
+    "[row['day'] for row in csv.DictReader(f, dialect=csv.excel, delimiter=';', quoting=csv.QUOTE_ALL)]",
+    "[row['day'] for row in csv.DictReader(io.StringIO(f.read()), delimiter=';')]",
     "[row['b'] for row in csv.DictReader(f, ['a', 'b'], delimiter=';')]",
     "[row['day'] for row in csv.DictReader((x for x in f if x[0] != '#'), delimiter=';')]",
   )
@@ -248,6 +250,7 @@ test "a name may be joined from parts, or built from the script's location" with
     "open('/'.join(['.', 'data', 'days.txt']))",
     "open(os.path.join(os.path.dirname(os.path.abspath(__file__)), 'data', 'days.txt'))",
     "open(os.path.dirname(__file__) + '/../shop/data/days.txt')",
+    "open(os.path.expanduser(os.curdir + os.sep + 'data/days.txt'))",
     "open(os.path.join(os.getcwd(), 'data/days.txt'))",
     "(Path(__file__).resolve().parent / 'data' / 'days.txt').open(encoding='utf-8')",
     "open(Path(__file__).parents[1].joinpath('shop', 'data/days.csv').with_suffix('.txt'))",
@@ -328,6 +331,7 @@ test "a fallback for the absence of a file that's read isn't reached" with scena
     "try: end = json.loads(Path('a.json').read_text())['end']\nexcept (OSError, KeyError): pass",
     "def load(): return json.load(open(os.path.join('.', 'a.json')))\ntry: end = load()['end']\nexcept json.JSONDecodeError: pass",
     "import contextlib\nwith contextlib.suppress(OSError): end = json.load(open('a.json'))['end']",
+    "f = open('a.json')\ntry: end = json.load(f)['end']\nexcept ValueError: pass",
     "if os.path.exists('a.json'): end = json.load(open('a.json'))['end']",
     "end = json.load(open('./a.json'))['end'] if Path('a.json').is_file() else 2030",
   )

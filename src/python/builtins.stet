@@ -39,6 +39,7 @@ pub table Builtin | python: Str            | parameters: Str {
   position        | ".index()"             | "self item"
   starts_with     | ".startswith()"        | "self prefix"
   split           | ".split()"             | "self sep maxsplit"
+  split_end       | ".rsplit()"            | "self sep maxsplit"
   split_lines     | ".splitlines()"        | "self"
   partition       | ".partition()"         | "self sep"
   join            | ".join()"              | "self items"
@@ -137,6 +138,14 @@ pub fn call(builtin: Builtin, arguments: [Value]) -> Value? {
       :bool(prefixes.any(prefix => text.starts_with(prefix)))
     }
     :split => try texts.split(try first.as_text(), arguments[1], arguments[2])
+    :split_end => {
+      :collection(pieces) = try texts.split(
+        try texts.mirrored(first).as_text(),
+        texts.mirrored(arguments[1]),
+        arguments[2],
+      ) else return none
+      collect(:list, pieces.items.reversed().map(piece => texts.mirrored(piece)))
+    }
     :split_lines => texts.split_lines(try first.as_text())
     :file_lines => texts.file_lines(try first.as_text(), try arguments[1].truth())
     :from_json => try formats.from_json(try first.as_text())

@@ -50,6 +50,7 @@ test "text is split as Python splits it" {
   expect texts_from(:split, " a b  c ", second: :int(1)) == ["a", "b  c "]
   expect texts_from(:split, "a,,b,", :text(",")) == ["a", "", "b", ""]
   expect texts_from(:split, "a,,b,", :text(","), :int(1)) == ["a", ",b,"]
+  expect texts_from(:split_end, "é, b, c", :text(", "), :int(1)) == ["é, b", "c"]
   expect texts_from(:split_lines, "a\r\n\nb\rc\n") == ["a", "", "b", "c"]
   expect texts_from(:partition, "a=b=c", :text("=")) == ["a", "=", "b=c"]
   expect texts_from(:partition, "a", :text("=")) == ["a", "", ""]

@@ -9,6 +9,7 @@ pub table PathFunction | python: Str {
   join                 | "os.path.join os.getcwd os.fspath .as_posix()"
   normal_text          | "os.path.normpath os.path.abspath os.path.realpath"
   normal_path          | ".resolve() .absolute()"
+  home                 | "os.path.expanduser .expanduser()"
   folder               | "os.path.dirname"
   split                | "os.path.split"
   split_suffix         | "os.path.splitext"
@@ -29,6 +30,7 @@ pub fn call(function: PathFunction, arguments: [Value]) -> Value? {
     (:join, _) => :text(join_all(given))
     (:normal_text, [path]) => :text(normal(path))
     (:normal_path, [path]) => :path(normal(path))
+    (:home, [path]) if not path.starts_with("~") => arguments[0]
     (:folder, [path]) => :text(cut_name(path).0)
     (:split, [path]) => texts.list_of([cut_name(path).0, cut_name(path).1])
     (:split_suffix, [path]) => texts.list_of([path.trim_suffix(suffix(path)), suffix(path)])

@@ -101,6 +101,12 @@ pub fn split(text: Str, separator: Value, most: Value) -> Value? {
   }
 }
 
+// A text from its end to its start, for splitting it from there.
+pub fn mirrored(value: Value) -> Value {
+  :text(text) = value else return value
+  :text(text.char_list().reversed().map(char => "{char}").join(""))
+}
+
 // How many bytes the characters at a text's start take, for as long as they pass a test.
 fn size_while(text: Str, passes: fn(Char) -> Bool) -> Int {
   var size = 0

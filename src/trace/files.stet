@@ -7,9 +7,19 @@ const file_modules: List<Text> = [
   "urllib.request",
 ]
 
+fn os_constant(dotted_name: Str) -> Str? {
+  match dotted_name {
+    "os.sep" | "os.path.sep" => "/"
+    "os.pardir" | "os.path.pardir" => ".."
+    "os.curdir" | "os.path.curdir" => "."
+    else => none
+  }
+}
+
 // Returns a term for unknown data, and remembers what it's called.
 fn Tracer.called(edit self, term: TermId, dotted_name: Str) -> TermId {
   if @data is none or not @terms.is_blank(term) { return term }
+  if os_constant(dotted_name) is some(text) { return @terms.constant(:text(text)) }
   identified = @terms.identified(term)
   @dotted_names[identified] = dotted_name
   identified
@@ -49,6 +59,9 @@ fn Tracer.call_file_function(edit self, span: Span, name: Str, arguments: Argume
     "json.load" if arguments.positional is [file] and @streams.has(file) =>
       @load_json(@whole_text(file), arguments)
     "json.loads" if arguments.positional is [text] => @load_json(text, arguments)
+    "io.StringIO"
+      if arguments.all() is [text] and not (@texts_read.is_empty() or @terms.is_unknown(text)) =>
+        @new_stream(@terms.apply(:builtin(:file_lines), [text, yes]))
     "csv.reader" | "csv.DictReader" => @read_csv(arguments, has_header: name != "csv.reader")
     _ if arguments.rest.is_empty() =>
       @terms.apply(:path_function(try path_function(name)), arguments.positional)
@@ -188,6 +201,8 @@ fn Tracer.load_json(edit self, text: TermId, arguments: Arguments) -> TermId? {
     if one is :text(source) and formats.from_json(source) is none { @blame(source) }
   }
 
+  @openings += 1
+
   // A hook may make anything of it.
   if arguments.has_keywords() { none } else { @terms.apply(:builtin(:from_json), [text]) }
 }
@@ -202,12 +217,19 @@ fn Tracer.blame(edit self, source: Str) {
 fn Tracer.read_csv(edit self, arguments: Arguments, has_header: Bool) -> TermId? {
   if @texts_read.is_empty() or arguments.may_have_more() { return none }
   parameters = if has_header { "f fieldnames restval" } else { "f" }
-  given = try @bind("{parameters} dialect delimiter quotechar skipinitialspace", arguments)
-  [.., dialect, delimiter, quote, skips_spaces] = given else panic("it has those parameters")
+  given = try @bind("{parameters} dialect delimiter quotechar skipinitialspace quoting", arguments)
+  [.., dialect, delimiter, quote, skips_spaces, quoting] =
+    given else panic("it has those parameters")
   if has_header and arguments.positional.size > 2 { return none }
-  usual = match @terms.value(dialect) {
-    some(:null | :text("excel" | "unix")) => ","
-    some(:text("excel-tab")) => "\t"
+  if quoting != null
+      and try @dotted_names.get(quoting) is not ("csv.QUOTE_MINIMAL" | "csv.QUOTE_ALL") {
+    return none
+  }
+
+  usual = match @dotted_names.get(dialect).map(name => Value.text(name))
+      else @terms.value(dialect) {
+    some(:null | :text("excel" | "unix" | "csv.excel")) => ","
+    some(:text("excel-tab" | "csv.excel_tab")) => "\t"
     else => return none
   }
 

@@ -152,7 +152,7 @@ type Tracer {
   route_count: Size = 0,
   mishaps: Int = 0,  // How often the tracer has met what may raise for an unknown reason.
   risks: Int = 0,  // The same, apart from printing, for a `try` that opens a file.
-  openings: Int = 0,  // How often a file that's read has been opened.
+  openings: Int = 0,  // How often a file that's read has been opened or parsed.
   originals: Map<TermId, TermId> = Map(),  // The table that each changed one began as.
   displays: Map<TermId, Display> = Map(),  // Those with unknown data in them, by their tables.
   inner_tables: Map<Pocket, TermId> = Map(),
