@@ -290,6 +290,7 @@ test "a file that any script may write to stays unknown data" with scenarios {
     "def on_press(): (Path(__file__).parent.parent / 'data/days.txt').write_text(fetch())",
     "def save(name): Path(name).open('w')\nfor n in range(500): save(f'\{n}')\nsave('data/days.txt')",
     "if not os.path.exists('data/days.txt'): open('data/days.txt', 'x')",
+    "def save(name): open(name, 'w')\nfor n in range(900): save(other(n))\nsave('data/days.txt')",
     "shutil.copy(download(), 'data/days.txt')",
     "shutil.copy('/media/stick/days.txt', 'data')",
     "from shutil import move; move(src='new/days.txt', dst='.'); move('new/data', '..')",

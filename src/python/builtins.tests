@@ -68,7 +68,7 @@ test "text is tested for how it begins" {
   expect call(:starts_with, [:text("; a"), prefixes]) == :bool(true)
   expect call(:starts_with, [:text("a;"), prefixes]) == :bool(false)
   expect lookups.subscript(:text("é#"), :int(1)) == :text("#")
-  expect lookups.subscript(:text(""), :int(0)) == :raised(:index_error)
+  expect lookups.subscript(:text(""), :int(0)) == :unknown
   expect lookups.slice(:text("é2027 café"), :int(1), :int(5)) == :text("2027")
   expect call(:is_digits, [:text(each("", "#2"))]) == :bool(false)
   expect call(:is_digits, [:text("20")]) == :bool(true)

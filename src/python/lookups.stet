@@ -2,9 +2,10 @@
 import ./value { Search, Value, collect }
 
 pub fn search(container: Value, key: Value) -> Search {
+  // A text is no table that runs out, so what's beyond its end is only unknown.
   if container is :text(text) and key is :int(index) {
     size = text.char_count()
-    return if -size <= index < size { :found(index.floor_mod(size)) } else { :missing }
+    return if -size <= index < size { :found(index.floor_mod(size)) } else { :unsure }
   }
 
   :collection(collection) = container else return :unsure
@@ -32,7 +33,7 @@ pub fn has_key(container: Value, key: Value) -> Value {
 
 pub fn subscript(container: Value, key: Value) -> Value {
   if container is :text(text) and key is :int(_) {
-    :found(at) = search(container, key) else return :raised(:index_error)
+    :found(at) = search(container, key) else return :unknown
     return :text("{text.char_list()[at]}")
   }
 

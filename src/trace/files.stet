@@ -94,6 +94,21 @@ fn Tracer.call_file_method(
   }
 }
 
+// A function that's given a file's name is worth following, even if its other calls weren't.
+fn Tracer.note_name(edit self, name: TermId) {
+  if not @terms.is_unknown(name) {
+    @useful_steps += 1
+  } else if @calls.last() is some(frame) {
+    @file_helpers.add(frame.definition)
+  }
+}
+
+fn Tracer.is_given_a_name(self, definition: Definition, arguments: Arguments) -> Bool {
+  @file_helpers.has(definition) and arguments.all().any(argument => {
+    @terms.value(argument)?.alternatives().any(one => one.as_file_name() is not none) == true
+  })
+}
+
 // An argument by its place, or by any of its names. It's null if it's left out.
 fn Tracer.argument(edit self, arguments: Arguments, at: Size, names: Str) -> TermId {
   given = arguments.positional.get(at)
@@ -105,8 +120,8 @@ fn Tracer.argument(edit self, arguments: Arguments, at: Size, names: Str) -> Ter
 
 // `open(file, mode, ...)`
 fn Tracer.open(edit self, span: Span, arguments: Arguments) -> TermId? {
-  @useful_steps += 1
   name = @argument(arguments, 0, "file filename")
+  @note_name(name)
   mode = @argument(arguments, 1, "mode")
   letters = @mode_letters(mode)
   if letters.bytes.any(letter => "wax+".has(letter)) { @note_write(name) }
@@ -121,7 +136,7 @@ fn Tracer.open(edit self, span: Span, arguments: Arguments) -> TermId? {
 
 // A file that's read is there. Any other may come and go, as a flag does.
 fn Tracer.exists(edit self, span: Span, name: TermId) -> TermId? {
-  @useful_steps += 1
+  @note_name(name)
   if @is_dated_name(name) { return (try @look_up_file(span, name, :seeks)).0 }
   known = copy try @data
   names = (try file_names(try @terms.value(name))).map(text => Name { script: @script(), text })

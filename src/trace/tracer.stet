@@ -180,6 +180,7 @@ type Tracer {
   texts_read: List<(FileId, Text)> = [],  // In the order of their latest opening.
   sampled_names: sampler.Texts = sampler.Texts.new(),
   file_tables: Map<NameUse, TermId?> = Map(),
+  file_helpers: Set<Definition> = Set(),    // The functions that have used an unknown name.
   dotted_names: Map<TermId, Text> = Map(),  // The unknowns that may have to do with files.
   streams: Map<TermId, TermId> = Map(),     // Each open file's rows.
 }

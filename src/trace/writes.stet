@@ -41,7 +41,7 @@ fn Tracer.watch_method(edit self, receiver: TermId, method: Str, arguments: Argu
 
 // A tree is a file, or a folder with all that's in it.
 fn Tracer.note_write(edit self, name: TermId, is_tree: Bool = false) {
-  @useful_steps += 1
+  @note_name(name)
   if @is_dated_name(name) {
     text = @terms.apply(:builtin(:to_text), [name])
     _ = @use_dated_name(text, if is_tree { :replaces_tree } else { :writes })
