@@ -149,6 +149,17 @@ pub fn Terms.fewer_tables(edit self, first: TermId, second: TermId) -> TermId? {
   if is_exact { @constant(merged) } else { @guess(@constant(largest)) }
 }
 
+// A loop over thousands of rows would copy each form of a long table for each. So one that's unsure
+// already becomes a guess at its fullest form.
+pub fn Terms.fullest_guess(edit self, first: TermId, second: TermId) -> TermId? {
+  if not (@get(first).is_uncertain and @get(second).is_uncertain) { return none }
+  forms = (try @value(first)).alternatives() + (try @value(second)).alternatives()
+  tables = forms.filter_map(form => if form is :collection(table) { copy table } else { none })
+  longest = try tables.max_by(table => table.items.size)
+  if tables.size < forms.size or longest.items.size <= operation.max_alternatives { return none }
+  @guess(@constant(:collection(longest)))
+}
+
 // Each branch that changes a dict would double its alternatives. So they're merged into two: one
 // with the keys that all have, and one with the keys that any has.
 fn either_table(first: Value, second: Value) -> Value {

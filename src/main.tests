@@ -341,6 +341,7 @@ test "a fallback for the absence of a file that's read isn't reached" with scena
 
 test "a fallback is still reached if anything else may raise" with scenarios {
   loading = each(
+    "try: _, _ = open('a.json').read(); end = 2033\nexcept ValueError: pass",
     "try: door.connect(); end = json.load(open('a.json'))['end']\nexcept OSError: pass",
     "try: open('b.json'); end = json.load(open('a.json'))['end']\nexcept FileNotFoundError: pass",
     "try: end = json.load(open(os.getenv('A', 'a.json')))['end']\nexcept FileNotFoundError: pass",

@@ -2,6 +2,7 @@
 """Loads and searches a file of 3,000 dates in the usual ways, and then the largest that's read."""
 import json
 import os
+import re
 import subprocess
 from datetime import date, timedelta
 
@@ -19,8 +20,9 @@ SEARCHES = [
     "if any(line.strip() == str(today) for line in open('days.txt')): pass",
     "for line in open('days.txt'):\n    if line.startswith(str(today)) and datetime.now().hour > 8: pass",
 ]
+GUARDED = "T = set()\nfor line in open('days.txt'):\n    try: T.add(line.strip())\n    except ValueError: pass\nstr(today) in T"
 
-for count, scripts, seconds in [(3000, LOOKUPS + SEARCHES, 20), (9090, LOOKUPS[1:] + SEARCHES[:1], 60)]:
+for count, scripts, seconds in [(3000, LOOKUPS + SEARCHES + [GUARDED], 20), (9090, LOOKUPS[1:] + SEARCHES[:1], 60)]:
     *days, end = [str(date(2020, 1, 1) + timedelta(n)) for n in range(count + 1)]
     with open("days.json", "w") as file:
         json.dump(dict.fromkeys(days, 1), file)
@@ -32,4 +34,4 @@ for count, scripts, seconds in [(3000, LOOKUPS + SEARCHES, 20), (9090, LOOKUPS[1
         command = [os.environ["PROGRAM"], "--from", "2027-01-09", "--data", "."]
         report = subprocess.run(command, capture_output=True, text=True, timeout=seconds).stdout
         lines = report.splitlines()
-        assert len(lines) == 5 and lines[1].split()[::2][:2] == [end, "table"], f"{script}\ngives\n{report}"
+        assert len(lines) == 5 and re.match(f"  {end}  \\S+  {'possible: ' * (script == GUARDED)}table runs out", lines[1]), f"{script}\ngives\n{report}"

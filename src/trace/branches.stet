@@ -91,6 +91,13 @@ fn Tracer.merge_values(
   second: TermId,
 ) -> TermId {
   if @merge_entry(slot, first, second) is some(value) { return value }
+  if slot is :contents(_)
+      and test == unknown
+      and @context.unrolled_loop is not none
+      and @terms.fullest_guess(first, second) is some(table) {
+    return table
+  }
+
   merged = @with_entries_of(@terms.choose(test, first, second), [first, second])
 
   // It would be slow to do this again and again, as for each of a loop's rows.
