@@ -73,3 +73,10 @@ test "text is tested for how it begins" {
   expect call(:is_digits, [:text(each("", "#2"))]) == :bool(false)
   expect call(:is_digits, [:text("20")]) == :bool(true)
 }
+
+test "no text makes a reader panic, and a file's lines make up its text" (text: Text, other: Text) {
+  for builtin in Builtin.all { _ = call(builtin, [:text(text), :text(other), :null, :null]) }
+  lines = items_of(texts.file_lines(text, keeps_ends: true)).map(items => copy items) else []
+  expect (texts_of(lines) else []).join("") == text
+  _ = call(:csv_rows, [collect(:list, lines), :text(","), :null, :null])
+}

@@ -126,3 +126,10 @@ test "a folder doesn't hold another whose name begins with its own" {
   expect below("/shop/a.txt", "/shop") == "a.txt" and below("/shop/a.txt", "/") == "shop/a.txt"
   expect below("/shop2/a.txt", "/shop") is none
 }
+
+test "no names make a function panic" (function: PathFunction, names: List<Text>, start: Bool) {
+  _ = call(
+    function,
+    names.first_items(2).map(name => Value.path(if start { "/." + name } else { name })),
+  )
+}
