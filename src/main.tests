@@ -131,6 +131,13 @@ test "a search of a file's lines is a lookup" with scenarios {
   ]) == ["2028-12-26 table runs out", "read shop/days.txt"]
 }
 
+test "a value that each row may nest deeper doesn't take forever" with scenarios {
+  script = "at = 0\nfor line in open('a'):\n  if joins(line): at = [at, at]\ntoday.year > 2029"
+  rows = "a\n".repeat(200)
+  expect lines_for(script, [("shop/a", rows[..])])
+    == ["2030-01-01 becomes true for good", "read shop/a"]
+}
+
 test "no file is read unless that's asked for" with scenarios {
   script = preamble + "str(today) in open('days.txt').read().split()"
   report = run_on([("shop/door.py", script), ("shop/days.txt", days)], "shop").stdout

@@ -33,6 +33,9 @@ pub type ItemUse = passes_on | ignores | searches | reads
 // Keeping more alternatives than this would be slow, so they become unknown.
 pub const max_alternatives = 64
 
+// The same for those within tables, which each of a file's rows may nest one deeper.
+const max_weight = max_alternatives * max_alternatives
+
 // Whether an unknown operand always makes the result unknown.
 pub fn Operation.is_strict(self) -> Bool {
   self is not (:build(_) | :select | :conjunction | :disjunction | :choice | :succeeds | :restore)
@@ -118,6 +121,7 @@ pub fn one_of(candidates: [Value]) -> Value {
   var distinct = List<Value>()
   for candidate in candidates.flat_map(value => value.alternatives()) {
     if candidate is :unknown | :more or distinct.size > max_alternatives { return :unknown }
+    if candidate.weight() > max_weight { return :unknown }
     if candidate is not :raised(_) { distinct.push_unique(candidate) }
   }
 

@@ -44,6 +44,7 @@ pub type Collection {
   pub readonly values: List<Value> = [],
   pub readonly has_kept: Bool = false,  // Whether a `kept` may be in it, at any depth.
   pub readonly has_more: Bool = false,  // Whether one of its items is `more`.
+  inner_alternatives: Int = 0,          // How many there are in it, at any depth.
 }
 
 pub type Search = found(Size) | missing | unsure
@@ -55,7 +56,10 @@ pub fn Collection.add(edit self, take item: Value) {
 
   if item is :more { @has_more = true }
   if item.has_kept() { @has_kept = true }
-  if @kind != :set or @find(item) is not :found(_) { @items.push(item) }
+  if @kind != :set or @find(item) is not :found(_) {
+    @count_in(item)
+    @items.push(item)
+  }
 }
 
 pub fn Collection.put(edit self, take key: Value, take value: Value) {
@@ -63,12 +67,18 @@ pub fn Collection.put(edit self, take key: Value, take value: Value) {
 
   if key is :more { @has_more = true }
   if key.has_kept() or value.has_kept() { @has_kept = true }
+  @count_in(value)
   if @find(key) is :found(at) {
+    @inner_alternatives -= @values[at].weight()
     @values[at] = value
   } else {
     @items.push(key)
     @values.push(value)
   }
+}
+
+fn Collection.count_in(edit self, entry: Value) {
+  @inner_alternatives = @inner_alternatives.saturating_add(entry.weight())
 }
 
 pub fn Collection.find(self, wanted: Value) -> Search {
@@ -174,6 +184,19 @@ pub fn Value.is_unknown(self) -> Bool { self is :unknown | :more | :kept(_) }
 
 pub fn Value.alternatives(self) -> List<Value> {
   if self is :either(values) { values.value } else { [self] }
+}
+
+// How many alternatives it has, at any depth. `[x, x]` in a loop can double them beyond counting.
+pub fn Value.weight(self) -> Int {
+  match self {
+    :collection(table) => table.inner_alternatives
+    :either(values) => {
+      var total = Int(values.size)
+      for value in values { total = total.saturating_add(value.weight()) }
+      total
+    }
+    else => 0
+  }
 }
 
 // Whether it's a table, or one of several tables.
