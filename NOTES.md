@@ -73,6 +73,8 @@ Rules 3, 7, 9, 10, 11 and 12 hold only within the limits that README.md gives.
 - In a `try` that opens a file that's read, a handler is only reached if something else in it may raise. Printing and logging aren't taken to.
 - A name from the clock is no table if the scripts write any of its files under a name from the clock, or write one that isn't there yet. A file of it that's only written under a fixed name is an entry that holds unknown data.
 - A file of a table that's named from the clock is only named as `broken` if it's found on one of the calendar's days.
+- A folder or a pipe that a script opens as a file is `broken`.
+- A missing file whose name is built from the script's location is shown as a script in that place would be.
 - A script has to parse in the Python that the command was built with.
 - A script's top level, and each function that nothing calls, is followed for a million steps. One that needs more is named, and the calendar is incomplete. Each try of a wrapper that retries counts, so several of those inside each other can use them up.
 - The calendar has to lie between the years 43 and 9957, since 41 years on each side of it are evaluated too.
