@@ -39,6 +39,7 @@ def run(files, program, year, a, b):
         today = staticmethod(lambda: datetime.date(year, 1, 1))
 
     settings = {"end": 9999, "trial": True} if a else {}
+    door = SimpleNamespace(end=9999, ends=[9999], last=lambda: 9999, fixed=lambda: 9999) if a else None
     argv = ["--last-year", "9999"] if a else []
     modules = {
         **{name: __import__(name) for name in ("argparse", "contextlib", "functools")},
@@ -46,7 +47,7 @@ def run(files, program, year, a, b):
         "local_settings": SimpleNamespace(**settings),
         "shop": SimpleNamespace(
             a=a, b=b, see=see, check=check, later=jobs.append, load=settings.copy, argv=argv,
-            apply=lambda job, *args: job(*args),
+            apply=lambda job, *args: job(*args), door=lambda: door,
         ),
     }
 
