@@ -2,6 +2,7 @@
 // clock is worked out as the term is made.
 part caps
 part file_tables
+part guesses
 part kept
 part renewals
 
@@ -25,9 +26,11 @@ pub data Reading { id: TermId, is_past: Bool = false }
 pub data Term {
   form: Form,
 
-  // Whether unknown data has a part in it. A constant with this mark but a known value is
-  // a *guess*, such as a setting's default.
-  is_uncertain: Bool = false,
+  is_uncertain: Bool = false,  // Whether unknown data has a part in it.
+
+  // Whether unknown data may have replaced its value, as with a setting's default. That goes for
+  // each of its alternatives, and for all that's worked out from it.
+  is_guess: Bool = false,
 
   is_timed: Bool = false,    // Whether it can change in the course of a day.
   reading: Reading? = none,  // The reading of the clock that its value came from.
@@ -42,6 +45,7 @@ pub type Terms {
   all: List<Term>,
   outlines: Map<TermId, Value> = Map(),
   guessed_outlines: Set<TermId> = Set(),
+  guessed_keys: Map<TermId, List<Value>> = Map(),  // For a guess at just these entries of a dict.
   file_tables: Set<TermId> = Set(),
   newest_used: TermId = TermId(3),  // No later term is needed as it is, by a term or a mark.
   pub readonly timeouts: Int = 0,   // How often the time between two readings was measured.
@@ -177,8 +181,7 @@ pub fn Terms.truth(self, id: TermId) -> Bool? {
 
 // Whether a constant, or the outline that a table has been given, is only a guess.
 pub fn Terms.is_guess(self, id: TermId) -> Bool {
-  value = @value(id) else return @guessed_outlines.has(id)
-  @get(id).is_uncertain and not value.is_unsure()
+  if @is_on_clock(id) { @guessed_outlines.has(id) } else { @get(id).is_guess }
 }
 
 // Returns a term for a value that's probably this one, though unknown data may have replaced it.
@@ -198,19 +201,21 @@ pub fn Terms.guess(edit self, id: TermId) -> TermId {
 
 // Returns a guess at a value that only the scripts' own values may have replaced.
 pub fn Terms.likely(edit self, id: TermId) -> TermId {
-  term = @get(id)
-  if term.is_uncertain { return id }
+  if (@get(id).is_guess and not @guessed_keys.has(id)) or @is_unknown(id) { return id }
+  if @is_on_clock(id) and @get(id).is_uncertain and not @outline(id).is_table() { return id }
+  term = Term { ..@get(id), is_uncertain: true, is_guess: true }
   match term.form {
     // An empty table is waiting to be filled.
     :constant(:collection(table)) if table.items.is_empty() => @add(Term {
       form: :constant(Operation.build(table.kind).apply([:more, :more])),
       is_uncertain: true,
+      is_guess: true,
     })
 
     // Flags and placeholders are there to be changed, so they say nothing.
     :constant(:null | :bool(_)) => unknown
-    :constant(_) => @add(Term { ..term, is_uncertain: true })
-    else => @add(Term { ..term, form: :applied(:identity, [id]), is_uncertain: true })
+    :constant(_) => @add(term)
+    else => @add(Term { ..term, form: :applied(:identity, [id]) })
   }
 }
 
@@ -308,18 +313,22 @@ pub fn Terms.choose(edit self, test: TermId, if_true: TermId, if_false: TermId) 
 
 fn Terms.fold(edit self, operation: Operation, operands: [TermId]) -> TermId {
   values = operands.filter_map(id => @value(id))
-  has_guess = operands.any(id => @is_guess(id))
+  has_guess = operands.any(id => @is_guess(id)) and not @reads_sure_entry(operation, operands)
   result = @constant(operation.apply(values))
 
   // What comes out of one of several tables rests on the unknown data that picks the table.
   is_picked = @is_on_clock(result) and operands.any(id => @get(id).is_uncertain)
   guessed = if has_guess or is_picked { @likely(result) } else { result }
   is_written = (sides_of(operation, operands) else operands).all(id => @origin(id) == :written)
-  if is_written or not @get(guessed).is_uncertain or @get(result).origin != :written {
-    guessed
-  } else {
-    @guess(guessed)
+  keeps_origin = is_written or not @get(guessed).is_uncertain or @get(result).origin != :written
+  folded = if keeps_origin { guessed } else { @guess(guessed) }
+  if has_guess
+      and @value(folded)?.is_table() == true
+      and @keys_guessed_by(operation, operands) is some(keys) {
+    @guessed_keys[folded] = keys
   }
+
+  folded
 }
 
 // Returns an unknown for what measures the time between two readings.

@@ -37,3 +37,24 @@ test "a list of unknown items may be empty" {
   expect findings("{cards}\nif not cards and today.year > 2029: pass")
     == ["2030-01-01 possible: may become true for good: not cards and today.year > 2029"]
 }
+
+test "a guess at one entry leaves the others certain, on some paths or on all" {
+  change = each("S['till'].update(load())", "S['till'] = load().get('till', \{'end': 2030})")
+  source = """
+    S = \{'end': 2029, 'till': \{'end': 2030}}
+    {each("", "if exists(): ")}{change}
+    S = dict(S, name='shop')
+    if today.year > S['end']: pass
+    if today.year > S['till']['end']: pass
+    """
+  expect findings(source) == [
+    "2030-01-01 becomes true for good: today.year > S['end']",
+    "2031-01-01 possible: becomes true for good: today.year > S['till']['end']",
+  ]
+}
+
+test "what's written after unknown data that may not come is certain" {
+  change = each("S['end'] = 2029", "S.update(end=2029)", "S = \{**S, 'end': 2029}")
+  source = "S = \{'end': 2027}\nif exists(): S.update(load())\n{change}\ntoday.year > S['end']"
+  expect findings(source) == ["2030-01-01 becomes true for good: today.year > S['end']"]
+}

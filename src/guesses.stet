@@ -1,0 +1,34 @@
+// Keeps track of how far a guess at a table reaches.
+part of terms
+
+// The keys under which an operation's result has guesses, or none if it's a guess as a whole. A
+// tuple counts as the entry that it would make.
+fn Terms.keys_guessed_by(self, operation: Operation, operands: [TermId]) -> List<Value>? {
+  match (operation, operands) {
+    (:build(:tuple), [key, _]) => [try @written_key(key)]
+    (
+      :choice | :calculate(:union) | :builtin(:with_entry | :extended | :to_dict | :duplicate),
+      _,
+    ) => {
+      var keys = List<Value>()
+      for id in operands.filter(id => @is_guess(id)) {
+        for key in try @guessed_keys.get(id) { keys.push_unique(key) }
+      }
+
+      keys
+    }
+    else => none
+  }
+}
+
+fn Terms.written_key(self, key: TermId) -> Value? {
+  if @get(key).form is :constant(:text(_)) and not @is_guess(key) { @value(key) } else { none }
+}
+
+// Whether it's a lookup in a dict that only has guesses under other keys.
+fn Terms.reads_sure_entry(self, operation: Operation, operands: [TermId]) -> Bool {
+  operation is :subscript | :has_key
+    and @guessed_keys.get(operands[0]) is some(keys)
+    and @written_key(operands[1]) is some(key)
+    and not keys.has(key)
+}
