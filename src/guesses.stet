@@ -32,3 +32,17 @@ fn Terms.reads_sure_entry(self, operation: Operation, operands: [TermId]) -> Boo
     and @written_key(operands[1]) is some(key)
     and not keys.has(key)
 }
+
+// Whether an operation gives the very tables that it's given, or those inside them, and no copies.
+fn shares_tables(operation: Operation) -> Bool {
+  operation is :choice | :disjunction | :subscript | :builtin(:values | :items | :enumerate)
+}
+
+// Notes that a new table may be one of these, or a part of one.
+pub fn Terms.note_sources(edit self, table: TermId, candidates: [TermId]) {
+  if @value(table)?.is_table() == false { return }
+  tables = candidates.filter(id => id < table and @value(id)?.is_table() == true)
+  if not tables.is_empty() { @sources[table] = tables }
+}
+
+pub fn Terms.sources_of(self, table: TermId) -> List<TermId> { @sources.get(table) else [] }

@@ -46,6 +46,7 @@ pub type Terms {
   outlines: Map<TermId, Value> = Map(),
   guessed_outlines: Set<TermId> = Set(),
   guessed_keys: Map<TermId, List<Value>> = Map(),  // For a guess at just these entries of a dict.
+  sources: Map<TermId, List<TermId>> = Map(),      // The tables that one may be, or be a part of.
   file_tables: Set<TermId> = Set(),
   newest_used: TermId = TermId(3),  // No later term is needed as it is, by a term or a mark.
   pub readonly timeouts: Int = 0,   // How often the time between two readings was measured.
@@ -204,7 +205,7 @@ pub fn Terms.likely(edit self, id: TermId) -> TermId {
   if (@get(id).is_guess and not @guessed_keys.has(id)) or @is_unknown(id) { return id }
   if @is_on_clock(id) and @get(id).is_uncertain and not @outline(id).is_table() { return id }
   term = Term { ..@get(id), is_uncertain: true, is_guess: true }
-  match term.form {
+  guessed = match term.form {
     // An empty table is waiting to be filled.
     :constant(:collection(table)) if table.items.is_empty() => @add(Term {
       form: :constant(Operation.build(table.kind).apply([:more, :more])),
@@ -217,6 +218,9 @@ pub fn Terms.likely(edit self, id: TermId) -> TermId {
     :constant(_) => @add(term)
     else => @add(Term { ..term, form: :applied(:identity, [id]) })
   }
+
+  @note_sources(guessed, [id])
+  guessed
 }
 
 // Returns an unknown that remembers which of these values came from the clock.
@@ -236,7 +240,9 @@ pub fn Terms.apply(edit self, operation: Operation, given: [TermId]) -> TermId {
     return found
   }
 
-  @apply_as_given(operation, @with_items_for(operation, given))
+  result = @apply_as_given(operation, @with_items_for(operation, given))
+  if shares_tables(operation) { @note_sources(result, given) }
+  result
 }
 
 fn Terms.apply_as_given(edit self, operation: Operation, given: [TermId]) -> TermId {

@@ -90,6 +90,12 @@ fn Tracer.change_by_method(
 
   changed = try @after_method(table, name, arguments)
   @note_added(owner, arguments)
+  if name == "update"
+      and @has_key_that(table, key => not key.is_unknown())
+      and arguments.all().any(more => @terms.get(more).is_uncertain or @has_unknown_key(more)) {
+    @doubt_sources(owner, table)
+  }
+
   stored = @change_entries(table, name, arguments)
   @change_table(owner, table, changed)
   stored else match name {
@@ -168,6 +174,7 @@ fn Tracer.assign_entry(edit self, owner: ExpressionId, key_id: ExpressionId, val
   (table, key) = (@follow(owner), @follow(key_id))
   @note_stored(owner, key, value)
   if @terms.get(key).is_uncertain { @doubt_entries(table) }
+  if @may_replace_date(table, key, value) { @doubt_sources(owner, table) }
   @write_entry(table, @entry_key(key), value)
   @note_inside(table, key, value)
   if @grow(owner, table, [key, value]) { return }

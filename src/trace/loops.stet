@@ -19,6 +19,7 @@ fn Tracer.rows(edit self, table: TermId) -> List<Row>? {
       is_guess = term.is_uncertain
       List.filled_by(collection.items.size, at => {
         var item = @terms.constant(collection.items[at])
+        @terms.note_sources(item, [table])
         if collection.is_ordered() and not collection.has_more {
           item = @read_entry(table, :index(at), item)
         }

@@ -3,8 +3,47 @@ part of tracer
 
 // `changed` is what `table` becomes when the entries of `more` are put into it.
 fn Tracer.overridden(edit self, table: TermId, more: TermId, changed: TermId) -> TermId {
-  has_unknown_key = @terms.is_unknown(more) or @has_key_that(more, key => key is :unknown | :more)
-  if has_unknown_key { @doubt_keys(table, changed) } else { changed }
+  if @has_unknown_key(more) { @doubt_keys(table, changed) } else { changed }
+}
+
+// `entries` is a dict, or a table of pairs.
+fn Tracer.has_unknown_key(edit self, entries: TermId) -> Bool {
+  @terms.is_unknown(entries)
+    or @has_key_that(entries, key => key is :unknown | :more)
+    or @terms.outline(entries).alternatives().any(one => {
+      one is :collection(pairs)
+        and pairs.kind != :dict
+        and pairs.items.any(item => { item is :collection(pair) and pair.items is [:unknown, _] })
+    })
+}
+
+// Whether `table[key] = value` lets unknown data take the place of a written date.
+fn Tracer.may_replace_date(self, table: TermId, key: TermId, value: TermId) -> Bool {
+  if not (@terms.get(key).is_uncertain or @terms.get(value).is_uncertain) { return false }
+  contents = @terms.value(table) else return false
+  if @terms.get(key).is_uncertain { return contents.is_dated() }
+  wanted = @terms.value(key) else return false
+  contents.alternatives().any(one => lookups.subscript(one, wanted).is_dated())
+}
+
+// A table that a branch picked, or that a loop took from another, has a term of its own. So where
+// unknown data may replace its entries, this makes guesses of the tables that it came from.
+fn Tracer.doubt_sources(edit self, owner: ExpressionId, table: TermId) {
+  if @syntax().expression(owner).form is :subscript(_, _) { return }  // It's put back there.
+  var seen = Set.of([@original(table)]), waiting = seen.keys()
+  while waiting.pop() is some(inner) {
+    for source in @terms.sources_of(inner) {
+      (original, latest) = (@original(source), @latest(source))
+      if seen.has(original) { continue }
+      seen.add(original)
+      waiting.push(original)
+      if @outer_tables.has(inner) and @is_changeable(source) { continue }  // `put_back` sees to it.
+      doubted = @terms.guess(latest)
+      @doubt_entries(latest)
+      @write(:contents(original), doubted)
+      @put_back(latest, doubted, [original])
+    }
+  }
 }
 
 // `changed` is what `table` becomes when something is put under an unknown key.

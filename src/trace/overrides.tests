@@ -58,3 +58,23 @@ test "what's written after unknown data that may not come is certain" {
   source = "S = \{'end': 2027}\nif exists(): S.update(load())\n{change}\ntoday.year > S['end']"
   expect findings(source) == ["2030-01-01 becomes true for good: today.year > S['end']"]
 }
+
+test "a default is only possible if it may be replaced under another name" {
+  change = each(
+    "S = D['door'] if exists() else \{'end': 0}; S.update(load())",
+    "for name, S in D.items(): S['end'] = load()",
+    "D['door'].update([(read(), read())])",
+  )
+  expect findings("D = \{'door': \{'end': 2029}}\n{change}\ntoday.year > D['door']['end']")
+    == ["2030-01-01 possible: becomes true for good: today.year > D['door']['end']"]
+}
+
+test "the untouched defaults stay certain" {
+  change = each(
+    "S = dict(D)\nif exists(): S.update(load())",
+    "S = D.copy() if exists() else \{**D, 'a': 1}; S.update(load())",
+    "S = D | load() if exists() else D; S['name'] = load()",
+  )
+  expect findings("D = \{'end': 2029}\n{change}\ntoday.year > D['end']")
+    == ["2030-01-01 becomes true for good: today.year > D['end']"]
+}
