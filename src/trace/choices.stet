@@ -53,6 +53,15 @@ fn Tracer.for_each_option(
   term: TermId,
   follow_one: fn(edit Tracer, TermId) -> TermId,
 ) -> TermId {
+  result = @follow_options(term, follow_one)
+  if @may_be_replaced(term) { @doubted(result) } else { result }
+}
+
+fn Tracer.follow_options(
+  edit self,
+  term: TermId,
+  follow_one: fn(edit Tracer, TermId) -> TermId,
+) -> TermId {
   if @object(term) is not none { return follow_one(edit self, term) }
   options = @options(term)
   if options.is_empty() or not @take_step() { return follow_one(edit self, term) }

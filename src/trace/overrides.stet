@@ -75,6 +75,20 @@ fn Tracer.united(edit self, first: TermId, second: TermId, whole: TermId) -> Ter
   result
 }
 
+// Whether unknown data may stand in the place of one of the scripts' objects or functions. One that
+// may only be None instead is still written.
+fn Tracer.may_be_replaced(self, term: TermId) -> Bool {
+  @terms.is_guess(term) and @terms.origin(term) != :written and @is_own(term)
+}
+
+// Returns a guess at what such an object gives. A table has to stay the same table.
+fn Tracer.doubted(edit self, value: TermId) -> TermId {
+  if value == null or @terms.is_on_clock(value) { return value }
+  guess = @terms.guess(value)
+  if @is_changeable(value) and guess != value { @write(:contents(@original(value)), guess) }
+  guess
+}
+
 // `setattr` with an unknown name.
 fn Tracer.doubt_attributes(edit self, owner: TermId) {
   match @object(owner) {

@@ -78,3 +78,21 @@ test "the untouched defaults stay certain" {
   expect findings("D = \{'end': 2029}\n{change}\ntoday.year > D['end']")
     == ["2030-01-01 becomes true for good: today.year > D['end']"]
 }
+
+test "what an object gives is only possible if unknown data may take its place" {
+  value = each("door.end", "door.ends[-1]", "door.last()")
+  (making, mark) = each(
+    ("door = load() or Door()", "possible: "),
+    ("door = Door()\nif exists(): door = load()", "possible: "),
+    ("door = None\nif exists(): door = Door()", ""),
+  )
+  source = """
+    class Door:
+      end, ends = 2029, [2027]
+      def last(self): return 2029
+    {making}
+    door.ends.append(2029)
+    if today.year > {value}: pass
+    """
+  expect findings(source) == ["2030-01-01 {mark}becomes true for good: today.year > {value}"]
+}
