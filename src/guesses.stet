@@ -46,3 +46,36 @@ pub fn Terms.note_sources(edit self, table: TermId, candidates: [TermId]) {
 }
 
 pub fn Terms.sources_of(self, table: TermId) -> List<TermId> { @sources.get(table) else [] }
+
+// Each entry that unknown data may add or replace doubles a table's forms. Once they're too many,
+// this returns a guess at the one table that stands for them, if they agree on all that's known.
+pub fn Terms.common_guess(edit self, first: TermId, second: TermId) -> TermId? {
+  forms = (try @value(first)).alternatives() + (try @value(second)).alternatives()
+  tables = forms.filter_map(form => if form is :collection(table) { copy table } else { none })
+  longest = try tables.max_by(table => table.items.size)
+  if tables.size < forms.size or tables.any(table => table.kind != longest.kind or table.has_kept) {
+    return none
+  }
+
+  if longest.kind == :dict { return @guess(@constant(try common_dict(tables))) }
+  known = longest.items.filter(item => not item.is_unknown())
+  are_alike = tables.all(table => table.items.filter(item => not item.is_unknown()) == known)
+  if are_alike { @guess(@constant(:collection(longest))) } else { none }
+}
+
+fn common_dict(dicts: [Frozen<Collection>]) -> Value? {
+  var common = Collection.new(:dict)
+  for dict in dicts {
+    for at, key in dict.items {
+      entry = dict.values[at]
+      held = common.items.find(key).map(place => copy common.values[place])
+      if held is none or (held == :unknown and entry != :unknown) {
+        common.put(key, entry)
+      } else if entry != :unknown and held != entry {
+        return none
+      }
+    }
+  }
+
+  common.into_value()
+}

@@ -234,14 +234,16 @@ fn Terms.look_up(edit self, operation: Operation, table: TermId, key: TermId) ->
   result
 }
 
-// Returns a guess at an entry that's a kept term in those of a table's alternatives that have it.
-pub fn Terms.maybe_kept(edit self, table: TermId, key: TermId) -> TermId? {
+// Returns a guess at an entry that's a date or a kept term in those of a table's alternatives that
+// know it.
+pub fn Terms.maybe_known(edit self, table: TermId, key: TermId) -> TermId? {
   wanted = try @value(key)
   entries = (try @value(table)).alternatives()
     .filter(one => Operation.has_key.apply([one, wanted]) == :bool(true))
     .map(one => Operation.subscript.apply([one, wanted]))
+    .filter(one => one != :unknown)
   entry = operation.one_of(entries)
-  if entry.has_kept() { @guess(@constant(entry)) } else { none }
+  if entry.has_kept() or entry.is_dated() { @guess(@constant(entry)) } else { none }
 }
 
 // Returns these operands, with what they keep put back in place if the operation has to see it.

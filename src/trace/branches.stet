@@ -98,7 +98,9 @@ fn Tracer.merge_values(
     return table
   }
 
-  merged = @with_entries_of(@terms.choose(test, first, second), [first, second])
+  var chosen = @terms.choose(test, first, second)
+  if chosen == unknown { chosen = @terms.common_guess(first, second) else unknown }
+  merged = @with_entries_of(chosen, [first, second])
 
   // It would be slow to do this again and again, as for each of a loop's rows.
   is_spent = (@thinnings.get(slot) else 0) >= max_thinnings or @context.unrolled_loop is not none

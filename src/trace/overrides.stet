@@ -85,7 +85,10 @@ fn Tracer.may_be_replaced(self, term: TermId) -> Bool {
 fn Tracer.doubted(edit self, value: TermId) -> TermId {
   if value == null or @terms.is_on_clock(value) { return value }
   guess = @terms.guess(value)
-  if @is_changeable(value) and guess != value { @write(:contents(@original(value)), guess) }
+  if guess != value and @terms.value(value)?.is_table() == true {
+    @write(:contents(@original(value)), guess)
+  }
+
   guess
 }
 

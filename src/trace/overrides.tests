@@ -96,3 +96,14 @@ test "what an object gives is only possible if unknown data may take its place" 
     """
   expect findings(source) == ["2030-01-01 {mark}becomes true for good: today.year > {value}"]
 }
+
+test "a default keeps its date, however many settings are copied one by one" {
+  source = """
+    S = \{key: 2029 for key in '{each("a", "a b c d e f g h i j")}'.split()}
+    loaded = load()
+    for key in S:
+      if key in loaded: S[key] = loaded[key]
+    if today.year > S['a']: pass
+    """
+  expect findings(source) == ["2030-01-01 possible: becomes true for good: today.year > S['a']"]
+}

@@ -22,8 +22,8 @@ fn Tracer.entry(edit self, container: TermId, key: TermId) -> TermId {
   }
 
   found = @terms.apply(:subscript, [container, key])
-  kept = if found == unknown { @terms.maybe_kept(container, key) } else { none }
-  @read_entry(container, @entry_key(key), kept else @inner_table(container, key, found))
+  known = if found == unknown { @terms.maybe_known(container, key) } else { none }
+  @read_entry(container, @entry_key(key), known else @inner_table(container, key, found))
 }
 
 fn Tracer.has_key(edit self, container: TermId, key: TermId) -> TermId {
