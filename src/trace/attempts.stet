@@ -86,7 +86,7 @@ fn Tracer.stage(edit self, run: fn(edit Tracer)) -> Stage {
   var before = Map<Slot, TermId?>(), after = Writes()
   for slot, earlier in @store.overwritten(mark) {
     if slot is :exit(_, _) | :result(_) { continue }
-    before[slot] = earlier else unwritten_value(slot)
+    before[slot] = earlier else @unwritten_value(slot)
     after[slot] = @store.get(slot) else panic("it was written")
   }
 

@@ -60,17 +60,23 @@ fn Tracer.undo(edit self, effects: [Effect]) {
   }
 }
 
-fn unwritten_value(slot: Slot) -> TermId? {
+fn Tracer.unwritten_value(self, slot: Slot) -> TermId? {
   match slot {
     :exit(_, _) => no
     :contents(original) => original
-    :variable(_, _) | :entry(_) | :position(_) | :result(_) => none
+
+    // An attribute that only one side sets is its class's default on the other.
+    :variable(scope, name) => {
+      default = try @store.get(:variable(try @find_owner(@scopes[scope].bases, name), name))
+      if @is_dated(default) { default } else { none }
+    }
+    :entry(_) | :position(_) | :result(_) => none
   }
 }
 
 fn Tracer.merge(edit self, test: TermId, if_true: Writes, if_false: Writes) {
   for slot in Set.of(if_true.keys() + if_false.keys()) {
-    before = @store.get(slot) else unwritten_value(slot)
+    before = @store.get(slot) else @unwritten_value(slot)
     merged = match (if_true.get(slot) else before, if_false.get(slot) else before) {
       (some(first), some(second)) => @merge_values(slot, test, first, second)
 

@@ -159,12 +159,19 @@ fn Tracer.call_object_function(edit self, span: Span, name: Str, arguments: Argu
     ("types.SimpleNamespace", _) => @new_namespace(arguments)
     ("argparse.ArgumentParser", _) => @new_parser(arguments)
     ("vars", [owner]) => @attributes_as_dict(owner)
-    ("setattr", [owner, key, value]) if @entry_key(key) is :name(attribute) => {
-      @assign_attribute(owner, attribute, value)
-      null
-    }
+    ("setattr", [owner, key, value]) if @entry_key(key) is :name(attribute) => @for_each_option(
+      owner,
+      (edit tracer, one) => {
+        tracer.assign_attribute(one, attribute, value)
+        null
+      },
+    )
     ("setattr", [owner, _, _]) => {
-      @doubt_attributes(owner)
+      _ = @for_each_option(owner, (edit tracer, one) => {
+        tracer.doubt_attributes(one)
+        null
+      })
+
       none
     }
     ("getattr", [owner, key, ..]) if @entry_key(key) is :name(attribute) => {

@@ -221,7 +221,7 @@ fn Tracer.look_further(edit self, last: Lookahead?, start: Mark, first_site: Sit
 // days does.
 fn Tracer.accumulates(self, start: Mark) -> Bool {
   @store.overwritten(start).any((slot, held) => {
-    before = held else unwritten_value(slot) else return false
+    before = held else @unwritten_value(slot) else return false
     after = @store.get(slot) else panic("it was written")
     after != before
       and shifts.unshifted(@terms, after) != before
@@ -250,7 +250,7 @@ fn Tracer.run_repeatedly(edit self, turn: fn(edit Tracer) -> Bool) {
 
     var has_changed = false
     for slot, written in @store.rewind(mark) {
-      before = @store.get(slot) else unwritten_value(slot)
+      before = @store.get(slot) else @unwritten_value(slot)
       if before == written { continue }
       earlier = before else {
         @write(slot, written)

@@ -107,3 +107,13 @@ test "a default keeps its date, however many settings are copied one by one" {
     """
   expect findings(source) == ["2030-01-01 possible: becomes true for good: today.year > S['a']"]
 }
+
+test "a class's default keeps its date where only some paths replace it" {
+  change = each(
+    "if exists(): door.end = load()",
+    "try: door.end = load()\nexcept OSError: pass",
+    "door = door if exists() else Door(); setattr(door, read(), read())",
+  )
+  expect findings("class Door: end = 2029\ndoor = Door()\n{change}\ntoday.year > door.end")
+    == ["2030-01-01 possible: becomes true for good: today.year > door.end"]
+}

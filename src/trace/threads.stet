@@ -76,7 +76,7 @@ fn Tracer.start(edit self, span: Span, id: HandoffId) -> TermId {
   result = @call_handoff(span, id, Arguments {})
   var effects = List<Effect>()
   for slot, written in @store.rewind(mark) {
-    before = @store.get(slot) else unwritten_value(slot) else written
+    before = @store.get(slot) else @unwritten_value(slot) else written
     is_sure = @stores_dates(before, written)
     @write(slot, if is_sure { written } else { @merge_values(slot, unknown, written, before) })
     if is_sure { effects.push(Effect { slot, before, after: written }) }
