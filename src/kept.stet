@@ -68,7 +68,10 @@ pub fn Terms.aged_days(edit self, table: TermId) -> TermId? {
   outline = fullest(@outline(table))
   :collection(dict) = outline else return none
   if dict.kind != :dict or dict.items.any(key => key.has_kept()) { return none }
-  others = outline.kept_ids().filter(id => @origin(TermId(id)) != :clock)
+  others = outline.kept_ids().filter(id => {
+    @origin(TermId(id)) != :clock and (@is_on_clock(TermId(id)) or not @is_guess(TermId(id)))
+  })
+
   days = operation.replace_kept(outline, Map.of(others, id => (id, Value.unknown)))
   if days.has_kept() { @aged(@constant(days), null) } else { none }
 }
@@ -106,7 +109,7 @@ pub fn Terms.outline(edit self, id: TermId) -> Value {
     :applied(:build(kind), items) => Operation.build(kind).apply(items.map(item => {
       if @is_guess(item) { Value.kept(Int(item)) } else { @outline(item) }
     }))
-    :applied(:choice, [_, first, second]) => either_table(@outline(first), @outline(second))
+    :applied(:choice, [_, first, second]) => @either_table(@outline(first), @outline(second))
     :applied(operation, operands)
       if operation.item_use() == :passes_on or operation == :subscript =>
         operation.apply(operands.map(operand => @outline(operand)))
@@ -122,6 +125,12 @@ pub fn Terms.outline(edit self, id: TermId) -> Value {
   }
 
   outline
+}
+
+// A copy of such a table needn't look at what it keeps, so it's no reading of the clock.
+fn Terms.is_dict_on_clock(edit self, id: TermId) -> Bool {
+  @is_on_clock(id)
+    and @outline(id).alternatives().all(one => one is :collection(table) and table.kind == :dict)
 }
 
 // Returns a table's outline as a term, if it has one.
@@ -141,7 +150,7 @@ pub fn Terms.fewer_tables(edit self, first: TermId, second: TermId) -> TermId? {
     return none
   }
 
-  merged = either_table(one, other)
+  merged = @either_table(one, other)
   is_exact = merged.is_table() and not @is_guess(first) and not @is_guess(second)
   largest = fullest((if merged.is_table() { merged } else { one }))
   :collection(table) = largest else return none
@@ -162,7 +171,7 @@ pub fn Terms.fullest_guess(edit self, first: TermId, second: TermId) -> TermId? 
 
 // Each branch that changes a dict would double its alternatives. So they're merged into two: one
 // with the keys that all have, and one with the keys that any has.
-fn either_table(first: Value, second: Value) -> Value {
+fn Terms.either_table(edit self, first: Value, second: Value) -> Value {
   tables = first.alternatives() + second.alternatives()
   if not tables.all(table => table is :collection(dict) and dict.kind == :dict) {
     return operation.one_of(tables)
@@ -181,7 +190,8 @@ fn either_table(first: Value, second: Value) -> Value {
       dict.values[try dict.items.find(key)]
     })
 
-    entry = operation.one_of(entries)
+    var entry = operation.one_of(entries)
+    if entry == :unknown and @known_guess(entries) is some(guess) { entry = :kept(Int(guess)) }
     ever.put(key, entry)
     if entries.size == tables.size { always.put(key, entry) }
   }
@@ -238,11 +248,16 @@ fn Terms.look_up(edit self, operation: Operation, table: TermId, key: TermId) ->
 // know it.
 pub fn Terms.maybe_known(edit self, table: TermId, key: TermId) -> TermId? {
   wanted = try @value(key)
-  entries = (try @value(table)).alternatives()
-    .filter(one => Operation.has_key.apply([one, wanted]) == :bool(true))
-    .map(one => Operation.subscript.apply([one, wanted]))
-    .filter(one => one != :unknown)
-  entry = operation.one_of(entries)
+  @known_guess(
+    @outline(table)
+      .alternatives()
+      .filter(one => Operation.has_key.apply([one, wanted]) == :bool(true))
+      .map(one => Operation.subscript.apply([one, wanted]))
+  )
+}
+
+fn Terms.known_guess(edit self, entries: [Value]) -> TermId? {
+  entry = operation.one_of(entries.filter(one => one != :unknown))
   if entry.has_kept() or entry.is_dated() { @guess(@constant(entry)) } else { none }
 }
 

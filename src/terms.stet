@@ -236,6 +236,10 @@ pub fn Terms.apply(edit self, operation: Operation, given: [TermId]) -> TermId {
   }
 
   if @apply_to_files(operation, given) is some(found) { return found }
+  if operation == :builtin(:to_dict) and given is [table] and @is_dict_on_clock(table) {
+    return @apply(:builtin(:duplicate), given)
+  }
+
   if operation is :subscript | :has_key and @look_up(operation, given[0], given[1]) is some(found) {
     return found
   }

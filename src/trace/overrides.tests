@@ -117,3 +117,14 @@ test "a class's default keeps its date where only some paths replace it" {
   expect findings("class Door: end = 2029\ndoor = Door()\n{change}\ntoday.year > door.end")
     == ["2030-01-01 possible: becomes true for good: today.year > door.end"]
 }
+
+test "a default keeps its date in a dict that also holds the day" {
+  change = each(
+    "if exists(): S['end'] = load()",
+    "if exists():\n  for key, value in load().items(): S[key] = value",
+    "for name in load():\n  if exists(): S['end'] = load()",
+  )
+  source = "S = \{'day': today, 'door': read(), 'end': 2029}\n{change}\ntoday.year > dict(S)['end']"
+  expect findings(source)
+    == ["2030-01-01 possible: becomes true for good: today.year > dict(S)['end']"]
+}

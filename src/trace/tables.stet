@@ -22,7 +22,10 @@ fn Tracer.entry(edit self, container: TermId, key: TermId) -> TermId {
   }
 
   found = @terms.apply(:subscript, [container, key])
-  known = if found == unknown { @terms.maybe_known(container, key) } else { none }
+  may_be_lost = @terms.get(container).is_uncertain and @entry_key(key) is :name(_)
+  is_lost = found == unknown
+    or (may_be_lost and @terms.is_on_clock(container) and @sample(found) == :unknown)
+  known = if is_lost { @terms.maybe_known(container, key) } else { none }
   @read_entry(container, @entry_key(key), known else @inner_table(container, key, found))
 }
 
