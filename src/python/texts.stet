@@ -59,7 +59,7 @@ pub fn fill_fields(pattern: Str, values: [Value]) -> Text? {
 pub fn list_of(pieces: [Str]) -> Value { collect(:list, pieces.map(piece => Value.text(piece))) }
 
 // Python also takes four of ASCII's separators for spaces.
-fn is_space(char: Char) -> Bool { char.is_space() or 0x1c <= Int(char) <= 0x1f }
+pub fn is_space(char: Char) -> Bool { char.is_space() or 0x1c <= Int(char) <= 0x1f }
 
 // `text.strip(chars)`, or the same at one end.
 pub fn strip(text: Str, chars: Value, at_start: Bool, at_end: Bool) -> Str? {
@@ -108,7 +108,7 @@ pub fn mirrored(value: Value) -> Value {
 }
 
 // How many bytes the characters at a text's start take, for as long as they pass a test.
-fn size_while(text: Str, passes: fn(Char) -> Bool) -> Int {
+pub fn size_while(text: Str, passes: fn(Char) -> Bool) -> Int {
   var size = 0
   for char in text.chars {
     if not passes(char) { break }

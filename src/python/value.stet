@@ -11,6 +11,7 @@ pub table Exception | words: Str          | family: Str {
   value_error       | "ValueError"        | "Exception"
   no_such_date      | "ValueError"        | "Exception"
   overflow_error    | "OverflowError"     | "ArithmeticError"
+  type_error        | "TypeError"         | "TypeError"
   stop_iteration    | "StopIteration"     | "Exception"
 }
 
