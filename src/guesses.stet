@@ -58,9 +58,13 @@ pub fn Terms.common_guess(edit self, first: TermId, second: TermId) -> TermId? {
   }
 
   if longest.kind == :dict { return @guess(@constant(try common_dict(tables))) }
-  known = longest.items.filter(item => not item.is_unknown())
-  are_alike = tables.all(table => table.items.filter(item => not item.is_unknown()) == known)
+  are_alike =
+    tables.all(table => has_known_items_of(table, longest) and has_known_items_of(longest, table))
   if are_alike { @guess(@constant(:collection(longest))) } else { none }
+}
+
+fn has_known_items_of(table: Collection, other: Collection) -> Bool {
+  other.items.all(item => item.is_unknown() or table.items.has(item))
 }
 
 fn common_dict(dicts: [Frozen<Collection>]) -> Value? {

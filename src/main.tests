@@ -400,6 +400,37 @@ test "what a year's file holds is looked up, with a fallback for other years" wi
     == [Text(ending), "2029-01-01 table runs out"]
 }
 
+test "the bad lines of a year's file are skipped" with scenarios {
+  script = """
+    days, name = set(), f'\{today.year}.txt'
+    if os.path.exists(name):
+      for line in open(name):
+        try: days.add(date.fromisoformat(line.strip()))
+        except ValueError: pass
+    today in days
+    """
+  files: List<(Str, Str)> = [
+    ("shop/2027.txt", "day\n2027-12-25"),
+    ("shop/2028.txt", "2028-12-25\ntbc\n"),
+  ]
+  expect lines_for(script, files).first_items(2)
+    == ["2028-12-26 table runs out", "2029-01-01 table runs out"]
+}
+
+test "a bad line's message doesn't lead to the fallback for the file" with scenarios {
+  script = """
+    import sys; days = []
+    try:
+      for line in open('days.txt'):
+        try: days.append(date.fromisoformat(line.strip()))
+        except ValueError as e: log.error(f'\{line!r}: \{e}'); sys.stderr.write(line)
+    except OSError: days = [date(2040, 1, 1)]
+    today in days
+    """
+  expect lines_for(script, [("shop/days.txt", days)])
+    == ["2028-12-26 table runs out", "read shop/days.txt"]
+}
+
 test "a handler for a missing key doesn't catch a missing file" with scenarios {
   expect with_years("try: open(name)\nexcept KeyError: pass")[0] == years_end
 }

@@ -20,9 +20,13 @@ SEARCHES = [
     "if any(line.strip() == str(today) for line in open('days.txt')): pass",
     "for line in open('days.txt'):\n    if line.startswith(str(today)) and datetime.now().hour > 8: pass",
 ]
-GUARDED = "T = set()\nfor line in open('days.txt'):\n    try: T.add(line.strip())\n    except ValueError: pass\nstr(today) in T"
+GUARDED = [
+    "T = set()\nfor line in open('days.txt'):\n    try: T.add(line.strip())\n    except ValueError: pass\nstr(today) in T",
+    "T = set()\nfor line in open('days.txt'):\n    try: day = date.fromisoformat(line.strip())\n    except ValueError: continue\n    T.add(day)\ntoday in T",
+    "T = {}\nfor row in csv.reader(open('days.txt')):\n    for form in '%d.%m.%Y', '%Y-%m-%d':\n        try: T[datetime.strptime(row[0], form).date()] = int(row[0][:4])\n        except ValueError: print(row)\nT[today]",
+]
 
-for count, scripts, seconds in [(3000, LOOKUPS + SEARCHES + [GUARDED], 20), (9090, LOOKUPS[1:] + SEARCHES[:1], 60)]:
+for count, scripts, seconds in [(3000, LOOKUPS + SEARCHES + GUARDED, 20), (9090, LOOKUPS[1:] + SEARCHES[:1] + GUARDED, 60)]:
     *days, end = [str(date(2020, 1, 1) + timedelta(n)) for n in range(count + 1)]
     with open("days.json", "w") as file:
         json.dump(dict.fromkeys(days, 1), file)
@@ -34,4 +38,4 @@ for count, scripts, seconds in [(3000, LOOKUPS + SEARCHES + [GUARDED], 20), (909
         command = [os.environ["PROGRAM"], "--from", "2027-01-09", "--data", "."]
         report = subprocess.run(command, capture_output=True, text=True, timeout=seconds).stdout
         lines = report.splitlines()
-        assert len(lines) == 5 and re.match(f"  {end}  \\S+  {'possible: ' * (script == GUARDED)}table runs out", lines[1]), f"{script}\ngives\n{report}"
+        assert len(lines) == 5 and re.match(f"  {end}  \\S+  table runs out", lines[1]), f"{script}\ngives\n{report}"

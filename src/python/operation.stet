@@ -158,10 +158,14 @@ fn select(operands: [Value]) -> Value {
     match entry[0].truth() {
       some(true) => selected.add(item)
       some(false) => {}
+
+      // Whether an unknown row is taken has no say in the others.
+      none if entry[1] is :unknown => selected.add(:more)
       none => return :unknown
     }
   }
 
+  if selected.has_more and selected.items.all(item => item.is_unknown()) { return :unknown }
   selected.into_value()
 }
 

@@ -13,32 +13,58 @@ type Stage {
   has_risk: Bool,
   opens_file: Bool,
   raises: TermId,  // Whether a `raise` in it has run.
+  thrown: Exception?,
 }
 
 // What may have gone wrong in a `try` statement's body.
-type Risks { stages: List<Stage>, raising_sites: List<SiteId> }
+type Risks {
+  stages: List<Stage>,
+  raising_sites: List<SiteId>,
+  thrown: Exception?,  // What its last stage surely raises.
+  are_all_seen: Bool,
+}
 
-fn Tracer.run_attempt(edit self, body: Block, handlers: [Handler], otherwise: Block, last: Block) {
+fn Tracer.run_attempt(
+  edit self,
+  statement: StatementId,
+  body: Block,
+  handlers: [Handler],
+  otherwise: Block,
+  last: Block,
+) {
   first_site = @sites.size
+  @begin_attempt(statement, handlers)
   stages = @run_in_stages(body)
+  attempt = @end_attempt()
   var raising_sites = List<SiteId>()
   for id in first_site..@sites.size {
     edit site = @sites[id]
     if site.role.raising_value() is none or site.is_in_thread { continue }
     if not site.handlers.any(handler => handler.may_catch(site.role)) { raising_sites.push(id) }
-    site.handlers.extend(handlers.map(handler => Catch { exceptions: handler.exceptions }))
+    site.handlers.extend(attempt.handlers)
   }
 
-  risks = Risks { stages, raising_sites }
-  catches_all = handlers.any(handler => Catch { exceptions: handler.exceptions }.catches_all())
+  thrown = stages.last()?.thrown
+  risks = Risks { stages, raising_sites, thrown, are_all_seen: @has_seen_all(attempt) }
+  catches_all = attempt.handlers.any(handler => handler.catches_all())
   var uncaught = Writes()
   if not last.is_empty() and not catches_all {
     uncaught =
       @when_raised(stages, stages.map(stage => if stage.has_mishap { unknown } else { no }))
   }
 
+  sure_raises = @sure_raises
   @run_handlers(handlers, otherwise, risks)
-  if not last.is_empty() { @run_finally(last, uncaught) }
+  if thrown is not none and @has_ended_load(sure_raises) { @loaders.unguarded.add(attempt.id) }
+  if not last.is_empty() {
+    passing = @take_thrown()
+    @run_finally(last, uncaught)
+    if passing is some(exception) { @pass_on(exception) }
+  }
+}
+
+fn Tracer.pass_on(edit self, exception: Exception) {
+  if not @throw(exception, @tally()) { @set_exit(:raises, yes) }
 }
 
 // `finally` runs however the rest ended. So it may see the `uncaught` values, which an exception
@@ -63,10 +89,11 @@ fn Tracer.run_in_stages(edit self, body: Block) -> List<Stage> {
   syntax = @syntax()
   var stages = List<Stage>(), forks = List<Fork>()
   for statement in body {
-    if not @go_on(edit forks) { break }
+    if stages.last()?.thrown is not none or not @go_on(edit forks) { break }
     if syntax.statement(statement) is :assign(targets, source) {
       var value = unknown
       stages.push(@stage(tracer => { value = tracer.follow(source) }))
+      if stages.last()?.thrown is not none { break }
       stages.push(@stage(tracer => {
         for target in targets { tracer.assign(target, value) }
       }))
@@ -80,9 +107,12 @@ fn Tracer.run_in_stages(edit self, body: Block) -> List<Stage> {
 }
 
 fn Tracer.stage(edit self, run: fn(edit Tracer)) -> Stage {
-  (mark, first_site, mishaps) = (@mark(), @sites.size, @mishaps)
-  (risks, openings) = (@risks, @openings)
+  innermost = @attempts.size - 1
+  mark = if @attempts[innermost].is_in_row { @light_mark() } else { @mark() }
+  @attempts[innermost].stage_start = mark.next_term
+  tally = @tally()
   run(edit self)
+  thrown = @take_thrown()
   var before = Map<Slot, TermId?>(), after = Writes()
   for slot, earlier in @store.overwritten(mark) {
     if slot is :exit(_, _) | :result(_) { continue }
@@ -94,12 +124,13 @@ fn Tracer.stage(edit self, run: fn(edit Tracer)) -> Stage {
     start: mark,
     before,
     after,
-    first_site,
+    first_site: tally.sites,
     end_site: @sites.size,
-    has_mishap: @mishaps > mishaps,
-    has_risk: @risks > risks,
-    opens_file: @openings > openings,
+    has_mishap: @mishaps > tally.mishaps,
+    has_risk: @risks > tally.risks,
+    opens_file: @openings > tally.openings,
     raises: @exit(:raises),
+    thrown,
   }
 }
 
@@ -147,9 +178,16 @@ fn Tracer.go_past_raises(edit self, stages: [Stage]) {
 }
 
 fn Tracer.run_handlers(edit self, handlers: [Handler], otherwise: Block, risks: Risks) {
-  handler = handlers.first() else return @run_block(otherwise)
-  causes = @causes(Catch { exceptions: handler.exceptions }, risks)
-  var test = @exit(:raises)
+  handler = handlers.first() else {
+    return if risks.thrown is some(exception) { @pass_on(exception) } else { @run_block(otherwise) }
+  }
+
+  catcher = Catch { exceptions: handler.exceptions }
+  causes = @causes(catcher, risks)
+  has_caught = risks.thrown is some(exception) and catcher.catches(exception)
+  var stages = copy risks.stages
+  if has_caught { stages[stages.size - 1].raises = yes }
+  var test = if has_caught { yes } else { @exit(:raises) }
   for cause in causes { test = @terms.either(test, cause) }
   @branch(test, (edit tracer, has_raised) => {
     if not has_raised {
@@ -157,9 +195,11 @@ fn Tracer.run_handlers(edit self, handlers: [Handler], otherwise: Block, risks: 
       return tracer.run_handlers(handlers[1..], otherwise, risks)
     }
 
-    for slot, value in tracer.when_raised(risks.stages, causes) { tracer.write(slot, value) }
+    for slot, value in tracer.when_raised(stages, causes) { tracer.write(slot, value) }
     for exit in Exit.all { tracer.set_exit(exit, no) }
+    handled = replace(edit tracer.context.handled, if has_caught { risks.thrown } else { none })
     tracer.run_block(handler.body)
+    tracer.context.handled = handled
   })
 }
 
@@ -185,10 +225,42 @@ fn Tracer.causes(edit self, handler: Catch, risks: Risks) -> List<TermId> {
 
     is_suspect = if is_fallback {
       stage.has_risk
+    } else if risks.are_all_seen or risks.thrown is not none {
+      has_other_causes and stage.has_risk
     } else {
       has_other_causes and (stage.has_mishap or not has_suspect)
     }
 
     if is_suspect { @terms.either(test, unknown) } else { test }
   })
+}
+
+// Whether an expression may have raised. It's asked in a `try` that opens a file or guards a row.
+fn Tracer.is_risk(self, expression: syntax.Form, result: TermId) -> Bool {
+  if @dotted_names.has(result) or @streams.has(result) { return false }
+  may_raise = match expression {
+    :call(call) => not @is_printing(call)
+      and @callee_name(call) is not ("append" | "setdefault" | "title" | "capitalize" | "casefold")
+    :attribute(_, _) | :calculate(_, _, _) | :other(_) => not @context.is_printing
+    :subscript(_, _) | :module(_, _) => true
+    else => false
+  }
+
+  may_raise
+    and (@terms.is_unknown(result)
+      or @terms.value(result)?.alternatives().any(one => one is :raised(_)) == true)
+}
+
+fn Tracer.is_printing(self, call: Call) -> Bool {
+  syntax = @syntax()
+  if syntax.expression(call.callee).form is :attribute(owner, "write") {
+    return syntax.expression(owner).form is :attribute(_, "stdout" | "stderr")
+  }
+
+  @callee_name(call) is "print" | "debug" | "info" | "warning" | "warn" | "error" | "exception"
+}
+
+fn Tracer.callee_name(self, call: Call) -> Str {
+  form = @scripts[@script()].syntax.expression(call.callee).form
+  if form is :variable(name) | :attribute(_, name) { name } else { "" }
 }

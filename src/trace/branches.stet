@@ -16,6 +16,7 @@ fn Tracer.follow_test(edit self, id: ExpressionId) -> TermId {
 fn Tracer.fork(edit self, test: TermId) -> Fork {
   fork = Fork { test, mark: @mark(), outer: @context }
   @assume(test)
+  @context.sure_attempts = 0
   if @context.path is some(path) { @context.path = @terms.both(path, test) }
   fork
 }
@@ -39,6 +40,7 @@ fn Tracer.rewind(edit self, fork: Fork) -> Writes {
 
 // Calls `side` with true, with false or with both, as the test allows.
 fn Tracer.branch(edit self, test: TermId, side: fn(edit Tracer, Bool)) {
+  if @thrown is not none { return }
   if @terms.truth(test) is some(truth) { return side(edit self, truth) }
   first = @fork(test)
   side(edit self, true)
@@ -105,7 +107,9 @@ fn Tracer.merge_values(
   }
 
   var chosen = @terms.choose(test, first, second)
-  if chosen == unknown { chosen = @terms.common_guess(first, second) else unknown }
+  has_too_many = chosen == unknown
+    or (@terms.value(chosen) is some(:either(forms)) and forms.size > operation.max_alternatives)
+  if has_too_many { chosen = @terms.common_guess(first, second) else chosen }
   merged = @with_entries_of(chosen, [first, second])
 
   // It would be slow to do this again and again, as for each of a loop's rows.

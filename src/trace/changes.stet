@@ -67,7 +67,7 @@ fn Tracer.grow(edit self, owner: ExpressionId, table: TermId, entry: [TermId]) -
   is_alone = original != table
     and @latest(table) == table
     and @syntax().expression(owner).form is :variable(_) | :attribute(_, _)
-    and not (@outer_tables.has(original) or @entry_keys.has(original))
+    and not (@outer_tables.has(original) or @entry_keys.has(original) or @may_go_back_to(table))
   is_grown = is_alone and @terms.grow(table, entry)
   if is_grown and @is_data(table) { @useful_steps += 1 }
   is_grown
@@ -166,12 +166,14 @@ fn Tracer.edited(edit self, table: TermId, method: Str, arguments: [TermId]) -> 
     return if @terms.is_guess(table) { @terms.guess(changed) } else { changed }
   }
 
+  @doubts += 1
   @terms.guess(table)
 }
 
 // `owner[key] = value`
 fn Tracer.assign_entry(edit self, owner: ExpressionId, key_id: ExpressionId, value: TermId) {
   (table, key) = (@follow(owner), @follow(key_id))
+  if @thrown is not none { return }
   @note_stored(owner, key, value)
   if @terms.get(key).is_uncertain { @doubt_entries(table) }
   if @may_replace_date(table, key, value) { @doubt_sources(owner, table) }

@@ -6,7 +6,10 @@ type Option { test: TermId, value: TermId }
 
 // Returns nothing unless a term is picked from several, and a script's own object is among them.
 fn Tracer.options(edit self, term: TermId) -> List<Option> {
-  if not @may_be_object(term, max_choice_depth) { return [] }
+  if @may_be_object(term, max_choice_depth) { @choices_in(term) } else { [] }
+}
+
+fn Tracer.choices_in(edit self, term: TermId) -> List<Option> {
   match copy @terms.get(term).form {
     :constant(:either(values)) =>
       values.map(value => Option { test: unknown, value: @as_term(value) })

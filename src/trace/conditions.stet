@@ -78,6 +78,7 @@ fn Tracer.join(edit self, junction: Operation, left: TermId, right: TermId) -> T
 
 // Notes that what follows only runs if this test is true.
 fn Tracer.assume(edit self, test: TermId) {
+  if @terms.truth(test) != true { @context.sure_attempts = 0 }
   if @terms.get(test).is_uncertain { @context.is_uncertain = true }
   if @terms.is_on_clock(test) { @context.guard = @terms.both(@context.guard, test) }
 }

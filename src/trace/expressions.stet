@@ -2,6 +2,7 @@
 part of tracer
 
 fn Tracer.follow(edit self, id: ExpressionId) -> TermId {
+  if @thrown is not none { return unknown }
   syntax = @syntax()
   expression = syntax.expression(id)
   span = expression.span
@@ -22,12 +23,18 @@ fn Tracer.follow(edit self, id: ExpressionId) -> TermId {
       @for_each_option(@follow(owner), (edit tracer, one) => tracer.attribute(one, name))
     :subscript(owner, key_id) => {
       (table, key) = (@follow(owner), @follow(key_id))
+      @watch_cell(table, key)
       @ask_instance(span, table, "__getitem__", key)
         else @own_place(table, key)
         else @or_past(@follow_subscript(span, table, key), owner, table, key)
     }
     :slice(container, start, stop) => @apply(:slice, [container, start, stop])
-    :call(call) => @follow_call(span, call)
+    :call(call) => {
+      outer = replace(edit @context.is_printing, @is_printing(call))
+      value = @follow_call(span, call)
+      @context.is_printing = outer
+      value
+    }
     :calculate(operator, left, right) =>
       @follow_calculation(operator, @follow(left), @follow(right))
     :compare(left, links) => @follow_comparison(span, left, links)
@@ -50,6 +57,7 @@ fn Tracer.follow(edit self, id: ExpressionId) -> TermId {
     :decorated(decorator, target) => @follow_decorated(decorator, target)
   }
 
+  if @thrown is not none { return unknown }
   if @terms.is_unknown(result)
       and expression.form is :call(_) | :subscript(_, _) | :attribute(_, _) | :module(_, _) {
     @mishaps += 1
@@ -164,6 +172,7 @@ fn Tracer.follow_call(edit self, span: Span, call: Call) -> TermId {
 
   receiver = @follow(owner)
   arguments = @follow_arguments(call)
+  if @thrown is not none { return unknown }
   @for_each_option(
     receiver,
     (edit tracer, one) => tracer.call_on(span, owner, one, name, arguments),
@@ -229,6 +238,7 @@ fn Tracer.call_watched(edit self, span: Span, name: Str, arguments: Arguments) -
 }
 
 fn Tracer.call(edit self, span: Span, callee: TermId, arguments: Arguments) -> TermId {
+  if @thrown is not none { return unknown }
   route = @context.route
   @context.route = @route_through(span)
   result = @for_each_option(callee, (edit tracer, one) => {

@@ -145,25 +145,6 @@ fn Tracer.exists(edit self, span: Span, name: TermId) -> TermId? {
   if are_read and not @terms.is_guess(name) { yes } else { none }
 }
 
-// Whether an expression may have raised. It's asked in a `try` that has opened a file.
-fn Tracer.is_risk(self, expression: syntax.Form, result: TermId) -> Bool {
-  if @data is none or @dotted_names.has(result) or @streams.has(result) { return false }
-  syntax = @syntax()
-  match expression {
-    :call(call)
-      if syntax.expression(call.callee).form is :variable(name) | :attribute(_, name)
-        and name is "print" | "debug" | "info" | "warning" => false
-    :call(_)
-      | :subscript(_, _)
-      | :attribute(_, _)
-      | :module(_, _)
-      | :calculate(_, _, _)
-      | :other(_) => @terms.is_unknown(result)
-        or @terms.value(result)?.alternatives().any(one => one is :raised(_)) == true
-    else => false
-  }
-}
-
 // The letters of all that a mode may be. An unknown one may read and write.
 fn Tracer.mode_letters(self, mode: TermId) -> Text {
   if mode == null { return "r" }

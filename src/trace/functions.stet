@@ -149,6 +149,7 @@ fn Tracer.run_function(edit self, closure: Closure, arguments: Arguments) -> Ter
 
   timeouts = @terms.timeouts
   @run_block(function.body)
+  if @exit(:raises) == yes { @sure_raises += 1 }
   if @exit(:raises) != no {
     @mishaps += 1
     @risks += 1
@@ -174,6 +175,7 @@ fn Tracer.generated(edit self, emitted: [TermId], has_timeout: Bool) -> TermId {
 
 // A generator is run to its end at once, and gives a list.
 fn Tracer.emit(edit self, item: TermId) -> TermId {
+  if @thrown is not none { return unknown }
   if @context.path is some(path) { @scopes[@context.scope].emitted.extend([path, item]) }
   unknown
 }

@@ -93,7 +93,10 @@ fn Tracer.call_library(edit self, name: Str, arguments: Arguments) -> TermId? {
 
   function = try library_functions.get(name)
   if function.parameters != "*" {
-    return @terms.apply(function.operation, try @bind(function.parameters, arguments))
+    operands = try @bind(function.parameters, arguments)
+    result = @terms.apply(function.operation, operands)
+    @watch_operands(function.operation, operands, result)
+    return result
   }
 
   if arguments.has_keywords() or arguments.rest.any(piece => @is_unknown_spread(piece)) {
@@ -134,12 +137,14 @@ fn Tracer.call_object_function(edit self, span: Span, name: Str, arguments: Argu
       @terms.apply(:builtin(:is_a), [first, @terms.constant(:text(type_name))])
     }
     ("map", [first, second]) => {
-      rows = try @rows(second)
+      outer = @context
+      rows = try @enter_rows(span, second)
       @context.route = @context.route else @new_route()  // It ends with this call.
       operands = rows.flat_map(row => [
         row.is_present,
         @call(span, first, Arguments { positional: [row.item] }),
       ])
+      @leave_rows(outer)
       @terms.apply(:select, operands)
     }
     ("collections.namedtuple", [_, second]) => {

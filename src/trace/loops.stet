@@ -88,10 +88,11 @@ fn Tracer.most_rows(self, table: TermId) -> Size? {
 
 fn Tracer.run_for(edit self, target: ExpressionId, source: ExpressionId, body: Block) {
   table = @follow(source)
-  rows = @rows(table) else return @run_for_unknown(target, table, body)
-  (outer_loop, outer_route) = (@context.unrolled_loop, @context.route)
+  if @thrown is not none { return }
+  outer = @context
+  rows = @enter_rows(@span(source), table) else return @run_for_unknown(target, table, body)
   if rows.size > 1 {
-    @context.route = outer_route else @new_route()
+    @context.route = outer.route else @new_route()
     @context.unrolled_loop = @unrolled_loops
     @unrolled_loops += 1
   }
@@ -120,8 +121,9 @@ fn Tracer.run_for(edit self, target: ExpressionId, source: ExpressionId, body: B
   }
 
   @close(forks)
-  @context.unrolled_loop = outer_loop
-  @context.route = outer_route
+  @context.unrolled_loop = outer.unrolled_loop
+  @context.route = outer.route
+  @leave_rows(outer)
 }
 
 fn Tracer.new_route(edit self) -> Size {
@@ -154,6 +156,7 @@ fn Tracer.run_while(edit self, test_id: ExpressionId, body: Block) {
   if is_bounded { @context.route = outer_route else @new_route() }
   @run_repeatedly(tracer => {
     var lookahead: Lookahead? = none
+    rows = RowLoop { scope: tracer.context.scope, start: tracer.terms.next_id() }
     loop {
       (findings, start) = (tracer.findings(), tracer.mark())
       test = tracer.follow_bound(test_id)
@@ -162,6 +165,11 @@ fn Tracer.run_while(edit self, test_id: ExpressionId, body: Block) {
       // A main loop's test, such as `while running`, is no part of the conditions inside it.
       if tracer.terms.is_on_clock(test) {
         tracer.context.guard = tracer.terms.both(tracer.context.guard, test)
+      }
+
+      // It may turn out to be a loop over a list's places or a file's lines.
+      if test == yes and (is_bounded or not tracer.streams.is_empty()) {
+        tracer.context.row_loop = rows
       }
 
       (mark, first_site) = (tracer.mark(), tracer.sites.size)
@@ -244,6 +252,7 @@ fn Tracer.run_repeatedly(edit self, turn: fn(edit Tracer) -> Bool) {
     outer = @context
     mark = @mark()
     if @context.path is not none { @context.path = unknown }
+    @context.sure_attempts = 0
     has_ended = turn(edit self)
     @context = outer
     if has_ended and number == 0 { return }
@@ -316,6 +325,8 @@ fn Tracer.end_loop(edit self, otherwise: Block) {
 // `first, second = value`
 fn Tracer.unpack(edit self, targets: [ExpressionId], value: TermId) {
   syntax = @syntax()
+  has_rest = targets.any(target => syntax.expression(target).form is :spread(_, _))
+  @watch_unpacking(value, targets.size - (if has_rest { 1 } else { 0 }), has_rest)
   for at, target in targets {
     if syntax.expression(target).form is :spread(_, rest) {
       return @unpack_around(targets[..at], rest, targets[at + 1..], value)

@@ -20,6 +20,7 @@ fn Tracer.set_exit(edit self, exit: Exit, value: TermId) {
 // Returns false if a `return` or the like has surely run. If one may have, all that follows becomes
 // one side of a branch, which stays open until `close`.
 fn Tracer.go_on(edit self, edit forks: List<Fork>) -> Bool {
+  if @thrown is not none { return false }
   var test = yes
   for exit in Exit.all { test = @terms.both(test, @terms.negate(@exit(exit))) }
   if @terms.truth(test) is some(truth) { return truth }
@@ -56,9 +57,11 @@ fn Tracer.run(edit self, id: StatementId) {
       @run_while(test, body)
       @end_loop(otherwise)
     }
-    :attempt(body, handlers, otherwise, last) => @run_attempt(body, handlers, otherwise, last)
+    :attempt(body, handlers, otherwise, last) => @run_attempt(id, body, handlers, otherwise, last)
     :leave(exit, source) => {
+      tally = @tally()
       value = @follow(source)
+      if exit == :raises and @raise(source, tally) { return }
       if exit == :returns { @store.set(:result(@context.scope), value) }
       @set_exit(exit, yes)
     }

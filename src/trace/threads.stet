@@ -73,7 +73,9 @@ fn Tracer.wait_for(edit self, id: HandoffId) {
 // flag that ends a main loop, may not have changed yet.
 fn Tracer.start(edit self, span: Span, id: HandoffId) -> TermId {
   (mark, first_site) = (@mark(), @sites.size)
+  sure_attempts = replace(edit @context.sure_attempts, 0)
   result = @call_handoff(span, id, Arguments {})
+  @context.sure_attempts = sure_attempts
   var effects = List<Effect>()
   for slot, written in @store.rewind(mark) {
     before = @store.get(slot) else @unwritten_value(slot) else written
@@ -106,7 +108,7 @@ fn Tracer.stores_dates(edit self, before: TermId, after: TermId) -> Bool {
 fn Tracer.follow_late(edit self, id: HandoffId, job: Job) {
   (mark, first_site) = (@mark(), @sites.size)
   @undo(job.effects)
-  @context = Context { ..job.context, path: none }
+  @context = Context { ..job.context, path: none, sure_attempts: 0 }
   _ = @call_handoff(@handoffs[id].place.span, id, Arguments {})
   _ = @store.rewind(mark)
 

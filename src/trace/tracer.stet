@@ -2,6 +2,7 @@
 // site that depends on the clock. Where a test isn't the same on every day, it takes both sides.
 part arguments
 part attempts
+part bad_rows
 part branches
 part changes
 part choices
@@ -41,7 +42,8 @@ import ../python/lookups
 import ../python/operation { Operation }
 import ../python/operators { Operator }
 import ../python/paths { PathFunction }
-import ../python/value { Collection, Kind, Value }
+import ../python/refusals
+import ../python/value { Collection, Exception, Kind, Value }
 import ../sampler
 import ../shifts
 import ../sites { Catch, Lookup, Place, Role, Script, Site, SiteId, Trace }
@@ -106,6 +108,10 @@ type Context {
   is_uncertain: Bool = false,
   unrolled_loop: Size? = none,
   route: Size? = none,
+  row_loop: RowLoop? = none,
+  sure_attempts: Size = 0,     // How many of the innermost attempts an exception surely gets to.
+  handled: Exception? = none,  // What a bad row's handler has caught.
+  is_printing: Bool = false,   // Whether it's among the arguments of `print` or the like.
 
   // In a generator, all the tests that lead here from its start.
   path: TermId? = none,
@@ -126,6 +132,7 @@ type Tracer {
   scripts: List<Script>,
   horizon: Horizon,
   reads_defaults: Bool,  // Otherwise each option is unknown data.
+  is_english: Bool,      // Whether no script sets a locale.
   modules: Modules,
   loaded: Set<Size> = Set(),
   loads: List<(Mark, Mark)> = [],  // Where each import began and ended.
@@ -151,7 +158,13 @@ type Tracer {
   routes: Map<(Size, Span), Size> = Map(),  // Where each call leads from each route.
   route_count: Size = 0,
   mishaps: Int = 0,  // How often the tracer has met what may raise for an unknown reason.
-  risks: Int = 0,  // The same, apart from printing, for a `try` that opens a file.
+  risks: Int = 0,  // The same, apart from printing, for a `try` that opens a file or guards a row.
+  doubts: Int = 0,  // How often a step with a known result may have raised instead.
+  conversions: Int = 0,  // How often a known text was turned into a date or a number in a `try`.
+  sure_raises: Int = 0,  // How often a call has surely ended in a `raise`.
+  attempts: List<Attempt> = [],
+  thrown: Thrown? = none,
+  loaders: Loaders = Loaders {},
   openings: Int = 0,  // How often a file that's read has been opened or parsed.
   originals: Map<TermId, TermId> = Map(),  // The table that each changed one began as.
   displays: Map<TermId, Display> = Map(),  // Those with unknown data in them, by their tables.
@@ -201,6 +214,7 @@ pub fn traces_with(
     scripts: copy scripts,
     horizon,
     reads_defaults: true,
+    is_english: scripts.all(script => not script.syntax.called_names().has("setlocale")),
     modules: Modules.new(scripts.map(script => script.path[..])),
     scopes: List.filled_by(scripts.size, script => Scope { script }),
   }
@@ -230,11 +244,15 @@ fn run_until_settled(blank: Tracer) -> Tracer {
   tracer
 }
 
-fn run_all(blank: Tracer, take earlier: Changes) -> Tracer {
-  var tracer = Tracer { ..blank, earlier }
-  tracer.run_programs()
-  tracer.enter_uncalled()
-  tracer
+fn run_all(blank: Tracer, earlier: Changes) -> Tracer {
+  var loaders = Loaders {}
+  loop {
+    var tracer = Tracer { ..blank, earlier: copy earlier, loaders }
+    tracer.run_programs()
+    tracer.enter_uncalled()
+    if tracer.loaders == loaders { return tracer }
+    loaders = tracer.loaders
+  }
 }
 
 fn Tracer.into_trace(take self) -> Trace {
@@ -262,8 +280,11 @@ fn have_same_sites(first: Trace, second: Trace) -> Bool {
 
 fn Tracer.mark(edit self) -> Mark {
   @terms.note_used(TermId(Int(@terms.next_id()) - 1))
-  @store.mark(@scopes.size, @terms.next_id())
+  @light_mark()
 }
+
+// A table may still grow in place after this one, and that can't be taken back.
+fn Tracer.light_mark(self) -> Mark { @store.mark(@scopes.size, @terms.next_id()) }
 
 fn Tracer.has_steps_left(edit self) -> Bool {
   if @steps >= max_steps { @cut_short.add(@script()) }
@@ -337,6 +358,7 @@ fn Tracer.assign_variable(edit self, name: Str, value: TermId) {
 
 // Notes a site, if the clock has a part in it.
 fn Tracer.add_site(edit self, span: Span, take role: Role, term: TermId) {
+  if @thrown is not none { return }
   if @terms.origin(term) == :timeout { @timeouts.push(Place { script: @script(), span }) }
   if not @terms.is_on_clock(term) { return }
   @steps += steps_per_site
