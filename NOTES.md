@@ -1,8 +1,7 @@
 # Notes
 
 ## Open questions
-- **Is a picture or a pickle that a script opens `broken`?** Other formats stay unknown data, but a file that isn't UTF-8 is `broken`. The second rule is followed, so such a file makes the calendar incomplete. One in another format that is UTF-8, such as YAML, is shown as `read`, though what it holds stays unknown.
-- **Is a file `written` if a script only writes it when it's absent?** It's taken to be, since the script "may write to it". So a settings file that a script creates with its defaults stays unknown data.
+- **Does a row's own handler that says `break` or `return` "end the whole load"?** It's taken to, as one that raises or exits does. So with a bad row such a loader still gets no certain date, though the script would keep the rows before it.
 
 ## Rules that must always hold
 1. The day that's listed is a day on which the condition really differs from the day before, leap years included.
@@ -19,8 +18,10 @@
 12. A table in a file that's read gets the same dates as it would if it were written in the script.
 13. `--data` only takes a change off the calendar if a file that was read rules it out.
 14. My data files are never changed, and none outside the folders that I gave is read. Without `--data`, none is opened.
+15. If unknown data may replace a written value on any path through my script, a date that rests on that value is marked as possible.
+16. Guarding each row against bad text neither moves a table's end nor makes it uncertain, beyond the rows that are really skipped.
 
-Rules 3, 7, 9, 10, 11 and 12 hold only within the limits that README.md gives.
+Rules 3, 7, 9, 10, 11, 12, 15 and 16 hold only within the limits that README.md gives.
 
 ## Other rules
 - "For good" means that the condition stays as it is for at least 15,000 days (41 years), which is longer than any wait for a given date to fall on a given weekday.
@@ -42,7 +43,9 @@ Rules 3, 7, 9, 10, 11 and 12 hold only within the limits that README.md gives.
 - A test between two readings of the day that would never change if both were made on the same day, such as `today != last_day`, is a timeout. It may go either way, and what's only reached through it, such as what a daily job does, is possible. A test that would be such a timeout but for a written date, as in `today >= min(start + WAIT, END)`, is one too, and that date is listed as possible. In other tests, a day that was read earlier is taken for today.
 - What raises again and again, such as `today.replace(year=today.year + 1)` on 29 February, is a rhythm, and is listed with its next day. To a condition or a table that uses a date that doesn't exist, that day counts as the day before does, so it neither makes a change nor interrupts one.
 - A handler or a `finally` block sees the variables as they were at any step of the `try` that may have raised. A step may raise if it gives unknown data. `contextlib.suppress` counts as a `try`.
+- In a `try` that's in a loop over known rows or in a function, a known text that Python refuses goes straight to the handler, as does a row that lacks a cell or a key, and a `raise ValueError`. After a good text, a handler is only reached if something else in the `try` may raise. Texts are judged as Python 3.11 does.
 - A setting's default, or a table that unknown data may add to, gives a date that's marked as possible. So does a written value that unknown data may replace: by `update`, `|` or `**`, under an unknown key or attribute name, or by `import *` from a module that wasn't given.
+- What an object of mine gives is possible if unknown data may take its place, as in `load() or Settings()`. A default that's stored under one written key leaves a dict's other keys certain.
 - An option's `default=` is a setting's default, whether it's written or from the clock. Text goes through `type=`, as in Python. A change that the script only gets to with another value is listed too. Where subcommands share an option's name, it may have the default of any.
 - In `setting or today`, a default of 0 or "" gives way to the clock, and any other default is one of two possible values.
 - A weekday or an hour that's compared with unknown data isn't listed, and nor is the time between two readings of the clock, also when one was kept in a table. An entry that's still empty counts as a reading if the same script stores the time there, in a table of the same name.
@@ -69,6 +72,8 @@ Rules 3, 7, 9, 10, 11 and 12 hold only within the limits that README.md gives.
 - A script that's given by itself has no data files, unless they're in a folder that's given too. A link that leads out of its folder is `missing`.
 - A file whose name is a setting's or an option's default is read, and what it holds is possible.
 - A name that's written to means the file that reading it would find. A file that's opened in an unknown mode counts as written.
+- A file that a script only creates when it's absent is `written`.
+- A file that isn't UTF-8 is taken for JSON if its bytes, or what their methods make of them, get to `json.load` or `json.loads`. Decoding them, or handing them to other code, leaves it `binary`.
 - A test of whether a file exists is only true if the file is `read`. For one that no script opens, such as a flag, it's unknown data.
 - In a `try` that opens a file that's read, a handler is only reached if something else in it may raise. Printing and logging aren't taken to.
 - A name from the clock is no table if the scripts write any of its files under a name from the clock, or write one that isn't there yet. A file of it that's only written under a fixed name is an entry that holds unknown data.
