@@ -14,7 +14,7 @@ pub type FileId = (Int, Int)
 // `path` is how it's shown, and `location` is absolute.
 pub data File { id: FileId, path: Text, location: Text }
 
-pub type Contents = text(Text) | large | broken(Text)
+pub type Contents = text(Text) | large | binary | broken(Text)
 
 // A write to a tree may replace a folder, with all that's in it.
 pub data Write { name: Name, is_tree: Bool, is_dated: Bool = false }
@@ -28,6 +28,7 @@ pub data Uses {
   sought: Set<Name> = Set(),
   written: Set<Write> = Set(),
   not_json: Set<FileId> = Set(),
+  not_text: Set<FileId> = Set(),  // The binary files that are opened as text, or taken for JSON.
 }
 
 pub fn Uses.size(self) -> Int { @opened.size + @picked.size + @sought.size + @written.size }
@@ -100,20 +101,36 @@ pub fn DataFiles.text(self, file: File) -> Text? {
   if @contents.get(file.id) is some(:text(text)) { text } else { none }
 }
 
+// The files that these names find, and that aren't UTF-8.
+pub fn DataFiles.binary_files(self, names: [Name]) -> List<FileId> {
+  names.filter_map(name => (try @file(name)).id).filter(id => @contents.get(id) is some(:binary))
+}
+
 // A line of the section "Data files". `problem` says why the file is broken.
 pub data Listing { word: Text, path: Text, problem: Text? = none }
 
-fn DataFiles.listing(self, file: File) -> Listing {
+fn DataFiles.listing(self, file: File, uses: Uses) -> Listing {
   // A file is shown as read just if the tracer is given what it holds.
   claim (result.word == "read") == (@text(file) is not none)
 
   // A broken file never passes in silence.
   claim (result.word == "broken") == (result.problem is not none)
 
+  // A file that isn't UTF-8 is an error just if a script wants its text, and none may write to it.
+  claim if @contents.get(file.id) is some(:binary) and not @is_written(file) {
+    result.word == (if uses.not_text.has(file.id) { "broken" } else { "binary" })
+  }
+
   if @is_written(file) { return Listing { word: "written", path: file.path } }
   match @contents.get(file.id) else panic("each file that's opened has been looked at") {
     :text(_) => Listing { word: "read", path: file.path }
     :large => Listing { word: "large", path: file.path }
+    :binary if uses.not_text.has(file.id) => Listing {
+      word: "broken",
+      path: file.path,
+      problem: "it isn't UTF-8",
+    }
+    :binary => Listing { word: "binary", path: file.path }
     :broken(problem) => Listing { word: "broken", path: file.path, problem }
   }
 }
@@ -126,7 +143,7 @@ pub fn DataFiles.listings(self, uses: Uses, scripts: [Script]) -> List<Listing> 
 
   for name in uses.opened.keys() + shown {
     if @file(name) is some(file) {
-      if not seen.has(file.id) { listings.push(@listing(file)) }
+      if not seen.has(file.id) { listings.push(@listing(file, uses)) }
       seen.add(file.id)
     } else {
       listings.push_unique(Listing {

@@ -89,7 +89,7 @@ fn Finder.read(self, file: File) -> Contents {
     stat = io.stat(path) else fail io.error(path, :missing)
     if stat.kind != :file { return :broken("it isn't a plain file") }
     if stat.size > max_bytes { return :large }
-    text = io.read(path, max_bytes).into_text() else return :broken("it isn't UTF-8")
+    text = io.read(path, max_bytes).into_text() else return :binary
     Contents.text(text.trim_prefix("\u{feff}"))
   } catch e {
     :broken("it can't be read: {e.reason}")

@@ -110,7 +110,7 @@ fn Tracer.merge_values(
   has_too_many = chosen == unknown
     or (@terms.value(chosen) is some(:either(forms)) and forms.size > operation.max_alternatives)
   if has_too_many { chosen = @terms.common_guess(first, second) else chosen }
-  merged = @with_entries_of(chosen, [first, second])
+  merged = @with_entries_of(@made_from([first, second], chosen), [first, second])
 
   // It would be slow to do this again and again, as for each of a loop's rows.
   is_spent = (@thinnings.get(slot) else 0) >= max_thinnings or @context.unrolled_loop is not none
@@ -132,5 +132,5 @@ fn Tracer.follow_choice(
     if is_true { first = tracer.follow(if_true) } else { second = tracer.follow(if_false) }
   })
 
-  @terms.choose(test, first, second)
+  @made_from([first, second], @terms.choose(test, first, second))
 }

@@ -49,7 +49,10 @@ fn Tracer.follow(edit self, id: ExpressionId) -> TermId {
     :display(kind, items) => @follow_display(kind, @follow_each(items))
     :function(function) => @define_function(id, function)
     :module(name, dots) => @import_module(name, dots)
-    :entered(manager) => @enter_manager(span, @follow(manager))
+    :entered(source) => {
+      manager = @follow(source)
+      @made_from([manager], @enter_manager(span, manager))
+    }
     :length(subject) => @length(@follow(subject))
     :emit(item) => @emit(@follow(item))
     :other(inner) => @terms.opaque(@follow_each(inner))
@@ -175,7 +178,10 @@ fn Tracer.follow_call(edit self, span: Span, call: Call) -> TermId {
   if @thrown is not none { return unknown }
   @for_each_option(
     receiver,
-    (edit tracer, one) => tracer.call_on(span, owner, one, name, arguments),
+    (edit tracer, one) => tracer.made_from(
+      [one],
+      tracer.call_on(span, owner, one, name, arguments),
+    ),
   )
 }
 

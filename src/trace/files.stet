@@ -53,6 +53,7 @@ fn Tracer.ask_path(edit self, path: TermId, name: Str, given: [TermId]) -> TermI
 // Returns none for a call that stays unknown code.
 fn Tracer.call_file_function(edit self, span: Span, name: Str, arguments: Arguments) -> TermId? {
   @watch_function(name, arguments)
+  if name is "json.load" | "json.loads" | "io.TextIOWrapper" { @want_text(arguments) }
   match name {
     "open" | "io.open" | "codecs.open" => @open(span, arguments)
     "os.path.exists" | "os.path.isfile" => @exists(span, @argument(arguments, 0, "path"))
@@ -88,8 +89,11 @@ fn Tracer.call_file_method(
   match method {
     "open" if @is_path(receiver) => @open(span, arguments.after(receiver))
     "exists" | "is_file" if @is_path(receiver) => @exists(span, receiver)
-    "read_text" | "read_bytes" if @is_path(receiver) =>
-      @whole_text(try @open(span, Arguments { positional: [receiver] }))
+    "read_text" | "read_bytes" if @is_path(receiver) => {
+      mode = @terms.constant(:text(if method == "read_bytes" { "rb" } else { "r" }))
+      file = try @open(span, Arguments { positional: [receiver, mode] })
+      if @streams.has(file) { @made_from([file], @whole_text(file)) } else { file }
+    }
     else => @ask_path(receiver, ".{method}()", arguments.positional)
   }
 }
@@ -128,10 +132,17 @@ fn Tracer.open(edit self, span: Span, arguments: Arguments) -> TermId? {
   if not letters.has('r') { return none }
 
   keeps_ends = letters.has('b') or @terms.value(@argument(arguments, 5, "newline")) == :text("")
-  text = try @contents(span, name)
-  @openings += 1
-  if @terms.get(text).is_uncertain { @risks += 1 }
-  @new_stream(@terms.apply(:builtin(:file_lines), [text, @terms.constant(:bool(keeps_ends))]))
+  stream = @contents(span, name).map(text => {
+    @openings += 1
+    if @terms.get(text).is_uncertain { @risks += 1 }
+    @new_stream(@terms.apply(:builtin(:file_lines), [text, @terms.constant(:bool(keeps_ends))]))
+  })
+
+  // `codecs.open` decodes in any mode.
+  has_encoding = @terms.value(@argument(arguments, 2, "encoding")) is some(:text(_))
+  modes = file_names(@terms.value(mode) else :unknown) else []
+  is_text = has_encoding or modes.is_empty() or modes.any(one => not one.has('b'))
+  @watch_opening(name, is_text, stream)
 }
 
 // A file that's read is there. Any other may come and go, as a flag does.

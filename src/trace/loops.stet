@@ -140,7 +140,7 @@ fn Tracer.route_through(edit self, call: Span) -> Size? {
 
 fn Tracer.run_for_unknown(edit self, target: ExpressionId, table: TermId, body: Block) {
   @run_repeatedly(tracer => {
-    tracer.assign(target, tracer.terms.opaque([table]))
+    tracer.assign(target, tracer.made_from([table], tracer.terms.opaque([table])))
     tracer.run_block(body)
     false
   })

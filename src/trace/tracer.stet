@@ -3,6 +3,7 @@
 part arguments
 part attempts
 part bad_rows
+part binary_files
 part branches
 part changes
 part choices
@@ -193,9 +194,10 @@ type Tracer {
   texts_read: List<(FileId, Text)> = [],  // In the order of their latest opening.
   sampled_names: sampler.Texts = sampler.Texts.new(),
   file_tables: Map<NameUse, TermId?> = Map(),
-  file_helpers: Set<Definition> = Set(),    // The functions that have used an unknown name.
-  dotted_names: Map<TermId, Text> = Map(),  // The unknowns that may have to do with files.
-  streams: Map<TermId, TermId> = Map(),     // Each open file's rows.
+  file_helpers: Set<Definition> = Set(),        // The functions that have used an unknown name.
+  dotted_names: Map<TermId, Text> = Map(),      // The unknowns that may have to do with files.
+  streams: Map<TermId, TermId> = Map(),         // Each open file's rows.
+  bytes_of: Map<TermId, List<FileId>> = Map(),  // The binary files that a value may come from.
 }
 
 pub fn traces(scripts: [Script], horizon: Horizon) -> List<Trace> {
