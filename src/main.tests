@@ -428,6 +428,14 @@ test "a fallback for a key that the file lacks is certain" with scenarios {
   ) == ["2029-01-01 becomes true for good"]
 }
 
+test "a date that a file that's read sets last is certain" with scenarios {
+  loading = """
+    def load(name): return json.load(open(name)) if os.path.exists(name) else \{}
+    end = \{'end': end, **load('local.json'), **load('a.json')}['end']
+    """
+  expect with_settings(loading) == ["2033-01-01 becomes true for good", "missing local.json"]
+}
+
 test "a file that no script opens may come and go" with scenarios {
   expect with_settings("if os.path.exists('a.json'): end = 2040").map(line => line.first_bytes(19))
     == ["2029-01-01 possible", "2040-01-01 possible"]

@@ -45,8 +45,8 @@ pub type Terms {
   all: List<Term>,
   outlines: Map<TermId, Value> = Map(),
   guessed_outlines: Set<TermId> = Set(),
-  guessed_keys: Map<TermId, List<Value>> = Map(),  // For a guess at just these entries of a dict.
-  sources: Map<TermId, List<TermId>> = Map(),      // The tables that one may be, or be a part of.
+  sure_keys: Map<TermId, Set<Text>> = Map(),   // The entries of a guess that are no guesses.
+  sources: Map<TermId, List<TermId>> = Map(),  // The tables that one may be, or be a part of.
   file_tables: Set<TermId> = Set(),
   newest_used: TermId = TermId(3),  // No later term is needed as it is, by a term or a mark.
   pub readonly timeouts: Int = 0,   // How often the time between two readings was measured.
@@ -202,7 +202,7 @@ pub fn Terms.guess(edit self, id: TermId) -> TermId {
 
 // Returns a guess at a value that only the scripts' own values may have replaced.
 pub fn Terms.likely(edit self, id: TermId) -> TermId {
-  if (@get(id).is_guess and not @guessed_keys.has(id)) or @is_unknown(id) { return id }
+  if (@get(id).is_guess and not @sure_keys.has(id)) or @is_unknown(id) { return id }
   if @is_on_clock(id) and @get(id).is_uncertain and not @outline(id).is_table() { return id }
   term = Term { ..@get(id), is_uncertain: true, is_guess: true }
   guessed = match term.form {
@@ -332,10 +332,9 @@ fn Terms.fold(edit self, operation: Operation, operands: [TermId]) -> TermId {
   is_written = (sides_of(operation, operands) else operands).all(id => @origin(id) == :written)
   keeps_origin = is_written or not @get(guessed).is_uncertain or @get(result).origin != :written
   folded = if keeps_origin { guessed } else { @guess(guessed) }
-  if has_guess
-      and @value(folded)?.is_table() == true
-      and @keys_guessed_by(operation, operands) is some(keys) {
-    @guessed_keys[folded] = keys
+  if has_guess and @value(folded)?.is_table() == true {
+    keys = @keys_left_sure(operation, operands)
+    if not keys.is_empty() { @sure_keys[folded] = keys }
   }
 
   folded

@@ -54,7 +54,13 @@ test "a guess at one entry leaves the others certain, on some paths or on all" {
 }
 
 test "what's written after unknown data that may not come is certain" {
-  change = each("S['end'] = 2029", "S.update(end=2029)", "S = \{**S, 'end': 2029}")
+  change = each(
+    "S['end'] = 2029",
+    "S.update(end=2029)",
+    "S = \{**S, 'end': 2029}",
+    "S = \{**S, **\{'end': 2029}, **\{'a': 1}}",
+    "S['end'] = 2029\nif exists(): S.update(load()); S['end'] = 2029",
+  )
   source = "S = \{'end': 2027}\nif exists(): S.update(load())\n{change}\ntoday.year > S['end']"
   expect findings(source) == ["2030-01-01 becomes true for good: today.year > S['end']"]
 }
@@ -127,4 +133,21 @@ test "a default keeps its date in a dict that also holds the day" {
   source = "S = \{'day': today, 'door': read(), 'end': 2029}\n{change}\ntoday.year > dict(S)['end']"
   expect findings(source)
     == ["2030-01-01 possible: becomes true for good: today.year > dict(S)['end']"]
+}
+
+test "an entry that was sure is doubted again when unknown data may replace it" {
+  change = each(
+    "S.update(load())",
+    "S = \{**S, **load()}",
+    "S[read()] = 1",
+    "S[os.getenv('KEY', 'a')] = 1",
+    "S['end'] = os.getenv('END', 2029)",
+    "S |= load() or \{'b': 1}",
+  )
+  source = """
+    S = \{'end': 2029}; S['a'] = os.getenv('A', 1)
+    {each("", "if exists(): ")}{change}
+    today.year > S['end']
+    """
+  expect findings(source) == ["2030-01-01 possible: becomes true for good: today.year > S['end']"]
 }
