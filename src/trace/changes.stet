@@ -184,7 +184,7 @@ fn Tracer.assign_entry(edit self, owner: ExpressionId, key_id: ExpressionId, val
   @change_table(
     owner,
     table,
-    if @terms.is_blank(key) { @doubt_keys(table, changed) } else { changed },
+    if @terms.value(key)?.is_unsure() == true { @doubt_keys(table, changed) } else { changed },
   )
 }
 
@@ -296,7 +296,9 @@ fn Tracer.calculated(edit self, operator: Operator, left: TermId, right: TermId)
   if shifts.join_steps(edit @terms, operator, left, right) is some(day) { return day }
   if operator is :add | :union {
     for (table, more) in [(left, right), (right, left)] {
-      if @terms.is_blank(more) and @terms.value(table) is some(:collection(_)) {
+      if not @terms.is_blank(more) { continue }
+      if @terms.value(table) is some(:collection(_))
+          or (operator == :union and @terms.outline(table).is_table()) {
         return @extended(table, more)
       }
     }

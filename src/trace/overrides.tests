@@ -151,3 +151,13 @@ test "an entry that was sure is doubted again when unknown data may replace it" 
     """
   expect findings(source) == ["2030-01-01 possible: becomes true for good: today.year > S['end']"]
 }
+
+test "a default is possible if a branch picks the key, or has changed the dict before" {
+  change = each(
+    "S['end' if exists() else 'a'] = read()",
+    "if exists(): S['a'] = 1\nS = S | load()",
+    "S['day'] = today\nS = S | load()",
+  )
+  expect findings("S = \{'end': 2029}\n{change}\ntoday.year > S['end']")
+    == ["2030-01-01 possible: becomes true for good: today.year > S['end']"]
+}
