@@ -21,7 +21,7 @@ type Risks {
   stages: List<Stage>,
   raising_sites: List<SiteId>,
   thrown: Exception?,  // What its last stage surely raises.
-  are_all_seen: Bool,
+  are_all_seen: Bool,  // Whether a stage with no risk surely doesn't raise.
 }
 
 fn Tracer.run_attempt(
@@ -63,6 +63,7 @@ fn Tracer.run_attempt(
   }
 }
 
+// Raises again what no handler of this `try` has caught.
 fn Tracer.pass_on(edit self, exception: Exception) {
   if not @throw(exception, @tally()) { @set_exit(:raises, yes) }
 }

@@ -26,7 +26,7 @@ type Attempt {
   is_in_row: Bool,
   start: Tally,
   first_term: TermId,
-  stage_start: TermId,
+  stage_start: TermId,  // The first term of its latest stage.
 }
 
 // The tracer's counts at some point.

@@ -161,12 +161,12 @@ type Tracer {
   mishaps: Int = 0,  // How often the tracer has met what may raise for an unknown reason.
   risks: Int = 0,  // The same, apart from printing, for a `try` that opens a file or guards a row.
   doubts: Int = 0,  // How often a step with a known result may have raised instead.
+  openings: Int = 0,  // How often a file that's read has been opened or parsed.
   conversions: Int = 0,  // How often a known text was turned into a date or a number in a `try`.
   sure_raises: Int = 0,  // How often a call has surely ended in a `raise`.
-  attempts: List<Attempt> = [],
+  attempts: List<Attempt> = [],  // The `try` statements whose bodies are being run.
   thrown: Thrown? = none,
   loaders: Loaders = Loaders {},
-  openings: Int = 0,  // How often a file that's read has been opened or parsed.
   originals: Map<TermId, TermId> = Map(),  // The table that each changed one began as.
   displays: Map<TermId, Display> = Map(),  // Those with unknown data in them, by their tables.
   inner_tables: Map<Pocket, TermId> = Map(),
