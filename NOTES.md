@@ -1,7 +1,7 @@
 # Notes
 
 ## Open questions
-- **Does a row's own handler that says `break` or `return` "end the whole load"?** It's taken to, as one that raises or exits does. So with a bad row such a loader still gets no certain date, though the script would keep the rows before it.
+- **What should `--due` do if the calendar is incomplete?** The ticket has it exit with 4, or print nothing and exit with 0. But what couldn't be read may hold a line that's due, so rule 6 is kept: the problem is named, any due lines are followed by "This calendar is incomplete", and it exits with 1. So there's mail every night until that's mended.
 
 ## Rules that must always hold
 1. The day that's listed is a day on which the condition really differs from the day before, leap years included.
@@ -20,6 +20,8 @@
 14. My data files are never changed, and none outside the folders that I gave is read. Without `--data`, none is opened.
 15. If unknown data may replace a written value on any path through my script, a date that rests on that value is marked as possible.
 16. Guarding each row against bad text neither moves a table's end nor makes it uncertain, beyond the rows that are really skipped.
+17. With `--due`, no line that's due is left out, even on the first or the last of the days.
+18. A line never has another date or other words with `--due` than it has in the twenty-year calendar.
 
 Rules 3, 7, 9, 10, 11, 12, 15 and 16 hold only within the limits that README.md gives.
 
@@ -30,6 +32,7 @@ Rules 3, 7, 9, 10, 11, 12, 15 and 16 hold only within the limits that README.md 
 - "Also depends on unknown data" covers the same expression, and the `if`s around it in the same function. A main loop, an earlier `return` or a caller's test doesn't count.
 - `datetime(2030, 1, 1, *unknown)` is listed with no date, as it is with an unknown hour written out. `date(2030, 1, 1, *unknown)` has no room for more, and is dated.
 - A change on the calendar's first day is listed.
+- With `--due`, a rhythm that raises is due even if it's only possible. The column of rhythms is as wide as the due ones need.
 - A period that happens once is listed at its start and its end. So is a rhythm that starts or ends.
 - A joined condition is dated as a whole. If one rhythm gives way to another, or its hours shift, the part that causes it is listed.
 - A table is listed where it runs out, where it skips a whole calendar year, and where it begins if it then holds for such a year. If a missing entry raises, every gap is listed.
@@ -82,4 +85,4 @@ Rules 3, 7, 9, 10, 11, 12, 15 and 16 hold only within the limits that README.md 
 - A missing file whose name is built from the script's location is shown as a script in that place would be.
 - A script has to parse in the Python that the command was built with.
 - A script's top level, and each function that nothing calls, is followed for a million steps. One that needs more is named, and the calendar is incomplete. Each try of a wrapper that retries counts, so several of those inside each other can use them up.
-- The calendar has to lie between the years 43 and 9957, since 41 years on each side of it are evaluated too.
+- The calendar has to lie between the years 43 and 9957, since 41 years on each side of it are evaluated too. With `--due`, that goes for all twenty years.
