@@ -1,8 +1,8 @@
 // Writes a calendar as text, with a line for each finding.
 import printf
-import ./calendar
+import ./calendar { Recurring }
 import ./data_files { Listing }
-import ./horizon { Horizon }
+import ./horizon { Day, Horizon }
 import ./picks { Entry }
 import ./python/value { Exception }
 import ./sites { Place, Script, Site, Trace }
@@ -13,9 +13,14 @@ const max_quote_chars = 100
 // `when` is a date, a rhythm or empty.
 type Line { when: Text, place: Place, is_possible: Bool, what: Text = "" }
 
-// The first trace is the main one. The others only add the changes that it lacks.
+type Sections { changes: List<Line>, overdue: List<Line>, undated: List<Line>, rhythms: List<Line> }
+
 pub fn text(traces: [Trace], horizon: Horizon, scripts: [Script]) -> Text {
-  period = "from {horizon.date(horizon.start())} to {horizon.date(horizon.end() - 1)}"
+  Sections.of(traces, horizon).text(horizon, horizon.end(), scripts)
+}
+
+// The first trace is the main one. The others only add the changes that it lacks.
+fn Sections.of(traces: [Trace], horizon: Horizon) -> Sections {
   sites = traces[0].sites
   judged = calendar.of(traces[0], horizon)
   var changes = entry_lines(judged.entries, sites, horizon)
@@ -26,27 +31,26 @@ pub fn text(traces: [Trace], horizon: Horizon, scripts: [Script]) -> Text {
     overdue = with_more(overdue, entry_lines(more.overdue, trace.sites, horizon))
   }
 
-  undated = judged.undated.map(id => Line { when: "", place: sites[id].place, is_possible: true })
-  rhythms = judged.rhythms.map(recurring => Line {
-    when: recurring.rhythm.words(),
-    place: sites[recurring.site].place,
-    is_possible: recurring.is_possible,
-    what: if recurring.next_failure is some((day, exception)) {
-      "{raise_words(exception, sites[recurring.site])}, next on {horizon.date(day)}"
-    } else {
-      ""
-    },
-  })
+  Sections {
+    changes,
+    overdue,
+    undated: judged.undated.map(id => Line { when: "", place: sites[id].place, is_possible: true }),
+    rhythms: judged.rhythms.map(rhythm => rhythm_line(rhythm, sites[rhythm.site], horizon)),
+  }
+}
 
+// `end` is the day after the last that the heading names.
+fn Sections.text(self, horizon: Horizon, end: Day, scripts: [Script]) -> Text {
+  period = "from {horizon.date(horizon.start())} to {horizon.date(end - 1)}"
   var sections = [
-    section("Changes {period}", in_order_of_date(changes), scripts) else "No changes {period}\n",
-    section("Already run out", in_order_of_date(overdue), scripts),
+    section("Changes {period}", in_order_of_date(@changes), scripts) else "No changes {period}\n",
+    section("Already run out", in_order_of_date(@overdue), scripts),
     section(
       "No date, as the clock is compared with unknown data",
-      in_order_of_place(undated),
+      in_order_of_place(@undated),
       scripts,
     ),
-    section("Rhythms, which don't expire", in_order_of_place(rhythms), scripts),
+    section("Rhythms, which don't expire", in_order_of_place(@rhythms), scripts),
   ]
   sections.filter_map(each_section => each_section).join("\n")
 }
@@ -103,6 +107,17 @@ fn entry_line(entry: Entry, site: Site, horizon: Horizon) -> Line {
       }
     },
   }
+}
+
+fn rhythm_line(recurring: Recurring, site: Site, horizon: Horizon) -> Line {
+  line = Line {
+    when: recurring.rhythm.words(),
+    place: site.place,
+    is_possible: recurring.is_possible,
+  }
+
+  (day, exception) = recurring.next_failure else return line
+  Line { ..line, what: "{raise_words(exception, site)}, next on {horizon.date(day)}" }
 }
 
 fn table_words(entry: Entry, site: Site, horizon: Horizon) -> Text {
