@@ -10,13 +10,22 @@ import ./timeline { Change, always_false, always_true }
 
 const max_quote_chars = 100
 
-// `when` is a date, a rhythm or empty.
-type Line { when: Text, place: Place, is_possible: Bool, what: Text = "" }
+// `when` is a date, a rhythm or empty. A line that has no `due_on` is never due.
+type Line { when: Text, place: Place, is_possible: Bool, what: Text = "", due_on: Day? = none }
 
 type Sections { changes: List<Line>, overdue: List<Line>, undated: List<Line>, rhythms: List<Line> }
 
 pub fn text(traces: [Trace], horizon: Horizon, scripts: [Script]) -> Text {
   Sections.of(traces, horizon).text(horizon, horizon.end(), scripts)
+}
+
+// Just the lines that are due in the calendar's first days, or none if there aren't any.
+pub fn due_text(traces: [Trace], horizon: Horizon, scripts: [Script], days: Size) -> Text? {
+  require 1 <= days <= horizon.end() - horizon.start()
+
+  end = horizon.start() + days
+  due = try Sections.of(traces, horizon).due_before(end)
+  due.text(horizon, end, scripts)
 }
 
 // The first trace is the main one. The others only add the changes that it lacks.
@@ -38,6 +47,15 @@ fn Sections.of(traces: [Trace], horizon: Horizon) -> Sections {
     rhythms: judged.rhythms.map(rhythm => rhythm_line(rhythm, sites[rhythm.site], horizon)),
   }
 }
+
+fn Sections.due_before(self, end: Day) -> Sections? {
+  changes = @changes.filter(line => line.is_due_before(end))
+  rhythms = @rhythms.filter(line => line.is_due_before(end))
+  if changes.is_empty() and @overdue.is_empty() and rhythms.is_empty() { return none }
+  Sections { changes, overdue: @overdue, undated: [], rhythms }
+}
+
+fn Line.is_due_before(self, end: Day) -> Bool { @due_on is some(day) and day < end }
 
 // `end` is the day after the last that the heading names.
 fn Sections.text(self, horizon: Horizon, end: Day, scripts: [Script]) -> Text {
@@ -106,6 +124,7 @@ fn entry_line(entry: Entry, site: Site, horizon: Horizon) -> Line {
         "stops raising an exception"
       }
     },
+    due_on: entry.change.day,
   }
 }
 
@@ -117,7 +136,11 @@ fn rhythm_line(recurring: Recurring, site: Site, horizon: Horizon) -> Line {
   }
 
   (day, exception) = recurring.next_failure else return line
-  Line { ..line, what: "{raise_words(exception, site)}, next on {horizon.date(day)}" }
+  Line {
+    ..line,
+    what: "{raise_words(exception, site)}, next on {horizon.date(day)}",
+    due_on: if site.catches(exception) { none } else { day },
+  }
 }
 
 fn table_words(entry: Entry, site: Site, horizon: Horizon) -> Text {
