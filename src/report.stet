@@ -49,6 +49,25 @@ fn Sections.of(traces: [Trace], horizon: Horizon) -> Sections {
 }
 
 fn Sections.due_before(self, end: Day) -> Sections? {
+  // No line that's due is left out or changed.
+  claim every line in @changes {
+    if falls_before(line, end) { result is some(due) and due.changes.has(line) }
+  }
+
+  claim every line in @rhythms {
+    if falls_before(line, end) { result is some(due) and due.rhythms.has(line) }
+  }
+
+  claim if result is some(due) { due.overdue == @overdue } else { @overdue.is_empty() }
+
+  // There's no other line, and no mail without one.
+  claim if result is some(due) {
+    (every line in due.changes { @changes.has(line) and falls_before(line, end) })
+      and (every line in due.rhythms { @rhythms.has(line) and falls_before(line, end) })
+      and due.undated.is_empty()
+      and due.changes.size + due.overdue.size + due.rhythms.size > 0
+  }
+
   changes = @changes.filter(line => line.is_due_before(end))
   rhythms = @rhythms.filter(line => line.is_due_before(end))
   if changes.is_empty() and @overdue.is_empty() and rhythms.is_empty() { return none }
@@ -56,6 +75,8 @@ fn Sections.due_before(self, end: Day) -> Sections? {
 }
 
 fn Line.is_due_before(self, end: Day) -> Bool { @due_on is some(day) and day < end }
+
+spec fn falls_before(line: Line, end: Day) -> Bool { line.due_on is some(day) and day <= end - 1 }
 
 // `end` is the day after the last that the heading names.
 fn Sections.text(self, horizon: Horizon, end: Day, scripts: [Script]) -> Text {
@@ -110,6 +131,9 @@ fn entry_lines(entries: [Entry], sites: [Site], horizon: Horizon) -> List<Line> 
 }
 
 fn entry_line(entry: Entry, site: Site, horizon: Horizon) -> Line {
+  // A change is due on the day that it's listed for, whether it's certain or possible.
+  claim result.due_on is some(day) and result.when == horizon.date(day).text()
+
   Line {
     when: horizon.date(entry.change.day).text(),
     place: site.place,
@@ -129,6 +153,14 @@ fn entry_line(entry: Entry, site: Site, horizon: Horizon) -> Line {
 }
 
 fn rhythm_line(recurring: Recurring, site: Site, horizon: Horizon) -> Line {
+  // A rhythm is due on the next day that it raises, unless that's caught. One that doesn't raise,
+  // such as a weekend rule, never is.
+  claim if recurring.next_failure is some((next, raised)) and not site.catches(raised) {
+    result.due_on == next
+  } else {
+    result.due_on is none
+  }
+
   line = Line {
     when: recurring.rhythm.words(),
     place: site.place,
