@@ -112,3 +112,127 @@ I saw each of these. Most are named in README.md or NOTES.md, but each can leave
 - **Should a loop's short periods be listed where they begin?** For permits that end on 2028-03-01 and 2031-03-01, `0 <= (end - today).days <= 30` turns true on 2028-01-31. The first line is "2028-03-02 table has no entry", after that permit has ended.
 - **Should these at least be under "No date"?** They get no line: a clock that's read through `arrow`, a yearly lookup by `getattr`, `import_module`, `setdefault` or `del`, and `for y in range(today.year, 2030)`. A closing time that changes in `now.hour < CLOSING[now.year]` only shows as a daily rhythm.
 - **Should a helper's file be looked for beside the program?** If door.py imports lib/cal.py, which opens "h.txt", and both folders have one, lib/h.txt is read and its date is certain. Python, started beside door.py, reads the other.
+
+## 2027-01-09, second review, of 78fe805
+The code is the same as in the review above, so I looked elsewhere. I ran the built command on some 220 small scripts: tables that unknown data picks from, tables keyed by the hour, objects that are handed to a library, inheritance, `and` with side effects, packages, linked modules, date formats, loops over rows and hours, rhythms that raise, `--data`, odd paths and time zones. I also ran it on 400 random scripts of extreme values. Nothing panicked. For bugs 1 to 8, I ran the script that's shown in Python under a false clock to get the right answer.
+
+As above, each script begins with `from datetime import date, datetime, timedelta`, and is run with `--from 2027-01-09`. Rules are those of NOTES.md. `scanner` and `bank` are modules that weren't given.
+
+### Bugs, worst first
+**1. Where unknown data picks a row, only the table's earliest and latest deadlines are listed.**
+
+    import scanner
+    CARDS = {"ann": date(2026, 6, 30), "bob": date(2027, 1, 31), "owner": date(2099, 12, 31)}
+    if date.today() > CARDS[scanner.card()]:
+        print("refused")
+
+- Right: a possible change on 2027-02-01, when Bob's card is first refused (rules 3 and 4). It's listed without Ann's lapsed card, or if the script loops over `CARDS.items()`.
+- Got: "No changes", and no line under "No date". `--due 30` prints nothing and exits with 0. It's the same with the cards in a JSON file and `--data`.
+- Also lost: the 2030 in an `if`/`elif`/`else` on unknown data that picks 2028, 2030 or 2032. So is the end of the shorter holiday set in `date.today() in H[scanner.region]`: if one region's ends in 2027 and the other's in 2030, only 2030-12-26 is listed.
+
+**2. A table that's keyed by the date and the hour never runs out, unless it has an entry at an end of the day.**
+
+    now = datetime.now()
+    TARIFF = {(y, h): 1 for y in (2027, 2028) for h in range(6, 22)}
+    if 6 <= now.hour < 22:
+        print(TARIFF[now.year, now.hour])
+
+- Right: it runs out and raises KeyError on 2029-01-01 (rule 3).
+- Got: "No changes", and only the `if` as a daily rhythm.
+- Also lost, with no line at all: `datetime.now().strftime("%Y-%m-%d %H:%M") in {"2027-03-01 10:00", "2027-09-01 14:00"}`, which runs out on 2027-09-02. A `for` with `==` gets that day. If the first entry is at 00:00, the day given is 2027-03-02, as certain, which is wrong (rule 1).
+- So is the four-hour window `abs(datetime.now() - datetime(2028, 5, 4, 12)) < timedelta(hours=2)`, though NOTES.md says that times are tried to the minute.
+
+**3. If a method isn't seen to be called, only the class's last object gets its deadline listed.**
+
+    import scanner
+    class Permit:
+        def __init__(self, end):
+            self.end = end
+        def check(self):
+            if date.today() > self.end:
+                print("refused")
+    scanner.register(Permit(date(2028, 1, 1)))
+    scanner.register(Permit(date(2035, 1, 1)))
+
+- Right: 2028-01-02 and 2035-01-02, as when the script calls `check()` on each (rule 3).
+- Got: 2035-01-02 alone, as certain, and nothing under "No date". So the calendar says that all is well for seven years too long.
+- The same goes for two objects of a `Thread` subclass with the test in `run`, and for `for p in sorted(PERMITS, key=…): p.check()`.
+- A subclass's date is lost too. With `END = date.max` and the test in the base class, and `END = date(2030, 1, 1)` in the subclass that's registered, there's no line at all.
+
+**4. What the right side of `and` does is taken to happen for certain.**
+
+    import bank
+    END = date(2028, 1, 1)
+    def renew():
+        global END
+        END = date(2035, 1, 1)
+        return True
+    if bank.paid() and renew():
+        print("renewed")
+    if date.today() > END:
+        print("expired")
+
+- Right: 2028-01-02 and 2035-01-02, both possible (rules 3 and 15). That's what two nested `if`s give.
+- Got: 2035-01-02 alone, as certain. If the bank isn't paid, it expires in 2028.
+- A whole deadline can go. After `if scanner.card_ok() and door.open():`, where `open` sets `self.opened = True`, the test `not door.opened and date.today() > date(2030, 1, 1)` gets no line.
+
+**5. An import of a script that was given is lost in three ordinary layouts.** door.py has `from rates import R` and `print(R[date.today().year])`, and rates.py beside it has `R = {2027: 1}`. Add an empty `__init__.py` to their folder.
+- Right: it runs out and raises KeyError on 2028-01-01, as is listed without that file. `python shop/door.py` imports rates.py either way.
+- Got: "No changes", with the line under "No date". `--from 2027-12-20 --due 30` prints nothing and exits with 0.
+- The date is also lost if rates.py is a link to rates-2027.py in the same folder, though not if that's called rates_2027.py.
+- A folder called `csv` or `calendar` with any script in it hides Python's module of that name, which Python itself still imports. So adding csv/clean.py beside csv/h.csv takes the date from a table that `csv.reader` loads, while the file is still marked `read`.
+
+**6. A script's own function called `exit` hides all that follows its call.**
+
+    def exit():
+        print("door opens")
+    exit()
+    if date.today() > date(2030, 1, 1):
+        print("no permit")
+
+- Right: 2030-01-02 (rule 3). `enter` and `exit` are natural names in a door script.
+- Got: "No changes", and no other line. It's the same inside a main loop.
+
+**7. A daily crash isn't listed if its table also runs out later.**
+
+    now = datetime.now()
+    PRICE = {2027: [1] * 23, 2028: [1] * 23}
+    print(PRICE[now.year][now.hour])
+
+- Right: it raises IndexError each night at 23:00, so `--due 30` prints a line and exits with 4. A lookup of the hour alone is listed as a daily rhythm that raises.
+- Got: nothing, and exit 0. The full calendar only has the KeyError of 2029-01-01.
+
+**8. A name is taken from the wrong class or module, and the wrong date is certain** (rule 1).
+
+    class Base: END = date(2035, 1, 1)
+    class Door(Base): pass
+    class Short(Base): END = date(2028, 1, 1)
+    class Side(Door, Short): pass
+    if date.today() > Side.END:
+        print("expired")
+
+- Right: 2028-01-02, since Python looks in `Short` before `Base`.
+- Got: 2035-01-02 alone. It's the same with a method in place of `END`.
+- Likewise, `from other import *` replaces the script's `END` of 2028 by other.py's of 2035, though other.py's `__all__` leaves it out.
+- And `from lib.tables import R` skips lib/\_\_init\_\_.py. If that adds 2028 to `R = {2027: 1}`, the end is given as 2028-01-01, and is really 2029-01-01.
+
+**9. Looking for the next open hour takes minutes.**
+
+    H = {date(2027, 12, 25), date(2028, 12, 25)}
+    now = datetime.now()
+    for i in range(24 * 7):
+        t = now + timedelta(hours=i)
+        if t.date() not in H and t.weekday() < 6 and 8 <= t.hour < 20:
+            print(t)
+            break
+
+- Right: seconds, for seven lines. With `range(24)` it takes 5 s.
+- Got: 80 s with `range(48)`. As shown, it had printed nothing when I stopped it after 560 s.
+
+### For the owner to decide
+These are new beside the questions above. I saw each.
+- **Should month names be doubted if a script calls `setlocale`?** They're still taken to be English. So `strftime("%d. %B %Y") in {"25. Dezember 2027", "25. Dezember 2028"}` gets no line at all. With "01. April 2027" among them, it runs out on 2027-04-02 for certain. This machine has no German locale, so I couldn't run that in Python.
+- **Should a chain of years count as "Already run out"?** `if year == 2025 … elif year == 2026 … else: raise` fails on each day of 2027, and `--due 30` prints nothing. The same years in a dict are due.
+- **Should two shops that share a script each get its calendar?** If south/door.py is a hard link to north/door.py, and each folder has its own rates.py, only north's end is listed. South's comes two years sooner, and it exits with 0.
+- **Should a byte order mark be passed over?** `json.load(open("h.json", encoding="utf-8"))` raises on a file that begins with one, but it's marked `read` and its table is dated.
+- **Should these at least be under "No date"?** They get no line: `COUNTS[today.year - 2027] = 1` on a list that runs out, `YEARS.remove(today.year)`, a lookup of days that a class's `__iter__` yields from the clock, and `struct.pack("i", int(time.time()))`, which fails from 2038-01-19.
