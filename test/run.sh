@@ -79,3 +79,11 @@ diff wanted files
 grep -qF store/pipe err
 cmp outside.txt store/data/days.txt
 cmp outside.txt store/data/state.txt
+
+# A script that's a link to the one beside it is imported by either name.
+mkdir linked
+echo 'RATES = {2027: 1}' > linked/rates-2027.py
+ln -s rates-2027.py linked/rates.py
+printf 'import time\nfrom rates import RATES\nRATES[time.gmtime().tm_year]\n' > linked/till.py
+"$PROGRAM" --from 2027-01-08 linked > out
+grep -qF '2028-01-01  linked/till.py:3  table runs out' out

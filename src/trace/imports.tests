@@ -50,3 +50,40 @@ test "what one program does to a module doesn't hide a change in another" {
   ])
   expect findings_in(report) == ["2030-01-01 rules.py:3 becomes true for good: day.year > 2029"]
 }
+
+const till = "from datetime import date\nfrom rates import RATES\nRATES[date.today().year]"
+
+const rates_end =
+  "2028-01-01 shop/till.py:3 table runs out, and raises KeyError: RATES[date.today().year]"
+
+test "a script imports the one beside it, though their folder is a package" {
+  report = report_on([
+    ("shop/__init__.py", ""),
+    ("shop/rates.py", "RATES = \{2027: 1}"),
+    ("shop/till.py", till),
+    (each("rates.py", "other/rates.py", "other.py"), "RATES = \{2030: 1}"),
+  ])
+  expect findings_in(report) == [rates_end]
+}
+
+test "a plain folder hides neither Python's module nor a script of its name" {
+  leap = "import calendar, datetime\nyear = datetime.date.today().year\ncalendar.isleap(year) and year < 2030"
+  report = report_on([
+    ("shop/calendar/{each("clean", "calendar", "isleap")}.py"[..], ""),
+    ("shop/door.py", leap),
+    ("shop/rates/clean.py", ""),
+    ("shop/till.py", till),
+    ("rates.py", "RATES = \{2027: 1}"),
+  ])
+  expect findings_in(report).has(rates_end) and not report.contains("possible")
+}
+
+test "a package's modules don't hide Python's from each other" {
+  report = report_on([
+    ("shop/common/__init__.py", ""),
+    ("shop/common/calendar.py", ""),
+    ("shop/common/days.py", "import calendar\ndef f(y): return calendar.isleap(y) and y < 2030"),
+    ("shop/door.py", "import datetime, common.days\ncommon.days.f(datetime.date.today().year)"),
+  ])
+  expect report.contains("2029-01-01") and not report.contains("possible")
+}
