@@ -1,7 +1,7 @@
 # Notes
 
 ## Open questions
-- **What should `--due` do if the calendar is incomplete?** The ticket has it exit with 4, or print nothing and exit with 0. But what couldn't be read may hold a line that's due, so rule 6 is kept: the problem is named, any due lines are followed by "This calendar is incomplete", and it exits with 1. So there's mail every night until that's mended.
+None.
 
 ## Rules that must always hold
 1. The day that's listed is a day on which the condition really differs from the day before, leap years included.
@@ -32,6 +32,7 @@ Rules 3, 7, 9, 10, 11, 12, 15 and 16 hold only within the limits that README.md 
 - "Also depends on unknown data" covers the same expression, and the `if`s around it in the same function. A main loop, an earlier `return` or a caller's test doesn't count.
 - `datetime(2030, 1, 1, *unknown)` is listed with no date, as it is with an unknown hour written out. `date(2030, 1, 1, *unknown)` has no room for more, and is dated.
 - A change on the calendar's first day is listed.
+- With `--due`, an incomplete calendar says so after any due lines, and exits with 1.
 - With `--due`, a rhythm that raises is due even if it's only possible. The column of rhythms is as wide as the due ones need.
 - A period that happens once is listed at its start and its end. So is a rhythm that starts or ends.
 - A joined condition is dated as a whole. If one rhythm gives way to another, or its hours shift, the part that causes it is listed.
@@ -83,6 +84,7 @@ Rules 3, 7, 9, 10, 11, 12, 15 and 16 hold only within the limits that README.md 
 - A file of a table that's named from the clock is only named as `broken` if it's found on one of the calendar's days.
 - A folder or a pipe that a script opens as a file is `broken`.
 - A missing file whose name is built from the script's location is shown as a script in that place would be.
+- An import means the nearest script of its name, beside the importer or above it, by any link's name too. A script that's imported by its package's name looks outside that package first, and never takes a module of the package for Python's own. A folder with no `__init__.py` gives way to a script or a module of Python's.
 - A script has to parse in the Python that the command was built with.
 - A script's top level, and each function that nothing calls, is followed for a million steps. One that needs more is named, and the calendar is incomplete. Each try of a wrapper that retries counts, so several of those inside each other can use them up.
 - The calendar has to lie between the years 43 and 9957, since 41 years on each side of it are evaluated too. With `--due`, that goes for all twenty years.

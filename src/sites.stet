@@ -3,7 +3,8 @@ import ./python/value { Exception }
 import ./syntax { Span, Syntax }
 import ./terms { TermId, Terms }
 
-pub data Script { path: Text, syntax: Frozen<Syntax> }
+// `other_paths` lead to the same file, as links do.
+pub data Script { path: Text, syntax: Frozen<Syntax>, other_paths: List<Text> = [] }
 
 // `script` is a position in the list of scripts.
 pub data Place { script: Size, span: Span }

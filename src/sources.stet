@@ -12,7 +12,9 @@ pub type Sources {
   pub readonly locations: List<Text> = [],  // Where each script really is.
   pub readonly folders: List<Folder> = [],
   pub readonly problems: List<Text> = [],  // Each says why something wasn't read.
-  seen: Set<(Int, Int)> = Set(),           // The device and inode of each file so far.
+
+  // Each file so far by its device and inode, with its place among the scripts if it was read.
+  seen: Map<(Int, Int), Size?> = Map(),
 }
 
 pub fn read(files: [cli.File]) -> Sources {
@@ -71,9 +73,14 @@ fn is_script(entry: io.WalkEntry) -> Bool {
 }
 
 fn Sources.add_script(edit self, name: Str, path: Path) {
-  if io.stat(path) is some(stat) {
-    if @seen.has((stat.device, stat.inode)) { return }
-    @seen.add((stat.device, stat.inode))
+  id = io.stat(path).map(stat => (stat.device, stat.inode))
+  if id is some(file) {
+    if @seen.get(file) is some(known) {
+      if known is some(script) { @scripts[script].other_paths.push(name) }
+      return
+    }
+
+    @seen[file] = none
   }
 
   source = io.read(path)
@@ -84,5 +91,6 @@ fn Sources.add_script(edit self, name: Str, path: Path) {
 
   // A script that comes through a pipe isn't anywhere.
   @locations.push(io.real_path(path) catch _ { "/" })
+  if id is some(file) { @seen[file] = @scripts.size }
   @scripts.push(Script { path: name, syntax: Frozen.of(syntax) })
 }

@@ -3,7 +3,11 @@ part of tracer
 
 fn Tracer.import_module(edit self, dotted_name: Str, dots: Int) -> TermId {
   if dots == 0 and dotted_name is "datetime" | "time" { return @library(dotted_name) }
-  if @modules.resolve(@scripts[@script()].path, dotted_name, dots) is some(module) {
+  importer = copy @scripts[@script()].path
+  if dots > 0 { @found.members.add(importer.trim_suffix(".py")) }
+  members = @earlier.members.union(@found.members)
+  if @modules.resolve(importer, dotted_name, dots, members) is some(module) {
+    @found.members.extend(modules.members_in(module, dotted_name, dots))
     return @add_module(module)
   }
 
@@ -26,7 +30,9 @@ fn Tracer.module_member(edit self, module: Str, name: Str) -> TermId {
     return @latest(value)
   }
 
-  if @modules.submodule(module, name) is some(inner) { @add_module(inner) } else { unknown }
+  inner = @modules.submodule(module, name) else return unknown
+  @found.members.add(inner)
+  @add_module(inner)
 }
 
 // `from module import *`

@@ -127,6 +127,7 @@ type Changes {
   handed_on: Set<Text> = Set(),  // The functions that callbacks give to a partial or the like.
   imported: Set<Size> = Set(),
   importers: Set<Size> = Set(),
+  members: Set<Text> = Set(),  // The modules that are imported by way of their package.
 }
 
 type Tracer {
@@ -217,7 +218,10 @@ pub fn traces_with(
     horizon,
     reads_defaults: true,
     is_english: scripts.all(script => not script.syntax.called_names().has("setlocale")),
-    modules: Modules.new(scripts.map(script => script.path[..])),
+    modules: Modules.new(
+      scripts.map(script => [copy script.path] + script.other_paths),
+      library_modules + file_modules,
+    ),
     scopes: List.filled_by(scripts.size, script => Scope { script }),
   }
 
@@ -236,9 +240,13 @@ fn run_until_settled(blank: Tracer) -> Tracer {
   var tracer = run_all(blank, Changes {})
   if tracer.found != Changes {} { tracer = run_all(blank, tracer.found) }
 
-  // What one callback changes may let another change more.
+  // What one callback changes may let another change more, and a package's member may import
+  // another script than it would as a program.
   for _ in 2..max_runs {
-    if tracer.earlier.by_callbacks.has_all(tracer.found.by_callbacks) { break }
+    is_settled = tracer.earlier.by_callbacks.has_all(tracer.found.by_callbacks)
+      and (tracer.found.members.is_empty()
+        or tracer.earlier.imported.has_all(tracer.found.imported))
+    if is_settled { break }
     by_callbacks = tracer.found.by_callbacks.union(tracer.earlier.by_callbacks)
     tracer = run_all(blank, Changes { ..tracer.found, by_callbacks })
   }
