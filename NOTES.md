@@ -22,8 +22,9 @@ None.
 16. Guarding each row against bad text neither moves a table's end nor makes it uncertain, beyond the rows that are really skipped.
 17. With `--due`, no line that's due is left out, even on the first or the last of the days.
 18. A line never has another date or other words with `--due` than it has in the twenty-year calendar.
+19. A lasting change to a half day is listed.
 
-Rules 3, 7, 9, 10, 11, 12, 15 and 16 hold only within the limits that README.md gives.
+Rules 3, 7, 9, 10, 11, 12, 15, 16 and 19 hold only within the limits that README.md gives.
 
 ## Other rules
 - "For good" means that the condition stays as it is for at least 15,000 days (41 years), which is longer than any wait for a given date to fall on a given weekday.
@@ -35,6 +36,7 @@ Rules 3, 7, 9, 10, 11, 12, 15 and 16 hold only within the limits that README.md 
 - With `--due`, an incomplete calendar says so after any due lines, and exits with 1.
 - With `--due`, a rhythm that raises is due even if it's only possible. The column of rhythms is as wide as the due ones need.
 - A period that happens once is listed at its start and its end. So is a rhythm that starts or ends.
+- A half day between an open day and a closed one is a day of its own if it comes every week, stands in a weekly rule, or belongs to a longer rhythm that has no start or no end. Any other is a switch in the course of that day.
 - A joined condition is dated as a whole. If one rhythm gives way to another, or its hours shift, the part that causes it is listed.
 - A table is listed where it runs out, where it skips a whole calendar year, and where it begins if it then holds for such a year. If a missing entry raises, every gap is listed.
 - A lookup whose key is capped by `min`, also by `get` or `in`, runs out on the first day from which the clock's key stays above the cap for good, unless it has already run out. So `RATES[min(today, END).year]` runs out when END's year ends, and a capped weekday or month never does. A branch that uses it keeps its own line on that day.

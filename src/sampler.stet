@@ -2,12 +2,12 @@
 part turning_days
 
 import time { Date }
-import ./horizon { Day, Horizon }
+import ./horizon { Day, Horizon, margin_days }
 import ./python/dates
 import ./python/operation { Operation }
 import ./python/value { Value, micros_per_second, order }
 import ./terms { Form, Term, TermId, Terms }
-import ./timeline { Outcome, Timeline, always_false, always_true }
+import ./timeline { Outcome, Timeline, always_false, always_true, repeats_weekly }
 
 // The clock is read in whole seconds, so that `now <= 23:59:59` holds for all of its day.
 const last_second = 86_399
@@ -275,12 +275,49 @@ fn pass_over_missing_dates(edit outcomes: [Outcome]) {
 
 // A switch at noon is one change, on that day, and not a change then and another the day after.
 fn count_switches_from_their_day(edit outcomes: [Outcome]) {
+  // In a weekly rule, a half day counts like any other.
+  claim if repeats_weekly(old outcomes) and outcomes.size > 16 { outcomes == old outcomes }
+
+  for day in switch_days(outcomes) { outcomes[day] = outcomes[day + 1] }
+}
+
+// The half days on which a condition switches, as opposed to those that belong to a rhythm.
+fn switch_days(outcomes: [Outcome]) -> List<Day> {
+  claim if repeats_weekly(outcomes) and outcomes.size > 16 { result.is_empty() }
+
+  // A longer rhythm than a week's shows in that it's still there, or already, decades away.
+  var half_days = List<Day>(), far_off = Map<(Outcome, Outcome), Int>()
   for day in 1..outcomes.size - 1 {
+    invariant every half in half_days { 1 <= half < outcomes.size - 1 }
+
     (before, after) = (outcomes[day - 1], outcomes[day + 1])
     if before != after and outcomes[day] == before.union(after) and outcomes[day] != before {
-      outcomes[day] = after
+      half_days.push(day)
+      if min(day, outcomes.size - day) < margin_days / 2 { far_off.increment((before, after)) }
     }
   }
+
+  half_days.filter(day => {
+    not is_in_weekly_rhythm(outcomes, day)
+      and (far_off.get((outcomes[day - 1], outcomes[day + 1])) else 0) < 2
+  })
+}
+
+// Whether a half day is there a week before or after too, or else stands between the days that it
+// does in both those weeks, as a special Saturday does.
+fn is_in_weekly_rhythm(outcomes: [Outcome], day: Day) -> Bool {
+  require 1 <= day < outcomes.size - 1
+  claim if repeats_weekly(outcomes) and outcomes.size > 16 { result }
+
+  (last, next) =
+    (has_neighbors_of(outcomes, day, day - 7), has_neighbors_of(outcomes, day, day + 7))
+  (last and next)
+    or (last and outcomes[day - 7] == outcomes[day])
+    or (next and outcomes[day + 7] == outcomes[day])
+}
+
+fn has_neighbors_of(outcomes: [Outcome], day: Day, other: Int) -> Bool {
+  outcomes.get(other - 1) == outcomes[day - 1] and outcomes.get(other + 1) == outcomes[day + 1]
 }
 
 // Returns the first day from `start` up to `end` on which a term can be true.
