@@ -146,3 +146,58 @@ test "a cap is possible if unknown data or an earlier turn has a say" {
     "T, last = \{2027: 7, 2028: 9, 2029: 9}, None\nwhile True:\n  if last: {lookup}\n  last = today"
   expect findings(source) == ["2029-01-01 possible: table runs out: {lookup}"]
 }
+
+const delivery = "DELIVERY = \{0: 2, 1: 1, 2: 2, 3: 1, 4: 3}\n"
+
+// The dated lines, without their quotes.
+fn changes(source: Str) -> List<Text> {
+  findings(source).filter(line => line[0].is_digit()).map(line => Text(line.cut_last(':').0))
+}
+
+test "a guarded lookup doesn't hide the expiries that use its value" {
+  guard = each(
+    "if today.weekday() in DELIVERY:\n  days = DELIVERY[today.weekday()]",
+    "days = DELIVERY.get(today.weekday())\nif days is not None:",
+    "with suppress(KeyError):\n  days = DELIVERY[today.weekday()]",
+  )
+  start = "{delivery}{guard}\n  arrives = today + timedelta(days=days)\n  "
+  expect changes(start + "[1, 2][arrives.year - 2027]")
+    == ["2028-12-29 table runs out, and raises IndexError"]
+  expect changes(start + "arrives > date(2029, 1, 10)") == ["2029-01-10 becomes true for good"]
+  expect changes(start + "next(day for day in [date(2029, 1, 11)] if day > arrives)")
+    .has("2029-01-10 raises StopIteration for good")
+}
+
+test "a guarded lookup's inner table runs out on the first day that it's asked in vain" {
+  expect changes(
+    "MENU = \{0: \{2027: 1}, 4: \{2027: 2}}\nif today.weekday() in MENU: MENU[today.weekday()][today.year]"
+  ) == ["2028-01-03 table runs out, and raises KeyError"]
+  expect changes(
+    "T = \{8: [1], 9: [2]}; hour = datetime.now().hour\nif hour in T: T[hour][today.year - 2027]"
+  ) == ["2028-01-01 table runs out, and raises IndexError"]
+  expect findings(
+    "T = \{1: [16] * 31, 2: [17] * 28}\nif today.month in T: T[today.month][today.day - 1]"
+  ).has("every few years raises IndexError, next on 2028-02-29: T[today.month][today.day - 1]")
+}
+
+test "a guarded yearly table hides no deadline in its last year" {
+  (rule, day) = each(
+    ("today + timedelta(days=T[today.year]) > date(2028, 6, 1)", "2028-05-30"),
+    ("today.year * 100 + today.month > 202805 + T[today.year]", "2028-09-01"),
+  )
+  expect changes("T = \{2027: 2, 2028: 3}\nif today.year in T:\n  if {rule}: pass")
+    == ["{day} becomes true for good", "2029-01-01 table runs out"]
+}
+
+test "the days on which a guarded lookup would raise make no change" {
+  rule = each(
+    "today.month >= T[today.year]",
+    "today.month in [T[today.year]]",
+    "today.weekday() == 6 or today.day == T[today.year]",
+    "today >= date(today.year, T[today.year], 1)",
+  )
+  expect changes("T = \{2027: 4, 2028: 5}\nif today.year in T:\n  if {rule}: pass")
+    == ["2029-01-01 table runs out"]
+  expect findings(delivery + "if today.weekday() in DELIVERY: DELIVERY[today.weekday()] > 1")
+    == ["weekly today.weekday() in DELIVERY"]
+}
