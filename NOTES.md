@@ -23,8 +23,9 @@ None.
 17. With `--due`, no line that's due is left out, even on the first or the last of the days.
 18. A line never has another date or other words with `--due` than it has in the twenty-year calendar.
 19. A lasting change to a half day is listed.
+20. Guarding a lookup never takes a reachable change off the calendar.
 
-Rules 3, 7, 9, 10, 11, 12, 15, 16 and 19 hold only within the limits that README.md gives.
+Rules 3, 7, 9, 10, 11, 12, 15, 16, 19 and 20 hold only within the limits that README.md gives.
 
 ## Other rules
 - "For good" means that the condition stays as it is for at least 15,000 days (41 years), which is longer than any wait for a given date to fall on a given weekday.
@@ -48,6 +49,8 @@ Rules 3, 7, 9, 10, 11, 12, 15, 16 and 19 hold only within the limits that README
 - A change that the script can't reach, as another test of the clock or a constant prevents it, isn't listed. That includes a decorator's own test, as with a function's test of 2030 under `@until(date(2028, 6, 30))`.
 - A test between two readings of the day that would never change if both were made on the same day, such as `today != last_day`, is a timeout. It may go either way, and what's only reached through it, such as what a daily job does, is possible. A test that would be such a timeout but for a written date, as in `today >= min(start + WAIT, END)`, is one too, and that date is listed as possible. In other tests, a day that was read earlier is taken for today.
 - What raises again and again, such as `today.replace(year=today.year + 1)` on 29 February, is a rhythm, and is listed with its next day. To a condition or a table that uses a date that doesn't exist, that day counts as the day before does, so it neither makes a change nor interrupts one.
+- A day on which a test or a lookup needs a missing entry, or has to work with None, counts as the day before does if that value is back within a year or comes in a rhythm. So a change is listed on the first day that the script gets to it. Such a test gets no rhythm for those days, unless it raises.
+- The years beyond a table that's guarded, or whose error is caught, count that way too for a test or a lookup that has a written date of its own, or for a test that would otherwise lose its only change.
 - A handler or a `finally` block sees the variables as they were at any step of the `try` that may have raised. A step may raise if it gives unknown data. `contextlib.suppress` counts as a `try`.
 - In a `try` that's in a loop over known rows or in a function, a known text that Python refuses goes straight to the handler, as does a row that lacks a cell or a key, and a `raise ValueError`. After a good text, a handler is only reached if something else in the `try` may raise. Texts are judged as Python 3.11 does.
 - A setting's default, or a table that unknown data may add to, gives a date that's marked as possible. So does a written value that unknown data may replace: by `update`, `|` or `**`, under an unknown key or attribute name, or by `import *` from a module that wasn't given.

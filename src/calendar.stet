@@ -42,6 +42,10 @@ type Judge {
   table_pauses: Map<TermId, List<Day>> = Map(),
 
   table_rows: Set<SiteId> = Set(),  // The conditions that were judged together, as a table.
+
+  lookups: Map<TermId, SiteId>,        // The lookups that may raise, by their values.
+  guarded: Map<SiteId, Bool> = Map(),  // Whether the script outlives such a table.
+  with_absences: Set<SiteId> = Set(),  // The sites whose timelines pass over some days.
 }
   // A condition is only left out for a table's sake on a day when the calendar has a table's line.
   claim every _, days in @table_days {
@@ -55,7 +59,12 @@ spec fn has_table_line(entries: [Entry], day: Int) -> Bool {
 }
 
 pub fn of(trace: Trace, horizon: Horizon) -> Calendar {
-  var judge = Judge { trace, calendar: Calendar { horizon }, recent: sampler.Recent.new(horizon) }
+  var judge = Judge {
+    trace,
+    calendar: Calendar { horizon },
+    recent: sampler.Recent.new(horizon),
+    lookups: raising_lookups(trace.sites),
+  }
 
   // Tables come first, because the conditions that use them leave out what they list.
   var loop_tests = Map<(Size, Place), List<SiteId>>()
@@ -215,8 +224,59 @@ spec fn stands_in_for(first: Entry, later: Entry, sites: [Site]) -> Bool {
 
 fn Judge.site(self, id: SiteId) -> read Site { @trace.sites[id] }
 
+fn raising_lookups(sites: [Site]) -> Map<TermId, SiteId> {
+  var lookups = Map<TermId, SiteId>()
+  for id, site in sites {
+    if site.role is :lookup(lookup) and lookup.raises { lookups[lookup.value] = id }
+  }
+
+  lookups
+}
+
+// A day on which the script can't get to a site, as a value that it needs is absent, counts as the
+// day before does.
 fn Judge.timeline(edit self, id: SiteId) -> Timeline {
-  @recent.timeline(@trace.terms, @site(id).term)
+  (terms, site) = (@trace.terms, @trace.sites[id])
+  plain = @recent.timeline(terms, site.term)
+  may_lack = plain.overall().raises
+    or site.role is :calculation(_)
+    or sampler.may_work_with_none(terms, site.term)
+  if not may_lack { return plain }
+  absences = @recent.absences(terms, site.term)
+  usual = @recent.timeline(terms, site.term, absences.recurring)
+  timeline = @past_guarded_ends(id, absences, usual) else usual
+  if timeline != plain { @with_absences.add(id) }
+  timeline
+}
+
+// The years beyond a guarded table would cut a change short. But to pass over them would also end a
+// rhythm of the table's own, so that's only done for a written date, or for a test's only change.
+fn Judge.past_guarded_ends(
+  edit self,
+  id: SiteId,
+  absences: sampler.Absences,
+  usual: Timeline,
+) -> Timeline? {
+  (terms, site) = (@trace.terms, @trace.sites[id])
+  if site.role is :condition([_, ..]) { return none }
+  guarded = absences.lasting.filter(value => @is_guarded(value))
+  if guarded.is_empty() { return none }
+  timeline = @recent.timeline(terms, site.term, absences.recurring.union(guarded))
+  is_hidden =
+    site.role is :condition(_) and timeline.change_days() is [only] and not usual.is_one_time(only)
+  if is_hidden or sampler.has_own_date(terms, site.term, guarded) { timeline } else { none }
+}
+
+// Whether the script does without a value once it's absent, and doesn't die looking it up.
+fn Judge.is_guarded(edit self, value: TermId) -> Bool {
+  id = @lookups.get(value) else return true
+  if not @guarded.has(id) {
+    (site, horizon) = (@trace.sites[id], @calendar.horizon)
+    @guarded[id] = site.handlers.any(handler => handler.may_catch(site.role))
+      or not @subject(id).is_reached(horizon, horizon.end(), horizon.size)
+  }
+
+  @guarded[id]
 }
 
 fn Judge.subject(self, id: SiteId) -> Subject { Subject.of(@trace, id) }
@@ -363,9 +423,13 @@ fn add_matches(edit outcomes: [Outcome], row: Timeline, resting: Outcome) {
   }
 }
 
-fn Judge.note_rhythm(edit self, id: SiteId, timeline: Timeline) {
-  site = @site(id)
+fn Judge.note_rhythm(edit self, id: SiteId, judged: Timeline) {
+  site = @trace.sites[id]
   if not site.stands_alone() or site.is_past { return }
+
+  // The days that were passed over would blur a rhythm, so they only make way for one that raises.
+  is_blurred = @with_absences.has(id) and site.role.raising_value() is none
+  timeline = if is_blurred { @recent.timeline(@trace.terms, site.term) } else { copy judged }
   horizon = timeline.horizon
   if timeline.outcomes[horizon.start()..].any(outcome => outcome.raises) { return }
   pattern = rhythm.of(timeline) else return

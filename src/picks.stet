@@ -110,8 +110,7 @@ spec fn Subject.has_other_hours(self, timeline: Timeline, day: Int) -> Bool {
 pub fn Subject.exception_on(self, horizon: Horizon, day: Day) -> Exception? {
   value = try @trace.sites[@id].role.raising_value()
   if @trace.sites[@id].role is :lookup(lookup) and lookup.is_file { return :file_not_found }
-  values = sampler.values_on(@trace.terms, [value], horizon.date(day))
-  if values[value] is :raised(exception) { exception } else { none }
+  sampler.raised_on(@trace.terms, value, @trace.sites[@id].term, horizon.date(day))
 }
 
 // Whether a table lacks a whole year from this day on. That goes by the days that it's asked about,

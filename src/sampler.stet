@@ -1,12 +1,13 @@
 // Evaluates terms on each day.
+part absences
 part turning_days
 
 import time { Date }
 import ./horizon { Day, Horizon, margin_days }
 import ./python/dates
 import ./python/operation { Operation }
-import ./python/value { Value, micros_per_second, order }
-import ./terms { Form, Term, TermId, Terms }
+import ./python/value { Exception, Value, micros_per_second, order }
+import ./terms { Form, Term, TermId, Terms, null }
 import ./timeline { Outcome, Timeline, always_false, always_true, repeats_weekly }
 
 // The clock is read in whole seconds, so that `now <= 23:59:59` holds for all of its day.
@@ -15,7 +16,14 @@ const last_second = 86_399
 const max_lookback = 32  // How far back a term's repeat is looked for.
 
 // One operation, which reads and writes positions in a Sampler's values.
-type Step { operation: Operation, operands: List<Size>, result: Size, reads_time_of_day: Bool }
+type Step {
+  operation: Operation,
+  operands: List<Size>,
+  result: Size,
+  reads_time_of_day: Bool,
+  if_missing: Value? = none,  // What a lookup gives in place of raising.
+  needs: List<Size> = [],     // The operands that the script doesn't get here with if they're None.
+}
 
 // How each comparison stands at one instant.
 type Standing = List<Int>
@@ -109,7 +117,7 @@ fn Sampler.move_to(edit self, date: Date, second: Int) {
     if not step.operands.any(at => @is_stale[at]) { continue }
     operands.clear()
     for at in step.operands { operands.push(@values[at]) }
-    (at, result) = (step.result, step.operation.apply(operands))
+    (at, result) = (step.result, step.apply(operands, @values))
     @set(at, if has_many_tables(result) { :unknown } else { result })
   }
 
@@ -211,7 +219,7 @@ fn Sampler.outcome_at(edit self, date: Date, second: Int) -> Outcome {
     some(true) => always_true
     some(false) => always_false
     none => match result {
-      :raised(:no_such_date) => no_outcome
+      :raised(:no_such_date | :unreached) => no_outcome
       :raised(_) => Outcome { raises: true }
       else => Outcome { is_unknown: true }
     }
@@ -226,6 +234,7 @@ fn Sampler.into_timeline(take self, horizon: Horizon, turning_days: Set<Day>? = 
     List.filled_by(horizon.size, day => sampler.outcome_on(horizon.date(day)))
   }
 
+  finish_switches(edit outcomes)
   pass_over_missing_dates(edit outcomes)
   count_switches_from_their_day(edit outcomes)
   Timeline { horizon, outcomes }
@@ -242,11 +251,21 @@ pub type Recent {
 
 pub fn Recent.new(horizon: Horizon) -> Recent { Recent { horizon } }
 
-pub fn Recent.timeline(edit self, terms: Terms, term: TermId) -> Timeline {
-  sampler = Sampler.new(terms, [term])
+// What needs one of the `absent` values has no outcome while it's missing or None.
+pub fn Recent.timeline(
+  edit self,
+  terms: Terms,
+  term: TermId,
+  absent: Set<TermId> = Set(),
+) -> Timeline {
+  @sampled(Sampler.doing_without(terms, term, absent), terms, term)
+}
+
+// `term` is what the sampler's outcome goes with, if there's such a term.
+fn Recent.sampled(edit self, take sampler: Sampler, terms: Terms, term: TermId?) -> Timeline {
   if @timelines.first_where(((known, _)) => known == sampler) is some((_, found)) { return found }
   if @timelines.size == max_recent { _ = @timelines.remove(0) }
-  turning_days = @turning_days(terms, term)
+  turning_days = if term is some(root) { @turning_days(terms, root) } else { none }
   sampled = (copy sampler).into_timeline(@horizon, turning_days)
   @timelines.push((sampler, sampled))
   sampled
@@ -254,8 +273,30 @@ pub fn Recent.timeline(edit self, terms: Terms, term: TermId) -> Timeline {
 
 // A date that doesn't exist, such as 29 February a year on, raises at a site of its own. Here it
 // has no outcome, and its day counts as the day before does. Otherwise no switch would seem to last
-// beyond the next leap year.
+// beyond the next leap year. The same goes for a day on which the script never gets there.
 const no_outcome = Outcome {}
+
+// The days without an outcome that follow a switch at noon are past it, and no half days.
+fn finish_switches(edit outcomes: [Outcome]) {
+  var before = no_outcome, last: Day? = none
+  for day in 0..outcomes.size {
+    after = outcomes[day]
+    if after == no_outcome { continue }
+    if last is some(half) {
+      if half + 1 < day and is_between(before, outcomes[half], after) {
+        outcomes[half + 1..day].fill(after)
+      }
+
+      before = outcomes[half]
+    }
+
+    last = day
+  }
+}
+
+fn is_between(before: Outcome, half: Outcome, after: Outcome) -> Bool {
+  before != after and half == before.union(after) and half != before
+}
 
 fn pass_over_missing_dates(edit outcomes: [Outcome]) {
   // No day's own outcome is lost, and a day without one is never a change.
@@ -291,7 +332,7 @@ fn switch_days(outcomes: [Outcome]) -> List<Day> {
     invariant every half in half_days { 1 <= half < outcomes.size - 1 }
 
     (before, after) = (outcomes[day - 1], outcomes[day + 1])
-    if before != after and outcomes[day] == before.union(after) and outcomes[day] != before {
+    if is_between(before, outcomes[day], after) {
       half_days.push(day)
       if min(day, outcomes.size - day) < margin_days / 2 { far_off.increment((before, after)) }
     }

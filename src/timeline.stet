@@ -155,6 +155,13 @@ pub fn Timeline.keeps_changing(self) -> Bool {
   next < @outcomes.size and @stretch_end(next) < @outcomes.size
 }
 
+// Whether the condition is true for a year on end, and not as a part of a rhythm.
+pub fn Timeline.is_ever_true_for_long(self) -> Bool {
+  not @keeps_changing() and ([Day(0)] + @change_days()).any(day => {
+    @outcomes[day] == always_true and @stretch_end(day) - day >= 365
+  })
+}
+
 // Whether the condition changes, and is back to what it was for good within a year.
 pub fn Timeline.changes_briefly(self) -> Bool {
   // So neither a row that switches for good nor a weekly one is merged into a table.

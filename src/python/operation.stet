@@ -71,6 +71,7 @@ pub fn Operation.apply(self, operands: [Value]) -> Value {
     :disjunction => return short_circuit(operands[0], operands[1], stops_at: true)
     :choice => return choose(operands[0], operands[1], operands[2])
     :select => return select(operands)
+    :succeeds if operands[0] is :raised(:unreached) => return operands[0]
     :succeeds => return :bool(operands[0] is not :raised(_))
     :restore => return restore(operands)
     else => {}

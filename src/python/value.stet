@@ -13,6 +13,9 @@ pub table Exception | words: Str          | family: Str {
   overflow_error    | "OverflowError"     | "ArithmeticError"
   type_error        | "TypeError"         | "TypeError"
   stop_iteration    | "StopIteration"     | "Exception"
+
+  // What would be raised on a day when the script never gets there.
+  unreached         | "Exception"         | "Exception"
 }
 
 // Whatever can't be worked out is `unknown`, whether it's outside data or Python that isn't

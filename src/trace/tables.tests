@@ -180,6 +180,12 @@ test "a guarded lookup's inner table runs out on the first day that it's asked i
   ).has("every few years raises IndexError, next on 2028-02-29: T[today.month][today.day - 1]")
 }
 
+test "a switch at noon before a day that's guarded is one change" {
+  rule = "datetime.now() + timedelta(days=T[today.weekday()]) > datetime(2029, 1, 10, 12)"
+  expect changes("T = \{0: 2, 4: 3}\nif today.weekday() in T: {rule}")
+    == ["2029-01-08 becomes true for good"]
+}
+
 test "a guarded yearly table hides no deadline in its last year" {
   (rule, day) = each(
     ("today + timedelta(days=T[today.year]) > date(2028, 6, 1)", "2028-05-30"),
