@@ -207,3 +207,39 @@ test "the days on which a guarded lookup would raise make no change" {
   expect findings(delivery + "if today.weekday() in DELIVERY: DELIVERY[today.weekday()] > 1")
     == ["weekly today.weekday() in DELIVERY"]
 }
+
+const feasts = "FEASTS = [date(today.year, 1, 1), date(today.year, 12, 25)]\n"
+const fridays = "FRIDAYS = [date(2027, 3, 26), date(2028, 4, 14)]\n"
+
+test "a table's written entries run out, though it also has feasts" {
+  search = each(
+    "today in FEASTS + FRIDAYS",
+    "today not in \{*FRIDAYS, *FEASTS}",
+    "str(today) in \{str(day) for day in FRIDAYS + FEASTS}",
+    "\{day: 1 for day in FEASTS + FRIDAYS}.get(today)",
+  )
+  expect findings("{feasts}{fridays}if {search}: pass")
+    == ["2028-04-15 table runs out: {search}", "yearly {search}"]
+}
+
+test "they also run out in a loop over the sorted table" {
+  expect findings("{feasts}{fridays}for day in sorted(FEASTS + FRIDAYS): day == today")
+    == ["2028-04-15 table runs out: day == today", "yearly day == today"]
+}
+
+test "they possibly run out if unknown data adds to the table" {
+  more = each("T = T + load()", "T.extend(load())", "for day in load(): T.append(day)")
+  expect findings("{feasts}{fridays}T = FEASTS + FRIDAYS\n{more}\nif today in T: pass")
+    == ["2028-04-15 possible: table runs out: today in T", "yearly possible: today in T"]
+}
+
+test "they run out beside the feasts of a range of years" {
+  table = "T = [date(year, 12, 25) for year in range(today.year - 1, today.year + 2)] + FRIDAYS"
+  expect findings("{fridays}{table}\nif today in T: pass")
+    == ["2028-04-15 table runs out: today in T", "yearly today in T"]
+}
+
+test "a table of feasts alone is a rhythm, also if they move" {
+  search = "today in FEASTS + [date(today.year, 3, 22) + timedelta(days=today.year * 11 % 35)]"
+  expect findings("{feasts}if {search}: pass") == ["yearly {search}"]
+}
