@@ -40,6 +40,7 @@ Rules 3, 7, 9, 10, 11, 12, 15, 16, 19 and 20 hold only within the limits that RE
 - A half day between an open day and a closed one is a day of its own if it comes every week, stands in a weekly rule, or belongs to a longer rhythm that has no start or no end. Any other is a switch in the course of that day.
 - A joined condition is dated as a whole. If one rhythm gives way to another, or its hours shift, the part that causes it is listed.
 - A table is listed where it runs out, where it skips a whole calendar year, and where it begins if it then holds for such a year. If a missing entry raises, every gap is listed.
+- A table that has feasts, which are days that the script works out for each year, keeps its rhythm. Its written entries also get the lines that they'd have as a table of their own.
 - A lookup whose key is capped by `min`, also by `get` or `in`, runs out on the first day from which the clock's key stays above the cap for good, unless it has already run out. So `RATES[min(today, END).year]` runs out when END's year ends, and a capped weekday or month never does. A branch that uses it keeps its own line on that day.
 - Any other value that changes with no branch, such as the closing time in `now.hour < CLOSING[year]`, isn't listed.
 - A loop's rows that each match for less than a year count as one table, which is possible if any row is. It goes on while a longer row matches, but not for one that comes round again. Rows that switch for good, such as permits with end dates, are each listed.

@@ -46,6 +46,7 @@ type Judge {
   lookups: Map<TermId, SiteId>,        // The lookups that may raise, by their values.
   guarded: Map<SiteId, Bool> = Map(),  // Whether the script outlives such a table.
   with_absences: Set<SiteId> = Set(),  // The sites whose timelines pass over some days.
+  mixed_rows: Set<SiteId> = Set(),     // Those that are judged without their table's feasts.
 }
   // A condition is only left out for a table's sake on a day when the calendar has a table's line.
   claim every _, days in @table_days {
@@ -77,8 +78,7 @@ pub fn of(trace: Trace, horizon: Horizon) -> Calendar {
       // then.
       :lookup(Lookup { is_cap: true, .. }) =>
         judge.judge_table(Subject.of(trace, id), judge.timeline(id).without_gaps(), [])
-      :lookup(Lookup { value, .. }) | :calculation(value) =>
-        judge.judge_table(Subject.of(trace, id), judge.timeline(id), [value])
+      :lookup(Lookup { value, .. }) | :calculation(value) => judge.judge_lookup(id, value)
     }
   }
 
@@ -236,6 +236,7 @@ fn raising_lookups(sites: [Site]) -> Map<TermId, SiteId> {
 // A day on which the script can't get to a site, as a value that it needs is absent, counts as the
 // day before does.
 fn Judge.timeline(edit self, id: SiteId) -> Timeline {
+  if @mixed_rows.has(id) and @written_part(id) is some(written) { return written }
   (terms, site) = (@trace.terms, @trace.sites[id])
   plain = @recent.timeline(terms, site.term)
   may_lack = plain.overall().raises
@@ -341,6 +342,37 @@ fn Judge.judge_condition(edit self, id: SiteId, timeline: Timeline, parts: [Site
   @found[id] = entries
 }
 
+// A table that goes on for ever may still have written entries that run out.
+fn Judge.judge_lookup(edit self, id: SiteId, value: TermId) {
+  (subject, whole) = (Subject.of(@trace, id), @timeline(id))
+  @judge_whole_table(subject, whole, [value])
+  if whole.keeps_changing() and @written_part(id) is some(written) {
+    @judge_table(subject, written, [value])
+  }
+}
+
+fn Judge.judge_whole_table(edit self, subject: Subject, timeline: Timeline, values: [TermId]) {
+  listed = @calendar.entries.size + @calendar.overdue.size
+  @judge_table(subject, timeline, values)
+  if @calendar.entries.size + @calendar.overdue.size == listed {
+    @note_rhythm(subject.id, timeline)
+  }
+
+  @note_if_undated(subject.id, timeline)
+}
+
+// A site's timeline without its table's feasts, if that has any.
+fn Judge.written_part(edit self, id: SiteId) -> Timeline? {
+  (terms, term) = (@trace.terms, @trace.sites[id].term)
+  absent = if @with_absences.has(id) {
+    @recent.absences(terms, term).recurring
+  } else {
+    Set<TermId>()
+  }
+
+  @recent.without_feasts(terms, term, absent)
+}
+
 // `values` are what the script gets from the table.
 fn Judge.judge_table(edit self, subject: Subject, timeline: Timeline, values: [TermId]) {
   // A table's end is put on the calendar, or among those that have run out already.
@@ -382,14 +414,24 @@ fn Judge.judge_table(edit self, subject: Subject, timeline: Timeline, values: [T
     @table_days[value] = entries.map(entry => entry.change.day)
     @table_pauses[value] = pauses
   }
+}
 
-  if entries.is_empty() { @note_rhythm(subject.id, timeline) }
-  @note_if_undated(subject.id, timeline)
+// In a table that's sorted or picked on each day, a row is a position, which a feast has in one
+// year and a written day in another. Such rows are judged by the written days alone.
+fn Judge.set_feasts_aside(edit self, rows: [SiteId]) {
+  mixed = rows.filter(id => @written_part(id) is not none)
+  if not mixed.any(id => @timeline(id).keeps_changing()) { return }
+  var waiting = mixed
+  while waiting.pop() is some(id) {
+    @mixed_rows.add(id)
+    if @site(id).role is :condition(parts) { waiting.extend(parts) }
+  }
 }
 
 // A loop that compares each row with today, as in `if day == today`, is a lookup written out. So
 // rows that each match for less than a year are judged as one table, and not one by one.
 fn Judge.judge_rows(edit self, rows: [SiteId]) {
+  @set_feasts_aside(rows)
   var outcomes = List.filled(@calendar.horizon.size, always_false)
   var brief = List<BriefRow>(), lasting = List<SiteId>()
   for id in rows {
@@ -407,7 +449,7 @@ fn Judge.judge_rows(edit self, rows: [SiteId]) {
   last = brief.max_by(row => row.end) else return
   for id in lasting { add_matches(edit outcomes, @timeline(id), last.resting) }
   @table_rows.extend(brief.map(row => row.id))
-  @judge_table(
+  @judge_whole_table(
     Subject { trace: @trace, id: last.id, is_uncertain: rows.any(id => @subject(id).is_uncertain) },
     Timeline { horizon: @calendar.horizon, outcomes },
     brief.map(row => @site(row.id).term),
@@ -428,10 +470,13 @@ fn Judge.note_rhythm(edit self, id: SiteId, judged: Timeline) {
   if not site.stands_alone() or site.is_past { return }
 
   // The days that were passed over would blur a rhythm, so they only make way for one that raises.
-  is_blurred = @with_absences.has(id) and site.role.raising_value() is none
+  is_blurred = (@with_absences.has(id) and site.role.raising_value() is none) or @mixed_rows.has(id)
   timeline = if is_blurred { @recent.timeline(@trace.terms, site.term) } else { copy judged }
   horizon = timeline.horizon
-  if timeline.outcomes[horizon.start()..].any(outcome => outcome.raises) { return }
+
+  // A set lacks its last position in a year when a feast falls on a written day.
+  from = if @mixed_rows.has(id) { horizon.end() } else { horizon.start() }
+  if timeline.outcomes[from..].any(outcome => outcome.raises) { return }
   pattern = rhythm.of(timeline) else return
   if pattern != :daily and not timeline.change_days().any(day => horizon.covers(day)) { return }
   next = sampler.first_possible_day(

@@ -1,5 +1,6 @@
 // Evaluates terms on each day.
 part absences
+part feasts
 part turning_days
 
 import time { Date }

@@ -98,6 +98,12 @@ pub fn unshifted(terms: Terms, id: TermId) -> TermId {
   inner
 }
 
+// Whether a term is the clock's year, maybe moved by some years.
+pub fn is_year(terms: Terms, id: TermId) -> Bool {
+  terms.get(unshifted(terms, id)).form is :applied(:date_function(:year), [day])
+    and terms.get(day).form is :today
+}
+
 // Whether a test compares two shifts of one day, as `day < today + timedelta(days=30)` does.
 pub fn compares_shifts(terms: Terms, test: TermId) -> Bool {
   terms.get(test).form is :applied(:compare(_), [left, right])

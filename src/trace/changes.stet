@@ -298,7 +298,8 @@ fn Tracer.calculated(edit self, operator: Operator, left: TermId, right: TermId)
     for (table, more) in [(left, right), (right, left)] {
       if not @terms.is_blank(more) { continue }
       if @terms.value(table) is some(:collection(_))
-          or (operator == :union and @terms.outline(table).is_table()) {
+          or (@terms.outline(table).is_table()
+            and (operator == :union or not @terms.holds_time(table))) {
         return @extended(table, more)
       }
     }

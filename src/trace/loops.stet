@@ -41,8 +41,18 @@ fn Tracer.rows(edit self, table: TermId) -> List<Row>? {
       items.map(item => Row { is_present: yes, item })
     :applied(:calculate(:add), [first, second]) if @take_step() =>
       (try @rows(first)) + (try @rows(second))
+    :applied(:builtin(:range), [start, stop, step])
+        if step == null and [start, stop].all(bound => shifts.is_year(@terms, bound)) => {
+      :collection(years) = @sample(table) else return none
+      List.filled_by(years.items.size, at => Row {
+        is_present: yes,
+        item: @terms.apply(:calculate(:add), [start, @terms.constant(:int(at))]),
+      })
+    }
     else => {
-      most = @most_rows(table) else return @outlined_rows(table)
+      known = @most_rows(table)
+      if known is none and @outlined_rows(table) is some(rows) { return rows }
+      most = known else try @most_made_rows(table)
 
       // The clock picks the table, as in `HOLIDAYS[today.year]`, so each position is a row.
       items = @terms.apply(:builtin(:to_list), [table])
@@ -82,6 +92,47 @@ fn Tracer.most_rows(self, table: TermId) -> Size? {
       source,
       ..,
     ]) => @most_rows(source)
+    else => none
+  }
+}
+
+// The same for a table that has days made from the clock among its items, however it's put
+// together.
+fn Tracer.most_made_rows(self, table: TermId) -> Size? {
+  if @terms.get(table).is_uncertain or @terms.is_unknown(table) { return none }
+  var sizes = Map<TermId, Size>(), has_made_item = false
+  for id in @terms.needed_for([table]) {
+    size = @most_rows_from(id, sizes) else continue
+    sizes[id] = size
+    items = match @terms.get(id).form {
+      :applied(:build(_), operands) => operands
+      :applied(:select, operands) => operands.chunks(2).map(entry => entry[1])
+      :applied(:restore, operands) => operands[2..]
+      else => []
+    }
+
+    if items.any(item => @terms.is_on_clock(item)) { has_made_item = true }
+  }
+
+  if has_made_item { try sizes.get(table) } else { none }
+}
+
+// `sizes` has the most rows of those of the term's operands that are tables.
+fn Tracer.most_rows_from(self, id: TermId, sizes: Map<TermId, Size>) -> Size? {
+  :applied(operation, operands) = @terms.get(id).form else return @most_rows(id)
+  match operation {
+    :build(kind) => if kind == :dict { operands.size / 2 } else { operands.size }
+    :select => operands.size / 2
+    :choice => max(try sizes.get(operands[1]), try sizes.get(operands[2]))
+    :calculate(:add | :union) | :builtin(:extended) =>
+      try Size.of((try sizes.get(operands[0])) + (try sizes.get(operands[1])))
+    :builtin(:with_entry) => try Size.of((try sizes.get(operands[0])) + 1)
+    :subscript => @most_rows(id)
+      else try @terms.operands(operands[0]).filter_map(inner => try sizes.get(inner)).max()
+    :builtin(:to_list | :to_tuple | :to_set | :to_dict | :duplicate | :sorted | :reversed)
+      | :builtin(:keys | :values | :items | :enumerate)
+      | :slice
+      | :restore => try sizes.get(operands[0])
     else => none
   }
 }
@@ -297,6 +348,16 @@ fn Tracer.after_some_turns(edit self, slot: Slot, before: TermId, written: TermI
   aged = if @terms.holds_time(table) { @terms.aged(@unfiltered(table), before) } else { unknown }
   if aged != unknown { return aged }
   if not @is_loaded(before) and @terms.aged_days(table) is some(dict) { return dict }
+
+  // A table with this year's feasts keeps them, whatever unknown data is added.
+  if @terms.get(written).form is :applied(:builtin(:extended), [start, more])
+      and start == before
+      and @terms.is_on_clock(before)
+      and @terms.value(more) is some(:collection(added))
+      and added.items.all(item => item is :unknown | :more) {
+    return written
+  }
+
   sides = [before, written]
   if @terms.holds_time(table)
       or sides.any(side => @terms.is_on_clock(side) or @terms.is_renewed(side)) {
