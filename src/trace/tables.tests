@@ -243,3 +243,58 @@ test "a table of feasts alone is a rhythm, also if they move" {
   search = "today in FEASTS + [date(today.year, 3, 22) + timedelta(days=today.year * 11 % 35)]"
   expect findings("{feasts}if {search}: pass") == ["yearly {search}"]
 }
+
+const cards =
+  "ENDS = [date(2026, 6, 30), date(2027, 1, 31), date(2027, 1, 31), date(2028, 2, 28), date.max]\n"
+
+test "each row that unknown data may pick has its own deadline" {
+  pick = each(
+    "end = dict(zip('abcde', ENDS))[card()]",
+    "end = dict(zip('abcde', ENDS)).get(card(), date.min)",
+    "end = dict(zip('abcde', ENDS))[settings.get('card', 'a')]",
+    "end = ENDS[slot()]",
+    "end = next(end for end in ENDS if fits(end))",
+    "for day in ENDS:\n  if fits(day):\n    end = day\n    break",
+  )
+  expect findings("{cards}{pick}\nif today > end: pass") == [
+    "2027-02-01 possible: becomes true for good: today > end",
+    "2028-02-29 possible: becomes true for good: today > end",
+  ]
+}
+
+test "each region's holidays run out, whatever else they hold" {
+  (more, rhythms) = each(("", 0), (", date(today.year, 1, 1)", 1))
+  table = "H = \{'north': [date(2026, 12, 25), date(2027, 12, 25){more}], 'south': [date(2027, 5, 1), date(2028, 5, 1)]}"
+  search = each("today in H[region]", "for day in H[region]: day == today")
+  lines = findings("{table}\n{search}").map(line => Text(line.cut_last(':').0))
+  expect lines.first_items(2)
+    == ["2027-12-26 possible: table runs out", "2028-05-02 possible: table runs out"]
+  expect lines.size == 2 + rhythms
+}
+
+test "a row's values stay together" {
+  source = """
+    T = \{1: (date(2028, 1, 1), date(2028, 1, 31), True), 2: (date(2029, 1, 1), date(2029, 6, 30), True)}
+    T[3] = (date(2030, 1, 1), date(2030, 1, 31), False)
+    if T[card()][2]:
+      if T[card()][0] <= today <= T[card()][1]: pass
+    """
+  expect changes(source) == [
+    "2028-01-01 possible: becomes true through 2028-01-31",
+    "2028-02-01 possible: becomes false for good",
+    "2029-01-01 possible: becomes true through 2029-06-30",
+    "2029-07-01 possible: becomes false for good",
+  ]
+}
+
+test "the middle one of three deadlines that branches pick is listed" {
+  pick = each(
+    "if a: end = 2027\nelif b: end = 2029\nelse: end = 2031",
+    "end = 2027 if a else 2029 if b else 2031",
+  )
+  expect changes("{pick}\nif today.year > end: pass") == [
+    "2028-01-01 possible: may become true through 2031-12-31",
+    "2030-01-01 possible: becomes true for good",
+    "2032-01-01 possible: becomes true for good",
+  ]
+}
