@@ -122,3 +122,23 @@ END
 timeout 60 "$PROGRAM" --from 2027-01-08 sign.py > out
 grep -qF '2029-01-02  sign.py:4' out
 test "$(grep -c sign.py:4 out)" = 1
+
+# So is a file of 3,000 cards, of which unknown data picks one.
+mkdir cards
+python3 - <<'END'
+import json
+from datetime import date, timedelta
+
+with open("cards/cards.json", "w") as file:
+    json.dump({f"card{n}": str(date(2027, 2, 1) + timedelta(days=n)) for n in range(3000)}, file)
+END
+for test in 'date.today() > end.date()' '(end - datetime.now()).days < 7'; do
+  cat > cards/door.py <<END
+import json, scanner
+from datetime import date, datetime
+end = datetime.fromisoformat(json.load(open("cards.json"))[scanner.card()])
+if $test: pass
+END
+  timeout 60 "$PROGRAM" --from 2027-01-08 --data cards > out
+  test "$(grep -c 'possible: becomes true for good' out)" = 3000
+done
