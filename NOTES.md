@@ -24,8 +24,9 @@ None.
 18. A line never has another date or other words with `--due` than it has in the twenty-year calendar.
 19. A lasting change to a half day is listed.
 20. Guarding a lookup never takes a reachable change off the calendar.
+21. A table's written entries are seen to run out, whatever else it holds and whichever row is picked.
 
-Rules 3, 7, 9, 10, 11, 12, 15, 16, 19 and 20 hold only within the limits that README.md gives.
+Rules 3, 7, 9, 10, 11, 12, 15, 16, 19, 20 and 21 hold only within the limits that README.md gives.
 
 ## Other rules
 - "For good" means that the condition stays as it is for at least 15,000 days (41 years), which is longer than any wait for a given date to fall on a given weekday.
@@ -55,6 +56,9 @@ Rules 3, 7, 9, 10, 11, 12, 15, 16, 19 and 20 hold only within the limits that RE
 - A handler or a `finally` block sees the variables as they were at any step of the `try` that may have raised. A step may raise if it gives unknown data. `contextlib.suppress` counts as a `try`.
 - In a `try` that's in a loop over known rows or in a function, a known text that Python refuses goes straight to the handler, as does a row that lacks a cell or a key, and a `raise ValueError`. After a good text, a handler is only reached if something else in the `try` may raise. Texts are judged as Python 3.11 does.
 - A setting's default, or a table that unknown data may add to, gives a date that's marked as possible. So does a written value that unknown data may replace: by `update`, `|` or `**`, under an unknown key or attribute name, or by `import *` from a module that wasn't given.
+- Unknown data picks a row by a key, a position or a part of a tuple key, by a loop's test, or as the first item of a list that it filters. So does a setting's default. `get`'s fallback counts as one more row.
+- A row's values stay together, also over several lookups in its table, and in another table that's asked for the same key. A row whose own flag keeps the script from a change gets no line for it.
+- Where branches on unknown data pick a deadline or a table, the earliest and the latest deadline are listed as one period of doubt, and each other change as it would be by itself. Of the caps that they pick, only the first is listed.
 - What an object of mine gives is possible if unknown data may take its place, as in `load() or Settings()`. A default that's stored under one written key leaves a dict's other keys certain.
 - An option's `default=` is a setting's default, whether it's written or from the clock. Text goes through `type=`, as in Python. A change that the script only gets to with another value is listed too. Where subcommands share an option's name, it may have the default of any.
 - In `setting or today`, a default of 0 or "" gives way to the clock, and any other default is one of two possible values.

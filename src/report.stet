@@ -28,24 +28,49 @@ pub fn due_text(traces: [Trace], horizon: Horizon, scripts: [Script], days: Size
   due.text(horizon, end, scripts)
 }
 
-// The first trace is the main one. The others only add the changes that it lacks.
+// The first trace is the main one. The others add the changes that it lacks, or stand in for it
+// where they tell a table's rows apart.
 fn Sections.of(traces: [Trace], horizon: Horizon) -> Sections {
-  sites = traces[0].sites
-  judged = calendar.of(traces[0], horizon)
-  var changes = entry_lines(judged.entries, sites, horizon)
-  var overdue = entry_lines(judged.overdue, sites, horizon)
-  for trace in traces[1..] {
-    more = calendar.of(trace, horizon)
-    changes = with_more(changes, entry_lines(more.entries, trace.sites, horizon))
-    overdue = with_more(overdue, entry_lines(more.overdue, trace.sites, horizon))
-  }
+  var sections = Sections.of_one(traces[0], horizon)
+  for trace in traces[1..] { sections.add(Sections.of_one(trace, horizon), trace) }
 
+  sections
+}
+
+fn Sections.of_one(trace: Trace, horizon: Horizon) -> Sections {
+  sites = trace.sites
+  judged = calendar.of(trace, horizon)
   Sections {
-    changes,
-    overdue,
+    changes: entry_lines(judged.entries, sites, horizon),
+    overdue: entry_lines(judged.overdue, sites, horizon),
     undated: judged.undated.map(id => Line { when: "", place: sites[id].place, is_possible: true }),
     rhythms: judged.rhythms.map(rhythm => rhythm_line(rhythm, sites[rhythm.site], horizon)),
   }
+}
+
+fn Sections.add(edit self, more: Sections, trace: Trace) {
+  // Where a row is still unknown, the main trace may know something that this one doesn't.
+  undated = places_of(@undated)
+  settled = trace.row_places.union(trace.branch_places.intersection(undated))
+    .difference(places_of(more.undated))
+
+  // Rows that only make a rhythm, as each shop's hours do, share the main trace's line.
+  only_rhythms =
+    places_of(more.rhythms).difference(places_of(more.changes + more.overdue)).difference(undated)
+  @changes = with_more(replaced(@changes, more.changes, settled), outside(more.changes, settled))
+  @overdue = with_more(replaced(@overdue, more.overdue, settled), outside(more.overdue, settled))
+  @undated = outside(@undated, settled)
+  @rhythms = replaced(@rhythms, more.rhythms, settled.difference(only_rhythms))
+}
+
+fn places_of(lines: [Line]) -> Set<Place> { Set.of(lines.map(line => line.place)) }
+
+fn outside(lines: [Line], places: Set<Place>) -> List<Line> {
+  lines.filter(line => not places.has(line.place))
+}
+
+fn replaced(lines: [Line], others: [Line], places: Set<Place>) -> List<Line> {
+  outside(lines, places) + others.filter(line => places.has(line.place))
 }
 
 fn Sections.due_before(self, end: Day) -> Sections? {

@@ -58,6 +58,9 @@ fn Sampler.with_positions(terms: Terms, roots: [TermId]) -> (Sampler, Map<TermId
     operands = terms.operands(id).filter_map(operand => try positions.get(operand))
     positions[id] = sampler.find_repeat(term.form, operands) else sampler.add(term, operands)
     sampler.root = positions[id]
+    if term.form is :selector {
+      sampler.values[positions[id]] = operation.one_of(terms.selector(id).values)
+    }
   }
 
   (sampler, positions)
@@ -82,7 +85,7 @@ fn Sampler.add(edit self, term: Term, operands: [Size]) -> Size {
   @is_stale.push(true)
   match term.form {
     :constant(_) => @constants.push(at)
-    :opaque(_) => {}
+    :opaque(_) | :selector => {}
     :today => @todays.push(at)
     :now => @nows.push(at)
     :applied(operation, _) =>

@@ -37,6 +37,14 @@ pub fn Role.raising_value(self) -> TermId? {
   }
 }
 
+// What the script gets from a lookup or a calculation.
+pub fn Role.value(self) -> TermId? {
+  match self {
+    :condition(_) => none
+    :lookup(Lookup { value, .. }) | :calculation(value) => value
+  }
+}
+
 // The exceptions that an `except` names. One that names none catches them all.
 pub data Catch { exceptions: List<Text> }
 
@@ -116,4 +124,8 @@ pub data Trace {
   terms: Terms,
   sites: List<Site>,
   cut_short: List<Size>,  // The scripts that were too much work to follow in full.
+
+  // Where it has sites for each row that unknown data may pick, in place of the main trace's.
+  row_places: Set<Place> = Set(),
+  branch_places: Set<Place> = Set(),  // The same for each side of a branch, beside the main one's.
 }

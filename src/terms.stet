@@ -5,10 +5,11 @@ part file_tables
 part guesses
 part kept
 part renewals
+part selectors
 
 import ./python/dates
 import ./python/operation { Operation }
-import ./python/value { Collection, Kind, Value, collect }
+import ./python/value { Collection, Exception, Kind, Value, collect }
 
 // A term's operands have lower ids than it has.
 pub type TermId = distinct Int
@@ -17,6 +18,7 @@ pub type Form =
   | constant(Value)
   | today
   | now
+  | selector  // Unknown data that picks a row or a side. It counts as being on the clock.
   | applied(Operation, List<TermId>)
   | opaque(List<TermId>)  // It's always unknown, but was made from these values of the clock.
 
@@ -39,6 +41,9 @@ pub data Term {
 
   // Guesses at a value that a reading may have replaced. They date what the value itself can't.
   cases: List<TermId> = [],
+
+  newest_selector: TermId? = none,  // Of those that are needed to evaluate it.
+  is_only_selected: Bool = false,
 }
 
 pub type Terms {
@@ -48,6 +53,7 @@ pub type Terms {
   sure_keys: Map<TermId, Set<Text>> = Map(),   // The entries of a guess that are no guesses.
   sources: Map<TermId, List<TermId>> = Map(),  // The tables that one may be, or be a part of.
   file_tables: Set<TermId> = Set(),
+  selectors: Map<TermId, Selector> = Map(),
   newest_used: TermId = TermId(3),  // No later term is needed as it is, by a term or a mark.
   pub readonly timeouts: Int = 0,   // How often the time between two readings was measured.
 }
@@ -76,10 +82,12 @@ fn Terms.add(edit self, take term: Term) -> TermId {
   match term.form {
     :applied(_, operands) | :opaque(operands) => for id in operands { @note_used(id) }
     :constant(:kept(id)) => @note_used(TermId(id))
-    :constant(_) | :today | :now => {}
+    :constant(_) | :today | :now | :selector => {}
   }
 
-  @all.push(term)
+  var added = term
+  if not @selectors.is_empty() { @note_selectors(edit added) }
+  @all.push(added)
   TermId(@all.size - 1)
 }
 
@@ -380,7 +388,7 @@ fn Terms.reads_only_the_date(self, operation: Operation, operands: [TermId]) -> 
 pub fn Terms.operands(self, id: TermId) -> [TermId] {
   match @get(id).form {
     :applied(_, operands) | :opaque(operands) => operands
-    :constant(_) | :today | :now => []
+    :constant(_) | :today | :now | :selector => []
   }
 }
 

@@ -57,7 +57,7 @@ fn relates_readings(terms: Terms, test: TermId) -> Bool {
 // `known` has the readings of the term's operands.
 fn readings_of(terms: Terms, id: TermId, known: Map<TermId, Readings>) -> Readings {
   match terms.get(id).form {
-    :constant(_) | :opaque(_) => :zero
+    :constant(_) | :opaque(_) | :selector => :zero
     :today | :now => :one(terms.day_of(id))
     :applied(operation, operands) =>
       readings_from(operation, operands.map(operand => known[operand]))

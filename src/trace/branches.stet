@@ -77,9 +77,12 @@ fn Tracer.unwritten_value(self, slot: Slot) -> TermId? {
 }
 
 fn Tracer.merge(edit self, test: TermId, if_true: Writes, if_false: Writes) {
+  var selector: TermId? = none
   for slot in Set.of(if_true.keys() + if_false.keys()) {
     before = @store.get(slot) else @unwritten_value(slot)
     merged = match (if_true.get(slot) else before, if_false.get(slot) else before) {
+      (some(first), some(second)) if slot is :variable(_, _) | :result(_) =>
+        @merge_values(slot, @side_test(test, [first, second], edit selector), first, second)
       (some(first), some(second)) => @merge_values(slot, test, first, second)
 
       // A script that works only reads a variable where it has been set.
@@ -132,5 +135,7 @@ fn Tracer.follow_choice(
     if is_true { first = tracer.follow(if_true) } else { second = tracer.follow(if_false) }
   })
 
-  @made_from([first, second], @terms.choose(test, first, second))
+  var selector: TermId? = none
+  chosen = @terms.choose(@side_test(test, [first, second], edit selector), first, second)
+  @made_from([first, second], chosen)
 }

@@ -64,7 +64,7 @@ fn Tracer.join(edit self, junction: Operation, left: TermId, right: TermId) -> T
   is_fallback = junction == :disjunction and not @site_of.has(right) and right != yes
   if is_fallback and @terms.is_renewed(left) { return @terms.any_of([left, right]) }
   if is_fallback and @terms.is_unknown(left) { return @terms.guess(right) }
-  if not @terms.is_on_clock(left) and not @terms.is_on_clock(right) {
+  if not @terms.reads_clock(left) and not @terms.reads_clock(right) {
     return @terms.apply(junction, [left, right])
   }
 

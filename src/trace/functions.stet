@@ -169,7 +169,7 @@ fn Tracer.generated(edit self, emitted: [TermId], has_timeout: Bool) -> TermId {
   items = emitted.chunks(2).map(entry => entry[1])
   is_pruned = has_timeout
     and emitted.chunks(2).any(entry => entry[0] == unknown and @terms.holds_time(entry[1]))
-  if not is_pruned { return @terms.apply(:select, emitted) }
+  if not is_pruned { return @filtered(@terms.apply(:select, emitted), emitted) }
   @terms.guess(@collect(:list, items.map(item => Piece.one(item))))
 }
 

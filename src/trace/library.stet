@@ -91,6 +91,10 @@ fn Tracer.call_library(edit self, name: Str, arguments: Arguments) -> TermId? {
     return @follow_calculation(:union, @as_table(:dict, base), @as_table(:dict, entries))
   }
 
+  if name == "next" and @any_candidate(arguments.positional.first() else unknown) is some(row) {
+    return row
+  }
+
   function = try library_functions.get(name)
   if function.parameters != "*" {
     operands = try @bind(function.parameters, arguments)

@@ -98,10 +98,18 @@ fn Tracer.most_rows(self, table: TermId) -> Size? {
 
 // The same for a table that has days made from the clock among its items, however it's put
 // together.
-fn Tracer.most_made_rows(self, table: TermId) -> Size? {
-  if @terms.get(table).is_uncertain or @terms.is_unknown(table) { return none }
+fn Tracer.most_made_rows(edit self, table: TermId) -> Size? {
+  Term { is_uncertain, newest_selector, .. } = copy @terms.get(table)
+  if (is_uncertain and newest_selector is none) or @terms.is_unknown(table) { return none }
   var sizes = Map<TermId, Size>(), has_made_item = false
   for id in @terms.needed_for([table]) {
+    if @terms.get(id).newest_selector is not none
+        and @terms.get(id).form is :applied(:subscript | :choice | :identity, _) {
+      sizes[id] = @terms.tables_in(id).map(rows => rows.items.size).max() else continue
+      has_made_item = true
+      continue
+    }
+
     size = @most_rows_from(id, sizes) else continue
     sizes[id] = size
     items = match @terms.get(id).form {

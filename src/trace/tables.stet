@@ -1,8 +1,13 @@
 // Notes the lookups that a table can run out for, and the calculations that can raise.
 part of tracer
 
-fn Tracer.follow_subscript(edit self, span: Span, container: TermId, key: TermId) -> TermId {
-  @follow_cases(key, (edit tracer, case) => { _ = tracer.follow_subscript(span, container, case) })
+fn Tracer.follow_subscript(edit self, span: Span, container: TermId, given: TermId) -> TermId {
+  @follow_cases(given, (edit tracer, case) => {
+    _ = tracer.follow_subscript(span, container, case)
+  })
+
+  if @any_candidate(container) is some(row) { return row }
+  key = @row_key(container, given)
   value = @entry(container, key)
   if @terms.is_on_clock(value) {
     has_key = @has_key(container, key)
@@ -22,7 +27,9 @@ fn Tracer.entry(edit self, container: TermId, key: TermId) -> TermId {
   }
 
   found = @terms.apply(:subscript, [container, key])
-  may_be_lost = @terms.get(container).is_uncertain and @entry_key(key) is :name(_)
+  may_be_lost = @terms.get(container).is_uncertain
+    and not @terms.is_only_selected(container)
+    and @entry_key(key) is :name(_)
   is_lost = found == unknown
     or (may_be_lost and @terms.is_on_clock(container) and @sample(found) == :unknown)
   known = if is_lost { @terms.maybe_known(container, key) } else { none }
@@ -51,12 +58,18 @@ fn Tracer.follow_get(
   edit self,
   span: Span,
   container: TermId,
-  key: TermId,
+  given: TermId,
   fallback: TermId,
 ) -> TermId {
-  @follow_cases(key, (edit tracer, case) => {
+  @follow_cases(given, (edit tracer, case) => {
     _ = tracer.follow_get(span, container, case, fallback)
   })
+
+  // The fallback is one more row, for a key that the table lacks.
+  key = @row_key(container, given)
+  if @terms.get(key).form is :selector and fallback != null and not @terms.is_unknown(fallback) {
+    @terms.add_keys(key, [:null])
+  }
 
   has_key = @has_key(container, key)
   entry = @entry(container, key)
@@ -77,7 +90,9 @@ fn Tracer.follow_membership(
   container: TermId,
   is_negated: Bool,
 ) -> TermId {
-  value = @terms.apply(:compare(:within), [item, container])
+  is_tuple = @terms.get(item).form is :applied(:build(:tuple), _)
+  wanted = if is_tuple { @row_key(container, item) } else { item }
+  value = @terms.apply(:compare(:within), [wanted, container])
   @add_site(span, :lookup(Lookup { table: container, value }), value)
   @watch_caps(span, container, item, value)
   if is_negated { @negate_in_place(value) } else { value }

@@ -249,9 +249,9 @@ const cards =
 
 test "each row that unknown data may pick has its own deadline" {
   pick = each(
-    "end = dict(zip('abcde', ENDS))[card()]",
-    "end = dict(zip('abcde', ENDS)).get(card(), date.min)",
-    "end = dict(zip('abcde', ENDS))[settings.get('card', 'a')]",
+    "end = dict(zip(['a', 'b', 'c', 'd', 'e'], ENDS))[card()]",
+    "end = dict(zip(['a', 'b', 'c', 'd', 'e'], ENDS)).get(card(), date.min)",
+    "end = dict(zip(['a', 'b', 'c', 'd', 'e'], ENDS))[settings.get('card', 'a')]",
     "end = ENDS[slot()]",
     "end = next(end for end in ENDS if fits(end))",
     "for day in ENDS:\n  if fits(day):\n    end = day\n    break",

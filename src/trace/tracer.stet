@@ -24,6 +24,7 @@ part loops
 part nesting
 part options
 part overrides
+part picked_rows
 part programs
 part spreads
 part statements
@@ -52,7 +53,8 @@ import ../syntax {
   Block, Call, Class, Comparison, Exit, ExpressionId, Function, Handler, Parameter, Passing, Span,
   StatementId, Syntax,
 }
-import ../terms { TermId, Terms, no, null, unknown, yes }
+import ../terms { Selector, Term, TermId, Terms, no, null, unknown, yes }
+import ../variants
 import ../waits
 import ./modules { Modules }
 import ./store { Entry, EntryKey, Mark, ScopeId, Slot, Store, Writes }
@@ -133,8 +135,9 @@ type Changes {
 type Tracer {
   scripts: List<Script>,
   horizon: Horizon,
-  reads_defaults: Bool,  // Otherwise each option is unknown data.
-  is_english: Bool,      // Whether no script sets a locale.
+  reads_defaults: Bool,        // Otherwise each option is unknown data.
+  selects_rows: Bool = false,  // Otherwise a row that unknown data picks is any of them.
+  is_english: Bool,            // Whether no script sets a locale.
   modules: Modules,
   loaded: Set<Size> = Set(),
   loads: List<(Mark, Mark)> = [],  // Where each import began and ended.
@@ -199,14 +202,19 @@ type Tracer {
   dotted_names: Map<TermId, Text> = Map(),      // The unknowns that may have to do with files.
   streams: Map<TermId, TermId> = Map(),         // Each open file's rows.
   bytes_of: Map<TermId, List<FileId>> = Map(),  // The binary files that a value may come from.
+  has_picked_rows: Bool = false,
+  table_selectors: Map<KeyUse, TermId> = Map(),
+  key_selectors: Map<TermId, TermId> = Map(),
+  candidates: Map<TermId, TermId> = Map(),  // All the items of each list that unknown data filters.
 }
 
 pub fn traces(scripts: [Script], horizon: Horizon) -> List<Trace> {
   traces_with(scripts, horizon, none).0
 }
 
-// An option's default may keep a script from a change that another value gets to. So where defaults
-// make a difference, there's a second trace, in which the options are unknown.
+// The first trace is the main one. Where unknown data picks a row or a deadline, another has sites
+// for each. And an option's default may keep a script from a change that another value gets to. So
+// where defaults make a difference, there's a last trace, in which the options are unknown.
 pub fn traces_with(
   scripts: [Script],
   horizon: Horizon,
@@ -227,12 +235,18 @@ pub fn traces_with(
 
   tracer = run_until_settled(blank)
   uses = copy tracer.uses
-  if tracer.defaults.is_empty() { return ([tracer.into_trace()], uses) }
-  first = tracer.into_trace()
+  (has_defaults, has_rows) = (not tracer.defaults.is_empty(), tracer.may_hide_rows())
+  var found = [tracer.into_trace()].list()
+  if has_rows {
+    found.push(run_until_settled(Tracer { ..blank, selects_rows: true }).into_trace())
+  }
+
+  if not has_defaults { return (found, uses) }
   other = run_until_settled(Tracer { ..blank, reads_defaults: false, uses })
   all_uses = copy other.uses
-  second = other.into_trace()
-  (if have_same_sites(first, second) { [first] } else { [first, second] }, all_uses)
+  last = other.into_trace()
+  if not have_same_sites(found[0], last) { found.push(last) }
+  (found, all_uses)
 }
 
 fn run_until_settled(blank: Tracer) -> Tracer {
@@ -266,10 +280,11 @@ fn run_all(blank: Tracer, earlier: Changes) -> Tracer {
 }
 
 fn Tracer.into_trace(take self) -> Trace {
-  var terms = @terms, sites = @sites
-  waits.make_unknown(edit terms, edit sites, @horizon)
-  shifts.find_series(terms, edit sites)
-  Trace { terms, sites, cut_short: @cut_short.keys().sorted() }
+  var trace = Trace { terms: @terms, sites: @sites, cut_short: @cut_short.keys().sorted() }
+  if @selects_rows { trace = variants.of(trace) }
+  waits.make_unknown(edit trace.terms, edit trace.sites, @horizon)
+  shifts.find_series(trace.terms, edit trace.sites)
+  trace
 }
 
 fn have_same_sites(first: Trace, second: Trace) -> Bool {
@@ -370,7 +385,7 @@ fn Tracer.assign_variable(edit self, name: Str, value: TermId) {
 fn Tracer.add_site(edit self, span: Span, take role: Role, term: TermId) {
   if @thrown is not none { return }
   if @terms.origin(term) == :timeout { @timeouts.push(Place { script: @script(), span }) }
-  if not @terms.is_on_clock(term) { return }
+  if not @terms.reads_clock(term) { return }
   @steps += steps_per_site
   @useful_steps += 1
   @site_of[term] = @sites.size
