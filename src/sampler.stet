@@ -230,7 +230,11 @@ fn Sampler.outcome_at(edit self, date: Date, second: Int) -> Outcome {
   }
 }
 
-fn Sampler.into_timeline(take self, horizon: Horizon, turning_days: Set<Day>? = none) -> Timeline {
+fn Sampler.into_timeline(
+  take self,
+  horizon: Horizon,
+  turning_days: TurningDays? = none,
+) -> Timeline {
   var sampler = self
   var outcomes = if turning_days is some(days) {
     sampler.outcomes_by(days, horizon)
@@ -262,10 +266,11 @@ pub fn Recent.timeline(
   term: TermId,
   absent: Set<TermId> = Set(),
 ) -> Timeline {
-  @sampled(Sampler.doing_without(terms, term, absent), terms, term)
+  plain = if absent.is_empty() { term } else { none }
+  @sampled(Sampler.doing_without(terms, term, absent), terms, plain)
 }
 
-// `term` is what the sampler's outcome goes with, if there's such a term.
+// `term` is given if the sampler just evaluates that, so that its turning days can be used.
 fn Recent.sampled(edit self, take sampler: Sampler, terms: Terms, term: TermId?) -> Timeline {
   if @timelines.first_where(((known, _)) => known == sampler) is some((_, found)) { return found }
   if @timelines.size == max_recent { _ = @timelines.remove(0) }

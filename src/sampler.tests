@@ -149,3 +149,20 @@ test "the same goes for a search of a table or a line, also at some hours" {
   expect recent.turning_days(all, root) is not none
   expect recent.timeline(all, root) == Sampler.new(all, [root]).into_timeline(test_horizon())
 }
+
+test "the same goes for a value that only rises or falls, also on some weekdays" {
+  set_time_limit(120s)
+  var all = Terms.new(), recent = Recent.new(test_horizon())
+  now = all.now()
+  end = instant(each("2028-02-29", "1900-01-01"), each(0, 12 * 3600))
+  left = all.apply(:calculate(:subtract), [all.constant(end), now])
+  comparator = each(Comparator.equal, :less, :at_most)
+  is_due = [
+    all.compare_with(now, comparator, end),
+    all.compare_with(all.apply(:date_function(:days), [left]), comparator, :int(7)),
+  ][each(0..2)]
+  is_weekend = all.compare_with(all.apply(:date_function(:weekday), [now]), :greater, :int(4))
+  root = all.either(is_due, is_weekend)
+  expect recent.turning_days(all, root)?.period == 7
+  expect recent.timeline(all, root) == Sampler.new(all, [root]).into_timeline(test_horizon())
+}

@@ -73,24 +73,40 @@ fn Recent.column(edit self, terms: Terms, term: TermId) -> Frozen<Column>? {
   column
 }
 
+// Between two of these days, a term's outcomes repeat after `period` days.
+type TurningDays { days: Set<Day>, period: Size }
+
 // Returns none if the term may change on any day.
-fn Recent.turning_days(edit self, terms: Terms, root: TermId) -> Set<Day>? {
-  // The first go with the day, and the others with the time of day and the tests' outcomes.
-  var running = Set<TermId>(), hourly = Set<TermId>(), tests = List<Test>()
-  for id in terms.needed_for([root]) {
+fn Recent.turning_days(edit self, terms: Terms, root: TermId) -> TurningDays? {
+  var days = Set<Day>(), needed = Set<TermId>(), waiting = [root].list()
+  while waiting.pop() is some(id) {
+    if needed.has(id) or terms.is_unknown(id) { continue }
+    if crossings(terms, id, @horizon) is some(found) {
+      days.extend(found)
+    } else {
+      needed.add(id)
+      waiting.extend(terms.operands(id))
+    }
+  }
+
+  // These go with the day. The others go with the time of the week and the tests' outcomes.
+  var running = Set<TermId>(), tests = List<Test>(), period = 1
+  for id in needed.keys().sorted() {
     match terms.get(id).form {
       :today => running.add(id)
+      :applied(:date_function(:weekday | :iso_weekday), [day]) if terms.get(day).form is :today =>
+        period = 7
       :applied(operation, operands) if operands.any(one => terms.get(one).form is :now) => match (
         operation,
         operands,
       ) {
-        (:date_function(:hour | :minute | :time), _) => hourly.add(id)
+        (:date_function(:hour | :minute | :time), _) => {}
         (:builtin(:format), [_, spec]) if is_date_pattern(terms.value(spec)) => running.add(id)
         else => return none
       }
       :applied(_, operands)
-        if operands.any(one => running.has(one)) and operands.any(one => hourly.has(one)) =>
-          return none
+        if operands.any(one => running.has(one))
+          and operands.any(one => terms.get(one).is_timed and not running.has(one)) => return none
       :applied(operation, operands) if operands.any(one => running.has(one)) => if as_test(
         terms, operation, operands,
       ) is some(test) {
@@ -98,18 +114,81 @@ fn Recent.turning_days(edit self, terms: Terms, root: TermId) -> Set<Day>? {
       } else {
         running.add(id)
       }
-      :applied(_, operands) if operands.any(one => hourly.has(one)) => hourly.add(id)
       else => {}
     }
   }
 
   if running.has(root) { return none }
-  var days = Set<Day>()
   for test in tests {
     days.extend(try (try @column(terms, test.running)).turning_days(test))
   }
 
-  days
+  TurningDays { days, period }
+}
+
+// The days around those on which a value that only rises, or only falls, meets a written one. It's
+// none for any other term.
+fn crossings(terms: Terms, test: TermId, horizon: Horizon) -> List<Day>? {
+  :applied(:compare(comparator), operands) = terms.get(test).form else return none
+  if comparator is :same | :within or not is_steady(terms, try only_on_clock(terms, operands)) {
+    return none
+  }
+
+  var (sampler, positions) = Sampler.with_positions(terms, operands)
+  sides = (positions[operands[0]], positions[operands[1]])
+  last = horizon.size - 1
+  (at_first, at_last) =
+    (try sampler.sign_on(horizon.date(0), sides), try sampler.sign_on(horizon.date(last), sides))
+  edges = [
+    first_day_when(last, day => sampler.sign_on(horizon.date(day), sides) != at_first),
+    first_day_when(last, day => sampler.sign_on(horizon.date(day), sides) == at_last),
+    last,
+  ]
+
+  // A time may meet its limit in the course of the day before, or just as a day begins.
+  edges.flat_map(edge => [max(edge - 1, 0), edge, min(edge + 1, last)].list()).map(day => Day(day))
+}
+
+fn Sampler.sign_on(edit self, date: Date, sides: (Size, Size)) -> Int? {
+  @move_to(date, 0)
+  order(@values[sides.0], @values[sides.1])
+}
+
+// `holds` has to stay true once it is. Returns `last` if it's never true before then.
+fn first_day_when(last: Day, holds: fn(Day) -> Bool) -> Day {
+  var low: Day = 0, high = last
+  while low < high {
+    middle = low + (high - low) / 2
+    if holds(middle) { high = middle } else { low = middle + 1 }
+  }
+
+  low
+}
+
+fn only_on_clock(terms: Terms, operands: [TermId]) -> TermId? {
+  if operands.filter(id => terms.is_on_clock(id)) is [only] { only } else { none }
+}
+
+// Whether a value only rises with the time, or only falls.
+fn is_steady(terms: Terms, root: TermId) -> Bool {
+  var id = root
+  while terms.get(id).form is :applied(operation, operands) {
+    id = only_on_clock(terms, operands) else return false
+    is_kept = match operation {
+      :identity | :builtin(:to_int | :to_float) => true
+      :date_function(:date | :year | :ordinal | :timestamp | :days | :total_seconds) => true
+      :calculate(:add | :subtract | :multiply) => operands.all(one => {
+        one == id
+          or terms.value(one) is some(:int(_) | :float(_) | :delta(_) | :date(_) | :datetime(_))
+      })
+      :calculate(:divide | :floor_divide) => operands[0] == id
+      else => false
+    }
+
+    if not is_kept { return false }
+  }
+
+  terms.get(id).form is :today | :now
 }
 
 fn is_date_pattern(spec: Value?) -> Bool {
@@ -128,13 +207,16 @@ fn as_test(terms: Terms, operation: Operation, operands: [TermId]) -> Test? {
   Test { operation, running, written: try terms.value(other), is_reversed }
 }
 
-// Evaluates the first day and these, and gives each other day the outcome of the day before.
-fn Sampler.outcomes_by(edit self, turning_days: Set<Day>, horizon: Horizon) -> List<Outcome> {
+// Evaluates a period from the first day and from each turning day, and repeats it up to the next.
+fn Sampler.outcomes_by(edit self, turning: TurningDays, horizon: Horizon) -> List<Outcome> {
   var outcomes = List<Outcome>()
-  for end in turning_days.keys().sorted() + [horizon.size] {
-    if end > outcomes.size {
-      outcomes.grow_to(end, @outcome_on(horizon.date(outcomes.size)))
+  for end in turning.days.keys().sorted() + [horizon.size] {
+    start = outcomes.size
+    for day in start..min(start + turning.period, end) {
+      outcomes.push(@outcome_on(horizon.date(day)))
     }
+
+    for day in outcomes.size..end { outcomes.push(outcomes[day - turning.period]) }
   }
 
   outcomes
