@@ -27,7 +27,16 @@ pub fn Recent.absences(edit self, terms: Terms, root: TermId) -> Absences {
   absences
 }
 
-fn is_lookup(terms: Terms, id: TermId) -> Bool { terms.get(id).form is :applied(:subscript, _) }
+// A field of the clock's own tuples, as in `time.localtime()[:3][0]`, is always there.
+fn is_lookup(terms: Terms, id: TermId) -> Bool {
+  :applied(:subscript, [outer, key]) = terms.get(id).form else return false
+  var table = outer
+  while terms.get(table).form is :applied(:slice | :builtin(:to_list | :to_tuple), [inner, ..]) {
+    table = inner
+  }
+
+  terms.is_on_clock(key) or terms.get(table).form is not :applied(:date_function(_), _)
+}
 
 fn may_be_none(terms: Terms, id: TermId) -> Bool {
   var inner = id
