@@ -25,11 +25,11 @@ fn Terms.kept_in(self, table: TermId) -> List<TermId> {
 
 // The latest value of the clock that a table keeps.
 pub fn Terms.last_kept(self, table: TermId) -> TermId? {
-  try @kept_in(table).last_where(id => @is_on_clock(id))
+  try @kept_in(table).last_where(id => @reads_clock(id))
 }
 
 pub fn Terms.holds_clock(self, id: TermId) -> Bool {
-  @is_on_clock(id) or @last_kept(id) is not none
+  @reads_clock(id) or @last_kept(id) is not none
 }
 
 // Whether a term is a reading of the clock, and not a table that has one in it.

@@ -50,13 +50,12 @@ fn Sections.of_one(trace: Trace, horizon: Horizon) -> Sections {
 
 fn Sections.add(edit self, more: Sections, trace: Trace) {
   // Where a row is still unknown, the main trace may know something that this one doesn't.
-  undated = places_of(@undated)
+  (undated, dated) = (places_of(@undated), places_of(more.changes + more.overdue))
   settled = trace.row_places.union(trace.branch_places.intersection(undated))
     .difference(places_of(more.undated))
 
   // Rows that only make a rhythm, as each shop's hours do, share the main trace's line.
-  only_rhythms =
-    places_of(more.rhythms).difference(places_of(more.changes + more.overdue)).difference(undated)
+  only_rhythms = places_of(more.rhythms).difference(dated.union(undated))
   @changes = with_more(replaced(@changes, more.changes, settled), outside(more.changes, settled))
   @overdue = with_more(replaced(@overdue, more.overdue, settled), outside(more.overdue, settled))
   @undated = outside(@undated, settled)

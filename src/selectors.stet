@@ -87,6 +87,7 @@ pub type Substitution {
   scalars: Map<Scalar, TermId> = Map(),
   selector: TermId = unknown,
   done: Map<TermId, TermId> = Map(),  // What each term has become for the selector's present value.
+  pub readonly steps: Int = 0,
 }
 
 pub fn Substitution.new(take tests: Set<TermId>) -> Substitution { Substitution { tests } }
@@ -116,6 +117,7 @@ fn Substitution.rewrite(edit self, edit terms: Terms, id: TermId) -> TermId {
   if (terms.get(id).newest_selector else return id) < @selector { return id }
   if @done.get(id) is some(known) { return known }
   :applied(operation, operands) = copy terms.get(id).form else return id
+  @steps += 1
   first = @rewrite(edit terms, operands[0])
   result = if operation == :choice and terms.value(first)?.truth() is some(truth) {
     @rewrite(edit terms, operands[if truth { 1 } else { 2 }])

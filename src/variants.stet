@@ -105,10 +105,14 @@ fn groups(terms: Terms, sites: [Site]) -> List<Group> {
   found.values()
 }
 
-// Selectors that multiply each other's values beyond this take turns, while the others stay
-// unknown.
+// Selectors that multiply each other's values beyond this, or take more steps, are tried one by one
+// while the others stay unknown. A plain branch's is then left to the main trace.
 const states_per_value = 8
 const spare_states = 256
+const spare_steps = 1_000_000
+const steps_per_value = 100
+
+type Budget { states: Int, last_step: Int }
 
 fn states_of(
   edit terms: Terms,
@@ -119,10 +123,21 @@ fn states_of(
   start = group.sites.flat_map(
     id => [sites[id].term, sites[id].guard, sites[id].role.value() else unknown].list()
   )
-  most = group.selectors.sum(id => terms.selector(id).values.size) * states_per_value + spare_states
-  if settled(edit terms, edit substitution, start, most) is some(states) { return states }
+  count = group.selectors.sum(id => terms.selector(id).values.size)
+  most = Budget {
+    states: count * states_per_value + spare_states,
+    last_step: substitution.steps + count * steps_per_value + spare_steps,
+  }
+
+  // A single key needs no budget, as it has a state for each row and no more.
+  keys = group.selectors.filter(id => terms.selector(id).is_key)
+  is_single = group.selectors.size == 1 and keys.size == 1
+  if not is_single and settled(edit terms, edit substitution, start, most) is some(states) {
+    return states
+  }
+
   var states = List<State>()
-  for selector in group.selectors.filter(id => terms.selector(id).is_key) {
+  for selector in keys {
     for value in copy terms.selector(selector).values {
       states.push(substitution.put(edit terms, start, selector, value))
     }
@@ -137,11 +152,11 @@ fn settled(
   edit terms: Terms,
   edit substitution: Substitution,
   start: State,
-  most: Int,
+  most: Budget,
 ) -> List<State>? {
   var seen = Set.of([copy start]), waiting = [copy start].list(), finished = List<State>()
   while waiting.pop() is some(state) {
-    if finished.size > most or seen.size > most * states_per_value { return none }
+    if finished.size > most.states or substitution.steps > most.last_step { return none }
     selector = state.chunks(3).filter_map(site => terms.get(site[0]).newest_selector).max() else {
       finished.push(state)
       continue
@@ -161,7 +176,8 @@ fn settled(
 // Keeps the sites that a selector leads to, that the variants use, or that share their places.
 fn Builder.keep_others(edit self, terms: Terms, varied: Set<SiteId>) {
   is_wanted = @originals.map(site => {
-    terms.get(site.guard).newest_selector is not none or @row_places.has(site.place)
+    (terms.get(site.guard).newest_selector is some(id) and terms.selector(id).is_for_rows)
+      or @row_places.has(site.place)
   })
 
   var roots = varied.map(id => @originals[id].term)
