@@ -410,9 +410,10 @@ fn Judge.judge_table(edit self, subject: Subject, timeline: Timeline, values: [T
       and not subject.lacks_a_year(timeline, day)
   })
 
+  // The tables of two picked rows share a value if they have an entry in common.
   for value in values {
-    @table_days[value] = entries.map(entry => entry.change.day)
-    @table_pauses[value] = pauses
+    @table_days.get_or_insert(value, []).extend(entries.map(entry => entry.change.day))
+    @table_pauses.get_or_insert(value, []).extend(pauses)
   }
 }
 

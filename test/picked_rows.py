@@ -71,7 +71,7 @@ for number in range(70):
         os.mkdir(folder)
     with open(f"picked{number}/cards.json", "w") as file:
         json.dump(table, file)
-    by_branch = len(rows) < 6 and rng.random() < 0.2
+    by_branch = len(rows) < 6 and any(row != rows[0] for row in rows) and rng.random() < 0.2
     if by_branch:
         start = "".join(f"{'elif' if at else 'if'} scanner.has({at}): row = {row!r}\n" for at, row in enumerate(rows[1:])) + f"else: row = {rows[0]!r}"
     else:

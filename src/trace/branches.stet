@@ -81,7 +81,7 @@ fn Tracer.merge(edit self, test: TermId, if_true: Writes, if_false: Writes) {
   for slot in Set.of(if_true.keys() + if_false.keys()) {
     before = @store.get(slot) else @unwritten_value(slot)
     merged = match (if_true.get(slot) else before, if_false.get(slot) else before) {
-      (some(first), some(second)) if slot is :variable(_, _) | :result(_) =>
+      (some(first), some(second)) if @holds_a_pick(slot, first, second) =>
         @merge_values(slot, @side_test(test, [first, second], edit selector), first, second)
       (some(first), some(second)) => @merge_values(slot, test, first, second)
 

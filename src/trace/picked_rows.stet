@@ -54,17 +54,15 @@ fn Tracer.selector_for(edit self, table: TermId, key: TermId, position: Size?) -
   if @terms.holds_time(table) { return none }
   @has_picked_rows = true
   if not @selects_rows { return none }
-  tables = @terms.tables_in(table)
-  keys = tables.flat_map(one => keys_of(one, position))
+  keys = @terms.tables_in(table).flat_map(one => keys_of(one, position))
   if keys.is_empty() { return none }
   use: KeyUse = (@original(table), position)
-  is_shared = key != unknown and tables.all(one => one.kind == :dict or position is none)
   selector = @table_selectors.get(use)
-    else (if is_shared { @key_selectors.get(key) } else { none })
+    else @key_selectors.get(key)
     else @terms.new_selector(Selector { values: [], is_for_rows: true, is_key: true })
   @terms.add_keys(selector, keys)
   @table_selectors[use] = selector
-  if is_shared { @key_selectors[key] = selector }
+  if key != unknown { @key_selectors[key] = selector }
   selector
 }
 
@@ -82,6 +80,16 @@ fn keys_of(table: Collection, position: Size?) -> List<Value> {
   }
 
   keys.filter(key => not key.is_unsure())
+}
+
+// Whether a branch picks between these values of a slot. One that adds to a table picks nothing.
+fn Tracer.holds_a_pick(self, slot: Slot, first: TermId, second: TermId) -> Bool {
+  if slot is not :contents(_) { return slot is :variable(_, _) | :entry(_) | :result(_) }
+  match (@terms.value(first), @terms.value(second)) {
+    (some(:collection(one)), some(:collection(other))) =>
+      one.kind == :dict and one.items == other.items and @is_dated(first)
+    else => @terms.is_only_selected(first) or @terms.is_only_selected(second)
+  }
 }
 
 // Returns the test to merge the sides of a branch by. If unknown data decides it, that's a

@@ -272,6 +272,12 @@ test "each region's holidays run out, whatever else they hold" {
   expect lines.size == 2 + rhythms
 }
 
+test "two regions that share a holiday each get one line" {
+  table = "H = [[date(2027, 5, 1), date(2027, 12, 25)], [date(2027, 5, 1), date(2027, 12, 25), date(2028, 5, 1)]]"
+  expect changes("{table}\nif any(day == today for day in H[region]): pass")
+    == ["2027-12-26 possible: table runs out", "2028-05-02 possible: table runs out"]
+}
+
 test "a row's values stay together" {
   source = """
     T = \{1: (date(2028, 1, 1), date(2028, 1, 31), True), 2: (date(2029, 1, 1), date(2029, 6, 30), True)}
@@ -290,6 +296,8 @@ test "a row's values stay together" {
 test "the middle one of three deadlines that branches pick is listed" {
   pick = each(
     "if a: end = 2027\nelif b: end = 2029\nelse: end = 2031",
+    "T = \{}\nif a: T['end'] = 2027\nelif b: T['end'] = 2029\nelse: T['end'] = 2031\nend = T['end']",
+    "T = load()\nif a: T.end = 2027\nelif b: T.end = 2029\nelse: T.end = 2031\nend = T.end",
     "end = 2027 if a else 2029 if b else 2031",
   )
   expect changes("{pick}\nif today.year > end: pass") == [
