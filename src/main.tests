@@ -1282,3 +1282,13 @@ test "an incomplete calendar says so, whether or not anything is due" with scena
     stderr: "expiry-calendar: {problem}\n",
   }
 }
+
+test "each file that a branch may pick runs out" with scenarios {
+  script = "days = \{line.strip() for line in open('a' if north() else 'b')}\nstr(today) in days"
+  expect lines_for(script, [("shop/a", "2027-12-25\n"), ("shop/b", "2028-12-25\n")]) == [
+    "2027-12-26 possible: table runs out",
+    "2028-12-26 possible: table runs out",
+    "read shop/a",
+    "read shop/b",
+  ]
+}

@@ -142,3 +142,15 @@ END
   timeout 60 "$PROGRAM" --from 2027-01-08 --data cards > out
   test "$(grep -c 'possible: becomes true for good' out)" = 3000
 done
+
+# None is lost if each is an object that only keeps its text.
+cat > cards/door.py <<'END'
+import json, scanner
+from datetime import date
+class Card:
+    def __init__(self, end): self.end = end
+cards = {name: Card(end) for name, end in json.load(open("cards.json")).items()}
+if str(date.today()) > cards[scanner.card()].end: pass
+END
+timeout 60 "$PROGRAM" --from 2027-01-08 --data cards > out
+test "$(grep -c 'possible: becomes true for good' out)" = 3000

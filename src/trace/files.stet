@@ -171,6 +171,7 @@ fn Tracer.contents(edit self, span: Span, name: TermId) -> TermId? {
   }
 
   names = try file_names(try @terms.value(name))
+  if names.size > 1 { @has_picked_rows = true }
   var texts = List<Value>()
   for text in names {
     wanted = Name { script: @script(), text }

@@ -54,6 +54,7 @@ fn Tracer.call_function(edit self, closure: Closure, arguments: Arguments) -> Te
   is_idle = (@idle_steps.get(definition) else 0) > max_idle_steps
     and not @wrappers.has(definition)
     and not @is_given_a_name(definition, arguments)
+    and not @may_make_a_row(arguments)
     and not arguments.all()
       .any(argument => @terms.holds_clock(argument) or @has_stored_dates(argument))
   if is_idle or not @has_steps_left() {

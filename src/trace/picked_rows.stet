@@ -17,6 +17,11 @@ fn Tracer.may_hide_rows(self) -> Bool {
   })
 }
 
+// A call that only stores a date, as a card's constructor does, matters once rows are told apart.
+fn Tracer.may_make_a_row(self, arguments: Arguments) -> Bool {
+  @selects_rows and arguments.all().any(argument => @terms.value(argument)?.is_dated() == true)
+}
+
 // Returns a key with a selector in the place of its unknown data.
 fn Tracer.row_key(edit self, table: TermId, key: TermId) -> TermId {
   is_table = @terms.value(table)?.is_table() else (not @terms.is_unknown(table))
