@@ -1,7 +1,7 @@
 # Notes
 
 ## Open questions
-None.
+- **Should deadlines that branches pick be worded as a table's rows are?** The ticket only asks for the middle one. So the earliest still says "may become true through" the day before the latest, while the middle one says "becomes true for good". All are possible.
 
 ## Rules that must always hold
 1. The day that's listed is a day on which the condition really differs from the day before, leap years included.

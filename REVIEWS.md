@@ -1,4 +1,5 @@
 # Reviews
+Since these were written, bugs 1, 2, 3, 8 and 10 of the first have been mended, apart from test_strftime.py's time, and so have bugs 1 and 5 of the second.
 
 ## 2027-01-09, of 951cca0
 I ran the built command on some 230 small scripts: opening hours, holiday tables, guarded lookups, handlers, classes, imports, `--due` and `--years` at their edges, and `--data` with odd JSON, CSV and text. I also tried links, twin scripts, one project inside another, a script cut short, the output piped back in, files near the size limit, and about 190 modules and packages of Python's own library. Nothing panicked. For bugs 1, 2, 4, 5 and 6, I ran the scripts in Python under a false clock to get the right answer.
