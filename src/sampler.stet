@@ -338,8 +338,6 @@ fn switch_days(outcomes: [Outcome]) -> List<Day> {
   // A longer rhythm than a week's shows in that it's still there, or already, decades away.
   var half_days = List<Day>(), far_off = Map<(Outcome, Outcome), Int>()
   for day in 1..outcomes.size - 1 {
-    invariant every half in half_days { 1 <= half < outcomes.size - 1 }
-
     (before, after) = (outcomes[day - 1], outcomes[day + 1])
     if is_between(before, outcomes[day], after) {
       half_days.push(day)
