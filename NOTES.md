@@ -1,32 +1,22 @@
 # Notes
 
-## Open questions
-- **Should deadlines that branches pick be worded as a table's rows are?** The ticket only asks for the middle one. So the earliest still says "may become true through" the day before the latest, while the middle one says "becomes true for good". All are possible.
-
 ## Rules that must always hold
 1. The day that's listed is a day on which the condition really differs from the day before, leap years included.
 2. A regular weekend rule is never called an expiry, even if it has opening hours.
-3. A condition that switches for good, or a table that runs out, in the years that I asked about is on the calendar.
-4. A change that also depends on data that the scripts don't hold is marked as possible.
-5. My scripts are only read. They're never run or changed.
+3. A condition that switches for good, or a table that runs out, in the years that I asked about is on the calendar, with its date. It doesn't matter:
+   - how the time or a written date gets there. It may be spread, kept in a list, a dict or a dataclass's field, stored under a written key or an attribute of unknown data, or handed on by a thread, a timer, a partial, `to_thread` or `submit`;
+   - whether an option's default, a decorator of mine, a `min` that caps the key or a guard on the lookup stands in between, so long as the script can get to the change;
+   - whether the lasting change is only to a half day;
+   - what a table holds besides its written entries, or which of its rows is picked.
+4. A change that also depends on data that the scripts don't hold is marked as possible. So is a date that rests on a written value which unknown data may replace, on any path through my script.
+5. My scripts and my data files are only read. They're never run or changed. No data file outside the folders that I gave is read, and without `--data` none is opened.
 6. If a script couldn't be read, I'm told, and the calendar doesn't pass as complete.
-7. Spreading values, or keeping the time in a list or a dict that my scripts write out, doesn't make a change drop off the calendar.
-8. A date that's written out in my scripts isn't called unknown data just because it's spread.
-9. A change doesn't drop off the calendar, or lose its date, because the time or a written date reached it through a dataclass's field, a thread, a timer, a partial, `to_thread`, `submit`, or a written key or an attribute of unknown data.
-10. A timeout that counts from an earlier reading of the clock isn't listed, and leaving it out never hides a written deadline.
-11. A change doesn't drop off the calendar because of an option's default, a decorator of mine, or a cap.
-12. A table in a file that's read gets the same dates as it would if it were written in the script.
-13. `--data` only takes a change off the calendar if a file that was read rules it out.
-14. My data files are never changed, and none outside the folders that I gave is read. Without `--data`, none is opened.
-15. If unknown data may replace a written value on any path through my script, a date that rests on that value is marked as possible.
-16. Guarding each row against bad text neither moves a table's end nor makes it uncertain, beyond the rows that are really skipped.
-17. With `--due`, no line that's due is left out, even on the first or the last of the days.
-18. A line never has another date or other words with `--due` than it has in the twenty-year calendar.
-19. A lasting change to a half day is listed.
-20. Guarding a lookup never takes a reachable change off the calendar.
-21. A table's written entries are seen to run out, whatever else it holds and whichever row is picked.
+7. A timeout that counts from an earlier reading of the clock isn't listed, and leaving it out never hides a written deadline.
+8. A table in a file that's read gets the same dates as it would if it were written in the script. `--data` only takes a change off the calendar if a file that was read rules it out.
+9. Guarding each row against bad text neither moves a table's end nor makes it uncertain, beyond the rows that are really skipped.
+10. With `--due`, no line that's due is left out, even on the first or the last of the days, and none has another date or other words than it has in the twenty-year calendar.
 
-Rules 3, 7, 9, 10, 11, 12, 15, 16, 19, 20 and 21 hold only within the limits that README.md gives.
+Rules 3, 7 and 9, the second sentence of 4 and the first of 8 hold only within the limits that README.md gives.
 
 ## Other rules
 - "For good" means that the condition stays as it is for at least 15,000 days (41 years), which is longer than any wait for a given date to fall on a given weekday.
@@ -58,7 +48,7 @@ Rules 3, 7, 9, 10, 11, 12, 15, 16, 19, 20 and 21 hold only within the limits tha
 - A setting's default, or a table that unknown data may add to, gives a date that's marked as possible. So does a written value that unknown data may replace: by `update`, `|` or `**`, under an unknown key or attribute name, or by `import *` from a module that wasn't given.
 - Unknown data picks a row by a key, a position or a part of a tuple key, by a loop's test, or as the first item of a list that it filters. So does a setting's default. `get`'s fallback counts as one more row.
 - A row's values stay together, also over several lookups in its table, and in another table that's asked for the same key. A row whose own flag keeps the script from a change gets no line for it.
-- Where branches on unknown data pick a deadline or a table, the earliest and the latest deadline are listed as one period of doubt, and each other change as it would be by itself. Of the caps that they pick, only the first is listed.
+- Where branches on unknown data pick a deadline or a table, the earliest and the latest deadline are listed as one period of doubt: the earliest says "may become true through" the day before the latest. Each other change has the words that it would have by itself, and all are possible. Of the caps that they pick, only the first is listed.
 - What an object of mine gives is possible if unknown data may take its place, as in `load() or Settings()`. A default that's stored under one written key leaves a dict's other keys certain.
 - An option's `default=` is a setting's default, whether it's written or from the clock. Text goes through `type=`, as in Python. A change that the script only gets to with another value is listed too. Where subcommands share an option's name, it may have the default of any.
 - In `setting or today`, a default of 0 or "" gives way to the clock, and any other default is one of two possible values.

@@ -1,6 +1,6 @@
 #!/usr/bin/env python3
 """Damages dates and numbers, and has Python convert each. The calendar may never be certain that a
-text goes the other way, and has to be certain of nearly all (rule 16)."""
+text goes the other way, and has to be certain of nearly all (rule 9)."""
 import os
 import random
 import re

@@ -1,8 +1,8 @@
 #!/usr/bin/env python3
 """Makes up files and ways to load them. Python really loads each, and the result is written into a
-second script, which has to get the same calendar (rule 12).
+second script, which has to get the same calendar (rule 8).
 
-Then a script may write the file, and the calendar has to be the one without --data (rule 13)."""
+Then a script may write the file, and the calendar has to be the one without --data (rule 8)."""
 import csv
 import io
 import json

@@ -1,6 +1,6 @@
 #!/usr/bin/env python3
 """Makes up good and bad rows, and loaders that guard each row. Python really runs the loader, and
-the calendar has to be that of a script in which the result is written out (rule 16).
+the calendar has to be that of a script in which the result is written out (rule 9).
 
 With a row of unknown data as well, it has to be the same, but possible."""
 import os
