@@ -67,11 +67,12 @@ test "a folder without scripts doesn't pass for one without changes" with scenar
   })
 }
 
-fn run_on(files: [(Str, Str)], options: Str = "--data shop") -> CommandResult {
+// Runs the command on a machine that has just these files.
+fn run_on(files: [(Str, Str)], arguments: Str = "--from 2027-01-09 --data shop") -> CommandResult {
   var result = CommandResult {}
   scenarios.run(main, autostart: false, files: [], () => {
     for (path, text) in files { write_file(path, text) }
-    result = run_command("--from 2027-01-09 {options}")
+    result = run_command(arguments)
   })
 
   result
@@ -140,7 +141,8 @@ test "a value that each row may nest deeper doesn't take forever" with scenarios
 
 test "no file is read unless that's asked for" with scenarios {
   script = preamble + "str(today) in open('days.txt').read().split()"
-  report = run_on([("shop/door.py", script), ("shop/days.txt", days)], "shop").stdout
+  report =
+    run_on([("shop/door.py", script), ("shop/days.txt", days)], "--from 2027-01-09 shop").stdout
   expect report.contains("No date") and not report.contains("Data files")
 }
 
@@ -157,7 +159,7 @@ test "a name is looked for beside the script and above it, but only in the given
   expect run_on(files).stdout.ends_with(
     "Data files\n  missing  ../../c\n  missing  /c\n  missing  c\n  read     shop/b\n  read     shop/bin/a\n"
   )
-  expect not run_on(files, "--data shop/bin/door.py").stdout.contains("read")
+  expect not run_on(files, "--from 2027-01-09 --data shop/bin/door.py").stdout.contains("read")
 }
 
 test "a file may name another" with scenarios {
@@ -881,7 +883,7 @@ test "the shop has a loop that looks ahead, with no data" with scenarios {
     ("shop/sign.py", sign[..]),
     ("shop/holidays.json", "[\"2027-12-25\"]\n"),
   ]
-  expect run_on(files, "shop") == CommandResult { stdout }
+  expect run_on(files, "--from 2027-01-09 shop") == CommandResult { stdout }
 }
 
 test "the shop has a default that a settings file may replace" with scenarios {
@@ -906,7 +908,7 @@ test "the shop has a default that a settings file may replace" with scenarios {
     ("shop/permit.py", script[..]),
     ("shop/settings.json", "\{\"permit_ends\": \"2029-03-01\"}\n"),
   ]
-  expect run_on(files, "shop") == CommandResult { stdout }
+  expect run_on(files, "--from 2027-01-09 shop") == CommandResult { stdout }
 }
 
 test "the shop has a helper that may give the plain defaults" with scenarios {
@@ -937,7 +939,7 @@ test "the shop has a helper that may give the plain defaults" with scenarios {
 
     """
   files: List<(Str, Str)> = [("shop/till.py", script[..])]
-  expect run_on(files, "shop") == CommandResult { stdout }
+  expect run_on(files, "--from 2027-01-09 shop") == CommandResult { stdout }
 }
 
 test "the shop has a helper that merges a file that's read" with scenarios {
@@ -1090,7 +1092,7 @@ test "the shop has a helper that gives None for a bad date" with scenarios {
 
     """
   files: List<(Str, Str)> = [("shop/door.py", script[..])]
-  expect run_on(files, "shop") == CommandResult { stdout }
+  expect run_on(files, "--from 2027-01-09 shop") == CommandResult { stdout }
 }
 
 test "the shop has a guarded row that's unknown data" with scenarios {
@@ -1114,17 +1116,7 @@ test "the shop has a guarded row that's unknown data" with scenarios {
 
     """
   files: List<(Str, Str)> = [("shop/door.py", script[..])]
-  expect run_on(files, "shop") == CommandResult { stdout }
-}
-
-fn due_in_shop(options: Str, files: [(Str, Str)]) -> CommandResult {
-  var result = CommandResult {}
-  scenarios.run(main, autostart: false, files: [], () => {
-    for (name, text) in files { write_file("shop/{name}", text) }
-    result = run_command("{options} shop")
-  })
-
-  result
+  expect run_on(files, "--from 2027-01-09 shop") == CommandResult { stdout }
 }
 
 const new_hours = """
@@ -1150,9 +1142,10 @@ const new_hours_due = """
   """
 
 test "a change is due on the last of the days, and nothing is printed before that" with scenarios {
-  expect due_in_shop("--from 2027-01-09 --due 30", [("door.py", new_hours)])
+  expect run_on([("shop/door.py", new_hours)], "--from 2027-01-09 --due 30 shop")
     == CommandResult { exit_code: 4, stdout: new_hours_due }
-  expect due_in_shop("--from 2027-01-09 --due 29", [("door.py", new_hours)]) == CommandResult {}
+  expect run_on([("shop/door.py", new_hours)], "--from 2027-01-09 --due 29 shop")
+    == CommandResult {}
 }
 
 test "a change is due on the first day, and so is one that's possible" with scenarios {
@@ -1175,7 +1168,7 @@ test "a change is due on the first day, and so is one that's possible" with scen
       2028-02-29  shop/till.py:7  possible: may become true for good: scanner.is_alcohol() and today > date(2028, 2, 28)
 
     """
-  expect due_in_shop("--from 2028-02-28 --due 2", [("till.py", script)])
+  expect run_on([("shop/till.py", script)], "--from 2028-02-28 --due 2 shop")
     == CommandResult { exit_code: 4, stdout }
 }
 
@@ -1196,7 +1189,7 @@ test "a table that has run out is due" with scenarios {
       2027-01-01  shop/vat.py:4  table runs out: RATES.get(date.today().year, 0)
 
     """
-  expect due_in_shop("--from 2027-01-09 --due 7", [("vat.py", script)])
+  expect run_on([("shop/vat.py", script)], "--from 2027-01-09 --due 7 shop")
     == CommandResult { exit_code: 4, stdout }
 }
 
@@ -1217,12 +1210,12 @@ test "a data file's end is due, and the files aren't listed" with scenarios {
 
     """
   files: List<(Str, Str)> = [
-    ("door.py", script[..]),
-    ("holidays.json", "[\"2027-12-25\", \"2028-04-14\", \"2028-12-25\"]\n"),
+    ("shop/door.py", script[..]),
+    ("shop/holidays.json", "[\"2027-12-25\", \"2028-04-14\", \"2028-12-25\"]\n"),
   ]
-  expect due_in_shop("--from 2028-12-01 --due 31 --data", files)
+  expect run_on(files, "--from 2028-12-01 --due 31 --data shop")
     == CommandResult { exit_code: 4, stdout }
-  expect due_in_shop("--from 2028-12-01 --due 25 --data", files) == CommandResult {}
+  expect run_on(files, "--from 2028-12-01 --due 25 --data shop") == CommandResult {}
 }
 
 test "a rhythm is due if it raises in those days, and isn't caught" with scenarios {
@@ -1246,14 +1239,14 @@ test "a rhythm is due if it raises in those days, and isn't caught" with scenari
       every few years  shop/cards.py:10  raises ValueError, next on 2028-02-29: today.replace(year=today.year + 1)
 
     """
-  expect due_in_shop("--from 2028-02-01 --due 29", [("cards.py", script)])
+  expect run_on([("shop/cards.py", script)], "--from 2028-02-01 --due 29 shop")
     == CommandResult { exit_code: 4, stdout }
-  expect due_in_shop("--from 2028-02-01 --due 28", [("cards.py", script)]) == CommandResult {}
+  expect run_on([("shop/cards.py", script)], "--from 2028-02-01 --due 28 shop") == CommandResult {}
 }
 
 test "the days are from 1 to 3650, and don't go with years" with scenarios {
   wrong = each("0", "3651", "-1", "1.5", "x", "9".repeat(30), "--data", "30 --years 20")
-  result = due_in_shop("--from 2027-01-09 --due {wrong}", [("door.py", new_hours)])
+  result = run_on([("shop/door.py", new_hours)], "--from 2027-01-09 --due {wrong} shop")
   expect result.exit_code == 2 and result.stdout == "" and result.stderr.contains("--due")
 }
 
@@ -1275,8 +1268,12 @@ test "an incomplete calendar says so, whether or not anything is due" with scena
     ("\nif x\n", "shop/till.py:2: expected ':'"),
     ("import json; json.load(open('a.json'))", "shop/a.json: it isn't JSON"),
   )
-  files: List<(Str, Str)> = [("door.py", new_hours), ("till.py", source), ("a.json", "[")]
-  expect due_in_shop("--from 2027-01-09 --due {due} --data", files) == CommandResult {
+  files: List<(Str, Str)> = [
+    ("shop/door.py", new_hours),
+    ("shop/till.py", source),
+    ("shop/a.json", "["),
+  ]
+  expect run_on(files, "--from 2027-01-09 --due {due} --data shop") == CommandResult {
     exit_code: 1,
     stdout: "{lines}This calendar is incomplete, as not everything could be read.\n",
     stderr: "expiry-calendar: {problem}\n",
@@ -1312,7 +1309,7 @@ test "a holiday table with fixed feasts runs out, and keeps its rhythm" with sce
       yearly  shop/door.py:7  today in holidays(today.year)
 
     """
-  expect due_in_shop("--from 2027-01-09", [("door.py", door)]) == CommandResult { stdout }
+  expect run_on([("shop/door.py", door)], "--from 2027-01-09 shop") == CommandResult { stdout }
 }
 
 test "a table with a feast that has run out is due, and feasts alone aren't" with scenarios {
@@ -1339,8 +1336,10 @@ test "a table with a feast that has run out is due, and feasts alone aren't" wit
       2028-04-15  shop/door.py:6  table runs out: today in CLOSED
 
     """
-  expect due_in_shop("--from 2028-06-01 --due 365", [("door.py", door), ("lights.py", lights)])
-    == CommandResult { exit_code: 4, stdout }
+  expect run_on(
+    [("shop/door.py", door), ("shop/lights.py", lights)],
+    "--from 2028-06-01 --due 365 shop",
+  ) == CommandResult { exit_code: 4, stdout }
 }
 
 test "one lapsed card doesn't hide the others' ends" with scenarios {
@@ -1358,7 +1357,7 @@ test "one lapsed card doesn't hide the others' ends" with scenarios {
       2028-02-29  shop/door.py:5  possible: becomes true for good: date.today() > CARDS[scanner.card()]
 
     """
-  expect due_in_shop("--from 2027-01-09", [("door.py", door)]) == CommandResult { stdout }
+  expect run_on([("shop/door.py", door)], "--from 2027-01-09 shop") == CommandResult { stdout }
 }
 
 test "each region's holidays in a file run out" with scenarios {
@@ -1381,13 +1380,14 @@ test "each region's holidays in a file run out" with scenarios {
       read  shop/holidays.json
 
     """
-  expect due_in_shop("--from 2027-01-09 --data", [
-    ("door.py", door),
+  files: List<(Str, Str)> = [
+    ("shop/door.py", door),
     (
-      "holidays.json",
+      "shop/holidays.json",
       "\{\"north\": [\"2026-12-25\", \"2027-12-25\"], \"south\": [\"2026-12-25\", \"2027-12-25\", \"2028-12-25\", \"2029-12-25\"]}\n",
     ),
-  ]) == CommandResult { stdout }
+  ]
+  expect run_on(files) == CommandResult { stdout }
 }
 
 test "the expiries behind a guarded lookup are due" with scenarios {
@@ -1417,8 +1417,10 @@ test "the expiries behind a guarded lookup are due" with scenarios {
       2029-01-10  shop/van.py:7  becomes true for good: arrives > date(2029, 1, 10)
 
     """
-  expect due_in_shop("--from 2028-12-20 --due 30", [("orders.py", orders), ("van.py", van)])
-    == CommandResult { exit_code: 4, stdout }
+  expect run_on(
+    [("shop/orders.py", orders), ("shop/van.py", van)],
+    "--from 2028-12-20 --due 30 shop",
+  ) == CommandResult { exit_code: 4, stdout }
 }
 
 test "the end of Saturday morning opening is due" with scenarios {
@@ -1441,8 +1443,10 @@ test "the end of Saturday morning opening is due" with scenarios {
       2029-12-30  shop/door.py:4  becomes false for good: now.weekday() == 5 and now.hour < 14 and now.year < 2030
 
     """
-  expect due_in_shop("--from 2029-12-20 --due 30", [("door.py", door), ("lights.py", lights)])
-    == CommandResult { exit_code: 4, stdout }
+  expect run_on(
+    [("shop/door.py", door), ("shop/lights.py", lights)],
+    "--from 2029-12-20 --due 30 shop",
+  ) == CommandResult { exit_code: 4, stdout }
 }
 
 test "one special Saturday is due" with scenarios {
@@ -1459,7 +1463,7 @@ test "one special Saturday is due" with scenarios {
       2027-12-19  shop/door.py:4  becomes false for good: now.date() == date(2027, 12, 18) and now.hour < 14
 
     """
-  expect due_in_shop("--from 2027-12-01 --due 30", [("door.py", door)])
+  expect run_on([("shop/door.py", door)], "--from 2027-12-01 --due 30 shop")
     == CommandResult { exit_code: 4, stdout }
 }
 
@@ -1485,12 +1489,14 @@ test "a table in a package, or beside a folder called csv, is due" with scenario
       2028-01-01  shop/till.py:4  table runs out, and raises KeyError: RATES[date.today().year]
 
     """
-  expect due_in_shop("--from 2027-12-20 --data --due 30", [
-    ("__init__.py", ""),
-    ("rates.py", "RATES = \{2027: 1}\n"),
-    ("till.py", till),
-    ("door.py", door),
-    ("csv/closed.csv", "2026-12-25,Christmas\n2027-12-25,Christmas\n"),
-    ("csv/clean.py", "print(\"cleaned\")\n"),
-  ]) == CommandResult { exit_code: 4, stdout }
+  files: List<(Str, Str)> = [
+    ("shop/__init__.py", ""),
+    ("shop/rates.py", "RATES = \{2027: 1}\n"),
+    ("shop/till.py", till),
+    ("shop/door.py", door),
+    ("shop/csv/closed.csv", "2026-12-25,Christmas\n2027-12-25,Christmas\n"),
+    ("shop/csv/clean.py", "print(\"cleaned\")\n"),
+  ]
+  expect run_on(files, "--from 2027-12-20 --data --due 30 shop")
+    == CommandResult { exit_code: 4, stdout }
 }
