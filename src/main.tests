@@ -1,14 +1,15 @@
-// These tests run the real main on a simulated machine.
+// These helpers run the real main on a simulated machine. A feature's tests are in the file of its
+// name, and only those of the command line are here.
 import server/scenarios { CommandResult, run_command, write_file }
 
-const licence = "import datetime\nexpired = datetime.date.today().year > 2029\n"
-const heading = "Changes from 2027-01-08 to 2047-01-07\n"
+pub const licence = "import datetime\nexpired = datetime.date.today().year > 2029\n"
+pub const heading = "Changes from 2027-01-08 to 2047-01-07\n"
 
-fn licence_line(path: Str) -> Text {
+pub fn licence_line(path: Str) -> Text {
   "  2030-01-01  {path}:2  becomes true for good: datetime.date.today().year > 2029\n"
 }
 
-fn with_shop(scene: fn()) {
+pub fn with_shop(scene: fn()) {
   scenarios.run(main, autostart: false, files: [("shop/licence.py", licence)], scene)
 }
 
@@ -68,7 +69,10 @@ test "a folder without scripts doesn't pass for one without changes" with scenar
 }
 
 // Runs the command on a machine that has just these files.
-fn run_on(files: [(Str, Str)], arguments: Str = "--from 2027-01-09 --data shop") -> CommandResult {
+pub fn run_on(
+  files: [(Str, Str)],
+  arguments: Str = "--from 2027-01-09 --data shop",
+) -> CommandResult {
   var result = CommandResult {}
   scenarios.run(main, autostart: false, files: [], () => {
     for (path, text) in files { write_file(path, text) }
@@ -78,10 +82,10 @@ fn run_on(files: [(Str, Str)], arguments: Str = "--from 2027-01-09 --data shop")
   result
 }
 
-const preamble = "import csv, io, json, os, shutil; from datetime import date; from pathlib import Path; today = date.today()\n"
+pub const preamble = "import csv, io, json, os, shutil; from datetime import date; from pathlib import Path; today = date.today()\n"
 
 // The calendar's lines for shop/door.py beside these files, without their places and quotes.
-fn lines_for(script: Str, files: [(Str, Str)]) -> List<Text> {
+pub fn lines_for(script: Str, files: [(Str, Str)]) -> List<Text> {
   source = preamble + script
   run_on(files + [("shop/door.py", source[..])]).stdout
     .lines()
@@ -102,98 +106,7 @@ fn lines_for(script: Str, files: [(Str, Str)]) -> List<Text> {
     })
 }
 
-const days = "day\r\n2027-12-25\r\n2028-12-25\r\n"
-
-test "text is followed, whether it's read whole or by lines" with scenarios {
-  reading = each(
-    "days = f.read().split()",
-    "days = [line.rstrip('\\n') for line in f.readlines()]",
-    "days = set(map(str.strip, f))",
-    "next(f); days = [str(date.fromisoformat(line[:10])) for line in f]",
-    "f.readline(); f.seek(0); days = f.read().splitlines()[1:]; f.close()",
-    "head, *days = [line.strip() for line in f]",
-    "days = []\nwhile line := f.readline(): days.append(line.strip())",
-    "days = []\nwhile True:\n  line = f.readline()\n  if not line: break\n  days.append(line[:10])",
-    "for line in f:\n  if line.startswith('day'): break\ndays = [str(date.fromisoformat(x.strip())) for x in f]",
-    "for line in f: days = [next(f)[:10], next(f)[:10]]",
-  )
-  expect lines_for("f = open('days.txt')\n{reading}\nstr(today) in days", [("shop/days.txt", days)])
-    == ["2028-12-26 table runs out", "read shop/days.txt"]
-}
-
-test "a search of a file's lines is a lookup" with scenarios {
-  search = each(
-    "for line in f:\n    if line.strip() == str(today): return True",
-    "while line := f.readline():\n    if line.strip() == str(today): return True",
-    "return str(today) + '\\n' in f",
-  )
-  expect lines_for("def closed(f):\n  {search}\nwith open('days.txt') as f: closed(f)", [
-    ("shop/days.txt", days),
-  ]) == ["2028-12-26 table runs out", "read shop/days.txt"]
-}
-
-test "a value that each row may nest deeper doesn't take forever" with scenarios {
-  script = "at = 0\nfor line in open('a'):\n  if joins(line): at = [at, at]\ntoday.year > 2029"
-  rows = "a\n".repeat(200)
-  expect lines_for(script, [("shop/a", rows[..])])
-    == ["2030-01-01 becomes true for good", "read shop/a"]
-}
-
-test "no file is read unless that's asked for" with scenarios {
-  script = preamble + "str(today) in open('days.txt').read().split()"
-  report =
-    run_on([("shop/door.py", script), ("shop/days.txt", days)], "--from 2027-01-09 shop").stdout
-  expect report.contains("No date") and not report.contains("Data files")
-}
-
-test "a name is looked for beside the script and above it, but only in the given folders"
-    with scenarios {
-  script = "for name in ['a', 'b', 'c', '../../c', '../b', '/c']: open(name)"
-  files: List<(Str, Str)> = [
-    ("shop/bin/door.py", script),
-    ("shop/bin/a", ""),
-    ("shop/a", ""),
-    ("shop/b", ""),
-    ("c", ""),
-  ]
-  expect run_on(files).stdout.ends_with(
-    "Data files\n  missing  ../../c\n  missing  /c\n  missing  c\n  read     shop/b\n  read     shop/bin/a\n"
-  )
-  expect not run_on(files, "--from 2027-01-09 --data shop/bin/door.py").stdout.contains("read")
-}
-
-test "a file may name another" with scenarios {
-  script = "str(today) in open(open('which').read().strip()).read().split()"
-  expect lines_for(script, [("shop/which", "\u{feff}days.txt\n"), ("shop/days.txt", days)])
-    == ["2028-12-26 table runs out", "read shop/days.txt", "read shop/which"]
-}
-
-test "a file that a setting names by default gives a possible date" with scenarios {
-  script = "str(today) in open(os.getenv('DAYS', 'days.txt')).read().split()"
-  expect lines_for(script, [("shop/days.txt", days)])
-    == ["2028-12-26 possible: table runs out", "read shop/days.txt"]
-}
-
-test "a file of over 100,000 bytes stays unknown data" with scenarios {
-  script = "str(today) in open('days.txt').read().split()"
-  expect lines_for(script, [("shop/days.txt", "2028-12-25".pad_end(100_000))])
-    == ["2028-12-26 table runs out", "read shop/days.txt"]
-  expect lines_for(script, [("shop/days.txt", "2028-12-25".pad_end(100_001))])
-    == ["possible", "large shop/days.txt"]
-}
-
-test "a file that isn't UTF-8 is named, and the calendar is incomplete" with scenarios {
-  with_shop(() => {
-    write_file("shop/licence.py", "open('days.txt')")
-    write_file("shop/days.txt", [0xa3])
-    expect run_command("--from 2027-01-08 --data shop") == CommandResult {
-      exit_code: 1,
-      stdout: "No changes from 2027-01-08 to 2047-01-07\n\nData files\n  broken  shop/days.txt\n"
-        + "\nThis calendar is incomplete, as not everything could be read.\n",
-      stderr: "expiry-calendar: shop/days.txt: it isn't UTF-8\n",
-    }
-  })
-}
+pub const days_file = "day\r\n2027-12-25\r\n2028-12-25\r\n"
 
 // The report on a script beside a file that isn't UTF-8, and is called logo or 2027.png.
 fn beside_logo(script: Str, size: Size = 1) -> CommandResult {
@@ -260,95 +173,11 @@ test "binary comes after written and large" with scenarios {
   expect beside_logo("open('logo', 'rb')", 100_001).stdout.ends_with("large  shop/logo\n")
 }
 
-test "a main loop that reads a file's first line on each turn is followed as any other"
-    with scenarios {
-  script =
-    "while True:\n  f = open('days.txt'); next(f)\n  today > date.fromisoformat(next(f).strip())"
-  result = run_on([("shop/door.py", preamble + script), ("shop/days.txt", days)])
-  expect result.exit_code == 0 and result.stdout.count("2027-12-26") == 1
-}
-
-test "JSON is followed, however it's loaded" with scenarios {
-  loading = each(
-    "json.load(open('a.json'))",
-    "json.loads(open('a.json').read())",
-    "json.load(open('a.json', 'rb'))",
-    "json.loads(open('a.json', mode='rb').read().decode('utf-8'))",
-    "[json.loads(line) for line in open('a.json')][0]",
-  )
-  file = `{"lease": {"ends": "2032-02-28", "agent": null}, "rates": {"2027": 0.19}}`
-  script =
-    "S = {loading}\ntoday > date.fromisoformat(S['lease']['ends'])\nS['rates'][str(today.year)]"
-  expect lines_for(script, [("shop/a.json", file)]) == [
-    "2028-01-01 table runs out, and raises KeyError",
-    "2032-02-29 becomes true for good",
-    "read shop/a.json",
-  ]
-}
-
-test "a file that isn't the JSON that a script takes it for is broken for all" with scenarios {
-  script =
-    "str(today) in open('days.txt').read().split()\njson.load(open('days.txt')); open('same.txt')"
-  expect lines_for(script, [("shop/days.txt", days), ("shop/same.txt", days)])
-    == ["possible", "broken shop/days.txt", "read shop/same.txt"]
-}
-
-test "CSV is followed as rows and by header" with scenarios {
-  reading = each(
-    "[row[1] for row in csv.reader(f, delimiter=';') if row]",
-    "[row['day'] for row in csv.DictReader(f, delimiter=';')]",
-    "[row['day'] for row in csv.DictReader(f, dialect=csv.excel, delimiter=';', quoting=csv.QUOTE_ALL)]",
-    "[row['day'] for row in csv.DictReader(io.StringIO(f.read()), delimiter=';')]",
-    "[row['b'] for row in csv.DictReader(f, ['a', 'b'], delimiter=';')]",
-    "[row['day'] for row in csv.DictReader((x for x in f if x[0] != '#'), delimiter=';')]",
-  )
-  file = "name;day\r\n\"a;\r\nb\";2027-12-25\r\n\r\nc;2028-12-25"
-  expect lines_for("f = open('a.csv', newline='')\nstr(today) in {reading}", [("shop/a.csv", file)])
-    == ["2028-12-26 table runs out", "read shop/a.csv"]
-}
-
-test "other formats stay unknown data" with scenarios {
-  reading = each(
-    "yaml.safe_load(f)",
-    "json.load(f, object_hook=hook)",
-    "next(csv.reader(f, dialect=guessed))",
-  )
-  expect lines_for("import yaml; f = open('a')\nstr(today) in {reading}", [
-    ("shop/a", `["2028-12-25"]`),
-  ]) == ["possible", "read shop/a"]
-}
-
-test "a name may be joined from parts, or built from the script's location" with scenarios {
-  opening = each(
-    "open(os.path.join('data', 'days' + '.txt'))",
-    "open('/'.join(['.', 'data', 'days.txt']))",
-    "open(os.path.join(os.path.dirname(os.path.abspath(__file__)), 'data', 'days.txt'))",
-    "open(os.path.dirname(__file__) + '/../shop/data/days.txt')",
-    "open(os.path.expanduser(os.curdir + os.sep + 'data/days.txt'))",
-    "open(os.path.join(os.getcwd(), 'data/days.txt'))",
-    "(Path(__file__).resolve().parent / 'data' / 'days.txt').open(encoding='utf-8')",
-    "open(Path(__file__).parents[1].joinpath('shop', 'data/days.csv').with_suffix('.txt'))",
-    "open(f'\{Path(__file__).with_name(\"data\")}/days.txt')",
-    "open(Path(sys.argv[0]).parent / 'data/days.txt')",
-    "open(join(sys.path[0], 'data', 'days.txt'))",
-    "(lambda name: open(file=Path('data', name)))('days.txt')",
-  )
-  script = "import sys; from os.path import join\nf = {opening}\nstr(today) in f.read().split()"
-  expect lines_for(script, [("shop/data/days.txt", days)])
-    == ["2028-12-26 table runs out", "read shop/data/days.txt"]
-}
-
-test "a missing file that's named from the script's location is shown as the script is"
-    with scenarios {
-  script = "here = Path(__file__).parent\n(here / 'data/a').read_text(); open(here.parent / 'b')"
-  expect lines_for(script, [("b", "")]) == ["missing b", "missing shop/data/a"]
-}
-
 const reads_days = "str(today) in open('data/days.txt').read().split()"
 
 fn beside_writer(writer: Str) -> List<Text> {
   lines_for(reads_days, [
-    ("shop/data/days.txt", days),
+    ("shop/data/days.txt", days_file),
     ("shop/bin/sync.py", (preamble + writer)[..]),
   ])
 }
@@ -385,13 +214,6 @@ test "a write to another file, or under an unknown name, doesn't count" with sce
     "'a'.replace('data/days.txt', 'data/days.txt')",
   )
   expect beside_writer(writer) == ["2028-12-26 table runs out", "read shop/data/days.txt"]
-}
-
-test "the first word that fits is given" with scenarios {
-  script = "for name in 'a', 'b', 'c': json.load(open(name))\nopen('a', 'w'); open('b', 'w')"
-  large = "x".repeat(100_001)
-  expect lines_for(script, [("shop/b", large[..]), ("shop/c", large[..])])
-    == ["missing a", "written shop/b", "large shop/c"]
 }
 
 fn with_settings(loading: Str) -> List<Text> {
@@ -502,7 +324,7 @@ test "a bad line's message doesn't lead to the fallback for the file" with scena
     except OSError: days = [date(2040, 1, 1)]
     today in days
     """
-  expect lines_for(script, [("shop/days.txt", days)])
+  expect lines_for(script, [("shop/days.txt", days_file)])
     == ["2028-12-26 table runs out", "read shop/days.txt"]
 }
 
@@ -536,133 +358,6 @@ test "files for weekdays or hours don't run out" with scenarios {
   expect lines_for("import time; open(str(time.localtime().tm_hour // 12))", files)
     == ["read shop/0", "read shop/1"]
   expect lines_for("open(f'\{today:%a}')", files) == ["possible"]
-}
-
-test "the shop has JSON that a helper loads" with scenarios {
-  door = """
-    import json
-    from datetime import date
-    from pathlib import Path
-
-    HERE = Path(__file__).resolve().parent
-
-    def load(name):
-        return json.loads((HERE / "data" / name).read_text(encoding="utf-8"))
-
-    HOLIDAYS = load("holidays.json")
-    SETTINGS = load("settings.json")
-    today = date.today()
-    if today.weekday() == 6:
-        print("closed")
-    if today.isoformat() in HOLIDAYS:
-        print("closed")
-    if today > date.fromisoformat(SETTINGS["lease"]["ends"]):
-        print("closed")
-
-    """
-  stdout = """
-    Changes from 2027-01-09 to 2047-01-08
-      2028-12-26  shop/door.py:15  table runs out: today.isoformat() in HOLIDAYS
-      2032-02-29  shop/door.py:17  becomes true for good: today > date.fromisoformat(SETTINGS["lease"]["ends"])
-
-    Rhythms, which don't expire
-      weekly  shop/door.py:13  today.weekday() == 6
-
-    Data files
-      read  shop/data/holidays.json
-      read  shop/data/settings.json
-
-    """
-  files: List<(Str, Str)> = [
-    ("shop/door.py", door[..]),
-    (
-      "shop/data/holidays.json",
-      "\{\"2027-12-25\": \"Christmas\", \"2028-04-14\": \"Good Friday\", \"2028-12-25\": \"Christmas\"}\n",
-    ),
-    (
-      "shop/data/settings.json",
-      "\{\"name\": \"Caf\\u00e9 shop\", \"lease\": \{\"ends\": \"2032-02-28\", \"rent\": 410.5, \"agent\": null}}\n",
-    ),
-    ("shop/data/unused.json", "not JSON\n"),
-  ]
-  expect run_on(files) == CommandResult { stdout }
-}
-
-test "the shop has CSV beside the script and above it" with scenarios {
-  till = """
-    import csv
-    from datetime import date, datetime
-
-    with open("rates.csv", newline="", encoding="utf-8-sig") as f:
-        RATES = \{int(row["year"]): float(row["rate"]) for row in csv.DictReader(f)}
-    print(RATES[date.today().year])
-
-    with open("permits.csv", newline="") as f:
-        rows = csv.reader(f, delimiter=";")
-        next(rows)
-        for name, ends in rows:
-            if date.today() > datetime.strptime(ends, "%d.%m.%Y").date():
-                print("no more", name)
-
-    """
-  stdout = """
-    Changes from 2027-01-09 to 2047-01-08
-      2029-01-01  shop/bin/till.py:6  table runs out, and raises KeyError: RATES[date.today().year]
-      2029-07-01  shop/bin/till.py:12  becomes true for good: date.today() > datetime.strptime(ends, "%d.%m.%Y").date()
-      2031-03-01  shop/bin/till.py:12  becomes true for good: date.today() > datetime.strptime(ends, "%d.%m.%Y").date()
-
-    Data files
-      read  shop/bin/permits.csv
-      read  shop/rates.csv
-
-    """
-  files: List<(Str, Str)> = [
-    ("shop/bin/till.py", till[..]),
-    ("shop/rates.csv", "\u{feff}year,rate\r\n2027,0.19\r\n2028,0.2\r\n"),
-    ("shop/bin/permits.csv", "name;ends\n\"beer; wine\";30.06.2029\ntobacco;28.02.2031\n"),
-    ("shop/permits.csv", "name;ends\nold copy;31.12.2027\n"),
-  ]
-  expect run_on(files) == CommandResult { stdout }
-}
-
-test "the shop has text, with a table that has run out" with scenarios {
-  door = """
-    import os
-    from datetime import date
-
-    CLOSED = set()
-    with open(os.path.join(os.path.dirname(__file__), "closed.txt")) as f:
-        for line in f:
-            line = line.strip()
-            if line and not line.startswith("#"):
-                CLOSED.add(date.fromisoformat(line.split()[0]))
-    if date.today() in CLOSED:
-        print("closed")
-    if date.today().isoformat() in open("deliveries.txt").read().splitlines():
-        print("open the hatch")
-
-    """
-  stdout = """
-    Changes from 2027-01-09 to 2047-01-08
-      2028-02-29  shop/door.py:12  table runs out: date.today().isoformat() in open("deliveries.txt").read().splitlines()
-
-    Already run out
-      2026-12-26  shop/door.py:10  table runs out: date.today() in CLOSED
-
-    Data files
-      read  shop/closed.txt
-      read  shop/deliveries.txt
-
-    """
-  files: List<(Str, Str)> = [
-    ("shop/door.py", door[..]),
-    (
-      "shop/closed.txt",
-      "# days off\r\n2025-12-25 Christmas\r\n\r\n2026-12-25 Christmas\r\n#2027-12-25\r\n",
-    ),
-    ("shop/deliveries.txt", "2027-03-01\n2027-09-01\n2028-02-28\n"),
-  ]
-  expect run_on(files) == CommandResult { stdout }
 }
 
 test "the shop has one file a year" with scenarios {
@@ -712,106 +407,6 @@ test "the shop has one file a year" with scenarios {
     ("shop/log_2027-01-09.txt", "started\n"),
   ]
   expect run_on(files) == CommandResult { stdout }
-}
-
-test "the shop has files that are missing or written" with scenarios {
-  door = """
-    import json
-    from datetime import date
-
-    today = date.today()
-    if today > date.fromisoformat(open("paid_until.txt").read().strip()):
-        print("unpaid")
-    if today.isoformat() > json.load(open("state.json"))["service"]:
-        print("service due")
-    if today.isoformat() in json.load(open("../outside.json")):
-        print("closed")
-    if today.isoformat() in json.load(open("local.json")):
-        print("closed")
-
-    """
-  sync = """
-    import os
-    import bank
-
-    with open("paid_until.txt", "w") as f:
-        f.write(bank.paid_until())
-    with open("state.tmp", "w") as f:
-        f.write(bank.state())
-    os.replace("state.tmp", "state.json")
-
-    """
-  stdout = """
-    No changes from 2027-01-09 to 2047-01-08
-
-    No date, as the clock is compared with unknown data
-      shop/door.py:5  possible: today > date.fromisoformat(open("paid_until.txt").read().strip())
-      shop/door.py:7  possible: today.isoformat() > json.load(open("state.json"))["service"]
-      shop/door.py:9  possible: today.isoformat() in json.load(open("../outside.json"))
-      shop/door.py:11  possible: today.isoformat() in json.load(open("local.json"))
-
-    Data files
-      missing  ../outside.json
-      missing  local.json
-      written  shop/paid_until.txt
-      written  shop/state.json
-
-    """
-  files: List<(Str, Str)> = [
-    ("shop/door.py", door[..]),
-    ("shop/sync.py", sync[..]),
-    ("shop/paid_until.txt", "2027-01-31\n"),
-    ("shop/state.json", "\{\"service\": \"2027-06-01\"}\n"),
-    ("outside.json", "[\"2027-12-25\"]\n"),
-  ]
-  expect run_on(files) == CommandResult { stdout }
-}
-
-test "the shop has a file that's broken" with scenarios {
-  door = """
-    import json
-    from datetime import date
-
-    today = date.today()
-    if today >= date(2030, 1, 1):
-        print("new hours")
-    if today.isoformat() in json.load(open("holidays.json")):
-        print("closed")
-
-    """
-  till = """
-    import json
-    from datetime import date
-
-    print(json.load(open("rates.json"))[str(date.today().year)])
-
-    """
-  stdout = """
-    Changes from 2027-01-09 to 2047-01-08
-      2029-01-01  shop/till.py:4  table runs out, and raises KeyError: json.load(open("rates.json"))[str(date.today().year)]
-      2030-01-01  shop/door.py:5  becomes true for good: today >= date(2030, 1, 1)
-
-    No date, as the clock is compared with unknown data
-      shop/door.py:7  possible: today.isoformat() in json.load(open("holidays.json"))
-
-    Data files
-      broken  shop/holidays.json
-      read    shop/rates.json
-
-    This calendar is incomplete, as not everything could be read.
-
-    """
-  files: List<(Str, Str)> = [
-    ("shop/door.py", door[..]),
-    ("shop/till.py", till[..]),
-    ("shop/holidays.json", "[\"2027-12-25\", \"2028-12-25\",]\n"),
-    ("shop/rates.json", "\{\"2027\": 0.19, \"2028\": 0.2}\n"),
-  ]
-  expect run_on(files) == CommandResult {
-    stdout,
-    exit_code: 1,
-    stderr: "expiry-calendar: shop/holidays.json: it isn't JSON\n",
-  }
 }
 
 test "the shop has a file with a fallback" with scenarios {
