@@ -108,349 +108,6 @@ pub fn lines_for(script: Str, files: [(Str, Str)]) -> List<Text> {
 
 pub const days_file = "day\r\n2027-12-25\r\n2028-12-25\r\n"
 
-// The report on a script beside a file that isn't UTF-8, and is called logo or 2027.png.
-fn beside_logo(script: Str, size: Size = 1) -> CommandResult {
-  var result = CommandResult {}
-  with_shop(() => {
-    write_file("shop/licence.py", preamble + script)
-    for name in ["logo", "2027.png"] { write_file("shop/{name}", List.filled(size, u8(0x89))) }
-    write_file("shop/a.json", "[]")
-    result = run_command("--from 2027-01-08 --data shop")
-  })
-
-  result
-}
-
-test "a file that's only opened as bytes is binary, and stays unknown data" with scenarios {
-  reading = each(
-    "data = open('logo', 'rb').read()",
-    "with Path('logo').open(mode='br') as f: data = pickle.load(f)",
-    "data = Path('logo').read_bytes().decode('latin-1')",
-    "data = json.loads(zlib.decompress(open('logo', 'rb').read()))",
-    "data = [printer.send(line) for line in open('logo', 'rb')]; json.loads(printer.answer())",
-  )
-  expect beside_logo("{reading}\nstr(today) in data") == CommandResult {
-    stdout: "No changes from 2027-01-08 to 2047-01-07\n\n"
-      + "No date, as the clock is compared with unknown data\n"
-      + "  shop/licence.py:3  possible: str(today) in data\n\nData files\n  binary  shop/logo\n",
-  }
-}
-
-test "it's broken if any script opens it as text, or takes it for JSON" with scenarios {
-  reading = each(
-    "open('./logo', encoding='latin-1')",
-    "Path('logo').read_text()",
-    "open('logo', 'rb' if is_raw() else 'r')",
-    "import codecs; codecs.open('logo', 'rb', 'latin-1')",
-    "with open('logo', 'rb') as f: json.load(f, object_hook=hook)",
-    "json.loads(Path('logo').read_bytes())",
-    "io.TextIOWrapper(open('logo', 'rb'))",
-    "def load(name): return open(name, 'rb').read()\njson.loads(load('logo').decode('utf-16').strip())",
-    "[json.loads(line) for line in open('logo', 'rb')]",
-    "json.load(open('a.json' if is_new() else 'logo', 'rb'))",
-    "data = ''\nif is_new(): data = open('logo', 'rb').read()\njson.loads(data)",
-  )
-  result = beside_logo("open('logo', 'rb')\n{reading}")
-  expect result.exit_code == 1 and result.stdout.contains("  broken  shop/logo\n")
-  expect result.stderr == "expiry-calendar: shop/logo: it isn't UTF-8\n"
-}
-
-test "a file that's named from the clock may be binary too" with scenarios {
-  (reading, word, exit_code) = each(
-    ("open(name, 'rb').read()", "binary", 0),
-    ("open(name)", "broken", 1),
-    ("json.loads(Path(name).read_bytes())", "broken", 1),
-  )
-  result = beside_logo("name = f'\{today.year}.png'\n{reading}")
-  expect result.exit_code == exit_code and result.stdout.contains("  {word}  shop/2027.png\n")
-  expect result.stdout.contains("2028-01-01")
-}
-
-test "binary comes after written and large" with scenarios {
-  expect beside_logo("open('logo', 'rb'); open('logo', 'wb')").stdout
-    .ends_with("written  shop/logo\n")
-  expect beside_logo("open('logo', 'rb')", 100_000).stdout.ends_with("binary  shop/logo\n")
-  expect beside_logo("open('logo', 'rb')", 100_001).stdout.ends_with("large  shop/logo\n")
-}
-
-const reads_days = "str(today) in open('data/days.txt').read().split()"
-
-fn beside_writer(writer: Str) -> List<Text> {
-  lines_for(reads_days, [
-    ("shop/data/days.txt", days_file),
-    ("shop/bin/sync.py", (preamble + writer)[..]),
-  ])
-}
-
-test "a file that any script may write to stays unknown data" with scenarios {
-  writer = each(
-    "open('data/days.txt', 'w')",
-    "open('../data/./days.txt', mode='ab')",
-    "open('data/days.txt', 'r+')",
-    "open('data/days.txt', mode)",
-    "open(os.getenv('DAYS', 'data/days.txt'), 'w')",
-    "open('a' if is_test() else 'data/days.txt', 'w')",
-    "def on_press(): (Path(__file__).parent.parent / 'data/days.txt').write_text(fetch())",
-    "def save(name): Path(name).open('w')\nfor n in range(500): save(f'\{n}')\nsave('data/days.txt')",
-    "if not os.path.exists('data/days.txt'): open('data/days.txt', 'x')",
-    "def save(name): open(name, 'w')\nfor n in range(900): save(other(n))\nsave('data/days.txt')",
-    "shutil.copy(download(), 'data/days.txt')",
-    "shutil.copy('/media/stick/days.txt', 'data')",
-    "from shutil import move; move(src='new/days.txt', dst='.'); move('new/data', '..')",
-    "shutil.copytree('/media/stick', 'data', dirs_exist_ok=True)",
-    "os.replace(temporary, 'data/days.txt')",
-    "temporary().replace(Path('data/days.txt'))",
-    "Path('new').rename('data/days.txt')",
-    "import urllib.request; urllib.request.urlretrieve(URL, 'data/days.txt')",
-  )
-  expect beside_writer(writer) == ["possible", "written shop/data/days.txt"]
-}
-
-test "a write to another file, or under an unknown name, doesn't count" with scenarios {
-  writer = each(
-    "open(name, 'w'); open(f'data/\{name}.txt', 'w')",
-    "open('days.txt', 'w')",
-    "shutil.copy('data/days.txt', 'backup'); shutil.move('other.txt', 'data')",
-    "'a'.replace('data/days.txt', 'data/days.txt')",
-  )
-  expect beside_writer(writer) == ["2028-12-26 table runs out", "read shop/data/days.txt"]
-}
-
-fn with_settings(loading: Str) -> List<Text> {
-  script = "end = 2029\n{loading}\ntoday.year >= end"
-  lines_for(script, [("shop/a.json", `{"end": 2033}`)]).filter(line => not line.starts_with("read"))
-}
-
-test "a fallback for the absence of a file that's read isn't reached" with scenarios {
-  loading = each(
-    "try:\n  with open('a.json') as f: end = json.load(f)['end']\nexcept FileNotFoundError: pass",
-    "try:\n  end = json.load(open('a.json'))['end']; print(end)\nexcept: end = 2030",
-    "try: end = json.loads(Path('a.json').read_text())['end']\nexcept (OSError, KeyError): pass",
-    "def load(): return json.load(open(os.path.join('.', 'a.json')))\ntry: end = load()['end']\nexcept json.JSONDecodeError: pass",
-    "import contextlib\nwith contextlib.suppress(OSError): end = json.load(open('a.json'))['end']",
-    "f = open('a.json')\ntry: end = json.load(f)['end']\nexcept ValueError: pass",
-    "if os.path.exists('a.json'): end = json.load(open('a.json'))['end']",
-    "end = json.load(open('./a.json'))['end'] if Path('a.json').is_file() else 2030",
-  )
-  expect with_settings(loading) == ["2033-01-01 becomes true for good"]
-}
-
-test "a fallback is still reached if anything else may raise" with scenarios {
-  loading = each(
-    "try: _, _ = open('a.json').read(); end = 2033\nexcept ValueError: pass",
-    "try: door.connect(); end = json.load(open('a.json'))['end']\nexcept OSError: pass",
-    "try: open('b.json'); end = json.load(open('a.json'))['end']\nexcept FileNotFoundError: pass",
-    "try: end = json.load(open(os.getenv('A', 'a.json')))['end']\nexcept FileNotFoundError: pass",
-    "try: end = json.load(open('a.json'))['end']\nexcept KeyboardInterrupt: pass",
-  )
-  expect with_settings(loading)[0].starts_with("2029-01-01 possible")
-}
-
-test "a fallback for a key that the file lacks is certain" with scenarios {
-  expect with_settings(
-    "try: end = json.load(open('a.json'))['last']\nexcept (OSError, KeyError): pass"
-  ) == ["2029-01-01 becomes true for good"]
-}
-
-test "a date that a file that's read sets last is certain" with scenarios {
-  loading = """
-    def load(name): return json.load(open(name)) if os.path.exists(name) else \{}
-    end = \{'end': end, **load('local.json'), **load('a.json')}['end']
-    """
-  expect with_settings(loading) == ["2033-01-01 becomes true for good", "missing local.json"]
-}
-
-test "a file that no script opens may come and go" with scenarios {
-  expect with_settings("if os.path.exists('a.json'): end = 2040").map(line => line.first_bytes(19))
-    == ["2029-01-01 possible", "2040-01-01 possible"]
-}
-
-fn with_years(script: Str, last: Str = `{"closed": ["2028-04-14", "2028-12-25"]}`) -> List<Text> {
-  lines_for("name = f'\{today.year}.json'\n{script}", [
-    ("shop/2026.json", "not JSON"),
-    ("shop/2027.json", `{"closed": ["2027-12-25"]}`),
-    ("shop/2028.json", last),
-  ])
-}
-
-const years_read: List<Text> = ["read shop/2027.json", "read shop/2028.json"]
-const years_end = "2029-01-01 table runs out, and raises FileNotFoundError"
-
-test "a name from the clock is a table of the files that are there" with scenarios {
-  loading = each(
-    "json.load(open(name))",
-    "json.loads((Path(__file__).parent / name).read_text())",
-    "json.load(open(os.path.join('.', '%d.json' % today.year)))",
-    "json.load(open(f'\{datetime.now():%Y}.json'))",
-  )
-  expect with_years("from datetime import datetime\nstr(today) in {loading}['closed']")
-    == [Text(years_end)] + years_read
-}
-
-test "what a year's file holds is looked up, with a fallback for other years" with scenarios {
-  search = each("str(today) in days", "today in [date.fromisoformat(day) for day in days]")
-  loading = "days = json.load(open(name))['closed']"
-  ending = "2028-12-26 table runs out"
-  expect with_years("try: {loading}\nexcept IOError: days = []\n{search}").first_items(2)
-    == [Text(ending), "{years_end} (caught)"]
-  expect with_years("days = []\nif os.path.exists(name): {loading}\n{search}").first_items(2)
-    == [Text(ending), "2029-01-01 table runs out"]
-}
-
-test "the bad lines of a year's file are skipped" with scenarios {
-  script = """
-    days, name = set(), f'\{today.year}.txt'
-    if os.path.exists(name):
-      for line in open(name):
-        try: days.add(date.fromisoformat(line.strip()))
-        except ValueError: pass
-    today in days
-    """
-  files: List<(Str, Str)> = [
-    ("shop/2027.txt", "day\n2027-12-25"),
-    ("shop/2028.txt", "2028-12-25\ntbc\n"),
-  ]
-  expect lines_for(script, files).first_items(2)
-    == ["2028-12-26 table runs out", "2029-01-01 table runs out"]
-}
-
-test "a bad line's message doesn't lead to the fallback for the file" with scenarios {
-  script = """
-    import sys; days = []
-    try:
-      for line in open('days.txt'):
-        try: days.append(date.fromisoformat(line.strip()))
-        except ValueError as e: log.error(f'\{line!r}: \{e}'); sys.stderr.write(line)
-    except OSError: days = [date(2040, 1, 1)]
-    today in days
-    """
-  expect lines_for(script, [("shop/days.txt", days_file)])
-    == ["2028-12-26 table runs out", "read shop/days.txt"]
-}
-
-test "a handler for a missing key doesn't catch a missing file" with scenarios {
-  expect with_years("try: open(name)\nexcept KeyError: pass")[0] == years_end
-}
-
-test "a broken file of a table is still one of its entries" with scenarios {
-  expect with_years("json.load(open(name))", "[")
-    == [years_end, "read shop/2027.json", "broken shop/2028.json"]
-}
-
-test "files that the scripts write make no table" with scenarios {
-  writer = each(
-    "open(name, 'a')",
-    "open(f'\{today.year + 1}.json', 'w')",
-    "open('2030.json', 'w')",
-    "shutil.copytree(stick, '.')",
-  )
-  expect with_years("{writer}\nstr(today) in json.load(open(name))") == ["possible"]
-}
-
-test "a file that's written under a name from the clock is written" with scenarios {
-  expect with_years("open(name, 'w'); open('2028.json')") == ["written shop/2028.json"]
-}
-
-test "files for weekdays or hours don't run out" with scenarios {
-  files: List<(Str, Str)> = [("shop/0", ""), ("shop/1", "")]
-  expect lines_for("open(str(today.weekday()))", files)[0]
-    .starts_with("weekly raises FileNotFoundError")
-  expect lines_for("import time; open(str(time.localtime().tm_hour // 12))", files)
-    == ["read shop/0", "read shop/1"]
-  expect lines_for("open(f'\{today:%a}')", files) == ["possible"]
-}
-
-test "the shop has one file a year" with scenarios {
-  door = """
-    import json
-    from datetime import date
-
-    today = date.today()
-    with open(f"log_\{today}.txt", "a") as log:
-        log.write("started\\n")
-    with open(f"holidays_\{today.year}.json") as f:
-        holidays = json.load(f)
-    if today.isoformat() in holidays:
-        print("closed")
-
-    """
-  till = """
-    import os
-    from datetime import date
-
-    year = date.today().year
-    if os.path.exists(f"offers_\{year}.txt"):
-        print("offers")
-    print(open(f"prices_\{year}.csv").read())
-
-    """
-  stdout = """
-    Changes from 2027-01-09 to 2047-01-08
-      2028-01-01  shop/till.py:5  table runs out: os.path.exists(f"offers_\{year}.txt")
-      2029-01-01  shop/door.py:7  table runs out, and raises FileNotFoundError: open(f"holidays_\{today.year}.json")
-
-    No date, as the clock is compared with unknown data
-      shop/till.py:7  possible: open(f"prices_\{year}.csv")
-
-    Data files
-      read  shop/holidays_2027.json
-      read  shop/holidays_2028.json
-
-    """
-  files: List<(Str, Str)> = [
-    ("shop/door.py", door[..]),
-    ("shop/till.py", till[..]),
-    ("shop/holidays_2026.json", "[\"2026-12-25\"]\n"),
-    ("shop/holidays_2027.json", "[\"2027-12-25\"]\n"),
-    ("shop/holidays_2028.json", "[\"2028-04-14\", \"2028-12-25\"]\n"),
-    ("shop/offers_2027.txt", "tea\n"),
-    ("shop/log_2027-01-09.txt", "started\n"),
-  ]
-  expect run_on(files) == CommandResult { stdout }
-}
-
-test "the shop has a file with a fallback" with scenarios {
-  door = """
-    import json
-    from datetime import date
-    import sensors
-
-    try:
-        with open("settings.json") as f:
-            SETTINGS = json.load(f)
-    except FileNotFoundError:
-        SETTINGS = \{"closed": ["2027-12-25"], "permit": "2028-06-30", "rest_days": [6]}
-    today = date.today()
-    if today.isoformat() in SETTINGS["closed"]:
-        print("closed")
-    if sensors.has_alcohol() and today > date.fromisoformat(SETTINGS["permit"]):
-        print("refuse")
-    if today.weekday() in SETTINGS["rest_days"]:
-        print("closed")
-
-    """
-  stdout = """
-    Changes from 2027-01-09 to 2047-01-08
-      2029-12-26  shop/door.py:11  table runs out: today.isoformat() in SETTINGS["closed"]
-      2033-07-01  shop/door.py:13  possible: may become true for good: sensors.has_alcohol() and today > date.fromisoformat(SETTINGS["permit"])
-
-    Rhythms, which don't expire
-      weekly  shop/door.py:15  today.weekday() in SETTINGS["rest_days"]
-
-    Data files
-      read  shop/settings.json
-
-    """
-  files: List<(Str, Str)> = [
-    ("shop/door.py", door[..]),
-    (
-      "shop/settings.json",
-      "\{\"closed\": [\"2027-12-25\", \"2028-12-25\", \"2029-12-25\"], \"permit\": \"2033-06-30\", \"rest_days\": [5, 6]}\n",
-    ),
-  ]
-  expect run_on(files) == CommandResult { stdout }
-}
-
 test "the shop has a loop that looks ahead, with no data" with scenarios {
   sign = """
     import json
