@@ -1,3 +1,5 @@
+import server/scenarios { CommandResult }
+import ../main { run_on }
 import ../report { findings }
 
 const ends = "2028-12-26 table runs out: today in T"
@@ -145,4 +147,113 @@ test "the rows of a table that the clock picks are guarded too" {
     today in T
     """
   expect findings(source) == [ends, "2029-01-01 table runs out: DAYS.get(today.year, [])"]
+}
+
+test "the shop has a loader that skips its file's bad lines" with scenarios {
+  script = """
+    from datetime import date
+
+    closed = set()
+    with open("closed.txt") as f:
+        for line in f:
+            try:
+                day = date.fromisoformat(line.strip())
+            except ValueError:
+                continue
+            closed.add(day)
+    if date.today() in closed:
+        print("locked")
+
+    """
+  stdout = """
+    Changes from 2027-01-09 to 2047-01-08
+      2028-12-26  shop/door.py:11  table runs out: date.today() in closed
+
+    Data files
+      read  shop/closed.txt
+
+    """
+  files: List<(Str, Str)> = [
+    ("shop/door.py", script[..]),
+    ("shop/closed.txt", "Days we are closed\n\n2026-12-25\n2027-12-25\n2028-12-25\n2029-02-29\n"),
+  ]
+  expect run_on(files) == CommandResult { stdout }
+}
+
+test "the shop has a loader that skips bad rows of CSV" with scenarios {
+  script = """
+    import csv
+    from datetime import date
+
+    RATES = \{}
+    with open("rates.csv") as f:
+        for row in csv.reader(f):
+            try:
+                RATES[int(row[0])] = float(row[1])
+            except ValueError:
+                print("skipped", row)
+    print(RATES[date.today().year])
+
+    """
+  stdout = """
+    Changes from 2027-01-09 to 2047-01-08
+      2029-01-01  shop/tax.py:11  table runs out, and raises KeyError: RATES[date.today().year]
+
+    Data files
+      read  shop/rates.csv
+
+    """
+  files: List<(Str, Str)> = [
+    ("shop/tax.py", script[..]),
+    ("shop/rates.csv", "year,rate\n2026,0.2\n2027,0.2\n2028,0.21\n2029,tbc\n"),
+  ]
+  expect run_on(files) == CommandResult { stdout }
+}
+
+test "the shop has a helper that gives None for a bad date" with scenarios {
+  script = """
+    from datetime import date, datetime
+
+    def parse(text):
+        try:
+            return datetime.strptime(text, "%d.%m.%Y").date()
+        except ValueError:
+            return None
+
+    STOCKTAKES = [parse(t) for t in ["30.06.2026", "30.06.2027", "30.06.2028", "31.06.2029"]]
+    if date.today() in STOCKTAKES:
+        print("locked")
+
+    """
+  stdout = """
+    Changes from 2027-01-09 to 2047-01-08
+      2028-07-01  shop/door.py:10  table runs out: date.today() in STOCKTAKES
+
+    """
+  files: List<(Str, Str)> = [("shop/door.py", script[..])]
+  expect run_on(files, "--from 2027-01-09 shop") == CommandResult { stdout }
+}
+
+test "the shop has a guarded row that's unknown data" with scenarios {
+  script = """
+    import os
+    from datetime import date
+
+    closed = set()
+    for text in ["2026-12-25", "2027-12-25", "tbc", os.environ["EXTRA_DAY"]]:
+        try:
+            closed.add(date.fromisoformat(text))
+        except ValueError:
+            pass
+    if date.today() in closed:
+        print("locked")
+
+    """
+  stdout = """
+    Changes from 2027-01-09 to 2047-01-08
+      2027-12-26  shop/door.py:10  possible: table runs out: date.today() in closed
+
+    """
+  files: List<(Str, Str)> = [("shop/door.py", script[..])]
+  expect run_on(files, "--from 2027-01-09 shop") == CommandResult { stdout }
 }

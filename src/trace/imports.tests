@@ -1,3 +1,5 @@
+import server/scenarios { CommandResult }
+import ../main { run_on }
 import ../report { findings_in, report_on }
 
 test "a table is followed from one script to another" {
@@ -86,4 +88,38 @@ test "a package's modules don't hide Python's from each other" {
     ("shop/door.py", "import datetime, common.days\ncommon.days.f(datetime.date.today().year)"),
   ])
   expect report.contains("2029-01-01") and not report.contains("possible")
+}
+
+test "a table in a package, or beside a folder called csv, is due" with scenarios {
+  prices = """
+    from datetime import date
+    from rates import RATES
+
+    print(RATES[date.today().year])
+    """
+  door = """
+    import csv
+    from datetime import date
+
+    with open("csv/closed.csv") as f:
+        CLOSED = \{row[0] for row in csv.reader(f)}
+    if date.today().isoformat() in CLOSED:
+        print("closed")
+    """
+  stdout = """
+    Changes from 2027-12-20 to 2028-01-18
+      2027-12-26  shop/door.py:6  table runs out: date.today().isoformat() in CLOSED
+      2028-01-01  shop/till.py:4  table runs out, and raises KeyError: RATES[date.today().year]
+
+    """
+  files: List<(Str, Str)> = [
+    ("shop/__init__.py", ""),
+    ("shop/rates.py", "RATES = \{2027: 1}\n"),
+    ("shop/till.py", prices),
+    ("shop/door.py", door),
+    ("shop/csv/closed.csv", "2026-12-25,Christmas\n2027-12-25,Christmas\n"),
+    ("shop/csv/clean.py", "print(\"cleaned\")\n"),
+  ]
+  expect run_on(files, "--from 2027-12-20 --data --due 30 shop")
+    == CommandResult { exit_code: 4, stdout }
 }

@@ -1,3 +1,5 @@
+import server/scenarios { CommandResult }
+import ../main { run_on }
 import ../report { findings }
 
 const holidays = "HOLIDAYS = [date(2027, 5, 1), date(2028, 2, 28), date(2027, 12, 25)]\n"
@@ -303,4 +305,34 @@ test "a loop that looks ahead lists each gap that raises once" {
   expect findings(
     "for n in range(2): \{2027: 1, 2028: 1, 2029: 2, 2031: 3, 2032: 3}[today.year + n]"
   ).map(line => line.first_bytes(10)) == ["2029-01-01", "2032-01-01"]
+}
+
+test "the shop has a loop that looks ahead, with no data" with scenarios {
+  sign = """
+    import json
+    from datetime import date, timedelta
+
+    WORKS_FROM, WORKS_TO = date(2029, 3, 1), date(2031, 3, 1)
+    for ahead in range(14):
+        day = date.today() + timedelta(days=ahead)
+        if WORKS_FROM <= day <= WORKS_TO:
+            print(day, "use the side door")
+    if date.today().isoformat() in json.load(open("holidays.json")):
+        print("closed")
+
+    """
+  stdout = """
+    Changes from 2027-01-09 to 2047-01-08
+      2029-02-16  shop/sign.py:7  becomes true through 2031-02-16: WORKS_FROM <= day <= WORKS_TO
+      2031-02-17  shop/sign.py:7  becomes false for good: WORKS_FROM <= day <= WORKS_TO
+
+    No date, as the clock is compared with unknown data
+      shop/sign.py:9  possible: date.today().isoformat() in json.load(open("holidays.json"))
+
+    """
+  files: List<(Str, Str)> = [
+    ("shop/sign.py", sign[..]),
+    ("shop/holidays.json", "[\"2027-12-25\"]\n"),
+  ]
+  expect run_on(files, "--from 2027-01-09 shop") == CommandResult { stdout }
 }

@@ -1,3 +1,5 @@
+import server/scenarios { CommandResult }
+import ../main { run_on }
 import ../report { findings }
 
 test "a default that unknown data may replace only gives a possible date" {
@@ -160,4 +162,128 @@ test "a default is possible if a branch picks the key, or has changed the dict b
   )
   expect findings("S = \{'end': 2029}\n{change}\ntoday.year > S['end']")
     == ["2030-01-01 possible: becomes true for good: today.year > S['end']"]
+}
+
+test "the shop has a default that a settings file may replace" with scenarios {
+  script = """
+    import json, os
+    from datetime import date
+
+    settings = \{"permit_ends": "2028-01-01"}
+    if os.path.exists("settings.json"):
+        with open("settings.json") as f:
+            settings.update(json.load(f))
+    if str(date.today()) >= settings["permit_ends"]:
+        print("no alcohol")
+
+    """
+  stdout = """
+    Changes from 2027-01-09 to 2047-01-08
+      2028-01-01  shop/permit.py:8  possible: becomes true for good: str(date.today()) >= settings["permit_ends"]
+
+    """
+  files: List<(Str, Str)> = [
+    ("shop/permit.py", script[..]),
+    ("shop/settings.json", "\{\"permit_ends\": \"2029-03-01\"}\n"),
+  ]
+  expect run_on(files, "--from 2027-01-09 shop") == CommandResult { stdout }
+}
+
+test "the shop has a helper that may give the plain defaults" with scenarios {
+  script = """
+    import json
+    from datetime import date
+
+    DEFAULTS = \{"offer_ends": "2028-02-29"}
+
+    def load():
+        try:
+            with open("settings.json") as f:
+                return \{**DEFAULTS, **json.load(f)}
+        except FileNotFoundError:
+            return DEFAULTS
+
+    today = date.today().isoformat()
+    if today <= load()["offer_ends"]:
+        print("offer")
+    if today > DEFAULTS["offer_ends"]:
+        print("the default is stale")
+
+    """
+  stdout = """
+    Changes from 2027-01-09 to 2047-01-08
+      2028-03-01  shop/till.py:14  possible: becomes false for good: today <= load()["offer_ends"]
+      2028-03-01  shop/till.py:16  becomes true for good: today > DEFAULTS["offer_ends"]
+
+    """
+  files: List<(Str, Str)> = [("shop/till.py", script[..])]
+  expect run_on(files, "--from 2027-01-09 shop") == CommandResult { stdout }
+}
+
+test "the shop has a helper that merges a file that's read" with scenarios {
+  script = """
+    import json
+    from datetime import date
+
+    DEFAULTS = \{"offer_ends": "2028-02-29"}
+
+    def load():
+        try:
+            with open("settings.json") as f:
+                return \{**DEFAULTS, **json.load(f)}
+        except FileNotFoundError:
+            return DEFAULTS
+
+    today = date.today().isoformat()
+    if today <= load()["offer_ends"]:
+        print("offer")
+    if today > DEFAULTS["offer_ends"]:
+        print("the default is stale")
+
+    """
+  stdout = """
+    Changes from 2027-01-09 to 2047-01-08
+      2028-03-01  shop/till.py:16  becomes true for good: today > DEFAULTS["offer_ends"]
+      2030-07-01  shop/till.py:14  becomes false for good: today <= load()["offer_ends"]
+
+    Data files
+      read  shop/settings.json
+
+    """
+  files: List<(Str, Str)> = [
+    ("shop/till.py", script[..]),
+    ("shop/settings.json", "\{\"offer_ends\": \"2030-06-30\"}\n"),
+  ]
+  expect run_on(files) == CommandResult { stdout }
+}
+
+test "the shop copies its settings from a file that's read and one that's missing" with scenarios {
+  script = """
+    import json, os
+    from datetime import date
+
+    settings = \{"permit_ends": "2028-01-01"}
+    for name in ("settings.json", "local.json"):
+        if os.path.exists(name):
+            with open(name) as f:
+                for key, value in json.load(f).items():
+                    settings[key] = value
+    if str(date.today()) >= settings["permit_ends"]:
+        print("no alcohol")
+
+    """
+  stdout = """
+    Changes from 2027-01-09 to 2047-01-08
+      2029-03-01  shop/permit.py:10  possible: becomes true for good: str(date.today()) >= settings["permit_ends"]
+
+    Data files
+      missing  local.json
+      read     shop/settings.json
+
+    """
+  files: List<(Str, Str)> = [
+    ("shop/permit.py", script[..]),
+    ("shop/settings.json", "\{\"permit_ends\": \"2029-03-01\"}\n"),
+  ]
+  expect run_on(files) == CommandResult { stdout }
 }

@@ -1,6 +1,6 @@
 // What a script does in case a data file isn't there, or lacks something.
 import server/scenarios { CommandResult }
-import ../main { days_file, lines_for, run_on }
+import ./main { days_file, lines_for, run_on }
 
 fn with_settings(loading: Str) -> List<Text> {
   script = "end = 2029\n{loading}\ntoday.year >= end"
