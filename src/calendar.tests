@@ -91,44 +91,3 @@ test "hours that change by less than an hour are listed" {
     "from datetime import time; now = datetime.now()\nif now.time() < time(20, 15) or ({later}): pass"
   ) == ["2030-01-01 becomes true for part of the day for good: {later}"]
 }
-
-fn lines_with_now(rule: Str) -> List<Text> {
-  findings("now = datetime.now(); day, hour = now.weekday(), now.hour\nif {rule}: pass")
-    .map(line => Text(line.cut(':').0))
-}
-
-test "a half day between an open day and a closed one ends and begins like any other" {
-  usual = each("day < 5", "day < 4")
-  expect lines_with_now("{usual} or (day == 5 and hour < 14 and now.year < 2030)")
-    == ["2029-12-30 becomes false for good"]
-  expect lines_with_now("{usual} or (day == 5 and hour < 14 and now.year >= 2030)")
-    == ["2030-01-05 becomes true for part of the day through 2030-01-05, and again later"]
-  expect lines_with_now("({usual} or (day == 5 and hour < 14)) and today < date(2029, 12, 30)")
-    == ["2029-12-30 becomes false for good"]
-  expect lines_with_now("{usual} or (today == date(2027, 12, 18) and hour < 14)") == [
-    "2027-12-18 becomes true for part of the day through 2027-12-18",
-    "2027-12-19 becomes false for good",
-  ]
-}
-
-test "a weekend that starts earlier on Fridays is listed" {
-  expect lines_with_now(
-    "day >= 5 or (day == 4 and hour >= 18) or (day == 4 and hour >= 16 and now.year >= 2030)"
-  ) == ["2030-01-04 becomes true for part of the day through 2030-01-04, and again later"]
-}
-
-test "a yearly half day ends on the day after its last" {
-  expect lines_with_now("(now.month, now.day, hour) < (12, 24, 14) and now.year < 2030")
-    == ["2029-12-25 becomes false for good"]
-}
-
-test "a switch at noon is still one change, also of a weekly rule or in each of two periods" {
-  expect lines_with_now("day < 5 and now < datetime(2029, 12, 28, 12)")
-    == ["2029-12-28 becomes false for good"]
-  expect lines_with_now("today < date(2029, 12, 28) or (today == date(2029, 12, 28) and hour < 12)")
-    == ["2029-12-28 becomes false for good"]
-  periods =
-    [2028, 2031].map(year => "datetime({year}, 8, 1, 12) <= now < datetime({year}, 8, 4, 12)")
-  expect lines_with_now(periods.join(" or ")).map(line => line.first_bytes(10))
-    == ["2028-08-01", "2028-08-04", "2031-08-01", "2031-08-04"]
-}

@@ -21,6 +21,11 @@ pub fn findings(source: Str) -> List<Text> {
   })
 }
 
+// The dated lines, without their quotes.
+pub fn changes(source: Str) -> List<Text> {
+  findings(source).filter(line => line[0].is_digit()).map(line => Text(line.cut_last(':').0))
+}
+
 test "changes come in order of date, and rhythms apart from them" {
   source = """
     import datetime, time
