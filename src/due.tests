@@ -163,3 +163,18 @@ test "an incomplete calendar says so, whether or not anything is due" with scena
     stderr: "expiry-calendar: {problem}\n",
   }
 }
+
+test "a script that doesn't parse makes a calendar incomplete, though nothing is due"
+    with scenarios {
+  script = """
+    from datetime import date, datetime, timedelta
+    if date.today() >= date(2030, 1, 1):
+        print("closed")
+    """
+  files: List<(Str, Str)> = [("shop/door.py", script), ("shop/till.py", "if today >\n")]
+  expect run_on(files, "--from 2027-01-09 --due 30 shop") == CommandResult {
+    exit_code: 1,
+    stdout: "This calendar is incomplete, as not everything could be read.\n",
+    stderr: "expiry-calendar: shop/till.py:1: invalid syntax\n",
+  }
+}

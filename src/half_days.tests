@@ -87,3 +87,17 @@ test "one special Saturday is due" with scenarios {
   expect run_on([("shop/door.py", door)], "--from 2027-12-01 --due 30 shop")
     == CommandResult { exit_code: 4, stdout }
 }
+
+test "a switch at noon on a leap day is listed on that day" with scenarios {
+  script = """
+    from datetime import date, datetime, timedelta
+    if datetime.now() >= datetime(2028, 2, 29, 12):
+        print("new lock")
+    """
+  stdout = """
+    Changes from 2027-01-09 to 2047-01-08
+      2028-02-29  shop/door.py:2  becomes true for good: datetime.now() >= datetime(2028, 2, 29, 12)
+
+    """
+  expect run_on([("shop/door.py", script)], "--from 2027-01-09 shop") == CommandResult { stdout }
+}

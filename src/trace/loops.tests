@@ -336,3 +336,20 @@ test "the shop has a loop that looks ahead, with no data" with scenarios {
   ]
   expect run_on(files, "--from 2027-01-09 shop") == CommandResult { stdout }
 }
+
+test "a loop searches a table that's joined from a spread list and a tuple" with scenarios {
+  script = """
+    from datetime import date, datetime, timedelta
+    EASTER = [date(2027, 3, 26), date(2028, 4, 14)]
+    WORKS = (date(2028, 8, 1),)
+    for day in [*EASTER] + list(WORKS):
+        if day == date.today():
+            print("closed")
+    """
+  stdout = """
+    Changes from 2027-01-09 to 2047-01-08
+      2028-08-02  shop/door.py:5  table runs out: day == date.today()
+
+    """
+  expect run_on([("shop/door.py", script)], "--from 2027-01-09 shop") == CommandResult { stdout }
+}

@@ -122,3 +122,26 @@ test "each region's holidays in a file run out" with scenarios {
   ]
   expect run_on(files) == CommandResult { stdout }
 }
+
+test "the earliest deadline that branches pick lasts until the latest" with scenarios {
+  script = """
+    from datetime import date, datetime, timedelta
+    import scanner
+    if scanner.is_guest():
+        end = date(2028, 1, 1)
+    elif scanner.is_member():
+        end = date(2030, 1, 1)
+    else:
+        end = date(2032, 1, 1)
+    if date.today() >= end:
+        print("expired")
+    """
+  stdout = """
+    Changes from 2027-01-09 to 2047-01-08
+      2028-01-01  shop/permit.py:9  possible: may become true through 2031-12-31: date.today() >= end
+      2030-01-01  shop/permit.py:9  possible: becomes true for good: date.today() >= end
+      2032-01-01  shop/permit.py:9  possible: becomes true for good: date.today() >= end
+
+    """
+  expect run_on([("shop/permit.py", script)], "--from 2027-01-09 shop") == CommandResult { stdout }
+}

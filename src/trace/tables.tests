@@ -1,3 +1,5 @@
+import server/scenarios { CommandResult }
+import ../main { run_on }
 import ../report { findings, report_on }
 
 const holidays = "HOLIDAYS = \{date(2027, 12, 25), date(2028, 2, 28), date(2027, 5, 1)}\n"
@@ -92,4 +94,20 @@ test "a table that unknown data picks possibly runs out" {
 test "a condition that comes to raise isn't called a rhythm" {
   expect findings("T = \{2027: [1]}; closed = today.weekday() == 6 or today.day in T[today.year]")
     == ["2028-01-01 table runs out, and raises KeyError: T[today.year]"]
+}
+
+test "a yearly table is listed where it begins, skips a year and runs out" with scenarios {
+  script = """
+    from datetime import date, datetime, timedelta
+    RATES = \{2028: 19, 2029: 19, 2031: 21}
+    print(RATES.get(date.today().year, 0))
+    """
+  stdout = """
+    Changes from 2027-01-09 to 2047-01-08
+      2028-01-01  shop/till.py:3  table begins: RATES.get(date.today().year, 0)
+      2030-01-01  shop/till.py:3  table has no entry through 2030-12-31: RATES.get(date.today().year, 0)
+      2032-01-01  shop/till.py:3  table runs out: RATES.get(date.today().year, 0)
+
+    """
+  expect run_on([("shop/till.py", script)], "--from 2027-01-09 shop") == CommandResult { stdout }
 }
