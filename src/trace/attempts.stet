@@ -9,7 +9,7 @@ type Stage {
   after: Writes,
   first_site: SiteId,
   end_site: SiteId,
-  has_mishap: Bool,
+  has_unknown_step: Bool,
   has_risk: Bool,
   opens_file: Bool,
   raises: TermId,  // Whether a `raise` in it has run.
@@ -50,12 +50,12 @@ fn Tracer.run_attempt(
   var uncaught = Writes()
   if not last.is_empty() and not catches_all {
     uncaught =
-      @when_raised(stages, stages.map(stage => if stage.has_mishap { unknown } else { no }))
+      @when_raised(stages, stages.map(stage => if stage.has_unknown_step { unknown } else { no }))
   }
 
-  sure_raises = @sure_raises
+  fatal_calls = @tally.fatal_calls
   @run_handlers(handlers, otherwise, risks)
-  if thrown is not none and @has_ended_load(sure_raises) { @loaders.unguarded.add(attempt.id) }
+  if thrown is not none and @has_ended_load(fatal_calls) { @loaders.unguarded.add(attempt.id) }
   if not last.is_empty() {
     passing = @take_thrown()
     @run_finally(last, uncaught)
@@ -65,7 +65,7 @@ fn Tracer.run_attempt(
 
 // Raises again what no handler of this `try` has caught.
 fn Tracer.pass_on(edit self, exception: Exception) {
-  if not @throw(exception, @tally()) { @set_exit(:raises, yes) }
+  if not @throw(exception, @tally.failures) { @set_exit(:raises, yes) }
 }
 
 // `finally` runs however the rest ended. So it may see the `uncaught` values, which an exception
@@ -111,7 +111,7 @@ fn Tracer.stage(edit self, run: fn(edit Tracer)) -> Stage {
   innermost = @attempts.size - 1
   mark = if @attempts[innermost].is_in_row { @light_mark() } else { @mark() }
   @attempts[innermost].stage_start = mark.next_term
-  tally = @tally()
+  (tally, first_site) = (@tally, @sites.size)
   run(edit self)
   thrown = @take_thrown()
   var before = Map<Slot, TermId?>(), after = Writes()
@@ -125,11 +125,11 @@ fn Tracer.stage(edit self, run: fn(edit Tracer)) -> Stage {
     start: mark,
     before,
     after,
-    first_site: tally.sites,
+    first_site,
     end_site: @sites.size,
-    has_mishap: @mishaps > tally.mishaps,
-    has_risk: @risks > tally.risks,
-    opens_file: @openings > tally.openings,
+    has_unknown_step: @tally.failures.unknown_steps > tally.failures.unknown_steps,
+    has_risk: @tally.failures.risks > tally.failures.risks,
+    opens_file: @tally.file_reads > tally.file_reads,
     raises: @exit(:raises),
     thrown,
   }
@@ -212,7 +212,7 @@ fn Tracer.causes(edit self, handler: Catch, risks: Risks) -> List<TermId> {
   // A handler for a missing entry is taken to be there for the lookups, and not for a `print`.
   is_for_lookups = not handler.exceptions.is_empty()
     and handler.exceptions.all(name => name is "KeyError" | "IndexError" | "LookupError")
-  has_suspect = risks.stages.any(stage => stage.has_mishap)
+  has_suspect = risks.stages.any(stage => stage.has_unknown_step)
   has_other_causes = (caught.is_empty() and risks.stages.all(stage => stage.raises == no))
     or (has_suspect and not is_for_lookups)
 
@@ -229,39 +229,9 @@ fn Tracer.causes(edit self, handler: Catch, risks: Risks) -> List<TermId> {
     } else if risks.are_all_seen or risks.thrown is not none {
       has_other_causes and stage.has_risk
     } else {
-      has_other_causes and (stage.has_mishap or not has_suspect)
+      has_other_causes and (stage.has_unknown_step or not has_suspect)
     }
 
     if is_suspect { @terms.either(test, unknown) } else { test }
   })
-}
-
-// Whether an expression may have raised. It's asked in a `try` that opens a file or guards a row.
-fn Tracer.is_risk(self, expression: syntax.Form, result: TermId) -> Bool {
-  if @dotted_names.has(result) or @streams.has(result) { return false }
-  may_raise = match expression {
-    :call(call) => not @is_printing(call)
-      and @callee_name(call) is not ("append" | "setdefault" | "title" | "capitalize" | "casefold")
-    :attribute(_, _) | :calculate(_, _, _) | :other(_) => not @context.is_printing
-    :subscript(_, _) | :module(_, _) => true
-    else => false
-  }
-
-  may_raise
-    and (@terms.is_unknown(result)
-      or @terms.value(result)?.alternatives().any(one => one is :raised(_)) == true)
-}
-
-fn Tracer.is_printing(self, call: Call) -> Bool {
-  syntax = @syntax()
-  if syntax.expression(call.callee).form is :attribute(owner, "write") {
-    return syntax.expression(owner).form is :attribute(_, "stdout" | "stderr")
-  }
-
-  @callee_name(call) is "print" | "debug" | "info" | "warning" | "warn" | "error" | "exception"
-}
-
-fn Tracer.callee_name(self, call: Call) -> Str {
-  form = @scripts[@script()].syntax.expression(call.callee).form
-  if form is :variable(name) | :attribute(_, name) { name } else { "" }
 }

@@ -25,26 +25,13 @@ type Attempt {
   is_guard: Bool,
   is_in_row: Bool,
   start: Tally,
+  first_site: SiteId,
   first_term: TermId,
   stage_start: TermId,  // The first term of its latest stage.
 }
 
-// The tracer's counts at some point.
-type Tally { mishaps: Int, risks: Int, openings: Int, conversions: Int, doubts: Int, sites: Size }
-
 // An exception that's on its way, with the state in which it was raised.
-type Thrown { exception: Exception, mark: Mark, tally: Tally }
-
-fn Tracer.tally(self) -> Tally {
-  Tally {
-    mishaps: @mishaps,
-    risks: @risks,
-    openings: @openings,
-    conversions: @conversions,
-    doubts: @doubts,
-    sites: @sites.size,
-  }
-}
+type Thrown { exception: Exception, mark: Mark, failures: Failures }
 
 fn Tracer.begin_attempt(edit self, statement: StatementId, handlers: [Handler]) {
   id = (@script(), statement)
@@ -55,7 +42,8 @@ fn Tracer.begin_attempt(edit self, statement: StatementId, handlers: [Handler]) 
     handlers: handlers.map(handler => Catch { exceptions: handler.exceptions }),
     is_guard: (is_in_row or @scopes[@context.scope].is_call) and not @loaders.unguarded.has(id),
     is_in_row,
-    start: @tally(),
+    start: @tally,
+    first_site: @sites.size,
     first_term: @terms.next_id(),
     stage_start: @terms.next_id(),
   })
@@ -69,22 +57,22 @@ fn Tracer.end_attempt(edit self) -> Attempt {
 }
 
 // Raises an exception, if it surely gets to a guard that catches it. Returns whether it does.
-// `tally` is from before the step that raises, which is then no longer a risk.
-fn Tracer.throw(edit self, exception: Exception, tally: Tally) -> Bool {
+// `failures` is from before the step that raises, which is then no longer a risk.
+fn Tracer.throw(edit self, exception: Exception, failures: Failures) -> Bool {
   if @thrown is not none { return true }
   catcher = @attempts.last_items(@context.sure_attempts)
     .last_where(attempt => attempt.handlers.any(handler => handler.catches(exception)))
   if catcher?.is_guard != true { return false }
   @useful_steps += 1
-  @thrown = Thrown { exception, mark: @light_mark(), tally }
+  @thrown = Thrown { exception, mark: @light_mark(), failures }
   true
 }
 
 // Stops the exception that's on its way, and takes back what the rest of its statement did.
 fn Tracer.take_thrown(edit self) -> Exception? {
-  Thrown { exception, mark, tally } = try @thrown.take()
+  Thrown { exception, mark, failures } = try @thrown.take()
   _ = @store.rewind(mark)
-  (@mishaps, @risks, @doubts) = (tally.mishaps, tally.risks, tally.doubts)
+  @tally.failures = failures
   exception
 }
 
@@ -100,7 +88,7 @@ fn Tracer.watch_operands(edit self, operation: Operation, operands: [TermId], re
     }
 
     // What can raise on the clock has a site, unless it reads a text.
-    if is_conversion and operation is :date_function(_) { @doubts += 1 }
+    if is_conversion and operation is :date_function(_) { @count_doubt() }
     return
   }
 
@@ -115,15 +103,15 @@ fn Tracer.watch_operands(edit self, operation: Operation, operands: [TermId], re
   }
 
   if raised is some(exception) {
-    if is_sure and @throw(exception, @tally()) { return }
-    @doubts += 1
+    if is_sure and @throw(exception, @tally.failures) { return }
+    @count_doubt()
     for attempt in @attempts.last_items(@context.sure_attempts) {
       if is_sure and attempt.is_guard { @loaders.unguarded.add(attempt.id) }
     }
   } else if not is_sure and @context.row_loop?.is_guess != true {
-    @doubts += 1
+    @count_doubt()
   } else if is_conversion and values[0] is :text(_) {
-    @conversions += 1
+    @tally.good_texts += 1
     @useful_steps += 1
   }
 }
@@ -150,8 +138,9 @@ fn Tracer.watch_cell(edit self, row: TermId, key: TermId) {
 
 // Unknown code in the `try` may have filled what looks too short.
 fn Tracer.throw_for_shape(edit self, exception: Exception) -> Bool {
-  @attempts.last_items(@context.sure_attempts).all(attempt => attempt.start.risks == @risks)
-    and @throw(exception, @tally())
+  @attempts.last_items(@context.sure_attempts)
+      .all(attempt => attempt.start.failures.risks == @tally.failures.risks)
+    and @throw(exception, @tally.failures)
 }
 
 // Taking a row apart raises unless it has as many cells as there are targets.
@@ -160,16 +149,17 @@ fn Tracer.watch_unpacking(edit self, row: TermId, least: Int, has_rest: Bool) {
   if row < attempt.first_term and not @is_of_row(row) { return }
   some(:collection(cells)) = @terms.value(row) else return
   fits = cells.has_more or cells.items.size == least or (has_rest and cells.items.size > least)
-  if not fits and (@terms.is_guess(row) or not @throw_for_shape(:value_error)) { @doubts += 1 }
+  if not fits and (@terms.is_guess(row) or not @throw_for_shape(:value_error)) { @count_doubt() }
 }
 
 // `raise ValueError(...)`, or a plain `raise` in a bad row's handler. Returns whether it's thrown.
-fn Tracer.raise(edit self, source: ExpressionId, tally: Tally) -> Bool {
+fn Tracer.raise(edit self, source: ExpressionId, failures: Failures) -> Bool {
   syntax = @syntax()
   :other(parts) = syntax.expression(source).form else return false
-  given = parts.first() else return @context.handled is some(exception) and @throw(exception, tally)
+  given =
+    parts.first() else return @context.handled is some(exception) and @throw(exception, failures)
   class = if syntax.expression(given).form is :call(call) { call.callee } else { given }
-  syntax.expression(class).form is :variable("ValueError") and @throw(:value_error, tally)
+  syntax.expression(class).form is :variable("ValueError") and @throw(:value_error, failures)
 }
 
 // Begins a loop over a table, and returns its rows if they're known. A `try` around it is for the
@@ -178,8 +168,9 @@ fn Tracer.enter_rows(edit self, span: Span, table: TermId) -> List<Row>? {
   (place, start) = (Place { script: @script(), span }, @terms.next_id())
   picked = if @loaders.picked.has(place) { @picked_rows(@unread(table)) } else { none }
   rows = try (picked else @rows(table))
-  is_part =
-    @is_of_row(table) and @attempts.last() is some(attempt) and attempt.start.openings == @openings
+  is_part = @is_of_row(table)
+    and @attempts.last() is some(attempt)
+    and attempt.start.file_reads == @tally.file_reads
   if not is_part { @context.sure_attempts = 0 }
   whole = @streams.get(table) else table
   @context.row_loop = RowLoop {
@@ -225,15 +216,15 @@ fn Tracer.leave_rows(edit self, outer: Context) {
 
 // Whether all that may have raised in a guard's body is counted among the risks.
 fn Tracer.has_seen_all(self, attempt: Attempt) -> Bool {
-  is_for_text = @conversions > attempt.start.conversions
+  is_for_text = @tally.good_texts > attempt.start.good_texts
     or (attempt.is_in_row and attempt.handlers.any(handler => handler.exceptions.has("ValueError")))
-  attempt.is_guard and is_for_text and @doubts == attempt.start.doubts
+  attempt.is_guard and is_for_text and @tally.failures.doubts == attempt.start.failures.doubts
 }
 
 // Whether the handler that a bad row has just been through leaves the loop, or the script.
-fn Tracer.has_ended_load(self, sure_raises: Int) -> Bool {
+fn Tracer.has_ended_load(self, fatal_calls: Int) -> Bool {
   @exit(:raises) == yes
-    or @sure_raises > sure_raises
+    or @tally.fatal_calls > fatal_calls
     or (@context.row_loop?.scope == @context.scope
       and (@exit(:breaks) == yes or @exit(:returns) == yes))
 }
@@ -245,7 +236,7 @@ fn Tracer.may_go_back_to(self, table: TermId) -> Bool {
 }
 
 fn Tracer.may_have_raised(self, attempt: Attempt) -> Bool {
-  @risks > attempt.start.risks
-    or @doubts > attempt.start.doubts
-    or @sites.size > attempt.start.sites
+  @tally.failures.risks > attempt.start.failures.risks
+    or @tally.failures.doubts > attempt.start.failures.doubts
+    or @sites.size > attempt.first_site
 }

@@ -30,6 +30,15 @@ test "a good row doesn't reach the handler, whatever that does" {
   expect loading("'2028-01-01'", guarded(handler)) == [ends]
 }
 
+test "storing a row or tidying its text is no risk, but other unknown code is" {
+  harmless =
+    each("log.append(x)", "log.setdefault(x)", "x.title()", "x.capitalize()", "x.casefold()")
+  body = "try: T.append(date.fromisoformat(x)); STEP\nexcept ValueError: T.append(date(2040, 1, 1))"
+  expect loading("'2028-01-01'", body.replace("STEP", harmless)) == [ends]
+  expect loading("'2028-01-01'", body.replace("STEP", "log.send(x)"))
+    .all(line => line.contains("possible"))
+}
+
 test "nothing after the bad step is run, but what came before it stays" {
   source = """
     T = []

@@ -166,7 +166,7 @@ fn Tracer.edited(edit self, table: TermId, method: Str, arguments: [TermId]) -> 
     return if @terms.is_guess(table) { @terms.guess(changed) } else { changed }
   }
 
-  @doubts += 1
+  @count_doubt()
   @terms.guess(table)
 }
 

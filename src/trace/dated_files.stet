@@ -87,7 +87,7 @@ fn Tracer.look_up_file(edit self, span: Span, path: TermId, access: Access) -> (
 
   @watch_caps(span, table, name, is_there)
   for at, text in files.values {
-    if text == :unknown and @is_shown(files.items[at]) { @risks += 1 }
+    if text == :unknown and @is_shown(files.items[at]) { @count_risk() }
   }
 
   (is_there, @terms.apply(:subscript, [table, name]))

@@ -78,14 +78,15 @@ fn Tracer.special_method(self, instance: TermId, name: Str) -> Closure? {
 fn Tracer.call_decorated(edit self, id: DecorationId, arguments: Arguments) -> TermId {
   Decoration { span, inner, wrapper, .. } = copy @decorations[id]
   @decorations[id].is_called = true
-  (mishaps, first_handoff) = (@mishaps, @handoffs.size)
+  (unknown_steps, first_handoff) = (@tally.failures.unknown_steps, @handoffs.size)
   @unwrappings.push(Unwrapping { inner, unrolled_loop: @context.unrolled_loop })
   result = @call(span, wrapper, arguments)
   some((passed, answer)) = (@unwrappings.pop() else panic("it was pushed above")).latest else {
     // Unknown code in the wrapper is taken to make the call. If there's none, the call does
     // nothing.
     @drop_handoffs(first_handoff, inner, arguments)
-    direct = @call_if(if @mishaps > mishaps { yes } else { no }, span, inner, arguments)
+    has_unknown_code = @tally.failures.unknown_steps > unknown_steps
+    direct = @call_if(if has_unknown_code { yes } else { no }, span, inner, arguments)
     return if @terms.is_unknown(result) { direct } else { result }
   }
 

@@ -61,13 +61,7 @@ fn Tracer.follow(edit self, id: ExpressionId) -> TermId {
   }
 
   if @thrown is not none { return unknown }
-  if @terms.is_unknown(result)
-      and expression.form is :call(_) | :subscript(_, _) | :attribute(_, _) | :module(_, _) {
-    @mishaps += 1
-  }
-
-  if @is_risk(expression.form, result) { @risks += 1 }
-
+  @count_expression(expression.form, result)
   result
 }
 

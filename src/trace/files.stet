@@ -133,8 +133,8 @@ fn Tracer.open(edit self, span: Span, arguments: Arguments) -> TermId? {
 
   keeps_ends = letters.has('b') or @terms.value(@argument(arguments, 5, "newline")) == :text("")
   stream = @contents(span, name).map(text => {
-    @openings += 1
-    if @terms.get(text).is_uncertain { @risks += 1 }
+    @tally.file_reads += 1
+    if @terms.get(text).is_uncertain { @count_risk() }
     @new_stream(@terms.apply(:builtin(:file_lines), [text, @terms.constant(:bool(keeps_ends))]))
   })
 
@@ -209,7 +209,7 @@ fn Tracer.load_json(edit self, text: TermId, arguments: Arguments) -> TermId? {
     if one is :text(source) and formats.from_json(source) is none { @blame(source) }
   }
 
-  @openings += 1
+  @tally.file_reads += 1
 
   // A hook may make anything of it.
   if arguments.has_keywords() { none } else { @terms.apply(:builtin(:from_json), [text]) }

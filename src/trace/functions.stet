@@ -150,12 +150,7 @@ fn Tracer.run_function(edit self, closure: Closure, arguments: Arguments) -> Ter
 
   timeouts = @terms.timeouts
   @run_block(function.body)
-  if @exit(:raises) == yes { @sure_raises += 1 }
-  if @exit(:raises) != no {
-    @mishaps += 1
-    @risks += 1
-  }
-
+  if @exit(:raises) != no { @count_raise(is_sure: @exit(:raises) == yes) }
   @context = outer
   _ = @calls.pop()
   if function.is_generator {

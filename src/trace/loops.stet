@@ -403,7 +403,7 @@ fn Tracer.unpack(edit self, targets: [ExpressionId], value: TermId) {
   }
 
   rows = @rows(value)
-  if rows?.size != targets.size { @risks += 1 }
+  if rows?.size != targets.size { @count_risk() }
   for at, target in targets {
     item = match rows {
       some(known) if known.size == targets.size and known[at].is_present == yes => known[at].item

@@ -59,9 +59,9 @@ fn Tracer.run(edit self, id: StatementId) {
     }
     :attempt(body, handlers, otherwise, last) => @run_attempt(id, body, handlers, otherwise, last)
     :leave(exit, source) => {
-      tally = @tally()
+      failures = @tally.failures
       value = @follow(source)
-      if exit == :raises and @raise(source, tally) { return }
+      if exit == :raises and @raise(source, failures) { return }
       if exit == :returns { @store.set(:result(@context.scope), value) }
       @set_exit(exit, yes)
     }

@@ -30,6 +30,7 @@ part spreads
 part statements
 part streams
 part tables
+part tally
 part threads
 part timeouts
 part writes
@@ -162,12 +163,7 @@ type Tracer {
   unrolled_loops: Size = 0,
   routes: Map<(Size, Span), Size> = Map(),  // Where each call leads from each route.
   route_count: Size = 0,
-  mishaps: Int = 0,  // How often the tracer has met what may raise for an unknown reason.
-  risks: Int = 0,  // The same, apart from printing, for a `try` that opens a file or guards a row.
-  doubts: Int = 0,  // How often a step with a known result may have raised instead.
-  openings: Int = 0,  // How often a file that's read has been opened or parsed.
-  conversions: Int = 0,  // How often a known text was turned into a date or a number in a `try`.
-  sure_raises: Int = 0,  // How often a call has surely ended in a `raise`.
+  tally: Tally = Tally {},
   attempts: List<Attempt> = [],  // The `try` statements whose bodies are being run.
   thrown: Thrown? = none,
   loaders: Loaders = Loaders {},
