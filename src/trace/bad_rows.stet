@@ -172,7 +172,7 @@ fn Tracer.enter_rows(edit self, span: Span, table: TermId) -> List<Row>? {
     and @attempts.last() is some(attempt)
     and attempt.start.file_reads == @tally.file_reads
   if not is_part { @context.sure_attempts = 0 }
-  whole = @streams.get(table) else table
+  whole = @files.streams.get(table) else table
   @context.row_loop = RowLoop {
     scope: @context.scope,
     start,

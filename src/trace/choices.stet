@@ -108,7 +108,7 @@ fn Tracer.call_special(
 
 // `with manager as name`
 fn Tracer.enter_manager(edit self, span: Span, manager: TermId) -> TermId {
-  if @streams.has(manager) { return manager }
+  if @files.streams.has(manager) { return manager }
   @for_each_option(manager, (edit tracer, one) => {
     tracer.call_special(span, one, "__enter__", Arguments {})
       else tracer.call_special(span, one, "__aenter__", Arguments {})

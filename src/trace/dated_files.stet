@@ -15,23 +15,23 @@ fn Tracer.is_dated_name(self, name: TermId) -> Bool {
 // used in a way, all that it may be is noted.
 fn Tracer.use_dated_name(edit self, name: TermId, access: Access) -> TermId? {
   if not @has_steps_left() { return none }
-  (number, names) = try @sampled_names.of(@terms, name, @horizon)
+  (number, names) = try @files.sampled_names.of(@terms, name, @horizon)
   key: NameUse = (number, @script(), access)
-  if not @file_tables.has(key) {
-    noted = @uses.size()
-    @file_tables[key] = @note_names(names, access)
-    @steps += (@uses.size() - noted) / 4  // Each has to be looked for.
+  if not @files.tables.has(key) {
+    noted = @files.uses.size()
+    @files.tables[key] = @note_names(names, access)
+    @steps += (@files.uses.size() - noted) / 4  // Each has to be looked for.
   }
 
-  @file_tables[key]
+  @files.tables[key]
 }
 
 // `names` says for each whether it's asked for on a day that the calendar covers.
 fn Tracer.note_names(edit self, names: Map<Text, Bool>, access: Access) -> TermId? {
-  (known, script) = (copy try @data, @script())
+  (known, script) = (copy try @files.data, @script())
   if access is :writes | :replaces_tree {
     for text, _ in names {
-      @uses.written.add(Write {
+      @files.uses.written.add(Write {
         name: Name { script, text },
         is_tree: access == :replaces_tree,
         is_dated: true,
@@ -47,9 +47,9 @@ fn Tracer.note_names(edit self, names: Map<Text, Bool>, access: Access) -> TermI
   var files = Collection.new(:dict)
   for name in wanted {
     if access == :seeks {
-      @uses.sought.add(name)
+      @files.uses.sought.add(name)
     } else {
-      edit is_shown = @uses.picked.get_or_insert(name, false)
+      edit is_shown = @files.uses.picked.get_or_insert(name, false)
       is_shown = is_shown or names[name.text]
     }
 
@@ -62,7 +62,7 @@ fn Tracer.note_names(edit self, names: Map<Text, Bool>, access: Access) -> TermI
 
 // Whether a file of a table is found on a day that the calendar covers.
 fn Tracer.is_shown(self, name: Value) -> Bool {
-  name is :text(text) and @uses.picked.get(Name { script: @script(), text }) == true
+  name is :text(text) and @files.uses.picked.get(Name { script: @script(), text }) == true
 }
 
 // Notes a lookup among the files. Returns whether there's one, and its text if it's opened.

@@ -2,7 +2,13 @@
 // calls go to the wrapper. So it's still there to be called where the wrapper can't be followed.
 part of tracer
 
-// A position in the tracer's decorations.
+type Decorators {
+  decorations: List<Decoration> = [],
+  wrappers: Set<Definition> = Set(),  // The functions that decorators have given back.
+  unwrappings: List<Unwrapping> = [],
+}
+
+// A position in the decorations.
 type DecorationId = Size
 
 // `inner` is what the decorator was given, and `wrapper` is what it gave back.
@@ -24,7 +30,7 @@ fn Tracer.follow_decorated(edit self, decorator_id: ExpressionId, target: Expres
   if @terms.is_unknown(wrapper) { return inner }
   if not @is_own(wrapper) or @object(wrapper) is some(:class(_)) { return wrapper }
 
-  decoration = @decorations.size
+  decoration = @decorators.decorations.size
   decorated = match @object(inner) {
     some(:function(plain)) => {
       closure = Closure { ..plain, decoration }
@@ -37,7 +43,7 @@ fn Tracer.follow_decorated(edit self, decorator_id: ExpressionId, target: Expres
     else => return wrapper
   }
 
-  @decorations.push(Decoration { span, inner, wrapper })
+  @decorators.decorations.push(Decoration { span, inner, wrapper })
   @add_object(decorated)
 }
 
@@ -58,7 +64,7 @@ fn Tracer.is_own(self, term: TermId) -> Bool {
 fn Tracer.note_wrapper(edit self, wrapper: TermId) {
   for one in [wrapper] + @options(wrapper).map(option => option.value) {
     for closure in [@closure_of(one), @special_method(one, "__get__")].filter_map(found => found) {
-      @wrappers.add(closure.definition)
+      @decorators.wrappers.add(closure.definition)
     }
   }
 }
@@ -76,12 +82,13 @@ fn Tracer.special_method(self, instance: TermId, name: Str) -> Closure? {
 }
 
 fn Tracer.call_decorated(edit self, id: DecorationId, arguments: Arguments) -> TermId {
-  Decoration { span, inner, wrapper, .. } = copy @decorations[id]
-  @decorations[id].is_called = true
+  Decoration { span, inner, wrapper, .. } = copy @decorators.decorations[id]
+  @decorators.decorations[id].is_called = true
   (unknown_steps, first_handoff) = (@tally.failures.unknown_steps, @handoffs.size)
-  @unwrappings.push(Unwrapping { inner, unrolled_loop: @context.unrolled_loop })
+  @decorators.unwrappings.push(Unwrapping { inner, unrolled_loop: @context.unrolled_loop })
   result = @call(span, wrapper, arguments)
-  some((passed, answer)) = (@unwrappings.pop() else panic("it was pushed above")).latest else {
+  some((passed, answer)) = (@decorators.unwrappings.pop()
+      else panic("it was pushed above")).latest else {
     // Unknown code in the wrapper is taken to make the call. If there's none, the call does
     // nothing.
     @drop_handoffs(first_handoff, inner, arguments)
@@ -144,10 +151,12 @@ fn Tracer.watch_call(
   arguments: Arguments,
   call: fn(edit Tracer) -> TermId,
 ) -> TermId {
-  at = @unwrappings.find_last_where(one => one.inner == @holder(callee)) else return call(edit self)
-  unrolled_loop = replace(edit @context.unrolled_loop, copy @unwrappings[at].unrolled_loop)
+  at = @decorators.unwrappings.find_last_where(one => one.inner == @holder(callee))
+    else return call(edit self)
+  unrolled_loop =
+    replace(edit @context.unrolled_loop, copy @decorators.unwrappings[at].unrolled_loop)
   result = call(edit self)
   @context.unrolled_loop = unrolled_loop
-  @unwrappings[at].latest = (arguments, result)
+  @decorators.unwrappings[at].latest = (arguments, result)
   result
 }

@@ -160,7 +160,7 @@ fn Tracer.merge_entry(edit self, slot: Slot, first: TermId, second: TermId) -> T
 fn Tracer.forget_flags(edit self, owner: TermId) {
   if not @has_no_contents(owner) { return }
   for (key, value) in @stored_entries(owner) {
-    is_left = @has_no_contents(value) or @is_dated(value) or @defaults.has(value)
+    is_left = @has_no_contents(value) or @is_dated(value) or @argparse.defaults.has(value)
     if not is_left { @write_entry(owner, key, unknown) }
   }
 }

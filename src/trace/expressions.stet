@@ -148,7 +148,7 @@ fn Tracer.attribute(edit self, owner: TermId, name: Str) -> TermId {
     some(:module(module)) => @module_member(module, name)
     some(:library(prefix)) => @library("{prefix}.{name}")
     some(:function(Closure { decoration: some(id), .. })) =>
-      @attribute(@decorations[id].wrapper, name)
+      @attribute(@decorators.decorations[id].wrapper, name)
     some(_) => unknown
     none => @ask_path(owner, ".{name}", [])
       else @call_library(".{name}", Arguments { positional: [owner] })
@@ -156,7 +156,7 @@ fn Tracer.attribute(edit self, owner: TermId, name: Str) -> TermId {
   }
 
   value = @read_entry(owner, :attribute(name), found)
-  prefix = copy @dotted_names.get(owner) else return value
+  prefix = copy @files.dotted_names.get(owner) else return value
   @called(value, "{prefix}.{name}")
 }
 
@@ -269,7 +269,7 @@ fn Tracer.call_one(edit self, span: Span, callee: TermId, arguments: Arguments) 
     }
     some(:instance(_)) => @call_special(span, callee, "__call__", arguments)
     some(:module(_) | :namespace | :field(_, _) | :thread(_) | :future(_, _)) => none
-    none => if copy @dotted_names.get(callee) is some(name) {
+    none => if copy @files.dotted_names.get(callee) is some(name) {
       @call_file_function(span, name, arguments)
     } else {
       none

@@ -2,6 +2,19 @@
 // stay unknown data, and are told by their names, so all else about them is as it is without.
 part of tracer
 
+// What the tracer knows of files. dated_files, streams, binary_files and writes share it.
+type Files {
+  data: Frozen<DataFiles>?,  // Without it, every file is unknown data.
+  uses: Uses = Uses {},
+  texts_read: List<(FileId, Text)> = [],        // In the order of their latest opening.
+  helpers: Set<Definition> = Set(),             // The functions that have used an unknown name.
+  dotted_names: Map<TermId, Text> = Map(),      // The unknowns that may have to do with files.
+  streams: Map<TermId, TermId> = Map(),         // Each open file's rows.
+  bytes_of: Map<TermId, List<FileId>> = Map(),  // The binary files that a value may come from.
+  sampled_names: sampler.Texts = sampler.Texts.new(),
+  tables: Map<NameUse, TermId?> = Map(),  // The files that are there for each name from the clock.
+}
+
 const file_modules: List<Text> = [
   "io", "codecs", "json", "csv", "os", "os.path", "pathlib", "sys", "shutil", "logging", "urllib",
   "urllib.request",
@@ -18,18 +31,18 @@ fn os_constant(dotted_name: Str) -> Str? {
 
 // Returns a term for unknown data, and remembers what it's called.
 fn Tracer.called(edit self, term: TermId, dotted_name: Str) -> TermId {
-  if @data is none or not @terms.is_blank(term) { return term }
+  if @files.data is none or not @terms.is_blank(term) { return term }
   if os_constant(dotted_name) is some(text) { return @terms.constant(:text(text)) }
   identified = @terms.identified(term)
-  @dotted_names[identified] = dotted_name
+  @files.dotted_names[identified] = dotted_name
   identified
 }
 
-fn Tracer.own_location(self) -> Text? { (try @data).location_for(@script()) }
+fn Tracer.own_location(self) -> Text? { (try @files.data).location_for(@script()) }
 
 // `sys.argv[0]` and `sys.path[0]`, which are taken to be about the script that uses them.
 fn Tracer.own_place(edit self, list: TermId, key: TermId) -> TermId? {
-  name = try @dotted_names.get(list)
+  name = try @files.dotted_names.get(list)
   if name is not ("sys.argv" | "sys.path") or @terms.value(key) != :int(0) { return none }
   location = try @own_location()
   @terms.constant(:text(if name == "sys.argv" { location[..] } else { paths.cut_name(location).0 }))
@@ -40,12 +53,12 @@ fn path_function(name: Str) -> PathFunction? {
 }
 
 fn Tracer.is_path(self, term: TermId) -> Bool {
-  @data is not none and @sample(term).alternatives().any(one => one is :path(_))
+  @files.data is not none and @sample(term).alternatives().any(one => one is :path(_))
 }
 
 // A method or an attribute of a path, by a name such as ".parent".
 fn Tracer.ask_path(edit self, path: TermId, name: Str, given: [TermId]) -> TermId? {
-  if @data is none { return none }
+  if @files.data is none { return none }
   function = try path_function(name)
   if @is_path(path) { @terms.apply(:path_function(function), [path] + given) } else { none }
 }
@@ -57,12 +70,13 @@ fn Tracer.call_file_function(edit self, span: Span, name: Str, arguments: Argume
   match name {
     "open" | "io.open" | "codecs.open" => @open(span, arguments)
     "os.path.exists" | "os.path.isfile" => @exists(span, @argument(arguments, 0, "path"))
-    "json.load" if arguments.positional is [file] and @streams.has(file) =>
+    "json.load" if arguments.positional is [file] and @files.streams.has(file) =>
       @load_json(@whole_text(file), arguments)
     "json.loads" if arguments.positional is [text] => @load_json(text, arguments)
     "io.StringIO"
-      if arguments.all() is [text] and not (@texts_read.is_empty() or @terms.is_unknown(text)) =>
-        @new_stream(@terms.apply(:builtin(:file_lines), [text, yes]))
+      if arguments.all() is [text]
+        and not (@files.texts_read.is_empty() or @terms.is_unknown(text)) =>
+          @new_stream(@terms.apply(:builtin(:file_lines), [text, yes]))
     "csv.reader" | "csv.DictReader" => @read_csv(arguments, has_header: name != "csv.reader")
     _ if arguments.rest.is_empty() =>
       @terms.apply(:path_function(try path_function(name)), arguments.positional)
@@ -77,14 +91,17 @@ fn Tracer.call_file_method(
   method: Str,
   arguments: Arguments,
 ) -> TermId? {
-  if @dotted_names.get(receiver) is some(name) {
+  if @files.dotted_names.get(receiver) is some(name) {
     return @call_file_function(span, "{name}.{method}", arguments)
   }
 
   // A file's bytes are taken for text.
-  if method == "decode" and @data is not none and @sample(receiver) is :text(_) { return receiver }
-  if @streams.has(receiver) { return @call_stream_method(receiver, method, arguments) }
-  if @data is none or not arguments.rest.is_empty() { return none }
+  if method == "decode" and @files.data is not none and @sample(receiver) is :text(_) {
+    return receiver
+  }
+
+  if @files.streams.has(receiver) { return @call_stream_method(receiver, method, arguments) }
+  if @files.data is none or not arguments.rest.is_empty() { return none }
   @watch_method(receiver, method, arguments)
   match method {
     "open" if @is_path(receiver) => @open(span, arguments.after(receiver))
@@ -92,7 +109,7 @@ fn Tracer.call_file_method(
     "read_text" | "read_bytes" if @is_path(receiver) => {
       mode = @terms.constant(:text(if method == "read_bytes" { "rb" } else { "r" }))
       file = try @open(span, Arguments { positional: [receiver, mode] })
-      if @streams.has(file) { @made_from([file], @whole_text(file)) } else { file }
+      if @files.streams.has(file) { @made_from([file], @whole_text(file)) } else { file }
     }
     else => @ask_path(receiver, ".{method}()", arguments.positional)
   }
@@ -103,12 +120,12 @@ fn Tracer.note_name(edit self, name: TermId) {
   if not @terms.is_unknown(name) {
     @useful_steps += 1
   } else if @calls.last() is some(frame) {
-    @file_helpers.add(frame.definition)
+    @files.helpers.add(frame.definition)
   }
 }
 
 fn Tracer.is_given_a_name(self, definition: Definition, arguments: Arguments) -> Bool {
-  @file_helpers.has(definition) and arguments.all().any(argument => {
+  @files.helpers.has(definition) and arguments.all().any(argument => {
     @terms.value(argument)?.alternatives().any(one => one.as_file_name() is not none) == true
   })
 }
@@ -149,9 +166,9 @@ fn Tracer.open(edit self, span: Span, arguments: Arguments) -> TermId? {
 fn Tracer.exists(edit self, span: Span, name: TermId) -> TermId? {
   @note_name(name)
   if @is_dated_name(name) { return (try @look_up_file(span, name, :seeks)).0 }
-  known = copy try @data
+  known = copy try @files.data
   names = (try file_names(try @terms.value(name))).map(text => Name { script: @script(), text })
-  @uses.sought.extend(names)
+  @files.uses.sought.extend(names)
   are_read = names.all(one => known.file(one) is some(file) and known.text(file) is not none)
   if are_read and not @terms.is_guess(name) { yes } else { none }
 }
@@ -171,11 +188,11 @@ fn Tracer.contents(edit self, span: Span, name: TermId) -> TermId? {
   }
 
   names = try file_names(try @terms.value(name))
-  if names.size > 1 { @has_picked_rows = true }
+  if names.size > 1 { @picks.has_picked_rows = true }
   var texts = List<Value>()
   for text in names {
     wanted = Name { script: @script(), text }
-    @uses.opened.add(wanted)
+    @files.uses.opened.add(wanted)
     texts.push(@text_of(wanted))
   }
 
@@ -185,11 +202,11 @@ fn Tracer.contents(edit self, span: Span, name: TermId) -> TermId? {
 }
 
 fn Tracer.text_of(edit self, name: Name) -> Value {
-  known = @data else return :unknown
+  known = @files.data else return :unknown
   file = known.file(name) else return :unknown
   text = known.text(file) else return :unknown
-  @texts_read.retain(((id, _)) => id != file.id)
-  @texts_read.push((file.id, text))
+  @files.texts_read.retain(((id, _)) => id != file.id)
+  @files.texts_read.push((file.id, text))
   :text(text)
 }
 
@@ -202,7 +219,7 @@ fn file_names(value: Value) -> List<Text>? {
 
 // `json.loads`. A file whose text isn't JSON is broken.
 fn Tracer.load_json(edit self, text: TermId, arguments: Arguments) -> TermId? {
-  if @texts_read.is_empty() { return none }
+  if @files.texts_read.is_empty() { return none }
   sources = @terms.value(text)?.alternatives()
     else @terms.by_file(text).map(((files, _)) => copy files.values)
   for one in sources else [] {
@@ -217,24 +234,24 @@ fn Tracer.load_json(edit self, text: TermId, arguments: Arguments) -> TermId? {
 
 fn Tracer.blame(edit self, source: Str) {
   wanted = source.words().list()
-  (file, _) = @texts_read.last_where(((_, text)) => text.words().list() == wanted) else return
-  @uses.not_json.add(file)
+  (file, _) = @files.texts_read.last_where(((_, text)) => text.words().list() == wanted) else return
+  @files.uses.not_json.add(file)
 }
 
 // `csv.reader(lines, ...)`, or with `has_header`, `csv.DictReader(lines, ...)`.
 fn Tracer.read_csv(edit self, arguments: Arguments, has_header: Bool) -> TermId? {
-  if @texts_read.is_empty() or arguments.may_have_more() { return none }
+  if @files.texts_read.is_empty() or arguments.may_have_more() { return none }
   parameters = if has_header { "f fieldnames restval" } else { "f" }
   given = try @bind("{parameters} dialect delimiter quotechar skipinitialspace quoting", arguments)
   [.., dialect, delimiter, quote, skips_spaces, quoting] =
     given else panic("it has those parameters")
   if has_header and arguments.positional.size > 2 { return none }
   if quoting != null
-      and try @dotted_names.get(quoting) is not ("csv.QUOTE_MINIMAL" | "csv.QUOTE_ALL") {
+      and try @files.dotted_names.get(quoting) is not ("csv.QUOTE_MINIMAL" | "csv.QUOTE_ALL") {
     return none
   }
 
-  usual = match @dotted_names.get(dialect).map(name => Value.text(name))
+  usual = match @files.dotted_names.get(dialect).map(name => Value.text(name))
       else @terms.value(dialect) {
     some(:null | :text("excel" | "unix" | "csv.excel")) => ","
     some(:text("excel-tab" | "csv.excel_tab")) => "\t"

@@ -52,7 +52,7 @@ fn Tracer.call_function(edit self, closure: Closure, arguments: Arguments) -> Te
   if @is_recursive(closure, arguments) { return none }
   if closure.decoration is some(id) { return @call_decorated(id, arguments) }
   is_idle = (@idle_steps.get(definition) else 0) > max_idle_steps
-    and not @wrappers.has(definition)
+    and not @decorators.wrappers.has(definition)
     and not @is_given_a_name(definition, arguments)
     and not @may_make_a_row(arguments)
     and not arguments.all()
@@ -208,9 +208,9 @@ fn Tracer.enter_uncalled(edit self) {
 fn Tracer.is_uncalled(self, closure: Closure) -> Bool {
   definition = closure.definition
   is_called = if closure.decoration is some(id) {
-    @decorations[id].is_called
+    @decorators.decorations[id].is_called
   } else {
-    @entered.has(definition) or @wrappers.has(definition)
+    @entered.has(definition) or @decorators.wrappers.has(definition)
   }
 
   not is_called or @skipped.has(definition)

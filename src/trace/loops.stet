@@ -12,7 +12,7 @@ type Row { is_present: TermId, item: TermId }
 
 // Returns what a loop over this term would get, if that's known.
 fn Tracer.rows(edit self, table: TermId) -> List<Row>? {
-  if @streams.has(table) { return @rows(@unread(table)) }
+  if @files.streams.has(table) { return @rows(@unread(table)) }
   term = copy @terms.get(table)
   match term.form {
     :constant(:collection(collection)) => {
@@ -227,7 +227,7 @@ fn Tracer.run_while(edit self, test_id: ExpressionId, body: Block) {
       }
 
       // It may turn out to be a loop over a list's places or a file's lines.
-      if test == yes and (is_bounded or not tracer.streams.is_empty()) {
+      if test == yes and (is_bounded or not tracer.files.streams.is_empty()) {
         tracer.context.row_loop = rows
       }
 

@@ -2,6 +2,12 @@
 // is unknown data or an instance of a subclass, so it's told by the methods that it's asked for.
 part of tracer
 
+type Argparse {
+  reads_defaults: Bool = true,  // Otherwise each option is unknown data.
+  parsers: Map<TermId, OptionParser> = Map(),
+  defaults: Set<TermId> = Set(),  // The guesses that options have given.
+}
+
 // What the scripts have told a parser, by the names that its options get.
 type OptionParser {
   defaults: Map<Text, TermId> = Map(),
@@ -10,7 +16,7 @@ type OptionParser {
 }
 
 fn Tracer.parser(edit self, owner: TermId) -> edit OptionParser {
-  @parsers.get_or_insert(@holder(owner), OptionParser {})
+  @argparse.parsers.get_or_insert(@holder(owner), OptionParser {})
 }
 
 // `ArgumentParser(...)` or `add_parser(...)`
@@ -40,7 +46,7 @@ fn Tracer.call_parser_method(
     else => @terms.is_unknown(receiver) and receiver != unknown
   }
 
-  if not is_parser or not @reads_defaults { return none }
+  if not is_parser or not @argparse.reads_defaults { return none }
   match method {
     "add_argument_group" | "add_mutually_exclusive_group" | "add_subparsers" => receiver
     "add_parser" => {
@@ -75,13 +81,13 @@ fn Tracer.option_name(self, arguments: Arguments) -> Text? {
 }
 
 fn Tracer.parse(edit self, span: Span, parser: TermId, arguments: Arguments) -> TermId? {
-  if not @parsers.has(@holder(parser)) { return none }
+  if not @argparse.parsers.has(@holder(parser)) { return none }
   given = (try @bind("args namespace", arguments))[1]
   parsed = if given == null { @add_object(:namespace) } else { given }
   for name, value in @default_values(span, parser) {
     held = @attribute(parsed, name)  // What a namespace has already takes the default's place.
     guess = @terms.guess(if @terms.is_unknown(held) { value } else { held })
-    if not @terms.is_unknown(guess) { @defaults.add(guess) }
+    if not @terms.is_unknown(guess) { @argparse.defaults.add(guess) }
     @assign_attribute(parsed, name, guess)
   }
 

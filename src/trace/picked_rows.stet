@@ -2,13 +2,21 @@
 // shows the earliest change and the latest. So in a trace of its own, a selector picks it.
 part of tracer
 
+type Picks {
+  selects_rows: Bool = false,     // Otherwise a row that unknown data picks is any of them.
+  has_picked_rows: Bool = false,  // Whether unknown data was seen to pick one.
+  table_selectors: Map<KeyUse, TermId> = Map(),
+  key_selectors: Map<TermId, TermId> = Map(),
+  candidates: Map<TermId, TermId> = Map(),  // All the items of each list that unknown data filters.
+}
+
 // A table, by the term that first made it, and a position in its keys if those are tuples.
 type KeyUse = (TermId, Size?)
 
 // Whether a site of the main trace may stand for several rows or deadlines.
 fn Tracer.may_hide_rows(self) -> Bool {
   if @sites.is_empty() { return false }
-  @has_picked_rows or @terms.needed_for(@sites.map(site => site.term)).any(id => {
+  @picks.has_picked_rows or @terms.needed_for(@sites.map(site => site.term)).any(id => {
     match @terms.get(id).form {
       :constant(value) => value is :either(_)
       :applied(:choice, operands) => operands[0] == unknown
@@ -19,7 +27,8 @@ fn Tracer.may_hide_rows(self) -> Bool {
 
 // A call that only stores a date, as a card's constructor does, matters once rows are told apart.
 fn Tracer.may_make_a_row(self, arguments: Arguments) -> Bool {
-  @selects_rows and arguments.all().any(argument => @terms.value(argument)?.is_dated() == true)
+  @picks.selects_rows
+    and arguments.all().any(argument => @terms.value(argument)?.is_dated() == true)
 }
 
 // Returns a key with a selector in the place of its unknown data.
@@ -57,17 +66,17 @@ fn Tracer.picks_a_row(self, key: TermId) -> Bool {
 // One table has one selector, and so have the tables that one key is looked up in.
 fn Tracer.selector_for(edit self, table: TermId, key: TermId, position: Size?) -> TermId? {
   if @terms.holds_time(table) { return none }
-  @has_picked_rows = true
-  if not @selects_rows { return none }
+  @picks.has_picked_rows = true
+  if not @picks.selects_rows { return none }
   keys = @terms.tables_in(table).flat_map(one => keys_of(one, position))
   if keys.is_empty() { return none }
   use: KeyUse = (@original(table), position)
-  selector = @table_selectors.get(use)
-    else @key_selectors.get(key)
+  selector = @picks.table_selectors.get(use)
+    else @picks.key_selectors.get(key)
     else @terms.new_selector(Selector { values: [], is_for_rows: true, is_key: true })
   @terms.add_keys(selector, keys)
-  @table_selectors[use] = selector
-  if key != unknown { @key_selectors[key] = selector }
+  @picks.table_selectors[use] = selector
+  if key != unknown { @picks.key_selectors[key] = selector }
   selector
 }
 
@@ -102,13 +111,13 @@ fn Tracer.holds_a_pick(self, slot: Slot, first: TermId, second: TermId) -> Bool 
 fn Tracer.side_test(edit self, test: TermId, sides: [TermId], edit selector: TermId?) -> TermId {
   if not @terms.is_unknown(test) or sides[0] == sides[1] { return test }
   if not sides.all(side => @is_selectable(side)) { return test }
-  if not @selects_rows {
+  if not @picks.selects_rows {
     may_be_lost = sides.any(side => {
       @is_dated(side)
         or (@terms.value(side)?.alternatives().size else 0) >= operation.max_alternatives
     })
 
-    if may_be_lost { @has_picked_rows = true }
+    if may_be_lost { @picks.has_picked_rows = true }
     return test
   }
 
@@ -139,15 +148,15 @@ fn Tracer.filtered(edit self, list: TermId, emitted: [TermId]) -> TermId {
   if list != unknown { return list }
   items = emitted.chunks(2).map(entry => entry[1]).filter(item => not @terms.is_unknown(item))
   if items.is_empty() { return list }
-  @has_picked_rows = true
-  if not @selects_rows { return list }
+  @picks.has_picked_rows = true
+  if not @picks.selects_rows { return list }
   known = @terms.identified(list)
-  @candidates[known] = @terms.apply(:build(:list), items)
+  @picks.candidates[known] = @terms.apply(:build(:list), items)
   known
 }
 
 // `next(rows)` or `rows[0]`, if unknown data has filtered them.
 fn Tracer.any_candidate(edit self, list: TermId) -> TermId? {
-  table = try @candidates.get(list)
+  table = try @picks.candidates.get(list)
   @terms.apply(:subscript, [table, try @selector_for(table, unknown, none)])
 }

@@ -25,7 +25,7 @@ fn trailing(pieces: [Piece]) -> List<TermId> { leading(pieces.reversed()).revers
 
 // `*table`
 fn Tracer.spread(edit self, table: TermId) -> List<Piece> {
-  if @streams.has(table) { return @spread(@unread(table)) }
+  if @files.streams.has(table) { return @spread(@unread(table)) }
   match copy @terms.get(table).form {
     :constant(:collection(contents)) if contents.items.size > max_pieces => [:several(table)]
     :constant(:collection(contents)) => {

@@ -3,7 +3,7 @@ part of tracer
 
 fn Tracer.new_stream(edit self, rows: TermId) -> TermId {
   stream = @terms.identified(unknown)
-  @streams[stream] = rows
+  @files.streams[stream] = rows
   @move_to(stream, 0)
   stream
 }
@@ -23,7 +23,7 @@ fn Tracer.sure_position(self, stream: TermId) -> Int? {
 
 // Returns the list of the rows that a stream has left, and any other term as it is.
 fn Tracer.unread(edit self, term: TermId) -> TermId {
-  rows = copy @streams.get(term) else return term
+  rows = copy @files.streams.get(term) else return term
   @useful_steps += 1
   @terms.apply(:slice, [rows, @position(term), null])
 }
@@ -38,7 +38,7 @@ fn Tracer.whole_text(edit self, stream: TermId) -> TermId {
 
 // `next(stream, fallback)`
 fn Tracer.next_row(edit self, stream: TermId, fallback: TermId?) -> TermId {
-  (rows, position) = (copy @streams[stream], @position(stream))
+  (rows, position) = (copy @files.streams[stream], @position(stream))
   @write(:position(stream), @terms.apply(:calculate(:add), [position, @terms.constant(:int(1))]))
   row = @terms.apply(:subscript, [rows, position])
   @terms.choose(@terms.apply(:has_key, [rows, position]), row, fallback else return row)
@@ -70,7 +70,7 @@ fn Tracer.call_stream_method(
 // Python's own functions that take a row from a stream, or give it back.
 fn Tracer.call_with_stream(edit self, name: Str, arguments: Arguments) -> TermId? {
   stream = try arguments.positional.first()
-  if not @streams.has(stream) { return none }
+  if not @files.streams.has(stream) { return none }
   match name {
     "next" => @next_row(stream, arguments.positional.get(1))
     "iter" => stream
@@ -81,7 +81,7 @@ fn Tracer.call_with_stream(edit self, name: Str, arguments: Arguments) -> TermId
 // Whether a file has given more rows since it was at this position, or has just come to its end.
 fn Tracer.has_read_on(self, stream: TermId, position: TermId) -> Bool {
   @terms.value(position) is some(:int(before))
-    and @terms.value(@streams[stream]) is some(:collection(rows))
+    and @terms.value(@files.streams[stream]) is some(:collection(rows))
     and before <= rows.items.size
     and @sure_position(stream) is some(after)
     and after > before
@@ -89,7 +89,7 @@ fn Tracer.has_read_on(self, stream: TermId, position: TermId) -> Bool {
 
 // A file that was open at the mark, and has been read on since.
 fn Tracer.read_since(self, mark: Mark) -> TermId? {
-  if @streams.is_empty() { return none }
+  if @files.streams.is_empty() { return none }
   for slot, held in @store.overwritten(mark) {
     if slot is :position(stream) and held is some(position) and @has_read_on(stream, position) {
       return stream

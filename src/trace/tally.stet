@@ -51,7 +51,7 @@ fn Tracer.count_raise(edit self, is_sure: Bool) {
 
 fn Tracer.is_risk(self, expression: syntax.Form, result: TermId) -> Bool {
   // An open file, and a name such as `json.load`, are only unknown in that they have no value.
-  if @dotted_names.has(result) or @streams.has(result) { return false }
+  if @files.dotted_names.has(result) or @files.streams.has(result) { return false }
   may_raise = match expression {
     :call(call) => not @is_printing(call) and not is_harmless_method(@callee_name(call))
     :attribute(_, _) | :calculate(_, _, _) | :other(_) => not @context.is_printing

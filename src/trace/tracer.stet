@@ -136,9 +136,7 @@ type Changes {
 type Tracer {
   scripts: List<Script>,
   horizon: Horizon,
-  reads_defaults: Bool,        // Otherwise each option is unknown data.
-  selects_rows: Bool = false,  // Otherwise a row that unknown data picks is any of them.
-  is_english: Bool,            // Whether no script sets a locale.
+  is_english: Bool,  // Whether no script sets a locale.
   modules: Modules,
   loaded: Set<Size> = Set(),
   loads: List<(Mark, Mark)> = [],  // Where each import began and ended.
@@ -184,24 +182,12 @@ type Tracer {
   handoffs: List<Handoff> = [],
   given_away: Set<(Definition, ScopeId, TermId?)> = Set(),  // Each closure, and its `self`.
   resumed: Set<Place> = Set(),
-  decorations: List<Decoration> = [],
-  wrappers: Set<Definition> = Set(),  // The functions that decorators have given back.
-  unwrappings: List<Unwrapping> = [],
-  parsers: Map<TermId, OptionParser> = Map(),
-  defaults: Set<TermId> = Set(),  // The guesses that options have given.
-  data: Frozen<DataFiles>?,       // Without it, every file is unknown data.
-  uses: Uses = Uses {},
-  texts_read: List<(FileId, Text)> = [],  // In the order of their latest opening.
-  sampled_names: sampler.Texts = sampler.Texts.new(),
-  file_tables: Map<NameUse, TermId?> = Map(),
-  file_helpers: Set<Definition> = Set(),        // The functions that have used an unknown name.
-  dotted_names: Map<TermId, Text> = Map(),      // The unknowns that may have to do with files.
-  streams: Map<TermId, TermId> = Map(),         // Each open file's rows.
-  bytes_of: Map<TermId, List<FileId>> = Map(),  // The binary files that a value may come from.
-  has_picked_rows: Bool = false,
-  table_selectors: Map<KeyUse, TermId> = Map(),
-  key_selectors: Map<TermId, TermId> = Map(),
-  candidates: Map<TermId, TermId> = Map(),  // All the items of each list that unknown data filters.
+
+  // Each of these belongs to the part that declares its type.
+  argparse: Argparse = Argparse {},
+  decorators: Decorators = Decorators {},
+  files: Files,
+  picks: Picks = Picks {},
 }
 
 pub fn traces(scripts: [Script], horizon: Horizon) -> List<Trace> {
@@ -217,10 +203,9 @@ pub fn traces_with(
   take data: Frozen<DataFiles>?,
 ) -> (List<Trace>, Uses) {
   blank = Tracer {
-    data,
+    files: Files { data },
     scripts: copy scripts,
     horizon,
-    reads_defaults: true,
     is_english: scripts.all(script => not script.syntax.called_names().has("setlocale")),
     modules: Modules.new(
       scripts.map(script => [copy script.path] + script.other_paths),
@@ -230,16 +215,22 @@ pub fn traces_with(
   }
 
   tracer = run_until_settled(blank)
-  uses = copy tracer.uses
-  (has_defaults, has_rows) = (not tracer.defaults.is_empty(), tracer.may_hide_rows())
+  uses = copy tracer.files.uses
+  (has_defaults, has_rows) = (not tracer.argparse.defaults.is_empty(), tracer.may_hide_rows())
   var found = [tracer.into_trace()].list()
   if has_rows {
-    found.push(run_until_settled(Tracer { ..blank, selects_rows: true }).into_trace())
+    selecting = Tracer { ..blank, picks: Picks { selects_rows: true } }
+    found.push(run_until_settled(selecting).into_trace())
   }
 
   if not has_defaults { return (found, uses) }
-  other = run_until_settled(Tracer { ..blank, reads_defaults: false, uses })
-  all_uses = copy other.uses
+  other = run_until_settled(Tracer {
+    ..blank,
+    argparse: Argparse { reads_defaults: false },
+    files: Files { ..blank.files, uses },
+  })
+
+  all_uses = copy other.files.uses
   last = other.into_trace()
   if not have_same_sites(found[0], last) { found.push(last) }
   (found, all_uses)
@@ -277,7 +268,7 @@ fn run_all(blank: Tracer, earlier: Changes) -> Tracer {
 
 fn Tracer.into_trace(take self) -> Trace {
   var trace = Trace { terms: @terms, sites: @sites, cut_short: @cut_short.keys().sorted() }
-  if @selects_rows { trace = variants.of(trace) }
+  if @picks.selects_rows { trace = variants.of(trace) }
   waits.make_unknown(edit trace.terms, edit trace.sites, @horizon)
   shifts.find_series(trace.terms, edit trace.sites)
   trace

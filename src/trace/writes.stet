@@ -13,7 +13,8 @@ table Writer   | python: Str                  | at: Size                       |
 }
 
 fn Tracer.watch_function(edit self, name: Str, arguments: Arguments) {
-  if name == "os.open" and @dotted_names.get(@argument(arguments, 1, "flags")) != "os.O_RDONLY" {
+  if name == "os.open"
+      and @files.dotted_names.get(@argument(arguments, 1, "flags")) != "os.O_RDONLY" {
     return @note_write(@argument(arguments, 0, "path"))
   }
 
@@ -49,6 +50,6 @@ fn Tracer.note_write(edit self, name: TermId, is_tree: Bool = false) {
 
   for one in @terms.value(name)?.alternatives() else [] {
     text = one.as_file_name() else continue
-    @uses.written.add(Write { name: Name { script: @script(), text }, is_tree })
+    @files.uses.written.add(Write { name: Name { script: @script(), text }, is_tree })
   }
 }
