@@ -2,6 +2,12 @@
 // whether something in it raised, which starts by taking back what came after that.
 part of tracer
 
+// bad_rows shares this.
+type Tries {
+  attempts: List<Attempt> = [],  // The `try` statements whose bodies are being run.
+  loaders: Loaders = Loaders {},
+}
+
 // A piece of a `try` statement's body, with the values that it changed.
 type Stage {
   start: Mark,
@@ -55,7 +61,10 @@ fn Tracer.run_attempt(
 
   fatal_calls = @tally.fatal_calls
   @run_handlers(handlers, otherwise, risks)
-  if thrown is not none and @has_ended_load(fatal_calls) { @loaders.unguarded.add(attempt.id) }
+  if thrown is not none and @has_ended_load(fatal_calls) {
+    @tries.loaders.unguarded.add(attempt.id)
+  }
+
   if not last.is_empty() {
     passing = @take_thrown()
     @run_finally(last, uncaught)
@@ -108,9 +117,9 @@ fn Tracer.run_in_stages(edit self, body: Block) -> List<Stage> {
 }
 
 fn Tracer.stage(edit self, run: fn(edit Tracer)) -> Stage {
-  innermost = @attempts.size - 1
-  mark = if @attempts[innermost].is_in_row { @light_mark() } else { @mark() }
-  @attempts[innermost].stage_start = mark.next_term
+  innermost = @tries.attempts.size - 1
+  mark = if @tries.attempts[innermost].is_in_row { @light_mark() } else { @mark() }
+  @tries.attempts[innermost].stage_start = mark.next_term
   (tally, first_site) = (@tally, @sites.size)
   run(edit self)
   thrown = @take_thrown()

@@ -37,10 +37,11 @@ fn Tracer.begin_attempt(edit self, statement: StatementId, handlers: [Handler]) 
   id = (@script(), statement)
   is_in_row = @context.row_loop is not none
   @context.sure_attempts += 1
-  @attempts.push(Attempt {
+  @tries.attempts.push(Attempt {
     id,
     handlers: handlers.map(handler => Catch { exceptions: handler.exceptions }),
-    is_guard: (is_in_row or @scopes[@context.scope].is_call) and not @loaders.unguarded.has(id),
+    is_guard: (is_in_row or @scopes[@context.scope].is_call)
+      and not @tries.loaders.unguarded.has(id),
     is_in_row,
     start: @tally,
     first_site: @sites.size,
@@ -51,7 +52,7 @@ fn Tracer.begin_attempt(edit self, statement: StatementId, handlers: [Handler]) 
 
 fn Tracer.end_attempt(edit self) -> Attempt {
   @context.sure_attempts -= 1
-  attempt = @attempts.pop() else panic("it has begun")
+  attempt = @tries.attempts.pop() else panic("it has begun")
   if @may_have_raised(attempt) { _ = @mark() }  // Its handlers need the tables as they are now.
   attempt
 }
@@ -60,7 +61,7 @@ fn Tracer.end_attempt(edit self) -> Attempt {
 // `failures` is from before the step that raises, which is then no longer a risk.
 fn Tracer.throw(edit self, exception: Exception, failures: Failures) -> Bool {
   if @thrown is not none { return true }
-  catcher = @attempts.last_items(@context.sure_attempts)
+  catcher = @tries.attempts.last_items(@context.sure_attempts)
     .last_where(attempt => attempt.handlers.any(handler => handler.catches(exception)))
   if catcher?.is_guard != true { return false }
   @useful_steps += 1
@@ -79,12 +80,12 @@ fn Tracer.take_thrown(edit self) -> Exception? {
 // Notes how a call of the library went, if it can raise for its operands.
 fn Tracer.watch_operands(edit self, operation: Operation, operands: [TermId], result: TermId) {
   is_conversion = refusals.is_conversion(operation)
-  if @attempts.is_empty() or not (is_conversion or operation.can_raise()) { return }
+  if @tries.attempts.is_empty() or not (is_conversion or operation.can_raise()) { return }
   if operands.any(id => @terms.is_on_clock(id)) {
     if is_conversion
         and @context.row_loop?.picked_at is some(place)
         and @context.sure_attempts > 0 {
-      @loaders.picked.add(place)
+      @tries.loaders.picked.add(place)
     }
 
     // What can raise on the clock has a site, unless it reads a text.
@@ -105,8 +106,8 @@ fn Tracer.watch_operands(edit self, operation: Operation, operands: [TermId], re
   if raised is some(exception) {
     if is_sure and @throw(exception, @tally.failures) { return }
     @count_doubt()
-    for attempt in @attempts.last_items(@context.sure_attempts) {
-      if is_sure and attempt.is_guard { @loaders.unguarded.add(attempt.id) }
+    for attempt in @tries.attempts.last_items(@context.sure_attempts) {
+      if is_sure and attempt.is_guard { @tries.loaders.unguarded.add(attempt.id) }
     }
   } else if not is_sure and @context.row_loop?.is_guess != true {
     @count_doubt()
@@ -138,14 +139,14 @@ fn Tracer.watch_cell(edit self, row: TermId, key: TermId) {
 
 // Unknown code in the `try` may have filled what looks too short.
 fn Tracer.throw_for_shape(edit self, exception: Exception) -> Bool {
-  @attempts.last_items(@context.sure_attempts)
+  @tries.attempts.last_items(@context.sure_attempts)
       .all(attempt => attempt.start.failures.risks == @tally.failures.risks)
     and @throw(exception, @tally.failures)
 }
 
 // Taking a row apart raises unless it has as many cells as there are targets.
 fn Tracer.watch_unpacking(edit self, row: TermId, least: Int, has_rest: Bool) {
-  attempt = @attempts.last() else return
+  attempt = @tries.attempts.last() else return
   if row < attempt.first_term and not @is_of_row(row) { return }
   some(:collection(cells)) = @terms.value(row) else return
   fits = cells.has_more or cells.items.size == least or (has_rest and cells.items.size > least)
@@ -166,10 +167,10 @@ fn Tracer.raise(edit self, source: ExpressionId, failures: Failures) -> Bool {
 // whole load, and guards none of them, unless they're the parts of one row.
 fn Tracer.enter_rows(edit self, span: Span, table: TermId) -> List<Row>? {
   (place, start) = (Place { script: @script(), span }, @terms.next_id())
-  picked = if @loaders.picked.has(place) { @picked_rows(@unread(table)) } else { none }
+  picked = if @tries.loaders.picked.has(place) { @picked_rows(@unread(table)) } else { none }
   rows = try (picked else @rows(table))
   is_part = @is_of_row(table)
-    and @attempts.last() is some(attempt)
+    and @tries.attempts.last() is some(attempt)
     and attempt.start.file_reads == @tally.file_reads
   if not is_part { @context.sure_attempts = 0 }
   whole = @files.streams.get(table) else table
@@ -232,7 +233,7 @@ fn Tracer.has_ended_load(self, fatal_calls: Int) -> Bool {
 // Whether a handler may need a table as it was when a stage began. A row's guard doesn't keep it
 // until something may have raised, so that thousands of rows can be added in place.
 fn Tracer.may_go_back_to(self, table: TermId) -> Bool {
-  @attempts.any(attempt => table < attempt.stage_start and @may_have_raised(attempt))
+  @tries.attempts.any(attempt => table < attempt.stage_start and @may_have_raised(attempt))
 }
 
 fn Tracer.may_have_raised(self, attempt: Attempt) -> Bool {

@@ -116,10 +116,11 @@ fn Tracer.merge_values(
   merged = @with_entries_of(@made_from([first, second], chosen), [first, second])
 
   // It would be slow to do this again and again, as for each of a loop's rows.
-  is_spent = (@thinnings.get(slot) else 0) >= max_thinnings or @context.unrolled_loop is not none
+  is_spent =
+    (@tables.thinnings.get(slot) else 0) >= max_thinnings or @context.unrolled_loop is not none
   if not @terms.is_blank(merged) or is_spent { return merged }
   thinned = @terms.fewer_tables(first, second) else return merged
-  @thinnings.increment(slot)
+  @tables.thinnings.increment(slot)
   thinned
 }
 

@@ -2,19 +2,33 @@
 // its latest contents, so every name for it sees a change.
 part of tracer
 
-fn Tracer.original(self, table: TermId) -> TermId { @originals.get(table) else table }
+type Tables {
+  originals: Map<TermId, TermId> = Map(),  // The table that each changed one began as.
+  displays: Map<TermId, Display> = Map(),  // Those with unknown data in them, by their tables.
+  inner: Map<Pocket, TermId> = Map(),  // The table that's in each place of another.
+  outer: Map<TermId, List<(TermId, TermId)>> = Map(),  // Each table's holders, and its keys.
+  thinnings: Map<Slot, Int> = Map(),  // How often each was cut down to fewer alternatives.
+}
+
+// A table that's written out. A dict has keys and values in turn.
+type Display { kind: Kind, items: List<TermId> }
+
+fn Tracer.original(self, table: TermId) -> TermId { @tables.originals.get(table) else table }
 
 fn Tracer.latest(self, table: TermId) -> TermId {
   @store.get(:contents(@original(table))) else table
 }
 
 fn Tracer.write(edit self, take slot: Slot, value: TermId) {
-  if slot is :contents(original) and not @terms.is_blank(value) { @originals[value] = original }
+  if slot is :contents(original) and not @terms.is_blank(value) {
+    @tables.originals[value] = original
+  }
+
   if not @earlier.by_callbacks.is_empty()
       and slot.name() is some(name)
       and @is_unsettled(slot, name, value) {
     guess = @terms.identified(@unsettled_value(name, value))
-    @unsettled.add(@original(guess))
+    @entries.unsettled.add(@original(guess))
     return @store.set(slot, guess)
   }
 
@@ -25,7 +39,7 @@ fn Tracer.write(edit self, take slot: Slot, value: TermId) {
 fn Tracer.is_unsettled(self, slot: Slot, name: Str, value: TermId) -> Bool {
   if @terms.is_renewed(value) { return @earlier.replaced.has(name) }
   if slot is :entry(_)
-      and @callback_start is not none
+      and @functions.callback_start is not none
       and (@is_dated(value) or @object(value) is not none) {
     return false
   }
@@ -50,7 +64,7 @@ fn Tracer.change_table(edit self, owner: ExpressionId, table: TermId, changed: T
   match syntax.expression(owner).form {
     // A table inside another is a copy, which has to be put back.
     :subscript(_, _) => @assign(owner, changed)
-    :variable(name) | :attribute(_, name) => if @callback_start is some(start)
+    :variable(name) | :attribute(_, name) => if @functions.callback_start is some(start)
         and original < start {
       @found.by_callbacks.add(name)
     }
@@ -67,7 +81,7 @@ fn Tracer.grow(edit self, owner: ExpressionId, table: TermId, entry: [TermId]) -
   is_alone = original != table
     and @latest(table) == table
     and @syntax().expression(owner).form is :variable(_) | :attribute(_, _)
-    and not (@outer_tables.has(original) or @entry_keys.has(original) or @may_go_back_to(table))
+    and not (@tables.outer.has(original) or @entries.keys.has(original) or @may_go_back_to(table))
   is_grown = is_alone and @terms.grow(table, entry)
   if is_grown and @is_data(table) { @useful_steps += 1 }
   is_grown

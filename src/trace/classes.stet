@@ -46,7 +46,7 @@ fn Tracer.member(edit self, receiver: TermId, scopes: [ScopeId], name: Str) -> T
 fn Tracer.instantiate(edit self, class: ScopeId, arguments: Arguments) -> TermId {
   scope = @add_scope(Scope { script: @scopes[class].script, bases: [class] })
   instance = @add_object(:instance(scope))
-  @instances[class] = instance
+  @functions.instances[class] = instance
   if @find_owner([class], "__init__") is none { @assign_fields(class, arguments.after(instance)) }
   for name in ["__init__", "__post_init__"] {
     given = (if name == "__init__" { arguments } else { Arguments {} }).after(instance)
@@ -67,6 +67,8 @@ fn Tracer.stand_in_receiver(edit self, closure: Closure) -> List<TermId> {
   match @function(closure.definition).binding {
     :static_method => []
     :class_method => [@add_object(:class(class))]
-    :plain | :property => [@instances.get(class) else @instantiate(class, Arguments.unknown([]))]
+    :plain | :property => [
+      @functions.instances.get(class) else @instantiate(class, Arguments.unknown([])),
+    ]
   }
 }

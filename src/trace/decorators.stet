@@ -21,7 +21,7 @@ fn Tracer.follow_decorated(edit self, decorator_id: ExpressionId, target: Expres
   (span, decorator) = (@span(decorator_id), @follow_decorator(decorator_id))
   inner = @follow(target)
   if not @is_own(decorator) { return inner }
-  first_handoff = @handoffs.size
+  first_handoff = @handoffs.all.size
   wrapper = @call(span, decorator, Arguments { positional: [inner] })
   if wrapper == null or @holder(wrapper) == inner { return inner }
 
@@ -34,7 +34,10 @@ fn Tracer.follow_decorated(edit self, decorator_id: ExpressionId, target: Expres
   decorated = match @object(inner) {
     some(:function(plain)) => {
       closure = Closure { ..plain, decoration }
-      if @defined.find_last_where(other => other == plain) is some(at) { @defined[at] = closure }
+      if @functions.defined.find_last_where(other => other == plain) is some(at) {
+        @functions.defined[at] = closure
+      }
+
       @note_wrapper(wrapper)
       Object.function(closure)
     }
@@ -84,7 +87,7 @@ fn Tracer.special_method(self, instance: TermId, name: Str) -> Closure? {
 fn Tracer.call_decorated(edit self, id: DecorationId, arguments: Arguments) -> TermId {
   Decoration { span, inner, wrapper, .. } = copy @decorators.decorations[id]
   @decorators.decorations[id].is_called = true
-  (unknown_steps, first_handoff) = (@tally.failures.unknown_steps, @handoffs.size)
+  (unknown_steps, first_handoff) = (@tally.failures.unknown_steps, @handoffs.all.size)
   @decorators.unwrappings.push(Unwrapping { inner, unrolled_loop: @context.unrolled_loop })
   result = @call(span, wrapper, arguments)
   some((passed, answer)) = (@decorators.unwrappings.pop()
@@ -116,7 +119,7 @@ fn Tracer.call_if(edit self, test: TermId, span: Span, callee: TermId, given: Ar
 // that it has just been given to, unless only that has the clock for it.
 fn Tracer.drop_handoffs(edit self, first: HandoffId, callee: TermId, arguments: Arguments) {
   has_arguments = arguments.all().any(term => not @terms.is_unknown(term))
-  for edit handoff in @handoffs[first..] {
+  for edit handoff in @handoffs.all[first..] {
     is_blank = handoff.arguments.all().all(term => @terms.is_blank(term))
     if handoff.callee == callee and (has_arguments or is_blank) { handoff.progress = :done }
   }

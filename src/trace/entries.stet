@@ -3,11 +3,22 @@
 // are. So the other entries stay unknown, and every name for it sees a change.
 part of tracer
 
+type Entries {
+  roots: Map<TermId, TermId> = Map(),  // The root of each unknown that was found in an entry.
+  keys: Map<TermId, List<EntryKey>> = Map(),  // Each owner's written keys.
+  stored_keys: Map<TermId, Set<EntryKey>> = Map(),  // Those that were ever given a known value.
+  undefined_names: Map<(Size, Text), TermId> = Map(),
+  unsettled: Set<TermId> = Set(),  // The guesses at what callbacks may have changed.
+}
+
 // A name that a script doesn't define, as after `from settings import *`.
 fn Tracer.undefined(edit self, name: Str) -> TermId {
   key: (Size, Text) = (@script(), name)
-  if not @undefined_names.has(key) { @undefined_names[key] = @terms.identified(unknown) }
-  @undefined_names[key]
+  if not @entries.undefined_names.has(key) {
+    @entries.undefined_names[key] = @terms.identified(unknown)
+  }
+
+  @entries.undefined_names[key]
 }
 
 fn Tracer.entry_key(self, key: TermId) -> EntryKey {
@@ -29,7 +40,7 @@ fn Tracer.holder(self, owner: TermId) -> TermId {
 
 fn Tracer.entry_of(self, owner: TermId, key: EntryKey) -> Entry {
   holder = @holder(owner)
-  Entry { root: @roots.get(holder) else holder, owner: holder, key }
+  Entry { root: @entries.roots.get(holder) else holder, owner: holder, key }
 }
 
 // What the scripts have put under a key, if it's known.
@@ -65,14 +76,14 @@ fn Tracer.read_entry(edit self, owner: TermId, key: EntryKey, found: TermId) -> 
 
   if not is_outside { return found }
   first = @terms.identified(found)
-  @roots[first] = entry.root
+  @entries.roots[first] = entry.root
   @begin_entry(entry, first)
   first
 }
 
 fn Tracer.begin_entry(edit self, entry: Entry, value: TermId) {
   @store.begin_with(:entry(entry), value)
-  if entry.key is not :term(_) { @entry_keys.get_or_insert(entry.owner, []).push(entry.key) }
+  if entry.key is not :term(_) { @entries.keys.get_or_insert(entry.owner, []).push(entry.key) }
 }
 
 // Whether a term is unknown data, or a table that it may have replaced.
@@ -84,7 +95,7 @@ fn Tracer.is_loaded(self, term: TermId) -> Bool {
 // The term that a table was written out with under a key. A list's places may have moved since.
 fn Tracer.displayed_item(self, table: TermId, key: EntryKey) -> TermId? {
   Display { kind, items } =
-    try @displays.get(if key is :index(_) { table } else { @original(table) })
+    try @tables.displays.get(if key is :index(_) { table } else { @original(table) })
   match key {
     _ if kind == :dict => (try items.chunks(2).first_where(pair => @entry_key(pair[0]) == key))[1]
     :index(index) => try items.get(if index < 0 { items.size + index } else { index })
@@ -102,8 +113,8 @@ fn Tracer.write_entry(edit self, owner: TermId, key: EntryKey, value: TermId) {
     or (@terms.get(owner).is_uncertain
       and @is_dated(value)
       and (@terms.is_on_clock(value)
-        or @callback_start is not none
-        or not @unsettled.has(entry.owner)))
+        or @functions.callback_start is not none
+        or not @entries.unsettled.has(entry.owner)))
   held = @store.get(:entry(entry))
   if held is none {
     if not is_needed { return }
@@ -116,7 +127,7 @@ fn Tracer.write_entry(edit self, owner: TermId, key: EntryKey, value: TermId) {
   }
 
   if is_needed and key is not :term(_) and (not @terms.is_unknown(value) or @is_dated(value)) {
-    @stored_keys.get_or_insert(entry.owner, Set()).add(key)
+    @entries.stored_keys.get_or_insert(entry.owner, Set()).add(key)
   }
 
   @write(:entry(entry), if is_needed { value } else { unknown })
@@ -128,7 +139,7 @@ fn Tracer.has_no_contents(self, owner: TermId) -> Bool {
 
 // Each written key that the scripts have stored a known value under, with what's there now.
 fn Tracer.stored_entries(self, owner: TermId) -> List<(EntryKey, TermId)> {
-  keys = @stored_keys.get(@holder(owner)) else return []
+  keys = @entries.stored_keys.get(@holder(owner)) else return []
   keys.filter_map(key => (copy key, @latest(try @store.get(:entry(@entry_of(owner, key))))))
 }
 
@@ -176,7 +187,7 @@ fn Tracer.doubt_entries(edit self, owner: TermId) {
 
 // Does to a table's entries what one of its methods does. Returns what that gives, if it's known.
 fn Tracer.change_entries(edit self, table: TermId, method: Str, arguments: Arguments) -> TermId? {
-  if not @terms.get(table).is_uncertain and not @entry_keys.has(@holder(table)) { return none }
+  if not @terms.get(table).is_uncertain and not @entries.keys.has(@holder(table)) { return none }
   match (method, arguments.positional) {
     ("update", sources) => {
       var given = copy arguments
@@ -200,7 +211,7 @@ fn Tracer.change_entries(edit self, table: TermId, method: Str, arguments: Argum
       return value
     }
     else => {
-      keys = @entry_keys.get(@holder(table))?.filter(key => is_moved(key, method)) else []
+      keys = @entries.keys.get(@holder(table))?.filter(key => is_moved(key, method)) else []
       for key in keys { @write_entry(table, key, unknown) }
       @forget_flags(table)
     }

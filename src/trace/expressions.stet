@@ -84,7 +84,10 @@ fn Tracer.follow_display(edit self, kind: Kind, take items: List<TermId>) -> Ter
 
 // Remembers the terms that a table was made of, since its value has lost those of unknown data.
 fn Tracer.displayed(edit self, table: TermId, kind: Kind, take items: List<TermId>) -> TermId {
-  if items.any(item => @terms.get(item).is_uncertain) { @displays[table] = Display { kind, items } }
+  if items.any(item => @terms.get(item).is_uncertain) {
+    @tables.displays[table] = Display { kind, items }
+  }
+
   table
 }
 

@@ -119,7 +119,7 @@ fn Tracer.call_file_method(
 fn Tracer.note_name(edit self, name: TermId) {
   if not @terms.is_unknown(name) {
     @useful_steps += 1
-  } else if @calls.last() is some(frame) {
+  } else if @functions.calls.last() is some(frame) {
     @files.helpers.add(frame.definition)
   }
 }

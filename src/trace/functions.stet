@@ -1,6 +1,19 @@
 // Follows calls into the scripts' own functions.
 part of tracer
 
+type Functions {
+  defined: List<Closure> = [],
+  calls: List<Frame> = [],  // The calls in progress.
+  entered: Set<Definition> = Set(),
+  skipped: Set<Definition> = Set(),  // Those with a call that wasn't followed.
+  idle_steps: Map<Definition, Int> = Map(),
+
+  // For those that nothing is seen to call.
+  entered_alone: Set<Definition> = Set(),
+  instances: Map<ScopeId, TermId> = Map(),  // The latest of each class, which stands in for `self`.
+  callback_start: TermId? = none,           // The first term that the running callback made.
+}
+
 type Closure {
   definition: Definition,
   scope: ScopeId,            // Where it was defined.
@@ -37,7 +50,7 @@ fn Tracer.define_function(edit self, id: ExpressionId, function: Function) -> Te
     fallbacks,
   }
 
-  @defined.push(closure)
+  @functions.defined.push(closure)
   @add_object(:function(closure))
 }
 
@@ -51,14 +64,14 @@ fn Tracer.call_function(edit self, closure: Closure, arguments: Arguments) -> Te
   definition = closure.definition
   if @is_recursive(closure, arguments) { return none }
   if closure.decoration is some(id) { return @call_decorated(id, arguments) }
-  is_idle = (@idle_steps.get(definition) else 0) > max_idle_steps
+  is_idle = (@functions.idle_steps.get(definition) else 0) > max_idle_steps
     and not @decorators.wrappers.has(definition)
     and not @is_given_a_name(definition, arguments)
     and not @may_make_a_row(arguments)
     and not arguments.all()
       .any(argument => @terms.holds_clock(argument) or @has_stored_dates(argument))
   if is_idle or not @has_steps_left() {
-    @skipped.add(definition)
+    @functions.skipped.add(definition)
     return none
   }
 
@@ -66,7 +79,7 @@ fn Tracer.call_function(edit self, closure: Closure, arguments: Arguments) -> Te
   result = @run_function(closure, arguments)
   gives_data = @terms.holds_clock(result) or @is_data(result)
   if @useful_steps == useful_steps and not gives_data {
-    @idle_steps.get_or_insert(definition, 0) += @steps - steps
+    @functions.idle_steps.get_or_insert(definition, 0) += @steps - steps
   }
 
   result
@@ -75,8 +88,8 @@ fn Tracer.call_function(edit self, closure: Closure, arguments: Arguments) -> Te
 // One wrapper may run inside another with the same definition, since it has another function to
 // call. But a function that makes new ones for itself would never come to an end.
 fn Tracer.is_recursive(self, closure: Closure, arguments: Arguments) -> Bool {
-  if not @calls.any(frame => frame.definition == closure.definition) { return false }
-  frames = @calls.filter(frame => frame.definition == closure.definition)
+  if not @functions.calls.any(frame => frame.definition == closure.definition) { return false }
+  frames = @functions.calls.filter(frame => frame.definition == closure.definition)
   callables = @callables(closure, arguments)
   frames.any(frame => frame.callables == callables)
     or (frames.size > 1 and callables.any(((_, scope)) => scope >= frames[1].scope))
@@ -119,7 +132,7 @@ fn could_be_dated(value: Value) -> Bool {
 
 fn Tracer.run_function(edit self, closure: Closure, arguments: Arguments) -> TermId {
   function = @function(closure.definition)
-  @entered.add(closure.definition)
+  @functions.entered.add(closure.definition)
   outer = @context
   scope = @add_scope(Scope {
     script: closure.definition.0,
@@ -129,7 +142,7 @@ fn Tracer.run_function(edit self, closure: Closure, arguments: Arguments) -> Ter
     nonlocals: function.nonlocals,
   })
 
-  @calls.push(Frame {
+  @functions.calls.push(Frame {
     definition: closure.definition,
     scope,
     callables: @callables(closure, arguments),
@@ -152,7 +165,7 @@ fn Tracer.run_function(edit self, closure: Closure, arguments: Arguments) -> Ter
   @run_block(function.body)
   if @exit(:raises) != no { @count_raise(is_sure: @exit(:raises) == yes) }
   @context = outer
-  _ = @calls.pop()
+  _ = @functions.calls.pop()
   if function.is_generator {
     return @generated(copy @scopes[scope].emitted, has_timeout: @terms.timeouts > timeouts)
   }
@@ -191,15 +204,15 @@ fn Tracer.bind_parameters(edit self, function: Function, closure: Closure, argum
 // Those that the scripts do call by name wait till last, in the hope of a call with real arguments.
 fn Tracer.enter_uncalled(edit self) {
   var called_names = Set.of(@scripts.flat_map(script => script.syntax.called_names()))
-  called_names.extend(@handoffs.filter_map(handoff => @function_name(handoff.callee)))
+  called_names.extend(@handoffs.all.filter_map(handoff => @function_name(handoff.callee)))
   called_names.add_all(@earlier.handed_on)
   @enter_each(name => not called_names.has(name))
   loop {
-    (before, resumed) = (@entered_alone.size, @resumed.size)
+    (before, resumed) = (@functions.entered_alone.size, @handoffs.resumed.size)
     @resume_handoffs()
-    if @resumed.size > resumed { continue }
+    if @handoffs.resumed.size > resumed { continue }
     @enter_each(_ => true)
-    if @entered_alone.size == before { return }
+    if @functions.entered_alone.size == before { return }
   }
 }
 
@@ -210,19 +223,19 @@ fn Tracer.is_uncalled(self, closure: Closure) -> Bool {
   is_called = if closure.decoration is some(id) {
     @decorators.decorations[id].is_called
   } else {
-    @entered.has(definition) or @decorators.wrappers.has(definition)
+    @functions.entered.has(definition) or @decorators.wrappers.has(definition)
   }
 
-  not is_called or @skipped.has(definition)
+  not is_called or @functions.skipped.has(definition)
 }
 
 fn Tracer.enter_each(edit self, is_wanted: fn(Str) -> Bool) {
   var next = 0
-  while next < @defined.size {
-    closure = @defined[next]
+  while next < @functions.defined.size {
+    closure = @functions.defined[next]
     next += 1
     definition = closure.definition
-    is_due = @is_uncalled(closure) and not @entered_alone.has(definition)
+    is_due = @is_uncalled(closure) and not @functions.entered_alone.has(definition)
     if is_due and is_wanted(@function(definition).name) { @enter_alone(closure) }
   }
 }
@@ -230,7 +243,7 @@ fn Tracer.enter_each(edit self, is_wanted: fn(Str) -> Bool) {
 fn Tracer.enter_alone(edit self, closure: Closure) {
   @context = Context { scope: closure.scope }
   @steps = 0
-  @entered_alone.add(closure.definition)
+  @functions.entered_alone.add(closure.definition)
   receiver = @stand_in_receiver(closure)
 
   // It may be the constructor, or one that the constructor has just called.
@@ -247,9 +260,9 @@ fn Tracer.enter_alone(edit self, closure: Closure) {
 
 fn Tracer.run_callback(edit self, callback: fn(edit Tracer)) {
   fork = @fork(unknown)
-  @callback_start = @terms.next_id()
+  @functions.callback_start = @terms.next_id()
   callback(edit self)
-  @callback_start = none
+  @functions.callback_start = none
   writes = @rewind(fork)
   for slot, written in writes {
     if slot.name() is some(name) { @note_changed(name, @store.get(slot) else null, written) }

@@ -1,6 +1,12 @@
 // Follows the calls that a thread, a timer, an executor or a partial makes for a script.
 part of tracer
 
+type Handoffs {
+  all: List<Handoff> = [],
+  given_away: Set<(Definition, ScopeId, TermId?)> = Set(),  // Each closure, and its `self`.
+  resumed: Set<Place> = Set(),
+}
+
 // A function and the arguments that it's to be given.
 type Handoff { place: Place, callee: TermId, arguments: Arguments, progress: Progress = :uncalled }
 
@@ -10,13 +16,13 @@ type Progress = uncalled | unstarted | running(Job) | done
 type HandoffId = Size
 
 fn Tracer.add_handoff(edit self, span: Span, callee: TermId, arguments: Arguments) -> HandoffId {
-  if @callback_start is not none and @function_name(callee) is some(name) {
+  if @functions.callback_start is not none and @function_name(callee) is some(name) {
     @found.handed_on.add(name)
   }
 
-  @handoffs.push(Handoff { place: Place { script: @script(), span }, callee, arguments })
+  @handoffs.all.push(Handoff { place: Place { script: @script(), span }, callee, arguments })
 
-  @handoffs.size - 1
+  @handoffs.all.size - 1
 }
 
 fn Tracer.function_name(self, callee: TermId) -> Text? {
@@ -48,24 +54,24 @@ fn Tracer.give_away(edit self, span: Span, arguments: Arguments) {
         else => continue
       }
 
-      if source == unknown and @given_away.has(identity) { continue }
-      @given_away.add(identity)
+      if source == unknown and @handoffs.given_away.has(identity) { continue }
+      @handoffs.given_away.add(identity)
       _ = @add_handoff(span, callee, Arguments { rest: [:several(source)] })
     }
   }
 }
 
 fn Tracer.call_handoff(edit self, span: Span, id: HandoffId, more: Arguments) -> TermId {
-  @handoffs[id].progress = :done
-  @call(span, @handoffs[id].callee, @handoffs[id].arguments.joined(more))
+  @handoffs.all[id].progress = :done
+  @call(span, @handoffs.all[id].callee, @handoffs.all[id].arguments.joined(more))
 }
 
 // Follows the handoffs that no script was seen to call, such as a partial that's given to a button.
 // A function may hand itself on again, so each place in the scripts only gets one turn.
 fn Tracer.resume_handoffs(edit self) {
   var due = Map<Place, List<HandoffId>>()
-  for id, handoff in @handoffs {
-    if not @resumed.has(handoff.place) { due.get_or_insert(handoff.place, []).push(id) }
+  for id, handoff in @handoffs.all {
+    if not @handoffs.resumed.has(handoff.place) { due.get_or_insert(handoff.place, []).push(id) }
   }
 
   for place, ids in due {
@@ -76,7 +82,7 @@ fn Tracer.resume_handoffs(edit self) {
 
 fn Tracer.resume(edit self, place: Place, id: HandoffId) {
   @context = Context { scope: place.script }
-  match @handoffs[id].progress {
+  match @handoffs.all[id].progress {
     :uncalled => @run_callback(tracer => {
       _ = tracer.call_handoff(place.span, id, Arguments.unknown([]))
     })
@@ -85,5 +91,5 @@ fn Tracer.resume(edit self, place: Place, id: HandoffId) {
     :done => return
   }
 
-  @resumed.add(place)
+  @handoffs.resumed.add(place)
 }

@@ -1,6 +1,13 @@
 // Follows loops. One over a known table is unrolled, and any other is taken once or twice.
 part of tracer
 
+type Loops {
+  unrolled_count: Size = 0,                 // It gives each unrolled loop its number.
+  routes: Map<(Size, Span), Size> = Map(),  // Where each call leads from each route.
+  route_count: Size = 0,
+  timeout_tests: List<Place> = [],  // Each test of the time since an earlier turn of a loop.
+}
+
 // How many turns it may take for a change to pass through a loop's variables.
 const max_turns = 10
 
@@ -152,8 +159,8 @@ fn Tracer.run_for(edit self, target: ExpressionId, source: ExpressionId, body: B
   rows = @enter_rows(@span(source), table) else return @run_for_unknown(target, table, body)
   if rows.size > 1 {
     @context.route = outer.route else @new_route()
-    @context.unrolled_loop = @unrolled_loops
-    @unrolled_loops += 1
+    @context.unrolled_loop = @loops.unrolled_count
+    @loops.unrolled_count += 1
   }
 
   start = @sure_position(table)
@@ -186,15 +193,15 @@ fn Tracer.run_for(edit self, target: ExpressionId, source: ExpressionId, body: B
 }
 
 fn Tracer.new_route(edit self) -> Size {
-  @route_count += 1
-  @route_count
+  @loops.route_count += 1
+  @loops.route_count
 }
 
 // Each turn of a loop takes the same route to a call, but two calls in one turn take their own.
 fn Tracer.route_through(edit self, call: Span) -> Size? {
   key = (try @context.route, call)
-  if not @routes.has(key) { @routes[key] = @new_route() }
-  @routes[key]
+  if not @loops.routes.has(key) { @loops.routes[key] = @new_route() }
+  @loops.routes[key]
 }
 
 fn Tracer.run_for_unknown(edit self, target: ExpressionId, table: TermId, body: Block) {
@@ -273,8 +280,8 @@ fn Tracer.look_further(edit self, last: Lookahead?, start: Mark, first_site: Sit
   // It would take minutes to evaluate all the turns of these.
   if tested.any(term => @terms.get(term).is_timed) or @accumulates(start) { return none }
   before = last else {
-    @unrolled_loops += 1
-    return Lookahead { unrolled_loop: @unrolled_loops - 1, first_site, days }
+    @loops.unrolled_count += 1
+    return Lookahead { unrolled_loop: @loops.unrolled_count - 1, first_site, days }
   }
 
   for edit site in @sites[before.first_site..] {
@@ -297,7 +304,7 @@ fn Tracer.accumulates(self, start: Mark) -> Bool {
 }
 
 // A count that goes up with each site, timeout or handoff.
-fn Tracer.findings(self) -> Int { @sites.size + @terms.timeouts + @handoffs.size }
+fn Tracer.findings(self) -> Int { @sites.size + @terms.timeouts + @handoffs.all.size }
 
 // Follows a loop's first turn. If that changes a variable that's older than the loop, it follows a
 // second, in which the variable isn't sure any more, and which stands for all the later turns. It
@@ -307,7 +314,7 @@ fn Tracer.findings(self) -> Int { @sites.size + @terms.timeouts + @handoffs.size
 fn Tracer.run_repeatedly(edit self, turn: fn(edit Tracer) -> Bool) {
   first_site = @sites.size
   for number in 0..max_turns {
-    (turn_site, first_timeout) = (@sites.size, @timeouts.size)
+    (turn_site, first_timeout) = (@sites.size, @loops.timeout_tests.size)
     outer = @context
     mark = @mark()
     if @context.path is not none { @context.path = unknown }

@@ -16,9 +16,9 @@ fn Tracer.note_inside(edit self, outer: TermId, key: TermId, inner: TermId) {
   }
 
   pocket = (@original(outer), @entry_key(key))
-  if @inner_tables.get(pocket) == @original(inner) { return }
-  @inner_tables[pocket] = @original(inner)
-  @outer_tables.get_or_insert(@original(inner), []).push((pocket.0, key))
+  if @tables.inner.get(pocket) == @original(inner) { return }
+  @tables.inner[pocket] = @original(inner)
+  @tables.outer.get_or_insert(@original(inner), []).push((pocket.0, key))
 }
 
 // Notes the tables that one is written out with. A dict has keys and values in turn.
@@ -32,7 +32,7 @@ fn Tracer.note_items_inside(edit self, outer: TermId, kind: Kind, items: [TermId
 // Returns the table itself, for the copy that a lookup has found.
 fn Tracer.inner_table(edit self, outer: TermId, key: TermId, found: TermId) -> TermId {
   if not @is_changeable(found) { return found }
-  if @inner_tables.get((@original(outer), @entry_key(key))) is some(inner)
+  if @tables.inner.get((@original(outer), @entry_key(key))) is some(inner)
       and @terms.get(@latest(inner)) == @terms.get(found) {
     return @latest(inner)
   }
@@ -44,9 +44,9 @@ fn Tracer.inner_table(edit self, outer: TermId, key: TermId, found: TermId) -> T
 // Puts a changed table back into each that still holds it as it was. `inside` has the tables
 // that the change has come through, as one may hold itself.
 fn Tracer.put_back(edit self, table: TermId, changed: TermId, inside: [TermId]) {
-  for (outer, key) in copy @outer_tables.get(@original(table)) else [] {
+  for (outer, key) in copy @tables.outer.get(@original(table)) else [] {
     whole = @latest(outer)
-    is_held = @inner_tables.get((outer, @entry_key(key))) == @original(table)
+    is_held = @tables.inner.get((outer, @entry_key(key))) == @original(table)
       and @terms.value(@terms.apply(:subscript, [whole, key])) == @terms.value(table)
     if not is_held or inside.has(outer) or not @is_changeable(table) { continue }
     updated = @with_entry(whole, key, changed)

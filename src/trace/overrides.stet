@@ -37,7 +37,7 @@ fn Tracer.doubt_sources(edit self, owner: ExpressionId, table: TermId) {
       if seen.has(original) { continue }
       seen.add(original)
       waiting.push(original)
-      if @outer_tables.has(inner) and @is_changeable(source) { continue }  // `put_back` sees to it.
+      if @tables.outer.has(inner) and @is_changeable(source) { continue }  // `put_back` sees to it.
       doubted = @terms.guess(latest)
       @doubt_entries(latest)
       @write(:contents(original), doubted)
@@ -96,7 +96,8 @@ fn Tracer.doubted(edit self, value: TermId) -> TermId {
 fn Tracer.doubt_attributes(edit self, owner: TermId) {
   match @object(owner) {
     some(:class(scope) | :instance(scope)) => @doubt_variables(scope)
-    some(:module(module)) if @modules.script(module) is some(script) => @doubt_variables(script)
+    some(:module(module)) if @imports.modules.script(module) is some(script) =>
+      @doubt_variables(script)
     else => @doubt_entries(owner)
   }
 }

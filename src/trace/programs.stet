@@ -16,7 +16,9 @@ fn Tracer.run_programs(edit self) {
     mark = @mark()
     @run_program(script)
     if sharers > 1 {
-      patches.push(@store.take_back(mark, slot => is_shared(slot, @earlier.imported, @loads)))
+      patches.push(
+        @store.take_back(mark, slot => is_shared(slot, @earlier.imported, @imports.loads))
+      )
     }
 
     @store.keep(mark)
@@ -28,7 +30,7 @@ fn Tracer.run_programs(edit self) {
 
 fn Tracer.run_program(edit self, script: Size) {
   if not @earlier.imported.has(script) {
-    if not @loaded.has(script) {
+    if not @imports.loaded.has(script) {
       @run_top_level(script, "__main__", copy @scripts[script].syntax.body)
     }
 
@@ -48,18 +50,18 @@ fn Tracer.main_part(self, script: Size) -> Block? {
 
 // Runs an imported script's top level, if that hasn't begun yet.
 fn Tracer.load(edit self, script: Size) {
-  if @loaded.has(script) { return }
+  if @imports.loaded.has(script) { return }
   start = @mark()
   name = if @main_part(script) is none { "__main__" } else { "<imported>" }
   @run_top_level(script, name, copy @scripts[script].syntax.body)
-  @loads.push((start, @mark()))
+  @imports.loads.push((start, @mark()))
 
   // It isn't loaded again, so it has to outlast a branch or a program that imported it.
   @store.keep(start)
 }
 
 fn Tracer.run_top_level(edit self, script: Size, name: Str, block: Block) {
-  @loaded.add(script)
+  @imports.loaded.add(script)
   (outer, steps) = (@context, @steps)
   @steps = 0
   @context = Context { scope: script }

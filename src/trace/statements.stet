@@ -92,7 +92,7 @@ fn Tracer.assign(edit self, target: ExpressionId, value: TermId) {
 fn Tracer.assign_attribute(edit self, owner: TermId, name: Str, value: TermId) {
   match @object(owner) {
     some(:class(scope) | :instance(scope)) => @write(:variable(scope, name), value)
-    some(:module(module)) if @modules.script(module) is some(script) =>
+    some(:module(module)) if @imports.modules.script(module) is some(script) =>
       @write(:variable(script, name), value)
     else => @write_entry(owner, :attribute(name), value)
   }

@@ -109,11 +109,11 @@ fn Tracer.read_on(
   first_site: SiteId,
 ) -> Bool {
   for edit site in @sites[first_site..] {
-    site.unrolled_loop = site.unrolled_loop else @unrolled_loops
+    site.unrolled_loop = site.unrolled_loop else @loops.unrolled_count
   }
 
-  @context.unrolled_loop = @unrolled_loops
-  @unrolled_loops += 1
+  @context.unrolled_loop = @loops.unrolled_count
+  @loops.unrolled_count += 1
   var forks = List<Fork>(), has_ended = false, has_read = true
   while not has_ended {
     @set_exit(:continues, no)

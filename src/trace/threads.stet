@@ -22,14 +22,14 @@ fn Tracer.new_thread(edit self, span: Span, parameters: Str, arguments: Argument
   // A function that's handed nothing is a callback like any other.
   if handed.all().is_empty() and @function_name(callee) is not none { return none }
   id = @add_handoff(span, callee, handed)
-  @handoffs[id].progress = :unstarted
+  @handoffs.all[id].progress = :unstarted
   @add_object(:thread(id))
 }
 
 // Returns a table that's written out with each item's own term, so that a guess among them doesn't
 // make guesses of the rest.
 fn Tracer.itemized(edit self, table: TermId) -> TermId {
-  display = @displays.get(table) else return table
+  display = @tables.displays.get(table) else return table
   @build_kept(display.kind, display.items)
 }
 
@@ -66,7 +66,7 @@ fn Tracer.call_thread_method(edit self, span: Span, receiver: TermId, name: Str)
 }
 
 fn Tracer.wait_for(edit self, id: HandoffId) {
-  if @handoffs[id].progress is :running(_) { @handoffs[id].progress = :done }
+  if @handoffs.all[id].progress is :running(_) { @handoffs.all[id].progress = :done }
 }
 
 // The times and dates that a job stores count at once. Anything else that it changes, such as the
@@ -84,7 +84,7 @@ fn Tracer.start(edit self, span: Span, id: HandoffId) -> TermId {
     if is_sure { effects.push(Effect { slot, before, after: written }) }
   }
 
-  @handoffs[id].progress =
+  @handoffs.all[id].progress =
     :running(Job { context: @context, effects, first_site, end_site: @sites.size })
   result
 }
@@ -109,7 +109,7 @@ fn Tracer.follow_late(edit self, id: HandoffId, job: Job) {
   (mark, first_site) = (@mark(), @sites.size)
   @undo(job.effects)
   @context = Context { ..job.context, path: none, sure_attempts: 0 }
-  _ = @call_handoff(@handoffs[id].place.span, id, Arguments {})
+  _ = @call_handoff(@handoffs.all[id].place.span, id, Arguments {})
   _ = @store.rewind(mark)
 
   // It's still inside the same `try` statements.

@@ -23,7 +23,7 @@ fn Tracer.adds_to_renewal(self, before: TermId, after: TermId) -> Bool {
 // A loop's last turn shows which of its tests are timeouts. On the turns before, such a test may
 // have met a placeholder such as None, which isn't unknown data.
 fn Tracer.mark_timeouts(edit self, first_site: SiteId, last_turn: SiteId, first_timeout: Size) {
-  places = Set.of(@timeouts[first_timeout..])
+  places = Set.of(@loops.timeout_tests[first_timeout..])
   for edit site in @sites[first_site..last_turn] {
     if places.has(site.place) { site.is_timeout = true }
   }

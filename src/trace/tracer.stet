@@ -102,9 +102,6 @@ type Scope {
   emitted: List<TermId> = [],
 }
 
-// A table that's written out. A dict has keys and values in turn.
-type Display { kind: Kind, items: List<TermId> }
-
 // Where the tracer is, and what's known there.
 type Context {
   scope: ScopeId,
@@ -134,60 +131,44 @@ type Changes {
 }
 
 type Tracer {
+  // What it's given.
   scripts: List<Script>,
   horizon: Horizon,
-  is_english: Bool,  // Whether no script sets a locale.
-  modules: Modules,
-  loaded: Set<Size> = Set(),
-  loads: List<(Mark, Mark)> = [],  // Where each import began and ended.
-  scopes: List<Scope>,
+  is_english: Bool,               // Whether no script sets a locale.
+  earlier: Changes = Changes {},  // What an earlier tracer found.
+
+  // The scripts' values, and where it is among them.
   terms: Terms = Terms.new(),
   store: Store = Store.new(),
+  scopes: List<Scope>,
   objects: List<Object> = [],
   object_terms: List<TermId> = [],  // The term that each object was made with.
-  roots: Map<TermId, TermId> = Map(),  // The root of each unknown that was found in an entry.
-  entry_keys: Map<TermId, List<EntryKey>> = Map(),  // Each owner's written keys.
-  stored_keys: Map<TermId, Set<EntryKey>> = Map(),  // Those that were ever given a known value.
-  undefined_names: Map<(Size, Text), TermId> = Map(),
-  unsettled: Set<TermId> = Set(),  // The guesses at what callbacks may have changed.
   context: Context = Context { scope: 0 },
+  thrown: Thrown? = none,  // While an exception is on its way, nothing is run.
+
+  // What it has found.
   sites: List<Site> = [],
   site_of: Map<TermId, SiteId> = Map(),
-  timeouts: List<Place> = [],  // Each test of the time since an earlier turn of a loop.
-  defined: List<Closure> = [],
-  instances: Map<ScopeId, TermId> = Map(),  // The latest of each class.
-  steps: Int = 0,
-  cut_short: Set<Size> = Set(),  // The scripts in which the steps ran out.
-  unrolled_loops: Size = 0,
-  routes: Map<(Size, Span), Size> = Map(),  // Where each call leads from each route.
-  route_count: Size = 0,
-  tally: Tally = Tally {},
-  attempts: List<Attempt> = [],  // The `try` statements whose bodies are being run.
-  thrown: Thrown? = none,
-  loaders: Loaders = Loaders {},
-  originals: Map<TermId, TermId> = Map(),  // The table that each changed one began as.
-  displays: Map<TermId, Display> = Map(),  // Those with unknown data in them, by their tables.
-  inner_tables: Map<Pocket, TermId> = Map(),
-  outer_tables: Map<TermId, List<(TermId, TermId)>> = Map(),  // Each table's holders, and its keys.
-  thinnings: Map<Slot, Int> = Map(),
-  earlier: Changes = Changes {},  // What an earlier tracer found.
   found: Changes = Changes {},
-  callback_start: TermId? = none,  // The first term that the running callback made.
-  entered: Set<Definition> = Set(),
-  skipped: Set<Definition> = Set(),  // The functions with a call that wasn't followed.
-  entered_alone: Set<Definition> = Set(),
-  idle_steps: Map<Definition, Int> = Map(),
-  useful_steps: Int = 0,  // How often the tracer has met a date or the clock, or added to a table.
-  calls: List<Frame> = [],  // The calls in progress.
-  handoffs: List<Handoff> = [],
-  given_away: Set<(Definition, ScopeId, TermId?)> = Set(),  // Each closure, and its `self`.
-  resumed: Set<Place> = Set(),
+
+  // How much work it has done.
+  steps: Int = 0,
+  useful_steps: Int = 0,         // How often it has met a date or the clock, or added to a table.
+  cut_short: Set<Size> = Set(),  // The scripts in which the steps ran out.
 
   // Each of these belongs to the part that declares its type.
   argparse: Argparse = Argparse {},
   decorators: Decorators = Decorators {},
+  entries: Entries = Entries {},
   files: Files,
+  functions: Functions = Functions {},
+  handoffs: Handoffs = Handoffs {},
+  imports: Imports,
+  loops: Loops = Loops {},
   picks: Picks = Picks {},
+  tables: Tables = Tables {},
+  tally: Tally = Tally {},
+  tries: Tries = Tries {},
 }
 
 pub fn traces(scripts: [Script], horizon: Horizon) -> List<Trace> {
@@ -207,10 +188,7 @@ pub fn traces_with(
     scripts: copy scripts,
     horizon,
     is_english: scripts.all(script => not script.syntax.called_names().has("setlocale")),
-    modules: Modules.new(
-      scripts.map(script => [copy script.path] + script.other_paths),
-      library_modules + file_modules,
-    ),
+    imports: Imports.new(scripts),
     scopes: List.filled_by(scripts.size, script => Scope { script }),
   }
 
@@ -258,11 +236,11 @@ fn run_until_settled(blank: Tracer) -> Tracer {
 fn run_all(blank: Tracer, earlier: Changes) -> Tracer {
   var loaders = Loaders {}
   loop {
-    var tracer = Tracer { ..blank, earlier: copy earlier, loaders }
+    var tracer = Tracer { ..blank, earlier: copy earlier, tries: Tries { loaders } }
     tracer.run_programs()
     tracer.enter_uncalled()
-    if tracer.loaders == loaders { return tracer }
-    loaders = tracer.loaders
+    if tracer.tries.loaders == loaders { return tracer }
+    loaders = tracer.tries.loaders
   }
 }
 
@@ -371,7 +349,10 @@ fn Tracer.assign_variable(edit self, name: Str, value: TermId) {
 // Notes a site, if the clock has a part in it.
 fn Tracer.add_site(edit self, span: Span, take role: Role, term: TermId) {
   if @thrown is not none { return }
-  if @terms.origin(term) == :timeout { @timeouts.push(Place { script: @script(), span }) }
+  if @terms.origin(term) == :timeout {
+    @loops.timeout_tests.push(Place { script: @script(), span })
+  }
+
   if not @terms.reads_clock(term) { return }
   @steps += steps_per_site
   @useful_steps += 1
