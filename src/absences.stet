@@ -35,7 +35,7 @@ fn is_lookup(terms: Terms, id: TermId) -> Bool {
     table = inner
   }
 
-  terms.is_on_clock(key) or terms.get(table).form is not :applied(:date_function(_), _)
+  terms.can_vary(key) or terms.get(table).form is not :applied(:date_function(_), _)
 }
 
 fn may_be_none(terms: Terms, id: TermId) -> Bool {
@@ -45,7 +45,7 @@ fn may_be_none(terms: Terms, id: TermId) -> Bool {
       :applied(:identity, [value]) => inner = value
       :applied(:choice, [_, first, second]) => {
         if first == null or second == null { return true }
-        inner = if terms.is_on_clock(second) { second } else { first }
+        inner = if terms.can_vary(second) { second } else { first }
       }
       :applied(:subscript, [table, _]) =>
         return terms.value(table) is some(:collection(rows)) and rows.entries().has(:null)

@@ -10,7 +10,7 @@ pub fn Terms.caps_in(edit self, root: TermId) -> Map<TermId, Cap> {
   for id in @needed_for([root]) {
     :applied(operation, operands) = copy @get(id).form else continue
     sides = @rivals(operation, operands) else continue
-    limits = sides.filter(side => not @is_on_clock(side) or @origin(side) == :written)
+    limits = sides.filter(side => not @can_vary(side) or @origin(side) == :written)
     free = sides.filter(side => not limits.has(side))
     if limits.is_empty() or free.is_empty() { continue }
     caps[id] = Cap {

@@ -21,12 +21,10 @@ pub fn Terms.by_file(self, id: TermId) -> (Frozen<Collection>, TermId)? {
 fn Terms.apply_to_files(edit self, operation: Operation, given: [TermId]) -> TermId? {
   if @file_tables.is_empty() or operation.can_raise() { return none }
   if operation is not (:builtin(_) | :subscript | :has_key | :slice) { return none }
-  at = try given.find_where(id => @is_on_clock(id))
+  at = try given.find_where(id => @can_vary(id))
   (files, name) = try @by_file(given[at])
   others = given[..at] + given[at + 1..]
-  if others.any(id => @is_on_clock(id) or @get(id).is_uncertain or @get(id).has_kept) {
-    return none
-  }
+  if others.any(id => @can_vary(id) or @get(id).is_uncertain or @get(id).has_kept) { return none }
 
   values = others.filter_map(id => @value(id))
   table = @file_table(files.map_values(one => operation.apply(values[..at] + [one] + values[at..])))

@@ -28,10 +28,6 @@ pub fn Terms.last_kept(self, table: TermId) -> TermId? {
   try @kept_in(table).last_where(id => @reads_clock(id))
 }
 
-pub fn Terms.holds_clock(self, id: TermId) -> Bool {
-  @reads_clock(id) or @last_kept(id) is not none
-}
-
 // Whether a term is a reading of the clock, and not a table that has one in it.
 pub fn Terms.is_time(edit self, id: TermId) -> Bool {
   @get(id).reading is not none and not @outline(id).is_table()
@@ -69,7 +65,7 @@ pub fn Terms.aged_days(edit self, table: TermId) -> TermId? {
   :collection(dict) = outline else return none
   if dict.kind != :dict or dict.items.any(key => key.has_kept()) { return none }
   others = outline.kept_ids().filter(id => {
-    @origin(TermId(id)) != :clock and (@is_on_clock(TermId(id)) or not @is_guess(TermId(id)))
+    @origin(TermId(id)) != :clock and (@can_vary(TermId(id)) or not @is_guess(TermId(id)))
   })
 
   days = operation.replace_kept(outline, Map.of(others, id => (id, Value.unknown)))
@@ -128,8 +124,8 @@ pub fn Terms.outline(edit self, id: TermId) -> Value {
 }
 
 // A copy of such a table needn't look at what it keeps, so it's no reading of the clock.
-fn Terms.is_dict_on_clock(edit self, id: TermId) -> Bool {
-  @is_on_clock(id)
+fn Terms.is_varying_dict(edit self, id: TermId) -> Bool {
+  @can_vary(id)
     and @outline(id).alternatives().all(one => one is :collection(table) and table.kind == :dict)
 }
 
@@ -137,7 +133,7 @@ fn Terms.is_dict_on_clock(edit self, id: TermId) -> Bool {
 pub fn Terms.outlined(edit self, table: TermId) -> TermId? {
   outline = @outline(table)
   if not outline.is_table() { return none }
-  if not @is_on_clock(table) { return table }
+  if not @can_vary(table) { return table }
   result = @constant(outline)
   if @is_guess(table) { @guess(result) } else { result }
 }
@@ -204,7 +200,7 @@ fn Terms.either_table(edit self, first: Value, second: Value) -> Value {
 // time.
 fn Terms.look_up(edit self, operation: Operation, table: TermId, key: TermId) -> TermId? {
   Term { has_kept, is_timed, is_uncertain, .. } = copy @get(table)
-  if not (has_kept or is_timed) or not (@is_on_clock(table) or @is_on_clock(key)) { return none }
+  if not (has_kept or is_timed) or not (@can_vary(table) or @can_vary(key)) { return none }
 
   outline = @outline(table)
   if not has_kept and not outline.is_table() { return none }
@@ -222,7 +218,7 @@ fn Terms.look_up(edit self, operation: Operation, table: TermId, key: TermId) ->
   }
 
   picked = @apply_as_given(operation, @with_items_for(operation, [table, key]))
-  is_blind = @is_on_clock(key) or not outline.is_table()
+  is_blind = @can_vary(key) or not outline.is_table()
   result = if operation == :subscript and (is_blind or entry.has_kept()) {
     @restore(picked, @kept_in(table), none)
   } else {
@@ -237,7 +233,7 @@ fn Terms.look_up(edit self, operation: Operation, table: TermId, key: TermId) ->
     entry.kept_ids()
   }
 
-  if @is_on_clock(result) {
+  if @can_vary(result) {
     @all[Int(result)].reading = @get(key).reading else @reading_of(times.map(id => TermId(id)))
   }
 
@@ -315,7 +311,7 @@ fn Terms.needs_items(edit self, operation: Operation, operands: [TermId]) -> Boo
   if @get(key).has_kept { return true }
 
   // It's no use searching for a constant among times that the table may not have.
-  if @get(table).is_uncertain and not @is_on_clock(key) { return false }
+  if @get(table).is_uncertain and not @can_vary(key) { return false }
   @outline(table).alternatives().any(one => {
     one is :collection(searched)
       and (is_membership or searched.kind == :dict)
@@ -328,7 +324,7 @@ fn Terms.restore(edit self, whole: TermId, kept: [TermId], reading: Reading?) ->
   items = kept.map(id => @restore(id, @kept_in(id), none))
   operands = [whole, @constant(collect(:tuple, kept.map(id => Value.int(Int(id)))))] + items
   result = @apply_as_given(:restore, operands)
-  if @is_on_clock(result) { @all[Int(result)].reading = reading }
+  if @can_vary(result) { @all[Int(result)].reading = reading }
   result
 }
 

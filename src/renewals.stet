@@ -123,7 +123,7 @@ fn Terms.origin_of(edit self, operation: Operation, operands: [TermId]) -> Origi
   if not reshapes(operation) { return :other }
 
   // A setting's default may say how far a reading is moved.
-  sources = operands.filter(id => @is_on_clock(id) or @is_blank(id))
+  sources = operands.filter(id => @can_vary(id) or @is_blank(id))
   if sources.any(id => @origin(id) is :timeout | :other) { return :other }
   readings = sources.filter(id => @origin(id).has_reading())
   is_picked = operation == :subscript and not readings.has(operands[0])
@@ -136,10 +136,10 @@ fn Terms.origin_of(edit self, operation: Operation, operands: [TermId]) -> Origi
 }
 
 fn Terms.is_timeout(self, operation: Operation, operands: [TermId]) -> Bool {
-  if operands.any(id => @origin(id) == :timeout) { return not operands.any(id => @is_on_clock(id)) }
+  if operands.any(id => @origin(id) == :timeout) { return not operands.any(id => @can_vary(id)) }
   operation is :compare(_) | :calculate(:subtract)
     and operands.any(id => @is_blank(id))
-    and operands.all(id => @origin(id) == :clock or (@is_on_clock(id) and @origin(id) == :doubtful))
+    and operands.all(id => @origin(id) == :clock or (@can_vary(id) and @origin(id) == :doubtful))
 }
 
 // Whether a reading is combined with a written date, as in `now.replace(year=2030)`.
@@ -215,7 +215,7 @@ fn Terms.capped_past(edit self, operation: Operation, sides: [TermId]) -> List<T
 // Applies an operation whose result is unknown, since one of its operands is.
 pub fn Terms.apply_to_unknown(edit self, operation: Operation, operands: [TermId]) -> TermId {
   (origin, cases) = (@origin_of(operation, operands), @cases_of(operation, operands))
-  is_beside_clock = origin is not (:clock | :timeout) and operands.any(id => @is_on_clock(id))
+  is_beside_clock = origin is not (:clock | :timeout) and operands.any(id => @can_vary(id))
   if not is_beside_clock { return @blank(origin, cases) }
   result = @opaque(operands)
   @all[Int(result)].cases = cases

@@ -22,10 +22,6 @@ pub fn Terms.add_keys(edit self, selector: TermId, keys: [Value]) {
 // Whether selectors have a say in a term, and the clock has none.
 pub fn Terms.is_only_selected(self, id: TermId) -> Bool { @get(id).is_only_selected }
 
-pub fn Terms.reads_clock(self, id: TermId) -> Bool {
-  @is_on_clock(id) and not @is_only_selected(id)
-}
-
 fn Terms.note_selectors(self, edit term: Term) {
   match term.form {
     :selector => (term.newest_selector, term.is_only_selected) = (@next_id(), true)
@@ -145,7 +141,7 @@ fn Substitution.rebuilt(
     is_settled = terms.value(operands[1])?.truth() == settling
     if is_settled and (operands[0] == unknown or @tests.has(original)) { return operands[1] }
     if @tests.has(original) {
-      operands = operands.map(id => if terms.is_on_clock(id) { id } else { unknown })
+      operands = operands.map(id => if terms.can_vary(id) { id } else { unknown })
     }
   }
 

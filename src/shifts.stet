@@ -44,7 +44,7 @@ pub fn days_ahead(terms: Terms, root: TermId) -> Int? {
 
 fn shift_in(terms: Terms, id: TermId) -> Shift? {
   (source, amount, sign) = match terms.get(id).form {
-    :applied(:calculate(:add), [left, right]) if not terms.is_on_clock(left) => (right, left, 1.0)
+    :applied(:calculate(:add), [left, right]) if not terms.can_vary(left) => (right, left, 1.0)
     :applied(:calculate(:add), [left, right]) => (left, right, 1.0)
     :applied(:calculate(:subtract), [left, right]) => (left, right, -1.0)
     else => return none

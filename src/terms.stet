@@ -18,7 +18,7 @@ pub type Form =
   | constant(Value)
   | today
   | now
-  | selector  // Unknown data that picks a row or a side. It counts as being on the clock.
+  | selector  // Unknown data that picks a row or a side. It varies, as the clock does.
   | applied(Operation, List<TermId>)
   | opaque(List<TermId>)  // It's always unknown, but was made from these values of the clock.
 
@@ -97,7 +97,7 @@ pub fn Terms.note_used(edit self, id: TermId) { @newest_used = max(@newest_used,
 // value.
 pub fn Terms.grow(edit self, table: TermId, entry: [TermId]) -> Bool {
   is_plain = (entry + [table]).all(id => {
-    @origin(id) == :written and not (@is_on_clock(id) or @get(id).is_uncertain or @get(id).has_kept)
+    @origin(id) == :written and not (@can_vary(id) or @get(id).is_uncertain or @get(id).has_kept)
   })
 
   if table <= @newest_used or not is_plain { return false }
@@ -136,7 +136,7 @@ pub fn Terms.constant(edit self, take value: Value) -> TermId {
 // Returns a table of this kind with any number of unknown items, which were made from this term.
 pub fn Terms.unknown_table(edit self, kind: Kind, source: TermId) -> TermId {
   more = @add(Term { form: :constant(:more) })
-  items: List<TermId> = if @is_on_clock(source) { [@keep(source), more] } else { [more] }
+  items: List<TermId> = if @can_vary(source) { [@keep(source), more] } else { [more] }
   @apply(:build(kind), if kind == :dict { [more, unknown] } else { items })
 }
 
@@ -166,12 +166,22 @@ pub fn Terms.either_day(edit self, first: TermId, second: TermId) -> TermId? {
 // Makes a term's value unknown, though no unknown data has a part in it.
 pub fn Terms.forget(edit self, id: TermId) { @all[Int(id)].form = :opaque([]) }
 
-// The value of a term that doesn't depend on the clock.
+// The value of a term that's a constant.
 pub fn Terms.value(self, id: TermId) -> Value? {
   if @get(id).form is :constant(value) { value } else { none }
 }
 
-pub fn Terms.is_on_clock(self, id: TermId) -> Bool { @get(id).form is not :constant(_) }
+// Whether a term isn't a constant, as the clock or a selector has a say in it. Unknown data by
+// itself is a constant.
+pub fn Terms.can_vary(self, id: TermId) -> Bool { @get(id).form is not :constant(_) }
+
+// Whether it varies with the clock, and not just with selectors.
+pub fn Terms.reads_clock(self, id: TermId) -> Bool { @can_vary(id) and not @is_only_selected(id) }
+
+// Whether it reads the clock, or is a table that keeps a term that does.
+pub fn Terms.holds_clock(self, id: TermId) -> Bool {
+  @reads_clock(id) or @last_kept(id) is not none
+}
 
 // Whether a term is unknown, and wasn't made from the present reading of the clock.
 pub fn Terms.is_blank(self, id: TermId) -> Bool { @get(id).form is :constant(:unknown) }
@@ -190,7 +200,7 @@ pub fn Terms.truth(self, id: TermId) -> Bool? {
 
 // Whether a constant, or the outline that a table has been given, is only a guess.
 pub fn Terms.is_guess(self, id: TermId) -> Bool {
-  if @is_on_clock(id) { @guessed_outlines.has(id) } else { @get(id).is_guess }
+  if @can_vary(id) { @guessed_outlines.has(id) } else { @get(id).is_guess }
 }
 
 // Returns a term for a value that's probably this one, though unknown data may have replaced it.
@@ -211,7 +221,7 @@ pub fn Terms.guess(edit self, id: TermId) -> TermId {
 // Returns a guess at a value that only the scripts' own values may have replaced.
 pub fn Terms.likely(edit self, id: TermId) -> TermId {
   if (@get(id).is_guess and not @sure_keys.has(id)) or @is_unknown(id) { return id }
-  if @is_on_clock(id) and @get(id).is_uncertain and not @outline(id).is_table() { return id }
+  if @can_vary(id) and @get(id).is_uncertain and not @outline(id).is_table() { return id }
   term = Term { ..@get(id), is_uncertain: true, is_guess: true }
   guessed = match term.form {
     // An empty table is waiting to be filled.
@@ -231,11 +241,11 @@ pub fn Terms.likely(edit self, id: TermId) -> TermId {
   guessed
 }
 
-// Returns an unknown that remembers which of these values came from the clock.
+// Returns an unknown that remembers which of these values can vary.
 pub fn Terms.opaque(edit self, sources: [TermId]) -> TermId {
-  from_clock = sources.filter(id => @is_on_clock(id))
-  if from_clock.is_empty() { return unknown }
-  @add(Term { form: :opaque(from_clock), is_uncertain: true })
+  varying = sources.filter(id => @can_vary(id))
+  if varying.is_empty() { return unknown }
+  @add(Term { form: :opaque(varying), is_uncertain: true })
 }
 
 pub fn Terms.apply(edit self, operation: Operation, given: [TermId]) -> TermId {
@@ -244,7 +254,7 @@ pub fn Terms.apply(edit self, operation: Operation, given: [TermId]) -> TermId {
   }
 
   if @apply_to_files(operation, given) is some(found) { return found }
-  if operation == :builtin(:to_dict) and given is [table] and @is_dict_on_clock(table) {
+  if operation == :builtin(:to_dict) and given is [table] and @is_varying_dict(table) {
     return @apply(:builtin(:duplicate), given)
   }
 
@@ -258,7 +268,7 @@ pub fn Terms.apply(edit self, operation: Operation, given: [TermId]) -> TermId {
 }
 
 fn Terms.apply_as_given(edit self, operation: Operation, given: [TermId]) -> TermId {
-  if given.all(id => not @is_on_clock(id)) { return @fold(operation, given) }
+  if given.all(id => not @can_vary(id)) { return @fold(operation, given) }
   if @measures_elapsed_time(operation, given) { return @timeout(@cases_of(operation, given)) }
 
   var operands = copy given
@@ -284,7 +294,7 @@ fn Terms.apply_as_given(edit self, operation: Operation, given: [TermId]) -> Ter
 
 // A guess may date a change, but it never decides which way the script goes.
 pub fn Terms.as_test(self, id: TermId) -> TermId {
-  if @is_on_clock(id) { return id }
+  if @can_vary(id) { return id }
   match @truth(id) {
     some(true) => yes
     some(false) => no
@@ -317,9 +327,7 @@ pub fn Terms.choose(edit self, test: TermId, if_true: TermId, if_false: TermId) 
   if @either_day(if_true, if_false) is some(day) { return day }
   if @is_renewed(if_true) or @is_renewed(if_false) { return @any_of([if_true, if_false]) }
   if @is_blank(if_true) and @is_blank(if_false) { return unknown }
-  if @is_on_clock(test) and not @is_unknown(test) {
-    return @apply(:choice, [test, if_true, if_false])
-  }
+  if @can_vary(test) and not @is_unknown(test) { return @apply(:choice, [test, if_true, if_false]) }
 
   // This keeps the clock in `if day is None: day = date.today()`.
   if if_true == null { return @likely(if_false) }
@@ -335,7 +343,7 @@ fn Terms.fold(edit self, operation: Operation, operands: [TermId]) -> TermId {
   result = @constant(operation.apply(values))
 
   // What comes out of one of several tables rests on the unknown data that picks the table.
-  is_picked = @is_on_clock(result) and operands.any(id => @get(id).is_uncertain)
+  is_picked = @can_vary(result) and operands.any(id => @get(id).is_uncertain)
   guessed = if has_guess or is_picked { @likely(result) } else { result }
   is_written = (sides_of(operation, operands) else operands).all(id => @origin(id) == :written)
   keeps_origin = is_written or not @get(guessed).is_uncertain or @get(result).origin != :written
@@ -359,7 +367,7 @@ fn Terms.measures_elapsed_time(self, operation: Operation, operands: [TermId]) -
   if operation is not (:compare(_) | :calculate(:subtract)) { return false }
   match (@get(operands[0]).reading, @get(operands[1]).reading) {
     (some(first), some(second)) => first != second
-    (some(only), none) | (none, some(only)) => only.is_past and operands.all(id => @is_on_clock(id))
+    (some(only), none) | (none, some(only)) => only.is_past and operands.all(id => @can_vary(id))
     (none, none) => false
   }
 }

@@ -18,5 +18,5 @@ test "the time between two readings of the clock is unknown" {
   var terms = Terms.new()
   (first, second) = (terms.now(), terms.now())
   expect terms.apply(:calculate(:subtract), [second, first]) == unknown
-  expect terms.is_on_clock(terms.apply(:calculate(:subtract), [first, first]))
+  expect terms.can_vary(terms.apply(:calculate(:subtract), [first, first]))
 }

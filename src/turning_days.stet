@@ -130,7 +130,7 @@ fn Recent.turning_days(edit self, terms: Terms, root: TermId) -> TurningDays? {
 // none for any other term.
 fn crossings(terms: Terms, test: TermId, horizon: Horizon) -> List<Day>? {
   :applied(:compare(comparator), operands) = terms.get(test).form else return none
-  if comparator is :same | :within or not is_steady(terms, try only_on_clock(terms, operands)) {
+  if comparator is :same | :within or not is_steady(terms, try only_varying(terms, operands)) {
     return none
   }
 
@@ -165,15 +165,15 @@ fn first_day_when(last: Day, holds: fn(Day) -> Bool) -> Day {
   low
 }
 
-fn only_on_clock(terms: Terms, operands: [TermId]) -> TermId? {
-  if operands.filter(id => terms.is_on_clock(id)) is [only] { only } else { none }
+fn only_varying(terms: Terms, operands: [TermId]) -> TermId? {
+  if operands.filter(id => terms.can_vary(id)) is [only] { only } else { none }
 }
 
 // Whether a value only rises with the time, or only falls.
 fn is_steady(terms: Terms, root: TermId) -> Bool {
   var id = root
   while terms.get(id).form is :applied(operation, operands) {
-    id = only_on_clock(terms, operands) else return false
+    id = only_varying(terms, operands) else return false
     is_kept = match operation {
       :identity | :builtin(:to_int | :to_float) => true
       :date_function(:date | :year | :ordinal | :timestamp | :days | :total_seconds) => true
@@ -197,7 +197,7 @@ fn is_date_pattern(spec: Value?) -> Bool {
 
 fn as_test(terms: Terms, operation: Operation, operands: [TermId]) -> Test? {
   if operation is not (:compare(_) | :has_key | :builtin(:starts_with)) { return none }
-  is_reversed = terms.is_on_clock(operands[1])
+  is_reversed = terms.can_vary(operands[1])
   (running, other) = if is_reversed {
     (operands[1], operands[0])
   } else {

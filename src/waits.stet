@@ -103,7 +103,7 @@ fn Blocks.is_blocked(edit self, terms: Terms, guard: TermId) -> Bool {
 
 // Such a table, as in `RATES[today.year]`, has written keys and not earlier days.
 fn is_picked_by_clock(terms: Terms, table: TermId) -> Bool {
-  terms.get(table).form is :applied(:subscript, [_, key]) and terms.is_on_clock(key)
+  terms.get(table).form is :applied(:subscript, [_, key]) and terms.can_vary(key)
 }
 
 fn find(terms: Terms, sites: [Site], edit recent: Recent) -> Set<TermId> {

@@ -81,7 +81,7 @@ fn Tracer.take_thrown(edit self) -> Exception? {
 fn Tracer.watch_operands(edit self, operation: Operation, operands: [TermId], result: TermId) {
   is_conversion = refusals.is_conversion(operation)
   if @tries.attempts.is_empty() or not (is_conversion or operation.can_raise()) { return }
-  if operands.any(id => @terms.is_on_clock(id)) {
+  if operands.any(id => @terms.can_vary(id)) {
     if is_conversion
         and @context.row_loop?.picked_at is some(place)
         and @context.sure_attempts > 0 {
@@ -178,7 +178,7 @@ fn Tracer.enter_rows(edit self, span: Span, table: TermId) -> List<Row>? {
     scope: @context.scope,
     start,
     is_guess: @terms.is_guess(whole),
-    picked_at: if @terms.is_on_clock(whole) { place } else { none },
+    picked_at: if @terms.can_vary(whole) { place } else { none },
   }
 
   rows

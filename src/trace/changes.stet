@@ -45,7 +45,7 @@ fn Tracer.is_unsettled(self, slot: Slot, name: Str, value: TermId) -> Bool {
   }
 
   is_local = slot.scope() is some(scope) and @scopes[scope].is_call
-  @earlier.by_callbacks.has(name) and not is_local and not @terms.is_on_clock(value)
+  @earlier.by_callbacks.has(name) and not is_local and not @terms.can_vary(value)
 }
 
 // `owner` is the expression that gave the table.
@@ -281,7 +281,7 @@ fn Tracer.without_keyword(edit self, table: TermId, key: TermId) -> TermId? {
 // What `pop` gives is only followed if the clock picks from a written table, or one keeps terms.
 fn Tracer.popped(edit self, span: Span, table: TermId, arguments: Arguments) -> TermId {
   if arguments.positional.first() is some(key)
-      and @terms.is_on_clock(key)
+      and @terms.can_vary(key)
       and @is_changeable(table)
       and not @terms.get(table).is_uncertain {
     fallback = arguments.positional.get(1) else return @follow_subscript(span, table, key)
@@ -303,7 +303,7 @@ fn Tracer.calculated(edit self, operator: Operator, left: TermId, right: TermId)
   if operator == :union
       and @terms.is_blank(left)
       and @terms.outline(right).is_table()
-      and (@terms.is_on_clock(right) or @has_stored_dates(left)) {
+      and (@terms.can_vary(right) or @has_stored_dates(left)) {
     return @extended(@as_table(:dict, left), right)
   }
 

@@ -13,7 +13,7 @@ fn Tracer.join_conditions(
   whole: TermId,
   operands: [(ExpressionId, TermId)],
 ) {
-  if @site_of.has(whole) or not @terms.is_on_clock(whole) { return }
+  if @site_of.has(whole) or not @terms.can_vary(whole) { return }
   parts = operands.filter_map(((id, value)) => @condition_site(id, value))
   for part_id in parts { @sites[part_id].is_part = true }
   @add_site(span, :condition(parts), whole)
@@ -80,5 +80,5 @@ fn Tracer.join(edit self, junction: Operation, left: TermId, right: TermId) -> T
 fn Tracer.assume(edit self, test: TermId) {
   if @terms.truth(test) != true { @context.sure_attempts = 0 }
   if @terms.get(test).is_uncertain { @context.is_uncertain = true }
-  if @terms.is_on_clock(test) { @context.guard = @terms.both(@context.guard, test) }
+  if @terms.can_vary(test) { @context.guard = @terms.both(@context.guard, test) }
 }

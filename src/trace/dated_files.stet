@@ -8,7 +8,7 @@ type Access = opens | seeks | writes | replaces_tree
 type NameUse = (Size, Size, Access)
 
 fn Tracer.is_dated_name(self, name: TermId) -> Bool {
-  @terms.is_on_clock(name) and not @terms.is_unknown(name)
+  @terms.can_vary(name) and not @terms.is_unknown(name)
 }
 
 // Returns the files that are there, or none if they make no table. The first time that a name is

@@ -58,8 +58,8 @@ fn Tracer.read_entry(edit self, owner: TermId, key: EntryKey, found: TermId) -> 
     return @or_unknown(value)  // The owner is only a guess at this object.
   }
 
-  if key is :term(id) and @terms.is_on_clock(id) { return found }
-  is_outside = found == unknown or (@terms.is_unknown(found) and @terms.is_on_clock(owner))
+  if key is :term(id) and @terms.can_vary(id) { return found }
+  is_outside = found == unknown or (@terms.is_unknown(found) and @terms.can_vary(owner))
   if not is_outside and not @is_loaded(found) { return found }
   entry = @entry_of(owner, key)
   if @store.get(:entry(entry)) is some(value) {
@@ -112,7 +112,7 @@ fn Tracer.write_entry(edit self, owner: TermId, key: EntryKey, value: TermId) {
     or (@has_no_contents(owner) and key is not :term(_))
     or (@terms.get(owner).is_uncertain
       and @is_dated(value)
-      and (@terms.is_on_clock(value)
+      and (@terms.can_vary(value)
         or @functions.callback_start is not none
         or not @entries.unsettled.has(entry.owner)))
   held = @store.get(:entry(entry))

@@ -108,7 +108,7 @@ fn Tracer.follow_comparison(
       return if link.is_negated { @negate_in_place(has) } else { has }
     }
 
-    if links.size == 1 and link.comparator == :within and @terms.is_on_clock(left) {
+    if links.size == 1 and link.comparator == :within and @terms.can_vary(left) {
       return @follow_membership(span, left, right, link.is_negated)
     }
 
@@ -226,7 +226,7 @@ fn Tracer.call_method(
   result = @call_unknown(span, arguments)
 
   // A method that isn't modeled may still give the date, unless it's about the time zone.
-  is_reading = @terms.is_on_clock(receiver) and not @terms.is_unknown(receiver)
+  is_reading = @terms.can_vary(receiver) and not @terms.is_unknown(receiver)
   if is_reading and name is not ("dst" | "tzname" | "utcoffset") {
     @terms.opaque([receiver, result])
   } else {

@@ -126,7 +126,7 @@ fn Tracer.most_made_rows(edit self, table: TermId) -> Size? {
       else => []
     }
 
-    if items.any(item => @terms.is_on_clock(item)) { has_made_item = true }
+    if items.any(item => @terms.can_vary(item)) { has_made_item = true }
   }
 
   if has_made_item { try sizes.get(table) } else { none }
@@ -229,7 +229,7 @@ fn Tracer.run_while(edit self, test_id: ExpressionId, body: Block) {
       if test == no { return true }
 
       // A main loop's test, such as `while running`, is no part of the conditions inside it.
-      if tracer.terms.is_on_clock(test) {
+      if tracer.terms.can_vary(test) {
         tracer.context.guard = tracer.terms.both(tracer.context.guard, test)
       }
 
@@ -367,7 +367,7 @@ fn Tracer.after_some_turns(edit self, slot: Slot, before: TermId, written: TermI
   // A table with this year's feasts keeps them, whatever unknown data is added.
   if @terms.get(written).form is :applied(:builtin(:extended), [start, more])
       and start == before
-      and @terms.is_on_clock(before)
+      and @terms.can_vary(before)
       and @terms.value(more) is some(:collection(added))
       and added.items.all(item => item is :unknown | :more) {
     return written
@@ -375,7 +375,7 @@ fn Tracer.after_some_turns(edit self, slot: Slot, before: TermId, written: TermI
 
   sides = [before, written]
   if @terms.holds_time(table)
-      or sides.any(side => @terms.is_on_clock(side) or @terms.is_renewed(side)) {
+      or sides.any(side => @terms.can_vary(side) or @terms.is_renewed(side)) {
     return @terms.any_of(sides)
   }
 

@@ -83,7 +83,7 @@ fn Tracer.may_be_replaced(self, term: TermId) -> Bool {
 
 // Returns a guess at what such an object gives. A table has to stay the same table.
 fn Tracer.doubted(edit self, value: TermId) -> TermId {
-  if value == null or @terms.is_on_clock(value) { return value }
+  if value == null or @terms.can_vary(value) { return value }
   guess = @terms.guess(value)
   if guess != value and @terms.value(value)?.is_table() == true {
     @write(:contents(@original(value)), guess)

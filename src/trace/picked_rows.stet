@@ -57,7 +57,7 @@ fn Tracer.row_key(edit self, table: TermId, key: TermId) -> TermId {
 // A setting's default may give way to any key. A loop over a table that's only a guess takes each.
 fn Tracer.picks_a_row(self, key: TermId) -> Bool {
   if @terms.is_blank(key) { return not @terms.is_renewed(key) }
-  not @terms.is_on_clock(key)
+  not @terms.can_vary(key)
     and @terms.is_guess(key)
     and @terms.origin(key) != :written
     and @context.unrolled_loop is none

@@ -9,7 +9,7 @@ fn Tracer.follow_subscript(edit self, span: Span, container: TermId, given: Term
   if @any_candidate(container) is some(row) { return row }
   key = @row_key(container, given)
   value = @entry(container, key)
-  if @terms.is_on_clock(value) {
+  if @terms.can_vary(value) {
     has_key = @has_key(container, key)
     @add_raising_site(span, :lookup(Lookup { table: container, value, raises: true }), has_key)
     @watch_caps(span, container, key, has_key)
@@ -30,8 +30,8 @@ fn Tracer.entry(edit self, container: TermId, key: TermId) -> TermId {
   may_be_lost = @terms.get(container).is_uncertain
     and not @terms.is_only_selected(container)
     and @entry_key(key) is :name(_)
-  is_lost = found == unknown
-    or (may_be_lost and @terms.is_on_clock(container) and @sample(found) == :unknown)
+  is_lost =
+    found == unknown or (may_be_lost and @terms.can_vary(container) and @sample(found) == :unknown)
   known = if is_lost { @terms.maybe_known(container, key) } else { none }
   @read_entry(container, @entry_key(key), known else @inner_table(container, key, found))
 }
@@ -44,7 +44,7 @@ fn Tracer.has_key(edit self, container: TermId, key: TermId) -> TermId {
 // The day in a loaded dict has no say in which other keys it has.
 fn Tracer.is_unknown_key(edit self, table: TermId, key: TermId) -> Bool {
   some(:text(name)) = @terms.value(key) else return false
-  if not @terms.is_on_clock(table) or not @terms.get(table).is_uncertain { return false }
+  if not @terms.can_vary(table) or not @terms.get(table).is_uncertain { return false }
   @terms.outline(table).alternatives().all(one => {
     one is :collection(dict)
       and dict.kind == :dict
@@ -74,7 +74,7 @@ fn Tracer.follow_get(
   has_key = @has_key(container, key)
   entry = @entry(container, key)
   value = @terms.choose(has_key, entry, fallback)
-  if @terms.is_on_clock(key) {
+  if @terms.can_vary(key) {
     @add_site(span, :lookup(Lookup { table: container, value }), has_key)
     @watch_caps(span, container, key, has_key)
   }
@@ -132,7 +132,7 @@ fn Tracer.watch_calculation(edit self, span: Span, value: TermId) {
   // An exception that only passes through has a site of its own.
   outer = @context
   for operand in copy operands {
-    if @terms.is_on_clock(operand) {
+    if @terms.can_vary(operand) {
       @context.guard = @terms.both(@context.guard, @terms.succeeds(operand))
     }
   }
