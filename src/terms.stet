@@ -55,7 +55,8 @@ pub type Terms {
   file_tables: Set<TermId> = Set(),
   selectors: Map<TermId, Selector> = Map(),
   newest_used: TermId = TermId(3),  // No later term is needed as it is, by a term or a mark.
-  pub readonly timeouts: Int = 0,   // How often the time between two readings was measured.
+  // How often the time between two readings was measured.
+  pub readonly elapsed_time_count: Int = 0,
 }
 
 pub const unknown = TermId(0)
@@ -269,7 +270,7 @@ pub fn Terms.apply(edit self, operation: Operation, given: [TermId]) -> TermId {
 
 fn Terms.apply_as_given(edit self, operation: Operation, given: [TermId]) -> TermId {
   if given.all(id => not @can_vary(id)) { return @fold(operation, given) }
-  if @measures_elapsed_time(operation, given) { return @timeout(@cases_of(operation, given)) }
+  if @measures_elapsed_time(operation, given) { return @elapsed_time(@cases_of(operation, given)) }
 
   var operands = copy given
   if @get(operands[0]).form is :now and @reads_only_the_date(operation, given) {
@@ -356,9 +357,10 @@ fn Terms.fold(edit self, operation: Operation, operands: [TermId]) -> TermId {
   folded
 }
 
-// Returns an unknown for what measures the time between two readings.
-pub fn Terms.timeout(edit self, take cases: List<TermId>) -> TermId {
-  @timeouts += 1
+// Returns an unknown for what measures the time between two readings. Its origin isn't `:timeout`,
+// which is only for a variable that an earlier turn of a loop has renewed.
+pub fn Terms.elapsed_time(edit self, take cases: List<TermId>) -> TermId {
+  @elapsed_time_count += 1
   @blank(:other, cases)
 }
 

@@ -32,7 +32,7 @@ fn readings_from(operation: Operation, operands: [Readings]) -> Readings {
   if relates and all == :several and not operands.has(:zero) { :related } else { all }
 }
 
-// Returns a timeout for a test that would be a wait without its written date, as in
+// Returns an unknown for a test that would be a wait without its written date, as in
 // `today >= min(start + WAIT, END)`, and otherwise the test itself. That date is then only a case.
 pub fn or_capped(edit terms: Terms, test: TermId, horizon: Horizon) -> TermId {
   :applied(operation, operands) = copy terms.get(test).form else return test
@@ -45,7 +45,11 @@ pub fn or_capped(edit terms: Terms, test: TermId, horizon: Horizon) -> TermId {
   // The date has to end the wait. In `today >= min(start, END)` there's none for it to end.
   cases = terms.cases_of(operation, operands)
   at_first = sampler.values_on(terms, cases, horizon.date(0))
-  if cases.any(case => at_first[case].truth() != not truth) { terms.timeout(cases) } else { test }
+  if cases.any(case => at_first[case].truth() != not truth) {
+    terms.elapsed_time(cases)
+  } else {
+    test
+  }
 }
 
 fn relates_readings(terms: Terms, test: TermId) -> Bool {

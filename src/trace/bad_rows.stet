@@ -4,7 +4,12 @@
 part of tracer
 
 // A loop over known rows. What's been made since `start` is taken to be made from its row.
-type RowLoop { scope: ScopeId, start: TermId, is_guess: Bool = false, picked_at: Place? = none }
+type RowLoop {
+  scope: ScopeId,
+  start: TermId,
+  is_guess: Bool = false,
+  clock_picked_at: Place? = none,
+}
 
 // A script, and a `try` statement in it.
 type AttemptId = (Size, StatementId)
@@ -15,7 +20,7 @@ type Loaders {
   unguarded: Set<AttemptId> = Set(),
 
   // The loops whose guarded rows are in a table that the clock picks.
-  picked: Set<Place> = Set(),
+  clock_picked: Set<Place> = Set(),
 }
 
 // A `try` whose body is being run. A guard is one in a loop over known rows, or in a function.
@@ -83,9 +88,9 @@ fn Tracer.watch_operands(edit self, operation: Operation, operands: [TermId], re
   if @tries.attempts.is_empty() or not (is_conversion or operation.can_raise()) { return }
   if operands.any(id => @terms.can_vary(id)) {
     if is_conversion
-        and @context.row_loop?.picked_at is some(place)
+        and @context.row_loop?.clock_picked_at is some(place)
         and @context.sure_attempts > 0 {
-      @tries.loaders.picked.add(place)
+      @tries.loaders.clock_picked.add(place)
     }
 
     // What can raise on the clock has a site, unless it reads a text.
@@ -167,7 +172,12 @@ fn Tracer.raise(edit self, source: ExpressionId, failures: Failures) -> Bool {
 // whole load, and guards none of them, unless they're the parts of one row.
 fn Tracer.enter_rows(edit self, span: Span, table: TermId) -> List<Row>? {
   (place, start) = (Place { script: @script(), span }, @terms.next_id())
-  picked = if @tries.loaders.picked.has(place) { @picked_rows(@unread(table)) } else { none }
+  picked = if @tries.loaders.clock_picked.has(place) {
+    @clock_picked_rows(@unread(table))
+  } else {
+    none
+  }
+
   rows = try (picked else @rows(table))
   is_part = @is_of_row(table)
     and @tries.attempts.last() is some(attempt)
@@ -178,7 +188,7 @@ fn Tracer.enter_rows(edit self, span: Span, table: TermId) -> List<Row>? {
     scope: @context.scope,
     start,
     is_guess: @terms.is_guess(whole),
-    picked_at: if @terms.can_vary(whole) { place } else { none },
+    clock_picked_at: if @terms.can_vary(whole) { place } else { none },
   }
 
   rows
@@ -186,7 +196,7 @@ fn Tracer.enter_rows(edit self, span: Span, table: TermId) -> List<Row>? {
 
 // The rows of each table that the clock may pick, as with one file a year. Unlike those that `rows`
 // gives, each is a known text, which is either good or bad.
-fn Tracer.picked_rows(edit self, table: TermId) -> List<Row>? {
+fn Tracer.clock_picked_rows(edit self, table: TermId) -> List<Row>? {
   var rows = List<Row>()
   match copy @terms.get(table).form {
     :constant(:unknown) => rows.push(Row { is_present: yes, item: unknown })
@@ -200,7 +210,7 @@ fn Tracer.picked_rows(edit self, table: TermId) -> List<Row>? {
       is_found = @terms.apply(:builtin(:to_bool), [table])
       for option in options {
         is_picked = @terms.both(is_found, option.test)
-        for row in try @picked_rows(option.value) {
+        for row in try @clock_picked_rows(option.value) {
           rows.push(Row { ..row, is_present: @terms.both(is_picked, row.is_present) })
         }
       }

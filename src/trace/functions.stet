@@ -161,22 +161,23 @@ fn Tracer.run_function(edit self, closure: Closure, arguments: Arguments) -> Ter
     @assign_variable("super", @add_object(:super(class, receiver)))
   }
 
-  timeouts = @terms.timeouts
+  measured = @terms.elapsed_time_count
   @run_block(function.body)
   if @exit(:raises) != no { @count_raise(is_sure: @exit(:raises) == yes) }
   @context = outer
   _ = @functions.calls.pop()
   if function.is_generator {
-    return @generated(copy @scopes[scope].emitted, has_timeout: @terms.timeouts > timeouts)
+    has_elapsed_time = @terms.elapsed_time_count > measured
+    return @generated(copy @scopes[scope].emitted, has_elapsed_time)
   }
 
   @store.get(:result(scope)) else unknown
 }
 
 // A log that's pruned by the time since each entry may have any of its times left.
-fn Tracer.generated(edit self, emitted: [TermId], has_timeout: Bool) -> TermId {
+fn Tracer.generated(edit self, emitted: [TermId], has_elapsed_time: Bool) -> TermId {
   items = emitted.chunks(2).map(entry => entry[1])
-  is_pruned = has_timeout
+  is_pruned = has_elapsed_time
     and emitted.chunks(2).any(entry => entry[0] == unknown and @terms.holds_time(entry[1]))
   if not is_pruned { return @filtered(@terms.apply(:select, emitted), emitted) }
   @terms.guess(@collect(:list, items.map(item => Piece.one(item))))

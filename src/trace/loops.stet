@@ -303,8 +303,8 @@ fn Tracer.accumulates(self, start: Mark) -> Bool {
   })
 }
 
-// A count that goes up with each site, timeout or handoff.
-fn Tracer.findings(self) -> Int { @sites.size + @terms.timeouts + @handoffs.all.size }
+// A count that goes up with each site, elapsed time or handoff.
+fn Tracer.findings(self) -> Int { @sites.size + @terms.elapsed_time_count + @handoffs.all.size }
 
 // Follows a loop's first turn. If that changes a variable that's older than the loop, it follows a
 // second, in which the variable isn't sure any more, and which stands for all the later turns. It
