@@ -59,54 +59,3 @@ pub fn Terms.note_sources(edit self, table: TermId, candidates: [TermId]) {
 }
 
 pub fn Terms.sources_of(self, table: TermId) -> List<TermId> { @sources.get(table) else [] }
-
-// Each entry that unknown data may add or replace doubles a table's forms. Once they're too many,
-// this returns a guess at the one table that stands for them, if they agree on their dates.
-pub fn Terms.common_guess(edit self, first: TermId, second: TermId) -> TermId? {
-  forms = (try @value(first)).alternatives() + (try @value(second)).alternatives()
-  tables = forms.filter_map(form => if form is :collection(table) { copy table } else { none })
-  longest = try tables.max_by(table => table.items.size)
-  if tables.size < forms.size or tables.any(table => table.kind != longest.kind or table.has_kept) {
-    return none
-  }
-
-  if not forms.any(form => form.is_dated()) { return none }
-  if longest.kind == :dict { return @guess(@constant(try common_dict(tables))) }
-  are_alike =
-    tables.all(table => has_known_items_of(table, longest) and has_known_items_of(longest, table))
-  if not are_alike { return none }
-  var items = List<Value>()
-  for item in longest.items {
-    if item.is_unknown() { items.push_unique(:more) } else { items.push(item) }
-  }
-
-  @guess(@constant(collect(longest.kind, items)))
-}
-
-fn has_known_items_of(table: Collection, other: Collection) -> Bool {
-  other.items.all(item => item.is_unknown() or table.items.has(item))
-}
-
-// The entries that only some have are left unknown, so that a long loop can't make it grow.
-fn common_dict(dicts: [Frozen<Collection>]) -> Value? {
-  var common = Collection.new(:dict)
-  for dict in dicts {
-    for at, key in dict.items {
-      entry = dict.values[at]
-      if not dicts.all(other => other.items.has(key)) {
-        if key.is_dated() or entry.is_dated() { return none }
-        if not common.has_more { common.put(:more, :unknown) }
-        continue
-      }
-
-      held = common.items.find(key).map(place => copy common.values[place])
-      if held is none or (held == :unknown and entry != :unknown) {
-        common.put(key, entry)
-      } else if entry != :unknown and held != entry {
-        return none
-      }
-    }
-  }
-
-  common.into_value()
-}

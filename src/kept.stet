@@ -138,33 +138,6 @@ pub fn Terms.outlined(edit self, table: TermId) -> TermId? {
   if @is_guess(table) { @guess(result) } else { result }
 }
 
-// No two readings are the same, so a few branches that store the time make more alternatives of a
-// table than can be kept. This returns what stands for them all, unless it's a long log.
-pub fn Terms.fewer_tables(edit self, first: TermId, second: TermId) -> TermId? {
-  (one, other) = (try @value(first), try @value(second))
-  if not (one.is_table() and other.is_table() and (one.has_kept() or other.has_kept())) {
-    return none
-  }
-
-  merged = @either_table(one, other)
-  is_exact = merged.is_table() and not @is_guess(first) and not @is_guess(second)
-  largest = fullest((if merged.is_table() { merged } else { one }))
-  :collection(table) = largest else return none
-  if table.items.size > operation.max_alternatives { return none }
-  if is_exact { @constant(merged) } else { @guess(@constant(largest)) }
-}
-
-// A loop over thousands of rows would copy each form of a long table for each. So one that's unsure
-// already becomes a guess at its fullest form.
-pub fn Terms.fullest_guess(edit self, first: TermId, second: TermId) -> TermId? {
-  if not (@get(first).is_uncertain and @get(second).is_uncertain) { return none }
-  forms = (try @value(first)).alternatives() + (try @value(second)).alternatives()
-  tables = forms.filter_map(form => if form is :collection(table) { copy table } else { none })
-  longest = try tables.max_by(table => table.items.size)
-  if tables.size < forms.size or longest.items.size <= operation.max_alternatives { return none }
-  @guess(@constant(:collection(longest)))
-}
-
 // Each branch that changes a dict would double its alternatives. So they're merged into two: one
 // with the keys that all have, and one with the keys that any has.
 fn Terms.either_table(edit self, first: Value, second: Value) -> Value {

@@ -4,6 +4,7 @@ part caps
 part file_tables
 part guesses
 part kept
+part merges
 part renewals
 part selectors
 

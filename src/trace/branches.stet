@@ -105,21 +105,21 @@ fn Tracer.merge_values(
   if slot is :contents(_)
       and test == unknown
       and @context.unrolled_loop is not none
-      and @terms.fullest_guess(first, second) is some(table) {
+      and @terms.merge_long_load(first, second) is some(table) {
     return table
   }
 
   var chosen = @terms.choose(test, first, second)
   has_too_many = chosen == unknown
     or (@terms.value(chosen) is some(:either(forms)) and forms.size > operation.max_alternatives)
-  if has_too_many { chosen = @terms.common_guess(first, second) else chosen }
+  if has_too_many { chosen = @terms.merge_same_dates(first, second) else chosen }
   merged = @with_entries_of(@made_from([first, second], chosen), [first, second])
 
   // It would be slow to do this again and again, as for each of a loop's rows.
   is_spent =
     (@tables.thinnings.get(slot) else 0) >= max_thinnings or @context.unrolled_loop is not none
   if not @terms.is_blank(merged) or is_spent { return merged }
-  thinned = @terms.fewer_tables(first, second) else return merged
+  thinned = @terms.merge_kept_times(first, second) else return merged
   @tables.thinnings.increment(slot)
   thinned
 }
