@@ -9,8 +9,6 @@ pub data Absences {
   lasting: Set<TermId> = Set(),    // These are absent for longer, as when a table has run out.
 }
 
-const unreached = Value.raised(:unreached)
-
 pub fn Recent.absences(edit self, terms: Terms, root: TermId) -> Absences {
   var absences = Absences {}
   for id in terms.needed_for([root]) {
@@ -99,33 +97,4 @@ fn Sampler.of_absence(terms: Terms, id: TermId, earlier: Set<TermId>) -> Sampler
   sampler.root =
     sampler.add(Term { ..terms.get(id), form: :applied(:compare(:same), []) }, operands)
   sampler
-}
-
-// `given` has the values of the step's operands, and `values` all of the sampler's.
-fn Step.apply(self, given: [Value], values: [Value]) -> Value {
-  result = @operation.apply(given)
-  if @if_missing is some(instead)
-      and result is :raised(_)
-      and not given.any(operand => operand is :raised(_)) {
-    return instead
-  }
-
-  // What Python would refuse is unknown, except that a date function takes None for a default.
-  is_refused = result is :unknown or @operation is :date_function(_)
-  if is_refused and @needs.any(at => values[at] is :null) { unreached } else { result }
-}
-
-// Returns what a value raises on a day when `succeeds` is false. That's as the day begins, unless
-// the script doesn't get there until later.
-pub fn raised_on(terms: Terms, value: TermId, succeeds: TermId, date: Date) -> Exception? {
-  var (sampler, positions) = Sampler.with_positions(terms, [value, succeeds])
-  sampler.move_to(date, 0)
-  if sampler.values[positions[succeeds]] is :raised(_) | :unknown and not sampler.nows.is_empty() {
-    for second in sampler.seconds_to_try() {
-      sampler.move_to(date, second)
-      if sampler.values[positions[succeeds]] == :bool(false) { break }
-    }
-  }
-
-  if sampler.values[positions[value]] is :raised(exception) { exception } else { none }
 }

@@ -1,6 +1,7 @@
 // Evaluates terms on each day.
 part absences
 part feasts
+part file_names
 part turning_days
 
 import time { Date }
@@ -25,6 +26,23 @@ type Step {
   reads_time_of_day: Bool,
   if_missing: Value? = none,  // What a lookup gives in place of raising.
   needs: List<Size> = [],     // The operands that the script doesn't get here with if they're None.
+}
+
+// What a step gives on a day when the script doesn't get to it.
+const unreached = Value.raised(:unreached)
+
+// `given` has the values of the step's operands, and `values` all of the sampler's.
+fn Step.apply(self, given: [Value], values: [Value]) -> Value {
+  result = @operation.apply(given)
+  if @if_missing is some(instead)
+      and result is :raised(_)
+      and not given.any(operand => operand is :raised(_)) {
+    return instead
+  }
+
+  // What Python would refuse is unknown, except that a date function takes None for a default.
+  is_refused = result is :unknown or @operation is :date_function(_)
+  if is_refused and @needs.any(at => values[at] is :null) { unreached } else { result }
 }
 
 // How each comparison stands at one instant.
@@ -314,51 +332,17 @@ pub fn values_on(terms: Terms, roots: [TermId], date: Date) -> Map<TermId, Value
   Map.of_pairs(positions.map((id, at) => (id, copy sampler.values[at])))
 }
 
-// The texts that terms give, each with whether it's on a day that the calendar covers.
-pub type Texts { known: List<(Sampler, Frozen<Map<Text, Bool>>?)> = [] }
-
-pub fn Texts.new() -> Texts { Texts {} }
-
-// Terms that are worked out alike get the same number. It's none if they may give anything else.
-pub fn Texts.of(
-  edit self,
-  terms: Terms,
-  term: TermId,
-  horizon: Horizon,
-) -> (Size, Frozen<Map<Text, Bool>>)? {
-  sampler = Sampler.new(terms, [term])
-  number = @known.find_where(((other, _)) => other == sampler) else @known.size
-  if number == @known.size { @known.push((sampler, (copy sampler).into_texts(horizon))) }
-
-  (number, try @known[number].1)
-}
-
-// One that has the date and the hour in it would give too many to look for.
-const max_texts_a_day = 4
-
-fn Sampler.into_texts(take self, horizon: Horizon) -> Frozen<Map<Text, Bool>>? {
-  var sampler = self, seconds = List<Int>(), seen = List<Value>()
-  for second in if sampler.nows.is_empty() { [0].list() } else { sampler.seconds_to_try() } {
-    sampler.move_to(horizon.date(horizon.start()), second)
-    if seen.has(sampler.values[sampler.root]) { continue }
-    if seconds.size == 24 { return none }
-    seen.push(sampler.values[sampler.root])
-    seconds.push(second)
-  }
-
-  var texts = Map<Text, Bool>()
-  for second in seconds {
-    for day in 0..horizon.size {
-      sampler.move_to(horizon.date(day), second)
-      for value in sampler.values[sampler.root].alternatives() {
-        if value is :raised(_) { continue }
-        edit is_covered = texts.get_or_insert(try value.as_text(), false)
-        is_covered = is_covered or horizon.covers(day)
-      }
+// Returns what a value raises on a day when `succeeds` is false. That's as the day begins, unless
+// the script doesn't get there until later.
+pub fn raised_on(terms: Terms, value: TermId, succeeds: TermId, date: Date) -> Exception? {
+  var (sampler, positions) = Sampler.with_positions(terms, [value, succeeds])
+  sampler.move_to(date, 0)
+  if sampler.values[positions[succeeds]] is :raised(_) | :unknown and not sampler.nows.is_empty() {
+    for second in sampler.seconds_to_try() {
+      sampler.move_to(date, second)
+      if sampler.values[positions[succeeds]] == :bool(false) { break }
     }
-
-    if texts.size > max_texts_a_day * horizon.size { return none }
   }
 
-  Frozen.of(texts)
+  if sampler.values[positions[value]] is :raised(exception) { exception } else { none }
 }

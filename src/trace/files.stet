@@ -11,7 +11,7 @@ type Files {
   dotted_names: Map<TermId, Text> = Map(),      // The unknowns that may have to do with files.
   streams: Map<TermId, TermId> = Map(),         // Each open file's rows.
   bytes_of: Map<TermId, List<FileId>> = Map(),  // The binary files that a value may come from.
-  sampled_names: sampler.Texts = sampler.Texts.new(),
+  sampled_names: sampler.FileNames = sampler.FileNames.new(),
   tables: Map<NameUse, TermId?> = Map(),  // The files that are there for each name from the clock.
 }
 
