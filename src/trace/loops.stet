@@ -1,4 +1,5 @@
-// Follows loops. One over a known table is unrolled, and any other is taken once or twice.
+// Follows loops. One over a known table is unrolled, and so is a `while` loop that counts, looks
+// ahead or reads a file. Any other is repeated until its variables have settled.
 part of tracer
 
 type Loops {
@@ -13,144 +14,6 @@ const max_turns = 10
 
 // How many steps a `while` loop gets for turns that are followed one by one.
 const max_counted_steps = 100_000
-
-// An item of a table, and whether the table has it.
-type Row { is_present: TermId, item: TermId }
-
-// Returns what a loop over this term would get, if that's known.
-fn Tracer.rows(edit self, table: TermId) -> List<Row>? {
-  if @files.streams.has(table) { return @rows(@unread(table)) }
-  term = copy @terms.get(table)
-  match term.form {
-    :constant(:collection(collection)) => {
-      is_guess = term.is_uncertain
-      List.filled_by(collection.items.size, at => {
-        var item = @terms.constant(collection.items[at])
-        @terms.note_sources(item, [table])
-        if collection.is_ordered() and not collection.has_more {
-          item = @read_entry(table, :index(at), item)
-        }
-
-        Row { is_present: yes, item: if is_guess { @terms.guess(item) } else { item } }
-      })
-    }
-    :constant(:object(_)) => {
-      // An instance that a script takes apart is a named tuple.
-      :instance(scope) = try @object(table) else return none
-      fields = copy @scopes[@scopes[scope].bases[0]].fields
-      if fields.is_empty() or @find_owner([scope], "__iter__") is not none { return none }
-      fields.map(field => Row { is_present: yes, item: @attribute(table, field.name) })
-    }
-    :applied(:select, operands) =>
-      operands.chunks(2).map(entry => Row { is_present: entry[0], item: entry[1] })
-    :applied(:builtin(:to_list | :to_tuple), [source]) => @rows(source)
-    :applied(:build(kind), items) if kind != :dict =>
-      items.map(item => Row { is_present: yes, item })
-    :applied(:calculate(:add), [first, second]) if @take_step() =>
-      (try @rows(first)) + (try @rows(second))
-    :applied(:builtin(:range), [start, stop, step])
-        if step == null and [start, stop].all(bound => shifts.is_year(@terms, bound)) => {
-      :collection(years) = @sample(table) else return none
-      List.filled_by(years.items.size, at => Row {
-        is_present: yes,
-        item: @terms.apply(:calculate(:add), [start, @terms.constant(:int(at))]),
-      })
-    }
-    else => {
-      known = @most_rows(table)
-      if known is none and @outlined_rows(table) is some(rows) { return rows }
-      most = known else try @most_made_rows(table)
-
-      // The clock picks the table, as in `HOLIDAYS[today.year]`, so each position is a row.
-      items = @terms.apply(:builtin(:to_list), [table])
-      List.filled_by(most, at => {
-        position = @terms.constant(:int(at))
-        Row {
-          is_present: @terms.apply(:has_key, [items, position]),
-          item: @terms.apply(:subscript, [items, position]),
-        }
-      })
-    }
-  }
-}
-
-// The rows of a table that's the same on every day, apart from the values of the clock in it.
-fn Tracer.outlined_rows(edit self, table: TermId) -> List<Row>? {
-  outline = try @terms.outlined(table)
-  if @terms.value(outline) is some(:collection(_)) { @rows(outline) } else { none }
-}
-
-fn Tracer.most_rows(self, table: TermId) -> Size? {
-  match @terms.get(table).form {
-    :constant(:collection(collection)) => collection.items.size
-    :constant(:either(tables)) if @terms.get(table).has_kept =>
-      tables.filter_map(one => if one is :collection(rows) { rows.items.size } else { none }).max()
-    :applied(:subscript, [outer, _]) if @terms.value(outer) is some(:collection(tables)) => {
-      sizes = (tables.values + tables.items).filter_map(inner => if inner is :collection(rows) {
-        rows.items.size
-      } else {
-        none
-      })
-
-      sizes.max()
-    }
-    :applied(:choice, [_, first, second]) => max(try @most_rows(first), try @most_rows(second))
-    :applied(:builtin(:keys | :values | :items | :sorted | :to_list) | :slice | :restore, [
-      source,
-      ..,
-    ]) => @most_rows(source)
-    else => none
-  }
-}
-
-// The same for a table that has days made from the clock among its items, however it's put
-// together.
-fn Tracer.most_made_rows(edit self, table: TermId) -> Size? {
-  Term { is_uncertain, newest_selector, .. } = copy @terms.get(table)
-  if (is_uncertain and newest_selector is none) or @terms.is_unknown(table) { return none }
-  var sizes = Map<TermId, Size>(), has_made_item = false
-  for id in @terms.needed_for([table]) {
-    if @terms.get(id).newest_selector is not none
-        and @terms.get(id).form is :applied(:subscript | :choice | :identity, _) {
-      sizes[id] = @terms.tables_in(id).map(rows => rows.items.size).max() else continue
-      has_made_item = true
-      continue
-    }
-
-    size = @most_rows_from(id, sizes) else continue
-    sizes[id] = size
-    items = match @terms.get(id).form {
-      :applied(:build(_), operands) => operands
-      :applied(:select, operands) => operands.chunks(2).map(entry => entry[1])
-      :applied(:restore, operands) => operands[2..]
-      else => []
-    }
-
-    if items.any(item => @terms.can_vary(item)) { has_made_item = true }
-  }
-
-  if has_made_item { try sizes.get(table) } else { none }
-}
-
-// `sizes` has the most rows of those of the term's operands that are tables.
-fn Tracer.most_rows_from(self, id: TermId, sizes: Map<TermId, Size>) -> Size? {
-  :applied(operation, operands) = @terms.get(id).form else return @most_rows(id)
-  match operation {
-    :build(kind) => if kind == :dict { operands.size / 2 } else { operands.size }
-    :select => operands.size / 2
-    :choice => max(try sizes.get(operands[1]), try sizes.get(operands[2]))
-    :calculate(:add | :union) | :builtin(:extended) =>
-      try Size.of((try sizes.get(operands[0])) + (try sizes.get(operands[1])))
-    :builtin(:with_entry) => try Size.of((try sizes.get(operands[0])) + 1)
-    :subscript => @most_rows(id)
-      else try @terms.operands(operands[0]).filter_map(inner => try sizes.get(inner)).max()
-    :builtin(:to_list | :to_tuple | :to_set | :to_dict | :duplicate | :sorted | :reversed)
-      | :builtin(:keys | :values | :items | :enumerate)
-      | :slice
-      | :restore => try sizes.get(operands[0])
-    else => none
-  }
-}
 
 fn Tracer.run_for(edit self, target: ExpressionId, source: ExpressionId, body: Block) {
   table = @follow(source)
@@ -396,27 +259,4 @@ fn Tracer.unfiltered(edit self, table: TermId) -> TermId {
 fn Tracer.end_loop(edit self, otherwise: Block) {
   @run_block(otherwise)
   @set_exit(:breaks, no)
-}
-
-// `first, second = value`
-fn Tracer.unpack(edit self, targets: [ExpressionId], value: TermId) {
-  syntax = @syntax()
-  has_rest = targets.any(target => syntax.expression(target).form is :spread(_, _))
-  @watch_unpacking(value, targets.size - (if has_rest { 1 } else { 0 }), has_rest)
-  for at, target in targets {
-    if syntax.expression(target).form is :spread(_, rest) {
-      return @unpack_around(targets[..at], rest, targets[at + 1..], value)
-    }
-  }
-
-  rows = @rows(value)
-  if rows?.size != targets.size { @count_risk() }
-  for at, target in targets {
-    item = match rows {
-      some(known) if known.size == targets.size and known[at].is_present == yes => known[at].item
-      else => @item_at(value, at)
-    }
-
-    @assign(target, item)
-  }
 }

@@ -26,6 +26,7 @@ part options
 part overrides
 part picked_rows
 part programs
+part rows
 part spreads
 part statements
 part streams
