@@ -1,5 +1,5 @@
-// Follows loops. One over a known table is unrolled, and so is a `while` loop that counts, looks
-// ahead or reads a file. Any other is repeated until its variables have settled.
+// Follows loops. One over a known table is unrolled, and while_loops does the like for some `while`
+// loops. Any other is repeated until its variables have settled.
 part of tracer
 
 type Loops {
@@ -11,9 +11,6 @@ type Loops {
 
 // How many turns it may take for a change to pass through a loop's variables.
 const max_turns = 10
-
-// How many steps a `while` loop gets for turns that are followed one by one.
-const max_counted_steps = 100_000
 
 fn Tracer.run_for(edit self, target: ExpressionId, source: ExpressionId, body: Block) {
   table = @follow(source)
@@ -74,100 +71,6 @@ fn Tracer.run_for_unknown(edit self, target: ExpressionId, table: TermId, body: 
     false
   })
 }
-
-// A loop that only counts up to a bound, as one that fills a table does, is followed turn by turn
-// to its end. So is one that looks further ahead on each turn.
-fn Tracer.run_while(edit self, test_id: ExpressionId, body: Block) {
-  is_bounded = @syntax().expression(test_id).form is :compare(_, [link, ..])
-    and link.comparator is :less | :at_most | :greater | :at_least
-  last_step = @steps + max_counted_steps
-  outer_route = @context.route
-  if is_bounded { @context.route = outer_route else @new_route() }
-  @run_repeatedly(tracer => {
-    var lookahead: Lookahead? = none
-    rows = RowLoop { scope: tracer.context.scope, start: tracer.terms.next_id() }
-    loop {
-      (findings, start) = (tracer.findings(), tracer.mark())
-      test = tracer.follow_bound(test_id)
-      if test == no { return true }
-
-      // A main loop's test, such as `while running`, is no part of the conditions inside it.
-      if tracer.terms.can_vary(test) {
-        tracer.context.guard = tracer.terms.both(tracer.context.guard, test)
-      }
-
-      // It may turn out to be a loop over a list's places or a file's lines.
-      if test == yes and (is_bounded or not tracer.files.streams.is_empty()) {
-        tracer.context.row_loop = rows
-      }
-
-      (mark, first_site) = (tracer.mark(), tracer.sites.size)
-      tracer.run_block(body)
-      if test == yes and tracer.read_since(start) is some(stream) {
-        return tracer.read_on(stream, test_id, body, first_site)
-      }
-
-      if not is_bounded or test != yes or tracer.steps > last_step { return false }
-      if tracer.findings() != findings {
-        lookahead = tracer.look_further(lookahead, mark, first_site)
-        if lookahead is none { return false }
-      }
-
-      if tracer.exit(:continues) == yes { tracer.set_exit(:continues, no) }
-      if Exit.all.any(exit => tracer.exit(exit) != no) { return tracer.exit(:breaks) == yes }
-    }
-  })
-
-  @context.route = outer_route
-}
-
-// A test of one shifted day against another is the same on every day.
-fn Tracer.follow_bound(edit self, test_id: ExpressionId) -> TermId {
-  test = @follow_test(test_id)
-  if not shifts.compares_shifts(@terms, test) { return test }
-  @sample(test).truth().map(truth => if truth { yes } else { no }) else test
-}
-
-// A turn of a `while` loop, with how far each of its sites looks ahead.
-type Lookahead { unrolled_loop: Size, first_site: SiteId, days: List<Int> }
-
-// Returns the turn that has just ended, if it shifts the clock, and to other days than the last one
-// did.
-fn Tracer.look_further(edit self, last: Lookahead?, start: Mark, first_site: SiteId) -> Lookahead? {
-  tested = @sites[first_site..].map(site => site.term)
-  written = @store.overwritten(start).keys().filter_map(slot => @store.get(slot))
-  days = tested.map(term => shifts.days_ahead(@terms, term) else 0)
-  is_shifted = (tested + written).any(term => shifts.days_ahead(@terms, term) is not none)
-  if days.is_empty() or not is_shifted or last?.days == days { return none }
-
-  // It would take minutes to evaluate all the turns of these.
-  if tested.any(term => @terms.get(term).is_timed) or @accumulates(start) { return none }
-  before = last else {
-    @loops.unrolled_count += 1
-    return Lookahead { unrolled_loop: @loops.unrolled_count - 1, first_site, days }
-  }
-
-  for edit site in @sites[before.first_site..] {
-    site.unrolled_loop = site.unrolled_loop else before.unrolled_loop
-  }
-
-  Lookahead { ..before, first_site, days }
-}
-
-// Whether a turn has built on a value in another way than by one shift of it, as a count of working
-// days does.
-fn Tracer.accumulates(self, start: Mark) -> Bool {
-  @store.overwritten(start).any((slot, held) => {
-    before = held else @unwritten_value(slot) else return false
-    after = @store.get(slot) else panic("it was written")
-    after != before
-      and shifts.unshifted(@terms, after) != before
-      and @terms.needed_for([after]).has(before)
-  })
-}
-
-// A count that goes up with each site, elapsed time or handoff.
-fn Tracer.findings(self) -> Int { @sites.size + @terms.elapsed_time_count + @handoffs.all.size }
 
 // Follows a loop's first turn. If that changes a variable that's older than the loop, it follows a
 // second, in which the variable isn't sure any more, and which stands for all the later turns. It

@@ -34,6 +34,7 @@ part tables
 part tally
 part threads
 part timeouts
+part while_loops
 part writes
 
 import ../data_files { DataFiles, FileId, Name, Uses, Write }
