@@ -118,34 +118,56 @@ fn Tracer.loses_its_value(self, before: TermId, written: TermId) -> Bool {
   not @terms.get(before).is_uncertain and value is not :object(_) and @terms.value(written) != value
 }
 
+// What a slot may hold after any number of turns, if one turn took it from `before` to `written`.
 fn Tracer.after_some_turns(edit self, slot: Slot, before: TermId, written: TermId) -> TermId {
+  // An entry that may hold unknown data is merged as it is after a branch.
   if @merge_entry(slot, before, written) is some(value) { return value }
+
+  // A day that each turn reads again is still the day.
   if @terms.either_day(before, written) is some(day) { return day }
+
+  // So are two unknowns, which keep their deadlines and what the script has stored in them.
   if @terms.is_blank(before) and @terms.is_blank(written) {
     return @merge_values(slot, unknown, before, written)
   }
 
-  table = if slot is :variable(_, _) | :entry(_) { @latest(written) } else { written }
-  aged = if @terms.holds_time(table) { @terms.aged(@unfiltered(table), before) } else { unknown }
+  latest = if slot is :variable(_, _) | :entry(_) { @latest(written) } else { written }
+  @table_after_turns(before, written, latest) else @value_after_turns(before, written, latest)
+}
+
+// Returns none unless it's a table that the clock has a part in. `latest` is `written` with the
+// changes that were made to it in place.
+fn Tracer.table_after_turns(edit self, before: TermId, written: TermId, latest: TermId) -> TermId? {
+  // The times that a turn has put into a log are past on the later turns.
+  aged = if @terms.holds_time(latest) { @terms.aged(@unfiltered(latest), before) } else { unknown }
   if aged != unknown { return aged }
-  if not @is_loaded(before) and @terms.aged_days(table) is some(dict) { return dict }
+
+  // So are the days in a written dict. A loaded one keeps its days as entries.
+  if not @is_loaded(before) and @terms.aged_days(latest) is some(dict) { return dict }
 
   // A table with this year's feasts keeps them, whatever unknown data is added.
-  if @terms.get(written).form is :applied(:builtin(:extended), [start, more])
-      and start == before
-      and @terms.can_vary(before)
-      and @terms.value(more) is some(:collection(added))
-      and added.items.all(item => item is :unknown | :more) {
-    return written
-  }
+  if @terms.can_vary(before) and @only_adds_unknown_data(before, written) { written } else { none }
+}
 
+fn Tracer.only_adds_unknown_data(self, before: TermId, written: TermId) -> Bool {
+  @terms.get(written).form is :applied(:builtin(:extended), [start, more])
+    and start == before
+    and @terms.value(more) is some(:collection(added))
+    and added.items.all(item => item is :unknown | :more)
+}
+
+fn Tracer.value_after_turns(edit self, before: TermId, written: TermId, latest: TermId) -> TermId {
+  // A value of the clock may be from any earlier turn, so only the deadlines beside it are known.
   sides = [before, written]
-  if @terms.holds_time(table)
+  if @terms.holds_time(latest)
       or sides.any(side => @terms.can_vary(side) or @terms.is_renewed(side)) {
     return @terms.any_of(sides)
   }
 
+  // Between written values, the newer is likely, and no unknown data has a say.
   if sides.all(side => @terms.origin(side) == :written) { return @terms.likely(written) }
+
+  // Otherwise unknown data may have replaced whichever is known.
   @terms.guess(if @terms.is_blank(written) { before } else { written })
 }
 
