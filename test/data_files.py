@@ -7,13 +7,10 @@ import csv
 import io
 import json
 import os
-import random
-import re
-import subprocess
-import sys
 from datetime import date, timedelta
 
-rng = random.Random(int(sys.argv[1]) if len(sys.argv) > 1 else 1)
+from command import calendar_at, rng, write
+
 PREAMBLE = "import csv, json, os, shop; from datetime import date; from pathlib import Path; today = date.today()\n"
 NOTES = ["tea", "café", 'the "big" day', "a;b,c", "two\nlines", " ", "", "#1"]
 NAMES = ["'data/t'", "os.path.join(os.path.dirname(__file__), 'data', 't')", "Path(__file__).parent / 'data/t'"]
@@ -55,13 +52,9 @@ def as_text(table):
     ])
 
 
-def calendar(script, *options):
-    """Returns the lines without their places, apart from those of the data files."""
-    with open("shop/door.py", "w") as file:
-        file.write(PREAMBLE + "def sum_of(table): return len(''.join(table.values())) % 9\n" + script + "\n")
-    command = [os.environ["PROGRAM"], "--from", "2027-01-08", "--years", "10", *options, "shop"]
-    report = subprocess.run(command, check=True, capture_output=True, text=True).stdout
-    return re.sub(r"door.py:\d+", "", report.partition("\nData files")[0])
+def shop_calendar(script, data=False):
+    write("shop/door.py", PREAMBLE + "def sum_of(table): return len(''.join(table.values())) % 9\n" + script)
+    return calendar_at("shop", years=10, data=data).without_places()
 
 
 os.makedirs("shop/data", exist_ok=True)
@@ -76,9 +69,9 @@ for turn in range(150):
         exec(loader, loaded)
 
     script = f"f = open({name}, encoding='utf-8-sig', newline={newline!r})\n{loader}\n{use}"
-    found, wanted = calendar(script, "--data"), calendar(f"T = {loaded['T']!r}\n{use}")
+    found, wanted = shop_calendar(script, data=True), shop_calendar(f"T = {loaded['T']!r}\n{use}")
     assert found == wanted, f"{text!r}\n{script}\ngives\n{found}\nand not\n{wanted}"
     if turn % 3 == 0:
         script += f"\ndef save(): open({rng.choice(NAMES)}, 'w')"
-        found, wanted = calendar(script, "--data"), calendar(script)
+        found, wanted = shop_calendar(script, data=True), shop_calendar(script)
         assert found == wanted, f"{script}\ngives\n{found}\nand not\n{wanted}"

@@ -3,15 +3,11 @@
 the calendar has to be that of a script in which the result is written out (rule 9).
 
 With a row of unknown data as well, it has to be the same, but possible."""
-import os
-import random
-import re
-import subprocess
-import sys
 from datetime import date, timedelta
 from textwrap import indent
 
-rng = random.Random(int(sys.argv[1]) if len(sys.argv) > 1 else 1)
+from command import calendar_at, fail_if_any, rng, write
+
 PREAMBLE = "import contextlib, datetime, os; from datetime import date; today = date.today()\n"
 
 # How a day is written, and how the text `x` is turned into one.
@@ -63,38 +59,34 @@ def some_rows(form):
     return rows
 
 
-def calendar(script):
-    """Returns the lines without their places, apart from those of the data files."""
-    with open("door.py", "w") as file:
-        file.write(f"{PREAMBLE}{script}\nif today in T: pass\n")
-    command = [os.environ["PROGRAM"], "--from", "2027-01-08", "--years", "10", "--data", "."]
-    report = subprocess.run(command, check=True, capture_output=True, text=True).stdout
-    return re.sub(r"door.py:\d+", "", report.partition("\nData files")[0])
+def search_after(loader):
+    """The calendar of a script that searches the table T for today."""
+    write("door.py", f"{PREAMBLE}{loader}\nif today in T: pass\n")
+    return calendar_at(".", years=10, data=True)
 
 
-def table_end(report):
-    return re.findall(r"^  (\S+) +(possible: )?table runs out", report, re.M)[-1:]
+def table_end(calendar):
+    return [(line.when, line.is_possible) for line in calendar.dated() if line.what.startswith("table runs out")][-1:]
 
 
 wrong, count = [], 200
 for turn in range(count):
     form, day = rng.choice(FORMS)
     rows = some_rows(form)
-    with open("days.txt", "w", encoding="utf-8") as file:
-        file.write("".join(row + "\n" for row in rows))
+    write("days.txt", "".join(row + "\n" for row in rows))
     loader = rng.choice(WHOLE + [f"T = []\nfor x in ROWS:\n{indent(guard, '    ')}" for guard in GUARDS])
     loader = loader.format(day=day, errors=rng.choice(["(ValueError, IndexError)", "Exception"]))
     source = rng.choice([repr(rows), "[line.strip() for line in open('days.txt', encoding='utf-8')]"])
     script = f"ROWS = {source}\n{loader}"
     loaded = {"print": lambda *_: None}
     exec(PREAMBLE + HELPERS + script, loaded)
-    found, wanted = calendar(HELPERS + script), calendar(f"T = {loaded['T']!r}")
+    guarded, written = search_after(HELPERS + script), search_after(f"T = {loaded['T']!r}")
+    found, wanted = guarded.without_places(), written.without_places()
     if found == wanted and turn % 2 == 0 and "T.append(date" not in loader:
         items = [repr(row) for row in rows] + ["input()"] * rng.choice([1, 8])
         rng.shuffle(items)
         script = f"ROWS = [{', '.join(items)}]\n{loader}"
-        found, wanted = table_end(calendar(HELPERS + script)), [(end, "possible: ") for end, _ in table_end(wanted)]
+        found, wanted = table_end(search_after(HELPERS + script)), [(end, True) for end, _ in table_end(written)]
     if found != wanted:
         wrong.append(f"{rows}\n{script}\ngives\n{found}\nand not\n{wanted}")
-if wrong:
-    sys.exit(f"{min(wrong, key=len)}\n{len(wrong)} of {count} calendars differ")
+fail_if_any(wrong, f"of {count} calendars differ")

@@ -3,14 +3,10 @@
 
 One more half day begins, ends or comes just once. It has to be listed just if it changes the hours,
 on the days when it comes and goes. A week without it is a rhythm, whichever day the calendar starts on."""
-import os
-import random
-import re
-import subprocess
-import sys
 from datetime import date, datetime, time, timedelta
 
-rng = random.Random(int(sys.argv[1]) if len(sys.argv) > 1 else 1)
+from command import calendar_of, fail_if_any, rng
+
 DAY = timedelta(days=1)
 
 
@@ -47,12 +43,10 @@ def make():
     return rule, listed if hours(rule, day) != hours(usual, day) else []
 
 
-def calendar(rules, start):
-    with open("rules.py", "w") as script:
-        script.write("from datetime import date, datetime; n = datetime.now()\n" + "".join(f"if {rule}: pass\n" for rule in rules))
-    command = [os.environ["PROGRAM"], "--from", str(start), "--years", "3", "rules.py"]
-    report = subprocess.run(command, check=True, capture_output=True, text=True).stdout
-    return [re.findall(rf"^  (\S+) +rules.py:{line} ", report, re.M) for line in range(2, len(rules) + 2)]
+def listed_when(rules, start):
+    script = "from datetime import date, datetime; n = datetime.now()\n" + "".join(f"if {rule}: pass\n" for rule in rules)
+    calendar = calendar_of(script, start=start, years=3)
+    return [calendar.whens(line) for line in range(2, len(rules) + 2)]
 
 
 made = [make() for _ in range(70)]
@@ -60,9 +54,8 @@ runs = [(made, date(2027, 1, 9))] + [([each for each in made if not each[1]][:4]
 wrong = [
     f"from {start}, {rule} gives {lines}, and not {wanted}"
     for rules, start in runs
-    for (rule, days), lines in zip(rules, calendar([rule for rule, _ in rules], start))
+    for (rule, days), lines in zip(rules, listed_when([rule for rule, _ in rules], start))
     if lines != (wanted := [str(day) for day in days] or ["weekly"])
 ]
-if wrong:
-    sys.exit(f"{min(wrong, key=len)}\n{len(wrong)} of {sum(len(rules) for rules, _ in runs)} rules are listed wrongly")
+fail_if_any(wrong, f"of {sum(len(rules) for rules, _ in runs)} rules are listed wrongly")
 assert 30 < sum(bool(days) for _, days in made) <= len(made) - 4, "too few of the rules change, or too many"

@@ -2,14 +2,9 @@
 """Keeping the time in a table changes nothing: a script gets the calendar that it gets with a variable.
 
 Each script is put together from a clock, a way to keep it, other work on the table, and a place."""
-import os
-import random
-import re
-import subprocess
-import sys
 from textwrap import indent
 
-rng = random.Random(int(sys.argv[1]) if len(sys.argv) > 1 else 1)
+from command import calendar_of, fail_if_any, rng
 
 PREAMBLE = """import time
 from datetime import date, datetime, timedelta
@@ -96,19 +91,11 @@ def pair():
     )
 
 
-def calendar_of(script):
-    with open("door.py", "w") as file:
-        file.write(script + "\n")
-    command = [os.environ["PROGRAM"], "--from", "2027-01-08", "--years", "8", "door.py"]
-    return subprocess.run(command, check=True, capture_output=True, text=True).stdout
-
-
 wrong = []
 for _ in range(60):
     kept, plain = pair()
-    found, expected = calendar_of(kept), calendar_of(plain)
-    assert len(re.findall(r"^  \d{4}-", expected, re.M)) == 5 and "No date" not in expected, plain + expected
-    if found != expected:
+    found, expected = calendar_of(kept, years=8), calendar_of(plain, years=8)
+    assert len(expected.dated()) == 5 and "No date" not in expected.text, f"{plain}\n{expected}"
+    if found.text != expected.text:
         wrong.append(f"{kept}\n\ngives\n{found}\nand not\n{expected}")
-if wrong:
-    sys.exit(f"{wrong[0]}\n{len(wrong)} scripts get another calendar when they keep the time in a table")
+fail_if_any(wrong, "scripts get another calendar when they keep the time in a table")

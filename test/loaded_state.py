@@ -2,14 +2,9 @@
 """What a script stores in unknown data is known: it gets the calendar that it gets with variables.
 
 Each script is put together from a source of unknown data, a way in and out, other work and a place."""
-import os
-import random
-import re
-import subprocess
-import sys
 from textwrap import indent
 
-rng = random.Random(int(sys.argv[1]) if len(sys.argv) > 1 else 1)
+from command import calendar_of, fail_if_any, rng
 
 PREAMBLE = """import json, threading, types
 from datetime import date, datetime, timedelta
@@ -78,19 +73,11 @@ def pair():
     return f"{functions}\n{source}\n{rng.choice(PLACES)}", f"check({clock}, {END}, read())"
 
 
-def calendar_of(script):
-    with open("door.py", "w") as file:
-        file.write(PREAMBLE + script + "\n")
-    command = [os.environ["PROGRAM"], "--from", "2027-01-08", "--years", "8", "door.py"]
-    return subprocess.run(command, check=True, capture_output=True, text=True).stdout
-
-
 wrong = []
 for _ in range(100):
     stored, plain = pair()
-    found, expected = calendar_of(stored), calendar_of(plain)
-    assert len(re.findall(r"^  \d{4}-", expected, re.M)) == 2 and "> other" in expected, plain + expected
-    if found != expected:
+    found, expected = calendar_of(PREAMBLE + stored, years=8), calendar_of(PREAMBLE + plain, years=8)
+    assert len(expected.dated()) == 2 and "> other" in expected.text, f"{plain}\n{expected}"
+    if found.text != expected.text:
         wrong.append(f"{stored}\n\ngives\n{found}\nand not\n{expected}")
-if wrong:
-    sys.exit(f"{wrong[0]}\n{len(wrong)} scripts get another calendar when they store in unknown data")
+fail_if_any(wrong, "scripts get another calendar when they store in unknown data")

@@ -4,15 +4,12 @@
 Each written deadline and each table has one line, on the earliest of those days. A table has one more
 just if it has no entry in a year between two others. So has each start of a period, and each gap
 that raises."""
-import os
-import random
 import re
-import subprocess
-import sys
 from datetime import date, timedelta
 from textwrap import indent
 
-rng = random.Random(int(sys.argv[1]) if len(sys.argv) > 1 else 1)
+from command import calendar_of, fail_if_any, rng
+
 DAYS = [date(2026, 1, 1) + timedelta(days=n) for n in range(3500)]
 PREAMBLE = "import time\nfrom datetime import date, datetime, timedelta\n"
 
@@ -79,25 +76,16 @@ def draw_passing():
     return script, [str(day - timedelta(days=max(shifts))) for day in days]
 
 
-def calendar(script):
-    with open("sign.py", "w") as file:
-        file.write(script)
-    command = [os.environ["PROGRAM"], "--from", "2027-01-08", "--years", "8", "sign.py"]
-    report = subprocess.run(command, check=True, capture_output=True, text=True).stdout
-    return report, re.findall(r"^  (\d\S+)  \S+  (.*?):", report, re.M)
-
-
 wrong = []
 for _ in range(100):
     script, days, gaps = draw()
-    report, lines = calendar(script)
-    final = sorted(day for day, words in lines if re.search("for good|runs out", words))
-    if final != days or len(lines) != len(days) + gaps:
+    report = calendar_of(script, years=8)
+    final = sorted(line.when for line in report.dated() if not line.is_possible and re.search("for good|runs out", line.what))
+    if final != days or len(report.dated()) != len(days) + gaps:
         wrong.append(f"{script}\ngives\n{report}\nbut should have {days} and {gaps} gaps")
 for _ in range(40):
     script, days = draw_passing()
-    report, lines = calendar(script)
-    if [day for day, _ in lines] != days:
+    report = calendar_of(script, years=8)
+    if [line.when for line in report.dated()] != days:
         wrong.append(f"{script}\ngives\n{report}\nbut should have {days}")
-if wrong:
-    sys.exit(f"{min(wrong, key=len)}\n{len(wrong)} of 140 loops are listed wrongly")
+fail_if_any(wrong, "of 140 loops are listed wrongly")

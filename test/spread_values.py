@@ -2,13 +2,7 @@
 """Spreading values changes nothing: a script gets the calendar that it gets with them written out.
 
 Each script makes the same call, with its arguments spread and passed on in another way."""
-import os
-import random
-import re
-import subprocess
-import sys
-
-rng = random.Random(int(sys.argv[1]) if len(sys.argv) > 1 else 1)
+from command import calendar_of, fail_if_any, rng, run
 
 PREAMBLE = """import time
 from datetime import date, datetime
@@ -105,19 +99,11 @@ def pair():
     return spread, "check({})".format(", ".join(VALUES[name][0] for name in names))
 
 
-def calendar_of(script):
-    with open("door.py", "w") as file:
-        file.write(PREAMBLE + script + "\n")
-    command = [os.environ["PROGRAM"], "--from", "2027-01-08", "--years", "8", "door.py"]
-    return subprocess.run(command, check=True, capture_output=True, text=True).stdout
-
-
 wrong = []
 for _ in range(80):
     spread, plain = pair()
-    found, expected = calendar_of(spread), calendar_of(plain)
-    assert len(re.findall(r"^  \d{4}-", expected, re.M)) == 5 and "today > card" in expected, plain + expected
-    if found != expected:
+    found, expected = calendar_of(PREAMBLE + spread, years=8), calendar_of(PREAMBLE + plain, years=8)
+    assert len(expected.dated()) == 5 and "today > card" in expected.text, f"{plain}\n{expected}"
+    if found.text != expected.text:
         wrong.append(f"{spread}\n\ngives\n{found}\nand not\n{expected}")
-if wrong:
-    sys.exit(f"{wrong[0]}\n{len(wrong)} scripts get another calendar when they spread their values")
+fail_if_any(wrong, "scripts get another calendar when they spread their values")

@@ -4,14 +4,9 @@
 That's nothing for a reading or a placeholder, a dated line for a written deadline, and a line with
 no date for unknown data. Each script is put together from a clock, a first value, a test, a way to
 renew the variable, a place for the variable and a place for the loop."""
-import os
-import random
-import re
-import subprocess
-import sys
 from textwrap import indent
 
-rng = random.Random(int(sys.argv[1]) if len(sys.argv) > 1 else 1)
+from command import calendar_of, fail_if_any, rng
 
 # Each clock, with its placeholders, a written V, what renews V, and tests that then switch on 1 March 2029.
 CLOCKS = [
@@ -82,22 +77,14 @@ def draw():
     return PREAMBLE + fill(script), fill(test), expected
 
 
-def calendar_of(script):
-    with open("door.py", "w") as file:
-        file.write(script + "\n")
-    command = [os.environ["PROGRAM"], "--from", "2027-01-08", "--years", "8", "door.py"]
-    return subprocess.run(command, check=True, capture_output=True, text=True).stdout
-
-
 def dates_of(calendar, script, source):
-    line = script[:script.index(source)].count("\n") + 1
-    return re.findall(rf"^  (\S*) *door.py:{line} ", calendar, re.M)
+    return calendar.whens(script[:script.index(source)].count("\n") + 1)
 
 
 wrong = []
 for _ in range(200):
     script, test, expected = draw()
-    found = calendar_of(script)
+    found = calendar_of(script, years=8)
     dates = dates_of(found, script, test)
     if ".month)" in test and "if pressed()" in script:
         # Unknown data picks the year and the month separately, which gives more possible days.
@@ -106,5 +93,4 @@ for _ in range(200):
         dates = [day for day in dates if day != "daily"]  # In an hour's time it may be tomorrow.
     if dates != expected or dates_of(found, script, INNER) != ["2033-01-01"]:
         wrong.append(f"{script}\n\ngives\n{found}\nbut `{test}` should have the dates {expected}")
-if wrong:
-    sys.exit(f"{wrong[0]}\n{len(wrong)} scripts have a timeout listed, or something else hidden")
+fail_if_any(wrong, "scripts have a timeout listed, or something else hidden")
