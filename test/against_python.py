@@ -1,17 +1,15 @@
 #!/usr/bin/env python3
 """Makes up conditions, has Python itself evaluate them on every day, and compares the calendar."""
 import calendar
-import os
-import random
 import re
-import subprocess
 import sys
 from datetime import date, timedelta
+
+from command import calendar_of, rng
 
 START, END = date(2027, 1, 8), date(2047, 1, 8)
 DAYS = [START + timedelta(days=n) for n in range(-1, (END - START).days + 15_000)]
 PREAMBLE = "import calendar; from datetime import date, timedelta; t = date.today()\n"
-rng = random.Random(int(sys.argv[1]) if len(sys.argv) > 1 else 1)
 
 
 def some_date():
@@ -82,20 +80,18 @@ def check_line(day, words, source):
 
 
 conditions = [each for each in (condition(2) for _ in range(600)) if len(each) <= 100]  # Longer ones are cut.
-with open("rules.py", "w") as script:
-    script.write(PREAMBLE + "".join(f"if {each}: pass\n" for each in conditions))
-report = subprocess.run(
-    [os.environ["PROGRAM"], "--from", str(START), "rules.py"], check=True, capture_output=True, text=True
-).stdout
-assert "possible" not in report, report
+report = calendar_of(PREAMBLE + "".join(f"if {each}: pass\n" for each in conditions), start=START)
+assert "possible" not in report.text, report
 
 listed = set()
-for day, line, words, source in re.findall(r"^  (\S+)  rules.py:(\d+)  (.*?): (.*)$", report.split("\n\n")[0], re.M):
-    listed.add((int(line), date.fromisoformat(day)))
+for line in report.dated():
+    if line.section == "Already run out":
+        continue
+    listed.add((line.number, line.day))
     try:
-        check_line(date.fromisoformat(day), words, source)
+        check_line(line.day, line.what, line.quote)
     except AssertionError as error:
-        sys.exit(f"{day} {words}: {source}: {error}")
+        sys.exit(f"{line.text}: {error}")
 
 switches = 0
 for line, source in enumerate(conditions, start=2):

@@ -2,7 +2,8 @@
 """Makes up `try` statements that set a deadline between steps that may raise, and really runs them."""
 from textwrap import indent
 
-from worlds import check_all, rng, some_years
+from command import rng
+from worlds import check_all, some_years
 
 RISKS = ["shop.check({})", "answer = shop.check({})", "if {}: raise OSError", "refuse({})"]
 

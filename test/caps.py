@@ -3,14 +3,10 @@
 
 A table answers on a day if it has the key, and that's the key that the day would have had anyway. Its
 lookup has one line, on the day after its last answer, or none if it never stops answering."""
-import os
-import random
-import re
-import subprocess
-import sys
 from datetime import date, timedelta
 
-rng = random.Random(int(sys.argv[1]) if len(sys.argv) > 1 else 1)
+from command import calendar_of, fail_if_any, rng
+
 DAYS = [date(2022, 1, 1) + timedelta(days=n) for n in range(5000)]
 CAPS = ["min({0}, {1})", "min({1}, {0})", "min([{0}, {1}])", "min({0}, {1}, {1})", "min(min({0}, {1}), {1})", "capped({0}, {1})"]
 USES = ["{0}[{1}]", "{0}.get({1})", "{0}.get({1}, 0)", "{1} in {0}"]
@@ -48,16 +44,11 @@ for number in range(100):
     script += f"T{number} = {table}; {use}\n"
     expected.append((use, [] if is_rhythm else [str(answers[-1] + timedelta(days=1))]))
 
-with open("till.py", "w") as file:
-    file.write(script)
-command = [os.environ["PROGRAM"], "--from", "2027-01-08", "--years", "10", "till.py"]
-report = subprocess.run(command, check=True, capture_output=True, text=True).stdout
-
-wrong = []
-for line, (use, days) in enumerate(expected, start=3):
-    listed = re.findall(rf"^  (\d\S+)  till.py:{line}  table runs out", report, re.M)
-    if listed != days or re.search(rf"^  \d\S+  till.py:{line}  (?!table runs out)", report, re.M):
+calendar, wrong = calendar_of(script, years=10), []
+for number, (use, days) in enumerate(expected, start=3):
+    lines = calendar.dated(number=number)
+    listed = [line.when for line in lines]
+    if listed != days or not all(line.surely("table runs out") for line in lines):
         wrong.append(f"{use} runs out on {days}, but is listed on {listed}")
-if wrong:
-    sys.exit(f"{min(wrong, key=len)}\n{len(wrong)} of {len(expected)} lookups are listed wrongly")
+fail_if_any(wrong, f"of {len(expected)} lookups are listed wrongly")
 assert 50 < sum(len(days) for _, days in expected) < 95

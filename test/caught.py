@@ -1,11 +1,10 @@
 #!/usr/bin/env python3
 """Really runs a job that raises, in each way and under each `try`. It's "(caught)" just if Python catches it."""
-import os
-import subprocess
-import sys
 import threading
 from itertools import product
 from textwrap import indent
+
+from command import calendar_at, fail_if_any, write
 
 PREAMBLE = """import asyncio, contextlib, functools, threading
 from concurrent.futures import ThreadPoolExecutor
@@ -47,17 +46,13 @@ def is_caught(source):
 
 
 sources = [script(*parts) for parts in product(WAYS, CATCHES[:2], WAYS, CATCHES)]
-os.mkdir("shop")
 for number, source in enumerate(sources):
-    with open(f"shop/{number}.py", "w") as file:
-        file.write(source)
-report = subprocess.run([os.environ["PROGRAM"], "--from", "2027-01-08", "shop"], check=True, capture_output=True, text=True).stdout
+    write(f"shop/{number}.py", source)
 
-wrong = []
+calendar, wrong = calendar_at("shop"), []
 for number, source in enumerate(sources):
-    words = f"table runs out, and raises KeyError{' (caught)' if is_caught(source) else ''}:"
-    lines = [line for line in report.splitlines() if f"shop/{number}.py:" in line]
-    if len(lines) != 1 or words not in lines[0]:
-        wrong.append(f"{source}gives {lines}, and not `{words}`")
-if wrong:
-    sys.exit(f"{min(wrong, key=len)}\n{len(wrong)} of {len(sources)} scripts are wrong about what's caught")
+    words = f"table runs out, and raises KeyError{' (caught)' if is_caught(source) else ''}"
+    said = [line.what for line in calendar.lines(f"shop/{number}.py")]
+    if said != [words]:
+        wrong.append(f"{source}gives {said}, and not `{words}`")
+fail_if_any(wrong, f"of {len(sources)} scripts are wrong about what's caught")

@@ -1,13 +1,8 @@
 #!/usr/bin/env python3
 """Damages dates and numbers, and has Python convert each. The calendar may never be certain that a
 text goes the other way, and has to be certain of nearly all (rule 9)."""
-import os
-import random
-import re
-import subprocess
-import sys
+from command import calendar_of, rng
 
-rng = random.Random(int(sys.argv[1]) if len(sys.argv) > 1 else 1)
 PREAMBLE = "import datetime as dt, time; today = dt.date.today()\n"
 CONVERSIONS = {
     "int(x)": ["2028", "-7", " 12\n", "1_000"],
@@ -35,14 +30,11 @@ def damaged(text):
 for conversion, texts in CONVERSIONS.items():
     helper = f"def year(x):\n    try: {conversion}\n    except ValueError: return 2030\n    return 2029\n"
     tried = sorted({damaged(rng.choice(texts)) for _ in range(300)} | {"", "tbc"})
-    with open("door.py", "w", encoding="utf-8") as file:
-        file.write(PREAMBLE + helper + "".join(f"today.year >= year({text!r})\n" for text in tried))
-    command = [os.environ["PROGRAM"], "--from", "2027-01-08", "--years", "5", "door.py"]
-    report = subprocess.run(command, check=True, capture_output=True, text=True).stdout
-    certain = re.findall(r"^  (\d+)-01-01  door.py:(\d+) +becomes", report, re.M)
+    calendar = calendar_of(PREAMBLE + helper + "".join(f"today.year >= year({text!r})\n" for text in tried), years=5)
+    certain = [line for line in calendar.dated() if line.when.endswith("-01-01") and line.surely("becomes")]
     real = {}
     exec(PREAMBLE + helper, real)
-    for year, line in certain:
-        text = tried[int(line) - 6]
-        assert int(year) == real["year"](text), f"{conversion} doesn't take {text!r} so"
+    for line in certain:
+        text = tried[line.number - 6]
+        assert line.day.year == real["year"](text), f"{conversion} doesn't take {text!r} so"
     assert len(certain) > 0.75 * len(tried), f"{conversion} is only certain of {len(certain)} of {len(tried)} texts"

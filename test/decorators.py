@@ -2,7 +2,8 @@
 """Makes up scripts with decorators of their own, around functions that call each other, and runs them."""
 from textwrap import indent
 
-from worlds import check_all, rng, some_years
+from command import rng
+from worlds import check_all, some_years
 
 # Each defines `wrap`. GIVEN is what its function gets.
 SHAPES = [

@@ -4,7 +4,8 @@
 The default has to keep its date, which is certain only if it's real on every path (rule 4)."""
 from textwrap import indent
 
-from worlds import check_all, rng, some_years
+from command import rng
+from worlds import check_all, some_years
 
 # Each changes the dict S. Only some worlds' `shop.load()` has an entry for 'end'.
 IN_PLACE = [

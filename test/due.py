@@ -1,15 +1,15 @@
 #!/usr/bin/env python3
 """Makes up shops, and compares what --due prints with the due lines of the twenty-year calendar."""
 import os
-import random
 import re
-import subprocess
 import sys
 import tempfile
 from collections import Counter
 from datetime import date, timedelta
+from itertools import groupby
 
-rng = random.Random(int(sys.argv[1]) if len(sys.argv) > 1 else 1)
+from command import calendar_at, rng, run, write
+
 PREAMBLE = "import argparse, shop; from datetime import date, datetime, timedelta; today = date.today()\n"
 
 # A and B are two days, and N is a day of the month.
@@ -50,30 +50,30 @@ def script(start, rule):
     return PREAMBLE + re.sub(r"\b[ABN]\b", lambda name: repr(values[name[0]]).removeprefix("datetime."), rule)
 
 
-def due_day(title, line, start):
-    """The first of the calendar's days on which the ticket calls a line due, if there is one."""
-    if title.startswith("Changes"):
-        return date.fromisoformat(line.split()[0])
-    if title == "Already run out":
+def due_day(line, start):
+    """The first of the calendar's days on which README.md calls a line due, if there is one."""
+    if line.section.startswith("Changes"):
+        return line.day
+    if line.section == "Already run out":
         return start
-    raising = re.match(r"[^:]*:\d+  (?:possible: )?raises [\w ]+, next on ([\d-]+):", line)
-    return date.fromisoformat(raising[1]) if title.startswith("Rhythms") and raising else None
+    raising = re.fullmatch(r"raises [\w ]+, next on ([\d-]+)", line.what)
+    return date.fromisoformat(raising[1]) if line.section.startswith("Rhythms") and raising else None
 
 
-def wanted(sections, start, days):
+def wanted(whole, start, days):
     last = start + timedelta(days=days - 1)
-    due = {title: [line for line in lines if (due_day(title, line, start) or date.max) <= last] for title, *lines in sections}
-    if not any(due.values()):
+    due = [line for line in whole.lines() if (due_day(line, start) or date.max) <= last]
+    if not due:
         return 0, ""
-    changes = due.pop(sections[0][0])
+    changes = [line.text for line in due if line.section.startswith("Changes")]
     parts = [[f"{'Changes' if changes else 'No changes'} from {start} to {last}", *changes]]
-    parts += [[title, *realigned(lines)] for title, lines in due.items() if lines]
+    parts += [[title, *realigned(list(lines))] for title, lines in groupby(due[len(changes):], lambda line: line.section)]
     return 4, "\n\n".join("\n".join(part) for part in parts) + "\n"
 
 
 def realigned(lines):
-    rows = [re.split(r"  +", line.strip(), maxsplit=1) for line in lines]
-    return [f"  {when.ljust(max(len(row[0]) for row in rows))}  {rest}" for when, rest in rows]
+    width = max(len(line.when) for line in lines)
+    return [f"  {line.when.ljust(width)}  {line.text.removeprefix('  ' + line.when).lstrip()}" for line in lines]
 
 
 seen = Counter()
@@ -83,21 +83,19 @@ for first_rule in RULES * 2:
     files["days.txt"] = str(near(start))
     with tempfile.TemporaryDirectory(dir=".") as folder:
         for name, source in files.items():
-            with open(os.path.join(folder, name), "w") as file:
-                file.write(source + "\n")
-        command = [os.environ["PROGRAM"], "--from", str(start), *rng.choice([[], ["--data"]]), "."]
-        whole = subprocess.run(command, cwd=folder, check=True, capture_output=True, text=True).stdout
-        sections = [section.splitlines() for section in whole.split("\n\n")]
+            write(os.path.join(folder, name), source + "\n")
+        options = {"start": start, "data": rng.choice([False, True]), "folder": folder}
+        whole = calendar_at(".", **options)
 
         # Each line is tried on the last of the days, and on the day after them.
-        due_days = {due_day(title, line, start) for title, *lines in sections for line in lines} - {None}
+        due_days = {due_day(line, start) for line in whole.lines()} - {None}
         for days in {1, 3650} | {(day - start).days + more for day in due_days for more in (0, 1)}:
             if not 1 <= days <= 3650:
                 continue
-            run = subprocess.run([*command, "--due", str(days)], cwd=folder, capture_output=True, text=True)
-            code, text = wanted(sections, start, days)
+            ended = run(".", due=days, **options)
+            code, text = wanted(whole, start, days)
             seen.update(re.findall(r"^[A-Z]\w+", text, re.M) or ["nothing"])
-            if (run.returncode, run.stdout, run.stderr) != (code, text, ""):
-                sys.exit(f"{files}\nhas the calendar\n{whole}\nbut {run}\nand not {code} with\n{text}")
+            if (ended.returncode, ended.stdout, ended.stderr) != (code, text, ""):
+                sys.exit(f"{files}\nhas the calendar\n{whole}\nbut {ended}\nand not {code} with\n{text}")
 
 assert all(seen[word] >= 10 for word in ["nothing", "Changes", "No", "Already", "Rhythms"]), f"some kind of answer is hardly tried: {seen}"

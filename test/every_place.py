@@ -1,9 +1,9 @@
 #!/usr/bin/env python3
 """Puts a test of the year into each expression of a script with all of Python's forms. All are listed."""
 import ast
-import os
-import subprocess
 import sys
+
+from command import calendar_of
 
 SCRIPT = """
 @a.b(c, d=e)
@@ -57,11 +57,8 @@ class Marker(ast.NodeTransformer):
         return ast.Subscript(ast.Tuple([ast.parse(marks[-1][0], mode="eval").body, node]), ast.Constant(1))
 
 
-with open("door.py", "w") as file:
-    file.write("import datetime; today = datetime.date.today()\n" + ast.unparse(Marker().visit(ast.parse(SCRIPT))))
-command = [os.environ["PROGRAM"], "--from", "2027-01-08", "door.py"]
-report = subprocess.run(command, check=True, capture_output=True, text=True).stdout
-missed = {SCRIPT.split("\n")[line - 1].strip() for mark, line in marks if f": {mark}\n" not in report}
+report = calendar_of("import datetime; today = datetime.date.today()\n" + ast.unparse(Marker().visit(ast.parse(SCRIPT))))
+missed = {SCRIPT.split("\n")[line - 1].strip() for mark, line in marks if f": {mark}\n" not in report.text}
 if missed:
     sys.exit(f"a test isn't read in: {' / '.join(sorted(missed))}")
 assert len(marks) > 100

@@ -3,14 +3,10 @@
 
 Python has to find each of their days. The written ones have to run out after their last, and the feasts
 have to stay a rhythm."""
-import os
-import random
 import re
-import subprocess
-import sys
 from datetime import date, timedelta
 
-rng = random.Random(int(sys.argv[1]) if len(sys.argv) > 1 else 1)
+from command import calendar_at, fail_if_any, rng, write
 
 FEASTS = [
     "date(year, 1, 1)", "date(year, 12, 25)", "today.replace(month=10, day=3)", "date.fromisoformat(f'{year}-11-01')",
@@ -52,16 +48,13 @@ def is_found(source, day):
 made = [make() for _ in range(150)]
 for number, (source, _, written) in enumerate(made):
     assert all(is_found(source, day) for day in written), source
-    with open(f"door{number}.py", "w") as script:
-        script.write("from datetime import date, datetime, timedelta\n" + source)
-report = subprocess.run([os.environ["PROGRAM"], "--from", "2027-01-09", "."], check=True, capture_output=True, text=True).stdout
+    write(f"door{number}.py", "from datetime import date, datetime, timedelta\n" + source)
 
-wrong = []
+calendar, wrong = calendar_at(".", start="2027-01-09"), []
 for number, (source, feasts, written) in enumerate(made):
-    lines = re.findall(rf"^  (.*?) *door{number}.py:\d+  (.*)", report, re.M)
+    lines = calendar.lines(f"door{number}.py")
     wanted = {str(day + timedelta(days=1)) for day in written[-1:]} | ({"yearly"} if feasts else set())
-    is_right = all(when == "yearly" or what.startswith("table runs out") for when, what in lines)
-    if {when for when, _ in lines} != wanted or not is_right:
-        wrong.append(f"{source}gives {lines}, and not {sorted(wanted)}")
-if wrong:
-    sys.exit(f"{min(wrong, key=len)}\n{len(wrong)} of {len(made)} calendars are wrong")
+    is_right = all(line.when == "yearly" or line.surely("table runs out") for line in lines)
+    if {line.when for line in lines} != wanted or not is_right:
+        wrong.append(f"{source}gives {[line.text for line in lines]}, and not {sorted(wanted)}")
+fail_if_any(wrong, f"of {len(made)} calendars are wrong")

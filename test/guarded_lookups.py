@@ -3,14 +3,10 @@
 
 Of the days on which a script gets to its last line, the one from which that gives another answer for
 good has to be listed. No day may be listed on which it gives the answer that it last gave."""
-import os
-import random
-import re
-import subprocess
-import sys
 from datetime import date, timedelta
 
-rng = random.Random(int(sys.argv[1]) if len(sys.argv) > 1 else 1)
+from command import calendar_at, fail_if_any, rng, write
+
 START = date(2027, 1, 9)
 DAYS = [START + timedelta(days=n) for n in range(-400, 5 * 365)]
 
@@ -68,22 +64,19 @@ def answers(source):
 
 scripts = [make() for _ in range(120)]
 for number, source in enumerate(scripts):
-    with open(f"door{number}.py", "w") as script:
-        script.write(source.replace("see(lambda: ", "print("))
-command = [os.environ["PROGRAM"], "--from", str(START), "--years", "4", "."]
-report = subprocess.run(command, check=True, capture_output=True, text=True).stdout
+    write(f"door{number}.py", source.replace("see(lambda: ", "print("))
+calendar = calendar_at(".", start=START, years=4)
 
 wrong, switches = [], 0
 for number, source in enumerate(scripts):
     seen = answers(source)
     days = list(seen)
     changes = [day for before, day in zip(days, days[1:]) if seen[before] != seen[day]]
-    listed = [date.fromisoformat(day) for day in re.findall(rf"^  (\d\S+)  door{number}.py:4 ", report, re.M)]
+    listed = [line.day for line in calendar.dated(f"door{number}.py", 4)]
     is_rhythm = "lambda: day.weekday()" in source or "lambda: day.month" in source
     wanted = [] if is_rhythm else [day for day in changes[-1:] if day.year < 2031]
     switches += len(wanted)
     if not set(wanted) <= set(listed) <= set([] if is_rhythm else changes):
         wrong.append(f"{source}changes on {[str(day) for day in changes[-3:]]}, but is listed on {[str(day) for day in listed]}")
-if wrong:
-    sys.exit(f"{min(wrong, key=len)}\n{len(wrong)} of {len(scripts)} calendars differ from the real runs")
+fail_if_any(wrong, f"of {len(scripts)} calendars differ from the real runs")
 assert switches > len(scripts) / 2, f"only {switches} of the scripts switch"

@@ -1,6 +1,7 @@
 #!/usr/bin/env python3
 """Makes up scripts that get to two deadlines by calls that don't name their function, and runs them."""
-from worlds import check_all, rng, some_years
+from command import rng
+from worlds import check_all, some_years
 
 SEE = "shop.see(day.year >= end)"
 # Each defines `make(end)`, and says how the thing {f} that it makes is given the day {day}.

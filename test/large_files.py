@@ -1,10 +1,9 @@
 #!/usr/bin/env python3
 """Loads and searches a file of 3,000 dates in the usual ways, and then the largest that's read."""
 import json
-import os
-import re
-import subprocess
 from datetime import date, timedelta
+
+from command import calendar_at, write
 
 PREAMBLE = "import csv, json; from datetime import date, datetime; today = date.today()\n"
 LOOKUPS = [
@@ -28,14 +27,10 @@ GUARDED = [
 
 for count, scripts, seconds in [(3000, LOOKUPS + SEARCHES + GUARDED, 20), (9090, LOOKUPS[1:] + SEARCHES[:1] + GUARDED, 60)]:
     *days, end = [str(date(2020, 1, 1) + timedelta(n)) for n in range(count + 1)]
-    with open("days.json", "w") as file:
-        json.dump(dict.fromkeys(days, 1), file)
-    with open("days.txt", "w") as file:
-        file.write("\n".join(days))
+    write("days.json", json.dumps(dict.fromkeys(days, 1)))
+    write("days.txt", "\n".join(days))
     for script in scripts:
-        with open("door.py", "w") as file:
-            file.write(PREAMBLE + script)
-        command = [os.environ["PROGRAM"], "--from", "2027-01-09", "--data", "."]
-        report = subprocess.run(command, capture_output=True, text=True, timeout=seconds).stdout
-        lines = report.splitlines()
-        assert len(lines) == 5 and re.match(f"  {end}  \\S+  table runs out", lines[1]), f"{script}\ngives\n{report}"
+        write("door.py", PREAMBLE + script)
+        report = calendar_at(".", start="2027-01-09", data=True, timeout=seconds)
+        ends = [line.when for line in report.dated() if line.section.startswith("Changes") and line.surely("table runs out")]
+        assert len(report.text.splitlines()) == 5 and ends == [end], f"{script}\ngives\n{report}"

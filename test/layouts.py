@@ -3,13 +3,11 @@
 
 The program's lookup has to run out when that table does."""
 import os
-import random
-import re
 import subprocess
 import sys
 import tempfile
 
-rng = random.Random(int(sys.argv[1]) if len(sys.argv) > 1 else 1)
+from command import calendar_at, fail_if_any, rng, write
 
 # Each way to import, with where its table is from the program's folder.
 IMPORTS = [
@@ -31,12 +29,6 @@ THROUGH_LIBRARY = {
 }
 
 
-def write(path, text=""):
-    os.makedirs(os.path.dirname(path), exist_ok=True)
-    with open(path, "w") as file:
-        file.write(text + "\n")
-
-
 def write_table(module, year):
     link = rng.choice([None, None, os.symlink, os.link])
     real = module + (rng.choice(["-2027", "_2027", ".old"]) if link else "") + ".py"
@@ -56,16 +48,16 @@ def make(top):
     write(f"{home}/lib/middle.py", f"from rates import RATES\n{through}")
     packages = [folder for folder in (f"{top}/shop", home, f"{home}/lib") if rng.random() < 0.6]
     for folder in packages:
-        write(f"{folder}/__init__.py")
+        write(f"{folder}/__init__.py", "")
 
     # A namesake in a plain lib/ is taken to be imported by the scripts there, as it is if they're run.
     others = ["../rates", "rates"] + (["lib/rates"] if f"{home}/lib" in packages or "lib.middle" not in line else [])
     for year, module in enumerate(sorted({wanted} | {other for other in others if rng.random() < 0.4}), start=2028):
         write_table(os.path.normpath(f"{home}/{module}"), year)
     if rng.random() < 0.5:
-        write(f"{home}/{library}/{rng.choice(['clean', library])}.py")
+        write(f"{home}/{library}/{rng.choice(['clean', library])}.py", "")
     if f"{home}/lib" in packages and rng.random() < 0.5:
-        write(f"{home}/lib/{library}.py")
+        write(f"{home}/lib/{library}.py", "")
     return home
 
 
@@ -75,10 +67,8 @@ for _ in range(150):
         home = make(top)
         ask = "import door; print(max(door.RATES) + 1)"
         end = subprocess.run([sys.executable, "-Bc", ask], cwd=home, check=True, capture_output=True, text=True).stdout.strip()
-        command = [os.environ["PROGRAM"], "--from", "2027-01-08", "--years", "6", "."]
-        report = subprocess.run(command, cwd=top, check=True, capture_output=True, text=True).stdout
-        if re.findall(r"^  (\S+)  \S+:4  (.*?):", report, re.M) != [(f"{end}-01-01", "table runs out")]:
+        report = calendar_at(".", years=6, folder=top)
+        if [(line.when, line.is_possible, line.what) for line in report.lines(number=4)] != [(f"{end}-01-01", False, "table runs out")]:
             files = sorted(os.path.relpath(os.path.join(folder, name), top) for folder, _, names in os.walk(top) for name in names)
-            wrong.append(f"{files}\n{open(f'{home}/door.py').read()}runs out in {end}, but gives\n{report}")
-if wrong:
-    sys.exit(f"{min(wrong, key=len)}\n{len(wrong)} of 150 calendars differ from what Python imports")
+            wrong.append(f"{files}\n{open(f'{home}/door.py').read()}\nruns out in {end}, but gives\n{report}")
+fail_if_any(wrong, "of 150 calendars differ from what Python imports")

@@ -2,15 +2,11 @@
 """Makes up rules of hours and weekdays around one date, and has Python evaluate them for each minute.
 
 A rule is on the calendar, within a week of its date, just if its weeks differ from then on."""
-import os
-import random
-import re
-import subprocess
 import sys
 from datetime import datetime, time, timedelta
 from itertools import product
 
-rng = random.Random(int(sys.argv[1]) if len(sys.argv) > 1 else 1)
+from command import calendar_of, rng
 
 
 def rule(day, depth):
@@ -50,14 +46,12 @@ for start, weekday in product(range(7), repeat=2):
     if weekday == start * 3 % 7:
         rules.append((day, shifted_rule(day, weekday, -1)))
 
-with open("rules.py", "w") as script:
-    script.write("from datetime import datetime, time; n = datetime.now()\n" + "".join(f"if {source}: pass\n" for _, source in rules))
-command = [os.environ["PROGRAM"], "--from", "2027-01-08", "--years", "3", "rules.py"]
-report = subprocess.run(command, check=True, capture_output=True, text=True).stdout
+script = "from datetime import datetime, time; n = datetime.now()\n" + "".join(f"if {source}: pass\n" for _, source in rules)
+calendar = calendar_of(script, years=3)
 
 changes = 0
 for line, (day, source) in enumerate(rules, start=2):
-    listed = [datetime.fromisoformat(each) for each in re.findall(rf"^  (\d\S+)  rules.py:{line} ", report, re.M)]
+    listed = [datetime.fromisoformat(each.when) for each in calendar.dated(number=line)]
     differs = week(source, day - timedelta(days=7)) != week(source, day)
     changes += differs
     if differs != bool(listed):

@@ -1,6 +1,7 @@
 #!/usr/bin/env python3
 """Makes up scripts with an option that has a default, and really runs them with and without it."""
-from worlds import check_all, rng, some_years
+from command import rng
+from worlds import check_all, some_years
 
 PARSERS = [
     "p = argparse.ArgumentParser()\np.ADD",

@@ -1,6 +1,7 @@
 #!/usr/bin/env python3
 """Makes up scripts whose settings unknown data may replace, and really runs them with and without."""
-from worlds import check_all, rng, some_years
+from command import rng
+from worlds import check_all, some_years
 
 IN_DICT = [
     "S.update(shop.load())", "S.update(**shop.load())", "S |= shop.load()", "S = S | shop.load()",

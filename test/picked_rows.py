@@ -4,14 +4,10 @@
 The calendar has to have just the changes of the scripts in which each row is written out by itself, all
 of them possible. Where branches pick, it has to have their days."""
 import json
-import os
-import random
-import re
-import subprocess
-import sys
 from datetime import date, timedelta
 
-rng = random.Random(int(sys.argv[1]) if len(sys.argv) > 1 else 1)
+from command import calendar_at, fail_if_any, rng, write
+
 PREAMBLE = "import json, scanner; from datetime import date, datetime, timedelta; today = date.today()\n"
 
 
@@ -55,11 +51,9 @@ PICKS = [
 def changes(folder, *scripts):
     """Each script is given in two parts, and the lines are those of the second."""
     for number, (start, use) in enumerate(scripts):
-        with open(f"{folder}/door{number}.py", "w") as script:
-            script.write(PREAMBLE + start + "\n" * (10 - start.count("\n")) + use + "\n")
-    command = [os.environ["PROGRAM"], "--from", "2027-01-09", "--years", "8", "--data", folder]
-    report = subprocess.run(command, check=True, capture_output=True, text=True).stdout
-    return re.findall(r"^  (\d\S+)  \S+:(\d+)  (possible: )?(.*)$", report, re.M), report
+        write(f"{folder}/door{number}.py", PREAMBLE + start + "\n" * (10 - start.count("\n")) + use + "\n")
+    report = calendar_at(folder, start="2027-01-09", years=8, data=True)
+    return [(line.when, line.number, line.is_possible, line.what, line.quote) for line in report.dated()], report
 
 
 wrong = []
@@ -67,10 +61,7 @@ for number in range(70):
     make_row, uses = rng.choice(KINDS)
     use, rows = rng.choice(uses), [make_row() for _ in range(rng.choice([2, 3, 4, 4, 5, 70 if number % 5 == 0 else 3]))]
     table = {f"c{at}": row for at, row in enumerate(rows)}
-    for folder in (f"picked{number}", f"alone{number}"):
-        os.mkdir(folder)
-    with open(f"picked{number}/cards.json", "w") as file:
-        json.dump(table, file)
+    write(f"picked{number}/cards.json", json.dumps(table))
     by_branch = len(rows) < 6 and any(row != rows[0] for row in rows) and rng.random() < 0.2
     if by_branch:
         start = "".join(f"{'elif' if at else 'if'} scanner.has({at}): row = {row!r}\n" for at, row in enumerate(rows[1:])) + f"else: row = {rows[0]!r}"
@@ -78,9 +69,8 @@ for number in range(70):
         start = rng.choice([f"T = {table}", "T = json.load(open('cards.json'))"]) + "\n" + rng.choice(PICKS)
     found, report = changes(f"picked{number}", (start, use))
     alone, _ = changes(f"alone{number}", *((f"row = {row!r}", use) for row in rows))
-    wanted = {(when, line, "possible: ", what) for when, line, _, what in alone}
+    wanted = {(when, line, True, what, quote) for when, line, _, what, quote in alone}
     is_right = {each[:3] for each in found} >= {each[:3] for each in wanted} if by_branch else sorted(found) == sorted(wanted)
-    if not is_right or "No date" in report:
+    if not is_right or "No date" in report.text:
         wrong.append(f"{start}\n{use}\nwith {table} gives\n{report}and not\n" + "".join(f"  {each}\n" for each in sorted(wanted)))
-if wrong:
-    sys.exit(f"{min(wrong, key=len)}{len(wrong)} of 70 calendars differ from those of their rows")
+fail_if_any(wrong, "of 70 calendars differ from those of their rows")

@@ -1,6 +1,7 @@
 #!/usr/bin/env python3
 """Makes up folders of programs that share a module, and really runs each program by itself."""
-from worlds import check_all, rng, some_years
+from command import rng
+from worlds import check_all, some_years
 
 # How the module has a deadline, how it's read, and how it's changed, through the module's name {m}.
 DEADLINES = [

@@ -3,23 +3,18 @@
 
 A script is some rules, nested in branches and functions, and a way to run them again and again. It's
 run once for each value of its unknown data. The run shows on which days each rule is reached."""
-import os
-import random
 import re
-import subprocess
-import sys
 from dataclasses import dataclass
 from datetime import date, timedelta
 from functools import cache
 from textwrap import indent
 
-sys.dont_write_bytecode = True
+from command import calendar_of, fail_if_any, rng
 from false_clock import World
 
 START, END = date(2027, 1, 8), date(2033, 1, 8)
 DAYS = [date(2026, 7, 1) + timedelta(days=n) for n in range(3000)]  # All written dates are before 2032.
 PREAMBLE = "import shop, time\nfrom datetime import date, datetime, timedelta\n"
-rng = random.Random(int(sys.argv[1]) if len(sys.argv) > 1 else 1)
 
 CLOCKS = ["date.today()", "datetime.now().date()", "date(*time.localtime()[:3])"]
 EVERY_DAY = [
@@ -163,10 +158,10 @@ def some_date():
     return START + timedelta(days=rng.randint(0, 1350))
 
 
-def check_line(script, rule, reached, at, words, quote):
+def check_line(script, rule, reached, line):
     """What a dated line says has to be so."""
-    truths = script.truths(rule.truth if quote == rule.source else quote)
-    is_possible = words.startswith("possible")
+    at, words, is_possible = DAYS.index(line.day), line.what, line.is_possible
+    truths = script.truths(rule.truth if line.quote == rule.source else line.quote)
     changing = [truth for truth in truths if truth[at] != truth[at - 1]]
     assert changing, "it doesn't differ from the day before (rule 1)"
     assert all(truth[7:] != truth[:-7] for truth in changing), "it's a weekly rule (rule 2)"
@@ -188,13 +183,12 @@ def check(script, report):
     """Returns how many changes the runs showed, all of which have to be listed."""
     runs, shown = [script.reached(flag) for flag in (False, True)], 0
     for number, rule in enumerate(script.rules):
-        lines = re.findall(rf"^  (\d{{4}}-\S+|) *door.py:{script.line_of(number)}  (.*): (.*)$", report, re.M)
-        reached, dates = [run[number] for run in runs], [line[0] for line in lines]
-        for day, words, quote in lines:
+        reached, dates = [run[number] for run in runs], report.whens(script.line_of(number))
+        for line in report.dated(number=script.line_of(number)):
             try:
-                if day: check_line(script, rule, reached, DAYS.index(date.fromisoformat(day)), words, quote)
+                check_line(script, rule, reached, line)
             except AssertionError as error:
-                raise AssertionError(f"{day} {words}: {quote}: {error}") from None
+                raise AssertionError(f"{line.text}: {error}") from None
 
         for truth, days in zip(script.truths(rule.truth), reached):
             last = max((at for at in range(1, len(DAYS)) if truth[at] != truth[at - 1]), default=0)
@@ -209,15 +203,11 @@ wrong, changes = [], 0
 for _ in range(120):
     script = Script()
     text = script.text(lambda _, source: source)
-    with open("door.py", "w") as file:
-        file.write(text)
-    command = [os.environ["PROGRAM"], "--from", str(START), "--years", "6", "door.py"]
-    report = subprocess.run(command, check=True, capture_output=True, text=True).stdout
+    report = calendar_of(text, start=START, years=6)
     try:
         changes += check(script, report)
     except AssertionError as error:
         wrong.append(f"{text}\ngives\n{report}\n{error}")
-if wrong:
-    sys.exit(f"{min(wrong, key=len)}\n{len(wrong)} scripts don't do what their calendars say")
+fail_if_any(wrong, "scripts don't do what their calendars say")
 assert changes > 400, f"the runs only showed {changes} changes"
 print(f"{changes} changes")

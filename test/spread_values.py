@@ -2,7 +2,7 @@
 """Spreading values changes nothing: a script gets the calendar that it gets with them written out.
 
 Each script makes the same call, with its arguments spread and passed on in another way."""
-from command import calendar_of, fail_if_any, rng, run
+from command import calendar_of, fail_if_any, rng
 
 PREAMBLE = """import time
 from datetime import date, datetime

@@ -1,6 +1,7 @@
 #!/usr/bin/env python3
 """Makes up scripts that edit a table of years under one name and read it under another, and runs them."""
-from worlds import check_all, rng, some_years
+from command import rng
+from worlds import check_all, some_years
 
 # Each edit may use the years {old}, which is in the table, and {new} and {other}, which aren't.
 LISTS = [

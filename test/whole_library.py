@@ -5,11 +5,11 @@ The functions aren't listed here, but found by looking through Python's own modu
 that reads the clock has to give the right date. One that works on a reading has to give the right
 date or be listed with none."""
 import os
-import re
-import subprocess
 import sys
 import time
 from datetime import date, datetime, timedelta
+
+from command import calendar_of
 
 PREAMBLE = "import time; from datetime import date, datetime, timedelta; now = datetime.now()\n"
 START, SWITCH, END = datetime(2027, 1, 8), datetime(2030, 1, 1), datetime(2035, 1, 8)
@@ -80,11 +80,8 @@ def derived_tests():
 
 def dates_by_line(tests):
     """Returns the dates of each test's lines, where no date is empty."""
-    with open("door.py", "w") as script:
-        script.write(PREAMBLE + "".join(f"if {test}: pass\n" for test in tests))
-    command = [os.environ["PROGRAM"], "--from", str(START.date()), "--years", "8", "door.py"]
-    report = subprocess.run(command, check=True, capture_output=True, text=True).stdout
-    return [re.findall(rf"^  (\S*) *door.py:{line} ", report, re.M) for line in range(2, len(tests) + 2)]
+    calendar = calendar_of(PREAMBLE + "".join(f"if {test}: pass\n" for test in tests), start=START.date(), years=8)
+    return [calendar.whens(line) for line in range(2, len(tests) + 2)]
 
 
 os.environ["TZ"] = "UTC"

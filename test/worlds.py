@@ -5,16 +5,14 @@ data is `shop.a` and `shop.b`, and functions that go by them."""
 import builtins
 import datetime
 import os
-import random
-import re
-import subprocess
 import sys
 import tempfile
 from collections import defaultdict
 from itertools import product
 from types import ModuleType, SimpleNamespace
 
-rng = random.Random(int(sys.argv[1]) if len(sys.argv) > 1 else 1)
+from command import calendar_at, fail_if_any, rng, write
+
 YEARS = range(2027, 2038)
 PREAMBLE = "import contextlib, shop; from datetime import date; today = date.today()\n"
 
@@ -85,17 +83,17 @@ def real_changes(files):
 
 
 def compare(files, report):
-    lines = re.findall(r"^  (\d{4})-(\S+)  (\S+)  (possible)?", report, re.M)
+    lines = [(line.day, f"{line.path}:{line.number}", line.is_possible) for line in report.dated()]
     changes = real_changes(files)
     for place, worlds in changes.items():
         real = set().union(*(years for _, years in worlds))
-        listed = {int(year) for year, _, where, _ in lines if where == place}
+        listed = {day.year for day, where, _ in lines if where == place}
         assert not real or {min(real), max(real)} <= listed, f"{place} changes in {sorted(real)}, but isn't listed so (rule 3)"
-    for year, day, place, possible in lines:
+    for day, place, possible in lines:
         if place in changes:
-            showing = {world for world, years in changes[place] if int(year) in years and day == "01-01"}
-            assert showing, f"{place} never changes on {year}-{day} (rule 1)"
-            assert possible or showing == {world for world, _ in changes[place]}, f"{place} isn't certain to change in {year} (rule 4)"
+            showing = {world for world, years in changes[place] if day.year in years and (day.month, day.day) == (1, 1)}
+            assert showing, f"{place} never changes on {day} (rule 1)"
+            assert possible or showing == {world for world, _ in changes[place]}, f"{place} isn't certain to change in {day.year} (rule 4)"
     return len(lines)
 
 
@@ -107,14 +105,11 @@ def check_all(make, count):
         files = made if isinstance(made, dict) else {"door.py": made}
         with tempfile.TemporaryDirectory(dir=".") as folder:
             for name, source in files.items():
-                with open(os.path.join(folder, name), "w") as file:
-                    file.write(PREAMBLE + source + "\n")
-            command = [os.environ["PROGRAM"], "--from", "2027-01-08", "--years", "10", "."]
-            report = subprocess.run(command, cwd=folder, check=True, capture_output=True, text=True).stdout
+                write(os.path.join(folder, name), PREAMBLE + source + "\n")
+            report = calendar_at(".", years=10, folder=folder)
         try:
             lines += compare(files, report)
         except AssertionError as error:
             wrong.append("".join(f"# {name}\n{source}\n" for name, source in files.items()) + f"\ngives\n{report}\n{error}")
-    if wrong:
-        sys.exit(f"{min(wrong, key=len)}\n{len(wrong)} of {count} calendars differ from the real runs")
+    fail_if_any(wrong, f"of {count} calendars differ from the real runs")
     assert lines > count / 2, f"the calendars only have {lines} lines"
