@@ -16,7 +16,7 @@
 9. Guarding each row against bad text neither moves a table's end nor makes it uncertain, beyond the rows that are really skipped.
 10. With `--due`, no line that's due is left out, even on the first or the last of the days, and none has another date or other words than it has in the twenty-year calendar.
 
-Rules 3, 7 and 9, the second sentence of 4 and the first of 8 hold only within the limits that README.md gives.
+Rules 3, 7 and 9, the second sentence of 4 and the first of 8 hold only within the limits that README.md gives. Those limits also name the known faults, where the program breaks rule 1, 4 or 6, or one of the rules below.
 
 ## Other rules
 - "For good" means that the condition stays as it is for at least 15,000 days (41 years), which is longer than any wait for a given date to fall on a given weekday.
